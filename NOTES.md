@@ -1,0 +1,29 @@
+# Notes
+
+## Open questions about the spec
+1. **Does a machine's own fault time count as idle minutes that it caused?** Here it doesn't. The ranking goes by the waiting minutes that were charged to a machine. Its own minutes in fault are shown beside those, and break a tie.
+2. **Does the trace stop at a machine that's running?** Here it doesn't, since the spec says "the nearest faulty machine". It passes over any machine that has no fault in that minute, whether that's running or waiting.
+3. **Should a wait that outlasts a fault be charged to it,** as while the conveyors fill again? Here it isn't, since the spec says "a fault at that time". Those minutes are unexplained.
+4. **May a supervisor report for any machine?** Here they may not. They report as an operator does, for the machines that they're assigned to, and can assign themselves.
+
+## Rules that always hold
+### Who may see and do what
+- Nobody gets in without an invitation. A visitor sees only the sign-in form and a made-up example.
+- An **operator** sees the lines on which they have a machine, and no others. They report, correct and withdraw the stops of their own machines, including those that a colleague reported.
+- A **supervisor** sees every line. Only they set up a line, list its machines in order and assign operators. They also invite and disable operators.
+- An **admin** is a supervisor who also gives out roles.
+- Only supervisors see other people's email addresses, and other people's corrections.
+
+### Stops
+- Nobody adds, changes or removes a stop of a machine that isn't assigned to them.
+- A machine's stops never overlap. One may begin in the minute that another ends.
+- A stop ends after it begins, and is never reported ahead of time.
+- Nobody changes or withdraws a stop unnoticed. Apart from saying that it has ended, each change leaves a correction with what it was before, and a correction is never changed.
+- A machine that has stops is never deleted, and nor is a line that has machines.
+
+### Charging
+- A minute with no bottles coming is charged to the nearest machine upstream that has a fault in that minute.
+- A minute with no room to send them on is charged to the nearest machine downstream that has a fault in that minute.
+- A waiting minute is unexplained only if there's no such machine.
+- No minute is charged twice, and none is lost. The charged and the unexplained minutes add up to all the waiting.
+- No machine is blamed for a minute in which it had no fault, or for its own waiting.
