@@ -1,0 +1,42 @@
+// The plant's lines, and their names, clocks and shifts.
+import calls
+import time
+import tzdata
+import unicode
+import server/backend { Staff, Tx, User }
+import ./access
+import ./state { Line, State }
+
+pub type Name = state.Name
+pub type ShiftCount = state.ShiftCount
+
+pub data Settings { name: Name, zone: Text, day_start: time.TimeOfDay, shifts: ShiftCount }
+pub data ListedLine { key id: Text, name: Text }
+
+export query list(user: User, db: State) -> List<ListedLine> {
+  access.lines(db, user).map(((id, line)) => ListedLine { id, name: line.name })
+}
+
+// Returns the new line's id.
+export mutation add(_: Staff, edit db: State, edit tx: Tx, settings: Settings) -> Text {
+  id = tx.new_id()
+  db.lines.insert(id, checked_line(db, id, settings))
+  id
+}
+
+fn checked_line(db: State, id: Str, settings: Settings) -> Line {
+  Settings { name, zone, day_start, shifts } = settings
+  for other_id, other in db.lines.all().to_map() {
+    if other_id != id and is_same_name(other.name, name) {
+      fail calls.invalid("There's already a line called {other.name}.", field: "name")
+    }
+  }
+
+  if tzdata.load(zone) is none {
+    fail calls.invalid("Choose a time zone from the list, such as Europe/Berlin.", field: "zone")
+  }
+
+  Line { name, zone, day_start, shifts }
+}
+
+pub fn is_same_name(a: Str, b: Str) -> Bool { unicode.name_key(a) == unicode.name_key(b) }
