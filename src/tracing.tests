@@ -1,0 +1,44 @@
+// Reads a minute such as "RFB.", where F is a fault, B is no bottles and R is no room.
+pub fn snapshot(letters: Str) -> Snapshot {
+  Snapshot { machines: letters.bytes.map(letter => reason_for(letter)) }
+}
+
+table reason_for(letter: u8) -> Reason? {
+  'F'  => :fault
+  'B'  => :no_bottles
+  'R'  => :no_room
+  else => none
+}
+
+fn tally_of(minutes: [Str]) -> (List<Int>, Int) {
+  total = tally(minutes.map(minute => snapshot(minute)), minutes[0].size)
+  (copy total.caused, total.unexplained)
+}
+
+test "one fault is charged for the waiting on both sides of it" {
+  expect tally_of(["RRFBB", "RRFB."]) == ([0, 0, 7, 0, 0], 0)
+}
+
+test "of two faults, the nearer one is charged" {
+  expect tally_of(["FBFBB"]) == ([1, 0, 2, 0, 0], 0)
+  expect tally_of(["RRFRF"]) == ([0, 0, 2, 0, 1], 0)
+}
+
+test "a fault in the wrong direction explains nothing, however near it is" {
+  expect tally_of(["BFR"]) == ([0, 0, 0], 2)
+  expect tally_of(["F.BF"]) == ([1, 0, 0, 0], 0)
+}
+
+test "a fault in another minute explains nothing" {
+  expect tally_of(["F.", ".B", "F."]) == ([0, 0], 1)
+}
+
+test "the trace passes machines that are running, or waiting the other way" {
+  expect tally_of(["F.RB"]) == ([1, 0, 0, 0], 1)
+}
+
+test "machines that only wait for each other are unexplained" {
+  expect tally_of(["RB"]) == ([0, 0], 2)
+}
+
+expect tally([], 2) == Tally { caused: [0, 0], unexplained: 0 }
