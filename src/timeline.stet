@@ -1,0 +1,88 @@
+// Lays a line's stops out minute by minute for tracing.stet, and gathers its answers into what the
+// board shows. Minutes are counted here from the start of the period that's being traced.
+import ./tracing { Reason, Snapshot }
+
+// A stop, which takes in the minute `start` but not the minute `end`.
+pub data Span { start: Size, end: Size, reason: Reason }
+
+// `lanes` has each machine's stops, in the line's order.
+pub fn snapshots(lanes: [List<Span>], length: Size) -> List<Snapshot> {
+  claim result.size == length
+  claim every minute in result { minute.machines.size == lanes.size }
+  claim every minute in 0..length {
+    every place in 0..lanes.size {
+      is_as_reported(lanes[place], minute, result[minute].machines[place])
+    }
+  }
+
+  painted = lanes.map(spans => paint(spans, length))
+  List.filled_by(length, minute => Snapshot { machines: painted.map(lane => lane[minute]) })
+}
+
+// A machine is stopped just in the minutes of its stops, and for the reason that was given.
+spec fn is_as_reported(spans: [Span], minute: Int, state: Reason?) -> Bool {
+  match state {
+    some(reason) => any span in spans { span.start <= minute < span.end and span.reason == reason }
+    none => every span in spans { minute < span.start or span.end <= minute }
+  }
+}
+
+fn paint(spans: [Span], length: Size) -> List<Reason?> {
+  claim result.size == length
+  claim every minute in 0..length { is_as_reported(spans, minute, result[minute]) }
+
+  var lane = List<Reason?>.filled(length, none)
+  for span in spans {
+    for minute in span.start..min(span.end, length) { lane[minute] = span.reason }
+  }
+
+  lane
+}
+
+// Some minutes of a wait that all have the same culprit, or that are all unexplained.
+pub data Stretch { start: Size, end: Size, culprit: Size? }
+
+// Cuts one machine's wait wherever its culprit changes.
+pub fn stretches(minutes: [Snapshot], place: Size, start: Size, end: Size) -> List<Stretch> {
+  require start <= end <= minutes.size
+  require every minute in minutes { place < minute.machines.size }
+  claim result.sum(stretch => stretch.end - stretch.start) == end - start
+  claim every i in 1..result.size { result[i - 1].end == result[i].start }
+  claim every stretch in result {
+    start <= stretch.start < stretch.end <= end and every minute in stretch.start..stretch.end {
+      minutes[minute].culprit(place) == stretch.culprit
+    }
+  }
+
+  var found = List<Stretch>(), since = start
+  for minute in start..end {
+    invariant start <= since <= minute and (since == minute or minute < end)
+    invariant every earlier in since..minute {
+      minutes[earlier].culprit(place) == minutes[minute].culprit(place)
+    }
+
+    culprit = minutes[minute].culprit(place)
+    if minute + 1 == end or minutes[minute + 1].culprit(place) != culprit {
+      found.push(Stretch { start: since, end: minute + 1, culprit })
+      since = minute + 1
+    }
+  }
+
+  found
+}
+
+pub fn minutes_in_fault(minutes: [Snapshot], place: Size) -> Int {
+  minutes.count(minute => minute.has_fault(place))
+}
+
+// Returns the machines' places, starting with the one that caused the most waiting. Their own
+// minutes in fault break a tie.
+pub fn ranking(caused: [Int], in_fault: [Int]) -> List<Size> {
+  require caused.size == in_fault.size
+  claim result.size == caused.size and every place in 0..caused.size { result.has(place) }
+  claim every i in 1..result.size { caused[result[i - 1]] >= caused[result[i]] }
+
+  var places: List<Size> = List.filled_by(caused.size, place => place)
+  places.sort_by(place => (-caused[place], -in_fault[place]))
+  places
+}
