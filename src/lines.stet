@@ -1,5 +1,5 @@
 // The plant's lines, and their names, clocks and shifts.
-import calls
+import calls { Edit }
 import time
 import tzdata
 import unicode
@@ -22,6 +22,25 @@ export mutation add(_: Staff, edit db: State, edit tx: Tx, settings: Settings) -
   id = tx.new_id()
   db.lines.insert(id, checked_line(db, id, settings))
   id
+}
+
+export mutation update(staff: Staff, edit db: State, id: Text, change: Edit<Settings>) -> Settings {
+  settings = change.over(settings_of(access.line_to_set_up(db, staff, id)))
+  db.lines.put(id, checked_line(db, id, settings))
+  settings
+}
+
+export mutation delete(staff: Staff, edit db: State, id: Text) {
+  line = access.line_to_set_up(db, staff, id)
+  if db.machines.count_by(it => it.line, id) > 0 {
+    fail calls.invalid("{line.name} still has machines, so it can't be deleted.")
+  }
+
+  db.lines.remove(id)
+}
+
+pub fn settings_of(line: Line) -> Settings {
+  Settings { name: line.name, zone: line.zone, day_start: line.day_start, shifts: line.shifts }
 }
 
 fn checked_line(db: State, id: Str, settings: Settings) -> Line {

@@ -18,13 +18,30 @@ pub type ShiftCount = Int where 1 <= it <= 4, "A day has from 1 to 4 shifts."
 // The line's day begins at `day_start`, by the clocks of `zone`, and is cut into equal shifts.
 pub data Line { name: Name, zone: Text, day_start: time.TimeOfDay, shifts: ShiftCount }
 
+// Bottles flow toward a higher `position`. `operators` has the ids of those who report for it.
+pub data Machine { line_id: Text, name: Name, position: Int, operators: List<Text> = [] }
+
+pub data MachineIndexes { line: store.Index<Text> }
+
+pub MachineIndexes is store.Indexes<Text, Machine> {
+  fn add_keys(edit self, _id: Text, machine: Machine) { @line.add(machine.line_id) }
+}
+
 pub type State {
   // By user id. Show these to others, and not email addresses.
   pub names: store.Table<Text, UserName> = store.Table(),
   pub lines: store.Table<Text, Line> = store.Table(),  // by id
+  pub machines: store.Table<Text, Machine, store.InMemory, MachineIndexes> = store.Table(),
 }
 
 pub State is store.Tables
+
+// A line's machines with their ids, from the first that bottles reach to the last.
+pub fn State.machines_of(self, line_id: Str) -> List<(Text, Machine)> {
+  var found = @machines.all_with_key(it => it.line, line_id).to_list()
+  found.sort_by(((_, machine)) => machine.position)
+  found
+}
 
 pub const database = saved_state.Database<State>.new()
 
@@ -47,15 +64,29 @@ pub State is saved_state.Stored {
   // This runs after every change, whichever mutation made it. If a rule is broken, nothing is
   // saved.
   fn rules(before: State, after: State, edit tx: saved_state.Tx) {
-    State { names, lines } = after
+    State { names, lines, machines } = after
     is_supervisor = tx.role >= Role.supervisor.rank()
 
     only_own_name = names.all_changes(before.names, (member_id, _, _) => member_id == tx.user_id)
     tx.guard_rule("only a supervisor can set someone else's name", only_own_name or is_supervisor)
 
     is_layout_unchanged = lines.all_changes(before.lines, (_, _, _) => false)
+      and machines.all_changes(before.machines, (_, _, _) => false)
     kept_layout =
       tx.keeps_rule("only a supervisor can set up a line", is_supervisor or is_layout_unchanged)
     proved require kept_layout
+  }
+
+  // These are also tested on the rows that a new release starts with.
+  fn invariants(before: State, after: State, edit checks: saved_state.Checks) {
+    State { lines, machines, .. } = after
+
+    is_on_a_line = machines.all_new_values(before.machines, it => it.line_id, id => lines.has(id))
+      and lines.all_changes(before.lines, (id, _, _) => {
+        lines.has(id) or machines.count_by(it => it.line, id) == 0
+      })
+
+    kept_lines = checks.keeps_rule("every machine is on a line", is_on_a_line)
+    proved require kept_lines
   }
 }

@@ -5,9 +5,14 @@ fn a_line() -> Line {
   Line { name: "Glass", zone: "UTC", day_start: time.TimeOfDay.of(6, 0, 0) else never, shifts: 3 }
 }
 
+fn a_filler() -> Machine {
+  Machine { line_id: "glass", name: "Filler", position: 0, operators: ["ann"] }
+}
+
 fn sample_state() -> State {
   var sample = State {}
   sample.lines.insert("glass", a_line())
+  sample.machines.insert("filler", a_filler())
   sample
 }
 
@@ -31,4 +36,14 @@ test "only a supervisor can set up a line" {
   expect broken_rule("sue", db => db.lines.put("cans", a_line())) is none
   expect broken_rule("ann", db => db.lines.put("cans", a_line())) == rule
   expect broken_rule("ann", db => db.lines.put("glass", Line { ..a_line(), shifts: 1 })) == rule
+  taken_over = Machine { ..a_filler(), operators: ["bo"] }
+  expect broken_rule("sue", db => db.machines.put("filler", taken_over)) is none
+  expect broken_rule("bo", db => db.machines.put("filler", taken_over)) == rule
+}
+
+test "every machine is on a line" {
+  rule = "every machine is on a line"
+  expect broken_rule("sue", db => db.lines.remove("glass")) == rule
+  astray = Machine { ..a_filler(), line_id: "cans" }
+  expect broken_rule("sue", db => db.machines.put("filler", astray)) == rule
 }

@@ -1,0 +1,94 @@
+import server/scenarios { TestClient }
+import ./account { signed_in }
+import ./lines { usual_settings }
+import ./main { play }
+import ./people { invited }
+
+with scenarios
+
+// Returns the ids of the line and of its machines.
+pub fn add_line(supervisor: TestClient, name: Name, machines: List<Name>) -> (Text, List<Text>) {
+  id = supervisor.send(Server.lines.add(usual_settings(name)))
+  supervisor.send(Server.machines.add(id, machines))
+  machine_ids = supervisor.send(Server.machines.set_up(id)).machines.map(machine => machine.id)
+  (id, machine_ids)
+}
+
+fn order_of(supervisor: TestClient, line_id: Str) -> Text {
+  supervisor.send(Server.machines.set_up(line_id)).machines.map(machine => machine.name).join(", ")
+}
+
+test "machines stay in the order that the supervisor gives them" {
+  play(() => {
+    admin = signed_in("admin")
+    (line, ids) = add_line(admin, "Glass", ["Packer", "Capper", "Rinser"])
+    admin.send(Server.machines.move(ids[0], none))
+    admin.send(Server.machines.move(ids[2], ids[1]))
+    expect order_of(admin, line) == "Rinser, Capper, Packer"
+
+    admin.send(Server.machines.remove(ids[1]))
+    admin.send(Server.machines.add(line, ["Palletizer"]))
+    expect order_of(admin, line) == "Rinser, Packer, Palletizer"
+    expect admin.send(Server.machines.move(ids[0], ids[1])) fails e
+      and e.message.contains("no longer on this line")
+  })
+}
+
+test "two machines on a line can't share a name, though those on two lines can" {
+  play(() => {
+    admin = signed_in("admin")
+    (line, ids) = add_line(admin, "Glass", ["Filler", "Capper"])
+    _ = add_line(admin, "Cans", ["Filler"])
+    expect admin.send(Server.machines.add(line, ["Packer", "FILLER"])) fails e
+      and e.message == "This line already has a machine called Filler."
+    expect admin.send(Server.machines.rename(ids[1], Edit.of("Capper", "Filler"))) fails e
+      and e.kind is :invalid
+    _ = admin.send(Server.machines.rename(ids[1], Edit.of("Capper", "CAPPER")))
+    expect order_of(admin, line) == "Filler, CAPPER"
+  })
+}
+
+test "an operator sees a line for as long as they have a machine on it" {
+  play(() => {
+    (admin, (ann, ann_id)) = (signed_in("admin"), invited("ann"))
+    (_, ids) = add_line(admin, "Glass", ["Filler"])
+    _ = add_line(admin, "Cans", ["Seamer"])
+    expect ann.send(Server.machines.set_assigned(ids[0], ann_id, true)) fails e
+      and e.kind is :forbidden
+
+    for _ in 0..2 {
+      admin.send(Server.machines.set_assigned(ids[0], ann_id, true))
+    }
+
+    expect ann.send(Server.lines.list()).map(line => line.name) == ["Glass"]
+    admin.send(Server.machines.set_assigned(ids[0], ann_id, false))
+    expect ann.send(Server.lines.list()).is_empty()
+  })
+}
+
+test "withdrawing an invitation takes that person off their machines" {
+  play(() => {
+    admin = signed_in("admin")
+    (line, ids) = add_line(admin, "Glass", ["Filler"])
+    admin.send(Server.people.invite("Ann", "ann@example.com", :operator))
+    ann = copy (admin.send(Server.people.list()).first_where(it => it.is_invited) else never)
+    admin.send(Server.machines.set_assigned(ids[0], ann.id, true))
+    admin.send(Server.people.withdraw(ann.id))
+    expect admin.send(Server.machines.set_up(line)).machines[0].operators.is_empty()
+    expect admin.send(Server.machines.set_assigned(ids[0], ann.id, true)) fails e
+      and e.message == "That person no longer has an account."
+  })
+}
+
+test "a line can only be deleted once it has no machines" {
+  play(() => {
+    admin = signed_in("admin")
+    (line, ids) = add_line(admin, "Glass", ["Filler"])
+    expect admin.send(Server.lines.delete(line)) fails e
+      and e.message.contains("still has machines")
+    admin.send(Server.machines.remove(ids[0]))
+    admin.send(Server.lines.delete(line))
+    expect admin.send(Server.machines.add(line, ["Filler"])) fails e
+      and e.message == "That line has been deleted."
+  })
+}
