@@ -20,6 +20,11 @@ pub fn lines(db: State, user: User) -> List<(Text, Line)> {
   db.lines.all().to_list().filter(((id, _)) => may_see_line(db, user, id))
 }
 
+pub fn line(db: State, user: User, id: Str) -> Line {
+  if db.lines.get(id) is some(found) and may_see_line(db, user, id) { return found }
+  fail calls.not_found("There's no such line, or you have no machine on it.")
+}
+
 pub fn line_to_set_up(db: State, _: Staff, id: Str) -> Line {
   db.lines.get(id) else fail calls.not_found("That line has been deleted.")
 }
@@ -27,3 +32,17 @@ pub fn line_to_set_up(db: State, _: Staff, id: Str) -> Line {
 pub fn machine_to_set_up(db: State, _: Staff, id: Str) -> Machine {
   db.machines.get(id) else fail calls.not_found("That machine has been removed.")
 }
+
+// ## Stops
+
+// A supervisor is refused too, unless the machine has been assigned to them.
+pub fn machine_to_report_for(db: State, user: User, id: Str) -> Machine {
+  claim succeeds == db.is_assigned(user.id, id)
+
+  machine = db.machines.get(id) else fail calls.not_found(not_assigned)
+  if not is_assigned(user, machine) { fail calls.not_found(not_assigned) }
+  machine
+}
+
+// A stranger gets the same answer whether or not there's such a machine.
+const not_assigned = "That machine isn't assigned to you. Ask your supervisor if it should be."

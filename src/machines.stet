@@ -5,7 +5,7 @@ import ./access
 import ./lines { Name, Settings }
 import ./state { Machine, State }
 
-pub data SetUpMachine { key id: Text, name: Name, operators: List<Text> }
+pub data SetUpMachine { key id: Text, name: Name, operators: List<Text>, is_retired: Bool }
 pub data SetUp { settings: Settings, machines: List<SetUpMachine> }
 
 export query set_up(staff: Staff, db: State, line_id: Text) -> SetUp {
@@ -15,6 +15,7 @@ export query set_up(staff: Staff, db: State, line_id: Text) -> SetUp {
       id,
       name: machine.name,
       operators: machine.operators,
+      is_retired: machine.is_retired,
     }),
   }
 }
@@ -62,9 +63,24 @@ export mutation move(staff: Staff, edit db: State, id: Text, before: Text?) {
   }
 }
 
+// A machine that has stops is retired instead, so that the minutes charged to it stay with it.
 export mutation remove(staff: Staff, edit db: State, id: Text) {
-  _ = access.machine_to_set_up(db, staff, id)
-  db.machines.remove(id)
+  machine = access.machine_to_set_up(db, staff, id)
+  if db.open_stop(id) is not none {
+    fail calls.invalid(
+      "{machine.name} is reported as stopped. Have its operator end that stop first."
+    )
+  }
+
+  if db.stops.count_by(it => it.machine, id) == 0 {
+    db.machines.remove(id)
+  } else {
+    db.machines.put(id, Machine { ..machine, operators: [], is_retired: true })
+  }
+}
+
+export mutation bring_back(staff: Staff, edit db: State, id: Text) {
+  db.machines.put(id, Machine { ..access.machine_to_set_up(db, staff, id), is_retired: false })
 }
 
 // This changes one person at a time, so that two supervisors can't undo each other's work.
@@ -78,6 +94,8 @@ export mutation set_assigned(
   var machine = access.machine_to_set_up(db, staff, id)
   if not is_assigned {
     machine.operators.retain(other => other != user_id)
+  } else if machine.is_retired {
+    fail calls.invalid("{machine.name} has been retired, so nobody reports for it.")
   } else if not db.names.has(user_id) {
     fail calls.not_found("That person no longer has an account.")
   } else if not machine.operators.has(user_id) {

@@ -6,8 +6,10 @@ import ./account_mail
 import ./lines
 import ./machines
 import ./people
+import ./reporting
 import ./reset
 import ./state { database }
+import ./stations
 
 // To keep one user from filling the server, add `calls_per_tenant` (`stet doc OVERLOAD`).
 pub fn config() -> http.Config {
@@ -22,7 +24,9 @@ pub fn add(edit router: backend.Router) {
   lines.add_routes(edit router)
   machines.add_routes(edit router)
   people.add_routes(edit router)
+  reporting.add_routes(edit router)
   reset.add_routes(edit router)
+  stations.add_routes(edit router)
   backend.add_sign_out(edit router, database)
   router.background(() => account_mail.send_codes(database))
   router.background(() => account_mail.send_links(database))

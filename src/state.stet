@@ -4,7 +4,9 @@ import time
 import server/members
 import server/saved_state
 import server/store
+import ../share/minutes { minute_of }
 import ./roles { Role }
+import ./stop { Stop, never_ends }
 
 // A form shows the message that follows each `where`.
 pub type UserName = Text
@@ -19,7 +21,14 @@ pub type ShiftCount = Int where 1 <= it <= 4, "A day has from 1 to 4 shifts."
 pub data Line { name: Name, zone: Text, day_start: time.TimeOfDay, shifts: ShiftCount }
 
 // Bottles flow toward a higher `position`. `operators` has the ids of those who report for it.
-pub data Machine { line_id: Text, name: Name, position: Int, operators: List<Text> = [] }
+// A retired machine has been taken off the line, but keeps its place for its past stops.
+pub data Machine {
+  line_id: Text,
+  name: Name,
+  position: Int,
+  operators: List<Text> = [],
+  is_retired: Bool = false,
+} where not is_retired or operators.is_empty()
 
 pub data MachineIndexes { line: store.Index<Text> }
 
@@ -27,11 +36,22 @@ pub MachineIndexes is store.Indexes<Text, Machine> {
   fn add_keys(edit self, _id: Text, machine: Machine) { @line.add(machine.line_id) }
 }
 
+// `ending` has a machine's id and the minute at which each of its stops ends.
+pub data StopIndexes { machine: store.Index<Text>, ending: store.Index<(Text, Int)> }
+
+pub StopIndexes is store.Indexes<Text, Stop> {
+  fn add_keys(edit self, _id: Text, stop: Stop) {
+    @machine.add(stop.machine_id)
+    @ending.add((stop.machine_id, stop.until()))
+  }
+}
+
 pub type State {
   // By user id. Show these to others, and not email addresses.
   pub names: store.Table<Text, UserName> = store.Table(),
   pub lines: store.Table<Text, Line> = store.Table(),  // by id
   pub machines: store.Table<Text, Machine, store.InMemory, MachineIndexes> = store.Table(),
+  pub stops: store.Table<Text, Stop, store.InMemory, StopIndexes> = store.Table(),
 }
 
 pub State is store.Tables
@@ -41,6 +61,40 @@ pub fn State.machines_of(self, line_id: Str) -> List<(Text, Machine)> {
   var found = @machines.all_with_key(it => it.line, line_id).to_list()
   found.sort_by(((_, machine)) => machine.position)
   found
+}
+
+// The stop that a machine is in now, with its id.
+pub fn State.open_stop(self, machine_id: Str) -> (Text, Stop)? {
+  @stops.all_with_key(it => it.ending, (machine_id, never_ends)).to_list().pop()
+}
+
+// Returns another stop of the same machine that shares a minute with this one, if there's any.
+pub fn State.clash(self, id: Str, stop: Stop) -> Stop? {
+  claim (result is none) == every other_id: Text {
+    if other_id != id and @stops.row(other_id) is some(other) {
+      other.machine_id != stop.machine_id or not other.overlaps(stop)
+    }
+  }
+
+  // Only the stops that end after this one begins are read, and those are usually few.
+  ending_later = @stops
+    .all_by(it => it.ending)
+    .after((stop.machine_id, stop.start))
+    .through((stop.machine_id, never_ends))
+  for other_id in ending_later.keys() {
+    other = @stops.get(other_id) else continue
+    if other_id != id and other.machine_id == stop.machine_id and other.overlaps(stop) {
+      return other
+    }
+  }
+
+  none
+}
+
+pub fn State.is_assigned(self, user_id: Str, machine_id: Str) -> Bool {
+  claim result == (@machines.row(machine_id) is some(machine) and machine.operators.has(user_id))
+
+  @machines.get(machine_id) is some(machine) and machine.operators.has(user_id)
 }
 
 pub const database = saved_state.Database<State>.new()
@@ -64,7 +118,7 @@ pub State is saved_state.Stored {
   // This runs after every change, whichever mutation made it. If a rule is broken, nothing is
   // saved.
   fn rules(before: State, after: State, edit tx: saved_state.Tx) {
-    State { names, lines, machines } = after
+    State { names, lines, machines, stops } = after
     is_supervisor = tx.role >= Role.supervisor.rank()
 
     only_own_name = names.all_changes(before.names, (member_id, _, _) => member_id == tx.user_id)
@@ -75,11 +129,41 @@ pub State is saved_state.Stored {
     kept_layout =
       tx.keeps_rule("only a supervisor can set up a line", is_supervisor or is_layout_unchanged)
     proved require kept_layout
+
+    only_own_machines = stops.all_old_rows(
+      before.stops,
+      stop => before.is_assigned(tx.user_id, stop.machine_id),
+    )
+      and stops.all_new_values(
+        before.stops,
+        stop => stop.machine_id,
+        id => before.is_assigned(tx.user_id, id),
+      )
+    kept_own_machines =
+      tx.keeps_rule("operators report only for their own machines", only_own_machines)
+    proved require kept_own_machines
+
+    are_apart = stops.all_changes(before.stops, (id, _, saved) => {
+      stop = saved else return true
+      after.clash(id, stop) is none
+    })
+
+    kept_apart = tx.keeps_rule("a machine's stops never overlap", are_apart)
+    proved require kept_apart
+
+    now = minute_of(tx.now)
+    have_happened = stops.all_changes(before.stops, (_, _, saved) => {
+      stop = saved else return true
+      not stop.is_ahead_of(now)
+    })
+
+    kept_in_the_past = tx.keeps_rule("no stop is reported ahead of time", have_happened)
+    proved require kept_in_the_past
   }
 
   // These are also tested on the rows that a new release starts with.
   fn invariants(before: State, after: State, edit checks: saved_state.Checks) {
-    State { lines, machines, .. } = after
+    State { lines, machines, stops, .. } = after
 
     is_on_a_line = machines.all_new_values(before.machines, it => it.line_id, id => lines.has(id))
       and lines.all_changes(before.lines, (id, _, _) => {
@@ -88,5 +172,13 @@ pub State is saved_state.Stored {
 
     kept_lines = checks.keeps_rule("every machine is on a line", is_on_a_line)
     proved require kept_lines
+
+    has_a_machine = stops.all_new_values(before.stops, it => it.machine_id, id => machines.has(id))
+      and machines.all_changes(before.machines, (id, _, _) => {
+        machines.has(id) or stops.count_by(it => it.machine, id) == 0
+      })
+
+    kept_machines = checks.keeps_rule("a machine that has stops isn't deleted", has_a_machine)
+    proved require kept_machines
   }
 }

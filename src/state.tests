@@ -1,5 +1,6 @@
 // These tests break each rule on purpose. The mutations never do, so nothing else would notice if
 // one were weakened.
+import ../share/minutes { Minute, moment_of }
 
 fn a_line() -> Line {
   Line { name: "Glass", zone: "UTC", day_start: time.TimeOfDay.of(6, 0, 0) else never, shifts: 3 }
@@ -9,18 +10,32 @@ fn a_filler() -> Machine {
   Machine { line_id: "glass", name: "Filler", position: 0, operators: ["ann"] }
 }
 
+fn a_fault(start: Minute, end: Minute?, machine_id: Str = "filler") -> Stop {
+  Stop { machine_id, reason: :fault, start, end, reported_by: "ann" }
+}
+
+// Ann runs the filler, which had a fault from minute 10 to 20, and Bo runs the capper.
 fn sample_state() -> State {
   var sample = State {}
   sample.lines.insert("glass", a_line())
   sample.machines.insert("filler", a_filler())
+  sample.machines.insert("capper", Machine {
+    line_id: "glass",
+    name: "Capper",
+    position: 1,
+    operators: ["bo"],
+  })
+
+  sample.stops.insert("jam", a_fault(10, 20))
   sample
 }
 
-// Returns the rule that stops `user_id` from making this edit. Sue is the only supervisor.
+// Returns the rule that stops `user_id` from making this edit. It's minute 100, and Sue is the only
+// supervisor.
 fn broken_rule(user_id: Str, make_edit: fn(edit State)) -> Text? {
   before = sample_state()
   role = if user_id == "sue" { Role.supervisor } else { Role.operator }
-  var after = copy before, tx = saved_state.fake_tx(user_id, Moment.epoch(), role.rank())
+  var after = copy before, tx = saved_state.fake_tx(user_id, moment_of(100), role.rank())
   make_edit(edit after)
   saved_state.run_rules(before, after, edit tx)
   tx.broken_rule.map(error => "{error.text()}")
@@ -46,4 +61,41 @@ test "every machine is on a line" {
   expect broken_rule("sue", db => db.lines.remove("glass")) == rule
   astray = Machine { ..a_filler(), line_id: "cans" }
   expect broken_rule("sue", db => db.machines.put("filler", astray)) == rule
+}
+
+test "operators report only for their own machines" {
+  rule = "operators report only for their own machines"
+  expect broken_rule("ann", db => db.stops.put("new", a_fault(30, 40))) is none
+  expect broken_rule(each("bo", "sue"), db => db.stops.put("new", a_fault(30, 40))) == rule
+  expect broken_rule("bo", db => db.stops.remove("jam")) == rule
+  moved = a_fault(10, 20, machine_id: "capper")
+  expect broken_rule(each("ann", "bo"), db => db.stops.put("jam", moved)) == rule
+}
+
+test "a machine's stops never overlap" {
+  rule = "a machine's stops never overlap"
+  overlapping =
+    each(a_fault(5, 11), a_fault(19, 25), a_fault(12, 13), a_fault(5, 25), a_fault(5, none))
+  expect broken_rule("ann", db => db.stops.put("new", overlapping)) == rule
+  expect broken_rule("ann", db => db.stops.put("new", each(a_fault(5, 10), a_fault(20, none))))
+    is none
+  expect broken_rule("bo", db => db.stops.put("new", a_fault(10, 20, machine_id: "capper"))) is none
+  expect broken_rule("ann", db => {
+    db.stops.put("first", a_fault(30, none))
+    db.stops.put("second", a_fault(90, 95))
+  }) == rule
+}
+
+test "no stop is reported ahead of time" {
+  rule = "no stop is reported ahead of time"
+  expect broken_rule("ann", db => db.stops.put("new", each(a_fault(99, 100), a_fault(100, none))))
+    is none
+  expect broken_rule("ann", db => db.stops.put("new", each(a_fault(99, 101), a_fault(101, none))))
+    == rule
+}
+
+test "a machine that has stops isn't deleted" {
+  expect broken_rule("sue", db => db.machines.remove("capper")) is none
+  expect broken_rule("sue", db => db.machines.remove("filler"))
+    == "a machine that has stops isn't deleted"
 }

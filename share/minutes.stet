@@ -1,0 +1,9 @@
+// Stops are reported and charged in whole minutes, counted from the start of 1970 in UTC.
+
+// The last minute is in the year 9575, so every Minute has a date.
+pub type Minute = Int where 0 <= it <= 4_000_000_000
+
+// The minute that `moment` falls in, or the nearest that there is.
+pub fn minute_of(moment: Moment) -> Minute { (moment.seconds() / 60).clamp(0, 4_000_000_000) }
+
+pub fn moment_of(minute: Minute) -> Moment { Moment.from_seconds(minute * 60) }

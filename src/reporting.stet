@@ -1,0 +1,59 @@
+// How an operator reports their machine's stops.
+import calls { Seen }
+import server/backend { Tx, User }
+import ../share/minutes { Minute, minute_of }
+import ./access
+import ./state { State }
+import ./stop { Stop }
+import ./tracing { Reason }
+
+// What a machine is doing now. `stop_id` and `reason` are none while it's running.
+pub data Status { machine_id: Text, stop_id: Text? = none, reason: Reason? = none }
+
+pub fn status_of(db: State, machine_id: Str) -> Status {
+  (stop_id, stop) = db.open_stop(machine_id) else return Status { machine_id }
+  Status { machine_id, stop_id, reason: stop.reason }
+}
+
+// Says that a machine has just stopped, is now stopped for another reason, or is running again.
+export mutation set_status(
+  user: User,
+  edit db: State,
+  edit tx: Tx,
+  seen: Seen<Status>,
+  reason: Reason?,
+) {
+  (machine_id, now) = (seen.value.machine_id, minute_of(tx.now))
+  machine = access.machine_to_report_for(db, user, machine_id)
+  status = status_of(db, machine_id)
+  if status.reason == reason { return }
+  seen.check_unchanged(
+    status,
+    message: "Someone else has just reported for {machine.name}. Check it, and press again.",
+  )
+
+  if status.stop_id is some(id) { end_stop(edit db, id, machine_id, now) }
+  if reason is some(why) {
+    (id, stop) =
+      (tx.new_id(), Stop { machine_id, reason: why, start: now, end: none, reported_by: user.id })
+    check_fits(db, id, stop, now)
+    db.stops.insert(id, stop)
+  }
+}
+
+// A stop that ends in the minute that it began has no minutes to charge, so it isn't kept. That
+// also takes back a press of the wrong button.
+fn end_stop(edit db: State, id: Str, machine_id: Str, now: Minute) {
+  stop = db.stops.get(id) else panic("the status was read from this stop")
+  if stop.machine_id != machine_id or stop.end is not none { panic("it's the machine's open stop") }
+  if stop.start >= now { return db.stops.remove(id) }
+
+  ended = Stop { ..stop, end: now }
+  check_fits(db, id, ended, now)
+  db.stops.put(id, ended)
+}
+
+fn check_fits(db: State, id: Str, stop: Stop, now: Minute) {
+  if stop.is_ahead_of(now) { fail calls.invalid("That time hasn't come yet.") }
+  if db.clash(id, stop) is not none { fail calls.invalid("That overlaps another stop.") }
+}
