@@ -4,6 +4,7 @@ import calls
 import server/backend { Staff, User }
 import ./roles { Role }
 import ./state { Line, Machine, State }
+import ./stop { Stop }
 
 pub fn is_supervisor(user: User) -> Bool { user.role >= Role.supervisor.rank() }
 
@@ -42,6 +43,11 @@ pub fn machine_to_report_for(db: State, user: User, id: Str) -> Machine {
   machine = db.machines.get(id) else fail calls.not_found(not_assigned)
   if not is_assigned(user, machine) { fail calls.not_found(not_assigned) }
   machine
+}
+
+pub fn stop_to_change(db: State, user: User, id: Str) -> Stop {
+  if db.stops.get(id) is some(stop) and db.is_assigned(user.id, stop.machine_id) { return stop }
+  fail calls.not_found("That stop has been withdrawn, or its machine isn't assigned to you.")
 }
 
 // A stranger gets the same answer whether or not there's such a machine.

@@ -4,7 +4,9 @@ import server/two_worlds
 import ./account { joined, signed_in }
 import ./machines { add_line }
 import ./main { play }
+import ./past_stops { Report }
 import ./people { invited }
+import ./plant { on_monday }
 
 // This fails if a user can see or change what's another's, or use what's only for staff. It finds
 // each export by itself.
@@ -46,6 +48,9 @@ fn set_up_users(name: Str) -> Customer {
     (invited("clerk-{name}", :supervisor), invited("left-{name}", :supervisor))
   (_, machine_ids) = add_line(admin, "Line of {name}", ["Filler of {name}", "Capper of {name}"])
   admin.send(Server.machines.set_assigned(machine_ids[0], user_id, true))
+  admin.send(Server.machines.move(machine_ids[0], machine_ids[1]))
+  jam = Report { ..on_monday(:fault, "08:10", "08:20"), note: "Jam seen by {name}" }
+  user.send(Server.past_stops.add(machine_ids[0], jam))
   Customer {
     people: [user],
     staff: [copy admin, copy clerk],  // They may see every user's data.

@@ -3,7 +3,9 @@
 import calls { Seen }
 import server/scenarios { TestClient }
 import ./account { signed_in }
+import ./clocks { wall }
 import ./machines { add_line }
+import ./past_stops { Report }
 import ./people { invited }
 import ./stations { Station }
 import ./tracing { Reason }
@@ -52,4 +54,9 @@ pub fn station(operator: TestClient, machine_id: Str) -> Station {
 // Presses one of the machine's buttons, on a screen that's up to date.
 pub fn press(operator: TestClient, machine_id: Str, reason: Reason?) {
   operator.send(Server.reporting.set_status(Seen.of(station(operator, machine_id).status), reason))
+}
+
+// A stop on the scene's first day, between two times such as "08:10".
+pub fn on_monday(reason: Reason, start: Str, end: Str) -> Report {
+  Report { reason, start: wall("2027-03-01T{start}"), end: wall("2027-03-01T{end}") }
 }

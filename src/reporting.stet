@@ -3,6 +3,7 @@ import calls { Seen }
 import server/backend { Tx, User }
 import ../share/minutes { Minute, minute_of }
 import ./access
+import ./clocks
 import ./state { State }
 import ./stop { Stop }
 import ./tracing { Reason }
@@ -53,7 +54,25 @@ fn end_stop(edit db: State, id: Str, machine_id: Str, now: Minute) {
   db.stops.put(id, ended)
 }
 
-fn check_fits(db: State, id: Str, stop: Stop, now: Minute) {
-  if stop.is_ahead_of(now) { fail calls.invalid("That time hasn't come yet.") }
-  if db.clash(id, stop) is not none { fail calls.invalid("That overlaps another stop.") }
+// Refuses a stop that's ahead of time, or that overlaps another.
+pub fn check_fits(db: State, id: Str, stop: Stop, now: Minute) {
+  if stop.is_ahead_of(now) {
+    fail calls.invalid(
+      "That time hasn't come yet.",
+      field: if stop.start > now { "start" } else { "end" },
+    )
+  }
+
+  if db.clash(id, stop) is some(other) {
+    fail calls.invalid(
+      "This machine already has a stop {times_of(db, other)}. Its stops can't overlap."
+    )
+  }
+}
+
+fn times_of(db: State, stop: Stop) -> Text {
+  line_zone = clocks.zone_at(db, stop.machine_id)
+  start = clocks.describe(line_zone, stop.start)
+  end = stop.end else return "that began {start} and is still going on"
+  "from {start} to {clocks.describe(line_zone, end)}"
 }

@@ -5,6 +5,7 @@ import ./account
 import ./account_mail
 import ./lines
 import ./machines
+import ./past_stops
 import ./people
 import ./reporting
 import ./reset
@@ -23,6 +24,7 @@ pub fn add(edit router: backend.Router) {
   account.add_routes(edit router)
   lines.add_routes(edit router)
   machines.add_routes(edit router)
+  past_stops.add_routes(edit router)
   people.add_routes(edit router)
   reporting.add_routes(edit router)
   reset.add_routes(edit router)

@@ -63,6 +63,17 @@ pub fn State.machines_of(self, line_id: Str) -> List<(Text, Machine)> {
   found
 }
 
+// The line that a saved machine is on, with its id.
+pub fn State.line_of(self, machine_id: Str) -> (Text, Line) {
+  id = @machines.get(machine_id)?.line_id else panic("the caller has found this machine")
+  (id, @lines.get(id) else panic("every machine is on a line"))
+}
+
+// A machine's newest stops with their ids, the newest first.
+pub fn State.latest_stops(self, machine_id: Str, count: Int) -> List<(Text, Stop)> {
+  @stops.all_by(it => it.ending).under(machine_id).reversed().limit(count).to_list()
+}
+
 // The stop that a machine is in now, with its id.
 pub fn State.open_stop(self, machine_id: Str) -> (Text, Stop)? {
   @stops.all_with_key(it => it.ending, (machine_id, never_ends)).to_list().pop()

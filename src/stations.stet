@@ -1,8 +1,11 @@
 // What an operator sees of their own machines.
+import zone { LocalTime }
 import server/backend { Now, User }
 import ../share/minutes { Minute, minute_of }
 import ./access
+import ./clocks
 import ./flow { MachineNow }
+import ./past_stops { ReportedStop }
 import ./reporting { Status }
 import ./state { State }
 
@@ -13,11 +16,19 @@ pub data Station {
   machine: MachineNow,
   status: Status,
   now: Minute,
+  wall_clock: LocalTime,
+  latest: List<LatestStop>,
 }
 
+pub data LatestStop { stop: ReportedStop, minutes: Int }
+
+const latest_count = 5
+
 export query mine(user: User, now: Now, db: State) -> List<Station> {
+  minute = minute_of(now)
   var stations = List<Station>()
   for (line_id, line) in access.lines(db, user) {
+    line_zone = clocks.zone_of(line)
     for machine in flow.of_line(db, line_id) {
       if not db.is_assigned(user.id, machine.id) { continue }
       stations.push(Station {
@@ -26,7 +37,12 @@ export query mine(user: User, now: Now, db: State) -> List<Station> {
         zone: line.zone,
         machine,
         status: reporting.status_of(db, machine.id),
-        now: minute_of(now),
+        now: minute,
+        wall_clock: clocks.local(line_zone, minute),
+        latest: db.latest_stops(machine.id, latest_count).map(((id, stop)) => LatestStop {
+          stop: ReportedStop { id, report: past_stops.report_of(stop, line_zone) },
+          minutes: stop.minutes(minute),
+        }),
       })
     }
   }

@@ -33,3 +33,6 @@ pub fn Stop.overlaps(self, other: Stop) -> Bool {
 }
 
 pub fn Stop.is_ahead_of(self, now: Minute) -> Bool { @start > now or (@end else now) > now }
+
+// How long it lasted, or has lasted so far.
+pub fn Stop.minutes(self, now: Minute) -> Int { (@end else max(now, @start)) - @start }

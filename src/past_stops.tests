@@ -1,0 +1,133 @@
+import tasks
+import server/scenarios { TestClient, wait }
+import ./clocks { wall }
+import ./lines { usual_settings }
+import ./main { play }
+import ./plant { on_monday, press, small_plant, station }
+import ./machines
+
+with scenarios
+
+fn latest(operator: TestClient, machine_id: Str) -> List<ReportedStop> {
+  station(operator, machine_id).latest.map(it => it.stop)
+}
+
+test "a stop may touch another, but one that overlaps is refused and told which" {
+  play(() => {
+    plant = small_plant()
+    for report in [on_monday(:fault, "08:10", "08:20"), on_monday(:no_room, "08:20", "08:25")] {
+      plant.ann.send(Server.past_stops.add(plant.filler, report))
+    }
+
+    expect plant.ann.send(
+      Server.past_stops.add(plant.filler, on_monday(:no_bottles, "08:00", "08:11"))
+    ) fails e
+      and e.message
+        == "This machine already has a stop from Mon 1 Mar, 08:10 to Mon 1 Mar, 08:20. Its stops can't overlap."
+    newest = copy latest(plant.ann, plant.filler)[0]
+    earlier = Edit.of(newest.report, on_monday(:no_room, "08:19", "08:25"))
+    expect plant.ann.send(Server.past_stops.correct(newest.id, earlier)) fails e
+      and e.message.contains("can't overlap")
+    expect latest(plant.ann, plant.filler).size == 2
+  })
+}
+
+test "times that can't be right are refused" {
+  play(() => {
+    plant = small_plant()
+    (report, why) = each(
+      (on_monday(:fault, "08:20", "08:10"), "at least a minute after"),
+      (on_monday(:fault, "08:20", "08:20"), "at least a minute after"),
+      (on_monday(:fault, "08:20", "09:30"), "hasn't come yet"),
+      (Report { reason: :fault, start: wall("9999-12-31T23:59"), end: none }, "hasn't come yet"),
+      (Report { reason: :fault, start: wall("2027-01-29T08:00"), end: none }, "over 31 days ago"),
+      (Report { reason: :fault, start: wall("0027-03-01T08:00"), end: none }, "over 31 days ago"),
+    )
+    expect plant.ann.send(Server.past_stops.add(plant.filler, report)) fails e
+      and e.message.contains(why)
+  })
+}
+
+test "times are read by the line's own clocks" {
+  play(() => {
+    plant = small_plant()
+    in_tokyo = Edit.of(usual_settings("Glass"), lines.Settings {
+      ..usual_settings("Glass"),
+      zone: "Asia/Tokyo",
+    })
+
+    _ = plant.admin.send(Server.lines.update(plant.line, in_tokyo))
+    plant.ann.send(Server.past_stops.add(plant.filler, Report {
+      reason: :fault,
+      start: wall("2027-03-01T17:45"),
+      end: none,
+    }))
+
+    filler = station(plant.ann, plant.filler)
+    expect filler.machine.since == filler.now - 15
+  })
+}
+
+test "only the machine's operators can add, correct or withdraw its stops" {
+  play(() => {
+    plant = small_plant()
+    plant.ann.send(Server.past_stops.add(plant.filler, on_monday(:fault, "08:10", "08:20")))
+    stop = copy latest(plant.ann, plant.filler)[0]
+    change = Edit.of(stop.report, on_monday(:no_room, "08:10", "08:20"))
+    for other in [copy plant.bo, copy plant.admin] {
+      expect other.send(
+        Server.past_stops.add(plant.filler, on_monday(:fault, "07:00", "07:05"))
+      ) fails _
+      expect other.send(Server.past_stops.correct(stop.id, change)) fails e and e.kind is :not_found
+      expect other.send(Server.past_stops.withdraw(Seen.of(stop))) fails e and e.kind is :not_found
+    }
+
+    plant.admin.send(Server.machines.set_assigned(plant.filler, plant.bo_id, true))
+    _ = plant.bo.send(Server.past_stops.correct(stop.id, change))
+
+    // Ann's screen still shows the stop as it was.
+    expect plant.ann.send(Server.past_stops.withdraw(Seen.of(stop))) fails e
+      and e.code == "changed_elsewhere"
+    plant.ann.send(Server.past_stops.withdraw(Seen.of(latest(plant.ann, plant.filler)[0])))
+    expect latest(plant.ann, plant.filler).is_empty()
+  })
+}
+
+test "a stop that's over within its first minute isn't kept" {
+  play(() => {
+    plant = small_plant()
+    press(plant.ann, plant.filler, :fault)
+    press(plant.ann, plant.filler, :no_room)
+    wait(3m)
+    press(plant.ann, plant.filler, none)
+    expect latest(plant.ann, plant.filler).map(it => it.report)
+      == [on_monday(:no_room, "09:00", "09:03")]
+  })
+}
+
+test "of four overlapping reports that arrive together, just one is saved" {
+  play(() => {
+    plant = small_plant()
+    simulate(only: [], () => {
+      replies = tasks.map_index(4, i => {
+        plant.ann.post_call(
+          Server.past_stops.add(plant.filler, on_monday(:fault, "08:0{i}", "08:1{i}"))
+        )
+      })
+
+      expect replies.count(reply => reply.contains("can't overlap")) == 3
+      expect latest(plant.ann, plant.filler).size == 1
+    })
+  })
+}
+
+test "a report that's sent again after a crash is saved once, and isn't refused" {
+  play(() => {
+    plant = small_plant()
+    same_call = plant.ann.with_header("idempotency-key", "jam")
+    adding = Server.past_stops.add(plant.filler, on_monday(:fault, "08:10", "08:20"))
+    _ = simulate(() => same_call.post_call(adding))
+    same_call.send(adding)
+    expect latest(plant.ann, plant.filler).size == 1
+  })
+}
