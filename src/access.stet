@@ -2,8 +2,9 @@
 // test the user themselves. An export that takes `Staff` is only for supervisors.
 import calls
 import server/backend { Staff, User }
+import server/private_rows { Private }
 import ./roles { Role }
-import ./state { Line, Machine, State }
+import ./state { Correction, Line, Machine, State }
 import ./stop { Stop }
 
 pub fn is_supervisor(user: User) -> Bool { user.role >= Role.supervisor.rank() }
@@ -52,3 +53,11 @@ pub fn stop_to_change(db: State, user: User, id: Str) -> Stop {
 
 // A stranger gets the same answer whether or not there's such a machine.
 const not_assigned = "That machine isn't assigned to you. Ask your supervisor if it should be."
+
+// Returns none if the correction is someone else's, unless `user` is a supervisor.
+pub fn correction(user: User, stored: Private<Correction>) -> read Correction? {
+  from stored
+  claim (result is not none) == (stored.owner == user.id or user.role >= Role.supervisor.rank())
+
+  stored.read(private_rows.read_as(if is_supervisor(user) { stored.owner } else { user.id }))
+}

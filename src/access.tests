@@ -1,3 +1,4 @@
+import calls { Edit }
 import server/access_test { Customer }
 import server/scenarios { anonymous }
 import server/two_worlds
@@ -6,7 +7,7 @@ import ./machines { add_line }
 import ./main { play }
 import ./past_stops { Report }
 import ./people { invited }
-import ./plant { on_monday }
+import ./plant { on_monday, small_plant, station }
 
 // This fails if a user can see or change what's another's, or use what's only for staff. It finds
 // each export by itself.
@@ -33,6 +34,25 @@ test "only a supervisor can tell what an operator's email address is" with scena
   })
 }
 
+test "an operator can't tell what happens on a line where they have no machine" with scenarios {
+  set_time_limit(5m)
+  two_worlds.run(play, worlds => {
+    (plant, (cy, cy_id)) = (small_plant(), invited("cy"))
+    (_, cans) = add_line(plant.admin, "Cans", ["Seamer"])
+    plant.admin.send(Server.machines.set_assigned(cans[0], cy_id, true))
+    (jam, wait) = (on_monday(:fault, "08:10", "08:20"), on_monday(:no_room, "08:00", "08:30"))
+    _ = worlds.secretly_either(
+      owner: plant.ann,
+      outsiders: [copy cy, anonymous()],
+      () => plant.ann.post_call(Server.past_stops.add(plant.filler, jam)),
+      () => plant.ann.post_call(Server.past_stops.add(plant.filler, wait)),
+    )
+
+    // This would overlap one of the two, so the refusal mustn't say that.
+    _ = cy.post_call(Server.past_stops.add(plant.filler, on_monday(:fault, "08:00", "08:05")))
+  })
+}
+
 // List what a lower role may use after `except`, so that a route that's added later is refused too.
 const only_for_admins = """
   /_calls/people/* except /_calls/people/list /_calls/people/invite /_calls/people/withdraw
@@ -51,6 +71,12 @@ fn set_up_users(name: Str) -> Customer {
   admin.send(Server.machines.move(machine_ids[0], machine_ids[1]))
   jam = Report { ..on_monday(:fault, "08:10", "08:20"), note: "Jam seen by {name}" }
   user.send(Server.past_stops.add(machine_ids[0], jam))
+  stop_id = copy station(user, machine_ids[0]).latest[0].stop.id
+  _ = user.send(Server.past_stops.correct(stop_id, Edit.of(jam, Report {
+    ..jam,
+    reason: :no_room,
+  })))
+
   Customer {
     people: [user],
     staff: [copy admin, copy clerk],  // They may see every user's data.

@@ -5,6 +5,7 @@ import server/backend { Tx, User }
 import ../share/minutes { Minute, minute_of }
 import ./access
 import ./clocks
+import ./corrections
 import ./reporting
 import ./state { State }
 import ./stop { Note, Stop }
@@ -56,11 +57,12 @@ export mutation correct(
   (start, end) = read_times(report, saved, line_zone, now)
   stop = Stop { ..saved, reason: report.reason, start, end, note: report.note }
   reporting.check_fits(db, id, stop, now)
+  corrections.record(edit db, tx, id, saved, stop)
   db.stops.put(id, stop)
   report_of(stop, line_zone)
 }
 
-export mutation withdraw(user: User, edit db: State, seen: Seen<ReportedStop>) {
+export mutation withdraw(user: User, edit db: State, edit tx: Tx, seen: Seen<ReportedStop>) {
   id = seen.value.id
   saved = access.stop_to_change(db, user, id)
   seen.check_unchanged(ReportedStop {
@@ -68,6 +70,7 @@ export mutation withdraw(user: User, edit db: State, seen: Seen<ReportedStop>) {
     report: report_of(saved, clocks.zone_at(db, saved.machine_id)),
   })
 
+  corrections.record(edit db, tx, id, saved, none)
   db.stops.remove(id)
 }
 

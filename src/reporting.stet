@@ -33,12 +33,13 @@ export mutation set_status(
     message: "Someone else has just reported for {machine.name}. Check it, and press again.",
   )
 
+  next_id = tx.new_id()
+  if db.stops.has(next_id) { panic("a new id isn't in use") }
   if status.stop_id is some(id) { end_stop(edit db, id, machine_id, now) }
   if reason is some(why) {
-    (id, stop) =
-      (tx.new_id(), Stop { machine_id, reason: why, start: now, end: none, reported_by: user.id })
-    check_fits(db, id, stop, now)
-    db.stops.insert(id, stop)
+    stop = Stop { machine_id, reason: why, start: now, end: none, reported_by: user.id }
+    check_fits(db, next_id, stop, now)
+    db.stops.insert(next_id, stop)
   }
 }
 

@@ -2,6 +2,7 @@
 // synced to a log on disk before the reply is sent.
 import time
 import server/members
+import server/private_rows { Private }
 import server/saved_state
 import server/store
 import ../share/minutes { minute_of }
@@ -46,12 +47,30 @@ pub StopIndexes is store.Indexes<Text, Stop> {
   }
 }
 
+// A stop as it was, and what someone made of it. `became` is none if they withdrew it.
+pub data Correction { line_id: Text, at: Moment, was: Stop, became: Stop? }
+
+pub data CorrectionIndexes { line: store.Index<(Text, Moment)> }
+
+pub CorrectionIndexes is store.Indexes<(Text, Int), Private<Correction>> {
+  fn add_keys(edit self, _key: (Text, Int), stored: Private<Correction>) {
+    correction = copy stored.read_for_index(@line)
+    @line.add((correction.line_id, correction.at))
+  }
+}
+
 pub type State {
   // By user id. Show these to others, and not email addresses.
   pub names: store.Table<Text, UserName> = store.Table(),
   pub lines: store.Table<Text, Line> = store.Table(),  // by id
   pub machines: store.Table<Text, Machine, store.InMemory, MachineIndexes> = store.Table(),
   pub stops: store.Table<Text, Stop, store.InMemory, StopIndexes> = store.Table(),
+
+  // The key is a stop's id and a count from 0, and the owner is whoever made the correction.
+  pub corrections: store.Table<(
+    Text,
+    Int,
+  ), Private<Correction>, store.InMemory, CorrectionIndexes> = store.Table(),
 }
 
 pub State is store.Tables
@@ -102,6 +121,10 @@ pub fn State.clash(self, id: Str, stop: Stop) -> Stop? {
   none
 }
 
+pub fn State.next_correction(self, stop_id: Str) -> (Text, Int) {
+  (stop_id, @corrections.count_under(stop_id))
+}
+
 pub fn State.is_assigned(self, user_id: Str, machine_id: Str) -> Bool {
   claim result == (@machines.row(machine_id) is some(machine) and machine.operators.has(user_id))
 
@@ -129,7 +152,7 @@ pub State is saved_state.Stored {
   // This runs after every change, whichever mutation made it. If a rule is broken, nothing is
   // saved.
   fn rules(before: State, after: State, edit tx: saved_state.Tx) {
-    State { names, lines, machines, stops } = after
+    State { names, lines, machines, stops, corrections } = after
     is_supervisor = tx.role >= Role.supervisor.rank()
 
     only_own_name = names.all_changes(before.names, (member_id, _, _) => member_id == tx.user_id)
@@ -170,6 +193,22 @@ pub State is saved_state.Stored {
 
     kept_in_the_past = tx.keeps_rule("no stop is reported ahead of time", have_happened)
     proved require kept_in_the_past
+
+    is_on_record = stops.all_changes(before.stops, (id, previous, became) => {
+      was = previous else return true
+      if not was.needs_correction(became, now) { return true }
+      stored = corrections.get(before.next_correction(id)) else return false
+      stored.read(private_rows.read_as(tx.user_id)) is some(correction)
+        and correction.was == was
+        and correction.became == became
+    })
+
+    kept_on_record = tx.keeps_rule("no stop is changed or withdrawn unnoticed", is_on_record)
+    proved require kept_on_record
+
+    is_record_fixed = corrections.all_old_rows(before.corrections, _ => false)
+    kept_record = tx.keeps_rule("a correction is never changed", is_record_fixed)
+    proved require kept_record
   }
 
   // These are also tested on the rows that a new release starts with.

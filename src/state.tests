@@ -14,6 +14,10 @@ fn a_fault(start: Minute, end: Minute?, machine_id: Str = "filler") -> Stop {
   Stop { machine_id, reason: :fault, start, end, reported_by: "ann" }
 }
 
+fn withdrawal_of(was: Stop) -> Correction {
+  Correction { line_id: "glass", at: moment_of(50), was, became: none }
+}
+
 // Ann runs the filler, which had a fault from minute 10 to 20, and Bo runs the capper.
 fn sample_state() -> State {
   var sample = State {}
@@ -27,6 +31,11 @@ fn sample_state() -> State {
   })
 
   sample.stops.insert("jam", a_fault(10, 20))
+  sample.corrections.insert(("jam", 0), Private("ann", Correction {
+    ..withdrawal_of(a_fault(10, 15)),
+    became: a_fault(10, 20),
+  }))
+
   sample
 }
 
@@ -98,4 +107,24 @@ test "a machine that has stops isn't deleted" {
   expect broken_rule("sue", db => db.machines.remove("capper")) is none
   expect broken_rule("sue", db => db.machines.remove("filler"))
     == "a machine that has stops isn't deleted"
+}
+
+fn withdraw_jam(edit db: State, by: Str, was: Stop) {
+  db.stops.remove("jam")
+  db.corrections.insert(("jam", 1), Private(by, withdrawal_of(was)))
+}
+
+test "no stop is changed or withdrawn unnoticed" {
+  rule = "no stop is changed or withdrawn unnoticed"
+  changed = each(a_fault(11, 20), a_fault(10, 100), Stop { ..a_fault(10, 20), reason: :no_room })
+  expect broken_rule("ann", db => db.stops.put("jam", changed)) == rule
+  expect broken_rule("ann", db => db.stops.remove("jam")) == rule
+  expect broken_rule("ann", db => withdraw_jam(edit db, "ann", a_fault(10, 20))) is none
+  expect broken_rule("ann", db => withdraw_jam(edit db, "bo", a_fault(10, 20))) == rule
+  expect broken_rule("ann", db => withdraw_jam(edit db, "ann", a_fault(10, 11))) == rule
+}
+
+test "a correction is never changed" {
+  expect broken_rule(each("ann", "sue"), db => db.corrections.remove(("jam", 0)))
+    == "a correction is never changed"
 }

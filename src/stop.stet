@@ -36,3 +36,24 @@ pub fn Stop.is_ahead_of(self, now: Minute) -> Bool { @start > now or (@end else 
 
 // How long it lasted, or has lasted so far.
 pub fn Stop.minutes(self, now: Minute) -> Int { (@end else max(now, @start)) - @start }
+
+// Whether changing it to `became`, or withdrawing it, has to be put on record. It needn't be if
+// that only ends it now or gives it its first note, or takes back a stop from this very minute.
+pub fn Stop.needs_correction(self, became: Stop?, now: Minute) -> Bool {
+  // No minute that has already passed changes hands without a record.
+  claim if not result {
+    every minute in 0..now {
+      match became {
+        some(stop) => stop.covers(minute) == @covers(minute)
+          and stop.reason == @reason
+          and stop.machine_id == @machine_id
+        none => not @covers(minute)
+      }
+    }
+  }
+
+  stop = became else return @start < now
+  end = if @end is none and stop.end == now { stop.end } else { @end }
+  note = if @note.is_empty() { stop.note } else { @note }
+  stop != Stop { ..self, end, note }
+}

@@ -1,0 +1,45 @@
+import calls { Edit, Seen }
+import server/scenarios { wait }
+import ./machines
+import ./main { play }
+import ./past_stops { Report }
+import ./plant { on_monday, press, small_plant, station }
+
+with scenarios
+
+test "a supervisor sees every correction, and an operator only their own" {
+  play(() => {
+    plant = small_plant()
+    plant.admin.send(Server.machines.set_assigned(plant.filler, plant.bo_id, true))
+    plant.ann.send(Server.past_stops.add(plant.filler, on_monday(:fault, "08:10", "08:20")))
+    jam = copy station(plant.ann, plant.filler).latest[0].stop
+    relabeling = Edit.of(jam.report, on_monday(:no_room, "08:10", "08:20"))
+    _ = plant.ann.send(Server.past_stops.correct(jam.id, relabeling))
+    wait(1m)
+    plant.bo.send(
+      Server.past_stops.withdraw(Seen.of(station(plant.bo, plant.filler).latest[0].stop))
+    )
+
+    log = Server.corrections.of_line(plant.line)
+    expect plant.admin.send(log).corrections
+        .map(it => (it.person, it.was.reason, it.became?.reason))
+      == [("bo", :no_room, none), ("ann", :fault, :no_room)]
+    expect plant.ann.send(log).corrections.map(it => it.person) == ["ann"]
+  })
+}
+
+test "ending a stop or giving it a first note is no correction, but rewording the note is" {
+  play(() => {
+    plant = small_plant()
+    press(plant.ann, plant.filler, :fault)
+    wait(2m)
+    press(plant.ann, plant.filler, none)
+    for corrections, note in ["Valve 7", "Valve 9"] {
+      stop = copy station(plant.ann, plant.filler).latest[0].stop
+      noting = Edit.of(stop.report, Report { ..stop.report, note })
+      _ = plant.ann.send(Server.past_stops.correct(stop.id, noting))
+      expect plant.admin.send(Server.corrections.of_line(plant.line)).corrections.size
+        == corrections
+    }
+  })
+}
