@@ -19,21 +19,13 @@ pub fn of_line(db: State, line_id: Str) -> List<MachineNow> {
   machines = db.machines_of(line_id).filter(((_, machine)) => not machine.is_retired)
   stops = machines.map(((id, _)) => db.open_stop(id).map(row => row.1))
   snapshot = Snapshot { machines: stops.map(stop => stop?.reason) }
-  var flow = List<MachineNow>()
-  for place, (id, machine) in machines {
-    flow.push(MachineNow {
-      id,
-      name: machine.name,
-      reason: stops[place]?.reason,
-      since: stops[place]?.start,
-      culprit: snapshot.culprit(place).map(found => machines[found].1.name),
-      holding_up: [],
-    })
-  }
-
-  for place, (_, machine) in machines {
-    if snapshot.culprit(place) is some(found) { flow[found].holding_up.push(machine.name) }
-  }
-
-  flow
+  names: List<Text> = machines.map(((_, machine)) => machine.name)
+  List.filled_by(machines.size, place => MachineNow {
+    id: machines[place].0,
+    name: names[place],
+    reason: stops[place]?.reason,
+    since: stops[place]?.start,
+    culprit: snapshot.culprit(place).map(found => names[found]),
+    holding_up: snapshot.waiting_for(place).map(waiting => names[waiting]),
+  })
 }

@@ -60,3 +60,37 @@ pub fn press(operator: TestClient, machine_id: Str, reason: Reason?) {
 pub fn on_monday(reason: Reason, start: Str, end: Str) -> Report {
   Report { reason, start: wall("2027-03-01T{start}"), end: wall("2027-03-01T{end}") }
 }
+
+// Three faults in the shift that began at 06:00. Worked out by hand:
+// - The capper's keeps the filler waiting for 10 minutes, the rinser for 8 and the packer for 11.
+//   The packer then waits 3 more, which are unexplained.
+// - The rinser's keeps the capper waiting from 08:02 to 08:20, which is 18 minutes. But for 5 of
+//   those the filler has a fault too, and is nearer. The filler also waits 4 minutes for the
+//   rinser.
+// - The packer has no room for 6 minutes, and nothing is downstream of it.
+pub fn bad_morning() -> Plant {
+  plant = small_plant()
+  for (machine_id, report) in [
+    (plant.filler, on_monday(:no_room, "07:02", "07:12")),
+    (plant.rinser, on_monday(:no_room, "07:04", "07:12")),
+    (plant.rinser, on_monday(:fault, "08:00", "08:25")),
+    (plant.filler, on_monday(:no_bottles, "08:01", "08:05")),
+    (plant.filler, on_monday(:fault, "08:05", "08:10")),
+  ] {
+    plant.ann.send(Server.past_stops.add(machine_id, report))
+  }
+
+  for (machine_id, report) in [
+    (
+      plant.capper,
+      Report { ..on_monday(:fault, "07:00", "07:12"), note: "Caps jammed in the chute" },
+    ),
+    (plant.packer, on_monday(:no_bottles, "07:01", "07:15")),
+    (plant.capper, on_monday(:no_bottles, "08:02", "08:20")),
+    (plant.packer, on_monday(:no_room, "08:40", "08:46")),
+  ] {
+    plant.bo.send(Server.past_stops.add(machine_id, report))
+  }
+
+  plant
+}

@@ -5,7 +5,7 @@ import server/members
 import server/private_rows { Private }
 import server/saved_state
 import server/store
-import ../share/minutes { minute_of }
+import ../share/minutes { Minute, minute_of }
 import ./roles { Role }
 import ./stop { Stop, never_ends }
 
@@ -91,6 +91,23 @@ pub fn State.line_of(self, machine_id: Str) -> (Text, Line) {
 // A machine's newest stops with their ids, the newest first.
 pub fn State.latest_stops(self, machine_id: Str, count: Int) -> List<(Text, Stop)> {
   @stops.all_by(it => it.ending).under(machine_id).reversed().limit(count).to_list()
+}
+
+// A machine's stops that have a minute from `start` up to `end`, the earliest first.
+pub fn State.stops_between(
+  self,
+  machine_id: Str,
+  start: Minute,
+  end: Minute,
+) -> List<(Text, Stop)> {
+  var found = List<(Text, Stop)>()
+  for row in @stops.all_by(it => it.ending).under(machine_id).after((machine_id, start)) {
+    // Stops don't overlap, so the rest begin later still.
+    if row.value().start >= end { break }
+    found.push((row.key(), row.value()))
+  }
+
+  found
 }
 
 // The stop that a machine is in now, with its id.

@@ -59,6 +59,16 @@ pub fn Snapshot.culprit(self, place: Size) -> Size? {
   none
 }
 
+// The places of the machines that are waiting because of this one's fault.
+pub fn Snapshot.waiting_for(self, blamed: Size) -> List<Size> {
+  var places = List<Size>()
+  for place in 0..@machines.size {
+    if @culprit(place) == blamed { places.push(place) }
+  }
+
+  places
+}
+
 // ## Adding up
 
 // `caused` has the waiting minutes that were charged to each machine.
