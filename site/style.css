@@ -3,6 +3,15 @@
 /* Bottle green and steel, which leaves red, amber and blue to the three kinds of stop. */
 @palette { color: #14684f; gray: cool }
 
+/* Each kind of stop has a color. Whatever has its class can use that as a fill, a wash or text. */
+.fault { --kind: #d92d20; --kind-ink: #fff; --kind-text: light-dark(#b42318, #ff9c92) }
+.no-bottles { --kind: #f5a623; --kind-ink: #301c00; --kind-text: light-dark(#8a5200, #f8c468) }
+.no-room { --kind: #2570d4; --kind-ink: #fff; --kind-text: light-dark(#1b59ad, #93bdf8) }
+.running { --kind: #17805c; --kind-ink: #fff; --kind-text: light-dark(#136c4d, #6fd6ad) }
+.fault, .no-bottles, .no-room, .running { --kind-wash: color-mix(in oklab, var(--kind) 13%, var(--card)) }
+.badge.reason { color: var(--kind-text); background: var(--kind-wash) }
+
+.field-pair { display: grid; grid-template-columns: repeat(auto-fit, minmax(min(12rem, 100%), 1fr)); gap: 1rem }
 .me { display: flex; align-items: center; gap: 0.5rem; color: inherit; text-decoration: none }
 .short-form { max-width: 28rem }
 

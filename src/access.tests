@@ -81,8 +81,8 @@ fn set_up_users(name: Str) -> Customer {
     people: [user],
     staff: [copy admin, copy clerk],  // They may see every user's data.
     staff_only: [
-      "/_calls/people/*", "/_calls/lines/add", "/_calls/lines/update", "/_calls/lines/delete",
-      "/_calls/machines/*",
+      "/_calls/people/*", "/_calls/lines/add", "/_calls/lines/zones", "/_calls/lines/update",
+      "/_calls/lines/delete", "/_calls/machines/*",
     ],
     refused: [(signed_out, "/_calls/account/my_name"), (clerk, only_for_admins)],
     leavers: [(leaver, admin.new_call(Server.people.set_disabled(leaver_id, true)))],

@@ -46,8 +46,13 @@ export query traced(
     scale,
     period,
     ticks: periods.ticks(period, clocks.zone_of(line)),
-    findings: findings.of_period(logs_of(db, line_id, period), period, minute),
+    findings: findings_of(db, line_id, period, minute),
   }
+}
+
+// The caller has to check that the user may see this line.
+pub fn findings_of(db: State, line_id: Str, period: Period, now: Minute) -> Findings {
+  findings.of_period(logs_of(db, line_id, period), period, now)
 }
 
 // A retired machine has a lane only while it had stops.

@@ -1,20 +1,45 @@
 // The plant's lines, and their names, clocks and shifts.
 import calls { Edit }
+import text_search
 import time
 import tzdata
 import unicode
-import server/backend { Staff, Tx, User }
+import server/backend { Now, Staff, Tx, User }
+import ../share/minutes { minute_of }
 import ./access
+import ./board
+import ./findings { Rank }
+import ./flow { MachineNow }
+import ./periods
 import ./state { Line, State }
 
 pub type Name = state.Name
 pub type ShiftCount = state.ShiftCount
 
 pub data Settings { name: Name, zone: Text, day_start: time.TimeOfDay, shifts: ShiftCount }
-pub data ListedLine { key id: Text, name: Text }
 
-export query list(user: User, db: State) -> List<ListedLine> {
-  access.lines(db, user).map(((id, line)) => ListedLine { id, name: line.name })
+// `worst` is the machine that has caused the most waiting this shift, if any has.
+pub data ListedLine { key id: Text, name: Text, machines: List<MachineNow>, worst: Rank? }
+
+export query list(user: User, now: Now, db: State) -> List<ListedLine> {
+  access.lines(db, user).map(((id, line)) => {
+    shift = periods.around(line, :shift, minute_of(now))
+    ranking = board.findings_of(db, id, shift, minute_of(now)).ranking
+    ListedLine {
+      id,
+      name: line.name,
+      machines: flow.of_line(db, id),
+      worst: ranking.first_where(rank => rank.caused > 0),
+    }
+  })
+}
+
+// The first few time zones that have `typed` in their names.
+export query zones(_: Staff, typed: Text) -> List<Text> {
+  wanted = typed.trim().replace(" ", "_")
+  var names = tzdata.names().filter(name => text_search.contains(name, wanted))
+  names.truncate(20)
+  names
 }
 
 // Returns the new line's id.

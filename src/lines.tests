@@ -1,7 +1,9 @@
-import test_tabs { css }
-import server/scenarios
-import ./account { joined, signed_in }
+import test_tabs { css, open_blank_tab }
+import server/scenarios { wait }
+import ./account { joined, sign_in_by_form, signed_in }
 import ./main { play }
+import ./plant { bad_morning, press }
+import ./machines
 
 with scenarios
 
@@ -29,5 +31,47 @@ test "a supervisor sees every line, and an operator can't add one" with test_tab
     expect admin.open_tab("/").texts(css("main h2")) == ["Glass", "Cans"]
     expect ann.send(Server.lines.list()).is_empty()
     expect ann.send(Server.lines.add(usual_settings("Kegs"))) fails e and e.kind is :forbidden
+  })
+}
+
+test "a line's card shows each machine as it is now, and the shift's worst" with test_tabs {
+  play(() => {
+    plant = bad_morning()
+    tab = plant.admin.open_tab("/")
+    expect tab.is_visible("Capper has caused the most waiting this shift: 29 min")
+
+    press(plant.ann, plant.rinser, :no_bottles)
+    press(plant.ann, plant.filler, :fault)
+    press(plant.bo, plant.packer, :no_bottles)
+    wait(3s)
+    expect tab.texts(css(".flow-strip strong")) == ["Rinser", "Filler", "Capper", "Packer"]
+    expect tab.texts(css(".flow-strip span")) == ["No bottles", "Fault", "Running", "No bottles"]
+    expect tab.texts(css(".flow-strip small"))
+      == ["Unexplained", "Holding up 1", "", "Waiting for Filler"]
+  })
+}
+
+test "a supervisor adds a line, which starts in their own time zone" with test_tabs {
+  play(() => {
+    admin = signed_in("admin")
+    tab = open_blank_tab()
+    tab.set_time_zone("Europe/Berlin")
+    tab.visit("/")
+    sign_in_by_form(tab, "admin", "a-password")
+    expect tab.is_visible("No lines yet")
+    tab.click("New line")
+    tab.type("Line name", "Glass")
+    expect tab.value("Time zone") == "Europe/Berlin"
+    tab.type("Time zone", "new york")
+    tab.click("Add line")
+    expect tab.is_visible("Choose a time zone from the list, such as Europe/Berlin.")
+
+    tab.type("Time zone", "new yor")
+    tab.click(css("[role=option]", text: "America/New_York"))
+    tab.type("Shifts a day", "2")
+    tab.click("Add line")
+    id = copy admin.send(Server.lines.list())[0].id
+    expect admin.send(Server.machines.set_up(id)).settings
+      == Settings { ..usual_settings("Glass"), zone: "America/New_York", shifts: 2 }
   })
 }

@@ -68,6 +68,11 @@ pub view Shell(children: view()) in Layout {
 // Goes around the short forms that visitors use.
 pub view Narrow(children: view()) in Layout { <main class="flow narrow">children()</main> }
 
+// What a list shows while it has nothing in it.
+pub view Empty(title: Str, children: view()) {
+  <div class="empty"><h2>{title}</h2> children()</div>
+}
+
 // An input and its label. If what's typed is refused, Stet puts the reason after the label, inside
 // the div.
 pub view Field(label: Str, ...input) {<div><label>{label} <input .../></label></div>}

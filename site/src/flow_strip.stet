@@ -1,0 +1,25 @@
+// A line's machines from first to last, each with what it's doing now.
+import ../../src/flow { MachineNow }
+import ./reasons { ReasonIcon }
+
+pub view FlowStrip(machines: [MachineNow]) {
+  <ol class="flow-strip" aria-label="The line now">
+    for machine in machines {
+      <li class={reasons.tone(machine.reason)} class.is-stopped={machine.reason is not none}>
+        <strong>{machine.name}</strong>
+        <span><ReasonIcon reason={machine.reason}/>{reasons.label(machine.reason)}</span>
+        <small>{consequence(machine)}</small>
+      </li>
+    }
+  </ol>
+}
+
+fn consequence(machine: MachineNow) -> Text {
+  match (machine.reason, machine.culprit) {
+    (none, _) => ""
+    (some(:fault), _) if machine.holding_up.is_empty() => "Nobody waiting"
+    (some(:fault), _) => "Holding up {machine.holding_up.size}"
+    (_, some(culprit)) => "Waiting for {culprit}"
+    (_, none) => "Unexplained"
+  }
+}
