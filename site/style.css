@@ -11,6 +11,8 @@
 .fault, .no-bottles, .no-room, .running { --kind-wash: color-mix(in oklab, var(--kind) 13%, var(--card)) }
 .badge.reason { color: var(--kind-text); background: var(--kind-wash) }
 
+.line-header { column-gap: 2rem; justify-content: space-between }
+.line-panel { display: grid; grid-template-columns: minmax(0, 1fr); gap: 2rem }
 .field-pair { display: grid; grid-template-columns: repeat(auto-fit, minmax(min(12rem, 100%), 1fr)); gap: 1rem }
 .me { display: flex; align-items: center; gap: 0.5rem; color: inherit; text-decoration: none }
 .short-form { max-width: 28rem }

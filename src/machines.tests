@@ -1,3 +1,4 @@
+import test_tabs { css }
 import server/scenarios { TestClient }
 import ./account { signed_in }
 import ./lines { usual_settings }
@@ -90,5 +91,61 @@ test "a line can only be deleted once it has no machines" {
     admin.send(Server.lines.delete(line))
     expect admin.send(Server.machines.add(line, ["Filler"])) fails e
       and e.message == "That line has been deleted."
+  })
+}
+
+// ## Through the page
+
+test "a supervisor lists the machines, and moves, renames and removes some" with test_tabs {
+  play(() => {
+    admin = signed_in("admin")
+    (line, _) = add_line(admin, "Glass", [])
+    tab = admin.open_tab("/lines/{line}/set-up")
+    tab.click("Add the usual five")
+    tab.type("New machine", "filler")
+    tab.click("Add at the end")
+    expect tab.is_visible("This line already has a machine called Filler.")
+    tab.type("New machine", "Inspector")
+    tab.click("Add at the end")
+
+    tab.click("Rename Packer")
+    tab.type("Machine name", "Case packer")
+    tab.click("Rename")
+    tab.click("Remove Labeler")
+    tab.click("Remove")
+    tab.focus("Move Inspector")
+    for key in ["space", "up", "space"] { tab.press(key) }
+    expect order_of(admin, line) == "Rinser, Filler, Capper, Inspector, Case packer"
+    expect tab.texts(css(".machine strong")).join(", ") == order_of(admin, line)
+  })
+}
+
+test "a supervisor assigns an operator, who can't open the set-up" with test_tabs {
+  play(() => {
+    (admin, (ann, ann_id)) = (signed_in("admin"), invited("ann"))
+    (line, _) = add_line(admin, "Glass", ["Filler", "Capper"])
+    tab = admin.open_tab("/lines/{line}/set-up")
+    tab.type("Operators of Capper", "ann@")
+    tab.click(css("[role=option]"))
+    expect admin.send(Server.machines.set_up(line)).machines.map(it => it.operators)
+      == [[], [ann_id]]
+    expect not ann.open_tab("/lines/{line}/set-up").is_visible("Machines")
+      and tab.is_visible("Machines")
+
+    tab.click(css(".chip-remove"))
+    expect ann.send(Server.lines.list()).is_empty()
+  })
+}
+
+test "a supervisor renames an empty line, and then deletes it" with test_tabs {
+  play(() => {
+    admin = signed_in("admin")
+    tab = admin.open_tab("/lines/{add_line(admin, "Glass", []).0}/set-up")
+    tab.type("Line name", "Kegs")
+    tab.click("Save line")
+    expect tab.texts(css("h1")) == ["Kegs"]
+    tab.click("Delete this line")
+    tab.click("Delete")
+    expect tab.is_visible("No lines yet")
   })
 }

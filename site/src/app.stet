@@ -7,6 +7,7 @@ import ./account_screen
 import ./lines_screen
 import ./people_screen
 import ./reset_screens
+import ./set_up_screen
 import ./sign_in { SignInForm }
 
 // The page's settings.
