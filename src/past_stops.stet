@@ -27,6 +27,11 @@ pub fn report_of(stop: Stop, line_zone: Zone) -> Report {
   }
 }
 
+export query one(user: User, db: State, id: Text) -> ReportedStop {
+  saved = access.stop_to_change(db, user, id)
+  ReportedStop { id, report: report_of(saved, clocks.zone_at(db, saved.machine_id)) }
+}
+
 export mutation add(user: User, edit db: State, edit tx: Tx, machine_id: Text, report: Report) {
   _ = access.machine_to_report_for(db, user, machine_id)
   (id, now) = (tx.new_id(), minute_of(tx.now))

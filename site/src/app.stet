@@ -1,10 +1,13 @@
 // The page. Each screen is a view with an address. To add one, write it in a file of its own and
 // import that file here.
 import calls { CallError }
+import router
 import site
-import ./layout { Layout }
+import ../../src/account
+import ./layout { Layout, Shell }
 import ./account_screen
 import ./lines_screen
+import ./machines_screen
 import ./people_screen
 import ./reset_screens
 import ./set_up_screen
@@ -12,6 +15,15 @@ import ./sign_in { SignInForm }
 
 // The page's settings.
 const config = site.Config {}
+
+// Each person starts where their work is.
+view Home() at "/" in Shell {
+  live is_supervisor = await Server.account.is_supervisor()
+
+  task go_on {
+    router.replace(if @is_supervisor { "/lines" } else { "/machines" })
+  }
+}
 
 // This takes a screen's place if there's no such address, or if a query that the screen awaits is
 // refused.
@@ -22,7 +34,7 @@ view ErrorPage(error: CallError) at else in Layout {
       <SignInForm/>
     } else {
       <h1>{error.message}</h1>
-      <a href="/">"Go to the lines"</a>
+      <a href="/">"Back to the start"</a>
     }
   </main>
 }

@@ -27,7 +27,6 @@ pub view Layout(children: view()) {
 pub view Shell(children: view()) in Layout {
   live name = await Server.account.my_name()
   live is_supervisor = await Server.account.is_supervisor()
-  live section = Text(router.segments().first() else "lines")
 
   task live { await Server.follow_changes() }
 
@@ -35,14 +34,13 @@ pub view Shell(children: view()) in Layout {
     <header>
       <a class="brand" href="/"><Icon name={icons.milk}/>"Who Stopped the Line"</a>
       <nav>
-        <a href="/" aria-current={if @section == "lines" { "page" }}>
-          <Icon name={icons.factory}/>
-          "Lines"
+        <a href="/machines" aria-current={current_if("machines")}>
+          <Icon name={icons.cog}/>"My machines"
         </a>
+        <a href="/lines" aria-current={current_if("lines")}><Icon name={icons.factory}/>"Lines"</a>
         if @is_supervisor {
-          <a href="/people" aria-current={if @section == "people" { "page" }}>
-            <Icon name={icons.users}/>
-            "People"
+          <a href="/people" aria-current={current_if("people")}>
+            <Icon name={icons.users}/>"People"
           </a>
         }
       </nav>
@@ -63,6 +61,10 @@ pub view Shell(children: view()) in Layout {
     </header>
     <main class="flow">children()</main>
   </div>
+}
+
+fn current_if(section: Str) -> Literal? {
+  if router.segments().first() == section { "page" } else { none }
 }
 
 // Goes around the short forms that visitors use.

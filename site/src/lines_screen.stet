@@ -6,7 +6,7 @@ import ./flow_strip { FlowStrip }
 import ./layout { Empty, Shell }
 import ./line_form { NewLineDialog }
 
-view LinesScreen() at "/" in Shell {
+view LinesScreen() at "/lines" in Shell {
   live all_lines = await Server.lines.list()
   live is_supervisor = await Server.account.is_supervisor()
   var is_adding = false

@@ -80,7 +80,7 @@ fn add_at_end(line_id: Text, name: Name) { await Server.machines.add(line_id, [n
 fn delete_line(line_id: Text, name: Text) {
   if await dialog.confirm("Delete {name}?", accept: "Delete", is_destructive: true) {
     await Server.lines.delete(line_id)
-    router.push("/")
+    router.push("/lines")
   }
 }
 

@@ -1,0 +1,138 @@
+// One of an operator's machines, with the buttons that report it and its latest stops.
+import calls { Seen }
+import icons { Icon }
+import locale
+import zone { LocalTime }
+import widgets/toasts
+import ../../src/past_stops { Report }
+import ../../src/reporting
+import ../../src/stations { Station }
+import ../../src/tracing { Reason }
+import ./reasons { ReasonBadge, ReasonIcon }
+import ./stop_forms { PastStopDialog, StopEditor }
+import ./times
+
+pub view StationCard(station: Station) {
+  live machine = station.machine
+
+  fn report(reason: Reason?) {
+    is_taken_back = reason is none and @machine.since == station.now
+
+    // allow(unchecked-edit): the status is meant to change as colleagues report.
+    await Server.reporting.set_status(Seen.of(station.status), reason)
+    if is_taken_back {
+      toasts.show("A stop that's over within its first minute isn't counted.")
+    }
+  }
+
+  <article class="card stack station" aria-label={@machine.name}>
+    <div class="row">
+      <h2>{@machine.name}</h2>
+      <a class="end" href="/lines/{station.line_id}">{station.line_name}</a>
+    </div>
+    <div class="now {reasons.tone(@machine.reason)}" role="status">
+      <ReasonIcon reason={@machine.reason}/>
+      <div><strong>{headline(station)}</strong><p>{effect(station)}</p></div>
+    </div>
+    <div class="buttons">
+      for reason in Reason.all key reason {
+        <button
+          class={reasons.tone(reason)}
+          aria-label="{@machine.name}: {reasons.label(reason)}"
+          aria-pressed={@machine.reason == reason}
+          on.click={await report(reason)}
+        >
+          <ReasonIcon reason={reason}/>
+          {reasons.label(reason)}
+          <small>{reasons.explanation(reason)}</small>
+        </button>
+      }
+      <button
+        class="running"
+        aria-label="{@machine.name}: Running again"
+        disabled={@machine.reason is none}
+        on.click={await report(none)}
+      >
+        <ReasonIcon reason={none}/>
+        "Running again"
+      </button>
+    </div>
+    <LatestStops station={station}/>
+  </article>
+}
+
+fn headline(station: Station) -> Text {
+  since = station.machine.since else return "Running"
+  "{reasons.label(station.machine.reason)} for {times.length(max(station.now - since, 0))}, since {times.clock(since, station.zone)}"
+}
+
+fn effect(station: Station) -> Text {
+  machine = station.machine
+  match (machine.reason, machine.culprit) {
+    (none, _) => "If it stops, press the reason."
+    (some(:fault), _) if machine.holding_up.is_empty() => "No other machine is waiting for it."
+    (some(:fault), _) => "It's holding up {locale.list(machine.holding_up)}."
+    (_, some(culprit)) => "It's waiting for {culprit}, which has a fault."
+    (some(:no_bottles), none) => "No fault has been reported upstream."
+    (some(:no_room), none) => "No fault has been reported downstream."
+  }
+}
+
+view LatestStops(station: Station) {
+  live machine = station.machine
+  var adding_at: LocalTime? = none
+  var editing_id: Text? = none
+
+  <div class="row">
+    <h3>"Latest stops"</h3>
+    <button
+      class="small end"
+      aria-label="Add a past stop of {@machine.name}"
+      on.click={@adding_at = station.wall_clock}
+    >
+      <Icon name={icons.plus}/>
+      "Add a past stop"
+    </button>
+  </div>
+  if station.latest.is_empty() { <p class="muted">"None has been reported yet."</p> }
+  <ul class="list">
+    for latest in station.latest key latest.stop.id {
+      report = latest.stop.report
+      <li>
+        <ReasonBadge reason={report.reason}/>
+        <div>
+          <span class="when">
+            "{when(report, station.wall_clock)} · {times.length(latest.minutes)}"
+          </span>
+          if not report.note.is_blank() { <small>{report.note}</small> }
+        </div>
+        <button
+          class="ghost icon"
+          aria-label="Edit {@machine.name}'s stop at {times.hours(report.start.time)}"
+          data-tip="Edit"
+          on.click={@editing_id = latest.stop.id}
+        >
+          <Icon name={icons.pencil}/>
+        </button>
+      </li>
+    }
+  </ul>
+  if @adding_at is some(opened_at) {
+    <PastStopDialog
+      machine_id={@machine.id}
+      machine_name={@machine.name}
+      opened_at={opened_at}
+      on.close={@adding_at = none}
+    />
+  }
+  if @editing_id is some(id) {
+    <StopEditor id={id} machine_name={@machine.name} on.close={@editing_id = none}/>
+  }
+}
+
+// The day is left out for a stop that began today.
+fn when(report: Report, now: LocalTime) -> Text {
+  start = report.start
+  day = if start.date == now.date { "" } else { "{times.day(start.date)}, " }
+  "{day}{times.hours(start.time)}–{report.end.map(end => times.hours(end.time)) else "now"}"
+}

@@ -1,0 +1,37 @@
+// Writes times by a line's own clocks, wherever the reader is.
+import locale
+import time
+import ../../share/minutes { Minute, moment_of }
+
+// As in "09:05".
+pub fn clock(minute: Minute, zone: Str) -> Text {
+  moment = moment_of(minute)
+  offset = locale.utc_offset(moment, zone: zone) else return "{hours(time.time_of_day(moment))} UTC"
+  hours(time.time_of_day(moment + offset))
+}
+
+pub fn hours(of_day: time.TimeOfDay) -> Text {
+  "{of_day.hour.zero_pad(2)}:{of_day.minute.zero_pad(2)}"
+}
+
+pub fn date_of(minute: Minute, zone: Str) -> time.Date {
+  locale.local_date(moment_of(minute), zone: zone) else time.date(moment_of(minute))
+}
+
+// As in "Mon, Mar 1".
+pub fn day(date: time.Date) -> Text {
+  "{locale.date(date, :short_weekday)}, {locale.date(date, :month_and_day)}"
+}
+
+pub fn day_and_clock(minute: Minute, zone: Str) -> Text {
+  "{day(date_of(minute, zone))}, {clock(minute, zone)}"
+}
+
+// As in "09:05–09:20", or "since 09:05" for a stop that's going on.
+pub fn range(start: Minute, end: Minute?, zone: Str) -> Text {
+  last = end else return "since {clock(start, zone)}"
+  if last - start > 24 * 60 { return "{clock(start, zone)} to {day_and_clock(last, zone)}" }
+  "{clock(start, zone)}–{clock(last, zone)}"
+}
+
+pub fn length(minutes: Int) -> Text { "{minutes.with_commas()} min" }

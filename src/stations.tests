@@ -1,0 +1,127 @@
+// An operator's own screen.
+import test_tabs { BrowserTab, css }
+import server/scenarios { wait }
+import ./account { joined }
+import ./machines
+import ./main { play }
+import ./plant { bad_morning, press, small_plant, station }
+
+with scenarios, test_tabs
+
+fn status_on(tab: BrowserTab, machine: Literal) -> List<Text> {
+  tab.texts(css("[aria-label={machine}] .now div > *"))
+}
+
+test "two operators report a fault and a wait, and each sees what it means for the other" {
+  play(() => {
+    plant = small_plant()
+    (ann, bo) = (plant.ann.open_tab("/"), plant.bo.open_tab("/"))
+    expect ann.texts(css("main h2")) == ["Rinser", "Filler"]
+    expect ann.is_disabled("Filler: Running again")
+
+    ann.click("Filler: No room")
+    expect status_on(ann, "Filler")[1] == "No fault has been reported downstream."
+    wait(2m)
+    bo.click("Packer: Fault")
+    wait(5m + 3s)
+    expect status_on(ann, "Filler")
+      == ["No room for 7 min, since 09:00", "It's waiting for Packer, which has a fault."]
+    expect status_on(bo, "Packer") == ["Fault for 5 min, since 09:02", "It's holding up Filler."]
+
+    ann.click("Filler: Running again")
+    expect status_on(ann, "Filler")[0] == "Running"
+    expect ann.texts(css(".when")) == ["09:00–09:07 · 7 min"]
+  })
+}
+
+test "a press of the wrong button is taken back, and says so" {
+  play(() => {
+    tab = small_plant().ann.open_tab("/")
+    tab.click("Filler: Fault")
+    tab.click("Filler: Running again")
+    expect tab.is_visible("A stop that's over within its first minute isn't counted.")
+    expect tab.count(css(".when")) == 0
+  })
+}
+
+test "a press is saved once, whatever the network does" {
+  play(() => {
+    plant = small_plant()
+    tab = plant.ann.open_tab("/")
+    tab.set_network(each(:lost_request(1), :lost_reply(1), :repeat(5s)))
+    tab.click("Filler: Fault")
+    wait(45s)
+    expect station(plant.ann, plant.filler).latest.size == 1
+    expect status_on(tab, "Filler")[0] == "Fault for 0 min, since 09:00"
+  })
+}
+
+test "a late press doesn't end the stop that a colleague has reported since" {
+  play(() => {
+    plant = small_plant()
+    plant.admin.send(Server.machines.set_assigned(plant.filler, plant.bo_id, true))
+    press(plant.ann, plant.filler, :no_room)
+    tab = plant.ann.open_tab("/")
+    tab.set_network(:late_request(2s))
+    tab.click("Filler: Running again")
+    press(plant.bo, plant.filler, :fault)
+    wait(5s)
+    expect tab.is_visible("Someone else has just reported for Filler. Check it, and press again.")
+    expect station(plant.bo, plant.filler).machine.reason == some(:fault)
+  })
+}
+
+test "an operator adds a past stop, after being told that it overlaps" {
+  play(() => {
+    tab = bad_morning().ann.open_tab("/")
+    tab.click("Add a past stop of Filler")
+    tab.type("Stopped at", "2027-03-01T08:09")
+    tab.click("Add stop")
+    expect tab.count(css("dialog .field-error")) == 1  // No reason is chosen for them.
+
+    tab.click("No bottles")
+    tab.type("Running again at", "2027-03-01T08:30")
+    tab.type("Note", "Empty infeed")
+    tab.click("Add stop")
+    expect tab.has_text(
+      css("dialog"),
+      "already has a stop from Mon 1 Mar, 08:05 to Mon 1 Mar, 08:10",
+    )
+
+    tab.type("Stopped at", "2027-03-01T08:10")
+    tab.click("Add stop")
+    expect tab.texts(css("[aria-label=Filler] .when")) == [
+      "08:10–08:30 · 20 min",
+      "08:05–08:10 · 5 min",
+      "08:01–08:05 · 4 min",
+      "07:02–07:12 · 10 min",
+    ]
+    expect tab.texts(css("[aria-label=Filler] .badge"))
+      == ["No bottles", "Fault", "No bottles", "No room"]
+    expect tab.is_visible("Empty infeed")
+  })
+}
+
+test "an operator ends a stop that they forgot, and then withdraws it" {
+  play(() => {
+    plant = small_plant()
+    press(plant.ann, plant.filler, :fault)
+    wait(20h)
+    tab = plant.ann.open_tab("/")
+    tab.click("Edit Filler's stop at 09:00")
+    tab.type("Running again at", "2027-03-01T09:25")
+    tab.click("Save")
+    expect tab.texts(css(".when")) == ["Mon, Mar 1, 09:00–09:25 · 25 min"]
+
+    tab.click("Edit Filler's stop at 09:00")
+    tab.click("Withdraw stop")
+    tab.click("Withdraw")
+    expect tab.count(css(".when")) == 0 and tab.count(css("dialog")) == 0
+  })
+}
+
+test "someone with no machine is told how to get one" {
+  play(() => {
+    expect joined("cy").open_tab("/").is_visible("No machine is assigned to you")
+  })
+}
