@@ -14,6 +14,8 @@
 .line-header { column-gap: 2rem; justify-content: space-between }
 .line-panel { display: grid; grid-template-columns: minmax(0, 1fr); gap: 2rem }
 .stations { display: grid; grid-template-columns: repeat(auto-fill, minmax(min(26rem, 100%), 1fr)); gap: 1.5rem }
+.period-bar h2 { margin: 0; font-size: 1.25rem }
+.period-bar input { width: auto }
 .field-pair { display: grid; grid-template-columns: repeat(auto-fit, minmax(min(12rem, 100%), 1fr)); gap: 1rem }
 .me { display: flex; align-items: center; gap: 0.5rem; color: inherit; text-decoration: none }
 .short-form { max-width: 28rem }

@@ -6,6 +6,7 @@ import site
 import ../../src/account
 import ./layout { Layout, Shell }
 import ./account_screen
+import ./board_screen
 import ./lines_screen
 import ./machines_screen
 import ./people_screen

@@ -3,11 +3,15 @@ import locale
 import time
 import ../../share/minutes { Minute, moment_of }
 
-// As in "09:05".
+// As in "09:05". A browser that doesn't know the zone shows UTC, and says so.
 pub fn clock(minute: Minute, zone: Str) -> Text {
+  is_known = locale.utc_offset(moment_of(minute), zone: zone) is not none
+  "{hours(time_of(minute, zone))}{if is_known { "" } else { " UTC" }}"
+}
+
+pub fn time_of(minute: Minute, zone: Str) -> time.TimeOfDay {
   moment = moment_of(minute)
-  offset = locale.utc_offset(moment, zone: zone) else return "{hours(time.time_of_day(moment))} UTC"
-  hours(time.time_of_day(moment + offset))
+  time.time_of_day(moment + (locale.utc_offset(moment, zone: zone) else 0s))
 }
 
 pub fn hours(of_day: time.TimeOfDay) -> Text {

@@ -1,0 +1,36 @@
+// A line's board: its machines as they are now, and who stopped it during a period.
+import router
+import ../../share/minutes { Minute }
+import ../../src/board
+import ../../src/periods { Scale }
+import ./flow_strip { FlowStrip }
+import ./layout { Empty }
+import ./line_layout { LineLayout }
+import ./period_bar { Choice, PeriodBar }
+import ./trace_view { TraceView }
+
+view BoardScreen(
+  line_id: Text,
+  scale: Scale = :shift,
+  minute: Minute? = none,
+) at "/lines/{line_id}" in LineLayout {
+  live heading = await Server.board.heading(line_id)
+  live traced = await Server.board.traced(line_id, scale, minute)
+
+  if not @heading.machines.is_empty() { <FlowStrip machines={@heading.machines}/> }
+  <PeriodBar board={@traced} minute={minute} on.choose={show(line_id, value)}/>
+  if @traced.findings.lanes.is_empty() {
+    <Empty title="No machines yet">
+      <p>"List this line's machines under Set-up, and their stops will be drawn here."</p>
+    </Empty>
+  } else {
+    <TraceView board={@traced}/>
+  }
+}
+
+fn show(line_id: Str, choice: Choice) {
+  match choice.minute {
+    some(minute) => router.step("/lines/{line_id}?scale={choice.scale.name}&minute={minute}")
+    none => router.step("/lines/{line_id}?scale={choice.scale.name}")
+  }
+}

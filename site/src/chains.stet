@@ -1,0 +1,54 @@
+// Follows a board's charges from a wait to its faults, and from a fault to its waits.
+import ../../src/findings { Charge, Lane, TracedStop }
+
+// A stop, with the place and the name of its machine.
+pub data PlacedStop { place: Size, machine: Text, stop: TracedStop }
+
+pub fn find(lanes: [Lane], id: Str) -> PlacedStop? {
+  for place, lane in lanes {
+    if lane.stops.first_where(stop => stop.entry.id == id) is some(stop) {
+      return PlacedStop { place, machine: lane.name, stop }
+    }
+  }
+
+  none
+}
+
+// How many of a charge's minutes fall to this fault, which is a stop of the machine at `place`.
+pub fn minutes_due_to(charge: Charge, place: Size, fault: TracedStop) -> Int {
+  if charge.culprit != place or fault.entry.reason != :fault { return 0 }
+  max(min(charge.to, fault.to) - max(charge.from, fault.from), 0)
+}
+
+// Whether `stop`, at `place`, is the chosen stop, kept it waiting, or waited for it.
+pub fn is_linked(chosen: PlacedStop, place: Size, stop: TracedStop) -> Bool {
+  stop.entry.id == chosen.stop.entry.id
+    or chosen.stop.charges.any(charge => minutes_due_to(charge, place, stop) > 0)
+    or stop.charges.any(charge => minutes_due_to(charge, chosen.place, chosen.stop) > 0)
+}
+
+// The machines that waited for a fault, and for how many minutes each did.
+pub fn waiting_for(lanes: [Lane], fault: PlacedStop) -> List<(Text, Int)> {
+  var waiting = List<(Text, Int)>()
+  for lane in lanes {
+    minutes = lane.stops.sum(
+      stop => stop.charges.sum(charge => minutes_due_to(charge, fault.place, fault.stop))
+    )
+    if minutes > 0 { waiting.push((lane.name, minutes)) }
+  }
+
+  waiting
+}
+
+// As in "Rinser 13 min, Filler 5 min", or "unexplained 6 min".
+pub fn describe_charges(lanes: [Lane], stop: TracedStop) -> Text {
+  var totals = Map<Text, Int>()
+  for charge in stop.charges {
+    totals.get_or_insert(
+      charge.culprit.map(place => lanes[place].name) else "unexplained",
+      0,
+    ) += charge.to - charge.from
+  }
+
+  totals.map((name, minutes) => "{name} {minutes.with_commas()} min").join(", ")
+}
