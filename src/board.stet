@@ -10,12 +10,21 @@ import ./periods { Period, Scale, Tick }
 import ./state { State }
 import ./stop { Stop }
 
-pub data Heading { name: Text, machines: List<MachineNow>, may_set_up: Bool }
+// `my_machines` has the ids of those that the user reports for.
+pub data Heading {
+  name: Text,
+  machines: List<MachineNow>,
+  my_machines: List<Text>,
+  may_set_up: Bool,
+}
 
 export query heading(user: User, db: State, line_id: Text) -> Heading {
+  line = access.line(db, user, line_id)
+  machines = flow.of_line(db, line_id)
   Heading {
-    name: access.line(db, user, line_id).name,
-    machines: flow.of_line(db, line_id),
+    name: line.name,
+    machines,
+    my_machines: machines.map(machine => machine.id).filter(id => db.is_assigned(user.id, id)),
     may_set_up: access.is_supervisor(user),
   }
 }
@@ -62,7 +71,7 @@ fn logs_of(db: State, line_id: Str, period: Period) -> List<Log> {
     entries = db.stops_between(machine_id, period.start, period.end)
       .map(((id, stop)) => entry_of(db, id, stop))
     if not (machine.is_retired and entries.is_empty()) {
-      logs.push(Log { name: machine.name, entries })
+      logs.push(Log { machine_id, name: machine.name, entries })
     }
   }
 

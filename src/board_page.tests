@@ -1,8 +1,9 @@
 // What a line's board shows. Most of these read back the bad morning in plant.tests.
-import test_tabs { BrowserTab, css }
+import test_tabs { BrowserTab, css, role }
 import server/scenarios { wait }
 import ./main { play }
-import ./plant { Plant, bad_morning, press, small_plant }
+import ./past_stops
+import ./plant { Plant, bad_morning, on_monday, press, small_plant }
 
 with scenarios, test_tabs
 
@@ -84,5 +85,82 @@ test "a board that's left open follows new stops, and moves on to the next shift
     wait(8m)
     expect tab.texts(css(".period-bar h2")) == ["Mon, Mar 1, 14:00–22:00"]
     expect style_of(tab, ".bar") == "left: 0%; width: 0.416%;"
+  })
+}
+
+test "the totals and the ranking are those worked out by hand" {
+  play(() => {
+    tab = open_board(bad_morning())
+    expect tab.texts(css(".stats dd")) == [
+      "Capper", "29 min of waiting",
+      "60 min", "Added up over all machines",
+      "9 min", "15% of the waiting",
+      "42 min", "3 faults",
+    ]
+    expect tab.texts(css(".ranking strong"))
+      == ["Capper", "Rinser", "Filler", "Packer", "Unexplained"]
+    expect tab.texts(css(".ranking b")) == ["29 min", "17 min", "5 min", "0 min", "9 min"]
+    expect tab.texts(css(".ranking .position")) == ["1", "2", "3", "–"]
+    expect tab.texts(css(".ranking small"))[..4]
+      == ["1 fault, 12 min", "1 fault, 25 min", "1 fault, 5 min", "No faults"]
+    expect tab.attribute(role(:img, "18 min upstream, with no room"), "style") == "width: 62.068%;"
+    expect tab.attribute(role(:img, "11 min downstream, with no bottles"), "style")
+      == "width: 37.931%;"
+
+    tab.click("Earlier")
+    expect tab.texts(css(".stats dd"))[..3] == ["Nobody", "No waiting traces to a fault", "0 min"]
+  })
+}
+
+test "two machines that caused as much waiting share the blame" {
+  play(() => {
+    plant = small_plant()
+    plant.ann.send(Server.past_stops.add(plant.filler, on_monday(:fault, "08:00", "08:05")))
+    plant.bo.send(Server.past_stops.add(plant.packer, on_monday(:fault, "08:10", "08:30")))
+    plant.ann.send(Server.past_stops.add(plant.rinser, on_monday(:no_room, "08:00", "08:15")))
+    tab = open_board(plant)
+    expect tab.texts(css(".verdict dd")) == ["Packer, Filler", "5 min of waiting each"]
+    expect tab.texts(css(".ranking .position")) == ["1", "1", "–", "–"]
+  })
+}
+
+test "a chosen wait says where each of its minutes went, and a fault says who waited" {
+  play(() => {
+    tab = open_board(bad_morning())
+    tab.click("Capper: No bottles, 08:02–08:20")
+    expect tab.texts(css("aside li")) == [
+      "Charged to Rinser, upstream 08:02–08:05 3 min",
+      "Charged to Filler, upstream 08:05–08:10 5 min",
+      "Charged to Rinser, upstream 08:10–08:20 10 min",
+    ]
+    tab.click("Packer: No room, 08:40–08:46")
+    expect tab.texts(css("aside li")) == ["Unexplained, with no fault downstream 08:40–08:46 6 min"]
+
+    tab.click("Capper: Fault, 07:00–07:12")
+    expect tab.texts(css("aside p"))
+      == ["Mon, Mar 1, 07:00–07:12 · reported by bo", "“Caps jammed in the chute”"]
+    expect tab.texts(css("aside li")) == [
+      "It kept Rinser waiting 8 min",
+      "It kept Filler waiting 10 min",
+      "It kept Packer waiting 11 min",
+    ]
+    tab.click("See that hour")
+    expect tab.texts(css(".period-bar h2")) == ["Mon, Mar 1, 07:00–08:00"]
+  })
+}
+
+test "an operator corrects their own stop from the board, and the blame moves" {
+  play(() => {
+    plant = bad_morning()
+    (office, tab) = (open_board(plant), plant.bo.open_tab("/lines/{plant.line}"))
+    expect office.is_visible("Set-up") and not tab.is_visible("Set-up")
+    tab.click("Rinser: Fault, 08:00–08:25")
+    expect not tab.is_visible("Edit stop")
+    tab.click("Capper: Fault, 07:00–07:12")
+    tab.click("Edit stop")
+    tab.type("Running again at", "2027-03-01T07:05")
+    tab.click("Save")
+    wait(3s)
+    expect office.texts(css(".ranking b")) == ["17 min", "8 min", "5 min", "0 min", "30 min"]
   })
 }

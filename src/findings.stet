@@ -8,7 +8,7 @@ import ./tracing { Reason, Snapshot }
 pub data Entry { id: Text, reason: Reason, start: Minute, end: Minute?, note: Text, reporter: Text }
 
 // A machine, with its stops that reach into the period, the earliest first.
-pub data Log { name: Text, entries: List<Entry> }
+pub data Log { machine_id: Text, name: Text, entries: List<Entry> }
 
 // Some minutes of a wait. `culprit` is the place of the machine that they're charged to, if any.
 pub data Charge { from: Minute, to: Minute, culprit: Size? }
@@ -17,7 +17,7 @@ pub data Charge { from: Minute, to: Minute, culprit: Size? }
 // `charges` that cover that part, and a fault has the waiting minutes that it `caused`.
 pub data TracedStop { entry: Entry, from: Minute, to: Minute, charges: List<Charge>, caused: Int }
 
-pub data Lane { name: Text, stops: List<TracedStop> }
+pub data Lane { machine_id: Text, name: Text, stops: List<TracedStop> }
 
 // `starved` is the part of `caused` that was spent downstream, with no bottles coming.
 pub data Rank { key place: Size, name: Text, caused: Int, starved: Int, faults: Int, in_fault: Int }
@@ -32,6 +32,7 @@ pub fn of_period(logs: [Log], period: Period, now: Minute) -> Findings {
   total = tracing.tally(minutes, logs.size)
 
   lanes = List.filled_by(logs.size, place => Lane {
+    machine_id: logs[place].machine_id,
     name: logs[place].name,
     stops: logs[place].entries.map(entry => traced(entry, place, minutes, origin)),
   })

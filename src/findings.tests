@@ -23,7 +23,7 @@ fn log_of(steps: [Step]) -> Log {
     at = end
   }
 
-  Log { name: "", entries }
+  Log { machine_id: "", name: "", entries }
 }
 
 fn reason_at(log: Log, minute: Int) -> Reason? {

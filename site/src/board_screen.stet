@@ -1,4 +1,5 @@
 // A line's board: its machines as they are now, and who stopped it during a period.
+import icons { Icon }
 import router
 import ../../share/minutes { Minute }
 import ../../src/board
@@ -7,6 +8,7 @@ import ./flow_strip { FlowStrip }
 import ./layout { Empty }
 import ./line_layout { LineLayout }
 import ./period_bar { Choice, PeriodBar }
+import ./stop_forms { StopEditor }
 import ./trace_view { TraceView }
 
 view BoardScreen(
@@ -16,6 +18,7 @@ view BoardScreen(
 ) at "/lines/{line_id}" in LineLayout {
   live heading = await Server.board.heading(line_id)
   live traced = await Server.board.traced(line_id, scale, minute)
+  var editing: (Text, Text)? = none  // the stop's id and its machine's name
 
   if not @heading.machines.is_empty() { <FlowStrip machines={@heading.machines}/> }
   <PeriodBar board={@traced} minute={minute} on.choose={show(line_id, value)}/>
@@ -24,7 +27,23 @@ view BoardScreen(
       <p>"List this line's machines under Set-up, and their stops will be drawn here."</p>
     </Empty>
   } else {
-    <TraceView board={@traced}/>
+    <TraceView board={@traced}>
+      view actions(chosen) {
+        if @traced.scale != :hour {
+          <button on.click={show(line_id, Choice { scale: :hour, minute: chosen.stop.from })}>
+            <Icon name={icons.zoom_in}/>"See that hour"
+          </button>
+        }
+        if @heading.my_machines.has(chosen.machine_id) {
+          <button on.click={@editing = (chosen.stop.entry.id, chosen.machine)}>
+            <Icon name={icons.pencil}/>"Edit stop"
+          </button>
+        }
+      }
+    </TraceView>
+  }
+  if @editing is some((id, machine_name)) {
+    <StopEditor id={id} machine_name={machine_name} on.close={@editing = none}/>
   }
 }
 

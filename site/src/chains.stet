@@ -1,13 +1,13 @@
 // Follows a board's charges from a wait to its faults, and from a fault to its waits.
 import ../../src/findings { Charge, Lane, TracedStop }
 
-// A stop, with the place and the name of its machine.
-pub data PlacedStop { place: Size, machine: Text, stop: TracedStop }
+// A stop, with the place, the id and the name of its machine.
+pub data PlacedStop { place: Size, machine_id: Text, machine: Text, stop: TracedStop }
 
 pub fn find(lanes: [Lane], id: Str) -> PlacedStop? {
   for place, lane in lanes {
     if lane.stops.first_where(stop => stop.entry.id == id) is some(stop) {
-      return PlacedStop { place, machine: lane.name, stop }
+      return PlacedStop { place, machine_id: lane.machine_id, machine: lane.name, stop }
     }
   }
 

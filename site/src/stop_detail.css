@@ -1,0 +1,5 @@
+aside { --gap: 0.5rem }
+h3, p { margin: 0 }
+b { font-variant-numeric: tabular-nums; white-space: nowrap }
+.note { overflow-wrap: anywhere }
+.row:empty { display: none }

@@ -1,0 +1,58 @@
+// Tells the story of the stop that's been chosen in the lanes.
+import icons { Icon }
+import ../../src/board { Board }
+import ../../src/findings { Charge }
+import ../../src/tracing { Reason }
+import ./chains { PlacedStop }
+import ./reasons { ReasonBadge }
+import ./times
+
+// `children` are the buttons for this stop.
+pub view StopDetail(board: Board, chosen: PlacedStop, on.close, children: view()) {
+  live stop = chosen.stop
+  live entry = chosen.stop.entry
+  live is_cut = @entry.start < board.period.start or (@entry.end else board.now) > board.period.end
+
+  <aside class="card stack" aria-label="The chosen stop">
+    <div class="row">
+      <h3>{chosen.machine}</h3>
+      <ReasonBadge reason={@entry.reason}/>
+      <button class="ghost icon end" aria-label="Close" on.click={on.close()}>
+        <Icon name={icons.x}/>
+      </button>
+    </div>
+    <p class="muted">
+      "{times.day(times.date_of(@entry.start, board.zone))}, {times.range(@entry.start, @entry.end, board.zone)} · reported by {@entry.reporter}"
+    </p>
+    if not @entry.note.is_blank() { <p class="note">"“{@entry.note}”"</p> }
+    <ul class="list">
+      if @entry.reason is :fault {
+        for (name, minutes) in chains.waiting_for(board.findings.lanes, chosen) key name {
+          <li><div>"It kept {name} waiting"</div><b>{times.length(minutes)}</b></li>
+        }
+        if @stop.caused == 0 { <li>"No waiting is charged to this fault."</li> }
+      }
+      for charge in @stop.charges key charge.from {
+        <li>
+          <div>
+            {verdict(board, @entry.reason, charge)}
+            <small>{times.range(charge.from, charge.to, board.zone)}</small>
+          </div>
+          <b>{times.length(charge.to - charge.from)}</b>
+        </li>
+      }
+    </ul>
+    if @is_cut {
+      <small class="muted">
+        "Only its {times.length(@stop.to - @stop.from)} in this period are counted here."
+      </small>
+    }
+    <div class="row">children()</div>
+  </aside>
+}
+
+fn verdict(board: Board, reason: Reason, charge: Charge) -> Text {
+  direction = if reason is :no_bottles { "upstream" } else { "downstream" }
+  place = charge.culprit else return "Unexplained, with no fault {direction}"
+  "Charged to {board.findings.lanes[place].name}, {direction}"
+}

@@ -1,0 +1,7 @@
+.findings { display: grid; grid-template-columns: minmax(0, 3fr) minmax(0, 2fr); align-items: start; gap: 2rem }
+
+/* On a phone the chosen stop comes straight after the lanes. */
+@media (width < 52rem) {
+  .findings { grid-template-columns: minmax(0, 1fr) }
+  .findings > :global(aside) { order: -1 }
+}
