@@ -1,6 +1,8 @@
 // What a line's board shows. Most of these read back the bad morning in plant.tests.
+import calls { Edit }
 import test_tabs { BrowserTab, css, role }
 import server/scenarios { wait }
+import ./lines { Settings, usual_settings }
 import ./main { play }
 import ./past_stops
 import ./plant { Plant, bad_morning, on_monday, press, small_plant }
@@ -162,5 +164,50 @@ test "an operator corrects their own stop from the board, and the blame moves" {
     tab.click("Save")
     wait(3s)
     expect office.texts(css(".ranking b")) == ["17 min", "8 min", "5 min", "0 min", "30 min"]
+  })
+}
+
+test "the table lists every stop, the newest first, with where its minutes went" {
+  play(() => {
+    tab = open_board(bad_morning())
+    expect tab.texts(css("tbody tr"))[..5] == [
+      "08:40–08:46 Packer No room 6 unexplained 6 min bo",
+      "08:05–08:10 Filler Fault 5 5 ann",
+      "08:02–08:20 Capper No bottles 18 Rinser 13 min, Filler 5 min bo",
+      "08:01–08:05 Filler No bottles 4 Rinser 4 min ann",
+      "08:00–08:25 Rinser Fault 25 17 ann",
+    ]
+    expect tab.count(css("tbody tr")) == 9
+  })
+}
+
+test "the download has the stops that were searched for, with a row for each charge" {
+  play(() => {
+    tab = open_board(bad_morning())
+    tab.type(css("input[type=search]"), "packer")
+    wait(1s)
+    tab.click("Download")
+    file = copy tab.downloads()[0]
+    expect file.name == "stops-2027-03-01-shift.csv"
+    expect file.text().replace("\"", "").lines()[1..] == [
+      "Packer,No bottles,2027-03-01 07:01,2027-03-01 07:12,11,Capper,,bo",
+      "Packer,No bottles,2027-03-01 07:12,2027-03-01 07:15,3,Unexplained,,bo",
+      "Packer,No room,2027-03-01 08:40,2027-03-01 08:46,6,Unexplained,,bo",
+    ]
+  })
+}
+
+test "the board goes by the line's clocks, wherever it's read" {
+  play(() => {
+    plant = bad_morning()
+    usual = usual_settings("Glass")
+    _ = plant.admin.send(Server.lines.update(plant.line, Edit.of(usual, Settings {
+      ..usual,
+      zone: "Asia/Kolkata",
+    })))
+
+    tab = open_board(plant)
+    expect tab.texts(css(".period-bar h2")) == ["Mon, Mar 1, 14:00–22:00"]
+    expect tab.texts(css("tbody tr")) == ["14:10–14:16 Packer No room 6 unexplained 6 min bo"]
   })
 }

@@ -9,6 +9,7 @@ import ./layout { Empty }
 import ./line_layout { LineLayout }
 import ./period_bar { Choice, PeriodBar }
 import ./stop_forms { StopEditor }
+import ./stops_table { StopsTable }
 import ./trace_view { TraceView }
 
 view BoardScreen(
@@ -41,6 +42,7 @@ view BoardScreen(
         }
       }
     </TraceView>
+    <div class="stack"><h2>"Every stop"</h2><StopsTable board={@traced}/></div>
   }
   if @editing is some((id, machine_name)) {
     <StopEditor id={id} machine_name={machine_name} on.close={@editing = none}/>

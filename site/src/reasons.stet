@@ -9,6 +9,8 @@ pub table label(reason: Reason?) -> Str {
   none              => "Running"
 }
 
+pub fn with_label(text: Str) -> Reason? { Reason.all.first_where(reason => label(reason) == text) }
+
 pub table explanation(reason: Reason) -> Str {
   :fault      => "Something is wrong here"
   :no_bottles => "Nothing is coming in"

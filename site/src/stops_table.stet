@@ -1,0 +1,80 @@
+// A period's stops as a table, to search, sort and download.
+import fields
+import icons { Icon }
+import extra/data_table { DataTable }
+import ../../share/minutes { moment_of }
+import ../../src/board { Board }
+import ../../src/findings { TracedStop }
+import ./chains
+import ./reasons { ReasonBadge }
+import ./stops_file
+import ./times
+
+// `minutes` is the part of the stop that's in the period, and only a fault has `caused` any.
+data StopRow {
+  id: Text,
+  began: Moment,
+  when: Text,
+  machine: Text,
+  reason: Text,
+  minutes: Int,
+  charged_to: Text,
+  caused: Int?,
+  note: Text,
+  reporter: Text,
+}
+
+StopRow is fields.Fields
+
+pub view StopsTable(board: Board) {
+  live columns = [
+    data_table.column("began", "When", searchable: false),
+    data_table.column("machine", "Machine", filter: true),
+    data_table.column("reason", "Reason", filter: true),
+    data_table.column("minutes", "Minutes"),
+    data_table.column("charged_to", "Charged to", cell_class: "wrap"),
+    data_table.column("caused", "Waiting caused"),
+    data_table.column("note", "Note", cell_class: "wrap"),
+    data_table.column("reporter", "Reported by"),
+  ]
+  live rows =
+    board.findings.lanes.flat_map(lane => lane.stops.map(stop => row_of(board, lane.name, stop)))
+  live table = data_table.table(@rows, row => row.id, @columns, default_sort: "-began")
+
+  <DataTable table={@table} label="Stops" empty="No stops were reported in this period.">
+    view cell(row, field) {
+      match field {
+        "began" => "{row.when}"
+        "reason" => <ReasonBadge reason={reasons.with_label(row.reason)}/>
+        else => "{@table.cell_text(row, field)}"
+      }
+    }
+    view buttons() {
+      <button
+        disabled={@rows.is_empty()}
+        on.click={stops_file.download(board, Set.of(@table.matching_rows().map(row => row.id)))}
+      >
+        <Icon name={icons.download}/>
+        "Download"
+      </button>
+    }
+  </DataTable>
+}
+
+fn row_of(board: Board, machine: Str, stop: TracedStop) -> StopRow {
+  (entry, zone) = (stop.entry, board.zone)
+  is_dated = board.scale is :day | :week or entry.start < board.period.start
+  day = if is_dated { "{times.day(times.date_of(entry.start, zone))}, " } else { "" }
+  StopRow {
+    id: entry.id,
+    began: moment_of(entry.start),
+    when: "{day}{times.range(entry.start, entry.end, zone)}",
+    machine,
+    reason: reasons.label(entry.reason),
+    minutes: stop.to - stop.from,
+    charged_to: chains.describe_charges(board.findings.lanes, stop),
+    caused: if entry.reason is :fault { stop.caused } else { none },
+    note: entry.note,
+    reporter: entry.reporter,
+  }
+}
