@@ -1,4 +1,5 @@
 import calls { Edit, Seen }
+import test_tabs { css }
 import server/scenarios { wait }
 import ./machines
 import ./main { play }
@@ -41,5 +42,29 @@ test "ending a stop or giving it a first note is no correction, but rewording th
       expect plant.admin.send(Server.corrections.of_line(plant.line)).corrections.size
         == corrections
     }
+  })
+}
+
+test "the screen shows what a stop was, and what it became" with test_tabs {
+  play(() => {
+    plant = small_plant()
+    tab = plant.admin.open_tab("/lines/{plant.line}")
+    tab.click("Corrections")
+    expect tab.is_visible("There are no corrections to show.")
+
+    plant.ann.send(Server.past_stops.add(plant.filler, on_monday(:fault, "08:10", "08:20")))
+    jam = copy station(plant.ann, plant.filler).latest[0].stop
+    report = Report { ..on_monday(:no_room, "08:12", "08:20"), note: "Belt full" }
+    _ = plant.ann.send(Server.past_stops.correct(jam.id, Edit.of(jam.report, report)))
+    wait(5m)
+    plant.ann.send(
+      Server.past_stops.withdraw(Seen.of(station(plant.ann, plant.filler).latest[0].stop))
+    )
+    wait(3s)
+    relabeled = "No room · Mon, Mar 1, 08:12–08:20 “Belt full”"
+    expect tab.texts(css("tbody tr")) == [
+      "Mon, Mar 1, 09:05 ann Filler {relabeled} Withdrawn",
+      "Mon, Mar 1, 09:00 ann Filler Fault · Mon, Mar 1, 08:10–08:20 {relabeled}",
+    ]
   })
 }

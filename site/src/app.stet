@@ -7,6 +7,7 @@ import ../../src/account
 import ./layout { Layout, Shell }
 import ./account_screen
 import ./board_screen
+import ./corrections_screen
 import ./lines_screen
 import ./machines_screen
 import ./people_screen

@@ -4,9 +4,10 @@ import widgets/tabs { Panel, Tabs }
 import ../../src/board
 import ./layout { Shell }
 
-table Tab | label: Str {
-  board   | "Board"
-  set_up  | "Set-up"
+table Tab     | label: Str {
+  board       | "Board"
+  corrections | "Corrections"
+  set_up      | "Set-up"
 }
 
 pub view LineLayout(line_id: Text, children: view()) at "/lines/{line_id}" in Shell {
@@ -31,13 +32,15 @@ pub view LineLayout(line_id: Text, children: view()) at "/lines/{line_id}" in Sh
 }
 
 table tab_at(segment: Str) -> Tab {
-  "set-up" => :set_up
-  else     => :board
+  "corrections" => :corrections
+  "set-up"      => :set_up
+  else          => :board
 }
 
 fn address_of(line_id: Str, tab: Tab) -> Href {
   match tab {
     :board => "/lines/{line_id}"
+    :corrections => "/lines/{line_id}/corrections"
     :set_up => "/lines/{line_id}/set-up"
   }
 }

@@ -1,0 +1,73 @@
+// The stops on a line that were changed or withdrawn, and what they were before.
+import fields
+import extra/data_table { DataTable }
+import ../../share/minutes { moment_of }
+import ../../src/account
+import ../../src/corrections { ShownCorrection, Version }
+import ./line_layout { LineLayout }
+import ./reasons
+import ./times
+
+data CorrectionRow {
+  id: Text,
+  at: Moment,
+  when: Text,
+  person: Text,
+  machine: Text,
+  was: Text,
+  became: Text,
+}
+
+CorrectionRow is fields.Fields
+
+view CorrectionsScreen(line_id: Text) at "/lines/{line_id}/corrections" in LineLayout {
+  live log = await Server.corrections.of_line(line_id)
+  live is_supervisor = await Server.account.is_supervisor()
+  live columns = [
+    data_table.column("at", "Corrected", searchable: false),
+    data_table.column("person", "By", filter: true),
+    data_table.column("machine", "Machine", filter: true),
+    data_table.column("was", "Was", sortable: false, cell_class: "wrap"),
+    data_table.column("became", "Became", sortable: false, cell_class: "wrap"),
+  ]
+  live rows = @log.corrections.map(correction => row_of(correction, @log.zone))
+  live table = data_table.table(@rows, row => row.id, @columns, default_sort: "-at")
+
+  <hgroup>
+    <h2>
+      if @is_supervisor { "Corrections" } else { "Your corrections" }
+    </h2>
+    <p>
+      "A change to a stop can move the blame, so each one is kept here with what the stop was before."
+    </p>
+  </hgroup>
+  <DataTable table={@table} label="Corrections" empty="There are no corrections to show.">
+    view cell(row, field) {
+      match field {
+        "at" => "{row.when}"
+        else => "{@table.cell_text(row, field)}"
+      }
+    }
+  </DataTable>
+  if @log.has_more {
+    <p class="muted">"These are the latest {@rows.size.with_commas()}."</p>
+  }
+}
+
+fn row_of(correction: ShownCorrection, zone: Str) -> CorrectionRow {
+  CorrectionRow {
+    id: correction.id,
+    at: moment_of(correction.at),
+    when: times.day_and_clock(correction.at, zone),
+    person: correction.person,
+    machine: correction.machine,
+    was: describe(correction.was, zone),
+    became: correction.became.map(stop => describe(stop, zone)) else "Withdrawn",
+  }
+}
+
+fn describe(stop: Version, zone: Str) -> Text {
+  day = times.day(times.date_of(stop.start, zone))
+  note = if stop.note.is_blank() { "" } else { " “{stop.note}”" }
+  "{reasons.label(stop.reason)} · {day}, {times.range(stop.start, stop.end, zone)}{note}"
+}
