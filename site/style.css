@@ -21,6 +21,9 @@
 .short-form { max-width: 28rem }
 
 .sign-in { width: 100%; max-width: 24rem; margin-inline: auto }
+main > .sign-in { margin-top: 8vh }
+.sign-in h1 { display: flex; align-items: center; gap: 0.5rem; font-size: 1.5rem }
+.sign-in h1 svg { color: var(--primary-text) }
 .signed-out { visibility: hidden }
 .sign-in-again { width: 26rem; border: 0; background: none; box-shadow: none }
 .sign-in-again[open] { display: grid; gap: 1rem }

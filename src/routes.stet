@@ -5,6 +5,7 @@ import ./account
 import ./account_mail
 import ./board
 import ./corrections
+import ./example
 import ./lines
 import ./machines
 import ./past_stops
@@ -26,6 +27,7 @@ pub fn add(edit router: backend.Router) {
   account.add_routes(edit router)
   board.add_routes(edit router)
   corrections.add_routes(edit router)
+  example.add_routes(edit router)
   lines.add_routes(edit router)
   machines.add_routes(edit router)
   past_stops.add_routes(edit router)

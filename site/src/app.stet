@@ -8,6 +8,7 @@ import ./layout { Layout, Shell }
 import ./account_screen
 import ./board_screen
 import ./corrections_screen
+import ./example_screen
 import ./lines_screen
 import ./machines_screen
 import ./people_screen

@@ -45,6 +45,14 @@ pub view Shell(children: view()) in Layout {
         }
       </nav>
       <div class="row">
+        <a
+          class="button ghost icon wide-only"
+          href="/how-it-works"
+          aria-label="How it works"
+          data-tip="How it works"
+        >
+          <Icon name={icons.circle_question_mark}/>
+        </a>
         <a class="me" href="/account" aria-label="Your account">
           <Avatar name={@name}/>
           <span class="wide-only">{@name}</span>

@@ -1,0 +1,1 @@
+.rules p { display: grid; align-content: start; justify-items: start; gap: 0.5rem; margin: 0 }

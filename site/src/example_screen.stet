@@ -1,0 +1,38 @@
+// Explains the tracing with a made-up shift. It needs no account.
+import icons { Icon }
+import ../../src/example
+import ./layout { Layout }
+import ./reasons { ReasonBadge }
+import ./trace_view { TraceView }
+
+view ExampleScreen() at "/how-it-works" in Layout {
+  live shift = await Server.example.shift()
+
+  <title>"How it works"</title>
+  <main class="flow">
+    <header>
+      <hgroup>
+        <h1>"How a stop is traced"</h1>
+        <p>
+          "Operators say only why their own machine stopped. Each waiting minute is then charged once. Below is a made-up shift to try."
+        </p>
+      </hgroup>
+      <a class="button" href="/"><Icon name={icons.arrow_left}/>"Back to the app"</a>
+    </header>
+    <div class="columns rules">
+      <p>
+        <ReasonBadge reason={:fault}/>
+        "The trouble is in this machine. Only a machine with a fault is ever charged."
+      </p>
+      <p>
+        <ReasonBadge reason={:no_bottles}/>
+        "Charged to the nearest machine upstream that has a fault in that minute. With none, it's unexplained."
+      </p>
+      <p>
+        <ReasonBadge reason={:no_room}/>
+        "Charged to the nearest machine downstream that has a fault in that minute. With none, it's unexplained."
+      </p>
+    </div>
+    <TraceView board={@shift}/>
+  </main>
+}
