@@ -12,11 +12,14 @@
 .badge.reason { color: var(--kind-text); background: var(--kind-wash) }
 
 .line-header { column-gap: 2rem; justify-content: space-between }
-.line-panel { display: grid; grid-template-columns: minmax(0, 1fr); gap: 2rem }
+.panels { display: grid; grid-template-columns: minmax(0, 1fr); gap: 2rem }
 .stations { display: grid; grid-template-columns: repeat(auto-fill, minmax(min(26rem, 100%), 1fr)); gap: 1.5rem }
 .period-bar h2 { margin: 0; font-size: 1.25rem }
 .period-bar input { width: auto }
-.field-pair { display: grid; grid-template-columns: repeat(auto-fit, minmax(min(12rem, 100%), 1fr)); gap: 1rem }
+.set-up { display: grid; grid-template-columns: minmax(0, 1fr); align-items: start; gap: 3rem }
+@media (width >= 60rem) { .set-up { grid-template-columns: minmax(0, 1fr) 21rem } }
+.caption { margin: 0 0 0.5rem; color: var(--muted-foreground); font-size: 0.875rem; font-weight: 500 }
+.field-pair { display: grid; grid-template-columns: repeat(auto-fit, minmax(min(13rem, 100%), 1fr)); gap: 1rem }
 .me { display: flex; align-items: center; gap: 0.5rem; color: inherit; text-decoration: none }
 .short-form { max-width: 28rem }
 

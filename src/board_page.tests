@@ -211,3 +211,13 @@ test "the board goes by the line's clocks, wherever it's read" {
     expect tab.texts(css("tbody tr")) == ["14:10–14:16 Packer No room 6 unexplained 6 min bo"]
   })
 }
+
+test "a stop can be chosen from the table, and the board fits a phone" {
+  play(() => {
+    tab = open_board(bad_morning())
+    tab.resize(360, 740)
+    tab.click("Show Filler's stop, 08:05–08:10")
+    expect tab.texts(css("aside li")) == ["It kept Capper waiting 5 min"]
+    expect not tab.overflows_horizontally(css("html"))
+  })
+}

@@ -129,8 +129,8 @@ test "a supervisor assigns an operator, who can't open the set-up" with test_tab
     tab.click(css("[role=option]"))
     expect admin.send(Server.machines.set_up(line)).machines.map(it => it.operators)
       == [[], [ann_id]]
-    expect not ann.open_tab("/lines/{line}/set-up").is_visible("Machines")
-      and tab.is_visible("Machines")
+    expect not ann.open_tab("/lines/{line}/set-up").is_visible("Save line")
+      and tab.is_visible("Save line")
 
     tab.click(css(".chip-remove"))
     expect ann.send(Server.lines.list()).is_empty()

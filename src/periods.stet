@@ -55,7 +55,7 @@ pub fn ticks(period: Period, line_zone: Zone) -> List<Tick> {
   (step, pattern) = tick_style((period.end - period.start) / 60)
   var marks = List<Tick>()
 
-  // Every zone is a whole number of five minutes from UTC.
+  // Every zone is now a whole number of five minutes from UTC.
   for minute in period.start.ceil_div(5) * 5..period.end by 5 {
     of_day = clocks.local(line_zone, minute).time
     if (of_day.hour * 60 + of_day.minute) % step == 0 {

@@ -25,8 +25,8 @@ test "two operators report a fault and a wait, and each sees what it means for t
     bo.click("Packer: Fault")
     wait(5m + 3s)
     expect status_on(ann, "Filler")
-      == ["No room for 7 min, since 09:00", "It's waiting for Packer, which has a fault."]
-    expect status_on(bo, "Packer") == ["Fault for 5 min, since 09:02", "It's holding up Filler."]
+      == ["No room for 7 min", "It's waiting for Packer, which has a fault."]
+    expect status_on(bo, "Packer") == ["Fault for 5 min", "It's holding up Filler."]
 
     ann.click("Filler: Running again")
     expect status_on(ann, "Filler")[0] == "Running"
@@ -52,7 +52,7 @@ test "a press is saved once, whatever the network does" {
     tab.click("Filler: Fault")
     wait(45s)
     expect station(plant.ann, plant.filler).latest.size == 1
-    expect status_on(tab, "Filler")[0] == "Fault for 0 min, since 09:00"
+    expect status_on(tab, "Filler")[0] == "Fault for 0 min"
   })
 }
 

@@ -19,16 +19,19 @@ view BoardScreen(
 ) at "/lines/{line_id}" in LineLayout {
   live heading = await Server.board.heading(line_id)
   live traced = await Server.board.traced(line_id, scale, minute)
+  var chosen_id: Text? = none
   var editing: (Text, Text)? = none  // the stop's id and its machine's name
 
-  if not @heading.machines.is_empty() { <FlowStrip machines={@heading.machines}/> }
+  if not @heading.machines.is_empty() {
+    <div><h2 class="caption">"Right now"</h2><FlowStrip machines={@heading.machines}/></div>
+  }
   <PeriodBar board={@traced} minute={minute} on.choose={show(line_id, value)}/>
   if @traced.findings.lanes.is_empty() {
     <Empty title="No machines yet">
       <p>"List this line's machines under Set-up, and their stops will be drawn here."</p>
     </Empty>
   } else {
-    <TraceView board={@traced}>
+    <TraceView board={@traced} chosen_id={edit @chosen_id}>
       view actions(chosen) {
         if @traced.scale != :hour {
           <button on.click={show(line_id, Choice { scale: :hour, minute: chosen.stop.from })}>
@@ -42,7 +45,9 @@ view BoardScreen(
         }
       }
     </TraceView>
-    <div class="stack"><h2>"Every stop"</h2><StopsTable board={@traced}/></div>
+    <div class="stack">
+      <h2>"Every stop"</h2><StopsTable board={@traced} on.choose={@chosen_id = value}/>
+    </div>
   }
   if @editing is some((id, machine_name)) {
     <StopEditor id={id} machine_name={machine_name} on.close={@editing = none}/>

@@ -7,6 +7,7 @@ import ./trace_view { TraceView }
 
 view ExampleScreen() at "/how-it-works" in Layout {
   live shift = await Server.example.shift()
+  var chosen_id: Text? = none
 
   <title>"How it works"</title>
   <main class="flow">
@@ -33,6 +34,6 @@ view ExampleScreen() at "/how-it-works" in Layout {
         "Charged to the nearest machine downstream that has a fault in that minute. With none, it's unexplained."
       </p>
     </div>
-    <TraceView board={@shift}/>
+    <div class="panels"><TraceView board={@shift} chosen_id={edit @chosen_id}/></div>
   </main>
 }

@@ -3,25 +3,13 @@
   --bar: 1.5rem;
   --axis: 1.75rem;
   display: grid;
-  grid-template-columns: fit-content(8rem) minmax(44rem, 1fr);
-  overflow-x: auto;
+  grid-template-columns: fit-content(min(9rem, 25%)) minmax(0, 1fr);
   border: 1px solid var(--border);
   border-radius: var(--radius);
   background: var(--card);
 }
 
-/* The names stay in view while a phone scrolls through the hours. */
-.names {
-  position: sticky;
-  left: 0;
-  z-index: 3;
-  margin: 0;
-  padding: var(--axis) 0 0;
-  list-style: none;
-  border-right: 1px solid var(--border);
-  background: var(--card);
-}
-
+.names { margin: 0; padding: var(--axis) 0 0; list-style: none; border-right: 1px solid var(--border) }
 .names li { display: flex; align-items: center; height: var(--lane); padding-inline: 0.75rem; font-weight: 600 }
 .names span { overflow: hidden; max-height: 2.5em; line-height: 1.25; text-overflow: ellipsis }
 .names li, .lane { border-top: 1px solid var(--border) }
@@ -93,7 +81,9 @@
 .legend li { display: flex; align-items: center; gap: 0.375rem; color: var(--muted-foreground); font-size: 0.8125rem }
 .swatch { width: 1.125rem; height: 0.75rem; border-radius: 2px; background-color: var(--kind, var(--muted-foreground)) }
 
-@media print {
-  .chart, .swatch { print-color-adjust: exact }
-  .chart { grid-template-columns: fit-content(8rem) 1fr }
+.chart, .swatch { print-color-adjust: exact }
+
+@media (width < 52rem) {
+  .tick:not(:nth-child(2n + 1)) span { display: none }
+  .names li { padding-inline: 0.5rem; font-size: 0.8125rem }
 }

@@ -28,7 +28,7 @@ pub view LineLayout(line_id: Text, children: view()) at "/lines/{line_id}" in Sh
       view label(tab) { {tab.label} }
     </Tabs>
   </header>
-  <Panel id="line" class="line-panel">children()</Panel>
+  <Panel id="line" class="panels">children()</Panel>
 }
 
 table tab_at(segment: Str) -> Tab {

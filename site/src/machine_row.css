@@ -5,6 +5,7 @@
   grid-template-columns: 9rem minmax(0, 1fr) auto;
   align-items: center;
   gap: 0.25rem 0.75rem;
+  padding-block: 0.25rem;
 }
 
 strong { overflow-wrap: anywhere }

@@ -25,6 +25,7 @@ pub view PeriodBar(board: Board, minute: Minute?, on.choose: Choice) {
   fn go_to(target: Minute?) { on.choose(Choice { scale: board.scale, minute: target }) }
 
   fn go_to_day(date: time.Date) {
+    if date.year < 1970 { return }  // The year is still being typed.
     if locale.moment_at(date, times.time_of(@period.start, board.zone), zone: board.zone)
         is some(moment) {
       go_to(minute_of(moment))

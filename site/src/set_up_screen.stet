@@ -22,12 +22,12 @@ view SetUpScreen(line_id: Text) at "/lines/{line_id}/set-up" in LineLayout {
     Server.machines.move.pending.map(call => (call.args.id, call.args.before)),
   )
 
-  <div class="columns">
-    <section class="wide stack">
+  <div class="set-up">
+    <section class="stack">
       <hgroup>
-        <h2>"Machines"</h2>
+        <h2>"Machines and their operators"</h2>
         <p>
-          "In the order that bottles reach them. Dragging one to a new place also traces past stops afresh."
+          "In the order that bottles reach them. If you drag one to a new place, past stops are traced by the new order too."
         </p>
       </hgroup>
       if @ordered.is_empty() {
@@ -45,7 +45,6 @@ view SetUpScreen(line_id: Text) at "/lines/{line_id}/set-up" in LineLayout {
           id={machine => machine.id}
           name={machine => machine.name}
           label="Machines"
-          class="machine-list"
           by_handle_only
           on.move={Server.machines.move(value.id, value.before)}
         >
@@ -64,7 +63,9 @@ view SetUpScreen(line_id: Text) at "/lines/{line_id}/set-up" in LineLayout {
       </form>
     </section>
     <section class="stack">
-      <hgroup><h2>"Name and shifts"</h2><p>"Stops are shown by this zone's clocks."</p></hgroup>
+      <hgroup>
+        <h2>"Name and shifts"</h2><p>"Everyone sees this line's stops by its own clocks."</p>
+      </hgroup>
       <SettingsForm line_id={line_id} settings={@set_up.settings}/>
       if @ordered.is_empty() {
         <button class="danger" on.click={await delete_line(line_id, @set_up.settings.name)}>

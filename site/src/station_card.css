@@ -5,7 +5,7 @@ h2, h3, p { margin: 0 }
   display: flex;
   align-items: center;
   gap: 0.875rem;
-  min-height: 5rem;
+  min-height: 5.75rem;
   padding: 0.75rem 1rem;
   border-radius: var(--radius);
   background: var(--kind-wash);
@@ -42,6 +42,7 @@ h2, h3, p { margin: 0 }
   color: var(--kind-ink);
 }
 
+ul { margin-top: -0.75rem }
 li { flex-wrap: nowrap }
 li > :global(.badge) { flex: none; min-width: 6.25rem }
 .when { font-variant-numeric: tabular-nums }

@@ -63,7 +63,7 @@ pub view StationCard(station: Station) {
 
 fn headline(station: Station) -> Text {
   since = station.machine.since else return "Running"
-  "{reasons.label(station.machine.reason)} for {times.length(max(station.now - since, 0))}, since {times.clock(since, station.zone)}"
+  "{reasons.label(station.machine.reason)} for {times.length(max(station.now - since, 0))}"
 }
 
 fn effect(station: Station) -> Text {

@@ -13,7 +13,7 @@ pub view StopDetail(board: Board, chosen: PlacedStop, on.close, children: view()
   live entry = chosen.stop.entry
   live is_cut = @entry.start < board.period.start or (@entry.end else board.now) > board.period.end
 
-  <aside class="card stack" aria-label="The chosen stop">
+  <aside id="chosen-stop" class="card stack" aria-label="The chosen stop">
     <div class="row">
       <h3>{chosen.machine}</h3>
       <ReasonBadge reason={@entry.reason}/>

@@ -26,16 +26,16 @@ data StopRow {
 
 StopRow is fields.Fields
 
-pub view StopsTable(board: Board) {
+pub view StopsTable(board: Board, on.choose: Text) {
   live columns = [
     data_table.column("began", "When", searchable: false),
-    data_table.column("machine", "Machine", filter: true),
-    data_table.column("reason", "Reason", filter: true),
+    data_table.column("machine", "Machine", filter: true, cell_class: "card-top"),
+    data_table.column("reason", "Reason", filter: true, cell_class: "card-top"),
     data_table.column("minutes", "Minutes"),
     data_table.column("charged_to", "Charged to", cell_class: "wrap"),
     data_table.column("caused", "Waiting caused"),
     data_table.column("note", "Note", cell_class: "wrap"),
-    data_table.column("reporter", "Reported by"),
+    data_table.column("reporter", "Reported by", cell_class: "wide-only"),
   ]
   live rows =
     board.findings.lanes.flat_map(lane => lane.stops.map(stop => row_of(board, lane.name, stop)))
@@ -44,7 +44,13 @@ pub view StopsTable(board: Board) {
   <DataTable table={@table} label="Stops" empty="No stops were reported in this period.">
     view cell(row, field) {
       match field {
-        "began" => "{row.when}"
+        "began" => <button
+          class="link"
+          aria-label="Show {row.machine}'s stop, {row.when}"
+          on.click={on.choose(row.id)}
+        >
+          {row.when}
+        </button>
         "reason" => <ReasonBadge reason={reasons.with_label(row.reason)}/>
         else => "{@table.cell_text(row, field)}"
       }

@@ -5,3 +5,9 @@
   .findings { grid-template-columns: minmax(0, 1fr) }
   .findings > :global(aside) { order: -1 }
 }
+
+.hint { border: 1px dashed var(--border); border-radius: var(--radius) }
+
+@media print, (width < 52rem) {
+  .hint { display: none }
+}

@@ -7,10 +7,15 @@ import ./ranking { Ranking, Totals }
 import ./stop_detail { StopDetail }
 
 // `actions` draws the buttons for the chosen stop.
-pub view TraceView(board: Board, actions: view(PlacedStop)) {
-  var chosen_id: Text? = none
+pub view TraceView(board: Board, edit chosen_id: Text?, actions: view(PlacedStop)) {
   live found = board.findings
   live chosen = @chosen_id.map(id => chains.find(@found.lanes, id)) else none
+
+  task show_detail {
+    restart on @chosen_id
+
+    if @chosen_id is not none { Window.scroll_into_view("chosen-stop") }
+  }
 
   <Totals found={@found}/>
   <div class="stack">
@@ -21,7 +26,7 @@ pub view TraceView(board: Board, actions: view(PlacedStop)) {
     <div class="stack">
       <hgroup>
         <h2>"Idle minutes caused"</h2>
-        <p>"The waiting of every other machine that traces to each one's faults"</p>
+        <p>"How long each machine's faults kept the others waiting"</p>
       </hgroup>
       <Ranking found={@found}/>
     </div>
@@ -30,7 +35,7 @@ pub view TraceView(board: Board, actions: view(PlacedStop)) {
         actions(chosen)
       </StopDetail>
     } else {
-      <div class="empty hint wide-only">
+      <div class="empty hint">
         <Icon name={icons.mouse_pointer_click}/>
         <p>"Choose a stop in the lanes to see what it waited for, or what waited for it."</p>
       </div>
