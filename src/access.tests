@@ -1,8 +1,10 @@
 import calls { Edit }
 import server/access_test { Customer }
+import server/request_search
 import server/scenarios { anonymous }
 import server/two_worlds
 import ./account { joined, signed_in }
+import ./board
 import ./machines { add_line }
 import ./main { play }
 import ./past_stops { Report }
@@ -50,8 +52,18 @@ test "an operator can't tell what happens on a line where they have no machine" 
     )
 
     // This would overlap one of the two, so the refusal mustn't say that.
-    _ = cy.post_call(Server.past_stops.add(plant.filler, on_monday(:fault, "08:00", "08:05")))
+    for outsider in [cy, anonymous()] {
+      _ = outsider.post_call(
+        Server.past_stops.add(plant.filler, on_monday(:fault, "08:00", "08:05"))
+      )
+      _ = outsider.post_call(Server.board.traced(plant.line, :shift, none))
+    }
   })
+}
+
+test "no request breaks a rule or panics" (seed: request_search.Seed) with scenarios {
+  set_time_limit(10m)
+  request_search.run(play, seed, set_up_users)
 }
 
 // List what a lower role may use after `except`, so that a route that's added later is refused too.

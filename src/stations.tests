@@ -1,9 +1,11 @@
 // An operator's own screen.
+import calls { Seen }
 import test_tabs { BrowserTab, css }
 import server/scenarios { wait }
 import ./account { joined }
 import ./machines
 import ./main { play }
+import ./past_stops
 import ./plant { bad_morning, press, small_plant, station }
 
 with scenarios, test_tabs
@@ -123,5 +125,29 @@ test "an operator ends a stop that they forgot, and then withdraws it" {
 test "someone with no machine is told how to get one" {
   play(() => {
     expect joined("cy").open_tab("/").is_visible("No machine is assigned to you")
+  })
+}
+
+test "an operator is told if a colleague withdraws the stop that they're editing" {
+  play(() => {
+    plant = bad_morning()
+    plant.admin.send(Server.machines.set_assigned(plant.filler, plant.bo_id, true))
+    tab = plant.ann.open_tab("/")
+    tab.click("Edit Filler's stop at 08:05")
+    plant.bo.send(
+      Server.past_stops.withdraw(Seen.of(station(plant.bo, plant.filler).latest[0].stop))
+    )
+    wait(3s)
+    expect tab.is_visible("That stop has been withdrawn, or its machine isn't assigned to you.")
+  })
+}
+
+test "no clicking or typing breaks the page" {
+  set_time_limit(3m)
+  play(() => {
+    plant = bad_morning()
+    plant.admin.send(Server.machines.set_assigned(plant.capper, plant.ann_id, true))
+    plant.ann.open_tab("/").run_random_steps(60)
+    plant.admin.open_tab("/lines/{plant.line}").run_random_steps(60)
   })
 }
