@@ -16,6 +16,7 @@
 .stations { display: grid; grid-template-columns: repeat(auto-fill, minmax(min(26rem, 100%), 1fr)); gap: 1.5rem }
 .period-bar h2 { margin: 0; font-size: 1.25rem }
 .period-bar input { width: auto }
+@media (width < 40rem) { .period-bar .end { margin-inline-start: 0 } }
 .set-up { display: grid; grid-template-columns: minmax(0, 1fr); align-items: start; gap: 3rem }
 @media (width >= 60rem) { .set-up { grid-template-columns: minmax(0, 1fr) 21rem } }
 .caption { margin: 0 0 0.5rem; color: var(--muted-foreground); font-size: 0.875rem; font-weight: 500 }

@@ -50,15 +50,13 @@ fn shift_starts(line: Line, line_zone: Zone, dates: [time.Date], shifts: Int) ->
   starts
 }
 
-// Marks round times, or midnights in a week, so that there are from 6 to 13.
+// Marks the period at even steps of the line's clocks, from its start.
 pub fn ticks(period: Period, line_zone: Zone) -> List<Tick> {
   (step, pattern) = tick_style((period.end - period.start) / 60)
+  first = minute_of_day(line_zone, period.start)
   var marks = List<Tick>()
-
-  // Every zone is now a whole number of five minutes from UTC.
-  for minute in period.start.ceil_div(5) * 5..period.end by 5 {
-    of_day = clocks.local(line_zone, minute).time
-    if (of_day.hour * 60 + of_day.minute) % step == 0 {
+  for minute in period.start..period.end by 10 {
+    if (minute_of_day(line_zone, minute) - first) % step == 0 {
       marks.push(Tick { minute, label: line_zone.format(pattern, moment_of(minute)) })
     }
   }
@@ -66,6 +64,11 @@ pub fn ticks(period: Period, line_zone: Zone) -> List<Tick> {
   marks
 }
 
+fn minute_of_day(line_zone: Zone, minute: Minute) -> Int {
+  clocks.local(line_zone, minute).time.ms_since_midnight() / 60_000
+}
+
+// Gives the minutes between marks, and how they're labeled.
 table tick_style(hours: Int) -> (Int, Str) {
   0..=1   => (10, "%H:%M")
   2..=13  => (60, "%H:%M")

@@ -52,5 +52,5 @@ test "the axis is marked by the line's clocks" {
   shift = ticks(between("2027-03-01T05:00", "2027-03-01T13:00"), berlin())
   expect shift.size == 8 and shift[1] == Tick { minute: utc("2027-03-01T06:00"), label: "07:00" }
   week = ticks(between("2027-03-01T05:00", "2027-03-08T05:00"), berlin())
-  expect week.size == 7 and week[0] == Tick { minute: utc("2027-03-01T23:00"), label: "Tue 2" }
+  expect week.size == 7 and week[1] == Tick { minute: utc("2027-03-02T05:00"), label: "Tue 2" }
 }

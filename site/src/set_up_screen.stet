@@ -68,7 +68,7 @@ view SetUpScreen(line_id: Text) at "/lines/{line_id}/set-up" in LineLayout {
       </hgroup>
       <SettingsForm line_id={line_id} settings={@set_up.settings}/>
       if @ordered.is_empty() {
-        <button class="danger" on.click={await delete_line(line_id, @set_up.settings.name)}>
+        <button class="ghost danger" on.click={await delete_line(line_id, @set_up.settings.name)}>
           "Delete this line"
         </button>
       }

@@ -2,7 +2,7 @@
 .reasons { display: flex; flex-flow: row wrap; gap: 0.5rem }
 
 .reasons label {
-  flex: 1 0 8.5rem;
+  flex: 1 0 9.5rem;
   display: flex;
   align-items: center;
   gap: 0.5rem;
@@ -11,7 +11,6 @@
   border-radius: var(--radius);
   color: var(--kind-text);
   font-weight: 500;
-  accent-color: var(--kind);
 }
 
 .reasons label:has(:checked) { border-color: var(--kind); background: var(--kind-wash) }

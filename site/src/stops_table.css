@@ -1,0 +1,1 @@
+.link { white-space: nowrap; font-variant-numeric: tabular-nums }
