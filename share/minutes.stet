@@ -4,6 +4,12 @@
 pub type Minute = Int where 0 <= it <= 4_000_000_000
 
 // The minute that `moment` falls in, or the nearest that there is.
-pub fn minute_of(moment: Moment) -> Minute { (moment.seconds() / 60).clamp(0, 4_000_000_000) }
+pub fn minute_of(moment: Moment) -> Minute {
+  claim if 0 <= moment.seconds() <= 4_000_000_000 * 60 {
+    result * 60 <= moment.seconds() < (result + 1) * 60
+  }
+
+  (moment.seconds() / 60).clamp(0, 4_000_000_000)
+}
 
 pub fn moment_of(minute: Minute) -> Moment { Moment.from_seconds(minute * 60) }

@@ -11,10 +11,12 @@ pub fn is_supervisor(user: User) -> Bool { user.role >= Role.supervisor.rank() }
 
 // ## Lines and machines
 
-pub fn is_assigned(user: User, machine: Machine) -> Bool { machine.operators.has(user.id) }
+pub fn may_report_for(db: State, user: User, machine_id: Str) -> Bool {
+  db.is_assigned(user.id, machine_id)
+}
 
 fn may_see_line(db: State, user: User, line_id: Str) -> Bool {
-  is_supervisor(user) or db.machines_of(line_id).any(((_, machine)) => is_assigned(user, machine))
+  is_supervisor(user) or db.machines_of(line_id).any(((id, _)) => may_report_for(db, user, id))
 }
 
 // The lines that `user` may see, with their ids.
@@ -41,18 +43,16 @@ pub fn machine_to_set_up(db: State, _: Staff, id: Str) -> Machine {
 pub fn machine_to_report_for(db: State, user: User, id: Str) -> Machine {
   claim succeeds == db.is_assigned(user.id, id)
 
-  machine = db.machines.get(id) else fail calls.not_found(not_assigned)
-  if not is_assigned(user, machine) { fail calls.not_found(not_assigned) }
-  machine
+  if db.machines.get(id) is some(machine) and may_report_for(db, user, id) { return machine }
+
+  // A stranger gets the same answer whether or not there's such a machine.
+  fail calls.not_found("That machine isn't assigned to you. Ask your supervisor if it should be.")
 }
 
 pub fn stop_to_change(db: State, user: User, id: Str) -> Stop {
-  if db.stops.get(id) is some(stop) and db.is_assigned(user.id, stop.machine_id) { return stop }
+  if db.stops.get(id) is some(stop) and may_report_for(db, user, stop.machine_id) { return stop }
   fail calls.not_found("That stop has been withdrawn, or its machine isn't assigned to you.")
 }
-
-// A stranger gets the same answer whether or not there's such a machine.
-const not_assigned = "That machine isn't assigned to you. Ask your supervisor if it should be."
 
 // Returns none if the correction is someone else's, unless `user` is a supervisor.
 pub fn correction(user: User, stored: Private<Correction>) -> read Correction? {

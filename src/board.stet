@@ -24,7 +24,9 @@ export query heading(user: User, db: State, line_id: Text) -> Heading {
   Heading {
     name: line.name,
     machines,
-    my_machines: machines.map(machine => machine.id).filter(id => db.is_assigned(user.id, id)),
+    my_machines: machines
+      .map(machine => machine.id)
+      .filter(id => access.may_report_for(db, user, id)),
     may_set_up: access.is_supervisor(user),
   }
 }

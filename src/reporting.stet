@@ -33,8 +33,10 @@ export mutation set_status(
     message: "Someone else has just reported for {machine.name}. Check it, and press again.",
   )
 
+  // The tests that end in a panic here and in `end_stop` are for the proofs of the rules, which
+  // start from any rows at all.
   next_id = tx.new_id()
-  if db.stops.has(next_id) { panic("a new id isn't in use") }
+  if db.stops.has(next_id) { panic("the new id is in use") }
   if status.stop_id is some(id) { end_stop(edit db, id, machine_id, now) }
   if reason is some(why) {
     stop = Stop { machine_id, reason: why, start: now, end: none, reported_by: user.id }
@@ -46,8 +48,8 @@ export mutation set_status(
 // A stop that ends in the minute that it began has no minutes to charge, so it isn't kept. That
 // also takes back a press of the wrong button.
 fn end_stop(edit db: State, id: Str, machine_id: Str, now: Minute) {
-  stop = db.stops.get(id) else panic("the status was read from this stop")
-  if stop.machine_id != machine_id or stop.end is not none { panic("it's the machine's open stop") }
+  stop = db.stops.get(id) else panic("the open stop is missing")
+  if stop.machine_id != machine_id or stop.end is not none { panic("that isn't the open stop") }
   if stop.start >= now { return db.stops.remove(id) }
 
   ended = Stop { ..stop, end: now }

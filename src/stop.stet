@@ -32,7 +32,12 @@ pub fn Stop.overlaps(self, other: Stop) -> Bool {
   is_shared
 }
 
-pub fn Stop.is_ahead_of(self, now: Minute) -> Bool { @start > now or (@end else now) > now }
+pub fn Stop.is_ahead_of(self, now: Minute) -> Bool {
+  // A stop that has ended has only minutes that have passed, and one that's going on has begun.
+  claim result == if @end is some(end) { end > now } else { not @covers(now) }
+
+  @start > now or (@end else now) > now
+}
 
 // How long it lasted, or has lasted so far.
 pub fn Stop.minutes(self, now: Minute) -> Int { (@end else max(now, @start)) - @start }

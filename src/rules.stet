@@ -1,0 +1,92 @@
+// The rules that every change to the State has to follow. Each `proved require` has one proved for
+// every mutation, including any that's added later.
+part of state
+
+pub State is saved_state.Stored {
+  keeps_members = true
+  keeps_jobs = true
+  staff_role = Role.supervisor.rank()  // The lowest rank for an export that takes `Staff`.
+
+  // This runs after every change, whichever mutation made it. If a rule is broken, nothing is
+  // saved.
+  fn rules(before: State, after: State, edit tx: saved_state.Tx) {
+    State { names, lines, machines, stops, corrections } = after
+    is_supervisor = tx.role >= Role.supervisor.rank()
+
+    only_own_name = names.all_changes(before.names, (member_id, _, _) => member_id == tx.user_id)
+    tx.guard_rule("only a supervisor can set someone else's name", only_own_name or is_supervisor)
+
+    is_layout_unchanged = lines.all_changes(before.lines, (_, _, _) => false)
+      and machines.all_changes(before.machines, (_, _, _) => false)
+    kept_layout =
+      tx.keeps_rule("only a supervisor can set up a line", is_supervisor or is_layout_unchanged)
+    proved require kept_layout
+
+    only_own_machines = stops.all_old_rows(
+      before.stops,
+      stop => before.is_assigned(tx.user_id, stop.machine_id),
+    )
+      and stops.all_new_values(
+        before.stops,
+        stop => stop.machine_id,
+        id => before.is_assigned(tx.user_id, id),
+      )
+    kept_own_machines =
+      tx.keeps_rule("operators report only for their own machines", only_own_machines)
+    proved require kept_own_machines
+
+    are_apart = stops.all_changes(before.stops, (id, _, saved) => {
+      stop = saved else return true
+      after.clash(id, stop) is none
+    })
+
+    kept_apart = tx.keeps_rule("a machine's stops never overlap", are_apart)
+    proved require kept_apart
+
+    now = minute_of(tx.now)
+    have_happened = stops.all_changes(before.stops, (_, _, saved) => {
+      stop = saved else return true
+      not stop.is_ahead_of(now)
+    })
+
+    kept_in_the_past = tx.keeps_rule("no stop is reported ahead of time", have_happened)
+    proved require kept_in_the_past
+
+    is_on_record = stops.all_changes(before.stops, (id, previous, became) => {
+      was = previous else return true
+      if not was.needs_correction(became, now) { return true }
+      stored = corrections.get(before.next_correction(id)) else return false
+      stored.read(private_rows.read_as(tx.user_id)) is some(correction)
+        and correction.was == was
+        and correction.became == became
+    })
+
+    kept_on_record = tx.keeps_rule("no stop is changed or withdrawn unnoticed", is_on_record)
+    proved require kept_on_record
+
+    is_record_fixed = corrections.all_old_rows(before.corrections, _ => false)
+    kept_record = tx.keeps_rule("a correction is never changed", is_record_fixed)
+    proved require kept_record
+  }
+
+  // These are also tested on the rows that a new release starts with.
+  fn invariants(before: State, after: State, edit checks: saved_state.Checks) {
+    State { lines, machines, stops, .. } = after
+
+    is_on_a_line = machines.all_new_values(before.machines, it => it.line_id, id => lines.has(id))
+      and lines.all_changes(before.lines, (id, _, _) => {
+        lines.has(id) or machines.count_by(it => it.line, id) == 0
+      })
+
+    kept_lines = checks.keeps_rule("every machine is on a line", is_on_a_line)
+    proved require kept_lines
+
+    has_a_machine = stops.all_new_values(before.stops, it => it.machine_id, id => machines.has(id))
+      and machines.all_changes(before.machines, (id, _, _) => {
+        machines.has(id) or stops.count_by(it => it.machine, id) == 0
+      })
+
+    kept_machines = checks.keeps_rule("a machine that has stops isn't deleted", has_a_machine)
+    proved require kept_machines
+  }
+}
