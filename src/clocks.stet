@@ -19,10 +19,10 @@ pub fn describe(clocks: Zone, minute: Minute) -> Text {
 }
 
 // On the night that the clocks go back, they show some times twice. Stops are mostly reported soon
-// after they happen, so this takes the latest that has come.
-pub fn start_minute(clocks: Zone, wall: LocalTime, now: Minute) -> Minute {
+// after they happen, so this takes the second unless that's after `latest`.
+pub fn start_minute(clocks: Zone, wall: LocalTime, latest: Minute) -> Minute {
   (first, last) = minutes_showing(clocks, wall, field: "start")
-  if last <= now { last } else { first }
+  if last <= latest { last } else { first }
 }
 
 // Of a time that the clocks show twice, this takes the first that's after the stop's start.

@@ -83,11 +83,15 @@ export mutation withdraw(user: User, edit db: State, edit tx: Tx, seen: Seen<Rep
 fn read_times(report: Report, saved: Stop?, line_zone: Zone, now: Minute) -> (Minute, Minute?) {
   claim if succeeds and result.1 is some(end) { result.0 < end }
 
-  start =
-    unchanged(report.start, saved?.start, line_zone) else read_start(report.start, line_zone, now)
+  kept_end = if report.end is some(typed) { unchanged(typed, saved?.end, line_zone) } else { none }
+  start = unchanged(report.start, saved?.start, line_zone)
+    else clocks.start_minute(line_zone, report.start, kept_end else now)
+  if start != saved?.start and start < now - most_days_back * 24 * 60 {
+    fail calls.invalid("That's over {most_days_back} days ago. Check the date.", field: "start")
+  }
+
   typed_end = report.end else return (start, none)
-  end = unchanged(typed_end, saved?.end, line_zone)
-    else clocks.end_minute(line_zone, typed_end, start)
+  end = kept_end else clocks.end_minute(line_zone, typed_end, start)
   if end <= start {
     fail calls.invalid("A stop has to end at least a minute after it begins.", field: "end")
   }
@@ -98,13 +102,4 @@ fn read_times(report: Report, saved: Stop?, line_zone: Zone, now: Minute) -> (Mi
 fn unchanged(typed: LocalTime, saved: Minute?, line_zone: Zone) -> Minute? {
   minute = try saved
   if clocks.local(line_zone, minute) == typed { minute } else { none }
-}
-
-fn read_start(typed: LocalTime, line_zone: Zone, now: Minute) -> Minute {
-  start = clocks.start_minute(line_zone, typed, now)
-  if start < now - most_days_back * 24 * 60 {
-    fail calls.invalid("That's over {most_days_back} days ago. Check the date.", field: "start")
-  }
-
-  start
 }

@@ -1,6 +1,6 @@
 import tasks
 import server/scenarios { TestClient, wait }
-import ./clocks { wall }
+import ./clocks { berlin, utc, wall }
 import ./lines { usual_settings }
 import ./main { play }
 import ./plant { on_monday, press, small_plant, station }
@@ -130,4 +130,13 @@ test "a report that's sent again after a crash is saved once, and isn't refused"
     same_call.send(adding)
     expect latest(plant.ann, plant.filler).size == 1
   })
+}
+
+test "a stop in the hour that the clocks showed twice can still be corrected afterward" {
+  (start, end) = (utc("2026-10-25T00:10"), utc("2026-10-25T00:20"))
+  saved = Stop { machine_id: "filler", reason: :fault, start, end, reported_by: "ann" }
+  (as_it_was, now) = (report_of(saved, berlin()), end + 600)
+  expect read_times(as_it_was, saved, berlin(), now) == (start, end)
+  earlier = Report { ..as_it_was, start: wall("2026-10-25T02:08") }
+  expect read_times(earlier, saved, berlin(), now) == (start - 2, end)
 }
