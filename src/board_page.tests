@@ -221,3 +221,20 @@ test "a stop can be chosen from the table, and the board fits a phone" {
     expect not tab.overflows_horizontally(css("html"))
   })
 }
+
+test "a stop that began in the last shift says so, and one that begins in the next isn't shown" {
+  play(() => {
+    plant = small_plant()
+    plant.ann.send(Server.past_stops.add(plant.filler, on_monday(:fault, "05:50", "06:04")))
+    plant.ann.send(Server.past_stops.add(plant.rinser, on_monday(:fault, "06:00", "06:02")))
+    tab = open_board(plant)
+    expect tab.texts(css("tbody tr"))
+      == ["06:00–06:02 Rinser Fault 2 0 ann", "Mon, Mar 1, 05:50–06:04 Filler Fault 4 0 ann"]
+    tab.click("Filler: Fault, 05:50–06:04")
+    expect tab.is_visible("Only its 4 min in this period are counted here.")
+
+    tab.click("Earlier")
+    expect tab.count(css(".bar")) == 1
+    expect tab.is_visible("Only its 10 min in this period are counted here.")
+  })
+}

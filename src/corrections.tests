@@ -26,6 +26,8 @@ test "a supervisor sees every correction, and an operator only their own" {
         .map(it => (it.person, it.was.reason, it.became?.reason))
       == [("bo", :no_room, none), ("ann", :fault, :no_room)]
     expect plant.ann.send(log).corrections.map(it => it.person) == ["ann"]
+    (cans, _) = machines.add_line(plant.admin, "Cans", [])
+    expect plant.admin.send(Server.corrections.of_line(cans)).corrections.is_empty()
   })
 }
 

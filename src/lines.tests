@@ -48,6 +48,10 @@ test "a line's card shows each machine as it is now, and the shift's worst" with
     expect tab.texts(css(".flow-strip span")) == ["No bottles", "Fault", "Running", "No bottles"]
     expect tab.texts(css(".flow-strip small"))
       == ["Unexplained", "Holding up 1", "", "Waiting for Filler"]
+
+    press(plant.ann, plant.filler, none)
+    wait(5h)
+    expect tab.is_visible("No waiting has been traced to a fault this shift")
   })
 }
 

@@ -22,6 +22,7 @@ test "two operators report a fault and a wait, and each sees what it means for t
     expect ann.is_disabled("Filler: Running again")
 
     ann.click("Filler: No room")
+    expect ann.texts(css("[aria-pressed=true] small")) == ["Nowhere to send them"]
     expect status_on(ann, "Filler")[1] == "No fault has been reported downstream."
     wait(2m)
     bo.click("Packer: Fault")
