@@ -18,7 +18,7 @@
 - Nobody adds, changes or removes a stop of a machine that isn't assigned to them.
 - A machine's stops never overlap. One may begin in the minute that another ends.
 - A stop ends after it begins, and is never reported ahead of time.
-- Nobody changes or withdraws a stop unnoticed. Apart from saying that it has ended, each change leaves a correction with what it was before, and a correction is never changed.
+- Nobody changes or withdraws a stop unnoticed. Apart from ending it now, giving it a first note, or taking it back in the minute that it began, each change leaves a correction with what it was before, and a correction is never changed.
 - A machine that has stops is never deleted, and nor is a line that has machines.
 
 ### Charging
@@ -27,3 +27,17 @@
 - A waiting minute is unexplained only if there's no such machine.
 - No minute is charged twice, and none is lost. The charged and the unexplained minutes add up to all the waiting.
 - No machine is blamed for a minute in which it had no fault, or for its own waiting.
+
+## Other rules that a user would notice
+- Time is counted in whole minutes. A stop that's over in the minute that it began isn't kept, which also takes back a press of the wrong button.
+- A stop that's going on counts up to the last whole minute, and goes on until someone ends it, even past the end of a shift.
+- Pressing another reason ends the stop and begins a new one. To change the reason for a whole stop, edit it.
+- A start that's typed in can't be over 31 days ago. An older stop can still be withdrawn, or corrected in other ways.
+- Each line has a time zone, and everyone sees and types its times by that. Its day begins with its first shift, and has from one to four equal shifts. Its week begins with Monday's first shift.
+- When the clocks go back and show a time twice, a typed start is the later one that has come, and a typed end is the first one after the start. A time that the clocks skip is refused.
+- A period's figures count only the minutes inside it. A fault that crosses into another period is counted as a fault in both.
+- Machines that caused equally much waiting share a place in the ranking.
+- Moving a machine is taken to correct the list, so past stops are traced by the new order too. If a line is physically rebuilt, add it as a new line.
+- Removing a machine that has stops retires it. It loses its operators, keeps its minutes, and has a lane only in periods where it has stops. A machine can't be removed while it's reported as stopped.
+- Two lines can't share a name, and nor can two machines on a line, whatever their capitals.
+- A line's Corrections show the latest 1,000.
