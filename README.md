@@ -33,7 +33,7 @@ Those are proved of the functions that do each step. Finding a period's stops, a
 For every mutation, trusting Stet's store:
 - Nobody adds, changes or removes a stop of a machine that isn't assigned to them.
 - No stop is saved that overlaps another of its machine's, or is ahead of the server's clock.
-- A change to a stop leaves a correction, in that person's name, with what it was and what it became. The exceptions are ending it now, giving it a first note, and taking it back in the minute that it began. A correction is never changed or removed.
+- Changing or withdrawing a stop, in a way that affects any minute that has passed, leaves a correction in that person's name, with what the stop was and what it became. A correction is never changed or removed. That rewording a note leaves one too is only tested.
 - Only a supervisor or an admin changes a line, its machines or their operators.
 - A machine that has stops isn't deleted, and nor is a line that has machines.
 
