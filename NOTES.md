@@ -18,8 +18,10 @@
 - Nobody adds, changes or removes a stop of a machine that isn't assigned to them.
 - A machine's stops never overlap. One may begin in the minute that another ends.
 - A stop ends after it begins, and is never reported ahead of time.
-- Nobody changes or withdraws a stop unnoticed. Apart from ending it now, giving it a first note, or taking it back in the minute that it began, each change leaves a correction with what it was before, and a correction is never changed.
-- A machine that has stops is never deleted, and nor is a line that has machines.
+- A stop is saved in the name of whoever reported it, and stays in that name when a colleague corrects it.
+- Nobody changes or withdraws a stop unnoticed. Apart from ending it now, giving it a first note, or taking it back in the minute that it began, each change leaves a correction.
+- A correction says who made the change and when, what the stop was and what it became. It's filed under the stop's own line, and is never changed. There's none for a change that wasn't made.
+- A machine that has stops is never deleted, and nor is a line that has machines. A machine never changes lines.
 
 ### Charging
 - A minute with no bottles coming is charged to the nearest machine upstream that has a fault in that minute.

@@ -65,6 +65,8 @@ pub fn State.clash(self, id: Str, stop: Stop) -> Stop? {
 }
 
 pub fn State.next_correction(self, stop_id: Str) -> CorrectionKey {
+  claim result.0 == stop_id
+
   (stop_id, @corrections.count_under(stop_id))
 }
 

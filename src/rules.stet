@@ -22,6 +22,14 @@ pub State is saved_state.Stored {
       tx.keeps_rule("only a supervisor can set up a line", is_supervisor or is_layout_unchanged)
     proved require kept_layout
 
+    // Its stops would go with it, and leave their corrections behind.
+    is_on_same_line = machines.all_changes(before.machines, (_, previous, saved) => {
+      previous is none or saved is none or previous?.line_id == saved?.line_id
+    })
+
+    kept_on_line = tx.keeps_rule("a machine never changes lines", is_on_same_line)
+    proved require kept_on_line
+
     only_own_machines = stops.all_old_rows(
       before.stops,
       stop => before.is_assigned(tx.user_id, stop.machine_id),
@@ -34,6 +42,14 @@ pub State is saved_state.Stored {
     kept_own_machines =
       tx.keeps_rule("operators report only for their own machines", only_own_machines)
     proved require kept_own_machines
+
+    is_signed = stops.all_changes(before.stops, (_, previous, saved) => {
+      stop = saved else return true
+      stop.reported_by == (previous?.reported_by else tx.user_id)
+    })
+
+    kept_signed = tx.keeps_rule("a stop stays in the name of whoever reported it", is_signed)
+    proved require kept_signed
 
     are_apart = stops.all_changes(before.stops, (id, _, saved) => {
       stop = saved else return true
@@ -55,14 +71,28 @@ pub State is saved_state.Stored {
     is_on_record = stops.all_changes(before.stops, (id, previous, became) => {
       was = previous else return true
       if not was.needs_correction(became, now) { return true }
-      stored = corrections.get(before.next_correction(id)) else return false
-      stored.read(private_rows.read_as(tx.user_id)) is some(correction)
-        and correction.was == was
-        and correction.became == became
+      key = before.next_correction(id)
+      corrections.has(key) and not before.corrections.has(key)
     })
 
     kept_on_record = tx.keeps_rule("no stop is changed or withdrawn unnoticed", is_on_record)
     proved require kept_on_record
+
+    is_record_true = corrections.all_changes(
+      before.corrections,
+      ((stop_id, _), previous, saved) => {
+        if previous is not none { return true }  // The next rule is about those.
+        correction = saved?.read(private_rows.read_as(tx.user_id)) else return false
+        before.stops.get(stop_id) == some(correction.was)
+          and stops.get(stop_id) == correction.became
+          and before.machines.get(correction.was.machine_id)?.line_id == correction.line_id
+          and correction.at == tx.now
+      },
+    )
+
+    kept_record_true =
+      tx.keeps_rule("a correction says who changed what, when and on which line", is_record_true)
+    proved require kept_record_true
 
     is_record_fixed = corrections.all_old_rows(before.corrections, _ => false)
     kept_record = tx.keeps_rule("a correction is never changed", is_record_fixed)

@@ -7,7 +7,7 @@ fn a_line() -> Line {
 }
 
 fn a_filler() -> Machine {
-  Machine { line_id: "glass", name: "Filler", position: 0, operators: ["ann"] }
+  Machine { line_id: "glass", name: "Filler", position: 0, operators: ["ann", "cy"] }
 }
 
 fn a_fault(start: Minute, end: Minute?, machine_id: Str = "filler") -> Stop {
@@ -15,13 +15,14 @@ fn a_fault(start: Minute, end: Minute?, machine_id: Str = "filler") -> Stop {
 }
 
 fn withdrawal_of(was: Stop) -> Correction {
-  Correction { line_id: "glass", at: moment_of(50), was, became: none }
+  Correction { line_id: "glass", at: moment_of(100), was, became: none }
 }
 
-// Ann runs the filler, which had a fault from minute 10 to 20, and Bo runs the capper.
+// Ann and Cy run the filler, which had a fault from minute 10 to 20, and Bo runs the capper.
 fn sample_state() -> State {
   var sample = State {}
   sample.lines.insert("glass", a_line())
+  sample.lines.insert("kegs", a_line())
   sample.machines.insert("filler", a_filler())
   sample.machines.insert("capper", Machine {
     line_id: "glass",
@@ -69,7 +70,14 @@ test "every machine is on a line" {
   rule = "every machine is on a line"
   expect broken_rule("sue", db => db.lines.remove("glass")) == rule
   astray = Machine { ..a_filler(), line_id: "cans" }
-  expect broken_rule("sue", db => db.machines.put("filler", astray)) == rule
+  expect broken_rule("sue", db => db.machines.put("seamer", astray)) == rule
+}
+
+test "a machine never changes lines" {
+  expect broken_rule("sue", db => db.machines.put("filler", Machine {
+    ..a_filler(),
+    line_id: "kegs",
+  })) == "a machine never changes lines"
 }
 
 test "operators report only for their own machines" {
@@ -81,6 +89,24 @@ test "operators report only for their own machines" {
   expect broken_rule(each("ann", "bo"), db => db.stops.put("jam", moved)) == rule
 }
 
+test "a stop stays in the name of whoever reported it" {
+  rule = "a stop stays in the name of whoever reported it"
+  expect broken_rule("ann", db => db.stops.put("new", Stop {
+    ..a_fault(30, 40),
+    reported_by: "bo",
+  })) == rule
+
+  // Neither may Ann pass hers off as Bo's, nor Cy take it over by giving it a note.
+  expect broken_rule("ann", db => db.stops.put("jam", Stop {
+    ..a_fault(10, 20),
+    reported_by: "bo",
+  })) == rule
+
+  noted = Stop { ..a_fault(10, 20), note: "Valve 7" }
+  expect broken_rule("cy", db => db.stops.put("jam", noted)) is none
+  expect broken_rule("cy", db => db.stops.put("jam", Stop { ..noted, reported_by: "cy" })) == rule
+}
+
 test "a machine's stops never overlap" {
   rule = "a machine's stops never overlap"
   overlapping =
@@ -88,7 +114,8 @@ test "a machine's stops never overlap" {
   expect broken_rule("ann", db => db.stops.put("new", overlapping)) == rule
   expect broken_rule("ann", db => db.stops.put("new", each(a_fault(5, 10), a_fault(20, none))))
     is none
-  expect broken_rule("bo", db => db.stops.put("new", a_fault(10, 20, machine_id: "capper"))) is none
+  elsewhere = Stop { ..a_fault(10, 20, machine_id: "capper"), reported_by: "bo" }
+  expect broken_rule("bo", db => db.stops.put("new", elsewhere)) is none
   expect broken_rule("ann", db => {
     db.stops.put("first", a_fault(30, none))
     db.stops.put("second", a_fault(90, 95))
@@ -109,9 +136,9 @@ test "a machine that has stops isn't deleted" {
     == "a machine that has stops isn't deleted"
 }
 
-fn withdraw_jam(edit db: State, by: Str, was: Stop) {
+fn withdraw_jam(edit db: State, by: Str, correction: Correction) {
   db.stops.remove("jam")
-  db.corrections.insert(("jam", 1), Private(by, withdrawal_of(was)))
+  db.corrections.insert(("jam", 1), Private(by, correction))
 }
 
 test "no stop is changed or withdrawn unnoticed" {
@@ -119,9 +146,25 @@ test "no stop is changed or withdrawn unnoticed" {
   changed = each(a_fault(11, 20), a_fault(10, 100), Stop { ..a_fault(10, 20), reason: :no_room })
   expect broken_rule("ann", db => db.stops.put("jam", changed)) == rule
   expect broken_rule("ann", db => db.stops.remove("jam")) == rule
-  expect broken_rule("ann", db => withdraw_jam(edit db, "ann", a_fault(10, 20))) is none
-  expect broken_rule("ann", db => withdraw_jam(edit db, "bo", a_fault(10, 20))) == rule
-  expect broken_rule("ann", db => withdraw_jam(edit db, "ann", a_fault(10, 11))) == rule
+  expect broken_rule("ann", db => withdraw_jam(edit db, "ann", withdrawal_of(a_fault(10, 20))))
+    is none
+}
+
+test "a correction says who changed what, when and on which line" {
+  rule = "a correction says who changed what, when and on which line"
+  truth = withdrawal_of(a_fault(10, 20))
+  expect broken_rule("ann", db => withdraw_jam(edit db, "bo", truth)) == rule
+  untruth = each(
+    Correction { ..truth, was: a_fault(10, 11) },
+    Correction { ..truth, became: a_fault(10, 11) },
+    Correction { ..truth, line_id: "kegs" },
+    Correction { ..truth, at: moment_of(50) },
+  )
+  expect broken_rule("ann", db => withdraw_jam(edit db, "ann", untruth)) == rule
+
+  // The stop is still there, or never was.
+  key = each(("jam", 1), ("made-up", 0))
+  expect broken_rule("ann", db => db.corrections.insert(key, Private("ann", truth))) == rule
 }
 
 test "a correction is never changed" {

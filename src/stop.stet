@@ -57,6 +57,9 @@ pub fn Stop.needs_correction(self, became: Stop?, now: Minute) -> Bool {
     }
   }
 
+  // Nor is a note reworded or taken off.
+  claim if not result and became is some(stop) { @note.is_empty() or stop.note == @note }
+
   stop = became else return @start < now
   end = if @end is none and stop.end == now { stop.end } else { @end }
   note = if @note.is_empty() { stop.note } else { @note }
