@@ -14,7 +14,9 @@ pub State is saved_state.Stored {
     is_supervisor = tx.role >= Role.supervisor.rank()
 
     only_own_name = names.all_changes(before.names, (member_id, _, _) => member_id == tx.user_id)
-    tx.guard_rule("only a supervisor can set someone else's name", only_own_name or is_supervisor)
+    kept_names =
+      tx.keeps_rule("only a supervisor can set someone else's name", only_own_name or is_supervisor)
+    proved require kept_names
 
     is_layout_unchanged = lines.all_changes(before.lines, (_, _, _) => false)
       and machines.all_changes(before.machines, (_, _, _) => false)
