@@ -3,6 +3,23 @@ part of state
 
 // A line's machines with their ids, from the first that bottles reach to the last.
 pub fn State.machines_of(self, line_id: Str) -> List<(Text, Machine)> {
+  claim every (id, machine) in result {
+    @machines.row(id) == machine and machine.line_id == line_id
+  }
+
+  claim every id: Text {
+    if @machines.row(id)?.line_id == line_id {
+      any row in result { row.0 == id }
+    }
+  }
+
+  claim every later in 0..result.size {
+    every earlier in 0..later {
+      result[earlier].0 != result[later].0
+        and result[earlier].1.position <= result[later].1.position
+    }
+  }
+
   var found = @machines.all_with_key(it => it.line, line_id).to_list()
   found.sort_by(((_, machine)) => machine.position)
   found
@@ -26,18 +43,107 @@ pub fn State.stops_between(
   start: Minute,
   end: Minute,
 ) -> List<(Text, Stop)> {
-  var found = List<(Text, Stop)>()
-  for row in @stops.all_by(it => it.ending).under(machine_id).after((machine_id, start)) {
-    // Stops don't overlap, so the rest begin later still.
-    if row.value().start >= end { break }
-    found.push((row.key(), row.value()))
+  claim every (id, stop) in result {
+    @stop_of(machine_id, id) == stop and stop.reaches_into(start, end)
+  }
+
+  // None is missed, even one that begins before `start` or ends after `end`.
+  claim if @has_no_overlaps() {
+    every id: Text {
+      if @stop_of(machine_id, id) is some(stop) and stop.reaches_into(start, end) {
+        any row in result { row.0 == id }
+      }
+    }
+  }
+
+  claim every later in 0..result.size {
+    every earlier in 0..later { result[earlier].1.until() <= result[later].1.start }
+  }
+
+  // Stops don't overlap, so of those that end after `end`, only the first can have begun before it.
+  last_end = @next_ending(machine_id, end) else never_ends
+  found = @stops_ending(machine_id, start, last_end).filter(((_, stop)) => stop.start < end)
+  for i in 1..found.size {
+    // A proof doesn't know that an index gives each row only once.
+    if found[i - 1].1.until() > found[i].1.start { panic("a machine's stops never overlap") }
   }
 
   found
 }
 
+// A machine's stops that end after one minute and no later than another.
+fn State.stops_ending(self, machine_id: Str, after: Minute, through: Int) -> List<(Text, Stop)> {
+  claim every (id, stop) in result { @stops.row(id) == stop }
+  claim every (_, stop) in result { stop.machine_id == machine_id }
+  claim every (_, stop) in result { after < stop.until() }
+  claim every id: Text {
+    if @stops.row(id) is some(stop)
+        and stop.machine_id == machine_id
+        and after < stop.until() <= through {
+      any row in result { row.0 == id }
+    }
+  }
+
+  rows = @stops
+    .all_by(it => it.ending)
+    .after((machine_id, after))
+    .through((machine_id, through))
+    .to_list()
+  prove every id: Text {
+    if @stops.row(id) is some(stop)
+        and stop.machine_id == machine_id
+        and after < stop.until() <= through {
+      rows.map(row => row.0).has(id)
+    }
+  }
+
+  rows
+}
+
+// When a machine's first stop to end after `minute` ends.
+fn State.next_ending(self, machine_id: Str, minute: Minute) -> Int? {
+  claim if result is some(end) {
+    end > minute and any id: Text {
+      @stops.row(id) is some(stop) and stop.machine_id == machine_id and stop.until() == end
+    }
+  }
+
+  later =
+    @stops.all_by(it => it.ending).after((machine_id, minute)).through((machine_id, never_ends))
+  later.limit(1).to_list().first().map(((_, stop)) => stop.until())
+}
+
+// The saved stop that has this id, if it's this machine's.
+pub spec fn State.stop_of(self, machine_id: Str, id: Str) -> Stop? {
+  stop = try @stops.row(id)
+  if stop.machine_id == machine_id { stop } else { none }
+}
+
+// State.rules has it proved that every change keeps this true.
+pub spec fn State.has_no_overlaps(self) -> Bool {
+  every id: Text {
+    every other_id: Text {
+      if id != other_id and @stops.row(id) is some(stop) and @stops.row(other_id) is some(other) {
+        stop.machine_id != other.machine_id
+          or stop.until() <= other.start
+          or other.until() <= stop.start
+      }
+    }
+  }
+}
+
+pub proof fn new_state_has_no_overlaps() { claim State {}.has_no_overlaps() }
+
 // The stop that a machine is in now, with its id.
 pub fn State.open_stop(self, machine_id: Str) -> (Text, Stop)? {
+  claim match result {
+    some((id, stop)) =>
+      @stops.row(id) == stop and stop.machine_id == machine_id and stop.end is none
+    none => every id: Text {
+      if @stops.row(id) is some(stop) and stop.machine_id == machine_id { stop.end is not none }
+    }
+  }
+
   @stops.all_with_key(it => it.ending, (machine_id, never_ends)).to_list().pop()
 }
 

@@ -60,6 +60,9 @@ pub State is saved_state.Stored {
 
     kept_apart = tx.keeps_rule("a machine's stops never overlap", are_apart)
     proved require kept_apart
+    if not tx.skips_proof {
+      proved require if before.has_no_overlaps() { after.has_no_overlaps() }
+    }
 
     now = minute_of(tx.now)
     have_happened = stops.all_changes(before.stops, (_, _, saved) => {

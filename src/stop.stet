@@ -17,10 +17,19 @@ pub data Stop {
 // This is later than any Minute.
 pub const never_ends = 1 << 40
 
-pub fn Stop.until(self) -> Int { @end else never_ends }
+pub fn Stop.until(self) -> Int {
+  claim every minute: Minute { @covers(minute) == (@start <= minute < result) }
+
+  @end else never_ends
+}
 
 pub spec fn Stop.covers(self, minute: Int) -> Bool {
   @start <= minute and (if @end is some(end) { minute < end } else { true })
+}
+
+// Whether it has a minute from `start` up to `end`.
+pub spec fn Stop.reaches_into(self, start: Int, end: Int) -> Bool {
+  @start < end and (if @end is some(own_end) { start < own_end } else { true })
 }
 
 pub fn Stop.overlaps(self, other: Stop) -> Bool {
