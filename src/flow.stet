@@ -16,11 +16,41 @@ pub data MachineNow {
 
 // The caller has to check that the user may see this line.
 pub fn of_line(db: State, line_id: Str) -> List<MachineNow> {
+  // It has the machines that are on the line now, in order, and each one's stop that's going on.
+  claim every shown in result { is_as_saved(db, line_id, shown) }
+  claim every id: Text {
+    if db.machines.row(id) is some(machine)
+        and machine.line_id == line_id
+        and not machine.is_retired {
+      any shown in result { shown.id == id }
+    }
+  }
+
+  claim every later in 0..result.size {
+    every earlier in 0..later { db.is_upstream(result[earlier].id, result[later].id) }
+  }
+
+  claim every place, shown in result {
+    match shown.culprit {
+      some(name) => any blamed in 0..result.size {
+        is_waiting_for(result, place, blamed) and result[blamed].name == name
+      }
+      none => every blamed in 0..result.size { not is_waiting_for(result, place, blamed) }
+    }
+  }
+
+  claim every place, shown in result {
+    shown.holding_up
+      == range_list(0, result.size)
+        .filter(waiting => is_waiting_for(result, waiting, place))
+        .map(waiting => result[waiting].name)
+  }
+
   machines = db.machines_of(line_id).filter(((_, machine)) => not machine.is_retired)
   stops = machines.map(((id, _)) => db.open_stop(id).map(row => row.1))
   snapshot = Snapshot { machines: stops.map(stop => stop?.reason) }
   names: List<Text> = machines.map(((_, machine)) => machine.name)
-  List.filled_by(machines.size, place => MachineNow {
+  line = List.filled_by(machines.size, place => MachineNow {
     id: machines[place].0,
     name: names[place],
     reason: stops[place]?.reason,
@@ -28,4 +58,53 @@ pub fn of_line(db: State, line_id: Str) -> List<MachineNow> {
     culprit: snapshot.culprit(place).map(found => names[found]),
     holding_up: snapshot.waiting_for(place).map(waiting => names[waiting]),
   })
+
+  spec places = range_list(0, line.size)
+  prove every place in 0..line.size {
+    line[place].holding_up == places
+      .filter(waiting => is_waiting_for(line, waiting, place))
+      .map(waiting => line[waiting].name)
+  } by {
+    prove every waiting in places {
+      tracing.is_charged(snapshot, waiting, place) == is_waiting_for(line, waiting, place)
+    }
+
+    filter_same(
+      places,
+      waiting => tracing.is_charged(snapshot, waiting, place),
+      waiting => is_waiting_for(line, waiting, place),
+    )
+  }
+
+  line
+}
+
+spec fn is_as_saved(db: State, line_id: Str, shown: MachineNow) -> Bool {
+  machine = db.machines.row(shown.id) else return false
+  machine.line_id == line_id
+    and not machine.is_retired
+    and machine.name == shown.name
+    and match (shown.reason, shown.since) {
+      (some(reason), some(since)) => any id: Text {
+        db.stop_of(shown.id, id) is some(stop)
+          and stop.end is none
+          and stop.reason == reason
+          and stop.start == since
+      }
+      (none, none) => every id: Text {
+        if db.stop_of(shown.id, id) is some(stop) { stop.end is not none }
+      }
+      else => false
+    }
+}
+
+// Whether `blamed` is the nearest machine with a fault, in the direction that `waiting` waits.
+spec fn is_waiting_for(machines: [MachineNow], waiting: Int, blamed: Int) -> Bool {
+  if not (0 <= waiting < machines.size and 0 <= blamed < machines.size) { return false }
+  machines[blamed].reason == some(:fault)
+    and machines[waiting].reason
+      == some(if blamed < waiting { Reason.no_bottles } else { Reason.no_room })
+    and every between in min(waiting, blamed) + 1..max(waiting, blamed) {
+      machines[between].reason != some(:fault)
+    }
 }

@@ -14,15 +14,18 @@ pub fn State.machines_of(self, line_id: Str) -> List<(Text, Machine)> {
   }
 
   claim every later in 0..result.size {
-    every earlier in 0..later {
-      result[earlier].0 != result[later].0
-        and result[earlier].1.position <= result[later].1.position
-    }
+    every earlier in 0..later { @is_upstream(result[earlier].0, result[later].0) }
   }
 
   var found = @machines.all_with_key(it => it.line, line_id).to_list()
   found.sort_by(((_, machine)) => machine.position)
   found
+}
+
+// Whether one machine comes before another. If two had the same position, the older would be first.
+pub spec fn State.is_upstream(self, id: Str, other_id: Str) -> Bool {
+  (some(machine), some(other)) = (@machines.row(id), @machines.row(other_id)) else return false
+  machine.position < other.position or (machine.position == other.position and id < other_id)
 }
 
 // The line that a saved machine is on, with its id.

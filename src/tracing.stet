@@ -61,6 +61,14 @@ pub fn Snapshot.culprit(self, place: Size) -> Size? {
 
 // The places of the machines that are waiting because of this one's fault.
 pub fn Snapshot.waiting_for(self, blamed: Size) -> List<Size> {
+  claim result == range_list(0, @machines.size).filter(place => is_charged(self, place, blamed))
+  claim result.size == charged_in(self, blamed)
+
+  // A machine with no fault holds nobody up, and none holds itself up.
+  claim every place in result {
+    @has_fault(blamed) and @is_waiting(place) and place != blamed
+  }
+
   var places = List<Size>()
   for place in 0..@machines.size {
     if @culprit(place) == blamed { places.push(place) }
@@ -74,15 +82,15 @@ pub fn Snapshot.waiting_for(self, blamed: Size) -> List<Size> {
 // `caused` has the waiting minutes that were charged to each machine.
 pub data Tally { caused: List<Int>, unexplained: Int }
 
-spec fn waiting_in(minute: Snapshot) -> Int {
+pub spec fn waiting_in(minute: Snapshot) -> Int {
   range_list(0, minute.machines.size).count(place => minute.is_waiting(place))
 }
 
-spec fn charged_in(minute: Snapshot, blamed: Int) -> Int {
+pub spec fn charged_in(minute: Snapshot, blamed: Int) -> Int {
   range_list(0, minute.machines.size).count(place => is_charged(minute, place, blamed))
 }
 
-spec fn is_charged(minute: Snapshot, place: Int, blamed: Int) -> Bool {
+pub spec fn is_charged(minute: Snapshot, place: Int, blamed: Int) -> Bool {
   0 <= place < minute.machines.size and minute.culprit(place) is some(found) and found == blamed
 }
 
