@@ -1,4 +1,7 @@
 // Traces a line's stops over one period, and puts the answers in the form that the board draws.
+part findings_meaning
+part findings_lemmas
+
 import ../share/minutes { Minute }
 import ./periods { Period }
 import ./timeline { Span }
@@ -6,9 +9,32 @@ import ./tracing { Reason, Snapshot }
 
 // A stop as it was reported. It has no `end` while it's going on.
 pub data Entry { id: Text, reason: Reason, start: Minute, end: Minute?, note: Text, reporter: Text }
+  where start < (end else start + 1)
 
 // A machine, with its stops that reach into the period, the earliest first.
 pub data Log { machine_id: Text, name: Text, entries: List<Entry> }
+
+// Whether each of its stops has ended by the time that the next begins.
+pub fn Log.is_in_order(self) -> Bool {
+  claim result == every later in 0..@entries.size {
+    every earlier in 0..later {
+      @entries[earlier].end is some(end) and end <= @entries[later].start
+    }
+  }
+
+  for i in 1..@entries.size {
+    invariant every later in 0..i {
+      every earlier in 0..later {
+        @entries[earlier].end is some(end) and end <= @entries[later].start
+      }
+    }
+
+    end = @entries[i - 1].end else return false
+    if end > @entries[i].start { return false }
+  }
+
+  true
+}
 
 // Some minutes of a wait. `culprit` is the place of the machine that they're charged to, if any.
 pub data Charge { from: Minute, to: Minute, culprit: Size? }
@@ -26,16 +52,17 @@ pub data Rank { key place: Size, name: Text, caused: Int, starved: Int, faults: 
 pub data Findings { lanes: List<Lane>, ranking: List<Rank>, unexplained: Int }
 
 pub fn of_period(logs: [Log], period: Period, now: Minute) -> Findings {
+  require every log in logs { log.is_in_order() }
+
+  spec until = now.clamp(period.start, period.end)
+  claim result.lanes.size == logs.size
+  claim every place, lane in result.lanes { is_lane_of(lane, logs, place, period.start, until) }
+
   (origin, length) = (period.start, now.clamp(period.start, period.end) - period.start)
-  spans = logs.map(log => log.entries.map(entry => span_of(entry, origin, length)))
-  minutes = timeline.snapshots(spans, length)
+  minutes = snapshots_of(logs, origin, length)
   total = tracing.tally(minutes, logs.size)
 
-  lanes = List.filled_by(logs.size, place => Lane {
-    machine_id: logs[place].machine_id,
-    name: logs[place].name,
-    stops: logs[place].entries.map(entry => traced(entry, place, minutes, origin)),
-  })
+  lanes = List.filled_by(logs.size, place => lane_of(logs, place, minutes, origin))
 
   in_fault = List.filled_by(logs.size, place => timeline.minutes_in_fault(minutes, place))
   ranking = timeline.ranking(total.caused, in_fault).map(place => Rank {
@@ -50,9 +77,28 @@ pub fn of_period(logs: [Log], period: Period, now: Minute) -> Findings {
   Findings { lanes, ranking, unexplained: total.unexplained }
 }
 
+fn snapshots_of(logs: [Log], origin: Minute, length: Size) -> List<Snapshot> {
+  proved require every log in logs { log.is_in_order() }
+  claim result.size == length and are_snapshots_of(result, logs, origin)
+
+  spans = logs.map(log => log.entries.map(entry => span_of(entry, origin, length)))
+  timeline.snapshots(spans, length)
+}
+
+fn lane_of(logs: [Log], place: Size, minutes: [Snapshot], origin: Minute) -> Lane {
+  proved require place < logs.size and are_snapshots_of(minutes, logs, origin)
+  claim is_lane_of(result, logs, place, origin, origin + minutes.size)
+
+  Lane {
+    machine_id: logs[place].machine_id,
+    name: logs[place].name,
+    stops: logs[place].entries.map(entry => traced(entry, logs, place, minutes, origin)),
+  }
+}
+
 // Cuts a stop down to the `length` minutes from `origin`, and counts its minutes from there.
 fn span_of(entry: Entry, origin: Minute, length: Size) -> Span {
-  claim result.reason == entry.reason and result.start <= length and result.end <= length
+  claim result.reason == entry.reason and result.start <= result.end <= length
   claim every minute in 0..length {
     (result.start <= minute < result.end)
       == (entry.start <= origin + minute
@@ -66,10 +112,27 @@ fn span_of(entry: Entry, origin: Minute, length: Size) -> Span {
   }
 }
 
-fn traced(entry: Entry, place: Size, minutes: [Snapshot], origin: Minute) -> TracedStop {
+fn traced(
+  entry: Entry,
+  logs: [Log],
+  place: Size,
+  minutes: [Snapshot],
+  origin: Minute,
+) -> TracedStop {
+  proved require place < logs.size and are_snapshots_of(minutes, logs, origin)
+  proved require logs[place].entries.has(entry)
+  claim result.entry == entry and is_traced(result, logs, place, origin, origin + minutes.size)
+
   Span { start, end, .. } = span_of(entry, origin, minutes.size)
   var stop = TracedStop { entry, from: origin + start, to: origin + end, charges: [], caused: 0 }
+  proof traces_alike(minutes, logs, origin)
   if entry.reason is :fault {
+    proof sums_alike(
+      minutes[start..end],
+      origin + start,
+      minute => minute.waiting_for(place).size,
+      minute => held_up(logs, minute, place),
+    )
     stop.caused = minutes[start..end].sum(minute => minute.waiting_for(place).size)
   } else {
     stop.charges = timeline.stretches(minutes, place, start, end).map(stretch => Charge {

@@ -48,6 +48,10 @@ pub fn stretches(minutes: [Snapshot], place: Size, start: Size, end: Size) -> Li
   require every minute in minutes { place < minute.machines.size }
   claim result.sum(stretch => stretch.end - stretch.start) == end - start
   claim every i in 1..result.size { result[i - 1].end == result[i].start }
+  claim if start < end {
+    result.size > 0 and result[0].start == start and result[result.size - 1].end == end
+  }
+
   claim every stretch in result {
     start <= stretch.start < stretch.end <= end and every minute in stretch.start..stretch.end {
       minutes[minute].culprit(place) == stretch.culprit
@@ -57,6 +61,13 @@ pub fn stretches(minutes: [Snapshot], place: Size, start: Size, end: Size) -> Li
   var found = List<Stretch>(), since = start
   for minute in start..end {
     invariant start <= since <= minute and (since == minute or minute < end)
+    invariant if found.is_empty() {
+      since == start
+    } else {
+      found[0].start == start and found[found.size - 1].end == since
+    }
+
+    invariant found.sum(stretch => stretch.end - stretch.start) == since - start
     invariant every earlier in since..minute {
       minutes[earlier].culprit(place) == minutes[minute].culprit(place)
     }

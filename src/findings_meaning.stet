@@ -1,0 +1,88 @@
+// What the board's figures have to be, in terms of the stops that were reported. This is the rule
+// from SPEC.md once more, and it shares no code with the tracing that it judges. None of it runs.
+part of findings
+
+pub spec fn Entry.covers(self, minute: Int) -> Bool {
+  @start <= minute and (if @end is some(end) { minute < end } else { true })
+}
+
+pub spec fn Log.is_stopped(self, reason: Reason, minute: Int) -> Bool {
+  any entry in @entries { entry.reason == reason and entry.covers(minute) }
+}
+
+// ## One minute
+
+// Whether `blamed` is the nearest machine with a fault, in the direction that `waiting` waits.
+spec fn is_charged(logs: [Log], minute: Int, waiting: Int, blamed: Int) -> Bool {
+  if not (0 <= waiting < logs.size and 0 <= blamed < logs.size and waiting != blamed) {
+    return false
+  }
+
+  logs[blamed].is_stopped(:fault, minute)
+    and logs[waiting].is_stopped(if blamed < waiting { :no_bottles } else { :no_room }, minute)
+    and every between in min(waiting, blamed) + 1..max(waiting, blamed) {
+      not logs[between].is_stopped(:fault, minute)
+    }
+}
+
+// Whether a machine waits with no fault anywhere in that direction.
+spec fn is_unexplained(logs: [Log], minute: Int, waiting: Int) -> Bool {
+  if not (0 <= waiting < logs.size) { return false }
+  (logs[waiting].is_stopped(:no_bottles, minute)
+      and every upstream in 0..waiting { not logs[upstream].is_stopped(:fault, minute) })
+    or (logs[waiting].is_stopped(:no_room, minute) and every downstream in waiting + 1..logs.size {
+      not logs[downstream].is_stopped(:fault, minute)
+    })
+}
+
+// How many machines are waiting for `blamed`.
+spec fn held_up(logs: [Log], minute: Int, blamed: Int) -> Int {
+  range_list(0, logs.size).count(waiting => is_charged(logs, minute, waiting, blamed))
+}
+
+// ## The minutes from `start` up to `until`
+
+spec fn is_lane_of(lane: Lane, logs: [Log], place: Int, start: Int, until: Int) -> Bool {
+  0 <= place < logs.size
+    and lane.machine_id == logs[place].machine_id
+    and lane.name == logs[place].name
+    and lane.stops.size == logs[place].entries.size
+    and every i, stop in lane.stops {
+      stop.entry == logs[place].entries[i] and is_traced(stop, logs, place, start, until)
+    }
+}
+
+spec fn is_traced(stop: TracedStop, logs: [Log], place: Int, start: Int, until: Int) -> Bool {
+  is_cut_to_period = start <= stop.from <= stop.to <= until and every minute in start..until {
+    (stop.from <= minute < stop.to) == stop.entry.covers(minute)
+  }
+
+  is_cut_to_period
+    and if stop.entry.reason is :fault {
+      stop.charges.is_empty()
+        and stop.caused
+          == range_list(stop.from, stop.to).sum(minute => held_up(logs, minute, place))
+    } else {
+      stop.caused == 0
+        and are_end_to_end(stop.charges, stop.from, stop.to)
+        and every charge in stop.charges { is_fair(charge, logs, place) }
+    }
+}
+
+// Whether they take in each minute from `from` up to `to` just once.
+spec fn are_end_to_end(charges: [Charge], from: Int, to: Int) -> Bool {
+  if charges.is_empty() { return from == to }
+  charges[0].from == from
+    and charges[charges.size - 1].to == to
+    and (every charge in charges { charge.from < charge.to })
+    and every i in 1..charges.size { charges[i - 1].to == charges[i].from }
+}
+
+spec fn is_fair(charge: Charge, logs: [Log], waiting: Int) -> Bool {
+  every minute in charge.from..charge.to {
+    match charge.culprit {
+      some(blamed) => is_charged(logs, minute, waiting, blamed)
+      none => is_unexplained(logs, minute, waiting)
+    }
+  }
+}
