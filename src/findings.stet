@@ -57,14 +57,16 @@ pub fn of_period(logs: [Log], period: Period, now: Minute) -> Findings {
   spec until = now.clamp(period.start, period.end)
   claim result.lanes.size == logs.size
   claim every place, lane in result.lanes { is_lane_of(lane, logs, place, period.start, until) }
+  claim is_ranking_of(result.ranking, logs, period.start, until)
+  claim result.unexplained == unexplained_minutes(logs, period.start, until)
 
   (origin, length) = (period.start, now.clamp(period.start, period.end) - period.start)
   minutes = snapshots_of(logs, origin, length)
   total = tracing.tally(minutes, logs.size)
-
   lanes = List.filled_by(logs.size, place => lane_of(logs, place, minutes, origin))
 
   in_fault = List.filled_by(logs.size, place => timeline.minutes_in_fault(minutes, place))
+  proof totals_alike(minutes, logs, origin)
   ranking = timeline.ranking(total.caused, in_fault).map(place => Rank {
     place,
     name: logs[place].name,

@@ -40,7 +40,41 @@ spec fn held_up(logs: [Log], minute: Int, blamed: Int) -> Int {
   range_list(0, logs.size).count(waiting => is_charged(logs, minute, waiting, blamed))
 }
 
+spec fn unexplained_count(logs: [Log], minute: Int) -> Int {
+  range_list(0, logs.size).count(waiting => is_unexplained(logs, minute, waiting))
+}
+
 // ## The minutes from `start` up to `until`
+
+spec fn caused_minutes(logs: [Log], blamed: Int, start: Int, until: Int) -> Int {
+  range_list(start, until).sum(minute => held_up(logs, minute, blamed))
+}
+
+spec fn unexplained_minutes(logs: [Log], start: Int, until: Int) -> Int {
+  range_list(start, until).sum(minute => unexplained_count(logs, minute))
+}
+
+spec fn fault_minutes(log: Log, start: Int, until: Int) -> Int {
+  range_list(start, until).count(minute => log.is_stopped(:fault, minute))
+}
+
+// Every machine is in it once, with the most waiting first, and the longer in fault of two that
+// tie.
+spec fn is_ranking_of(ranking: [Rank], logs: [Log], start: Int, until: Int) -> Bool {
+  is_permutation(ranking.map(rank => rank.place), range_list(0, logs.size))
+    and (every rank in ranking { is_rank_of(rank, logs, start, until) })
+    and every i in 1..ranking.size {
+      (ranking[i - 1].caused, ranking[i - 1].in_fault) >= (ranking[i].caused, ranking[i].in_fault)
+    }
+}
+
+spec fn is_rank_of(rank: Rank, logs: [Log], start: Int, until: Int) -> Bool {
+  log = logs.get(rank.place) else return false
+  rank.name == log.name
+    and rank.caused == caused_minutes(logs, rank.place, start, until)
+    and rank.faults == log.entries.count(entry => entry.reason is :fault)
+    and rank.in_fault == fault_minutes(log, start, until)
+}
 
 spec fn is_lane_of(lane: Lane, logs: [Log], place: Int, start: Int, until: Int) -> Bool {
   0 <= place < logs.size
@@ -59,9 +93,7 @@ spec fn is_traced(stop: TracedStop, logs: [Log], place: Int, start: Int, until: 
 
   is_cut_to_period
     and if stop.entry.reason is :fault {
-      stop.charges.is_empty()
-        and stop.caused
-          == range_list(stop.from, stop.to).sum(minute => held_up(logs, minute, place))
+      stop.charges.is_empty() and stop.caused == caused_minutes(logs, place, stop.from, stop.to)
     } else {
       stop.caused == 0
         and are_end_to_end(stop.charges, stop.from, stop.to)

@@ -91,7 +91,10 @@ pub fn minutes_in_fault(minutes: [Snapshot], place: Size) -> Int {
 pub fn ranking(caused: [Int], in_fault: [Int]) -> List<Size> {
   require caused.size == in_fault.size
   claim result.size == caused.size and every place in 0..caused.size { result.has(place) }
-  claim every i in 1..result.size { caused[result[i - 1]] >= caused[result[i]] }
+  claim is_permutation(result, range_list(0, caused.size))
+  claim every i in 1..result.size {
+    (caused[result[i - 1]], in_fault[result[i - 1]]) >= (caused[result[i]], in_fault[result[i]])
+  }
 
   var places: List<Size> = List.filled_by(caused.size, place => place)
   places.sort_by(place => (-caused[place], -in_fault[place]))

@@ -90,6 +90,14 @@ pub spec fn charged_in(minute: Snapshot, blamed: Int) -> Int {
   range_list(0, minute.machines.size).count(place => is_charged(minute, place, blamed))
 }
 
+pub spec fn unexplained_in(minute: Snapshot) -> Int {
+  range_list(0, minute.machines.size).count(place => is_unexplained(minute, place))
+}
+
+pub spec fn is_unexplained(minute: Snapshot, place: Int) -> Bool {
+  0 <= place < minute.machines.size and minute.is_waiting(place) and minute.culprit(place) is none
+}
+
 pub spec fn is_charged(minute: Snapshot, place: Int, blamed: Int) -> Bool {
   0 <= place < minute.machines.size and minute.culprit(place) is some(found) and found == blamed
 }
@@ -102,6 +110,8 @@ pub fn tally(minutes: [Snapshot], machine_count: Size) -> Tally {
   claim every blamed in 0..machine_count {
     result.caused[blamed] == minutes.sum(minute => charged_in(minute, blamed))
   }
+
+  claim result.unexplained == minutes.sum(unexplained_in)
 
   // No waiting minute is counted twice, and none is lost.
   claim result.caused.sum() + result.unexplained == minutes.sum(waiting_in)
@@ -118,6 +128,7 @@ fn Tally.add(edit self, minute: Snapshot) {
     @caused[blamed] == (old @caused)[blamed] + charged_in(minute, blamed)
   }
 
+  claim @unexplained == old @unexplained + unexplained_in(minute)
   claim @caused.sum() + @unexplained == (old @caused).sum() + old @unexplained + waiting_in(minute)
 
   for place in 0..minute.machines.size {
