@@ -4,6 +4,7 @@ part findings_lemmas
 
 import ../share/minutes { Minute }
 import ./periods { Period }
+import ./sums { counts_alike, parts_add_up, sums_alike }
 import ./timeline { Span }
 import ./tracing { Reason, Snapshot }
 
@@ -60,6 +61,10 @@ pub fn of_period(logs: [Log], period: Period, now: Minute) -> Findings {
   claim is_ranking_of(result.ranking, logs, period.start, until)
   claim result.unexplained == unexplained_minutes(logs, period.start, until)
 
+  // No minute is lost or charged twice: the figures add up to the lengths of the reported waits.
+  claim result.ranking.sum(rank => rank.caused) + result.unexplained
+    == logs.sum(log => waiting_minutes(log, period.start, until))
+
   (origin, length) = (period.start, now.clamp(period.start, period.end) - period.start)
   minutes = snapshots_of(logs, origin, length)
   total = tracing.tally(minutes, logs.size)
@@ -76,6 +81,8 @@ pub fn of_period(logs: [Log], period: Period, now: Minute) -> Findings {
     in_fault: in_fault[place],
   })
 
+  proof waits_add_up(minutes, logs, origin)
+  proof ranks_add_up(ranking, total.caused)
   Findings { lanes, ranking, unexplained: total.unexplained }
 }
 

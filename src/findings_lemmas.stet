@@ -84,30 +84,87 @@ proof fn totals_alike(minutes: [Snapshot], logs: [Log], origin: Int) {
   }
 }
 
-proof fn counts_alike<T: Exact>(
-  items: [T],
-  origin: Int,
-  by_item: fn(T) -> Bool,
-  by_number: fn(Int) -> Bool,
-) {
-  require every i, item in items { by_item(item) == by_number(origin + i) }
-  claim items.count(by_item) == range_list(origin, origin + items.size).count(by_number)
-
-  if items.size > 0 {
-    counts_alike(items[..items.size - 1], origin, by_item, by_number)
-  }
+spec fn waits(log: Log, minute: Int) -> Int {
+  Int(log.is_stopped(:no_bottles, minute) or log.is_stopped(:no_room, minute))
 }
 
-proof fn sums_alike<T: Exact>(
-  items: [T],
-  origin: Int,
-  by_item: fn(T) -> Int,
-  by_number: fn(Int) -> Int,
-) {
-  require every i, item in items { by_item(item) == by_number(origin + i) }
-  claim items.sum(by_item) == range_list(origin, origin + items.size).sum(by_number)
+// Counting the waiting machines in each minute gives the same as adding up the waits' lengths.
+proof fn waits_add_up(minutes: [Snapshot], logs: [Log], origin: Int) {
+  require are_snapshots_of(minutes, logs, origin), every log in logs { log.is_in_order() }
 
-  if items.size > 0 {
-    sums_alike(items[..items.size - 1], origin, by_item, by_number)
+  spec until = origin + minutes.size
+  claim minutes.sum(tracing.waiting_in) == logs.sum(log => waiting_minutes(log, origin, until))
+
+  prove every i, snapshot in minutes {
+    tracing.waiting_in(snapshot) == logs.sum(log => waits(log, origin + i))
+  } by {
+    sums_alike(
+      logs,
+      0,
+      log => waits(log, origin + i),
+      place => Int(0 <= place < logs.size and snapshot.is_waiting(place)),
+    )
   }
+
+  sums_alike(minutes, origin, tracing.waiting_in, minute => logs.sum(log => waits(log, minute)))
+  prove every log in logs {
+    waiting_minutes(log, origin, until)
+      == range_list(origin, until).sum(minute => waits(log, minute))
+  } by {
+    one_log_adds_up(log, origin, until)
+  }
+
+  sum_by_rows_or_columns(
+    logs,
+    range_list(origin, until),
+    (log, minute) => waits(log, minute),
+    log => waiting_minutes(log, origin, until),
+    minute => logs.sum(log => waits(log, minute)),
+  )
+}
+
+proof fn one_log_adds_up(log: Log, start: Int, until: Int) {
+  require log.is_in_order(), start <= until
+  claim waiting_minutes(log, start, until)
+    == range_list(start, until).sum(minute => waits(log, minute))
+
+  prove every entry in log.entries {
+    entry.waiting_minutes(start, until)
+      == range_list(entry.start_within(start, until), entry.end_within(start, until))
+        .sum(minute => waits(log, minute))
+  } by {
+    spec weight = Int(entry.reason is not :fault)
+    sum_bounds(
+      range_list(entry.start_within(start, until), entry.end_within(start, until)),
+      minute => waits(log, minute),
+      weight,
+      weight,
+    )
+  }
+
+  parts_add_up(
+    log.entries,
+    start,
+    until,
+    entry => entry.start_within(start, until),
+    entry => entry.end_within(start, until),
+    entry => entry.waiting_minutes(start, until),
+    minute => waits(log, minute),
+  )
+}
+
+proof fn ranks_add_up(ranking: [Rank], caused: [Int]) {
+  require is_permutation(ranking.map(rank => rank.place), range_list(0, caused.size))
+  require every rank in ranking {
+    rank.place < caused.size and rank.caused == caused[rank.place]
+  }
+
+  claim ranking.sum(rank => rank.caused) == caused.sum()
+
+  permutation_sum(
+    ranking.map(rank => Int(rank.place)),
+    range_list(0, caused.size),
+    place => caused.get(place) else 0,
+  )
+  sums_alike(caused, 0, minutes => minutes, place => caused.get(place) else 0)
 }

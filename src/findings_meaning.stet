@@ -28,11 +28,13 @@ spec fn is_charged(logs: [Log], minute: Int, waiting: Int, blamed: Int) -> Bool 
 // Whether a machine waits with no fault anywhere in that direction.
 spec fn is_unexplained(logs: [Log], minute: Int, waiting: Int) -> Bool {
   if not (0 <= waiting < logs.size) { return false }
-  (logs[waiting].is_stopped(:no_bottles, minute)
-      and every upstream in 0..waiting { not logs[upstream].is_stopped(:fault, minute) })
-    or (logs[waiting].is_stopped(:no_room, minute) and every downstream in waiting + 1..logs.size {
-      not logs[downstream].is_stopped(:fault, minute)
-    })
+  if logs[waiting].is_stopped(:no_bottles, minute) {
+    every upstream in 0..waiting { not logs[upstream].is_stopped(:fault, minute) }
+  } else if logs[waiting].is_stopped(:no_room, minute) {
+    every downstream in waiting + 1..logs.size { not logs[downstream].is_stopped(:fault, minute) }
+  } else {
+    false
+  }
 }
 
 // How many machines are waiting for `blamed`.
@@ -52,6 +54,20 @@ spec fn caused_minutes(logs: [Log], blamed: Int, start: Int, until: Int) -> Int 
 
 spec fn unexplained_minutes(logs: [Log], start: Int, until: Int) -> Int {
   range_list(start, until).sum(minute => unexplained_count(logs, minute))
+}
+
+spec fn waiting_minutes(log: Log, start: Int, until: Int) -> Int {
+  log.entries.sum(entry => entry.waiting_minutes(start, until))
+}
+
+spec fn Entry.waiting_minutes(self, start: Int, until: Int) -> Int {
+  if @reason is :fault { 0 } else { @end_within(start, until) - @start_within(start, until) }
+}
+
+spec fn Entry.start_within(self, start: Int, until: Int) -> Int { max(start, min(@start, until)) }
+
+spec fn Entry.end_within(self, start: Int, until: Int) -> Int {
+  max(start, min(@end else until, until))
 }
 
 spec fn fault_minutes(log: Log, start: Int, until: Int) -> Int {
@@ -87,11 +103,8 @@ spec fn is_lane_of(lane: Lane, logs: [Log], place: Int, start: Int, until: Int) 
 }
 
 spec fn is_traced(stop: TracedStop, logs: [Log], place: Int, start: Int, until: Int) -> Bool {
-  is_cut_to_period = start <= stop.from <= stop.to <= until and every minute in start..until {
-    (stop.from <= minute < stop.to) == stop.entry.covers(minute)
-  }
-
-  is_cut_to_period
+  stop.from == stop.entry.start_within(start, until)
+    and stop.to == stop.entry.end_within(start, until)
     and if stop.entry.reason is :fault {
       stop.charges.is_empty() and stop.caused == caused_minutes(logs, place, stop.from, stop.to)
     } else {
