@@ -65,18 +65,32 @@ pub fn of_period(logs: [Log], period: Period, now: Minute) -> Findings {
   claim result.ranking.sum(rank => rank.caused) + result.unexplained
     == logs.sum(log => waiting_minutes(log, period.start, until))
 
+  // What a machine's faults are each said to have caused adds up to its minutes in the ranking.
+  claim every rank in result.ranking {
+    result.lanes[rank.place].stops.sum(stop => stop.caused) == rank.caused
+  } by {
+    faults_add_up(result.lanes[rank.place], logs, rank.place, period.start, until)
+  }
+
   (origin, length) = (period.start, now.clamp(period.start, period.end) - period.start)
   minutes = snapshots_of(logs, origin, length)
   total = tracing.tally(minutes, logs.size)
   lanes = List.filled_by(logs.size, place => lane_of(logs, place, minutes, origin))
 
   in_fault = List.filled_by(logs.size, place => timeline.minutes_in_fault(minutes, place))
+  starved = List.filled_by(logs.size, place => charged_downstream(place, lanes))
+  prove every place in 0..logs.size {
+    starved[place] == starved_minutes(logs, place, origin, until)
+  } by {
+    starved_adds_up(lanes, logs, place, origin, until)
+  }
+
   proof totals_alike(minutes, logs, origin)
   ranking = timeline.ranking(total.caused, in_fault).map(place => Rank {
     place,
     name: logs[place].name,
     caused: total.caused[place],
-    starved: lanes[place + 1..].sum(lane => charged_to(place, lane)),
+    starved: starved[place],
     faults: logs[place].entries.count(entry => entry.reason is :fault),
     in_fault: in_fault[place],
   })
@@ -154,7 +168,19 @@ fn traced(
   stop
 }
 
+fn charged_downstream(culprit: Size, lanes: [Lane]) -> Int {
+  require culprit < lanes.size
+  claim result == lanes[culprit + 1..].sum(lane => charged_in_lane(lane, culprit))
+
+  lanes[culprit + 1..].sum(lane => charged_to(culprit, lane))
+}
+
 fn charged_to(culprit: Size, lane: Lane) -> Int {
-  charges = lane.stops.flat_map(stop => stop.charges.filter(charge => charge.culprit == culprit))
-  charges.sum(charge => charge.to - charge.from)
+  claim result == charged_in_lane(lane, culprit)
+
+  lane.stops.sum(stop => stop.charges.sum(charge => minutes_charged(charge, culprit)))
+}
+
+fn minutes_charged(charge: Charge, culprit: Size) -> Int {
+  if charge.culprit == culprit { charge.to - charge.from } else { 0 }
 }

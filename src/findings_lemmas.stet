@@ -168,3 +168,119 @@ proof fn ranks_add_up(ranking: [Rank], caused: [Int]) {
   )
   sums_alike(caused, 0, minutes => minutes, place => caused.get(place) else 0)
 }
+
+// A machine holds others up only during its faults, so those have all the minutes that it caused.
+proof fn faults_add_up(lane: Lane, logs: [Log], place: Size, start: Int, until: Int) {
+  require is_lane_of(lane, logs, place, start, until), logs[place].is_in_order(), start <= until
+  claim lane.stops.sum(stop => stop.caused) == caused_minutes(logs, place, start, until)
+
+  prove every minute in start..until {
+    logs[place].is_stopped(:fault, minute) or held_up(logs, minute, place) == 0
+  }
+
+  prove every stop in lane.stops {
+    stop.caused == caused_minutes(logs, place, stop.from, stop.to)
+  } by {
+    if stop.entry.reason is not :fault {
+      prove every minute in stop.from..stop.to { not logs[place].is_stopped(:fault, minute) }
+      sum_bounds(range_list(stop.from, stop.to), minute => held_up(logs, minute, place), 0, 0)
+    }
+  }
+
+  parts_add_up(
+    lane.stops,
+    start,
+    until,
+    stop => stop.from,
+    stop => stop.to,
+    stop => stop.caused,
+    minute => held_up(logs, minute, place),
+  )
+}
+
+spec fn charged_in_lane(lane: Lane, culprit: Size) -> Int {
+  lane.stops.sum(stop => stop.charges.sum(charge => minutes_charged(charge, culprit)))
+}
+
+proof fn starved_adds_up(lanes: [Lane], logs: [Log], blamed: Size, start: Int, until: Int) {
+  require blamed < lanes.size == logs.size, start <= until, every log in logs { log.is_in_order() }
+  require every place, lane in lanes { is_lane_of(lane, logs, place, start, until) }
+  claim lanes[blamed + 1..].sum(lane => charged_in_lane(lane, blamed))
+    == starved_minutes(logs, blamed, start, until)
+
+  prove every waiting, lane in lanes {
+    charged_in_lane(lane, blamed) == charged_minutes(logs, waiting, blamed, start, until)
+  } by {
+    lane_adds_up(lane, logs, waiting, blamed, start, until)
+  }
+
+  sums_alike(
+    lanes[blamed + 1..],
+    blamed + 1,
+    lane => charged_in_lane(lane, blamed),
+    waiting => charged_minutes(logs, waiting, blamed, start, until),
+  )
+}
+
+// The charges in a lane that name `blamed` have just the minutes that the rule charges to it.
+proof fn lane_adds_up(lane: Lane, logs: [Log], waiting: Int, blamed: Size, start: Int, until: Int) {
+  require is_lane_of(lane, logs, waiting, start, until), logs[waiting].is_in_order(), start <= until
+  claim charged_in_lane(lane, blamed) == charged_minutes(logs, waiting, blamed, start, until)
+
+  prove every stop in lane.stops {
+    stop.charges.sum(charge => minutes_charged(charge, blamed))
+      == charged_minutes(logs, waiting, blamed, stop.from, stop.to)
+  } by {
+    if stop.entry.reason is :fault {
+      prove every minute in stop.from..stop.to { not is_charged(logs, minute, waiting, blamed) }
+      sum_bounds(
+        range_list(stop.from, stop.to),
+        minute => Int(is_charged(logs, minute, waiting, blamed)),
+        0,
+        0,
+      )
+    } else {
+      charges_add_up(stop.charges, logs, waiting, blamed, stop.from, stop.to)
+    }
+  }
+
+  parts_add_up(
+    lane.stops,
+    start,
+    until,
+    stop => stop.from,
+    stop => stop.to,
+    stop => stop.charges.sum(charge => minutes_charged(charge, blamed)),
+    minute => Int(is_charged(logs, minute, waiting, blamed)),
+  )
+}
+
+proof fn charges_add_up(
+  charges: [Charge],
+  logs: [Log],
+  waiting: Int,
+  blamed: Size,
+  from: Int,
+  to: Int,
+) {
+  require 0 <= waiting < logs.size,
+    logs[waiting].is_in_order(),
+    are_end_to_end(charges, from, to),
+    every charge in charges { is_fair(charge, logs, waiting) }
+  claim from <= to
+  claim charges.sum(charge => minutes_charged(charge, blamed))
+    == charged_minutes(logs, waiting, blamed, from, to)
+
+  if charges.last() is some(last) {
+    charges_add_up(charges[..charges.size - 1], logs, waiting, blamed, from, last.from)
+    range_list_join(from, last.from, to)
+    spec weight = Int(last.culprit == blamed)
+    prove every minute in last.from..to { Int(is_charged(logs, minute, waiting, blamed)) == weight }
+    sum_bounds(
+      range_list(last.from, to),
+      minute => Int(is_charged(logs, minute, waiting, blamed)),
+      weight,
+      weight,
+    )
+  }
+}

@@ -52,6 +52,17 @@ spec fn caused_minutes(logs: [Log], blamed: Int, start: Int, until: Int) -> Int 
   range_list(start, until).sum(minute => held_up(logs, minute, blamed))
 }
 
+// The part of those that one machine spent waiting.
+spec fn charged_minutes(logs: [Log], waiting: Int, blamed: Int, start: Int, until: Int) -> Int {
+  range_list(start, until).sum(minute => Int(is_charged(logs, minute, waiting, blamed)))
+}
+
+// The part that was spent downstream.
+spec fn starved_minutes(logs: [Log], blamed: Int, start: Int, until: Int) -> Int {
+  range_list(blamed + 1, logs.size)
+    .sum(waiting => charged_minutes(logs, waiting, blamed, start, until))
+}
+
 spec fn unexplained_minutes(logs: [Log], start: Int, until: Int) -> Int {
   range_list(start, until).sum(minute => unexplained_count(logs, minute))
 }
@@ -88,6 +99,7 @@ spec fn is_rank_of(rank: Rank, logs: [Log], start: Int, until: Int) -> Bool {
   log = logs.get(rank.place) else return false
   rank.name == log.name
     and rank.caused == caused_minutes(logs, rank.place, start, until)
+    and rank.starved == starved_minutes(logs, rank.place, start, until)
     and rank.faults == log.entries.count(entry => entry.reason is :fault)
     and rank.in_fault == fault_minutes(log, start, until)
 }
