@@ -7,7 +7,7 @@ import ./clocks
 import ./findings { Entry, Findings, Log }
 import ./flow { MachineNow }
 import ./periods { Period, Scale, Tick }
-import ./state { State }
+import ./state { Machine, State }
 import ./stop { Stop }
 
 // `my_machines` has the ids of those that the user reports for.
@@ -49,6 +49,15 @@ export query traced(
   scale: Scale,
   at: Minute?,
 ) -> Board {
+  claim if succeeds {
+    result.now == minute_of(now)
+      and result.period.start <= min(at else result.now, result.now) < result.period.end
+  }
+
+  claim if succeeds and db.has_no_overlaps() {
+    are_true(result.findings, db, line_id, result.period, result.now)
+  }
+
   (line, minute) = (access.line(db, user, line_id), minute_of(now))
   period = periods.around(line, scale, min(at else minute, minute))
   Board {
@@ -63,24 +72,116 @@ export query traced(
 
 // The caller has to check that the user may see this line.
 pub fn findings_of(db: State, line_id: Str, period: Period, now: Minute) -> Findings {
+  claim if db.has_no_overlaps() { are_true(result, db, line_id, period, now) }
+
   findings.of_period(logs_of(db, line_id, period), period, now)
 }
 
 // A retired machine has a lane only while it had stops.
 fn logs_of(db: State, line_id: Str, period: Period) -> List<Log> {
+  claim if db.has_no_overlaps() { are_logs_of(result, db, line_id, period) }
+
   var logs = List<Log>()
-  for (machine_id, machine) in db.machines_of(line_id) {
-    entries = db.stops_between(machine_id, period.start, period.end)
-      .map(((id, stop)) => entry_of(db, id, stop))
-    if not (machine.is_retired and entries.is_empty()) {
-      logs.push(Log { machine_id, name: machine.name, entries })
+  machines = db.machines_of(line_id)
+  for done, (machine_id, machine) in machines {
+    invariant every log in logs {
+      every i in done..machines.size { db.is_upstream(log.machine_id, machines[i].0) }
     }
+
+    invariant every later in 0..logs.size {
+      every earlier in 0..later {
+        db.is_upstream(logs[earlier].machine_id, logs[later].machine_id)
+      }
+    }
+
+    invariant every i in 0..done {
+      if db.has_no_overlaps()
+          and (not machines[i].1.is_retired or has_a_stop(db, machines[i].0, period)) {
+        any log in logs { log.machine_id == machines[i].0 }
+      }
+    }
+
+    log = log_of(db, machine_id, machine, period)
+    if not (machine.is_retired and log.entries.is_empty()) { logs.push(log) }
   }
 
   logs
 }
 
+fn log_of(db: State, machine_id: Str, machine: Machine, period: Period) -> Log {
+  claim result.machine_id == machine_id and result.name == machine.name and result.is_in_order()
+  claim if db.has_no_overlaps() { has_saved_stops(result, db, period) }
+
+  stops = db.stops_between(machine_id, period.start, period.end)
+  Log { machine_id, name: machine.name, entries: stops.map(((id, stop)) => entry_of(db, id, stop)) }
+}
+
 fn entry_of(db: State, id: Str, stop: Stop) -> Entry {
   Stop { reason, start, end, note, reported_by, .. } = stop
   Entry { id, reason, start, end, note, reporter: account.name_of(db, reported_by) }
+}
+
+// ## What the claims mean
+
+// Whether the figures are those that the charging rule gives for the line's saved stops.
+pub spec fn are_true(found: Findings, db: State, line_id: Str, period: Period, now: Int) -> Bool {
+  any logs: List<Log> {
+    are_logs_of(logs, db, line_id, period)
+      and findings.are_findings_of(
+        found,
+        logs,
+        period.start,
+        max(period.start, min(now, period.end)),
+      )
+  }
+}
+
+// Whether they're the line's machines in order, apart from retired ones with no stop in the period.
+spec fn are_logs_of(logs: [Log], db: State, line_id: Str, period: Period) -> Bool {
+  are_on_the_line = every log in logs {
+    db.machines.row(log.machine_id) is some(machine)
+      and machine.line_id == line_id
+      and machine.name == log.name
+      and log.is_in_order()
+      and has_saved_stops(log, db, period)
+      and not (machine.is_retired and log.entries.is_empty())
+  }
+
+  is_none_missed = every machine_id: Text {
+    if db.machines.row(machine_id) is some(machine)
+        and machine.line_id == line_id
+        and (not machine.is_retired or has_a_stop(db, machine_id, period)) {
+      any log in logs { log.machine_id == machine_id }
+    }
+  }
+
+  are_on_the_line and is_none_missed and every later in 0..logs.size {
+    every earlier in 0..later {
+      db.is_upstream(logs[earlier].machine_id, logs[later].machine_id)
+    }
+  }
+}
+
+spec fn has_a_stop(db: State, machine_id: Str, period: Period) -> Bool {
+  any id: Text {
+    db.stop_of(machine_id, id) is some(stop) and stop.reaches_into(period.start, period.end)
+  }
+}
+
+// Whether it has all of its machine's stops that reach into the period, as they were saved.
+spec fn has_saved_stops(log: Log, db: State, period: Period) -> Bool {
+  are_saved = every entry in log.entries {
+    db.stop_of(log.machine_id, entry.id) is some(stop)
+      and stop.reaches_into(period.start, period.end)
+      and (entry.reason, entry.start, entry.end, entry.note)
+        == (stop.reason, stop.start, stop.end, stop.note)
+      and entry.reporter == (db.names.row(stop.reported_by) else "")
+  }
+
+  are_saved and every id: Text {
+    if db.stop_of(log.machine_id, id) is some(stop)
+        and stop.reaches_into(period.start, period.end) {
+      any entry in log.entries { entry.id == id }
+    }
+  }
 }

@@ -56,10 +56,7 @@ pub fn of_period(logs: [Log], period: Period, now: Minute) -> Findings {
   require every log in logs { log.is_in_order() }
 
   spec until = now.clamp(period.start, period.end)
-  claim result.lanes.size == logs.size
-  claim every place, lane in result.lanes { is_lane_of(lane, logs, place, period.start, until) }
-  claim is_ranking_of(result.ranking, logs, period.start, until)
-  claim result.unexplained == unexplained_minutes(logs, period.start, until)
+  claim are_findings_of(result, logs, period.start, until)
 
   // No minute is lost or charged twice: the figures add up to the lengths of the reported waits.
   claim result.ranking.sum(rank => rank.caused) + result.unexplained

@@ -48,6 +48,13 @@ spec fn unexplained_count(logs: [Log], minute: Int) -> Int {
 
 // ## The minutes from `start` up to `until`
 
+pub spec fn are_findings_of(found: Findings, logs: [Log], start: Int, until: Int) -> Bool {
+  found.lanes.size == logs.size
+    and (every place, lane in found.lanes { is_lane_of(lane, logs, place, start, until) })
+    and is_ranking_of(found.ranking, logs, start, until)
+    and found.unexplained == unexplained_minutes(logs, start, until)
+}
+
 spec fn caused_minutes(logs: [Log], blamed: Int, start: Int, until: Int) -> Int {
   range_list(start, until).sum(minute => held_up(logs, minute, blamed))
 }

@@ -16,6 +16,8 @@ pub data Tick { minute: Minute, label: Text }
 // Returns the period that `minute` is in. A day begins with its first shift, so a night shift
 // belongs to the day on which it began, and a week begins with Monday's.
 pub fn around(line: Line, scale: Scale, minute: Minute) -> Period {
+  claim result.start <= minute < result.end
+
   line_zone = clocks.zone_of(line)
   wall = clocks.local(line_zone, minute)
   starts: List<Minute> = match scale {
