@@ -15,16 +15,39 @@ pub fn may_report_for(db: State, user: User, machine_id: Str) -> Bool {
   db.is_assigned(user.id, machine_id)
 }
 
+// The rule for who sees a line, as the claims state it.
+pub spec fn has_line(db: State, user: User, line_id: Str) -> Bool {
+  has_a_machine_there = any id: Text {
+    db.machines.row(id) is some(machine)
+      and machine.line_id == line_id
+      and machine.operators.has(user.id)
+  }
+
+  db.lines.row(line_id) is not none and (user.role >= Role.supervisor.rank() or has_a_machine_there)
+}
+
 fn may_see_line(db: State, user: User, line_id: Str) -> Bool {
+  claim if db.lines.row(line_id) is not none { result == has_line(db, user, line_id) }
+
   is_supervisor(user) or db.machines_of(line_id).any(((id, _)) => may_report_for(db, user, id))
 }
 
 // The lines that `user` may see, with their ids.
 pub fn lines(db: State, user: User) -> List<(Text, Line)> {
+  claim every (id, found) in result { has_line(db, user, id) and db.lines.row(id) == found }
+  claim every id: Text {
+    if has_line(db, user, id) {
+      any row in result { row.0 == id }
+    }
+  }
+
   db.lines.all().to_list().filter(((id, _)) => may_see_line(db, user, id))
 }
 
 pub fn line(db: State, user: User, id: Str) -> Line {
+  claim succeeds == has_line(db, user, id)
+  claim if succeeds { db.lines.row(id) == result }
+
   if db.lines.get(id) is some(found) and may_see_line(db, user, id) { return found }
   fail calls.not_found("There's no such line, or you have no machine on it.")
 }
@@ -50,6 +73,8 @@ pub fn machine_to_report_for(db: State, user: User, id: Str) -> Machine {
 }
 
 pub fn stop_to_change(db: State, user: User, id: Str) -> Stop {
+  claim succeeds == (db.stops.row(id) is some(stop) and db.is_assigned(user.id, stop.machine_id))
+
   if db.stops.get(id) is some(stop) and may_report_for(db, user, stop.machine_id) { return stop }
   fail calls.not_found("That stop has been withdrawn, or its machine isn't assigned to you.")
 }

@@ -19,6 +19,11 @@ pub data Heading {
 }
 
 export query heading(user: User, db: State, line_id: Text) -> Heading {
+  claim succeeds == access.has_line(db, user, line_id)
+  claim if succeeds {
+    every shown in result.machines { flow.is_as_saved(db, line_id, shown) }
+  }
+
   line = access.line(db, user, line_id)
   machines = flow.of_line(db, line_id)
   Heading {
@@ -49,6 +54,7 @@ export query traced(
   scale: Scale,
   at: Minute?,
 ) -> Board {
+  claim succeeds == access.has_line(db, user, line_id)
   claim if succeeds {
     result.now == minute_of(now)
       and result.period.start <= min(at else result.now, result.now) < result.period.end

@@ -40,6 +40,8 @@ const most_shown = 1_000
 
 // The newest come first.
 export query of_line(user: User, db: State, line_id: Text) -> CorrectionLog {
+  claim succeeds == access.has_line(db, user, line_id)
+
   var log = CorrectionLog { zone: access.line(db, user, line_id).zone }
   for (stop_id, number) in db.corrections.all_by(it => it.line).under(line_id).reversed().keys() {
     stored = db.corrections.get((stop_id, number)) else panic("the index has just given its key")

@@ -79,7 +79,7 @@ pub fn of_line(db: State, line_id: Str) -> List<MachineNow> {
   line
 }
 
-spec fn is_as_saved(db: State, line_id: Str, shown: MachineNow) -> Bool {
+pub spec fn is_as_saved(db: State, line_id: Str, shown: MachineNow) -> Bool {
   machine = db.machines.row(shown.id) else return false
   machine.line_id == line_id
     and not machine.is_retired

@@ -5,7 +5,7 @@ import time
 import tzdata
 import unicode
 import server/backend { Now, Staff, Tx, User }
-import ../share/minutes { minute_of }
+import ../share/minutes { Minute, minute_of }
 import ./access
 import ./board
 import ./findings { Rank }
@@ -22,16 +22,28 @@ pub data Settings { name: Name, zone: Text, day_start: time.TimeOfDay, shifts: S
 pub data ListedLine { key id: Text, name: Text, machines: List<MachineNow>, worst: Rank? }
 
 export query list(user: User, now: Now, db: State) -> List<ListedLine> {
-  access.lines(db, user).map(((id, line)) => {
-    shift = periods.around(line, :shift, minute_of(now))
-    ranking = board.findings_of(db, id, shift, minute_of(now)).ranking
-    ListedLine {
-      id,
-      name: line.name,
-      machines: flow.of_line(db, id),
-      worst: ranking.first_where(rank => rank.caused > 0),
+  claim succeeds and every listed in result {
+    access.has_line(db, user, listed.id)
+      and every shown in listed.machines { flow.is_as_saved(db, listed.id, shown) }
+  }
+
+  claim succeeds and every id: Text {
+    if access.has_line(db, user, id) {
+      any listed in result { listed.id == id }
     }
-  })
+  }
+
+  access.lines(db, user).map(((id, line)) => listed_line(db, id, line, minute_of(now)))
+}
+
+fn listed_line(db: State, id: Str, line: Line, now: Minute) -> ListedLine {
+  ranking = board.findings_of(db, id, periods.around(line, :shift, now), now).ranking
+  ListedLine {
+    id,
+    name: line.name,
+    machines: flow.of_line(db, id),
+    worst: ranking.first_where(rank => rank.caused > 0),
+  }
 }
 
 // The first few time zones that have `typed` in their names.

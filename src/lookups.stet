@@ -36,6 +36,8 @@ pub fn State.line_of(self, machine_id: Str) -> (Text, Line) {
 
 // A machine's newest stops with their ids, the newest first.
 pub fn State.latest_stops(self, machine_id: Str, count: Int) -> List<(Text, Stop)> {
+  claim every (id, stop) in result { @stop_of(machine_id, id) == stop }
+
   @stops.all_by(it => it.ending).under(machine_id).reversed().limit(count).to_list()
 }
 

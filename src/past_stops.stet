@@ -28,6 +28,8 @@ pub fn report_of(stop: Stop, line_zone: Zone) -> Report {
 }
 
 export query one(user: User, db: State, id: Text) -> ReportedStop {
+  claim succeeds == (db.stops.row(id) is some(stop) and db.is_assigned(user.id, stop.machine_id))
+
   saved = access.stop_to_change(db, user, id)
   ReportedStop { id, report: report_of(saved, clocks.zone_at(db, saved.machine_id)) }
 }

@@ -25,6 +25,14 @@ pub data LatestStop { stop: ReportedStop, minutes: Int }
 const latest_count = 5
 
 export query mine(user: User, now: Now, db: State) -> List<Station> {
+  claim succeeds and every station in result {
+    db.is_assigned(user.id, station.machine.id)
+      and flow.is_as_saved(db, station.line_id, station.machine)
+      and every latest in station.latest {
+        db.stop_of(station.machine.id, latest.stop.id) is not none
+      }
+  }
+
   minute = minute_of(now)
   var stations = List<Station>()
   for (line_id, line) in access.lines(db, user) {
