@@ -5,7 +5,7 @@ import server/private_rows { Private }
 import ../share/minutes { Minute, minute_of }
 import ./access
 import ./account
-import ./state { Correction, State }
+import ./state { Correction, CorrectionKey, State }
 import ./stop { Note, Stop }
 import ./tracing { Reason }
 
@@ -42,8 +42,36 @@ const most_shown = 1_000
 export query of_line(user: User, db: State, line_id: Text) -> CorrectionLog {
   claim succeeds == access.has_line(db, user, line_id)
 
+  // It has this line's corrections that the user may open, and no others.
+  claim if succeeds {
+    every listed in result.corrections {
+      any key: CorrectionKey { is_listed_as(db, user, line_id, key, listed) }
+    }
+  }
+
+  claim if succeeds and result.has_more { result.corrections.size == 1_000 }
+  claim if succeeds and not result.has_more {
+    every key: CorrectionKey {
+      if db.corrections.row(key) is some(stored)
+          and access.correction(user, stored)?.line_id == line_id {
+        any listed in result.corrections { is_listed_as(db, user, line_id, key, listed) }
+      }
+    }
+  }
+
   var log = CorrectionLog { zone: access.line(db, user, line_id).zone }
-  for (stop_id, number) in db.corrections.all_by(it => it.line).under(line_id).reversed().keys() {
+  keys = newest_first(db, user, line_id)
+  for done, (stop_id, number) in keys {
+    invariant every listed in log.corrections {
+      any key: CorrectionKey { is_listed_as(db, user, line_id, key, listed) }
+    }
+
+    invariant every i in 0..done {
+      if db.corrections.row(keys[i]) is some(row) and access.correction(user, row) is not none {
+        any listed in log.corrections { is_listed_as(db, user, line_id, keys[i], listed) }
+      }
+    }
+
     stored = db.corrections.get((stop_id, number)) else panic("the index has just given its key")
     correction = access.correction(user, stored) else continue
     if log.corrections.size == most_shown { return CorrectionLog { ..log, has_more: true } }
@@ -51,6 +79,42 @@ export query of_line(user: User, db: State, line_id: Text) -> CorrectionLog {
   }
 
   log
+}
+
+// `user` is only for the claims, which need someone to open each correction.
+fn newest_first(db: State, user: User, line_id: Str) -> List<CorrectionKey> {
+  claim every key in result {
+    if db.corrections.row(key) is some(stored)
+        and access.correction(user, stored) is some(correction) {
+      correction.line_id == line_id
+    }
+  }
+
+  claim every key: CorrectionKey {
+    if db.corrections.row(key) is some(stored)
+        and access.correction(user, stored)?.line_id == line_id {
+      result.has(key)
+    }
+  }
+
+  db.corrections.all_by(it => it.line).under(line_id).reversed().keys()
+}
+
+spec fn is_listed_as(
+  db: State,
+  user: User,
+  line_id: Str,
+  key: CorrectionKey,
+  listed: ShownCorrection,
+) -> Bool {
+  stored = db.corrections.row(key) else return false
+  correction = access.correction(user, stored) else return false
+  correction.line_id == line_id
+    and listed.id == "{key.0}-{key.1}"
+    and listed.at == minute_of(correction.at)
+    and listed.person == (db.names.row(stored.owner) else "")
+    and listed.was == version_of(correction.was)
+    and listed.became == correction.became.map(stop => version_of(stop))
 }
 
 fn shown(db: State, id: Str, user_id: Str, correction: Correction) -> ShownCorrection {
@@ -65,5 +129,8 @@ fn shown(db: State, id: Str, user_id: Str, correction: Correction) -> ShownCorre
 }
 
 fn version_of(stop: Stop) -> Version {
+  claim (result.reason, result.start, result.end, result.note)
+    == (stop.reason, stop.start, stop.end, stop.note)
+
   Version { reason: stop.reason, start: stop.start, end: stop.end, note: stop.note }
 }
