@@ -1,0 +1,385 @@
+// Plays a history of reports, corrections and changes to the line on both the real server and
+// model.tests. After each step, they have to agree on whether it was allowed, and on what's shown.
+import calls { Edit, Seen }
+import zone { Zone }
+import server/scenarios { TestClient, kill, start, wait }
+import ../share/minutes { Minute, minute_of, moment_of }
+import ./board
+import ./clocks { utc }
+import ./corrections { Version }
+import ./findings { Findings, Rank }
+import ./lines
+import ./machines
+import ./main { play }
+import ./model { Machine, Model, Stop }
+import ./past_stops { Report, ReportedStop }
+import ./plant { Plant, small_plant }
+import ./reporting { Status }
+import ./tracing { Reason }
+import ./stations
+
+with scenarios
+
+type Person = ann | bo
+
+// Chooses from a list, and goes round again if that's shorter.
+type Pick = Int where 0 <= it <= 5
+
+// With so few times, stops often touch, overlap, or meet the edge of an hour.
+table Time | clock: Str {
+  at_0750  | "07:50"
+  at_0800  | "08:00"
+  at_0801  | "08:01"
+  at_0820  | "08:20"
+  at_0840  | "08:40"
+  at_0859  | "08:59"
+  at_0900  | "09:00"
+  at_0901  | "09:01"
+  at_0930  | "09:30"
+}
+
+table Note | text: Str {
+  blank    | ""
+  valve    | "Valve 7"
+  chute    | "Chute"
+}
+
+data Typed { reason: Reason, start: Time, end: Time?, note: Note = :blank }
+
+type Step =
+  | press(Person, machine: Pick, Reason?)
+  | add(Person, machine: Pick, Typed)
+  | retype(Person, machine: Pick, stop: Pick, Typed)
+  | relabel(Person, machine: Pick, stop: Pick, Reason, Note)
+  | end_now(Person, machine: Pick, stop: Pick)
+  | withdraw(Person, machine: Pick, stop: Pick)
+  | move(machine: Pick, before: Pick?)
+  | remove(machine: Pick)
+  | bring_back(machine: Pick)
+  | add_machine
+  | set_assigned(machine: Pick, Person, Bool)
+  | wait_a_minute
+  | wait_half_an_hour
+  | restart
+
+type Steps = List<Step> where it.size <= 24
+
+// Every history begins with these, so that later steps have something to get wrong. The rinser's
+// fault crosses 08:00, the capper's crosses 09:00, and the packer's last wait is still going on.
+const opening: List<Step> = [
+  :set_assigned(1, :bo, true),
+  :set_assigned(2, :ann, true),
+  :add(:ann, 0, Typed { reason: :fault, start: :at_0750, end: :at_0820 }),
+  :add(:ann, 1, Typed { reason: :fault, start: :at_0801, end: :at_0820, note: :valve }),
+  :add(:bo, 3, Typed { reason: :no_bottles, start: :at_0750, end: :at_0840 }),
+  :add(:bo, 2, Typed { reason: :fault, start: :at_0840, end: none }),
+  :add(:ann, 0, Typed { reason: :no_room, start: :at_0840, end: :at_0900 }),
+  :add(:bo, 3, Typed { reason: :no_bottles, start: :at_0859, end: none }),
+  :wait_a_minute,
+]
+
+test "after any history, the server shows what a plain model does" (steps: Steps) {
+  set_time_limit(5m)
+  play(() => { _ = played(steps) })
+}
+
+test "the blame follows a correction, a withdrawal, a move and a retirement" {
+  set_time_limit(2m)
+  play(() => {
+    run = played([
+      :wait_half_an_hour,
+      :end_now(:ann, 2, 0),
+      :relabel(:bo, 1, 0, :no_bottles, :chute),
+      :withdraw(:ann, 0, 1),
+      :press(:ann, 1, :no_room),
+      :wait_half_an_hour,
+      :remove(2),
+      :move(0, none),
+      :restart,
+    ])
+
+    // The line is now the filler, the retired capper, the packer and the rinser. With the rinser
+    // last, its fault explains nothing. The packer waited for the capper from 08:59 to 09:31.
+    expect summary(run, "08:00") == "Capper 1, Rinser 0, Filler 0, Packer 0; 59"
+    expect summary(run, "09:00") == "Capper 31, Filler 0, Packer 0, Rinser 0; 58"
+    expect summary(run, "10:00") == "Filler 0, Packer 0, Rinser 0; 2"
+    expect run.model.corrections.map(it => it.person) == ["ann", "bo"]
+  })
+}
+
+fn summary(run: Run, hour: Str) -> Text {
+  found =
+    copy run.plant.admin.send(Server.board.traced(run.plant.line, :hour, on_monday(hour))).findings
+  "{found.ranking.map(it => "{it.name} {it.caused}").join(", ")}; {found.unexplained}"
+}
+
+fn on_monday(clock: Str) -> Minute { utc("2027-03-01T{clock}") }
+
+// ## Taking the steps
+
+data Run { plant: Plant, model: Model, machines_added: Int = 0 }
+
+fn played(steps: [Step]) -> Run {
+  plant = small_plant()
+  model_machines: List<Machine> = [
+    Machine { id: plant.rinser, name: "Rinser", operators: Set.of(["ann"]) },
+    Machine { id: plant.filler, name: "Filler", operators: Set.of(["ann"]) },
+    Machine { id: plant.capper, name: "Capper", operators: Set.of(["bo"]) },
+    Machine { id: plant.packer, name: "Packer", operators: Set.of(["bo"]) },
+  ]
+
+  var run = Run { plant, model: Model { now: on_monday("09:00"), machines: model_machines } }
+  for step in opening { run.take_step(step) }
+  run.compare()
+  for step in steps {
+    run.take_step(step)
+    run.compare()
+  }
+
+  run
+}
+
+fn Run.take_step(edit self, step: Step) {
+  admin = copy @plant.admin
+  match step {
+    :press(person, pick, reason) => {
+      place = @place_of(pick)
+      pressing = Server.reporting.set_status(Seen.of(@status_of(place)), reason)
+      agree(@model.press(person.name, place, reason), () => @client(person).send(pressing))
+    }
+    :add(person, pick, typed) => {
+      (place, stop) = (@place_of(pick), stop_of(typed, person.name))
+      adding = Server.past_stops.add(@model.machines[place].id, report_of(stop))
+      agree(@model.add(place, stop), () => @client(person).send(adding))
+    }
+    :retype(person, machine, stop, typed) =>
+      @change(person, machine, stop, was => stop_of(typed, was.reporter))
+    :relabel(person, machine, stop, reason, note) =>
+      @change(person, machine, stop, was => Stop { ..was, reason, note: note.text })
+    :end_now(person, machine, stop) => {
+      now = @model.now
+      @change(person, machine, stop, was => Stop { ..was, end: now })
+    }
+    :withdraw(person, machine, stop) => @change(person, machine, stop, _ => none)
+    :move(pick, before) => {
+      (place, next) = (@place_of(pick), before.map(it => @place_of(it)))
+      moving =
+        Server.machines.move(@model.machines[place].id, next.map(it => @model.machines[it].id))
+      agree(@model.move(place, next), () => admin.send(moving))
+    }
+    :remove(pick) => {
+      removing = Server.machines.remove(@model.machines[@place_of(pick)].id)
+      agree(@model.remove(@place_of(pick)), () => admin.send(removing))
+      if @model.machines.is_empty() { @take_step(:add_machine) }
+    }
+    :bring_back(pick) => {
+      place = @place_of(pick)
+      admin.send(Server.machines.bring_back(@model.machines[place].id))
+      @model.machines[place].is_retired = false
+    }
+    :add_machine => {
+      @machines_added += 1
+      name = "Labeler {@machines_added}"
+      admin.send(Server.machines.add(@plant.line, [name]))
+      listed = copy admin.send(Server.machines.set_up(@plant.line)).machines
+      id = listed.first_where(it => it.name == name)?.id else panic("it wasn't added")
+      @model.machines.push(Machine { id, name })
+    }
+    :set_assigned(pick, person, is_assigned) => {
+      (place, user_id) =
+        (@place_of(pick), if person is :ann { @plant.ann_id } else { @plant.bo_id })
+      assigning = Server.machines.set_assigned(@model.machines[place].id, user_id, is_assigned)
+      agree(@model.set_assigned(place, person.name, is_assigned), () => admin.send(assigning))
+    }
+    :wait_a_minute => @pass(1)
+    :wait_half_an_hour => @pass(30)
+    :restart => {
+      kill()
+      start([])
+    }
+  }
+
+  expect minute_of(Clock.now()) == @model.now
+}
+
+// Corrects a stop, or withdraws it if `changed` gives none.
+fn Run.change(edit self, person: Person, machine: Pick, pick: Pick, changed: fn(Stop) -> Stop?) {
+  place = @place_of(machine)
+  stops = @model.machines[place].stops.sorted_by(stop => stop.start)
+  if stops.is_empty() { return }
+  was = stops[pick % stops.size]
+  (id, became, client) = (@id_of(place, was), changed(was), @client(person))
+  agree(@model.correct(person.name, place, was, became), () => match became {
+    some(stop) =>
+      _ = client.send(Server.past_stops.correct(id, Edit.of(report_of(was), report_of(stop))))
+    none =>
+      client.send(Server.past_stops.withdraw(Seen.of(ReportedStop { id, report: report_of(was) })))
+  })
+}
+
+// A refusal has to be one that's meant, and not a broken rule or a panic.
+fn agree(is_allowed: Bool, send: fn() fails calls.CallError) {
+  if is_allowed {
+    expect send() succeeds
+  } else {
+    expect send() fails e and e.kind is :invalid | :not_found
+  }
+}
+
+fn Run.pass(edit self, minutes: Int) {
+  @model.now += minutes
+  wait(moment_of(@model.now) - Clock.now())
+}
+
+fn Run.client(self, person: Person) -> TestClient {
+  if person is :ann { @plant.ann } else { @plant.bo }
+}
+
+fn Run.place_of(self, pick: Pick) -> Int { pick % @model.machines.size }
+
+fn Run.status_of(self, place: Int) -> Status {
+  machine = @model.machines[place]
+  open = machine.stop_at(@model.now)
+  Status {
+    machine_id: machine.id,
+    stop_id: open.map(stop => @id_of(place, stop)),
+    reason: open?.reason,
+  }
+}
+
+fn Run.id_of(self, place: Int, stop: Stop) -> Text {
+  lanes = copy @plant.admin.send(Server.board.traced(@plant.line, :hour, stop.start)).findings.lanes
+  lane = lanes.first_where(it => it.machine_id == @model.machines[place].id)
+  lane?.stops.first_where(it => it.entry.start == stop.start)?.entry.id else panic("it isn't shown")
+}
+
+fn stop_of(typed: Typed, reporter: Str) -> Stop {
+  Typed { reason, start, end, note } = typed
+  Stop {
+    reason,
+    start: on_monday(start.clock),
+    end: end.map(it => on_monday(it.clock)),
+    note: note.text,
+    reporter,
+  }
+}
+
+fn report_of(stop: Stop) -> Report {
+  Report {
+    reason: stop.reason,
+    start: Zone.new_utc().to_local(moment_of(stop.start)),
+    end: stop.end.map(end => Zone.new_utc().to_local(moment_of(end))),
+    note: stop.note,
+  }
+}
+
+// ## Comparing what's shown
+
+fn Run.compare(self) {
+  for hour in on_monday("07:00")..=@model.now by 60 {
+    shown = @plant.admin.send(Server.board.traced(@plant.line, :hour, hour))
+    compare_findings(shown.findings, @model, hour, hour + 60)
+  }
+
+  @compare_machines_now()
+  @compare_corrections(@plant.admin, @model.corrections)
+  for person in Person.all {
+    has_a_machine = @model.machines.any(machine => machine.operators.has(person.name))
+    expect @client(person).send(Server.lines.list()).size == Int(has_a_machine)
+    expect @client(person).send(Server.stations.mine()).map(it => it.machine.name)
+      == @model.machines.filter(it => it.operators.has(person.name)).map(it => it.name)
+    if has_a_machine {
+      @compare_corrections(
+        @client(person),
+        @model.corrections.filter(it => it.person == person.name),
+      )
+    }
+  }
+}
+
+fn compare_findings(found: Findings, model: Model, start: Int, end: Int) {
+  until = min(end, model.now)
+  waits = model.waits(start, until)
+  expect found.unexplained == waits.count(it => it.culprit is none)
+  expect drawn_waits(found) == waits
+
+  var ranking = List<Rank>()
+  for machine in model.machines {
+    stops = machine.stops
+      .filter(it => it.start < end and start < (it.end else end))
+      .sorted_by(it => it.start)
+    if machine.is_retired and stops.is_empty() { continue }
+    (lane, caused) = (found.lanes[ranking.size], waits.filter(it => it.culprit == machine.name))
+    expect lane.name == machine.name
+    expect lane.stops.map(it => Stop {
+      reason: it.entry.reason,
+      start: it.entry.start,
+      end: it.entry.end.map(minute => Int(minute)),
+      note: it.entry.note,
+      reporter: it.entry.reporter,
+    }) == stops
+
+    expect lane.stops.map(it => it.caused)
+      == stops.map(stop => caused.count(it => stop.covers(it.minute)))
+
+    faults = stops.filter(it => it.reason is :fault)
+    ranking.push(Rank {
+      place: ranking.size,
+      name: machine.name,
+      caused: caused.size,
+      starved: caused.count(it => it.reason is :no_bottles),
+      faults: faults.size,
+      in_fault: faults.sum(it => min(it.end else until, until) - max(it.start, start)),
+    })
+  }
+
+  expect found.lanes.size == ranking.size
+  expect found.ranking == ranking.sorted_by(it => (-it.caused, -it.in_fault))
+}
+
+fn drawn_waits(found: Findings) -> List<model.Wait> {
+  var waits = List<model.Wait>()
+  for lane in found.lanes {
+    for stop in lane.stops {
+      for charge in stop.charges {
+        culprit = charge.culprit.map(place => found.lanes[place].name)
+        for minute in charge.from..charge.to {
+          waits.push(model.Wait { machine: lane.name, minute, reason: stop.entry.reason, culprit })
+        }
+      }
+    }
+  }
+
+  waits
+}
+
+fn Run.compare_machines_now(self) {
+  shown = copy @plant.admin.send(Server.board.heading(@plant.line)).machines
+  (in_use, waits) =
+    (@model.machines.filter(it => not it.is_retired), @model.waits(@model.now, @model.now + 1))
+  expect shown.map(it => it.name) == in_use.map(it => it.name)
+  for place, machine in in_use {
+    stop = machine.stop_at(@model.now)
+    expect (shown[place].reason, shown[place].since.map(it => Int(it)))
+      == (stop?.reason, stop?.start)
+    expect shown[place].culprit == waits.first_where(it => it.machine == machine.name)?.culprit
+    expect shown[place].holding_up
+      == waits.filter(it => it.culprit == machine.name).map(it => it.machine)
+  }
+}
+
+fn Run.compare_corrections(self, client: TestClient, expected: [model.Correction]) {
+  shown = copy client.send(Server.corrections.of_line(@plant.line)).corrections
+  expect shown.map(it => (it.person, Int(it.at), it.was, it.became)) == expected.map(
+    it => (it.person, it.at, version_of(it.was), it.became.map(stop => version_of(stop)))
+  )
+}
+
+fn version_of(stop: Stop) -> Version {
+  Version {
+    reason: stop.reason,
+    start: stop.start,
+    end: stop.end.map(it => Minute(it)),
+    note: stop.note,
+  }
+}

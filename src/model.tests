@@ -1,0 +1,155 @@
+// A slow, plain model of one line, written from SPEC.md and NOTES.md. It calls none of the server's
+// code. history.tests compares the two.
+import ./tracing { Reason }
+
+pub data Stop { reason: Reason, start: Int, end: Int?, note: Text = "", reporter: Text }
+
+pub data Machine {
+  id: Text,
+  name: Text,
+  operators: Set<Text> = Set(),
+  is_retired: Bool = false,
+  stops: List<Stop> = [],
+}
+
+pub data Correction { person: Text, at: Int, was: Stop, became: Stop? }
+
+// The machines are in the line's order, and the newest correction is first.
+pub data Model { now: Int, machines: List<Machine>, corrections: List<Correction> = [] }
+
+pub fn Stop.covers(self, minute: Int) -> Bool {
+  @start <= minute and minute < (@end else minute + 1)
+}
+
+pub fn Machine.stop_at(self, minute: Int) -> Stop? {
+  @stops.first_where(stop => stop.covers(minute))
+}
+
+// ## Changes
+// Each returns whether it's allowed, and changes nothing if it isn't.
+
+pub fn Model.press(edit self, person: Str, place: Int, reason: Reason?) -> Bool {
+  now = @now
+  edit machine = @machines[place]
+  if not machine.operators.has(person) { return false }
+  if machine.stop_at(now)?.reason == reason { return true }
+
+  machine.stops.retain(stop => stop.start < now)
+  for edit stop in machine.stops { stop.end = stop.end else now }
+  if reason is some(why) {
+    machine.stops.push(Stop { reason: why, start: now, end: none, reporter: person })
+  }
+
+  true
+}
+
+pub fn Model.add(edit self, place: Int, stop: Stop) -> Bool {
+  if not (@machines[place].operators.has(stop.reporter) and @fits(stop, @machines[place].stops)) {
+    return false
+  }
+
+  @machines[place].stops.push(stop)
+  true
+}
+
+// `became` is none to withdraw it.
+pub fn Model.correct(edit self, person: Str, place: Int, was: Stop, became: Stop?) -> Bool {
+  if not @machines[place].operators.has(person) { return false }
+  var stops = @machines[place].stops.filter(stop => stop != was)
+  if became is some(stop) {
+    if not @fits(stop, stops) { return false }
+    stops.push(stop)
+  }
+
+  @machines[place].stops = stops
+  if not @is_harmless(was, became) {
+    @corrections.insert(0, Correction { person, at: @now, was, became })
+  }
+
+  true
+}
+
+fn Model.fits(self, stop: Stop, others: [Stop]) -> Bool {
+  last_minute = if stop.end is some(end) { end - 1 } else { @now }
+  if stop.start > last_minute or (stop.end else @now) > @now { return false }
+  for minute in stop.start..=last_minute {
+    if others.any(other => other.covers(minute)) { return false }
+  }
+
+  true
+}
+
+fn Model.is_harmless(self, was: Stop, became: Stop?) -> Bool {
+  stop = became else return was.start == @now
+  (stop.reason, stop.start) == (was.reason, was.start)
+    and (stop.end == was.end or (was.end is none and stop.end == @now))
+    and (stop.note == was.note or was.note == "")
+}
+
+// Puts a machine before another, or else last.
+pub fn Model.move(edit self, place: Int, before: Int?) -> Bool {
+  if before == place { return false }
+  next = before else @machines.size
+  machine = @machines.remove(place)
+  @machines.insert(if next > place { next - 1 } else { next }, machine)
+  true
+}
+
+pub fn Model.remove(edit self, place: Int) -> Bool {
+  if @machines[place].stop_at(@now) is not none { return false }
+  if @machines[place].stops.is_empty() {
+    _ = @machines.remove(place)
+  } else {
+    @machines[place].is_retired = true
+    @machines[place].operators = Set()
+  }
+
+  true
+}
+
+pub fn Model.set_assigned(edit self, place: Int, person: Str, is_assigned: Bool) -> Bool {
+  edit machine = @machines[place]
+  if is_assigned and machine.is_retired { return false }
+  if is_assigned {
+    _ = machine.operators.add(person)
+  } else {
+    _ = machine.operators.swap_remove(person)
+  }
+
+  true
+}
+
+// ## Tracing
+
+// The name of the machine that this one is waiting for, if there's any.
+pub fn Model.culprit(self, place: Int, minute: Int) -> Text? {
+  toward = match @machines[place].stop_at(minute)?.reason {
+    some(:no_bottles) => @machines[..place].reversed()
+    some(:no_room) => @machines[place + 1..].map(machine => machine)
+    else => return none
+  }
+
+  toward.first_where(machine => machine.stop_at(minute)?.reason == some(:fault))?.name
+}
+
+// One minute for which one machine waited.
+pub data Wait { machine: Text, minute: Int, reason: Reason, culprit: Text? }
+
+// The waits are in the line's order, and each machine's earliest is first.
+pub fn Model.waits(self, start: Int, end: Int) -> List<Wait> {
+  var waits = List<Wait>()
+  for place, machine in @machines {
+    for minute in start..end {
+      stop = machine.stop_at(minute) else continue
+      if stop.reason is :fault { continue }
+      waits.push(Wait {
+        machine: machine.name,
+        minute,
+        reason: stop.reason,
+        culprit: @culprit(place, minute),
+      })
+    }
+  }
+
+  waits
+}
