@@ -1,15 +1,19 @@
-import calls { Edit }
+import calls { Edit, Seen }
 import server/access_test { Customer }
 import server/request_search
-import server/scenarios { anonymous }
+import server/scenarios { TestClient, anonymous, checkpoint }
 import server/two_worlds
-import ./account { joined, signed_in }
+import ./account { joined, mailed_code, signed_in }
 import ./board
+import ./lines { Name }
 import ./machines { add_line }
 import ./main { play }
 import ./past_stops { Report }
-import ./people { invited }
-import ./plant { on_monday, small_plant, station }
+import ./people { id_of, invited }
+import ./periods { Scale }
+import ./plant { on_monday, press, small_plant, station }
+import ./corrections
+import ./reset
 
 // This fails if a user can see or change what's another's, or use what's only for staff. It finds
 // each export by itself.
@@ -27,14 +31,33 @@ test "each route keeps users apart" with scenarios {
 test "only a supervisor can tell what an operator's email address is" with scenarios {
   set_time_limit(5m)
   two_worlds.run(play, worlds => {
-    (admin, (bo, _)) = (signed_in("admin"), invited("bo"))
+    plant = small_plant()
     _ = worlds.secretly_either(
-      owner: admin,
-      outsiders: [bo, anonymous()],
-      () => admin.post_call(Server.people.invite("Ann", "ann@example.com", :operator)),
-      () => admin.post_call(Server.people.invite("Ann", "amy@example.com", :operator)),
+      owner: plant.admin,
+      outsiders: [copy plant.bo, anonymous()],
+      () => plant.admin.post_call(Server.people.invite("Cy", "cy@example.com", :operator)),
+      () => plant.admin.post_call(Server.people.invite("Cy", "cyd@example.com", :operator)),
     )
+
+    // Cy shares Bo's machine, so that Bo's replies have every chance to mention Cy.
+    cy = plant.admin.send(Server.people.list()).first_where(it => it.name == "Cy")?.id
+      else panic("not listed")
+    plant.admin.send(Server.machines.set_assigned(plant.capper, cy, true))
+    use_everything(plant.bo, plant.line, plant.capper)
   })
+}
+
+// Has an operator call each export about their own machine, and be refused for an overlap too.
+fn use_everything(operator: TestClient, line_id: Str, machine_id: Str) {
+  jam = on_monday(:fault, "08:10", "08:20")
+  operator.send(Server.past_stops.add(machine_id, jam))
+  expect operator.send(Server.past_stops.add(machine_id, jam)) fails e and e.kind is :invalid
+  id = copy station(operator, machine_id).latest[0].stop.id
+  _ = operator.send(Server.past_stops.correct(id, Edit.of(jam, Report { ..jam, reason: :no_room })))
+  press(operator, machine_id, :no_bottles)
+  for scale in Scale.all { _ = operator.send(Server.board.traced(line_id, scale, none)) }
+  _ = operator.send(Server.corrections.of_line(line_id))
+  operator.send(Server.past_stops.withdraw(Seen.of(operator.send(Server.past_stops.one(id)))))
 }
 
 test "an operator can't tell what happens on a line where they have no machine" with scenarios {
@@ -61,6 +84,22 @@ test "an operator can't tell what happens on a line where they have no machine" 
   })
 }
 
+test "an operator's own line shows nothing of the corrections and presses on another"
+    with scenarios {
+  set_time_limit(5m)
+  two_worlds.run(play, worlds => {
+    (plant, (cy, cy_id)) = (small_plant(), invited("cy"))
+    (cans, seamers) = add_line(plant.admin, "Cans", ["Seamer"])
+    plant.admin.send(Server.machines.set_assigned(seamers[0], cy_id, true))
+    _ = worlds.secretly(owner: plant.ann, outsiders: [copy cy, anonymous()], () => {
+      use_everything(plant.ann, plant.line, plant.filler)
+      plant.ann.post_call(Server.past_stops.add(plant.rinser, on_monday(:fault, "08:00", "08:30")))
+    })
+
+    use_everything(cy, cans, seamers[0])
+  })
+}
+
 test "no request breaks a rule or panics" (seed: request_search.Seed) with scenarios {
   set_time_limit(10m)
   request_search.run(play, seed, set_up_users)
@@ -82,6 +121,15 @@ fn set_up_users(name: Str) -> Customer {
   (_, machine_ids) = add_line(admin, "Line of {name}", ["Filler of {name}", "Capper of {name}"])
   admin.send(Server.machines.set_assigned(machine_ids[0], user_id, true))
   admin.send(Server.machines.move(machine_ids[0], machine_ids[1]))
+  renamings: List<(Name, Name)> = [
+    ("Capper of {name}", "Sealer of {name}"),
+    ("Sealer of {name}", "Capper of {name}"),
+  ]
+  for (was, becomes) in renamings {
+    _ = admin.send(Server.machines.rename(machine_ids[1], Edit.of(was, becomes)))
+  }
+
+  leave_invitations(admin, name, machine_ids[1])
   jam = Report { ..on_monday(:fault, "08:10", "08:20"), note: "Jam seen by {name}" }
   user.send(Server.past_stops.add(machine_ids[0], jam))
   stop_id = copy station(user, machine_ids[0]).latest[0].stop.id
@@ -100,4 +148,19 @@ fn set_up_users(name: Str) -> Customer {
     refused: [(signed_out, "/_calls/account/my_name"), (clerk, only_for_admins)],
     leavers: [(leaver, admin.new_call(Server.people.set_disabled(leaver_id, true)))],
   }
+}
+
+// Withdraws one invitation, and leaves another open for the search to withdraw or accept.
+fn leave_invitations(admin: TestClient, name: Str, machine_id: Str) {
+  since = checkpoint()
+  for newcomer in ["gone-{name}", "new-{name}"] {
+    admin.send(Server.people.invite(newcomer, "{newcomer}@example.com", :operator))
+    admin.send(Server.machines.set_assigned(machine_id, id_of(admin, newcomer), true))
+  }
+
+  admin.send(Server.people.withdraw(id_of(admin, "gone-{name}")))
+
+  // The search can't read mail, so this shows it a code that still works.
+  expect anonymous()
+    .send(Server.reset.set_password(mailed_code("new-{name}", since), "short")) fails _
 }
