@@ -29,6 +29,10 @@ export mutation join(
 ) by anyone {
   safe to repeat
 
+  // Nobody gets in without an invitation. The account tests follow `anyone_may_join`, so they
+  // wouldn't notice if that were changed.
+  claim fails
+
   if not anyone_may_join { fail calls.forbidden("You need an invitation to join.") }
   account_mail.check_can_send()
   backend.sign_up_with_code(edit session, email, password, code, database, (draft, user) => {

@@ -10,6 +10,7 @@ import server/compression
 import server/config
 import server/earlier_pages
 import server/http
+import server/members
 import server/private_rows
 import server/saved_state
 import ./access
@@ -20,6 +21,9 @@ import ./state { database }
 
 // Only access.correction can look inside a saved correction, apart from the rules that check them.
 claim never uses private_rows.read_as except [access.correction, state.State.rules]
+
+// Only people.list, which is for supervisors, goes through the accounts and their email addresses.
+claim never uses members.Members.list except [people.list]
 
 fn main() {
   system.private_file_modes()  // so that this machine's other users can't read what it saves

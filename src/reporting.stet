@@ -59,6 +59,14 @@ fn end_stop(edit db: State, id: Str, machine_id: Str, now: Minute) {
 
 // Refuses a stop that's ahead of time, or that overlaps another.
 pub fn check_fits(db: State, id: Str, stop: Stop, now: Minute) {
+  // It refuses no other.
+  claim succeeds
+    == (not stop.is_ahead_of(now) and every other_id: Text {
+      if other_id != id and db.stop_of(stop.machine_id, other_id) is some(other) {
+        not other.overlaps(stop)
+      }
+    })
+
   if stop.is_ahead_of(now) {
     fail calls.invalid(
       "That time hasn't come yet.",
