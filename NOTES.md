@@ -36,6 +36,7 @@
 - Pressing another reason ends the stop and begins a new one. To change the reason for a whole stop, edit it.
 - A start that's typed in can't be over 31 days ago. An older stop can still be withdrawn, or corrected in other ways.
 - Each line has a time zone, and everyone sees and types its times by that. Its day begins with its first shift, and has from one to four equal shifts. Its week begins with Monday's first shift.
+- No minute is in two hours, shifts, days or weeks. An hour begins when the line's clocks show a whole one, so it has 90 minutes on a night when they change by half an hour.
 - When the clocks go back and show a time twice, a typed start is the later one that has come, and a typed end is the first one after the start. A time that the clocks skip is refused.
 - A period's figures count only the minutes inside it. A fault that crosses into another period is counted as a fault in both.
 - Machines that caused equally much waiting share a place in the ranking.

@@ -21,7 +21,7 @@ pub fn around(line: Line, scale: Scale, minute: Minute) -> Period {
   line_zone = clocks.zone_of(line)
   wall = clocks.local(line_zone, minute)
   starts: List<Minute> = match scale {
-    :hour => [max(minute - wall.time.minute, 0), minute - wall.time.minute + 60]
+    :hour => hour_starts(line_zone, minute)
     :shift => shift_starts(line, line_zone, days_from(wall.date, [-2, -1, 0, 1, 2]), line.shifts)
     :day => shift_starts(line, line_zone, days_from(wall.date, [-2, -1, 0, 1, 2]), 1)
     :week => shift_starts(line, line_zone, days_from(wall.date.monday(), [-7, 0, 7]), 1)
@@ -31,6 +31,17 @@ pub fn around(line: Line, scale: Scale, minute: Minute) -> Period {
     start: starts.filter(start => start <= minute).max() else 0,
     end: starts.filter(start => start > minute).min() else panic("the next period is listed too"),
   }
+}
+
+// An hour begins when the clocks show a whole one, so it's longer where they change by half an
+// hour.
+fn hour_starts(line_zone: Zone, near: Minute) -> List<Minute> {
+  var starts = List<Minute>()
+  for minute in max(near - 120, 0)..=near + 120 {
+    if clocks.local(line_zone, minute).time.minute == 0 { starts.push(minute) }
+  }
+
+  starts
 }
 
 fn days_from(date: time.Date, offsets: [Int]) -> List<time.Date> {

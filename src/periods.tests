@@ -48,6 +48,21 @@ test "each period begins where the last one ended, so no minute is in two or in 
   expect around(line, scale, period.start - 1).end == period.start
 }
 
+test "no minute is in two hours where the clocks change by half an hour, or at a quarter to" {
+  line = line_in(each("Australia/Lord_Howe", "Pacific/Chatham"), 6)
+  night = utc(each("2026-09-26T12:00", "2026-10-03T12:00", "2027-04-03T12:00"))
+  for minute in night..night + 6 * 60 by 5 {
+    period = around(line, :hour, minute)
+    expect around(line, :hour, period.start) == period
+    expect around(line, :hour, period.end - 1) == period
+  }
+}
+
+test "an hour has 90 minutes when the clocks change by half of one" {
+  expect around(line_in("Australia/Lord_Howe", 6), :hour, utc("2027-04-03T15:10"))
+    == between("2027-04-03T14:00", "2027-04-03T15:30")
+}
+
 test "the axis is marked by the line's clocks" {
   shift = ticks(between("2027-03-01T05:00", "2027-03-01T13:00"), berlin())
   expect shift.size == 8 and shift[1] == Tick { minute: utc("2027-03-01T06:00"), label: "07:00" }
