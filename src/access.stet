@@ -1,5 +1,7 @@
 // Who may see and do what. Queries and mutations get their rows from these functions, and don't
 // test the user themselves. An export that takes `Staff` is only for supervisors.
+must only panic explicitly
+
 import calls
 import server/backend { Staff, User }
 import server/private_rows { Private }

@@ -1,4 +1,6 @@
 // Converts between saved minutes and the times that the clocks on a line's wall show.
+must only panic explicitly
+
 import calls
 import tzdata
 import zone { LocalTime, Zone }

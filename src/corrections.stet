@@ -1,5 +1,7 @@
 // The record of stops that were changed or withdrawn. The ranking lays blame, so a fault mustn't be
 // able to turn quietly into a wait.
+must only panic explicitly
+
 import server/backend { Tx, User }
 import server/private_rows { Private }
 import ../share/minutes { Minute, minute_of }

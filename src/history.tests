@@ -51,7 +51,7 @@ type Step =
   | add(Person, machine: Pick, Typed)
   | retype(Person, machine: Pick, stop: Pick, Typed)
   | relabel(Person, machine: Pick, stop: Pick, Reason, Note)
-  | end_now(Person, machine: Pick, stop: Pick)
+  | end_latest_now(Person, machine: Pick, new_start: Time?)
   | withdraw(Person, machine: Pick, stop: Pick)
   | move(machine: Pick, before: Pick?)
   | remove(machine: Pick)
@@ -66,6 +66,7 @@ type Steps = List<Step> where it.size <= 24
 
 // Every history begins with these, so that later steps have something to get wrong. The rinser's
 // fault crosses 08:00, the capper's crosses 09:00, and the packer's last wait is still going on.
+// The filler's has only just been pressed.
 const opening: List<Step> = [
   :set_assigned(1, :bo, true),
   :set_assigned(2, :ann, true),
@@ -76,6 +77,7 @@ const opening: List<Step> = [
   :add(:ann, 0, Typed { reason: :no_room, start: :at_0840, end: :at_0900 }),
   :add(:bo, 3, Typed { reason: :no_bottles, start: :at_0859, end: none }),
   :wait_a_minute,
+  :press(:bo, 1, :no_room),
 ]
 
 test "after any history, the server shows what a plain model does" (steps: Steps) {
@@ -88,10 +90,10 @@ test "the blame follows a correction, a withdrawal, a move and a retirement" {
   play(() => {
     run = played([
       :wait_half_an_hour,
-      :end_now(:ann, 2, 0),
+      :end_latest_now(:ann, 2, none),
       :relabel(:bo, 1, 0, :no_bottles, :chute),
       :withdraw(:ann, 0, 1),
-      :press(:ann, 1, :no_room),
+      :press(:ann, 1, :no_bottles),
       :wait_half_an_hour,
       :remove(2),
       :move(0, none),
@@ -99,9 +101,10 @@ test "the blame follows a correction, a withdrawal, a move and a retirement" {
     ])
 
     // The line is now the filler, the retired capper, the packer and the rinser. With the rinser
-    // last, its fault explains nothing. The packer waited for the capper from 08:59 to 09:31.
+    // last, its fault explains nothing. The packer waited for the capper from 08:59 to 09:31, and
+    // so did the filler from 09:01.
     expect summary(run, "08:00") == "Capper 1, Rinser 0, Filler 0, Packer 0; 59"
-    expect summary(run, "09:00") == "Capper 31, Filler 0, Packer 0, Rinser 0; 58"
+    expect summary(run, "09:00") == "Capper 61, Filler 0, Packer 0, Rinser 0; 58"
     expect summary(run, "10:00") == "Filler 0, Packer 0, Rinser 0; 2"
     expect run.model.corrections.map(it => it.person) == ["ann", "bo"]
   })
@@ -156,9 +159,9 @@ fn Run.take_step(edit self, step: Step) {
       @change(person, machine, stop, was => stop_of(typed, was.reporter))
     :relabel(person, machine, stop, reason, note) =>
       @change(person, machine, stop, was => Stop { ..was, reason, note: note.text })
-    :end_now(person, machine, stop) => {
-      now = @model.now
-      @change(person, machine, stop, was => Stop { ..was, end: now })
+    :end_latest_now(person, machine, new_start) => {
+      (start, end) = (new_start.map(it => on_monday(it.clock)), @model.now)
+      @change(person, machine, -1, was => Stop { ..was, start: start else was.start, end })
     }
     :withdraw(person, machine, stop) => @change(person, machine, stop, _ => none)
     :move(pick, before) => {
@@ -203,11 +206,11 @@ fn Run.take_step(edit self, step: Step) {
 }
 
 // Corrects a stop, or withdraws it if `changed` gives none.
-fn Run.change(edit self, person: Person, machine: Pick, pick: Pick, changed: fn(Stop) -> Stop?) {
+fn Run.change(edit self, person: Person, machine: Pick, pick: Int, changed: fn(Stop) -> Stop?) {
   place = @place_of(machine)
   stops = @model.machines[place].stops.sorted_by(stop => stop.start)
   if stops.is_empty() { return }
-  was = stops[pick % stops.size]
+  was = stops[pick.floor_mod(stops.size)]
   (id, became, client) = (@id_of(place, was), changed(was), @client(person))
   agree(@model.correct(person.name, place, was, became), () => match became {
     some(stop) =>

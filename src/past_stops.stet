@@ -1,4 +1,6 @@
 // Reporting a stop after the event, and correcting or withdrawing one.
+must only panic explicitly
+
 import calls { Edit, Seen }
 import zone { LocalTime, Zone }
 import server/backend { Tx, User }

@@ -105,6 +105,18 @@ test "a stop that's over within its first minute isn't kept" {
   })
 }
 
+test "a stop that was only just pressed can be moved back, to end now" {
+  play(() => {
+    plant = small_plant()
+    press(plant.ann, plant.filler, :fault)
+    (pressed, meant) =
+      (copy latest(plant.ann, plant.filler)[0], on_monday(:fault, "08:50", "09:00"))
+    _ = plant.ann.send(Server.past_stops.correct(pressed.id, Edit.of(pressed.report, meant)))
+    expect latest(plant.ann, plant.filler).map(it => it.report) == [meant]
+    expect plant.ann.send(Server.corrections.of_line(plant.line)).corrections.size == 1
+  })
+}
+
 test "of four overlapping reports that arrive together, just one is saved" {
   play(() => {
     plant = small_plant()

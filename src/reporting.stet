@@ -1,4 +1,6 @@
 // How an operator reports their machine's stops.
+must only panic explicitly
+
 import calls { Seen }
 import server/backend { Tx, User }
 import ../share/minutes { Minute, minute_of }

@@ -1,4 +1,6 @@
 // One stop of one machine, as it's saved.
+must only panic explicitly
+
 import ../share/minutes { Minute }
 import ./tracing { Reason }
 
@@ -70,6 +72,7 @@ pub fn Stop.needs_correction(self, became: Stop?, now: Minute) -> Bool {
   claim if not result and became is some(stop) { @note.is_empty() or stop.note == @note }
 
   stop = became else return @start < now
+  if stop.start != @start { return true }
   end = if @end is none and stop.end == now { stop.end } else { @end }
   note = if @note.is_empty() { stop.note } else { @note }
   stop != Stop { ..self, end, note }
