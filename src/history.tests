@@ -286,18 +286,24 @@ fn Run.compare(self) {
 
   @compare_machines_now()
   @compare_corrections(@plant.admin, @model.corrections)
-  for person in Person.all {
-    has_a_machine = @model.machines.any(machine => machine.operators.has(person.name))
-    expect @client(person).send(Server.lines.list()).size == Int(has_a_machine)
-    expect @client(person).send(Server.stations.mine()).map(it => it.machine.name)
-      == @model.machines.filter(it => it.operators.has(person.name)).map(it => it.name)
-    if has_a_machine {
-      @compare_corrections(
-        @client(person),
-        @model.corrections.filter(it => it.person == person.name),
-      )
-    }
+  for person in Person.all { @compare_as_operator(person) }
+}
+
+fn Run.compare_as_operator(self, person: Person) {
+  (client, own) = (@client(person), @model.machines.filter(it => it.operators.has(person.name)))
+  stations = client.send(Server.stations.mine())
+  expect stations.map(it => it.machine.name) == own.map(it => it.name)
+  for place, machine in own {
+    var latest = machine.stops.sorted_by(stop => -stop.start)
+    latest.truncate(5)
+    expect stations[place].latest.map(it => (it.stop.report, it.minutes))
+      == latest.map(stop => (report_of(stop), (stop.end else @model.now) - stop.start))
   }
+
+  expect client.send(Server.lines.list()).size == Int(not own.is_empty())
+  if own.is_empty() { return }
+  expect client.send(Server.board.heading(@plant.line)).my_machines == own.map(it => it.id)
+  @compare_corrections(client, @model.corrections.filter(it => it.person == person.name))
 }
 
 fn compare_findings(found: Findings, model: Model, start: Int, end: Int) {

@@ -48,6 +48,29 @@ test "times that can't be right are refused" {
   })
 }
 
+test "a start may be just 31 days ago, and an older stop can still be corrected or withdrawn" {
+  play(() => {
+    plant = small_plant()
+    oldest = Report {
+      reason: :fault,
+      start: wall("2027-01-29T09:00"),
+      end: wall("2027-01-29T09:10"),
+    }
+
+    plant.ann.send(Server.past_stops.add(plant.filler, oldest))
+    id = copy latest(plant.ann, plant.filler)[0].id
+
+    wait(2m)
+    later = Edit.of(oldest, Report { ..oldest, start: wall("2027-01-29T09:01") })
+    expect plant.ann.send(Server.past_stops.correct(id, later)) fails e
+      and e.message.contains("over 31 days ago")
+    longer = Report { ..oldest, reason: :no_room, end: wall("2027-01-29T09:20") }
+    expect plant.ann.send(Server.past_stops.correct(id, Edit.of(oldest, longer))) == longer
+    plant.ann.send(Server.past_stops.withdraw(Seen.of(ReportedStop { id, report: longer })))
+    expect latest(plant.ann, plant.filler).is_empty()
+  })
+}
+
 test "times are read by the line's own clocks" {
   play(() => {
     plant = small_plant()

@@ -55,6 +55,14 @@ test "a supervisor can't give a role, or change their equals or an admin" with s
   })
 }
 
+test "a supervisor can't promote an operator" with scenarios {
+  play(() => {
+    ((ann, _), (_, bo_id)) = (invited("ann", :supervisor), invited("bo"))
+    expect ann.send(Server.people.set_role(bo_id, each(Role.supervisor, Role.admin))) fails e
+      and e.kind is :forbidden
+  })
+}
+
 test "an admin can disable another, even the first, but not themselves" with scenarios {
   play(() => {
     ((ann, ann_id), first) = (invited("ann", :admin), signed_in("admin"))
