@@ -1,6 +1,7 @@
 #!/usr/bin/env python3
-"""Reports a week of some 4,000 stops on twelve machines to the built server, restarts it, and
-compares its ranking with one that's worked out here."""
+"""Reports a week of some 4,000 stops on twelve machines to the built server, corrects and withdraws
+some, moves one machine and retires another. It then restarts the server, and compares its ranking
+with one that's worked out here."""
 
 import http.client
 import json
@@ -15,6 +16,7 @@ from datetime import datetime, timedelta, timezone
 
 MACHINES = 12
 WEEK = 7 * 24 * 60
+REASONS = ["fault", "no_bottles", "no_room"]
 PORT = int(os.environ["PORT"])
 EMAIL, PASSWORD = "admin@example.com", "a-password-for-a-test"
 
@@ -71,19 +73,45 @@ def add_line(admin):
     return line, machines
 
 
-def report_week(admin, machine, monday, dice):
-    """Returns what the machine was doing in each minute."""
+def report_week(admin, machine, monday, dice, is_left_stopped):
+    """Returns what the machine was doing in each minute. Its first stop begins before the week, and
+    its last ends after the week or is still going on."""
     def clock(minute):
         return (monday + timedelta(minutes=minute)).strftime("%Y-%m-%dT%H:%M")
 
-    lane, start = [None] * WEEK, dice.randrange(40)
-    while (end := start + dice.randrange(1, 20)) <= WEEK:
-        reason = dice.choice(["fault", "no_bottles", "no_room"])
-        report = {"reason": reason, "start": clock(start), "end": clock(end), "note": ""}
+    lane, start, end = [None] * WEEK, -10, dice.randrange(1, 20)
+    while True:
+        is_last = end >= WEEK - 60
+        report = {"reason": dice.choice(REASONS), "start": clock(start), "end": clock(end), "note": ""}
+        if is_last:
+            end = WEEK
+            report["end"] = None if is_left_stopped else clock(WEEK + 10)
         admin.call("past_stops/add", machine_id=machine, report=report)
-        lane[start:end] = [reason] * (end - start)
+        lane[max(start, 0):end] = [report["reason"]] * (end - max(start, 0))
+        if is_last:
+            return lane
         start = end + dice.randrange(40)
-    return lane
+        end = start + dice.randrange(1, 20)
+
+
+def revise(admin, board, lanes, dice):
+    """Withdraws ten of each machine's stops, and gives ten others a reason that's drawn afresh."""
+    origin = board["period"]["start"]
+    for shown, lane in zip(board["findings"]["lanes"], lanes):
+        for number, stop in enumerate(dice.sample(shown["stops"][1:-1], 20)):
+            saved = admin.call("past_stops/one", id=stop["entry"]["id"])
+            reason = dice.choice(REASONS) if number < 10 else None
+            if reason is None:
+                admin.call("past_stops/withdraw", seen=saved)
+            else:
+                change = {"was": saved["report"], "now": dict(saved["report"], reason=reason)}
+                admin.call("past_stops/correct", id=saved["id"], change=change)
+            start, end = stop["entry"]["start"] - origin, stop["entry"]["end"] - origin
+            lane[start:end] = [reason] * (end - start)
+
+
+def week_of(admin, line, monday):
+    return admin.call("board/traced", line_id=line, scale="week", at=int(monday.timestamp()) // 60)
 
 
 def trace(lanes):
@@ -106,14 +134,21 @@ def trace(lanes):
 
 def main():
     today = datetime.now(timezone.utc).replace(hour=0, minute=0, second=0, microsecond=0)
-    monday, dice = today - timedelta(days=today.weekday() + 7), random.Random(1)
+    monday, dice = today - timedelta(days=today.weekday() + 14), random.Random(1)
     with tempfile.TemporaryDirectory() as folder:
         with server(folder) as admin:
             line, machines = add_line(admin)
-            lanes = [report_week(admin, machine, monday, dice) for machine in machines]
+            lanes = [
+                report_week(admin, machine, monday, dice, is_left_stopped=place % 2 == 0)
+                for place, machine in enumerate(machines)
+            ]
+            revise(admin, week_of(admin, line, monday), lanes, dice)
+            admin.call("machines/remove", id=machines[5])
+            admin.call("machines/move", id=machines[9], before=machines[2])
+            lanes.insert(2, lanes.pop(9))
         with server(folder) as admin:
             began = time.monotonic()
-            board = admin.call("board/traced", line_id=line, scale="week", at=int(monday.timestamp()) // 60)
+            board = week_of(admin, line, monday)
             took = time.monotonic() - began
 
     found, (caused, unexplained) = board["findings"], trace(lanes)
