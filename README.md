@@ -23,28 +23,47 @@ The server also starts with no settings, but nobody can sign in until there's an
 The server is in src/. Start at tracing.stet, which has the charging rule, and at state.stet, rules.stet and access.stet. The page starts in site/src/app.stet.
 
 ## What's proved
-For any line and any stops:
-- A waiting minute is charged to the nearest machine in the proper direction that has a fault in that minute, and is unexplained only if there's none. No machine is blamed without a fault, or for its own wait.
-- Each machine's total is just the minutes that trace to it. Those totals and the unexplained minutes add up to all the waiting, so no minute is charged twice or lost.
-- The ranking's order has every machine once, with the most waiting first.
+The proofs trust Stet's store and its sign-in. They're about calls that return, so they don't rule out a crash, and they end at the server's reply.
 
-Those are proved of the functions that do each step. Finding a period's stops, and passing each step's answer on to the next and to the screen, are only tested.
+**The board,** for any line, any period and any saved stops that don't overlap. src/findings_meaning.stet says what each figure means.
+- Its lanes are the line's machines in their saved order, leaving out only a retired one with no stop in the period. Each has just its machine's stops that reach into the period, as they were saved, including those that cross an edge or are still going on.
+- Each minute of a wait that's in the period and has passed is charged once, to the nearest machine in the proper direction that has a fault in that minute. It's unexplained only if there's none.
+- Each fault's minutes, each machine's minutes in the ranking and the unexplained minutes are just those that this rule gives. The ranking and the unexplained minutes add up to the lengths of the reported waits, so no minute is lost or charged twice.
+- The ranking has every lane's machine once, with the most waiting first, and the longer in fault of two that tie.
+- The period includes the minute that was asked for, or the present one if that's earlier. Where it begins and ends is only tested.
 
-For every mutation, trusting Stet's store:
+**The line as it is now.** Each machine that isn't retired is listed in order, with its stop that's going on, the machine that it's waiting for by the same rule, and just those that it's holding up. Passing those names on to each screen is only tested.
+
+**Every mutation,** including any that's added later:
 - Nobody adds, changes or removes a stop of a machine that isn't assigned to them.
-- No stop is saved that overlaps another of its machine's, or is ahead of the server's clock.
-- Changing or withdrawing a stop, in a way that affects any minute that has passed, leaves a correction in that person's name, with what the stop was and what it became. A correction is never changed or removed. That rewording a note leaves one too is only tested.
-- Only a supervisor or an admin changes a line, its machines or their operators.
-- A machine that has stops isn't deleted, and nor is a line that has machines.
+- A stop is saved in the name of whoever reports it, and stays in that name.
+- No stop is saved that overlaps another of its machine's, or is ahead of the server's clock. So no two saved stops of a machine overlap, which the board's proof rests on. That isn't tested again at a start, so it would have to be checked for rows that came any other way, such as by a migration.
+- Changing or withdrawing a stop in a way that affects a minute that has passed leaves a correction, and so does rewording its note.
+- A correction has the name of whoever made the change, its time, the stop's line, and what the stop was and became. It's never changed or removed.
+- Only a supervisor or an admin changes a line, its machines or their operators, or anyone else's name.
+- A machine never changes lines. One that has stops isn't deleted, and nor is a line that has machines.
 
-It's also proved that a saved correction is opened only for whoever made it, or for a supervisor or an admin.
+**Who sees what,** for the exports that there are today:
+- A line's heading, board and Corrections are given to supervisors, admins and its own operators, and are refused to everyone else. The list of lines has just the lines that a person may see.
+- An operator's screen has only their own machines, and only those machines' latest stops. A stop is opened for editing only by its machine's operators.
+- Someone who asks about a line, a machine or a stop that isn't theirs, or tries to report for it, gets the same refusal whatever is saved, even if there's no such thing. src/privacy.stet lists the exports that this covers.
+- A line's Corrections has only those that were filed under it, and an operator gets only their own. None is left out, unless it shows 1,000 and says that there are more.
+- The export for joining without an invitation refuses everyone.
+
+The compiler also checks that only one function opens a correction for a reply, and that only the supervisors' list of people goes through all the accounts.
+
+## What's checked as it runs
+- That a machine's stops reach the board earliest first, and each only once. The proof can't see that in the store's index, so it's checked on every call, which fails if they don't.
+- The rules for every mutation are also checked before each change is saved.
 
 ## What's only tested
-- That a good report is accepted and saved as it was entered, including when people act at once, a reply is lost or the server crashes.
-- That an operator sees only their own lines, and that only supervisors see email addresses.
-- Shifts, time zones, and the nights when the clocks change.
-- The board's figures, against a plain model on generated stops, and against a separate one on a week of 4,000 stops in the built server.
-- Everything on the page, and accounts.
+- That a good report or change to a line is accepted and saved as it was entered, including when people act at once, a reply is lost or the server crashes. It's proved only that the test for overlaps and future times refuses nothing else.
+- That no reply about an operator's own line gives away anything from another, through a field that the claims don't mention or an export that's added later. The same goes for email addresses, which only supervisors see. Tests play a scene with and without the secret, and compare the replies.
+- Shifts, time zones, the nights when the clocks change, and the limit of 31 days.
+- The worst machine in the list of lines, and that Corrections has the newest first.
+- Everything on the page, and the rest of accounts and roles.
+
+Generated histories of reports, corrections, withdrawals, moves, retirements and restarts are played on both the server and a plain model. A separate model checks a week of 4,000 stops in the built server.
 
 ## Parts of Stet that it leaves out
 The page uses Stet's look, data tables, sortable list, comboboxes, dialogs, menus, tabs, toasts, tooltips and icons. Stet has no chart, so the lanes and the ranking's bars are drawn here.

@@ -5,6 +5,7 @@ import server/scenarios { TestClient, anonymous, checkpoint }
 import server/two_worlds
 import ./account { joined, mailed_code, signed_in }
 import ./board
+import ./corrections
 import ./lines { Name }
 import ./machines { add_line }
 import ./main { play }
@@ -12,7 +13,6 @@ import ./past_stops { Report }
 import ./people { id_of, invited }
 import ./periods { Scale }
 import ./plant { on_monday, press, small_plant, station }
-import ./corrections
 import ./reset
 
 // This fails if a user can see or change what's another's, or use what's only for staff. It finds

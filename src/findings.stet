@@ -132,6 +132,7 @@ fn span_of(entry: Entry, origin: Minute, length: Size) -> Span {
   }
 }
 
+// `logs` is only for the claim, since `minutes` has all that the code needs of it.
 fn traced(
   entry: Entry,
   logs: [Log],
