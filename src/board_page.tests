@@ -1,11 +1,9 @@
 // What a line's board shows. Most of these read back the bad morning in plant.tests.
-import calls { Edit }
 import test_tabs { BrowserTab, css, role }
 import server/scenarios { wait }
-import ./lines { Settings, usual_settings }
 import ./main { play }
 import ./past_stops
-import ./plant { Plant, bad_morning, on_monday, press, small_plant }
+import ./plant { Plant, bad_morning, on_monday, press, set_zone, small_plant }
 
 with scenarios, test_tabs
 
@@ -200,12 +198,7 @@ test "the download has the stops that were searched for, with a row for each cha
 test "the board goes by the line's clocks, wherever it's read" {
   play(() => {
     plant = bad_morning()
-    usual = usual_settings("Glass")
-    _ = plant.admin.send(Server.lines.update(plant.line, Edit.of(usual, Settings {
-      ..usual,
-      zone: "Asia/Kolkata",
-    })))
-
+    set_zone(plant, "Asia/Kolkata")
     tab = open_board(plant)
     expect tab.texts(css(".period-bar h2")) == ["Mon, Mar 1, 14:00–22:00"]
     expect tab.texts(css("tbody tr")) == ["14:10–14:16 Packer No room 6 unexplained 6 min bo"]

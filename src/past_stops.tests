@@ -1,9 +1,11 @@
 import tasks
 import server/scenarios { TestClient, wait }
+import ../share/minutes { moment_of }
+import ./account { signed_in }
+import ./board
 import ./clocks { berlin, utc, wall }
-import ./lines { usual_settings }
 import ./main { play }
-import ./plant { on_monday, press, small_plant, station }
+import ./plant { on_monday, press, set_zone, small_plant, station }
 import ./machines
 
 with scenarios
@@ -74,12 +76,7 @@ test "a start may be just 31 days ago, and an older stop can still be corrected 
 test "times are read by the line's own clocks" {
   play(() => {
     plant = small_plant()
-    in_tokyo = Edit.of(usual_settings("Glass"), lines.Settings {
-      ..usual_settings("Glass"),
-      zone: "Asia/Tokyo",
-    })
-
-    _ = plant.admin.send(Server.lines.update(plant.line, in_tokyo))
+    set_zone(plant, "Asia/Tokyo")
     plant.ann.send(Server.past_stops.add(plant.filler, Report {
       reason: :fault,
       start: wall("2027-03-01T17:45"),
@@ -174,4 +171,36 @@ test "a stop in the hour that the clocks showed twice can still be corrected aft
   expect read_times(as_it_was, saved, berlin(), now) == (start, end)
   earlier = Report { ..as_it_was, start: wall("2026-10-25T02:08") }
   expect read_times(earlier, saved, berlin(), now) == (start - 2, end)
+}
+
+// In Santiago, 23:00 to midnight comes twice on 3 April 2027, at 02:00 and at 03:00 UTC.
+test "a fault in the hour that came twice keeps its blame when both of its times are corrected" {
+  play(() => {
+    plant = small_plant()
+    set_zone(plant, "America/Santiago")
+    wait(moment_of(utc("2027-04-04T02:10")) - Clock.now())
+    ann = signed_in("ann")
+    press(ann, plant.filler, :fault)
+    press(ann, plant.rinser, :no_room)
+    wait(10m)
+    for machine_id in [copy plant.filler, copy plant.rinser] { press(ann, machine_id, none) }
+
+    wait(3h)
+    pressed = copy latest(ann, plant.filler)[0]
+    meant = Report {
+      reason: :fault,
+      start: wall("2027-04-03T23:08"),
+      end: wall("2027-04-03T23:22"),
+    }
+
+    _ = ann.send(Server.past_stops.correct(pressed.id, Edit.of(pressed.report, meant)))
+    found = copy ann.send(Server.board.traced(plant.line, :shift, none)).findings
+    expect (found.ranking[0].caused, found.unexplained) == (10, 0)
+  })
+}
+
+test "a stop from 02:50 to 02:10, as the clocks went back, can still be added the next morning" {
+  typed = Report { reason: :fault, start: wall("2026-10-25T02:50"), end: wall("2026-10-25T02:10") }
+  expect read_times(typed, none, berlin(), utc("2026-10-25T07:00"))
+    == (utc("2026-10-25T00:50"), utc("2026-10-25T01:10"))
 }

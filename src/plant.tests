@@ -1,9 +1,10 @@
 // A small plant for scenes to start from. A scene begins on Monday 2027-03-01, just after 09:00
 // UTC.
-import calls { Seen }
+import calls { Edit, Seen }
 import server/scenarios { TestClient }
 import ./account { signed_in }
 import ./clocks { wall }
+import ./lines { Settings, usual_settings }
 import ./machines { add_line }
 import ./past_stops { Report }
 import ./people { invited }
@@ -44,6 +45,11 @@ pub fn small_plant() -> Plant {
     capper: ids[2],
     packer: ids[3],
   }
+}
+
+pub fn set_zone(plant: Plant, zone: Str) {
+  usual = usual_settings("Glass")
+  _ = plant.admin.send(Server.lines.update(plant.line, Edit.of(usual, Settings { ..usual, zone })))
 }
 
 pub fn station(operator: TestClient, machine_id: Str) -> Station {
