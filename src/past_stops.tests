@@ -1,4 +1,5 @@
 import tasks
+import tzdata
 import server/scenarios { TestClient, wait }
 import ../share/minutes { moment_of }
 import ./account { signed_in }
@@ -203,4 +204,74 @@ test "a stop from 02:50 to 02:10, as the clocks went back, can still be added th
   typed = Report { reason: :fault, start: wall("2026-10-25T02:50"), end: wall("2026-10-25T02:10") }
   expect read_times(typed, none, berlin(), utc("2026-10-25T07:00"))
     == (utc("2026-10-25T00:50"), utc("2026-10-25T01:10"))
+}
+
+// ## Any stop on a night when the clocks change
+
+type FromChange = Int where -90 <= it <= 90
+type Lasting = Int where 1 <= it <= 120
+data Drawn { start: FromChange, length: Lasting? }
+
+// Each zone, with a minute at which its clocks go back or forward.
+fn each_change() -> (Zone, Minute) {
+  (name, at) = each(
+    ("Europe/Berlin", "2026-10-25T01:00"),
+    ("Europe/Berlin", "2027-03-28T01:00"),
+    ("America/Santiago", "2027-04-04T03:00"),
+    ("Australia/Lord_Howe", "2027-04-03T15:00"),
+  )
+  (tzdata.load(name) else never, utc(at))
+}
+
+fn stop_near(change: Minute, drawn: Drawn) -> Stop {
+  start = change + drawn.start
+  end = drawn.length.map(length => Minute(start + length))
+  Stop { machine_id: "filler", reason: :fault, start, end, reported_by: "ann" }
+}
+
+test "a stop that happened can be typed in at any later time" (drawn: Drawn, delay: u8) {
+  (line_zone, change) = each_change()
+  real = stop_near(change, drawn)
+  (typed, now) = (report_of(real, line_zone), (real.end else real.start) + delay)
+
+  // The form opens with its two times the same, so those are taken for a slip.
+  if typed.end == typed.start {
+    expect read_times(typed, none, line_zone, now) fails _
+    return
+  }
+
+  (start, end) = read_times(typed, none, line_zone, now)
+  read = Stop { ..real, start, end }
+  expect report_of(read, line_zone) == typed and not read.is_ahead_of(now)
+}
+
+test "a time that's changed by some minutes on the form moves by just those minutes" (
+  was: Drawn,
+  meant: Drawn,
+  delay: u8,
+) {
+  (line_zone, change) = each_change()
+  (saved, real) = (stop_near(change, was), stop_near(change, meant))
+  now = max(saved.end else saved.start, real.end else real.start) + delay
+  times = read_times(report_of(real, line_zone), saved, line_zone, now) catch _ {
+    // Only a time that looks unchanged, and so stays where it is, can make this one impossible.
+    (before, after) = (report_of(saved, line_zone), report_of(real, line_zone))
+    expect (before.start == after.start and saved.start != real.start)
+      or (before.end == after.end and saved.end != real.end)
+    return
+  }
+
+  is_end_plain = match (saved.end, real.end) {
+    (some(from), some(to)) => shows_the_move(line_zone, from, to)
+    (_, to) => to is none
+  }
+
+  if shows_the_move(line_zone, saved.start, real.start) and is_end_plain {
+    expect times == (real.start, real.end)
+  }
+}
+
+// Whether the clocks show two minutes to be as far apart as they are.
+fn shows_the_move(line_zone: Zone, from: Minute, to: Minute) -> Bool {
+  clocks.local(line_zone, from).plus(1m * (to - from)) == clocks.local(line_zone, to)
 }
