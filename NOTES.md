@@ -37,7 +37,7 @@
 - A start that's typed in can't be over 31 days ago. An older stop can still be withdrawn, or corrected in other ways.
 - Each line has a time zone, and everyone sees and types its times by that. Its day begins with its first shift, and has from one to four equal shifts. Its week begins with Monday's first shift.
 - No minute is in two hours, shifts, days or weeks. An hour begins when the line's clocks show a whole one, so it has 90 minutes on a night when they change by half an hour.
-- When the clocks go back and show a time twice, a typed start is the later one that has come, and a typed end is the first one after the start. A time that the clocks skip is refused.
+- When the clocks go back and show a time twice, a corrected time moves by just as much as it was changed on the form, if the stop could have happened that way. Otherwise, and for a new stop, the start is the later one that's possible, and the end is the first one after it. A time that the clocks skip is refused.
 - A period's figures count only the minutes inside it. A fault that crosses into another period is counted as a fault in both.
 - Machines that caused equally much waiting share a place in the ranking.
 - Moving a machine is taken to correct the list, so past stops are traced by the new order too. If a line is physically rebuilt, add it as a new line.

@@ -20,23 +20,17 @@ pub fn describe(clocks: Zone, minute: Minute) -> Text {
   clocks.format("%a %-d %b, %H:%M", moment_of(minute))
 }
 
-// On the night that the clocks go back, they show some times twice. Stops are mostly reported soon
-// after they happen, so this takes the second unless that's after `latest`.
-pub fn start_minute(clocks: Zone, wall: LocalTime, latest: Minute) -> Minute {
-  (first, last) = minutes_showing(clocks, wall, field: "start")
-  if last <= latest { last } else { first }
-}
-
-// Of a time that the clocks show twice, this takes the first that's after the stop's start.
-pub fn end_minute(clocks: Zone, wall: LocalTime, start: Minute) -> Minute {
-  (first, last) = minutes_showing(clocks, wall, field: "end")
-  if first > start { first } else { last }
-}
-
-fn minutes_showing(clocks: Zone, wall: LocalTime, field: Literal = "") -> (Minute, Minute) {
+// The minutes that a typed time could stand for, the earlier first. There are two on the night that
+// the clocks go back, since they show some times twice.
+pub fn minutes_showing(clocks: Zone, wall: LocalTime, field: Literal) -> List<Minute> {
   match clocks.to_moment(wall) {
-    :unique(moment) => (minute_of(moment), minute_of(moment))
-    :ambiguous(first, last) => (minute_of(first), minute_of(last))
+    :unique(moment) => [minute_of(moment)]
+    :ambiguous(first, last) => [minute_of(first), minute_of(last)]
     :skipped(_, _) => fail calls.invalid("The clocks went forward over that time.", field: field)
   }
+}
+
+// Whether the clocks show two minutes to be as far apart as they are.
+pub fn are_set_alike(clocks: Zone, minute: Minute, other: Minute) -> Bool {
+  clocks.offset_at(moment_of(minute)).seconds == clocks.offset_at(moment_of(other)).seconds
 }

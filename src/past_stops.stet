@@ -10,7 +10,7 @@ import ./clocks
 import ./corrections
 import ./reporting
 import ./state { State }
-import ./stop { Note, Stop }
+import ./stop { Note, Stop, never_ends }
 import ./tracing { Reason }
 
 // A stop as its form shows it, by the line's clocks. It has no `end` while it's going on.
@@ -83,27 +83,46 @@ export mutation withdraw(user: User, edit db: State, edit tx: Tx, seen: Seen<Rep
   db.stops.remove(id)
 }
 
-// A time that's as it was in the `saved` stop keeps its minute, even if the clocks showed it twice.
+// Finds the minutes that a form's times stand for. `saved` is the stop that it corrects, if any.
 fn read_times(report: Report, saved: Stop?, line_zone: Zone, now: Minute) -> (Minute, Minute?) {
   claim if succeeds and result.1 is some(end) { result.0 < end }
 
-  kept_end = if report.end is some(typed) { unchanged(typed, saved?.end, line_zone) } else { none }
-  start = unchanged(report.start, saved?.start, line_zone)
-    else clocks.start_minute(line_zone, report.start, kept_end else now)
+  // Stops are mostly short, and reported soon after they happen. So of a time that the clocks show
+  // twice, the later start and the earlier end are the likelier.
+  starts = clocks.minutes_showing(line_zone, report.start, "start").reversed()
+  ends: List<Minute?> = match report.end {
+    some(typed) => {
+      showing = clocks.minutes_showing(line_zone, typed, "end")
+      as_corrected(showing, saved?.end, line_zone).map(end => some(end))
+    }
+    none => [none]
+  }
+
+  (start, end) = first_possible(as_corrected(starts, saved?.start, line_zone), ends, now)
   if start != saved?.start and start < now - most_days_back * 24 * 60 {
     fail calls.invalid("That's over {most_days_back} days ago. Check the date.", field: "start")
   }
 
-  typed_end = report.end else return (start, none)
-  end = kept_end else clocks.end_minute(line_zone, typed_end, start)
-  if end <= start {
+  // The form for a new stop opens with its two times the same, which never means an hour.
+  if (end else never_ends) <= start or (saved is none and report.end == report.start) {
     fail calls.invalid("A stop has to end at least a minute after it begins.", field: "end")
   }
 
   (start, end)
 }
 
-fn unchanged(typed: LocalTime, saved: Minute?, line_zone: Zone) -> Minute? {
-  minute = try saved
-  if clocks.local(line_zone, minute) == typed { minute } else { none }
+// Narrows or reorders the minutes that a time could stand for, given the one that it `was`. Left as
+// it was, it keeps its minute. Changed, it's likeliest to move by as much as the form shows.
+fn as_corrected(take minutes: List<Minute>, was: Minute?, line_zone: Zone) -> List<Minute> {
+  saved = was else return minutes
+  if minutes.has(saved) { return [saved] }
+  minutes.sorted_by(minute => not clocks.are_set_alike(line_zone, minute, saved))
+}
+
+// The first start and end that could have happened. If none could, it's those that come closest, so
+// that the refusal gives the right reason.
+fn first_possible(starts: [Minute], ends: [Minute?], now: Minute) -> (Minute, Minute?) {
+  pairs = starts.flat_map(start => ends.map(end => (start, end)))
+  pairs.min_by(((start, end)) => ((end else never_ends) <= start, (end else start) > now))
+    else panic("each time stands for some minute")
 }

@@ -165,6 +165,21 @@ test "a report that's sent again after a crash is saved once, and isn't refused"
   })
 }
 
+// ## Nights when the clocks change
+
+fn since(start: Str) -> Report { Report { reason: :fault, start: wall(start), end: none } }
+
+test "a time that the clocks show twice is the one that has just passed" {
+  (first, second) = (utc("2026-10-25T00:10"), utc("2026-10-25T01:10"))
+  expect read_times(since("2026-10-25T02:10"), none, berlin(), first + 5).0 == first
+  expect read_times(since("2026-10-25T02:10"), none, berlin(), second + 5).0 == second
+}
+
+test "a time that the clocks skip is refused" {
+  expect read_times(since("2027-03-28T02:30"), none, berlin(), utc("2027-03-29T00:00")) fails e
+    and e.message == "The clocks went forward over that time."
+}
+
 test "a stop in the hour that the clocks showed twice can still be corrected afterward" {
   (start, end) = (utc("2026-10-25T00:10"), utc("2026-10-25T00:20"))
   saved = Stop { machine_id: "filler", reason: :fault, start, end, reported_by: "ann" }
@@ -172,6 +187,10 @@ test "a stop in the hour that the clocks showed twice can still be corrected aft
   expect read_times(as_it_was, saved, berlin(), now) == (start, end)
   earlier = Report { ..as_it_was, start: wall("2026-10-25T02:08") }
   expect read_times(earlier, saved, berlin(), now) == (start - 2, end)
+
+  // The end wasn't touched, so it doesn't move to the second 02:20 to make room.
+  too_late = Report { ..as_it_was, start: wall("2026-10-25T02:25") }
+  expect read_times(too_late, saved, berlin(), now) fails e and e.field == "end"
 }
 
 // In Santiago, 23:00 to midnight comes twice on 3 April 2027, at 02:00 and at 03:00 UTC.
@@ -200,13 +219,11 @@ test "a fault in the hour that came twice keeps its blame when both of its times
   })
 }
 
-test "a stop from 02:50 to 02:10, as the clocks went back, can still be added the next morning" {
+test "a stop from 02:50 to 02:10, as the clocks go back, lasts twenty minutes" {
   typed = Report { reason: :fault, start: wall("2026-10-25T02:50"), end: wall("2026-10-25T02:10") }
-  expect read_times(typed, none, berlin(), utc("2026-10-25T07:00"))
+  expect read_times(typed, none, berlin(), utc(each("2026-10-25T01:15", "2026-10-25T07:00")))
     == (utc("2026-10-25T00:50"), utc("2026-10-25T01:10"))
 }
-
-// ## Any stop on a night when the clocks change
 
 type FromChange = Int where -90 <= it <= 90
 type Lasting = Int where 1 <= it <= 120
@@ -253,13 +270,13 @@ test "a time that's changed by some minutes on the form moves by just those minu
   (line_zone, change) = each_change()
   (saved, real) = (stop_near(change, was), stop_near(change, meant))
   now = max(saved.end else saved.start, real.end else real.start) + delay
-  times = read_times(report_of(real, line_zone), saved, line_zone, now) catch _ {
-    // Only a time that looks unchanged, and so stays where it is, can make this one impossible.
-    (before, after) = (report_of(saved, line_zone), report_of(real, line_zone))
-    expect (before.start == after.start and saved.start != real.start)
-      or (before.end == after.end and saved.end != real.end)
-    return
-  }
+  (before, after) = (report_of(saved, line_zone), report_of(real, line_zone))
+  times = some(read_times(after, saved, line_zone, now)) catch _ { none }
+
+  // Only a time that looks unchanged, and so stays where it is, can make this one impossible.
+  expect times is not none
+    or (before.start == after.start and saved.start != real.start)
+    or (before.end == after.end and saved.end != real.end)
 
   is_end_plain = match (saved.end, real.end) {
     (some(from), some(to)) => shows_the_move(line_zone, from, to)
@@ -267,7 +284,7 @@ test "a time that's changed by some minutes on the form moves by just those minu
   }
 
   if shows_the_move(line_zone, saved.start, real.start) and is_end_plain {
-    expect times == (real.start, real.end)
+    expect times == some((real.start, real.end))
   }
 }
 
