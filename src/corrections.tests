@@ -1,6 +1,6 @@
 import calls { Edit, Seen }
 import test_tabs { css }
-import server/scenarios { wait }
+import server/scenarios { move_clock, wait }
 import ./machines
 import ./main { play }
 import ./past_stops { Report }
@@ -44,6 +44,18 @@ test "ending a stop or giving it a first note is no correction, but rewording th
       expect plant.admin.send(Server.corrections.of_line(plant.line)).corrections.size
         == corrections
     }
+  })
+}
+
+test "a withdrawal is on record even if the server's clock has been set back past the stop" {
+  play(() => {
+    plant = small_plant()
+    plant.ann.send(Server.past_stops.add(plant.filler, on_monday(:fault, "08:30", "08:50")))
+    move_clock(each(-30m, -1h))
+    plant.ann.send(
+      Server.past_stops.withdraw(Seen.of(station(plant.ann, plant.filler).latest[0].stop))
+    )
+    expect plant.admin.send(Server.corrections.of_line(plant.line)).corrections.size == 1
   })
 }
 

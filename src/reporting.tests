@@ -1,5 +1,5 @@
 import tasks
-import server/scenarios { anonymous, kill, start, wait }
+import server/scenarios { anonymous, kill, move_clock, start, wait }
 import ./main { play }
 import ./plant { press, small_plant, station }
 import ./machines
@@ -35,6 +35,21 @@ test "a new reason begins a new stop, which outlasts a restart" {
     start([])
     second = station(plant.ann, plant.filler)
     expect second.machine.reason == some(:fault) and second.machine.since == first.now + 5
+  })
+}
+
+test "a press doesn't erase a fault if the server's clock has been set back to before it began" {
+  play(() => {
+    plant = small_plant()
+    press(plant.ann, plant.filler, :fault)
+    wait(20m)
+    move_clock(-30m)
+    expect press(plant.ann, plant.filler, each(none, some(Reason.no_room))) fails e
+      and e.message.contains("the server's clock")
+
+    move_clock(30m)
+    press(plant.ann, plant.filler, none)
+    expect station(plant.ann, plant.filler).latest.map(it => it.minutes) == [20]
   })
 }
 
