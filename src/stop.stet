@@ -68,6 +68,9 @@ pub fn Stop.needs_correction(self, became: Stop?, now: Minute) -> Bool {
     }
   }
 
+  // Nor does a stop vanish if it ever had a minute, even if the clock has been set back since.
+  claim if not result and became is none { @end is none and @covers(now) and @minutes(now) == 0 }
+
   // Nor is a note reworded or taken off.
   claim if not result and became is some(stop) { @note.is_empty() or stop.note == @note }
 
