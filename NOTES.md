@@ -33,6 +33,7 @@
 ## Other rules that a user would notice
 - Time is counted in whole minutes. A stop that's over in the minute that it began isn't kept, which also takes back a press of the wrong button.
 - A stop that's going on counts up to the last whole minute, and goes on until someone ends it, even past the end of a shift.
+- If the server's clock is set back to before a stop began, no press ends that stop until the clock has caught up. It can still be corrected or withdrawn, which leaves a correction.
 - Pressing another reason ends the stop and begins a new one. To change the reason for a whole stop, edit it.
 - A start that's typed in can't be over 31 days ago. An older stop can still be withdrawn, or corrected in other ways.
 - Each line has a time zone, and everyone sees and types its times by that. Its day begins with its first shift, and has from one to four equal shifts. Its week begins with Monday's first shift.

@@ -52,7 +52,12 @@ export mutation set_status(
 fn end_stop(edit db: State, id: Str, machine_id: Str, now: Minute) {
   stop = db.stops.get(id) else panic("the open stop is missing")
   if stop.machine_id != machine_id or stop.end is not none { panic("that isn't the open stop") }
-  if stop.start >= now { return db.stops.remove(id) }
+  if stop.start == now { return db.stops.remove(id) }
+  if stop.start > now {
+    fail calls.invalid(
+      "By the server's clock, this stop hasn't begun yet. Ask your supervisor to check that clock."
+    )
+  }
 
   ended = Stop { ..stop, end: now }
   check_fits(db, id, ended, now)

@@ -74,7 +74,7 @@ pub fn Stop.needs_correction(self, became: Stop?, now: Minute) -> Bool {
   // Nor is a note reworded or taken off.
   claim if not result and became is some(stop) { @note.is_empty() or stop.note == @note }
 
-  stop = became else return @start < now
+  stop = became else return @start != now or @end is not none
   if stop.start != @start { return true }
   end = if @end is none and stop.end == now { stop.end } else { @end }
   note = if @note.is_empty() { stop.note } else { @note }
