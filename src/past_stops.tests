@@ -225,6 +225,11 @@ test "a stop from 02:50 to 02:10, as the clocks go back, lasts twenty minutes" {
     == (utc("2026-10-25T00:50"), utc("2026-10-25T01:10"))
 }
 
+test "a new stop whose times were left the same isn't taken to last an hour" {
+  untouched = Report { ..since("2026-10-25T02:20"), end: wall("2026-10-25T02:20") }
+  expect read_times(untouched, none, berlin(), utc("2026-10-25T01:20")) fails e and e.field == "end"
+}
+
 type FromChange = Int where -90 <= it <= 90
 type Lasting = Int where 1 <= it <= 120
 data Drawn { start: FromChange, length: Lasting? }
@@ -250,14 +255,9 @@ test "a stop that happened can be typed in at any later time" (drawn: Drawn, del
   (line_zone, change) = each_change()
   real = stop_near(change, drawn)
   (typed, now) = (report_of(real, line_zone), (real.end else real.start) + delay)
-
-  // The form opens with its two times the same, so those are taken for a slip.
-  if typed.end == typed.start {
-    expect read_times(typed, none, line_zone, now) fails _
-    return
-  }
-
-  (start, end) = read_times(typed, none, line_zone, now)
+  times = some(read_times(typed, none, line_zone, now)) catch _ { none }
+  expect (times is none) == (typed.end == typed.start)
+  (start, end) = times else return
   read = Stop { ..real, start, end }
   expect report_of(read, line_zone) == typed and not read.is_ahead_of(now)
 }
