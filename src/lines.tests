@@ -2,8 +2,9 @@ import test_tabs { css, open_blank_tab }
 import server/scenarios { wait }
 import ./account { joined, sign_in_by_form, signed_in }
 import ./main { play }
-import ./plant { bad_morning, press }
+import ./plant { bad_morning, on_monday, press, small_plant }
 import ./machines
+import ./past_stops
 
 with scenarios
 
@@ -52,6 +53,17 @@ test "a line's card shows each machine as it is now, and the shift's worst" with
     press(plant.ann, plant.filler, none)
     wait(5h)
     expect tab.is_visible("No waiting has been traced to a fault this shift")
+  })
+}
+
+test "a line's card names each machine that ties for the worst, as its board does" with test_tabs {
+  play(() => {
+    plant = small_plant()
+    plant.ann.send(Server.past_stops.add(plant.filler, on_monday(:fault, "08:00", "08:05")))
+    plant.bo.send(Server.past_stops.add(plant.packer, on_monday(:fault, "08:10", "08:15")))
+    plant.ann.send(Server.past_stops.add(plant.rinser, on_monday(:no_room, "08:00", "08:15")))
+    expect plant.admin.open_tab("/").texts(css("article hgroup p"))
+      == ["Filler and Packer have caused the most waiting this shift: 5 min each"]
   })
 }
 
