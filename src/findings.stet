@@ -49,8 +49,9 @@ pub data Lane { machine_id: Text, name: Text, stops: List<TracedStop> }
 // `starved` is the part of `caused` that was spent downstream, with no bottles coming.
 pub data Rank { key place: Size, name: Text, caused: Int, starved: Int, faults: Int, in_fault: Int }
 
-// The lanes are in the line's order, and the ranking starts with the worst machine.
-pub data Findings { lanes: List<Lane>, ranking: List<Rank>, unexplained: Int }
+// The lanes are in the line's order, and the ranking starts with the `worst`, which are those that
+// stopped the line.
+pub data Findings { lanes: List<Lane>, ranking: List<Rank>, worst: List<Rank>, unexplained: Int }
 
 pub fn of_period(logs: [Log], period: Period, now: Minute) -> Findings {
   require every log in logs { log.is_in_order() }
@@ -94,7 +95,14 @@ pub fn of_period(logs: [Log], period: Period, now: Minute) -> Findings {
 
   proof waits_add_up(minutes, logs, origin)
   proof ranks_add_up(ranking, total.caused)
-  Findings { lanes, ranking, unexplained: total.unexplained }
+  Findings { lanes, ranking, worst: worst_of(ranking), unexplained: total.unexplained }
+}
+
+fn worst_of(ranking: [Rank]) -> List<Rank> {
+  claim are_worst_of(result, ranking)
+
+  first = ranking.first_where(rank => rank.caused > 0) else return []
+  [first]
 }
 
 fn snapshots_of(logs: [Log], origin: Minute, length: Size) -> List<Snapshot> {

@@ -52,6 +52,7 @@ pub spec fn are_findings_of(found: Findings, logs: [Log], start: Int, until: Int
   found.lanes.size == logs.size
     and (every place, lane in found.lanes { is_lane_of(lane, logs, place, start, until) })
     and is_ranking_of(found.ranking, logs, start, until)
+    and are_worst_of(found.worst, found.ranking)
     and found.unexplained == unexplained_minutes(logs, start, until)
 }
 
@@ -100,6 +101,14 @@ spec fn is_ranking_of(ranking: [Rank], logs: [Log], start: Int, until: Int) -> B
     and every i in 1..ranking.size {
       (ranking[i - 1].caused, ranking[i - 1].in_fault) >= (ranking[i].caused, ranking[i].in_fault)
     }
+}
+
+// Nobody is named unless they caused some waiting and nobody caused more, and nobody is named
+// without all those who caused as much.
+spec fn are_worst_of(worst: [Rank], ranking: [Rank]) -> Bool {
+  (every rank in worst { ranking.has(rank) }) and every rank in ranking {
+    worst.has(rank) == (rank.caused > 0 and every other in ranking { other.caused <= rank.caused })
+  }
 }
 
 spec fn is_rank_of(rank: Rank, logs: [Log], start: Int, until: Int) -> Bool {

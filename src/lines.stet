@@ -18,8 +18,8 @@ pub type ShiftCount = state.ShiftCount
 
 pub data Settings { name: Name, zone: Text, day_start: time.TimeOfDay, shifts: ShiftCount }
 
-// `worst` is the machine that has caused the most waiting this shift, if any has.
-pub data ListedLine { key id: Text, name: Text, machines: List<MachineNow>, worst: Rank? }
+// `worst` has the machines that have caused the most waiting this shift, if any has caused some.
+pub data ListedLine { key id: Text, name: Text, machines: List<MachineNow>, worst: List<Rank> }
 
 export query list(user: User, now: Now, db: State) -> List<ListedLine> {
   claim succeeds and every listed in result {
@@ -37,13 +37,8 @@ export query list(user: User, now: Now, db: State) -> List<ListedLine> {
 }
 
 fn listed_line(db: State, id: Str, line: Line, now: Minute) -> ListedLine {
-  ranking = board.findings_of(db, id, periods.around(line, :shift, now), now).ranking
-  ListedLine {
-    id,
-    name: line.name,
-    machines: flow.of_line(db, id),
-    worst: ranking.first_where(rank => rank.caused > 0),
-  }
+  found = board.findings_of(db, id, periods.around(line, :shift, now), now)
+  ListedLine { id, name: line.name, machines: flow.of_line(db, id), worst: found.worst }
 }
 
 // The first few time zones that have `typed` in their names.

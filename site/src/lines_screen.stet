@@ -39,7 +39,7 @@ view LineCard(line: ListedLine) {
       <hgroup>
         <h2>{line.name}</h2>
         <p>
-          if line.worst is some(worst) {
+          if line.worst.first() is some(worst) {
             "{worst.name} has caused the most waiting this shift: {worst.caused} min"
           } else if line.machines.is_empty() {
             "No machines have been listed yet"
