@@ -101,8 +101,8 @@ pub fn of_period(logs: [Log], period: Period, now: Minute) -> Findings {
 fn worst_of(ranking: [Rank]) -> List<Rank> {
   claim are_worst_of(result, ranking)
 
-  first = ranking.first_where(rank => rank.caused > 0) else return []
-  [first]
+  most = ranking.max_by(rank => rank.caused)?.caused else 0
+  ranking.filter(rank => rank.caused > 0 and rank.caused == most)
 }
 
 fn snapshots_of(logs: [Log], origin: Minute, length: Size) -> List<Snapshot> {

@@ -1,5 +1,6 @@
 // Every line that the person may see, as it is now.
 import icons { Icon }
+import locale
 import ../../src/account
 import ../../src/lines { ListedLine }
 import ./flow_strip { FlowStrip }
@@ -39,8 +40,11 @@ view LineCard(line: ListedLine) {
       <hgroup>
         <h2>{line.name}</h2>
         <p>
-          if line.worst.first() is some(worst) {
+          if line.worst is [worst] {
             "{worst.name} has caused the most waiting this shift: {worst.caused} min"
+          } else if line.worst is [first, ..] {
+            names = locale.list(line.worst.map(rank => rank.name))
+            "{names} have caused the most waiting this shift: {first.caused} min each"
           } else if line.machines.is_empty() {
             "No machines have been listed yet"
           } else {

@@ -8,15 +8,15 @@ fn waiting(found: Findings) -> Int { charged(found) + found.unexplained }
 
 pub view Totals(found: Findings) {
   live faults = found.ranking.sum(rank => rank.faults)
-  live most = found.ranking.first()?.caused else 0
-  live worst = found.ranking.filter(rank => rank.caused == @most)
 
   <dl class="stats">
     <div class="verdict">
       <dt>"Who stopped the line"</dt>
-      if @most > 0 {
-        <dd class="danger">{@worst.map(rank => rank.name).join(", ")}</dd>
-        <dd>"{times.length(@most)} of waiting{if @worst.size > 1 { " each" } else { "" }}"</dd>
+      if found.worst is [first, ..] {
+        <dd class="danger">{found.worst.map(rank => rank.name).join(", ")}</dd>
+        <dd>
+          "{times.length(first.caused)} of waiting{if found.worst.size > 1 { " each" } else { "" }}"
+        </dd>
       } else {
         <dd>"Nobody"</dd>
         <dd>"No waiting traces to a fault"</dd>
