@@ -1,10 +1,13 @@
 import calls { Edit, Seen }
 import test_tabs { css }
 import server/scenarios { move_clock, wait }
+import ../share/minutes { moment_of }
+import ./account { signed_in }
+import ./clocks { utc }
 import ./machines
 import ./main { play }
 import ./past_stops { Report }
-import ./plant { on_monday, press, small_plant, station }
+import ./plant { on_monday, press, set_zone, small_plant, station }
 
 with scenarios
 
@@ -80,5 +83,26 @@ test "the screen shows what a stop was, and what it became" with test_tabs {
       "Mon, Mar 1, 09:05 ann Filler {relabeled} Withdrawn",
       "Mon, Mar 1, 09:00 ann Filler Fault · Mon, Mar 1, 08:10–08:20 {relabeled}",
     ]
+  })
+}
+
+// New York's clocks go forward in the night before 14 March 2027.
+test "a correction that takes a whole night off a stop shows that it did" with test_tabs {
+  play(() => {
+    plant = small_plant()
+    set_zone(plant, "America/New_York")
+    wait(moment_of(utc("2027-03-13T14:00")) - Clock.now())
+    ann = signed_in("ann")
+    press(ann, plant.filler, :fault)
+    wait(23h + 30m)
+    press(ann, plant.filler, none)
+
+    tab = ann.open_tab("/")
+    tab.click("Edit Filler's stop at 09:00")
+    tab.type("Running again at", "2027-03-13T09:30")
+    tab.click("Save")
+    tab.visit("/lines/{plant.line}/corrections")
+    expect tab.texts(css("tbody .wrap"))
+      == ["Fault · Sat, Mar 13, 09:00 to Sun, Mar 14, 09:30", "Fault · Sat, Mar 13, 09:00–09:30"]
   })
 }
