@@ -134,5 +134,6 @@ view LatestStops(station: Station) {
 fn when(report: Report, now: LocalTime) -> Text {
   start = report.start
   day = if start.date == now.date { "" } else { "{times.day(start.date)}, " }
-  "{day}{times.hours(start.time)}–{report.end.map(end => times.hours(end.time)) else "now"}"
+  until = report.end.map(end => "{times.up_to(start, end)}{times.hours(end.time)}") else "–now"
+  "{day}{times.hours(start.time)}{until}"
 }

@@ -1,6 +1,7 @@
 // Writes times by a line's own clocks, wherever the reader is.
 import locale
 import time
+import zone { LocalTime }
 import ../../share/minutes { Minute, moment_of }
 
 // As in "09:05". A browser that doesn't know the zone shows UTC, and says so.
@@ -34,8 +35,19 @@ pub fn day_and_clock(minute: Minute, zone: Str) -> Text {
 // As in "09:05–09:20", or "since 09:05" for a stop that's going on.
 pub fn range(start: Minute, end: Minute?, zone: Str) -> Text {
   last = end else return "since {clock(start, zone)}"
-  if last - start > 24 * 60 { return "{clock(start, zone)} to {day_and_clock(last, zone)}" }
-  "{clock(start, zone)}–{clock(last, zone)}"
+  joint = up_to(local(start, zone), local(last, zone))
+  "{clock(start, zone)}{joint}{clock(last, zone)}"
+}
+
+// What goes between the times of a start and an end. That has the end's day if the clocks have gone
+// all the way round, which takes 23 or 25 hours when they change.
+pub fn up_to(start: LocalTime, end: LocalTime) -> Text {
+  is_a_day_on = start.plus(24h) is some(next) and (end.date, end.time) >= (next.date, next.time)
+  if is_a_day_on { " to {day(end.date)}, " } else { "–" }
+}
+
+fn local(minute: Minute, zone: Str) -> LocalTime {
+  LocalTime { date: date_of(minute, zone), time: time_of(minute, zone) }
 }
 
 pub fn length(minutes: Int) -> Text { "{minutes.with_commas()} min" }
