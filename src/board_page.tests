@@ -112,6 +112,18 @@ test "the totals and the ranking are those worked out by hand" {
   })
 }
 
+test "the keyboard reaches a machine's upstream and downstream minutes" {
+  play(() => {
+    tab = open_board(bad_morning())
+    tab.focus("Packer: No room, 08:40–08:46")  // the last stop in the lanes
+    for tip in ["18 min upstream, with no room", "11 min downstream, with no bottles"] {
+      tab.press("tab")
+      wait(1s)
+      expect tab.texts(role(:tooltip)) == [tip]
+    }
+  })
+}
+
 test "two machines that caused as much waiting share the blame" {
   play(() => {
     plant = small_plant()
