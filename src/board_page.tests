@@ -1,8 +1,10 @@
 // What a line's board shows. Most of these read back the bad morning in plant.tests.
 import test_tabs { BrowserTab, css, role }
 import server/scenarios { wait }
+import ./machines
 import ./main { play }
 import ./past_stops
+import ./people { id_of }
 import ./plant { Plant, bad_morning, on_monday, press, set_zone, small_plant }
 
 with scenarios, test_tabs
@@ -241,5 +243,25 @@ test "a stop that began in the last shift says so, and one that begins in the ne
     tab.click("Earlier")
     expect tab.count(css(".bar")) == 1
     expect tab.is_visible("Only its 10 min in this period are counted here.")
+  })
+}
+
+test "no screen has a tooltip that only a mouse can reach" {
+  play(() => {
+    plant = bad_morning()
+    plant.admin.send(Server.machines.set_assigned(plant.filler, id_of(plant.admin, "admin"), true))
+    line = "/lines/{plant.line}"
+    tab = plant.admin.open_tab(
+      each(
+        "/machines",
+        "/lines",
+        line,
+        "{line}/corrections",
+        "{line}/set-up",
+        "/people",
+        "/how-it-works",
+      )
+    )
+    expect tab.count(css("[data-tip]:not(a[href], button, input, [tabindex='0'])")) == 0
   })
 }
