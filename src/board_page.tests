@@ -114,15 +114,13 @@ test "the totals and the ranking are those worked out by hand" {
   })
 }
 
-test "the keyboard reaches a machine's upstream and downstream minutes" {
+test "a machine's upstream and downstream minutes can be read with no mouse" {
   play(() => {
-    tab = open_board(bad_morning())
-    tab.focus("Packer: No room, 08:40–08:46")  // the last stop in the lanes
-    for tip in ["18 min upstream, with no room", "11 min downstream, with no bottles"] {
-      tab.press("tab")
-      wait(1s)
-      expect tab.texts(role(:tooltip)) == [tip]
-    }
+    expect open_board(bad_morning()).texts(css(".ranking .split")) == [
+      "18 min upstream, 11 min downstream",
+      "0 min upstream, 17 min downstream",
+      "0 min upstream, 5 min downstream",
+    ]
   })
 }
 

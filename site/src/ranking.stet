@@ -74,6 +74,7 @@ pub view Ranking(found: Findings) {
           />
         </div>
         <b>{times.length(rank.caused)}</b>
+        if rank.caused > 0 { <span class="split">{split(rank)}</span> }
       </li>
     }
     <li class="rest">
@@ -95,10 +96,13 @@ view Part(tone: Literal, minutes: Int, of: Int, label: Str) {
       class={tone}
       role="img"
       aria-label={@text}
-      data-tip={@text}
       style.width="{percent(minutes, of)}%"
     ></i>
   }
+}
+
+fn split(rank: Rank) -> Text {
+  "{times.length(rank.caused - rank.starved)} upstream, {times.length(rank.starved)} downstream"
 }
 
 fn own_faults(rank: Rank) -> Text {
