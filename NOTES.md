@@ -5,6 +5,12 @@
 2. **Does the trace stop at a machine that's running?** Here it doesn't, since the spec says "the nearest faulty machine". It passes over any machine that has no fault in that minute, whether that's running or waiting.
 3. **Should a wait that outlasts a fault be charged to it,** as while the conveyors fill again? Here it isn't, since the spec says "a fault at that time". Those minutes are unexplained.
 4. **May a supervisor report for any machine?** Here they may not. They report as an operator does, for the machines that they're assigned to, and can assign themselves.
+5. **Should a stop that's added late, or a machine that's moved, be on record?** Here neither is, though each can change who stopped the line in a shift that's long over. Corrections could list them too.
+6. **Should a note say who wrote it?** Here a first note leaves no correction, so a colleague's is shown under the name of whoever reported the stop.
+7. **Should a machine or a line that has corrections be kept?** Here a machine whose stops were all withdrawn can be deleted, and its corrections then say "A removed machine". Once its line is deleted too, nobody can open them. Such a machine could be retired instead.
+8. **Should pressing the old reason again, within the minute, carry the stop on?** Here it begins a new one. So a wrong press during a fault loses no minutes, but makes it count as two faults.
+9. **Should the forms ask which is meant, when the clocks show a time twice?** Here they guess, by the rule below, and the screens write both alike. So a stop from the first such hour that's typed in after the second is put in the second, where its waiting may be unexplained.
+10. **Should people's names be unique, or open to change?** Here they're neither, so two people called Ann look the same on stops and corrections, and the first admin stays "Admin".
 
 ## Rules that always hold
 ### Who may see and do what

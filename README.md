@@ -29,25 +29,25 @@ The proofs trust Stet's store and its sign-in. They're about calls that return, 
 - Its lanes are the line's machines in their saved order, leaving out only a retired one with no stop in the period. Each has just its machine's stops that reach into the period, as they were saved, including those that cross an edge or are still going on.
 - Each minute of a wait that's in the period and has passed is charged once, to the nearest machine in the proper direction that has a fault in that minute. It's unexplained only if there's none.
 - Each fault's minutes, each machine's minutes in the ranking and the unexplained minutes are just those that this rule gives. The ranking and the unexplained minutes add up to the lengths of the reported waits, so no minute is lost or charged twice.
-- The ranking has every lane's machine once, with the most waiting first, and the longer in fault of two that tie.
+- The ranking has every lane's machine once, with the most waiting first, and the longer in fault of two that tie. The machines named as having stopped the line are just those that caused the most waiting, if any caused some.
 - The period includes the minute that was asked for, or the present one if that's earlier. Where it begins and ends is only tested.
 
-**The line as it is now.** Each machine that isn't retired is listed in order, with its stop that's going on, the machine that it's waiting for by the same rule, and just those that it's holding up. Passing those names on to each screen is only tested.
+**The line as it is now.** Each machine that isn't retired is listed in order, with its stop that's going on, the machine that it's waiting for by the same rule, and just those that it's holding up. Of what then reaches each screen, only each machine's name and stop are proved. That the rest is passed on is only tested.
 
 **Every mutation,** including any that's added later:
 - Nobody adds, changes or removes a stop of a machine that isn't assigned to them.
 - A stop is saved in the name of whoever reports it, and stays in that name.
 - No stop is saved that overlaps another of its machine's, or is ahead of the server's clock. So no two saved stops of a machine overlap, which the board's proof rests on. That isn't tested again at a start, so it would have to be checked for rows that came any other way, such as by a migration.
-- Changing or withdrawing a stop in a way that affects a minute that has passed leaves a correction, and so does rewording its note.
-- A correction has the name of whoever made the change, its time, the stop's line, and what the stop was and became. It's never changed or removed.
+- Changing or withdrawing a stop in a way that affects a minute that has passed leaves a correction, and so does rewording its note. Whatever the server's clock says, so does withdrawing any stop but one that began in this minute and is still going on. Adding a stop leaves none.
+- A correction has the name of whoever made the change, its time, the stop's line, and what the stop was and became. It's never changed or removed, though nobody can open it once its line is deleted.
 - Only a supervisor or an admin changes a line, its machines or their operators, or anyone else's name.
 - A machine never changes lines. One that has stops isn't deleted, and nor is a line that has machines.
 
 **Who sees what,** for the exports that there are today:
 - A line's heading, board and Corrections are given to supervisors, admins and its own operators, and are refused to everyone else. The list of lines has just the lines that a person may see.
-- An operator's screen has only their own machines, and only those machines' latest stops. A stop is opened for editing only by its machine's operators.
+- An operator's screen has only their own machines, and lists only those machines' stops. A stop is opened for editing only by its machine's operators.
 - Someone who asks about a line, a machine or a stop that isn't theirs, or tries to report for it, gets the same refusal whatever is saved, even if there's no such thing. src/privacy.stet lists the exports that this covers.
-- A line's Corrections has only those that were filed under it, and an operator gets only their own. None is left out, unless it shows 1,000 and says that there are more.
+- A line's Corrections has only those that were filed under it, and an operator gets only their own. None of those is left out, unless it shows 1,000 and says that there are more.
 - The export for joining without an invitation refuses everyone.
 
 The compiler also checks that only one function opens a correction for a reply, and that only the supervisors' list of people goes through all the accounts.
@@ -59,8 +59,9 @@ The compiler also checks that only one function opens a correction for a reply, 
 ## What's only tested
 - That a good report or change to a line is accepted and saved as it was entered, including when people act at once, a reply is lost or the server crashes. It's proved only that the test for overlaps and future times refuses nothing else.
 - That no reply about an operator's own line gives away anything from another, through a field that the claims don't mention or an export that's added later. The same goes for email addresses, which only supervisors see. Tests play a scene with and without the secret, and compare the replies.
-- Shifts, time zones, the nights when the clocks change, and the limit of 31 days.
-- The worst machine in the list of lines, and that Corrections has the newest first.
+- Shifts, time zones, which minutes a typed time stands for, the nights when the clocks change, and the limit of 31 days.
+- That the list of lines shows the present shift's worst machines, and that an operator's screen has all their machines and the latest stops of each.
+- That Corrections has the newest first, and names the right machine.
 - Everything on the page, and the rest of accounts and roles.
 
 Generated histories of reports, corrections, withdrawals, moves, retirements and restarts are played on both the server and a plain model. A separate model checks a week of 4,000 stops in the built server.
