@@ -92,12 +92,7 @@ view Part(tone: Literal, minutes: Int, of: Int, label: Str) {
   live text = "{times.length(minutes)} {label}"
 
   if minutes > 0 {
-    <i
-      class={tone}
-      role="img"
-      aria-label={@text}
-      style.width="{percent(minutes, of)}%"
-    ></i>
+    <i class={tone} role="img" aria-label={@text} style.width="{percent(minutes, of)}%"></i>
   }
 }
 
