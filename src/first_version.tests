@@ -1,0 +1,53 @@
+// Starts the server on a journal that its first version wrote. On Friday 8 January 2027:
+// - Glass has a Rinser, a machine called Unexplained and a Packer. The second had a fault from
+//   07:00, whose end was corrected to 07:12. The Packer waited from 07:01 to 07:15, and the
+//   Rinser's only stop was withdrawn.
+// - Cans had a Seamer, whose only stop was withdrawn. The Seamer was then deleted.
+// - Kegs had the same, and was then deleted too.
+import test_tabs { css }
+import server/scenarios { TestClient, anonymous, checkpoint }
+import ./account { mailed_code, signed_in }
+import ./clocks { utc }
+import ./main { play_with_files }
+import ./lines
+import ./reset
+
+with scenarios, test_tabs
+
+const journal: [u8] = embed "golden/first_version.journal"
+
+fn play_on_old_data(scene: fn(TestClient)) {
+  play_with_files([("data/state.1", journal)], () => {
+    // A scene can't sign in by the hash that the built server saved, so the admin resets it.
+    since = checkpoint()
+    anonymous().send(Server.reset.send_link("admin@example.com"))
+    anonymous().send(Server.reset.set_password(mailed_code("admin", since), "a-password"))
+    scene(signed_in("admin"))
+  })
+}
+
+fn id_of_line(admin: TestClient, name: Str) -> Text {
+  admin.send(Server.lines.list()).first_where(line => line.name == name)?.id
+    else panic("not listed")
+}
+
+fn friday_morning(admin: TestClient) -> Text {
+  "/lines/{id_of_line(admin, "Glass")}?minute={utc("2027-01-08T07:00")}"
+}
+
+test "what the first version saved opens with the same board and corrections" {
+  play_on_old_data(admin => {
+    tab = admin.open_tab(friday_morning(admin))
+    expect tab.texts(css(".names li")) == ["Rinser", "Unexplained", "Packer"]
+    expect tab.texts(css(".ranking b")) == ["11 min", "0 min", "0 min", "3 min"]
+
+    tab.click("Corrections")
+    expect tab.texts(css("tbody tr")) == [
+      "Sat, Jan 9, 10:14 Admin Rinser No room · Fri, Jan 8, 07:04–07:12 Withdrawn",
+      "Sat, Jan 9, 10:14 Admin Unexplained Fault · Fri, Jan 8, 07:00–07:10 Fault · Fri, Jan 8, 07:00–07:12 “Caps jammed”",
+    ]
+    tab.visit("/lines/{id_of_line(admin, "Cans")}/corrections")
+    expect tab.texts(css("tbody tr"))
+      == ["Sat, Jan 9, 10:14 Admin A removed machine Fault · Fri, Jan 8, 08:00–08:05 Withdrawn"]
+  })
+}
