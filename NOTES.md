@@ -1,22 +1,16 @@
 # Notes
 
 ## Open questions about the spec
-1. **Does a machine's own fault time count as idle minutes that it caused?** Here it doesn't. The ranking goes by the waiting minutes that were charged to a machine. Its own minutes in fault are shown beside those, and break a tie.
-2. **Does the trace stop at a machine that's running?** Here it doesn't, since the spec says "the nearest faulty machine". It passes over any machine that has no fault in that minute, whether that's running or waiting.
-3. **Should a wait that outlasts a fault be charged to it,** as while the conveyors fill again? Here it isn't, since the spec says "a fault at that time". Those minutes are unexplained.
-4. **May a supervisor report for any machine?** Here they may not. They report as an operator does, for the machines that they're assigned to, and can assign themselves.
-5. **Should a stop that's added late, or a machine that's moved, be on record?** Here neither is, though each can change who stopped the line in a shift that's long over. Corrections could list them too.
-6. **Should a note say who wrote it?** Here a first note leaves no correction, so a colleague's is shown under the name of whoever reported the stop.
-7. **Should a machine or a line that has corrections be kept?** Here a machine whose stops were all withdrawn can be deleted, and its corrections then say "A removed machine". Once its line is deleted too, nobody can open them. Such a machine could be retired instead.
-8. **Should pressing the old reason again, within the minute, carry the stop on?** Here it begins a new one. So a wrong press during a fault loses no minutes, but makes it count as two faults.
-9. **Should the forms ask which is meant, when the clocks show a time twice?** Here they guess, by the rule below, and the screens write both alike. So a stop from the first such hour that's typed in after the second is put in the second, where its waiting may be unexplained.
-10. **Should people's names be unique, or open to change?** Here they're neither, so two people called Ann look the same on stops and corrections, and the first admin stays "Admin".
+- **Should a stop that's added late, or a machine that's moved, be on record?** Here neither is, though each can change who stopped the line in a shift that's long over. Corrections could list them too.
+- **Should a note say who wrote it?** Here a first note leaves no correction, so a colleague's is shown under the name of whoever reported the stop.
+- **Should a machine or a line that has corrections be kept?** Here a machine whose stops were all withdrawn can be deleted, and its corrections then say "A removed machine". Once its line is deleted too, nobody can open them. Such a machine could be retired instead.
+- **Should pressing the old reason again, within the minute, carry the stop on?** Here it begins a new one. So a wrong press during a fault loses no minutes, but makes it count as two faults.
 
 ## Rules that always hold
 ### Who may see and do what
 - Nobody gets in without an invitation. A visitor sees only the sign-in form and a made-up example.
 - An **operator** sees the lines on which they have a machine, and no others. They report, correct and withdraw the stops of their own machines, including those that a colleague reported.
-- A **supervisor** sees every line. Only they set up a line, list its machines in order and assign operators. They also invite and disable operators.
+- A **supervisor** sees every line. Only they set up a line, list its machines in order and assign operators. They also invite and disable operators. They report only for machines that are assigned to them, and can assign themselves.
 - An **admin** is a supervisor who also gives out roles.
 - Only supervisors see other people's email addresses, and other people's corrections.
 
@@ -32,7 +26,8 @@
 ### Charging
 - A minute with no bottles coming is charged to the nearest machine upstream that has a fault in that minute.
 - A minute with no room to send them on is charged to the nearest machine downstream that has a fault in that minute.
-- A waiting minute is unexplained only if there's no such machine.
+- The trace passes over any machine that has no fault in that minute, whether that's running or waiting.
+- A waiting minute is unexplained only if there's no such machine. So where a wait outlasts its fault, those minutes are unexplained.
 - No minute is charged twice, and none is lost. The charged and the unexplained minutes add up to all the waiting.
 - No machine is blamed for a minute in which it had no fault, or for its own waiting.
 
@@ -44,10 +39,10 @@
 - A start that's typed in can't be over 31 days ago. An older stop can still be withdrawn, or corrected in other ways.
 - Each line has a time zone, and everyone sees and types its times by that. Its day begins with its first shift, and has from one to four equal shifts. Its week begins with Monday's first shift.
 - No minute is in two hours, shifts, days or weeks. An hour begins when the line's clocks show a whole one, so it has 90 minutes on a night when they change by half an hour.
-- When the clocks go back and show a time twice, a corrected time moves by just as much as it was changed on the form, if the stop could have happened that way. Otherwise, and for a new stop, the start is the later one that's possible, and the end is the first one after it. A time that the clocks skip is refused.
+- When the clocks go back and show a time twice, the forms guess which is meant. A corrected time moves by just as much as it was changed on the form, if the stop could have happened that way. Otherwise, and for a new stop, the start is the later one that's possible, and the end is the first one after it. A time that the clocks skip is refused.
 - A period's figures count only the minutes inside it. A fault that crosses into another period is counted as a fault in both.
-- Machines that caused equally much waiting share a place in the ranking.
+- The ranking goes by the waiting minutes that were charged to a machine. Its own minutes in fault are shown beside those, and only break a tie in the order. Machines that caused equally much waiting share a place.
 - Moving a machine is taken to correct the list, so past stops are traced by the new order too. If a line is physically rebuilt, add it as a new line.
 - Removing a machine that has stops retires it. It loses its operators, keeps its minutes, and has a lane only in periods where it has stops. A machine can't be removed while it's reported as stopped.
-- Two lines can't share a name, and nor can two machines on a line, whatever their capitals.
+- Two lines can't share a name, and nor can two machines on a line, whatever their capitals. People's names needn't be unique.
 - A line's Corrections show the latest 1,000.

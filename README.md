@@ -66,6 +66,10 @@ The compiler also checks that only one function opens a correction for a reply, 
 
 Generated histories of reports, corrections, withdrawals, moves, retirements and restarts are played on both the server and a plain model. A separate model checks a week of 4,000 stops in the built server.
 
+## Limits
+- When the clocks go back and show an hour twice, the forms guess which is meant, and the screens write both alike. So a stop from the first such hour that's typed in after the second is put in the second, where its waiting may be unexplained.
+- People's names needn't be unique, and can't be changed. Two people called Ann look the same on stops and corrections, and the first admin stays "Admin".
+
 ## Parts of Stet that it leaves out
 The page uses Stet's look, data tables, sortable list, comboboxes, dialogs, menus, tabs, toasts, tooltips and icons. Stet has no chart, so the lanes and the ranking's bars are drawn here.
 - extra/zoomable, extra/gestures and widgets/range_slider could zoom the lanes. But the ranking beside them has to be for a named period that people can compare and link to, so the board steps from a week down to an hour instead.
