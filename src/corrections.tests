@@ -1,13 +1,14 @@
 import calls { Edit, Seen }
 import test_tabs { css }
-import server/scenarios { move_clock, wait }
+import server/scenarios { TestClient, move_clock, wait }
 import ../share/minutes { moment_of }
 import ./account { signed_in }
+import ./board
 import ./clocks { utc }
 import ./machines
 import ./main { play }
 import ./past_stops { Report }
-import ./plant { on_monday, press, set_zone, small_plant, station }
+import ./plant { Plant, on_monday, press, set_zone, shared_line, small_plant, station, wait_until }
 
 with scenarios
 
@@ -104,5 +105,67 @@ test "a correction that takes a whole night off a stop shows that it did" with t
     tab.visit("/lines/{plant.line}/corrections")
     expect tab.texts(css("tbody .wrap"))
       == ["Fault · Sat, Mar 13, 09:00 to Sun, Mar 14, 09:30", "Fault · Sat, Mar 13, 09:00–09:30"]
+  })
+}
+
+// ## Stops that are added late
+
+// The rows that someone sees on the Corrections screen.
+fn rows_for(person: TestClient, plant: Plant) -> List<Text> {
+  tab = person.open_tab("/lines/{plant.line}/corrections")
+  if tab.is_visible("There are no corrections to show.") { [] } else { tab.texts(css("tbody tr")) }
+}
+
+// The machines that are charged in the shift from 06:00, and then its unexplained minutes.
+fn morning_blame(plant: Plant) -> Text {
+  board = plant.admin.send(Server.board.traced(plant.line, :shift, utc("2027-03-01T06:00")))
+  charged = board.findings.ranking.filter(it => it.caused > 0).map(it => "{it.name} {it.caused}; ")
+  "{charged.join("")}unexplained {board.findings.unexplained}"
+}
+
+test "a stop that's added in the last minute of its shift leaves no entry" with test_tabs {
+  play(() => {
+    (plant, sue) = shared_line()
+    expect morning_blame(plant) == "Filler 20; unexplained 0"
+    wait_until("13:59")
+    plant.bo.send(Server.past_stops.add(plant.capper, on_monday(:fault, "09:00", "09:20")))
+    expect morning_blame(plant) == "Capper 20; unexplained 0"
+    expect rows_for(sue, plant).is_empty()
+  })
+}
+
+test "a stop that's added once its shift is over leaves an entry" with test_tabs {
+  play(() => {
+    (plant, sue) = shared_line()
+    wait_until("14:00")
+    plant.bo.send(Server.past_stops.add(plant.capper, on_monday(:fault, "09:00", "09:20")))
+    expect morning_blame(plant) == "Capper 20; unexplained 0"
+    entry = "Mon, Mar 1, 14:00 bo Capper Not reported Added late · Fault · Mon, Mar 1, 09:00–09:20"
+    expect rows_for(sue, plant) == [entry] and rows_for(plant.bo, plant) == [entry]
+    expect rows_for(plant.ann, plant).is_empty()
+  })
+}
+
+test "a stop is late by its start, and one that's refused leaves no entry" with test_tabs {
+  play(() => {
+    (plant, sue) = shared_line()
+    wait_until("14:30")
+    plant.bo.send(Server.past_stops.add(plant.rinser, on_monday(:fault, "14:00", "14:10")))
+    plant.bo.send(Server.past_stops.add(plant.capper, on_monday(:no_room, "13:59", "14:10")))
+    overlapping = Server.past_stops.add(plant.filler, on_monday(:fault, "09:10", "09:30"))
+    expect plant.bo.send(overlapping) fails e and e.message.contains("can't overlap")
+    expect rows_for(sue, plant)
+      == ["Mon, Mar 1, 14:30 bo Capper Not reported Added late · No room · Mon, Mar 1, 13:59–14:10"]
+  })
+}
+
+// At 09:00 UTC it's 14:30 in Kolkata.
+test "the present shift goes by the line's own clocks" {
+  play(() => {
+    plant = small_plant()
+    set_zone(plant, "Asia/Kolkata")
+    (start, entries) = each(("13:59", 1), ("14:00", 0))
+    plant.ann.send(Server.past_stops.add(plant.filler, on_monday(:fault, start, "14:10")))
+    expect plant.admin.send(Server.corrections.of_line(plant.line)).corrections.size == entries
   })
 }

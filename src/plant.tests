@@ -1,9 +1,10 @@
 // A small plant for scenes to start from. A scene begins on Monday 2027-03-01, just after 09:00
 // UTC.
 import calls { Edit, Seen }
-import server/scenarios { TestClient }
+import server/scenarios { TestClient, wait }
+import ../share/minutes { moment_of }
 import ./account { signed_in }
-import ./clocks { wall }
+import ./clocks { utc, wall }
 import ./lines { Settings, usual_settings }
 import ./machines { add_line }
 import ./past_stops { Report }
@@ -99,4 +100,23 @@ pub fn bad_morning() -> Plant {
   }
 
   plant
+}
+
+// Waits for a time such as "14:00" on the scene's first day.
+pub fn wait_until(clock: Str) { wait(moment_of(utc("2027-03-01T{clock}")) - Clock.now()) }
+
+// Ann and Bo both run all four machines, and Sue, who is returned too, is a supervisor. It's 09:30,
+// and Ann has just added a fault of the filler that kept the packer waiting from 09:00 to 09:20.
+pub fn shared_line() -> (Plant, TestClient) {
+  (plant, (sue, _)) = (small_plant(), invited("sue", :supervisor))
+  for id in [copy plant.rinser, copy plant.filler, copy plant.capper, copy plant.packer] {
+    for user_id in [copy plant.ann_id, copy plant.bo_id] {
+      sue.send(Server.machines.set_assigned(id, user_id, true))
+    }
+  }
+
+  wait_until("09:30")
+  plant.ann.send(Server.past_stops.add(plant.filler, on_monday(:fault, "09:00", "09:20")))
+  plant.ann.send(Server.past_stops.add(plant.packer, on_monday(:no_bottles, "09:00", "09:20")))
+  (plant, sue)
 }
