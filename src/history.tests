@@ -1,6 +1,7 @@
 // Plays a history of reports, corrections and changes to the line on both the real server and
 // model.tests. After each step, they have to agree on whether it was allowed, and on what's shown.
 import calls { Edit, Seen }
+import time
 import zone { Zone }
 import server/scenarios { TestClient, kill, start, wait }
 import ../share/minutes { Minute, minute_of, moment_of }
@@ -8,7 +9,7 @@ import ./board
 import ./clocks { utc }
 import ./corrections { Version }
 import ./findings { Findings, Rank }
-import ./lines
+import ./lines { Settings }
 import ./machines
 import ./main { play }
 import ./model { Machine, Model, Stop }
@@ -58,6 +59,7 @@ type Step =
   | bring_back(machine: Pick)
   | add_machine
   | set_assigned(machine: Pick, Person, Bool)
+  | change_shifts_at(Time)
   | wait_a_minute
   | wait_half_an_hour
   | restart
@@ -66,7 +68,7 @@ type Steps = List<Step> where it.size <= 24
 
 // Every history begins with these, so that later steps have something to get wrong. The rinser's
 // fault crosses 08:00, the capper's crosses 09:00, and the packer's last wait is still going on.
-// The filler's has only just been pressed.
+// The filler's has only just been pressed, and a shift ended at 08:40.
 const opening: List<Step> = [
   :set_assigned(1, :bo, true),
   :set_assigned(2, :ann, true),
@@ -76,6 +78,7 @@ const opening: List<Step> = [
   :add(:bo, 2, Typed { reason: :fault, start: :at_0840, end: none }),
   :add(:ann, 0, Typed { reason: :no_room, start: :at_0840, end: :at_0900 }),
   :add(:bo, 3, Typed { reason: :no_bottles, start: :at_0859, end: none }),
+  :change_shifts_at(:at_0840),
   :wait_a_minute,
   :press(:bo, 1, :no_room),
 ]
@@ -131,11 +134,24 @@ fn played(steps: [Step]) -> Run {
     Machine { id: plant.packer, name: "Packer", operators: Set.of(["bo"]) },
   ]
 
-  var run = Run { plant, model: Model { now: on_monday("09:00"), machines: model_machines } }
+  var run = Run {
+    plant,
+    model: Model {
+      now: on_monday("09:00"),
+      shift_change: on_monday("06:00"),
+      machines: model_machines,
+    },
+  }
+
   for step in opening { run.take_step(step) }
   run.compare()
   for step in steps {
+    shift_start = run.model.shift_start()
+    (blame, entries) = (run.blame_before(shift_start), run.entry_count())
     run.take_step(step)
+
+    // This asks only the server, so it holds whatever the model thinks should be on record.
+    expect run.blame_before(shift_start) == blame or run.entry_count() > entries
     run.compare()
   }
 
@@ -193,6 +209,12 @@ fn Run.take_step(edit self, step: Step) {
         (@place_of(pick), if person is :ann { @plant.ann_id } else { @plant.bo_id })
       assigning = Server.machines.set_assigned(@model.machines[place].id, user_id, is_assigned)
       agree(@model.set_assigned(place, person.name, is_assigned), () => admin.send(assigning))
+    }
+    :change_shifts_at(at) => {
+      @model.shift_change = on_monday(at.clock)
+      was = copy admin.send(Server.machines.set_up(@plant.line)).settings
+      day_start = time.time_of_day(moment_of(on_monday(at.clock)))
+      _ = admin.send(Server.lines.update(@plant.line, Edit.of(was, Settings { ..was, day_start })))
     }
     :wait_a_minute => @pass(1)
     :wait_half_an_hour => @pass(30)
@@ -277,6 +299,21 @@ fn report_of(stop: Stop) -> Report {
 }
 
 // ## Comparing what's shown
+
+// Each waiting minute before `end`, and who the board charges with it.
+fn Run.blame_before(self, end: Int) -> List<model.Wait> {
+  var waits = List<model.Wait>()
+  for hour in on_monday("07:00")..end by 60 {
+    shown = @plant.admin.send(Server.board.traced(@plant.line, :hour, hour))
+    waits.extend(drawn_waits(shown.findings).filter(it => it.minute < end))
+  }
+
+  waits
+}
+
+fn Run.entry_count(self) -> Int {
+  @plant.admin.send(Server.corrections.of_line(@plant.line)).corrections.size
+}
 
 fn Run.compare(self) {
   for hour in on_monday("07:00")..=@model.now by 60 {

@@ -175,6 +175,11 @@ pub fn State.clash(self, id: Str, stop: Stop) -> Stop? {
   none
 }
 
+// Whether a stop begins before the shift that its line is in now.
+pub fn State.is_late(self, stop: Stop, now: Minute) -> Bool {
+  stop.start < now and stop.start < periods.around(@line_of(stop.machine_id).1, :shift, now).start
+}
+
 pub fn State.next_correction(self, stop_id: Str) -> CorrectionKey {
   claim result.0 == stop_id
 

@@ -15,7 +15,15 @@ pub data Machine {
 pub data Correction { person: Text, at: Int, was: Stop, became: Stop? }
 
 // The machines are in the line's order, and the newest correction is first.
-pub data Model { now: Int, machines: List<Machine>, corrections: List<Correction> = [] }
+// Shifts last eight hours, and one of them begins at `shift_change`.
+pub data Model {
+  now: Int,
+  shift_change: Int,
+  machines: List<Machine>,
+  corrections: List<Correction> = [],
+}
+
+pub fn Model.shift_start(self) -> Int { @now - (@now - @shift_change).floor_mod(8 * 60) }
 
 pub fn Stop.covers(self, minute: Int) -> Bool {
   @start <= minute and minute < (@end else minute + 1)

@@ -76,12 +76,19 @@ pub State is saved_state.Stored {
     is_on_record = stops.all_changes(before.stops, (id, previous, became) => {
       was = previous else return true
       if not was.needs_correction(became, now) { return true }
-      key = before.next_correction(id)
-      corrections.has(key) and not before.corrections.has(key)
+      has_new_correction(before, after, id)
     })
 
     kept_on_record = tx.keeps_rule("no stop is changed or withdrawn unnoticed", is_on_record)
     proved require kept_on_record
+
+    are_late_on_record = stops.all_changes(before.stops, (id, previous, saved) => {
+      (none, some(stop)) = (previous, saved) else return true
+      not before.is_late(stop, now) or has_new_correction(before, after, id)
+    })
+
+    kept_late_on_record = tx.keeps_rule("no stop is added late unnoticed", are_late_on_record)
+    proved require kept_late_on_record
 
     is_record_true = corrections.all_changes(
       before.corrections,
@@ -124,4 +131,9 @@ pub State is saved_state.Stored {
     kept_machines = checks.keeps_rule("a machine that has stops isn't deleted", has_a_machine)
     proved require kept_machines
   }
+}
+
+fn has_new_correction(before: State, after: State, id: Str) -> Bool {
+  key = before.next_correction(id)
+  after.corrections.has(key) and not before.corrections.has(key)
 }
