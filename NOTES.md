@@ -1,7 +1,7 @@
 # Notes
 
 ## Open questions about the spec
-- **Should a stop that's added late, or a machine that's moved, be on record?** Here neither is, though each can change who stopped the line in a shift that's long over. Corrections could list them too.
+- **Should a machine that's moved be on record?** Here it isn't, though that can change who stopped the line in a shift that's long over.
 - **Should a note say who wrote it?** Here a first note leaves no correction, so a colleague's is shown under the name of whoever reported the stop.
 - **Should a machine or a line that has corrections be kept?** Here a machine whose stops were all withdrawn can be deleted, and its corrections then say "A removed machine". Once its line is deleted too, nobody can open them. Such a machine could be retired instead.
 - **Should pressing the old reason again, within the minute, carry the stop on?** Here it begins a new one. So a wrong press during a fault loses no minutes, but makes it count as two faults.
@@ -20,6 +20,7 @@
 - A stop ends after it begins, and is never reported ahead of time.
 - A stop is saved in the name of whoever reported it, and stays in that name when a colleague corrects it.
 - Nobody changes or withdraws a stop unnoticed. Apart from ending it now, giving it a first note, or taking it back in the minute that it began, each change leaves a correction.
+- Adding a stop that begins before its line's present shift leaves an entry among the corrections, marked as added late. Adding one that begins in the present shift leaves none.
 - A correction says who made the change and when, what the stop was and what it became. It's filed under the stop's own line, and is never changed. There's none for a change that wasn't made.
 - A machine that has stops is never deleted, and nor is a line that has machines. A machine never changes lines.
 

@@ -1,5 +1,5 @@
-// The record of stops that were changed or withdrawn. The ranking lays blame, so a fault mustn't be
-// able to turn quietly into a wait.
+// The record of stops that were changed, withdrawn or added late. The ranking lays blame, so a
+// shift that's over mustn't be able to change quietly.
 must only panic explicitly
 
 import server/backend { Tx, User }
@@ -7,28 +7,38 @@ import server/private_rows { Private }
 import ../share/minutes { Minute, minute_of }
 import ./access
 import ./account
-import ./state { Correction, CorrectionKey, State }
+import ./state { Change, Correction, CorrectionKey, State }
 import ./stop { Note, Stop }
 import ./tracing { Reason }
 
 // Call this before changing a stop. `became` is none if it's being withdrawn.
 pub fn record(edit db: State, tx: Tx, stop_id: Str, was: Stop, became: Stop?) {
-  if not was.needs_correction(became, minute_of(tx.now)) { return }
+  if was.needs_correction(became, minute_of(tx.now)) {
+    file(edit db, tx, stop_id, was.machine_id, :corrected(was, became))
+  }
+}
 
-  (line_id, _) = db.line_of(was.machine_id)
-  correction = Correction { line_id, at: tx.now, was, became }
-  db.corrections.insert(db.next_correction(stop_id), Private(tx.user_id, correction))
+pub fn record_if_late(edit db: State, tx: Tx, stop_id: Str, stop: Stop) {
+  if db.is_late(stop, minute_of(tx.now)) {
+    file(edit db, tx, stop_id, stop.machine_id, :added_late(stop))
+  }
+}
+
+fn file(edit db: State, tx: Tx, id: Str, machine_id: Str, take change: Change) {
+  correction = Correction { line_id: db.line_of(machine_id).0, machine_id, at: tx.now, change }
+  db.corrections.insert(db.next_correction(id), Private(tx.user_id, correction))
 }
 
 pub data Version { reason: Reason, start: Minute, end: Minute?, note: Note }
+
+pub type ShownChange = corrected(was: Version, became: Version?) | added_late(stop: Version)
 
 pub data ShownCorrection {
   key id: Text,
   at: Minute,
   person: Text,
   machine: Text,
-  was: Version,
-  became: Version?,
+  change: ShownChange,
 }
 
 // `has_more` says that older corrections were left out.
@@ -115,8 +125,11 @@ spec fn is_listed_as(
     and listed.id == "{key.0}-{key.1}"
     and listed.at == minute_of(correction.at)
     and listed.person == (db.names.row(stored.owner) else "")
-    and listed.was == version_of(correction.was)
-    and listed.became == correction.became.map(stop => version_of(stop))
+    and match correction.change {
+      :corrected(was, became) =>
+        listed.change == :corrected(version_of(was), became.map(stop => version_of(stop)))
+      :added_late(stop) => listed.change == :added_late(version_of(stop))
+    }
 }
 
 fn shown(db: State, id: Str, user_id: Str, correction: Correction) -> ShownCorrection {
@@ -124,9 +137,11 @@ fn shown(db: State, id: Str, user_id: Str, correction: Correction) -> ShownCorre
     id,
     at: minute_of(correction.at),
     person: account.name_of(db, user_id),
-    machine: db.machines.get(correction.was.machine_id)?.name else "A removed machine",
-    was: version_of(correction.was),
-    became: correction.became.map(stop => version_of(stop)),
+    machine: db.machines.get(correction.machine_id)?.name else "A removed machine",
+    change: match correction.change {
+      :corrected(was, became) => :corrected(version_of(was), became.map(stop => version_of(stop)))
+      :added_late(stop) => :added_late(version_of(stop))
+    },
   }
 }
 

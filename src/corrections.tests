@@ -26,9 +26,11 @@ test "a supervisor sees every correction, and an operator only their own" {
     )
 
     log = Server.corrections.of_line(plant.line)
-    expect plant.admin.send(log).corrections
-        .map(it => (it.person, it.was.reason, it.became?.reason))
-      == [("bo", :no_room, none), ("ann", :fault, :no_room)]
+    (start, end) = (utc("2027-03-01T08:10"), utc("2027-03-01T08:20"))
+    fault = Version { reason: :fault, start, end, note: "" }
+    no_room = Version { ..fault, reason: :no_room }
+    expect plant.admin.send(log).corrections.map(it => (it.person, it.change))
+      == [("bo", :corrected(no_room, none)), ("ann", :corrected(fault, no_room))]
     expect plant.ann.send(log).corrections.map(it => it.person) == ["ann"]
     (cans, _) = machines.add_line(plant.admin, "Cans", [])
     expect plant.admin.send(Server.corrections.of_line(cans)).corrections.is_empty()

@@ -7,7 +7,7 @@ import server/scenarios { TestClient, kill, start, wait }
 import ../share/minutes { Minute, minute_of, moment_of }
 import ./board
 import ./clocks { utc }
-import ./corrections { Version }
+import ./corrections { ShownChange, Version }
 import ./findings { Findings, Rank }
 import ./lines { Settings }
 import ./machines
@@ -416,9 +416,15 @@ fn Run.compare_machines_now(self) {
 
 fn Run.compare_corrections(self, client: TestClient, expected: [model.Correction]) {
   shown = copy client.send(Server.corrections.of_line(@plant.line)).corrections
-  expect shown.map(it => (it.person, Int(it.at), it.was, it.became)) == expected.map(
-    it => (it.person, it.at, version_of(it.was), it.became.map(stop => version_of(stop)))
-  )
+  expect shown.map(it => (it.person, Int(it.at), it.change))
+    == expected.map(it => (it.person, it.at, shown_change(it.change)))
+}
+
+fn shown_change(change: model.Change) -> ShownChange {
+  match change {
+    :corrected(was, became) => :corrected(version_of(was), became.map(stop => version_of(stop)))
+    :added_late(stop) => :added_late(version_of(stop))
+  }
 }
 
 fn version_of(stop: Stop) -> Version {

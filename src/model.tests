@@ -12,7 +12,8 @@ pub data Machine {
   stops: List<Stop> = [],
 }
 
-pub data Correction { person: Text, at: Int, was: Stop, became: Stop? }
+pub type Change = corrected(was: Stop, became: Stop?) | added_late(stop: Stop)
+pub data Correction { person: Text, at: Int, machine: Text, change: Change }
 
 // The machines are in the line's order, and the newest correction is first.
 // Shifts last eight hours, and one of them begins at `shift_change`.
@@ -57,6 +58,7 @@ pub fn Model.add(edit self, place: Int, stop: Stop) -> Bool {
   }
 
   @machines[place].stops.push(stop)
+  if stop.start < @shift_start() { @record(stop.reporter, place, :added_late(stop)) }
   true
 }
 
@@ -70,11 +72,12 @@ pub fn Model.correct(edit self, person: Str, place: Int, was: Stop, became: Stop
   }
 
   @machines[place].stops = stops
-  if not @is_harmless(was, became) {
-    @corrections.insert(0, Correction { person, at: @now, was, became })
-  }
-
+  if not @is_harmless(was, became) { @record(person, place, :corrected(was, became)) }
   true
+}
+
+fn Model.record(edit self, person: Str, place: Int, take change: Change) {
+  @corrections.insert(0, Correction { person, at: @now, machine: @machines[place].name, change })
 }
 
 fn Model.fits(self, stop: Stop, others: [Stop]) -> Bool {

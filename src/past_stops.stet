@@ -50,6 +50,7 @@ export mutation add(user: User, edit db: State, edit tx: Tx, machine_id: Text, r
   }
 
   reporting.check_fits(db, id, stop, now)
+  corrections.record_if_late(edit db, tx, id, stop)
   db.stops.insert(id, stop)
 }
 

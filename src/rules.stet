@@ -90,17 +90,13 @@ pub State is saved_state.Stored {
     kept_late_on_record = tx.keeps_rule("no stop is added late unnoticed", are_late_on_record)
     proved require kept_late_on_record
 
-    is_record_true = corrections.all_changes(
-      before.corrections,
-      ((stop_id, _), previous, saved) => {
-        if previous is not none { return true }  // The next rule is about those.
-        correction = saved?.read(private_rows.read_as(tx.user_id)) else return false
-        before.stops.get(stop_id) == some(correction.was)
-          and stops.get(stop_id) == correction.became
-          and before.machines.get(correction.was.machine_id)?.line_id == correction.line_id
-          and correction.at == tx.now
-      },
-    )
+    is_record_true = corrections.all_changes(before.corrections, ((id, _), previous, saved) => {
+      if previous is not none { return true }  // The next rule is about those.
+      correction = saved?.read(private_rows.read_as(tx.user_id)) else return false
+      is_what_happened(before, after, id, correction, now)
+        and before.machines.get(correction.machine_id)?.line_id == correction.line_id
+        and correction.at == tx.now
+    })
 
     kept_record_true =
       tx.keeps_rule("a correction says who changed what, when and on which line", is_record_true)
@@ -136,4 +132,22 @@ pub State is saved_state.Stored {
 fn has_new_correction(before: State, after: State, id: Str) -> Bool {
   key = before.next_correction(id)
   after.corrections.has(key) and not before.corrections.has(key)
+}
+
+fn is_what_happened(
+  before: State,
+  after: State,
+  id: Str,
+  correction: Correction,
+  now: Minute,
+) -> Bool {
+  match correction.change {
+    :corrected(was, became) => was.machine_id == correction.machine_id
+      and before.stops.get(id) == some(was)
+      and after.stops.get(id) == became
+    :added_late(stop) => stop.machine_id == correction.machine_id
+      and not before.stops.has(id)
+      and after.stops.get(id) == some(stop)
+      and before.is_late(stop, now)
+  }
 }

@@ -51,8 +51,24 @@ pub StopIndexes is store.Indexes<Text, Stop> {
   }
 }
 
-// A stop as it was, and what someone made of it. `became` is none if they withdrew it.
-pub data Correction { line_id: Text, at: Moment, was: Stop, became: Stop? }
+pub type Change =
+  | corrected(was: Stop, became: Stop?)  // `became` is none if it was withdrawn.
+  | added_late(stop: Stop)
+
+// An entry in a line's Corrections.
+pub data Correction { line_id: Text, machine_id: Text, at: Moment, change: Change }
+
+pub Correction is store.Row {
+  version = 2
+
+  fn upgrade(take old: CorrectionV1) -> Correction {
+    CorrectionV1 { line_id, at, was, became } = take old
+    Correction { line_id, machine_id: was.machine_id, at, change: :corrected(was, became) }
+  }
+}
+
+data CorrectionV1 { line_id: Text, at: Moment, was: Stop, became: Stop? }
+pub CorrectionV1 is store.Row
 
 // A stop's id, and how many corrections it had before this one.
 pub type CorrectionKey = (Text, Int)

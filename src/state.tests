@@ -2,8 +2,9 @@
 // one were weakened.
 import ../share/minutes { Minute, moment_of }
 
+// Its shifts begin at minutes 0 and 480.
 fn a_line() -> Line {
-  Line { name: "Glass", zone: "UTC", day_start: time.TimeOfDay.of(6, 0, 0) else never, shifts: 3 }
+  Line { name: "Glass", zone: "UTC", day_start: time.TimeOfDay.of(0, 0, 0) else never, shifts: 3 }
 }
 
 fn a_filler() -> Machine {
@@ -14,9 +15,11 @@ fn a_fault(start: Minute, end: Minute?, machine_id: Str = "filler") -> Stop {
   Stop { machine_id, reason: :fault, start, end, reported_by: "ann" }
 }
 
-fn withdrawal_of(was: Stop) -> Correction {
-  Correction { line_id: "glass", at: moment_of(100), was, became: none }
+fn entry_for(take change: Change, at: Minute = 100) -> Correction {
+  Correction { line_id: "glass", machine_id: "filler", at: moment_of(at), change }
 }
+
+fn withdrawal_of(was: Stop) -> Correction { entry_for(:corrected(was, none)) }
 
 // Ann and Cy run the filler, which had a fault from minute 10 to 20, and Bo runs the capper.
 fn sample_state() -> State {
@@ -32,20 +35,16 @@ fn sample_state() -> State {
   })
 
   sample.stops.insert("jam", a_fault(10, 20))
-  sample.corrections.insert(("jam", 0), Private("ann", Correction {
-    ..withdrawal_of(a_fault(10, 15)),
-    became: a_fault(10, 20),
-  }))
-
+  lengthened = entry_for(:corrected(a_fault(10, 15), a_fault(10, 20)))
+  sample.corrections.insert(("jam", 0), Private("ann", lengthened))
   sample
 }
 
-// Returns the rule that stops `user_id` from making this edit. It's minute 100, and Sue is the only
-// supervisor.
-fn broken_rule(user_id: Str, make_edit: fn(edit State)) -> Text? {
+// Returns the rule that stops `user_id` from making this edit. Sue is the only supervisor.
+fn broken_rule(user_id: Str, now: Minute = 100, make_edit: fn(edit State)) -> Text? {
   before = sample_state()
   role = if user_id == "sue" { Role.supervisor } else { Role.operator }
-  var after = copy before, tx = saved_state.fake_tx(user_id, moment_of(100), role.rank())
+  var after = copy before, tx = saved_state.fake_tx(user_id, moment_of(now), role.rank())
   make_edit(edit after)
   saved_state.run_rules(before, after, edit tx)
   tx.broken_rule.map(error => "{error.text()}")
@@ -150,13 +149,35 @@ test "no stop is changed or withdrawn unnoticed" {
     is none
 }
 
+// This is done at minute 500, in the shift that began at 480.
+fn add_stop(take stop: Stop, recorded_as: Stop?) -> Text? {
+  broken_rule("ann", now: 500, db => {
+    db.stops.put("new", stop)
+    if recorded_as is some(it) {
+      db.corrections.insert(("new", 0), Private("ann", entry_for(:added_late(it), at: 500)))
+    }
+  })
+}
+
+test "no stop is added late unnoticed, and no other is said to be late" {
+  (late, in_time) =
+    (each(a_fault(30, 40), a_fault(479, 490), a_fault(479, none)), a_fault(480, 490))
+  expect add_stop(late, none) == "no stop is added late unnoticed"
+  expect add_stop(late, late) is none and add_stop(in_time, none) is none
+
+  rule = "a correction says who changed what, when and on which line"
+  expect add_stop(late, a_fault(30, 31)) == rule and add_stop(in_time, in_time) == rule
+}
+
 test "a correction says who changed what, when and on which line" {
   rule = "a correction says who changed what, when and on which line"
   truth = withdrawal_of(a_fault(10, 20))
   expect broken_rule("ann", db => withdraw_jam(edit db, "bo", truth)) == rule
   untruth = each(
-    Correction { ..truth, was: a_fault(10, 11) },
-    Correction { ..truth, became: a_fault(10, 11) },
+    withdrawal_of(a_fault(10, 11)),
+    entry_for(:corrected(a_fault(10, 20), a_fault(10, 11))),
+    entry_for(:added_late(a_fault(10, 20))),
+    Correction { ..truth, machine_id: "capper" },
     Correction { ..truth, line_id: "kegs" },
     Correction { ..truth, at: moment_of(50) },
   )

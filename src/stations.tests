@@ -78,6 +78,7 @@ test "an operator adds a past stop, after being told that it overlaps" {
   play(() => {
     tab = bad_morning().ann.open_tab("/")
     tab.click("Add a past stop of Filler")
+    expect tab.has_text(css("dialog"), "Corrections keeps a record that you added it late.")
     tab.type("Stopped at", "2027-03-01T08:09")
     tab.click("Add stop")
     expect tab.count(css("dialog .field-error")) == 1  // No reason is chosen for them.

@@ -1,4 +1,4 @@
-// The stops on a line that were changed or withdrawn, and what they were before.
+// The stops on a line that were changed, withdrawn or added late, and what they were before.
 import fields
 import extra/data_table { DataTable }
 import ../../share/minutes { moment_of }
@@ -38,7 +38,7 @@ view CorrectionsScreen(line_id: Text) at "/lines/{line_id}/corrections" in LineL
       if @is_supervisor { "Corrections" } else { "Your corrections" }
     </h2>
     <p>
-      "A change to a stop can move the blame, so each one is kept here with what the stop was before."
+      "A change to a stop can move the blame, so each one is kept here with what the stop was before. So is a stop that's added late."
     </p>
   </hgroup>
   <DataTable table={@table} label="Corrections" empty="There are no corrections to show.">
@@ -55,14 +55,20 @@ view CorrectionsScreen(line_id: Text) at "/lines/{line_id}/corrections" in LineL
 }
 
 fn row_of(correction: ShownCorrection, zone: Str) -> CorrectionRow {
+  (was, became): (Text, Text) = match correction.change {
+    :corrected(old_stop, new_stop) =>
+      (describe(old_stop, zone), new_stop.map(stop => describe(stop, zone)) else "Withdrawn")
+    :added_late(stop) => ("Not reported", "Added late · {describe(stop, zone)}")
+  }
+
   CorrectionRow {
     id: correction.id,
     at: moment_of(correction.at),
     when: times.day_and_clock(correction.at, zone),
     person: correction.person,
     machine: correction.machine,
-    was: describe(correction.was, zone),
-    became: correction.became.map(stop => describe(stop, zone)) else "Withdrawn",
+    was,
+    became,
   }
 }
 

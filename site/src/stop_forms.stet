@@ -27,6 +27,9 @@ pub view PastStopDialog(machine_id: Text, machine_name: Str, opened_at: LocalTim
       }
     >
       <ReportFields draft={edit @draft}/>
+      <small class="muted">
+        "If it began before this shift, Corrections keeps a record that you added it late."
+      </small>
       <footer>
         <button type="button" on.click={on.close()}>"Cancel"</button>
         <button class="primary">"Add stop"</button>
