@@ -171,3 +171,46 @@ test "the present shift goes by the line's own clocks" {
     expect plant.admin.send(Server.corrections.of_line(plant.line)).corrections.size == entries
   })
 }
+
+// ## Machines that are moved
+
+test "moving a machine that has stops leaves an entry, by the names of that time" with test_tabs {
+  play(() => {
+    (plant, sue) = shared_line()
+    wait_until("10:00")
+    sue.send(Server.machines.move(plant.filler, none))
+    expect morning_blame(plant) == "unexplained 20"
+    orders = "Rinser, Filler, Capper, Packer Filler moved · Rinser, Capper, Packer, Filler"
+    expect rows_for(sue, plant) == ["Mon, Mar 1, 10:00 sue Filler {orders}"]
+
+    // The filler is last already, the rinser has no stops, and the third move is refused.
+    sue.send(Server.machines.move(plant.filler, none))
+    sue.send(Server.machines.move(plant.rinser, none))
+    expect sue.send(Server.machines.move(plant.filler, "gone")) fails e and e.kind is :invalid
+    _ = sue.send(Server.machines.rename(plant.capper, Edit.of("Capper", "Crowner")))
+    expect rows_for(sue, plant) == ["Mon, Mar 1, 10:00 sue Filler {orders}"]
+    expect rows_for(plant.ann, plant).is_empty()
+
+    _ = sue.send(Server.machines.rename(plant.filler, Edit.of("Filler", "Doser")))
+    expect rows_for(sue, plant) == ["Mon, Mar 1, 10:00 sue Doser {orders}"]
+  })
+}
+
+test "entries of every kind are listed together, the newest first even within a minute"
+    with test_tabs {
+  play(() => {
+    (plant, sue) = shared_line()
+    wait_until("14:00")
+    sue.send(Server.machines.move(plant.packer, plant.rinser))
+    wait(1s)
+    plant.bo.send(Server.past_stops.add(plant.capper, on_monday(:fault, "09:00", "09:20")))
+    wait(1s)
+    plant.ann.send(
+      Server.past_stops.withdraw(Seen.of(station(plant.ann, plant.filler).latest[0].stop))
+    )
+    wait(1s)
+    plant.admin.send(Server.machines.move(plant.packer, none))
+    expect sue.open_tab("/lines/{plant.line}/corrections").texts(css("tbody td:nth-child(2)"))
+      == ["Admin", "ann", "bo", "sue"]
+  })
+}
