@@ -23,8 +23,8 @@ pub fn State.machines_of(self, line_id: Str) -> List<(Text, Machine)> {
 }
 
 // Whether one machine comes before another. If two had the same position, the older would be first.
-pub spec fn State.is_upstream(self, id: Str, other_id: Str) -> Bool {
-  (some(machine), some(other)) = (@machines.row(id), @machines.row(other_id)) else return false
+pub fn State.is_upstream(self, id: Str, other_id: Str) -> Bool {
+  (some(machine), some(other)) = (@machines.get(id), @machines.get(other_id)) else return false
   machine.position < other.position or (machine.position == other.position and id < other_id)
 }
 
@@ -32,6 +32,10 @@ pub spec fn State.is_upstream(self, id: Str, other_id: Str) -> Bool {
 pub fn State.line_of(self, machine_id: Str) -> (Text, Line) {
   id = @machines.get(machine_id)?.line_id else panic("the caller has found this machine")
   (id, @lines.get(id) else panic("every machine is on a line"))
+}
+
+pub fn State.has_stops(self, machine_id: Str) -> Bool {
+  @stops.count_by(it => it.machine, machine_id) > 0
 }
 
 // A machine's newest stops with their ids, the newest first.

@@ -90,6 +90,22 @@ pub State is saved_state.Stored {
     kept_late_on_record = tx.keeps_rule("no stop is added late unnoticed", are_late_on_record)
     proved require kept_late_on_record
 
+    // Only the order of the machines that have stops can affect who is charged.
+    are_moves_on_record = machines.all_changes(before.machines, (id, previous, saved) => {
+      (some(was), some(machine)) = (previous, saved) else return true
+      if was.position == machine.position or not before.has_stops(id) { return true }
+      has_new_correction(before, after, id)
+        or before.machines_of(was.line_id).all(((other_id, _)) => {
+          not before.has_stops(other_id)
+            or has_new_correction(before, after, other_id)
+            or before.is_upstream(id, other_id) == after.is_upstream(id, other_id)
+        })
+    })
+
+    kept_moves_on_record =
+      tx.keeps_rule("no machine that has stops is moved unnoticed", are_moves_on_record)
+    proved require kept_moves_on_record
+
     is_record_true = corrections.all_changes(before.corrections, ((id, _), previous, saved) => {
       if previous is not none { return true }  // The next rule is about those.
       correction = saved?.read(private_rows.read_as(tx.user_id)) else return false
