@@ -1,7 +1,6 @@
 # Notes
 
 ## Open questions about the spec
-- **Should a machine that's moved be on record?** Here it isn't, though that can change who stopped the line in a shift that's long over.
 - **Should a note say who wrote it?** Here a first note leaves no correction, so a colleague's is shown under the name of whoever reported the stop.
 - **Should a machine or a line that has corrections be kept?** Here a machine whose stops were all withdrawn can be deleted, and its corrections then say "A removed machine". Once its line is deleted too, nobody can open them. Such a machine could be retired instead.
 - **Should pressing the old reason again, within the minute, carry the stop on?** Here it begins a new one. So a wrong press during a fault loses no minutes, but makes it count as two faults.
@@ -14,14 +13,16 @@
 - An **admin** is a supervisor who also gives out roles.
 - Only supervisors see other people's email addresses, and other people's corrections.
 
-### Stops
+### Stops and corrections
 - Nobody adds, changes or removes a stop of a machine that isn't assigned to them.
 - A machine's stops never overlap. One may begin in the minute that another ends.
 - A stop ends after it begins, and is never reported ahead of time.
 - A stop is saved in the name of whoever reported it, and stays in that name when a colleague corrects it.
 - Nobody changes or withdraws a stop unnoticed. Apart from ending it now, giving it a first note, or taking it back in the minute that it began, each change leaves a correction.
+- Who is charged for a minute of a finished shift never changes without an entry in Corrections.
 - Adding a stop that begins before its line's present shift leaves an entry among the corrections, marked as added late. Adding one that begins in the present shift leaves none.
-- A correction says who made the change and when, what the stop was and what it became. It's filed under the stop's own line, and is never changed. There's none for a change that wasn't made.
+- Moving a machine that has stops to a different place leaves an entry, with the line's order before and after, by the names that the machines had then. Moving one that has no stops leaves none.
+- An entry says who made the change and when, the machine, and how things stood before and after. It's filed under the machine's own line, and is never changed. There's none for a change that wasn't made.
 - A machine that has stops is never deleted, and nor is a line that has machines. A machine never changes lines.
 
 ### Charging
@@ -44,6 +45,7 @@
 - A period's figures count only the minutes inside it. A fault that crosses into another period is counted as a fault in both.
 - The ranking goes by the waiting minutes that were charged to a machine. Its own minutes in fault are shown beside those, and only break a tie in the order. Machines that caused equally much waiting share a place.
 - Moving a machine is taken to correct the list, so past stops are traced by the new order too. If a line is physically rebuilt, add it as a new line.
+- A move's two orders include retired machines, as Set-up does. Beside them, the Machine column has the machine's present name, as it does for every entry.
 - Removing a machine that has stops retires it. It loses its operators, keeps its minutes, and has a lane only in periods where it has stops. A machine can't be removed while it's reported as stopped.
 - Two lines can't share a name, and nor can two machines on a line, whatever their capitals. People's names needn't be unique.
 - A line's Corrections show the latest 1,000.

@@ -1,5 +1,5 @@
-// The record of stops that were changed, withdrawn or added late. The ranking lays blame, so a
-// shift that's over mustn't be able to change quietly.
+// The record of stops that were changed, withdrawn or added late, and of machines that were moved.
+// The ranking lays blame, so a shift that's over mustn't be able to change quietly.
 must only panic explicitly
 
 import server/backend { Tx, User }
@@ -7,7 +7,7 @@ import server/private_rows { Private }
 import ../share/minutes { Minute, minute_of }
 import ./access
 import ./account
-import ./state { Change, Correction, CorrectionKey, State }
+import ./state { Change, Correction, CorrectionKey, Machine, State }
 import ./stop { Note, Stop }
 import ./tracing { Reason }
 
@@ -24,6 +24,13 @@ pub fn record_if_late(edit db: State, tx: Tx, stop_id: Str, stop: Stop) {
   }
 }
 
+// Call this after moving a machine. `was` has the names of its line's machines in their old order.
+pub fn record_move(edit db: State, tx: Tx, id: Str, machine: Machine, take was: List<Text>) {
+  if db.has_stops(id) {
+    file(edit db, tx, id, id, :moved(machine.name, was, db.names_in_order(machine.line_id)))
+  }
+}
+
 fn file(edit db: State, tx: Tx, id: Str, machine_id: Str, take change: Change) {
   correction = Correction { line_id: db.line_of(machine_id).0, machine_id, at: tx.now, change }
   db.corrections.insert(db.next_correction(id), Private(tx.user_id, correction))
@@ -31,7 +38,10 @@ fn file(edit db: State, tx: Tx, id: Str, machine_id: Str, take change: Change) {
 
 pub data Version { reason: Reason, start: Minute, end: Minute?, note: Note }
 
-pub type ShownChange = corrected(was: Version, became: Version?) | added_late(stop: Version)
+pub type ShownChange =
+  | corrected(was: Version, became: Version?)
+  | added_late(stop: Version)
+  | moved(name: Text, was: List<Text>, became: List<Text>)
 
 pub data ShownCorrection {
   key id: Text,
@@ -73,7 +83,7 @@ export query of_line(user: User, db: State, line_id: Text) -> CorrectionLog {
 
   var log = CorrectionLog { zone: access.line(db, user, line_id).zone }
   keys = newest_first(db, user, line_id)
-  for done, (stop_id, number) in keys {
+  for done, (id, number) in keys {
     invariant every listed in log.corrections {
       any key: CorrectionKey { is_listed_as(db, user, line_id, key, listed) }
     }
@@ -84,10 +94,10 @@ export query of_line(user: User, db: State, line_id: Text) -> CorrectionLog {
       }
     }
 
-    stored = db.corrections.get((stop_id, number)) else panic("the index has just given its key")
+    stored = db.corrections.get((id, number)) else panic("the index has just given its key")
     correction = access.correction(user, stored) else continue
     if log.corrections.size == most_shown { return CorrectionLog { ..log, has_more: true } }
-    log.corrections.push(shown(db, "{stop_id}-{number}", stored.owner, correction))
+    log.corrections.push(shown(db, "{id}-{number}", stored.owner, correction))
   }
 
   log
@@ -129,6 +139,7 @@ spec fn is_listed_as(
       :corrected(was, became) =>
         listed.change == :corrected(version_of(was), became.map(stop => version_of(stop)))
       :added_late(stop) => listed.change == :added_late(version_of(stop))
+      :moved(name, was, became) => listed.change == :moved(name, was, became)
     }
 }
 
@@ -141,6 +152,7 @@ fn shown(db: State, id: Str, user_id: Str, correction: Correction) -> ShownCorre
     change: match correction.change {
       :corrected(was, became) => :corrected(version_of(was), became.map(stop => version_of(stop)))
       :added_late(stop) => :added_late(version_of(stop))
+      :moved(name, was, became) => :moved(name, was, became)
     },
   }
 }

@@ -109,7 +109,7 @@ test "the blame follows a correction, a withdrawal, a move and a retirement" {
     expect summary(run, "08:00") == "Capper 1, Rinser 0, Filler 0, Packer 0; 59"
     expect summary(run, "09:00") == "Capper 61, Filler 0, Packer 0, Rinser 0; 58"
     expect summary(run, "10:00") == "Filler 0, Packer 0, Rinser 0; 2"
-    expect run.model.corrections.map(it => it.person) == ["ann", "bo"]
+    expect run.model.corrections.map(it => it.person) == ["Admin", "ann", "bo"]
   })
 }
 
@@ -417,13 +417,14 @@ fn Run.compare_machines_now(self) {
 fn Run.compare_corrections(self, client: TestClient, expected: [model.Correction]) {
   shown = copy client.send(Server.corrections.of_line(@plant.line)).corrections
   expect shown.map(it => (it.person, Int(it.at), it.change))
-    == expected.map(it => (it.person, it.at, shown_change(it.change)))
+    == expected.map(it => (it.person, it.at, shown_change(it)))
 }
 
-fn shown_change(change: model.Change) -> ShownChange {
-  match change {
+fn shown_change(correction: model.Correction) -> ShownChange {
+  match correction.change {
     :corrected(was, became) => :corrected(version_of(was), became.map(stop => version_of(stop)))
     :added_late(stop) => :added_late(version_of(stop))
+    :moved(was, became) => :moved(correction.machine, was, became)
   }
 }
 

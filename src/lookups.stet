@@ -22,6 +22,10 @@ pub fn State.machines_of(self, line_id: Str) -> List<(Text, Machine)> {
   found
 }
 
+pub fn State.names_in_order(self, line_id: Str) -> List<Text> {
+  @machines_of(line_id).map(((_, machine)) => machine.name)
+}
+
 // Whether one machine comes before another. If two had the same position, the older would be first.
 pub fn State.is_upstream(self, id: Str, other_id: Str) -> Bool {
   (some(machine), some(other)) = (@machines.get(id), @machines.get(other_id)) else return false
@@ -184,10 +188,10 @@ pub fn State.is_late(self, stop: Stop, now: Minute) -> Bool {
   stop.start < now and stop.start < periods.around(@line_of(stop.machine_id).1, :shift, now).start
 }
 
-pub fn State.next_correction(self, stop_id: Str) -> CorrectionKey {
-  claim result.0 == stop_id
+pub fn State.next_correction(self, id: Str) -> CorrectionKey {
+  claim result.0 == id
 
-  (stop_id, @corrections.count_under(stop_id))
+  (id, @corrections.count_under(id))
 }
 
 pub fn State.is_assigned(self, user_id: Str, machine_id: Str) -> Bool {

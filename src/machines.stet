@@ -2,6 +2,7 @@
 import calls { Edit }
 import server/backend { Staff, Tx }
 import ./access
+import ./corrections
 import ./lines { Name, Settings }
 import ./state { Machine, State }
 
@@ -48,9 +49,10 @@ fn check_name_is_free(db: State, line_id: Str, id: Str, name: Str) {
 }
 
 // Puts a machine just upstream of the one whose id is `before`, or else last.
-export mutation move(staff: Staff, edit db: State, id: Text, before: Text?) {
+export mutation move(staff: Staff, edit db: State, edit tx: Tx, id: Text, before: Text?) {
   machine = access.machine_to_set_up(db, staff, id)
-  var order = db.machines_of(machine.line_id).map(row => row.0).filter(other => other != id)
+  old_order = db.machines_of(machine.line_id).map(row => row.0)
+  var order = old_order.filter(other => other != id)
   place = match before {
     some(next_id) => order.find(next_id)
       else fail calls.invalid("The machine that it was to go before is no longer on this line.")
@@ -58,9 +60,14 @@ export mutation move(staff: Staff, edit db: State, id: Text, before: Text?) {
   }
 
   order.insert(place, id)
+  if order == old_order { return }
+
+  old_names = db.names_in_order(machine.line_id)
   for position, moved_id in order {
     _ = db.machines.update(moved_id, moved => { moved.position = position })
   }
+
+  corrections.record_move(edit db, tx, id, machine, old_names)
 }
 
 // A machine that has stops is retired instead, so that the minutes charged to it stay with it.
@@ -72,7 +79,7 @@ export mutation remove(staff: Staff, edit db: State, id: Text) {
     )
   }
 
-  if db.stops.count_by(it => it.machine, id) == 0 {
+  if not db.has_stops(id) {
     db.machines.remove(id)
   } else {
     db.machines.put(id, Machine { ..machine, operators: [], is_retired: true })

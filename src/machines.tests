@@ -101,6 +101,7 @@ test "a supervisor lists the machines, and moves, renames and removes some" with
     admin = signed_in("admin")
     (line, _) = add_line(admin, "Glass", [])
     tab = admin.open_tab("/lines/{line}/set-up")
+    expect tab.screen().contains("Corrections keeps a record of each move")
     tab.click("Add the usual five")
     tab.type("New machine", "filler")
     tab.click("Add at the end")

@@ -12,7 +12,11 @@ pub data Machine {
   stops: List<Stop> = [],
 }
 
-pub type Change = corrected(was: Stop, became: Stop?) | added_late(stop: Stop)
+pub type Change =
+  | corrected(was: Stop, became: Stop?)
+  | added_late(stop: Stop)
+  | moved(was: List<Text>, became: List<Text>)
+
 pub data Correction { person: Text, at: Int, machine: Text, change: Change }
 
 // The machines are in the line's order, and the newest correction is first.
@@ -100,9 +104,13 @@ fn Model.is_harmless(self, was: Stop, became: Stop?) -> Bool {
 // Puts a machine before another, or else last.
 pub fn Model.move(edit self, place: Int, before: Int?) -> Bool {
   if before == place { return false }
-  next = before else @machines.size
-  machine = @machines.remove(place)
-  @machines.insert(if next > place { next - 1 } else { next }, machine)
+  (next, was) = (before else @machines.size, @machines.map(it => it.name))
+  (machine, new_place) = (@machines.remove(place), if next > place { next - 1 } else { next })
+  @machines.insert(new_place, machine)
+  if new_place != place and not machine.stops.is_empty() {
+    @record("Admin", new_place, :moved(was, @machines.map(it => it.name)))
+  }
+
   true
 }
 

@@ -165,5 +165,9 @@ fn is_what_happened(
       and not before.stops.has(id)
       and after.stops.get(id) == some(stop)
       and before.is_late(stop, now)
+    :moved(name, was, became) => id == correction.machine_id
+      and before.machines.get(id)?.name == name
+      and was == before.names_in_order(correction.line_id)
+      and became == after.names_in_order(correction.line_id)
   }
 }

@@ -54,6 +54,7 @@ pub StopIndexes is store.Indexes<Text, Stop> {
 pub type Change =
   | corrected(was: Stop, became: Stop?)  // `became` is none if it was withdrawn.
   | added_late(stop: Stop)
+  | moved(name: Text, was: List<Text>, became: List<Text>)  // The names are those of that time.
 
 // An entry in a line's Corrections.
 pub data Correction { line_id: Text, machine_id: Text, at: Moment, change: Change }
@@ -70,7 +71,7 @@ pub Correction is store.Row {
 data CorrectionV1 { line_id: Text, at: Moment, was: Stop, became: Stop? }
 pub CorrectionV1 is store.Row
 
-// A stop's id, and how many corrections it had before this one.
+// The id of a stop or of a machine that was moved, and how many entries it had before this one.
 pub type CorrectionKey = (Text, Int)
 
 // Its owner is whoever made it.

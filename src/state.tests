@@ -41,8 +41,12 @@ fn sample_state() -> State {
 }
 
 // Returns the rule that stops `user_id` from making this edit. Sue is the only supervisor.
-fn broken_rule(user_id: Str, now: Minute = 100, make_edit: fn(edit State)) -> Text? {
-  before = sample_state()
+fn broken_rule(
+  user_id: Str,
+  now: Minute = 100,
+  before: State = sample_state(),
+  make_edit: fn(edit State),
+) -> Text? {
   role = if user_id == "sue" { Role.supervisor } else { Role.operator }
   var after = copy before, tx = saved_state.fake_tx(user_id, moment_of(now), role.rank())
   make_edit(edit after)
@@ -167,6 +171,37 @@ test "no stop is added late unnoticed, and no other is said to be late" {
 
   rule = "a correction says who changed what, when and on which line"
   expect add_stop(late, a_fault(30, 31)) == rule and add_stop(in_time, in_time) == rule
+}
+
+// Sue puts the filler after the capper. Both have stops, unless the capper's is left out.
+fn move_filler(entry: Change?, has_capper_stopped: Bool = true) -> Text? {
+  var before = sample_state()
+  if has_capper_stopped {
+    before.stops.put("leak", a_fault(10, 20, machine_id: "capper"))
+  }
+
+  broken_rule("sue", before: before, db => {
+    db.machines.put("filler", Machine { ..a_filler(), position: 2 })
+    if entry is some(change) {
+      db.corrections.insert(("filler", 0), Private("sue", entry_for(change)))
+    }
+  })
+}
+
+test "no machine that has stops is moved unnoticed, and its entry has the true orders" {
+  (was, became): (List<Text>, List<Text>) = (["Filler", "Capper"], ["Capper", "Filler"])
+  expect move_filler(none) == "no machine that has stops is moved unnoticed"
+  expect move_filler(Change.moved("Filler", was, became)) is none
+
+  // Here it may as well be the capper that was moved.
+  expect move_filler(none, has_capper_stopped: false) is none
+
+  untruth = each(
+    Change.moved("Capper", was, became),
+    Change.moved("Filler", became, became),
+    Change.moved("Filler", was, was),
+  )
+  expect move_filler(untruth) == "a correction says who changed what, when and on which line"
 }
 
 test "a correction says who changed what, when and on which line" {

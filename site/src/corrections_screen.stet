@@ -1,4 +1,4 @@
-// The stops on a line that were changed, withdrawn or added late, and what they were before.
+// The stops on a line that were changed, withdrawn or added late, and its machines that were moved.
 import fields
 import extra/data_table { DataTable }
 import ../../share/minutes { moment_of }
@@ -38,7 +38,7 @@ view CorrectionsScreen(line_id: Text) at "/lines/{line_id}/corrections" in LineL
       if @is_supervisor { "Corrections" } else { "Your corrections" }
     </h2>
     <p>
-      "A change to a stop can move the blame, so each one is kept here with what the stop was before. So is a stop that's added late."
+      "A change to a stop can move the blame, so each one is kept here with what the stop was before. So is a stop that's added late, and a move of a machine that has stops."
     </p>
   </hgroup>
   <DataTable table={@table} label="Corrections" empty="There are no corrections to show.">
@@ -59,6 +59,8 @@ fn row_of(correction: ShownCorrection, zone: Str) -> CorrectionRow {
     :corrected(old_stop, new_stop) =>
       (describe(old_stop, zone), new_stop.map(stop => describe(stop, zone)) else "Withdrawn")
     :added_late(stop) => ("Not reported", "Added late · {describe(stop, zone)}")
+    :moved(name, old_order, new_order) =>
+      (old_order.join(", "), "{name} moved · {new_order.join(", ")}")
   }
 
   CorrectionRow {

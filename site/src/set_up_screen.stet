@@ -27,7 +27,7 @@ view SetUpScreen(line_id: Text) at "/lines/{line_id}/set-up" in LineLayout {
       <hgroup>
         <h2>"Machines and their operators"</h2>
         <p>
-          "In the order that bottles reach them. If you drag one to a new place, past stops are traced by the new order too."
+          "In the order that bottles reach them. If you drag one to a new place, past stops are traced by the new order too. So Corrections keeps a record of each move of a machine that has stops."
         </p>
       </hgroup>
       if @ordered.is_empty() {
