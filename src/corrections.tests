@@ -1,10 +1,12 @@
 import calls { Edit, Seen }
+import tasks
 import test_tabs { css }
 import server/scenarios { TestClient, move_clock, wait }
 import ../share/minutes { moment_of }
 import ./account { signed_in }
 import ./board
 import ./clocks { utc }
+import ./lines
 import ./machines
 import ./main { play }
 import ./past_stops { Report }
@@ -212,5 +214,56 @@ test "entries of every kind are listed together, the newest first even within a 
     plant.admin.send(Server.machines.move(plant.packer, none))
     expect sue.open_tab("/lines/{plant.line}/corrections").texts(css("tbody td:nth-child(2)"))
       == ["Admin", "ann", "bo", "sue"]
+  })
+}
+
+// ## Machines and lines that have entries
+
+test "a machine that has an entry is retired, and one with no stop or entry is deleted"
+    with test_tabs {
+  play(() => {
+    (plant, sue) = shared_line()
+    wait_until("10:00")
+    plant.bo.send(Server.past_stops.add(plant.capper, on_monday(:fault, "09:40", "09:45")))
+    plant.bo.send(
+      Server.past_stops.withdraw(Seen.of(station(plant.bo, plant.capper).latest[0].stop))
+    )
+    sue.send(Server.machines.remove(plant.capper))
+    sue.send(Server.machines.remove(plant.rinser))
+    expect sue.send(Server.machines.set_up(plant.line)).machines.map(it => (it.name, it.is_retired))
+      == [("Filler", false), ("Capper", true), ("Packer", false)]
+    expect rows_for(sue, plant)
+      == ["Mon, Mar 1, 10:00 bo Capper Fault · Mon, Mar 1, 09:40–09:45 Withdrawn"]
+    expect sue.send(Server.lines.delete(plant.line)) fails e
+      and e.message == "Glass has entries in Corrections, so it can't be deleted."
+  })
+}
+
+test "a machine that's only named in another's move is deleted, and the entry stays as it was" {
+  play(() => {
+    (plant, sue) = shared_line()
+    sue.send(Server.machines.move(plant.filler, none))
+    log = sue.send(Server.corrections.of_line(plant.line))
+    sue.send(Server.machines.remove(plant.rinser))
+    expect sue.send(Server.machines.set_up(plant.line)).machines.size == 3
+    expect sue.send(Server.corrections.of_line(plant.line)) == log
+  })
+}
+
+test "a machine keeps its entry if it's removed just as its only stop is withdrawn" {
+  play(() => {
+    plant = small_plant()
+    plant.bo.send(Server.past_stops.add(plant.capper, on_monday(:fault, "08:40", "08:45")))
+    seen = Seen.of(station(plant.bo, plant.capper).latest[0].stop)
+    simulate(only: [], () => {
+      replies = tasks.map_index(2, i => match i {
+        0 => plant.bo.post_call(Server.past_stops.withdraw(seen))
+        else => plant.admin.post_call(Server.machines.remove(plant.capper))
+      })
+
+      expect plant.admin.send(Server.machines.set_up(plant.line)).machines[2].is_retired
+      entries = copy plant.admin.send(Server.corrections.of_line(plant.line)).corrections
+      expect (replies[0].status(), entries.map(it => it.machine)) is (200, ["Capper"]) | (404, [])
+    })
   })
 }

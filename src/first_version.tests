@@ -8,6 +8,7 @@ import test_tabs { css }
 import server/scenarios { TestClient, anonymous, checkpoint }
 import ./account { mailed_code, signed_in }
 import ./clocks { utc }
+import ./corrections
 import ./main { play_with_files }
 import ./lines
 import ./reset
@@ -49,5 +50,16 @@ test "what the first version saved opens with the same board and corrections" {
     tab.visit("/lines/{id_of_line(admin, "Cans")}/corrections")
     expect tab.texts(css("tbody tr"))
       == ["Sat, Jan 9, 10:14 Admin A removed machine Fault · Fri, Jan 8, 08:00–08:05 Withdrawn"]
+  })
+}
+
+test "a line that has an entry but no machines can't be deleted" {
+  play_on_old_data(admin => {
+    cans = id_of_line(admin, "Cans")
+    tab = admin.open_tab("/lines/{cans}/set-up")
+    tab.click("Delete this line")
+    tab.click("Delete")
+    expect tab.is_visible("Cans has entries in Corrections, so it can't be deleted.")
+    expect admin.send(Server.corrections.of_line(cans)).corrections.size == 1
   })
 }
