@@ -119,7 +119,7 @@ fn newest_first(db: State, user: User, line_id: Str) -> List<CorrectionKey> {
     }
   }
 
-  db.corrections.all_by(it => it.line).under(line_id).reversed().keys()
+  db.corrections.all_by(it => it.made).under(line_id).reversed().keys()
 }
 
 spec fn is_listed_as(

@@ -416,8 +416,8 @@ fn Run.compare_machines_now(self) {
 
 fn Run.compare_corrections(self, client: TestClient, expected: [model.Correction]) {
   shown = copy client.send(Server.corrections.of_line(@plant.line)).corrections
-  expect shown.map(it => (it.person, Int(it.at), it.change))
-    == expected.map(it => (it.person, it.at, shown_change(it)))
+  expect shown.map(it => (it.person, Int(it.at), it.machine, it.change))
+    == expected.map(it => (it.person, it.at, it.machine, shown_change(it)))
 }
 
 fn shown_change(correction: model.Correction) -> ShownChange {

@@ -121,6 +121,18 @@ pub State is saved_state.Stored {
     is_record_fixed = corrections.all_old_rows(before.corrections, _ => false)
     kept_record = tx.keeps_rule("a correction is never changed", is_record_fixed)
     proved require kept_record
+
+    // This can't be an invariant, since the first version may have deleted some already.
+    is_record_in_reach = machines.all_changes(before.machines, (id, _, _) => {
+      machines.has(id) or corrections.count_by(it => it.machine, id) == 0
+    })
+      and lines.all_changes(before.lines, (id, _, _) => {
+        lines.has(id) or corrections.count_by(it => it.line, id) == 0
+      })
+
+    kept_in_reach =
+      tx.keeps_rule("a machine or a line that has corrections isn't deleted", is_record_in_reach)
+    proved require kept_in_reach
   }
 
   // These are also tested on the rows that a new release starts with.

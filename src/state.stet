@@ -77,12 +77,19 @@ pub type CorrectionKey = (Text, Int)
 // Its owner is whoever made it.
 pub type OwnedCorrection = Private<Correction>
 
-pub data CorrectionIndexes { line: store.Index<(Text, Moment)> }
+// `made` has a line's id and the time of each of its entries.
+pub data CorrectionIndexes {
+  line: store.Index<Text>,
+  machine: store.Index<Text>,
+  made: store.Index<(Text, Moment)>,
+}
 
 pub CorrectionIndexes is store.Indexes<CorrectionKey, OwnedCorrection> {
   fn add_keys(edit self, _key: CorrectionKey, stored: OwnedCorrection) {
     correction = copy stored.read_for_index(@line)
-    @line.add((correction.line_id, correction.at))
+    @line.add(correction.line_id)
+    @machine.add(correction.machine_id)
+    @made.add((correction.line_id, correction.at))
   }
 }
 

@@ -40,6 +40,12 @@ fn sample_state() -> State {
   sample
 }
 
+fn uncorrected() -> State {
+  var sample = sample_state()
+  sample.corrections.remove(("jam", 0))
+  sample
+}
+
 // Returns the rule that stops `user_id` from making this edit. Sue is the only supervisor.
 fn broken_rule(
   user_id: Str,
@@ -71,7 +77,7 @@ test "only a supervisor can set up a line" {
 
 test "every machine is on a line" {
   rule = "every machine is on a line"
-  expect broken_rule("sue", db => db.lines.remove("glass")) == rule
+  expect broken_rule("sue", before: uncorrected(), db => db.lines.remove("glass")) == rule
   astray = Machine { ..a_filler(), line_id: "cans" }
   expect broken_rule("sue", db => db.machines.put("seamer", astray)) == rule
 }
@@ -135,7 +141,7 @@ test "no stop is reported ahead of time" {
 
 test "a machine that has stops isn't deleted" {
   expect broken_rule("sue", db => db.machines.remove("capper")) is none
-  expect broken_rule("sue", db => db.machines.remove("filler"))
+  expect broken_rule("sue", before: uncorrected(), db => db.machines.remove("filler"))
     == "a machine that has stops isn't deleted"
 }
 
@@ -226,4 +232,26 @@ test "a correction says who changed what, when and on which line" {
 test "a correction is never changed" {
   expect broken_rule(each("ann", "sue"), db => db.corrections.remove(("jam", 0)))
     == "a correction is never changed"
+}
+
+test "a machine or a line that has corrections isn't deleted" {
+  rule = "a machine or a line that has corrections isn't deleted"
+  var before = sample_state()
+  withdrawal = withdrawal_of(a_fault(10, 20, machine_id: "capper"))
+  before.corrections.insert(("leak", 0), Private("bo", Correction {
+    ..withdrawal,
+    machine_id: "capper",
+  }))
+
+  expect broken_rule("sue", before: before, db => db.machines.remove("capper")) == rule
+
+  // The first version could leave a line with a correction and no machine.
+  expect broken_rule("sue", before: before, db => db.lines.remove("kegs")) is none
+  before.corrections.insert(("dent", 0), Private("bo", Correction {
+    ..withdrawal,
+    line_id: "kegs",
+    machine_id: "washer",
+  }))
+
+  expect broken_rule("sue", before: before, db => db.lines.remove("kegs")) == rule
 }
