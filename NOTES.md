@@ -2,7 +2,6 @@
 
 ## Open questions about the spec
 - **Should a note say who wrote it?** Here a first note leaves no correction, so a colleague's is shown under the name of whoever reported the stop.
-- **Should a machine or a line that has corrections be kept?** Here a machine whose stops were all withdrawn can be deleted, and its corrections then say "A removed machine". Once its line is deleted too, nobody can open them. Such a machine could be retired instead.
 - **Should pressing the old reason again, within the minute, carry the stop on?** Here it begins a new one. So a wrong press during a fault loses no minutes, but makes it count as two faults.
 
 ## Rules that always hold
@@ -23,7 +22,8 @@
 - Adding a stop that begins before its line's present shift leaves an entry among the corrections, marked as added late. Adding one that begins in the present shift leaves none.
 - Moving a machine that has stops to a different place leaves an entry, with the line's order before and after, by the names that the machines had then. Moving one that has no stops leaves none.
 - An entry says who made the change and when, the machine, and how things stood before and after. It's filed under the machine's own line, and is never changed. There's none for a change that wasn't made.
-- A machine that has stops is never deleted, and nor is a line that has machines. A machine never changes lines.
+- An entry is never lost, and a supervisor can always open its line's Corrections.
+- A machine that has stops or an entry of its own is never deleted, and nor is a line that has machines or entries. A machine never changes lines.
 
 ### Charging
 - A minute with no bottles coming is charged to the nearest machine upstream that has a fault in that minute.
@@ -46,6 +46,6 @@
 - The ranking goes by the waiting minutes that were charged to a machine. Its own minutes in fault are shown beside those, and only break a tie in the order. Machines that caused equally much waiting share a place.
 - Moving a machine is taken to correct the list, so past stops are traced by the new order too. If a line is physically rebuilt, add it as a new line.
 - A move's two orders include retired machines, as Set-up does. Beside them, the Machine column has the machine's present name, as it does for every entry.
-- Removing a machine that has stops retires it. It loses its operators, keeps its minutes, and has a lane only in periods where it has stops. A machine can't be removed while it's reported as stopped.
+- Removing a machine that has stops, or an entry of its own in Corrections, retires it. Being named in another machine's move doesn't count. A retired machine loses its operators, keeps its minutes, and has a lane only in periods where it has stops. A machine can't be removed while it's reported as stopped.
 - Two lines can't share a name, and nor can two machines on a line, whatever their capitals. People's names needn't be unique.
 - A line's Corrections show the latest 1,000.

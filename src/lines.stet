@@ -64,6 +64,10 @@ export mutation update(staff: Staff, edit db: State, id: Text, change: Edit<Sett
 
 export mutation delete(staff: Staff, edit db: State, id: Text) {
   line = access.line_to_set_up(db, staff, id)
+  if db.corrections.count_by(it => it.line, id) > 0 {
+    fail calls.invalid("{line.name} has entries in Corrections, so it can't be deleted.")
+  }
+
   if db.machines.count_by(it => it.line, id) > 0 {
     fail calls.invalid("{line.name} still has machines, so it can't be deleted.")
   }

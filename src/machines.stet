@@ -70,7 +70,8 @@ export mutation move(staff: Staff, edit db: State, edit tx: Tx, id: Text, before
   corrections.record_move(edit db, tx, id, machine, old_names)
 }
 
-// A machine that has stops is retired instead, so that the minutes charged to it stay with it.
+// A machine that has stops is retired instead, so that the minutes charged to it stay with it. So
+// is one that has entries in Corrections, which would lose its name.
 export mutation remove(staff: Staff, edit db: State, id: Text) {
   machine = access.machine_to_set_up(db, staff, id)
   if db.open_stop(id) is not none {
@@ -79,10 +80,10 @@ export mutation remove(staff: Staff, edit db: State, id: Text) {
     )
   }
 
-  if not db.has_stops(id) {
-    db.machines.remove(id)
-  } else {
+  if db.has_stops(id) or db.corrections.count_by(it => it.machine, id) > 0 {
     db.machines.put(id, Machine { ..machine, operators: [], is_retired: true })
+  } else {
+    db.machines.remove(id)
   }
 }
 

@@ -116,7 +116,8 @@ pub fn Model.move(edit self, place: Int, before: Int?) -> Bool {
 
 pub fn Model.remove(edit self, place: Int) -> Bool {
   if @machines[place].stop_at(@now) is not none { return false }
-  if @machines[place].stops.is_empty() {
+  name = copy @machines[place].name
+  if @machines[place].stops.is_empty() and not @corrections.any(it => it.machine == name) {
     _ = @machines.remove(place)
   } else {
     @machines[place].is_retired = true

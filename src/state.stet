@@ -26,7 +26,8 @@ pub type ShiftCount = Int where 1 <= it <= 4, "A day has from 1 to 4 shifts."
 pub data Line { name: Name, zone: Text, day_start: time.TimeOfDay, shifts: ShiftCount }
 
 // Bottles flow toward a higher `position`. `operators` has the ids of those who report for it.
-// A retired machine has been taken off the line, but keeps its place for its past stops.
+// A retired machine has been taken off the line, but keeps its place for its past stops and
+// corrections.
 pub data Machine {
   line_id: Text,
   name: Name,

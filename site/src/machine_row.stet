@@ -13,7 +13,7 @@ pub view MachineRow(machine: SetUpMachine, everyone: [Person]) {
   <div class="machine" class.muted={machine.is_retired}>
     <strong>{machine.name}</strong>
     if machine.is_retired {
-      <p>"Retired, and kept for its past stops"</p>
+      <p>"Retired, and kept for its past stops and corrections"</p>
     } else {
       <OperatorPicker machine={machine} everyone={everyone}/>
     }
@@ -53,7 +53,7 @@ pub view MachineRow(machine: SetUpMachine, everyone: [Person]) {
 }
 
 fn remove(machine: SetUpMachine) {
-  detail = "If it has stops, it's retired instead, and they stay on the board."
+  detail = "If it has stops or entries in Corrections, it's retired instead, and they're kept."
   if await dialog.confirm(
     "Remove {machine.name}?",
     detail: detail,
