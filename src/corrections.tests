@@ -46,12 +46,30 @@ test "ending a stop or giving it a first note is no correction, but rewording th
     wait(2m)
     press(plant.ann, plant.filler, none)
     for corrections, note in ["Valve 7", "Valve 9"] {
-      stop = copy station(plant.ann, plant.filler).latest[0].stop
-      noting = Edit.of(stop.report, Report { ..stop.report, note })
-      _ = plant.ann.send(Server.past_stops.correct(stop.id, noting))
+      give_note(plant.ann, plant.filler, note)
       expect plant.admin.send(Server.corrections.of_line(plant.line)).corrections.size
         == corrections
     }
+  })
+}
+
+fn give_note(operator: TestClient, machine_id: Str, note: Note) {
+  stop = copy station(operator, machine_id).latest[0].stop
+  noting = Edit.of(stop.report, Report { ..stop.report, note })
+  _ = operator.send(Server.past_stops.correct(stop.id, noting))
+}
+
+test "a colleague's first note is a correction, and the reporter's own isn't" with test_tabs {
+  play(() => {
+    (plant, sue) = shared_line()
+    give_note(plant.bo, plant.filler, "I left the guard open")
+    give_note(plant.ann, plant.packer, "Nothing on the belt")
+    fault = "Fault · Mon, Mar 1, 09:00–09:20"
+    expect rows_for(sue, plant)
+      == ["Mon, Mar 1, 09:30 bo Filler {fault} {fault} “I left the guard open”"]
+    filler = copy sue.send(Server.board.traced(plant.line, :shift, none)).findings.lanes[1]
+    expect filler.stops.map(it => (it.entry.reporter, it.entry.note))
+      == [("ann", "I left the guard open")]
   })
 }
 
