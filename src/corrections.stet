@@ -13,7 +13,7 @@ import ./tracing { Reason }
 
 // Call this before changing a stop. `became` is none if it's being withdrawn.
 pub fn record(edit db: State, tx: Tx, stop_id: Str, was: Stop, became: Stop?) {
-  if was.needs_correction(became, minute_of(tx.now)) {
+  if was.needs_correction(became, tx.user_id, minute_of(tx.now)) {
     file(edit db, tx, stop_id, was.machine_id, :corrected(was, became))
   }
 }

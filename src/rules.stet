@@ -75,7 +75,7 @@ pub State is saved_state.Stored {
 
     is_on_record = stops.all_changes(before.stops, (id, previous, became) => {
       was = previous else return true
-      if not was.needs_correction(became, now) { return true }
+      if not was.needs_correction(became, tx.user_id, now) { return true }
       has_new_correction(before, after, id)
     })
 

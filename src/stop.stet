@@ -55,7 +55,7 @@ pub fn Stop.minutes(self, now: Minute) -> Int { (@end else max(now, @start)) - @
 
 // Whether changing it to `became`, or withdrawing it, has to be put on record. It needn't be if
 // that only ends it now or gives it its first note, or takes back a stop from this very minute.
-pub fn Stop.needs_correction(self, became: Stop?, now: Minute) -> Bool {
+pub fn Stop.needs_correction(self, became: Stop?, user_id: Str, now: Minute) -> Bool {
   // No minute that has already passed changes hands without a record.
   claim if not result {
     every minute in 0..now {
@@ -71,8 +71,10 @@ pub fn Stop.needs_correction(self, became: Stop?, now: Minute) -> Bool {
   // Nor does a stop vanish if it ever had a minute, even if the clock has been set back since.
   claim if not result and became is none { @end is none and @covers(now) and @minutes(now) == 0 }
 
-  // Nor is a note reworded or taken off.
-  claim if not result and became is some(stop) { @note.is_empty() or stop.note == @note }
+  // Nor is a note reworded or taken off, or someone else's words put under the reporter's name.
+  claim if not result and became is some(stop) and stop.note != @note {
+    @note.is_empty() and user_id == stop.reported_by
+  }
 
   stop = became else return @start != now or @end is not none
   if stop.start != @start { return true }
