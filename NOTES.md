@@ -1,7 +1,6 @@
 # Notes
 
 ## Open questions about the spec
-- **Should a note say who wrote it?** Here a first note leaves no correction, so a colleague's is shown under the name of whoever reported the stop.
 - **Should pressing the old reason again, within the minute, carry the stop on?** Here it begins a new one. So a wrong press during a fault loses no minutes, but makes it count as two faults.
 
 ## Rules that always hold
@@ -17,7 +16,7 @@
 - A machine's stops never overlap. One may begin in the minute that another ends.
 - A stop ends after it begins, and is never reported ahead of time.
 - A stop is saved in the name of whoever reported it, and stays in that name when a colleague corrects it.
-- Nobody changes or withdraws a stop unnoticed. Apart from ending it now, giving it a first note, or taking it back in the minute that it began, each change leaves a correction.
+- Nobody changes or withdraws a stop unnoticed. Apart from ending it now, its reporter's giving it a first note, or taking it back in the minute that it began, each change leaves a correction. So a first note from anyone else leaves one.
 - Who is charged for a minute of a finished shift never changes without an entry in Corrections.
 - Adding a stop that begins before its line's present shift leaves an entry among the corrections, marked as added late. Adding one that begins in the present shift leaves none.
 - Moving a machine that has stops to a different place leaves an entry, with the line's order before and after, by the names that the machines had then. Moving one that has no stops leaves none.

@@ -76,7 +76,7 @@ pub fn Model.correct(edit self, person: Str, place: Int, was: Stop, became: Stop
   }
 
   @machines[place].stops = stops
-  if not @is_harmless(was, became) { @record(person, place, :corrected(was, became)) }
+  if not @is_harmless(person, was, became) { @record(person, place, :corrected(was, became)) }
   true
 }
 
@@ -94,11 +94,11 @@ fn Model.fits(self, stop: Stop, others: [Stop]) -> Bool {
   true
 }
 
-fn Model.is_harmless(self, was: Stop, became: Stop?) -> Bool {
+fn Model.is_harmless(self, person: Str, was: Stop, became: Stop?) -> Bool {
   stop = became else return was.start == @now
   (stop.reason, stop.start) == (was.reason, was.start)
     and (stop.end == was.end or (was.end is none and stop.end == @now))
-    and (stop.note == was.note or was.note == "")
+    and (stop.note == was.note or (was.note == "" and person == was.reporter))
 }
 
 // Puts a machine before another, or else last.

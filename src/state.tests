@@ -112,7 +112,11 @@ test "a stop stays in the name of whoever reported it" {
   })) == rule
 
   noted = Stop { ..a_fault(10, 20), note: "Valve 7" }
-  expect broken_rule("cy", db => db.stops.put("jam", noted)) is none
+  expect broken_rule("cy", db => {
+    db.stops.put("jam", noted)
+    db.corrections.insert(("jam", 1), Private("cy", entry_for(:corrected(a_fault(10, 20), noted))))
+  }) is none
+
   expect broken_rule("cy", db => db.stops.put("jam", Stop { ..noted, reported_by: "cy" })) == rule
 }
 
@@ -155,6 +159,9 @@ test "no stop is changed or withdrawn unnoticed" {
   changed = each(a_fault(11, 20), a_fault(10, 100), Stop { ..a_fault(10, 20), reason: :no_room })
   expect broken_rule("ann", db => db.stops.put("jam", changed)) == rule
   expect broken_rule("ann", db => db.stops.remove("jam")) == rule
+  noted = Stop { ..a_fault(10, 20), note: "Valve 7" }
+  expect broken_rule("cy", db => db.stops.put("jam", noted)) == rule
+  expect broken_rule("ann", db => db.stops.put("jam", noted)) is none
   expect broken_rule("ann", db => withdraw_jam(edit db, "ann", withdrawal_of(a_fault(10, 20))))
     is none
 }

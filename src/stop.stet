@@ -53,8 +53,9 @@ pub fn Stop.is_ahead_of(self, now: Minute) -> Bool {
 // How long it lasted, or has lasted so far.
 pub fn Stop.minutes(self, now: Minute) -> Int { (@end else max(now, @start)) - @start }
 
-// Whether changing it to `became`, or withdrawing it, has to be put on record. It needn't be if
-// that only ends it now or gives it its first note, or takes back a stop from this very minute.
+// Whether this user's changing it to `became`, or withdrawing it, has to be put on record. It
+// needn't be if that only ends it now, gives it its reporter's own first note, or takes back a stop
+// from this very minute.
 pub fn Stop.needs_correction(self, became: Stop?, user_id: Str, now: Minute) -> Bool {
   // No minute that has already passed changes hands without a record.
   claim if not result {
@@ -79,6 +80,6 @@ pub fn Stop.needs_correction(self, became: Stop?, user_id: Str, now: Minute) -> 
   stop = became else return @start != now or @end is not none
   if stop.start != @start { return true }
   end = if @end is none and stop.end == now { stop.end } else { @end }
-  note = if @note.is_empty() { stop.note } else { @note }
+  note = if @note.is_empty() and user_id == @reported_by { stop.note } else { @note }
   stop != Stop { ..self, end, note }
 }
