@@ -1,8 +1,12 @@
+import calls { Edit }
 import tasks
 import server/scenarios { anonymous, kill, move_clock, start, wait }
+import ./board
+import ./corrections
 import ./main { play }
-import ./plant { press, small_plant, station }
+import ./plant { Plant, on_monday, press, shared_line, small_plant, station, wait_until }
 import ./machines
+import ./past_stops { Report }
 import ./stations
 
 with scenarios
@@ -102,5 +106,99 @@ test "a machine that has stops is retired and not deleted, once it's running" {
     expect plant.admin.send(assigning) fails e and e.message.contains("has been retired")
     plant.admin.send(Server.machines.bring_back(plant.filler))
     plant.admin.send(assigning)
+  })
+}
+
+// ## Carrying a stop on
+
+// Ann presses Fault on the rinser at 10:00, and it's now 10:10.
+fn rinser_in_fault() -> Plant {
+  (plant, _) = shared_line()
+  wait_until("10:00")
+  press(plant.ann, plant.rinser, :fault)
+  wait_until("10:10")
+  plant
+}
+
+// Each has its reporter, and the earliest is first.
+fn rinser_stops(plant: Plant) -> List<(Report, Text)> {
+  lane = copy plant.admin.send(Server.board.traced(plant.line, :shift, none)).findings.lanes[0]
+  lane.stops.map(
+    it => (plant.ann.send(Server.past_stops.one(it.entry.id)).report, it.entry.reporter)
+  )
+}
+
+fn rinser_faults_and_minutes(plant: Plant) -> (Int, Int) {
+  found = copy plant.admin.send(Server.board.traced(plant.line, :shift, none)).findings
+  rank = found.ranking.first_where(it => it.name == "Rinser") else panic("it isn't ranked")
+  (rank.faults, rank.in_fault)
+}
+
+fn entry_count(plant: Plant) -> Int {
+  plant.admin.send(Server.corrections.of_line(plant.line)).corrections.size
+}
+
+test "a wrong press that's put right within the minute leaves one fault, and no correction" {
+  play(() => {
+    plant = rinser_in_fault()
+    press(plant.bo, plant.rinser, each(some(Reason.no_room), none))
+    wait(50s)
+    press(plant.bo, plant.rinser, :fault)
+    wait_until("10:15")
+    press(plant.bo, plant.rinser, none)
+    expect rinser_stops(plant) == [(on_monday(:fault, "10:00", "10:15"), "ann")]
+    expect rinser_faults_and_minutes(plant) == (1, 15) and entry_count(plant) == 0
+  })
+}
+
+test "a wrong press that's put right in the next minute leaves two faults" {
+  play(() => {
+    plant = rinser_in_fault()
+    press(plant.bo, plant.rinser, :no_room)
+    wait_until("10:11")
+    press(plant.bo, plant.rinser, :fault)
+    wait_until("10:15")
+    press(plant.bo, plant.rinser, none)
+    expect rinser_stops(plant) == [
+      (on_monday(:fault, "10:00", "10:10"), "ann"),
+      (on_monday(:no_room, "10:10", "10:11"), "bo"),
+      (on_monday(:fault, "10:11", "10:15"), "bo"),
+    ]
+    expect rinser_faults_and_minutes(plant) == (2, 14)
+  })
+}
+
+test "a stop that's typed in isn't joined to the one that has just ended" {
+  play(() => {
+    plant = rinser_in_fault()
+    press(plant.bo, plant.rinser, none)
+    typed = Report { ..on_monday(:fault, "10:10", "10:10"), end: none }
+    plant.bo.send(Server.past_stops.add(plant.rinser, typed))
+    expect rinser_stops(plant) == [(on_monday(:fault, "10:00", "10:10"), "ann"), (typed, "bo")]
+  })
+}
+
+test "clearing a stop's end on its form is a correction, even in the minute that it ended" {
+  play(() => {
+    plant = rinser_in_fault()
+    press(plant.ann, plant.rinser, none)
+    stop = copy station(plant.ann, plant.rinser).latest[0].stop
+    reopening = Edit.of(stop.report, Report { ..stop.report, end: none })
+    _ = plant.ann.send(Server.past_stops.correct(stop.id, reopening))
+    expect entry_count(plant) == 1
+  })
+}
+
+test "two operators who put a wrong press right at once carry the stop on, and add none" {
+  play(() => {
+    plant = rinser_in_fault()
+    press(plant.bo, plant.rinser, :no_room)
+    pressing = Server.reporting.set_status(Seen.of(station(plant.bo, plant.rinser).status), :fault)
+    simulate(only: [], () => {
+      operators = [copy plant.ann, copy plant.bo]
+      expect tasks.map_index(2, i => operators[i].post_call(pressing).status()) == [200, 200]
+      expect station(plant.ann, plant.rinser).latest.map(it => it.stop.report)
+        == [Report { ..on_monday(:fault, "10:00", "10:00"), end: none }]
+    })
   })
 }
