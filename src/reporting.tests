@@ -3,6 +3,7 @@ import tasks
 import server/scenarios { anonymous, kill, move_clock, start, wait }
 import ./board
 import ./corrections
+import ./findings { Entry }
 import ./main { play }
 import ./plant { Plant, on_monday, press, shared_line, small_plant, station, wait_until }
 import ./machines
@@ -165,6 +166,33 @@ test "a wrong press that's put right in the next minute leaves two faults" {
       (on_monday(:fault, "10:11", "10:15"), "bo"),
     ]
     expect rinser_faults_and_minutes(plant) == (2, 14)
+  })
+}
+
+type WrongPresses = List<Reason?> where it.size <= 4
+
+test "of the presses in one minute, only the last makes any difference" (
+  was: Reason,
+  wrong: WrongPresses,
+  meant: Reason?,
+) {
+  play(() => {
+    (plant, _) = shared_line()
+    going_on = Report { ..on_monday(was, "09:21", "09:21"), end: none, note: "Valve 7" }
+    for machine_id in [copy plant.rinser, copy plant.filler] {
+      plant.ann.send(Server.past_stops.add(machine_id, going_on))
+    }
+
+    // The filler is spared the wrong presses. Its earliest stop is the one in `shared_line`.
+    for last in [some(was), meant] {
+      for reason in wrong { press(plant.bo, plant.rinser, reason) }
+      for machine_id in [copy plant.rinser, copy plant.filler] { press(plant.bo, machine_id, last) }
+      lanes = copy plant.bo.send(Server.board.traced(plant.line, :shift, none)).findings.lanes
+      expect lanes[0].stops.map(it => Entry { ..it.entry, id: "" })
+        == lanes[1].stops[1..].map(it => Entry { ..it.entry, id: "" })
+    }
+
+    expect entry_count(plant) == 0
   })
 }
 
