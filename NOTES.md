@@ -1,7 +1,6 @@
 # Notes
 
 ## Open questions about the spec
-- **Should pressing the old reason again, within the minute, carry the stop on?** Here it begins a new one. So a wrong press during a fault loses no minutes, but makes it count as two faults.
 
 ## Rules that always hold
 ### Who may see and do what
@@ -14,9 +13,10 @@
 ### Stops and corrections
 - Nobody adds, changes or removes a stop of a machine that isn't assigned to them.
 - A machine's stops never overlap. One may begin in the minute that another ends.
+- Carrying a stop on changes no minute that has passed.
 - A stop ends after it begins, and is never reported ahead of time.
 - A stop is saved in the name of whoever reported it, and stays in that name when a colleague corrects it.
-- Nobody changes or withdraws a stop unnoticed. Apart from ending it now, its reporter's giving it a first note, or taking it back in the minute that it began, each change leaves a correction. So a first note from anyone else leaves one.
+- Nobody changes or withdraws a stop unnoticed. Apart from ending it now, carrying it on by a press, its reporter's giving it a first note, or taking it back in the minute that it began, each change leaves a correction. So a first note from anyone else leaves one.
 - Who is charged for a minute of a finished shift never changes without an entry in Corrections.
 - Adding a stop that begins before its line's present shift leaves an entry among the corrections, marked as added late. Adding one that begins in the present shift leaves none.
 - Moving a machine that has stops to a different place leaves an entry, with the line's order before and after, by the names that the machines had then. Moving one that has no stops leaves none.
@@ -37,6 +37,7 @@
 - A stop that's going on counts up to the last whole minute, and goes on until someone ends it, even past the end of a shift.
 - If the server's clock is set back to before a stop began, no press ends that stop until the clock has caught up. It can still be corrected or withdrawn, which leaves a correction.
 - Pressing another reason ends the stop and begins a new one. To change the reason for a whole stop, edit it.
+- Pressing a reason in the minute that the machine's last stop ended, where that stop had the same reason, carries it on, with its start, note and reporter. That's so however that stop was reported or ended. But typing a stop in never joins it to another, and clearing a stop's end on its form is a correction.
 - A start that's typed in can't be over 31 days ago. An older stop can still be withdrawn, or corrected in other ways.
 - Each line has a time zone, and everyone sees and types its times by that. Its day begins with its first shift, and has from one to four equal shifts. Its week begins with Monday's first shift.
 - No minute is in two hours, shifts, days or weeks. An hour begins when the line's clocks show a whole one, so it has 90 minutes on a night when they change by half an hour.

@@ -113,6 +113,21 @@ test "the blame follows a correction, a withdrawal, a move and a retirement" {
   })
 }
 
+test "a stop that was ended on its form is carried on, as the model says" {
+  play(() => {
+    run = played([
+      :end_latest_now(:ann, 2, none),
+      :press(:ann, 2, :no_bottles),
+      :restart,
+      :press(:ann, 2, :fault),
+      :wait_a_minute,
+    ])
+
+    expect run.model.machines[2].stops.map(it => (it.start, it.end, it.reporter))
+      == [(on_monday("08:40"), none, "bo")]
+  })
+}
+
 fn summary(run: Run, hour: Str) -> Text {
   found =
     copy run.plant.admin.send(Server.board.traced(run.plant.line, :hour, on_monday(hour))).findings

@@ -160,6 +160,15 @@ pub fn State.open_stop(self, machine_id: Str) -> (Text, Stop)? {
   @stops.all_with_key(it => it.ending, (machine_id, never_ends)).to_list().pop()
 }
 
+// A machine's stop that ended at this minute, with its id.
+pub fn State.stop_ended_at(self, machine_id: Str, minute: Minute) -> (Text, Stop)? {
+  claim if result is some((id, stop)) {
+    @stops.row(id) == stop and stop.machine_id == machine_id and stop.end == minute
+  }
+
+  @stops.all_with_key(it => it.ending, (machine_id, minute)).to_list().pop()
+}
+
 // Returns another stop of the same machine that shares a minute with this one, if there's any.
 pub fn State.clash(self, id: Str, stop: Stop) -> Stop? {
   claim (result is none) == every other_id: Text {

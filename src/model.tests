@@ -49,8 +49,10 @@ pub fn Model.press(edit self, person: Str, place: Int, reason: Reason?) -> Bool 
 
   machine.stops.retain(stop => stop.start < now)
   for edit stop in machine.stops { stop.end = stop.end else now }
-  if reason is some(why) {
-    machine.stops.push(Stop { reason: why, start: now, end: none, reporter: person })
+  why = reason else return true
+  match machine.stops.find_where(stop => stop.end == now and stop.reason == why) {
+    some(last) => machine.stops[last].end = none
+    none => machine.stops.push(Stop { reason: why, start: now, end: none, reporter: person })
   }
 
   true

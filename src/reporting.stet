@@ -40,11 +40,16 @@ export mutation set_status(
   next_id = tx.new_id()
   if db.stops.has(next_id) { panic("the new id is in use") }
   if status.stop_id is some(id) { end_stop(edit db, id, machine_id, now) }
-  if reason is some(why) {
-    stop = Stop { machine_id, reason: why, start: now, end: none, reported_by: user.id }
-    check_fits(db, next_id, stop, now)
-    db.stops.insert(next_id, stop)
+  why = reason else return
+
+  // A stop that a wrong press has just ended is carried on, so that it doesn't count as two.
+  (id, stop) = match db.stop_ended_at(machine_id, now) {
+    some((last_id, last)) if last.reason == why => (last_id, Stop { ..last, end: none })
+    else => (next_id, Stop { machine_id, reason: why, start: now, end: none, reported_by: user.id })
   }
+
+  check_fits(db, id, stop, now)
+  db.stops.put(id, stop)
 }
 
 // A stop that ends in the minute that it began has no minutes to charge, so it isn't kept. That

@@ -75,8 +75,9 @@ pub State is saved_state.Stored {
 
     is_on_record = stops.all_changes(before.stops, (id, previous, became) => {
       was = previous else return true
-      if not was.needs_correction(became, tx.user_id, now) { return true }
-      has_new_correction(before, after, id)
+      not was.needs_correction(became, tx.user_id, now)
+        or was.is_carried_on_as(became, now)
+        or has_new_correction(before, after, id)
     })
 
     kept_on_record = tx.keeps_rule("no stop is changed or withdrawn unnoticed", is_on_record)

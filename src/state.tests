@@ -217,6 +217,14 @@ test "no machine that has stops is moved unnoticed, and its entry has the true o
   expect move_filler(untruth) == "a correction says who changed what, when and on which line"
 }
 
+test "a stop can be carried on with no correction only in the minute that it ended" {
+  rule = "no stop is changed or withdrawn unnoticed"
+  expect broken_rule("cy", now: 20, db => db.stops.put("jam", a_fault(10, none))) is none
+  expect broken_rule("cy", now: 21, db => db.stops.put("jam", a_fault(10, none))) == rule
+  changed = each(a_fault(9, none), Stop { ..a_fault(10, none), reason: :no_room })
+  expect broken_rule("cy", now: 20, db => db.stops.put("jam", changed)) == rule
+}
+
 test "a correction says who changed what, when and on which line" {
   rule = "a correction says who changed what, when and on which line"
   truth = withdrawal_of(a_fault(10, 20))

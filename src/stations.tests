@@ -47,6 +47,17 @@ test "a press of the wrong button is taken back, and says so" {
   })
 }
 
+test "a wrong press during a fault is put right by pressing Fault again" {
+  play(() => {
+    tab = small_plant().ann.open_tab("/")
+    tab.click("Filler: Fault")
+    wait(10m)
+    for button in ["Filler: No room", "Filler: Fault"] { tab.click(button) }
+    expect status_on(tab, "Filler")[0] == "Fault for 10 min"
+    expect tab.texts(css(".when")) == ["09:00–now · 10 min"]
+  })
+}
+
 test "a press is saved once, whatever the network does" {
   play(() => {
     plant = small_plant()

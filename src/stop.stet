@@ -83,3 +83,16 @@ pub fn Stop.needs_correction(self, became: Stop?, user_id: Str, now: Minute) -> 
   note = if @note.is_empty() and user_id == @reported_by { stop.note } else { @note }
   stop != Stop { ..self, end, note }
 }
+
+// Whether it ended in this very minute, and `became` is the same stop going on again.
+pub fn Stop.is_carried_on_as(self, became: Stop?, now: Minute) -> Bool {
+  // That changes no minute that has passed, and nothing that was said about the stop.
+  claim if result {
+    became is some(stop)
+      and (stop.machine_id, stop.reason, stop.start, stop.note, stop.reported_by)
+        == (@machine_id, @reason, @start, @note, @reported_by)
+      and every minute in 0..now { stop.covers(minute) == @covers(minute) }
+  }
+
+  @end == now and became == Stop { ..self, end: none }
+}
