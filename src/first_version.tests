@@ -63,3 +63,16 @@ test "a line that has an entry but no machines can't be deleted" {
     expect admin.send(Server.corrections.of_line(cans)).corrections.size == 1
   })
 }
+
+test "a machine that's already called Unexplained is told apart in the table and its download" {
+  play_on_old_data(admin => {
+    tab = admin.open_tab(friday_morning(admin))
+    expect tab.texts(css("tbody tr"))[0]
+      == "07:01–07:15 Packer No bottles 14 Unexplained (machine) 11 min, unexplained 3 min Admin"
+    tab.click("Download")
+    expect tab.downloads()[0].text().replace("\"", "").lines()[2..] == [
+      "Packer,No bottles,2027-01-08 07:01,2027-01-08 07:12,11,Unexplained (machine),,Admin",
+      "Packer,No bottles,2027-01-08 07:12,2027-01-08 07:15,3,Unexplained,,Admin",
+    ]
+  })
+}

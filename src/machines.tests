@@ -49,6 +49,23 @@ test "two machines on a line can't share a name, though those on two lines can" 
   })
 }
 
+test "no machine can be called unexplained, whatever its capitals" {
+  play(() => {
+    admin = signed_in("admin")
+    (line, ids) = add_line(admin, "Glass", ["Filler", "Capper"])
+    name: Name = each("Unexplained", "UNEXPLAINED", " unexplained ")
+    why =
+      "“Unexplained” is what the board calls waiting with no fault behind it. Choose another name."
+    expect admin.send(Server.machines.add(line, ["Packer", name])) fails e and e.message == why
+    expect admin.send(Server.machines.rename(ids[1], Edit.of("Capper", name))) fails e
+      and e.message == why
+    expect order_of(admin, line) == "Filler, Capper"
+
+    admin.send(Server.machines.add(line, ["Unexplained 2"]))
+    expect order_of(admin, line) == "Filler, Capper, Unexplained 2"
+  })
+}
+
 test "an operator sees a line for as long as they have a machine on it" {
   play(() => {
     (admin, (ann, ann_id)) = (signed_in("admin"), invited("ann"))
