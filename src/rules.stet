@@ -32,6 +32,15 @@ pub State is saved_state.Stored {
     kept_on_line = tx.keeps_rule("a machine never changes lines", is_on_same_line)
     proved require kept_on_line
 
+    // One that the first version let through may keep its name.
+    are_names_clear = machines.all_new_values(
+      before.machines,
+      it => it.name,
+      name => not reads_as_unexplained(name),
+    )
+    kept_clear = tx.keeps_rule("no machine is given the name unexplained", are_names_clear)
+    proved require kept_clear
+
     only_own_machines = stops.all_old_rows(
       before.stops,
       stop => before.is_assigned(tx.user_id, stop.machine_id),

@@ -9,6 +9,7 @@ import server/private_rows { Private }
 import server/saved_state
 import server/store
 import ../share/minutes { Minute, minute_of }
+import ../share/unexplained { reads_as_unexplained }
 import ./periods
 import ./roles { Role }
 import ./stop { Stop, never_ends }

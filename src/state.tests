@@ -89,6 +89,17 @@ test "a machine never changes lines" {
   })) == "a machine never changes lines"
 }
 
+test "no machine is given the name unexplained, though one may keep it" {
+  misnamed = Machine { ..a_filler(), name: "UnExplained" }
+  expect broken_rule("sue", db => db.machines.put(each("filler", "new"), misnamed))
+    == "no machine is given the name unexplained"
+
+  var before = sample_state()
+  before.machines.put("filler", misnamed)
+  unassigned = Machine { ..misnamed, operators: [] }
+  expect broken_rule("sue", before: before, db => db.machines.put("filler", unassigned)) is none
+}
+
 test "operators report only for their own machines" {
   rule = "operators report only for their own machines"
   expect broken_rule("ann", db => db.stops.put("new", a_fault(30, 40))) is none
