@@ -48,4 +48,5 @@
 - A move's two orders include retired machines, as Set-up does. Beside them, the Machine column has the machine's present name, as it does for every entry.
 - Removing a machine that has stops, or an entry of its own in Corrections, retires it. Being named in another machine's move doesn't count. A retired machine loses its operators, keeps its minutes, and has a lane only in periods where it has stops. A machine can't be removed while it's reported as stopped.
 - Two lines can't share a name, and nor can two machines on a line, whatever their capitals. People's names needn't be unique.
+- A machine can't be added or renamed as "unexplained", whatever its capitals. One that already has that name keeps it, and "Charged to" has "(machine)" after it, in the table of stops and its download.
 - A line's Corrections show the latest 1,000.

@@ -1,4 +1,7 @@
 import unicode
 
 // Whether a machine's name could be taken for the board's word for waiting that has no culprit.
-pub fn reads_as_unexplained(name: Str) -> Bool { unicode.name_key(name) == "unexplained" }
+// `unicode.name_key` would do the same, but its tables add 18 KB to the page.
+pub fn reads_as_unexplained(name: Str) -> Bool {
+  unicode.trim(name).lower_ascii() == "unexplained"
+}

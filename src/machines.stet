@@ -1,6 +1,7 @@
 // How a supervisor lists a line's machines in order, and says who reports for each.
 import calls { Edit }
 import server/backend { Staff, Tx }
+import ../share/unexplained { reads_as_unexplained }
 import ./access
 import ./corrections
 import ./lines { Name, Settings }
@@ -41,6 +42,12 @@ export mutation rename(staff: Staff, edit db: State, id: Text, change: Edit<Name
 }
 
 fn check_name_is_free(db: State, line_id: Str, id: Str, name: Str) {
+  if reads_as_unexplained(name) {
+    fail calls.invalid(
+      "“Unexplained” is what the board calls waiting with no fault behind it. Choose another name."
+    )
+  }
+
   for (other_id, other) in db.machines_of(line_id) {
     if other_id != id and lines.is_same_name(other.name, name) {
       fail calls.invalid("This line already has a machine called {other.name}.")

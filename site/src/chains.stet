@@ -1,4 +1,5 @@
 // Follows a board's charges from a wait to its faults, and from a fault to its waits.
+import ../../share/unexplained { reads_as_unexplained }
 import ../../src/findings { Charge, Lane, TracedStop }
 
 // A stop, with the place, the id and the name of its machine.
@@ -42,13 +43,20 @@ pub fn waiting_for(lanes: [Lane], fault: PlacedStop) -> List<(Text, Int)> {
 
 // As in "Rinser 13 min, Filler 5 min", or "unexplained 6 min".
 pub fn describe_charges(lanes: [Lane], stop: TracedStop) -> Text {
-  var totals = Map<Text, Int>()
+  var totals = Map<Size?, Int>()
   for charge in stop.charges {
-    totals.get_or_insert(
-      charge.culprit.map(place => lanes[place].name) else "unexplained",
-      0,
-    ) += charge.to - charge.from
+    totals.get_or_insert(charge.culprit, 0) += charge.to - charge.from
   }
 
-  totals.map((name, minutes) => "{name} {minutes.with_commas()} min").join(", ")
+  parts = totals.map((culprit, minutes) => {
+    name = culprit.map(place => culprit_name(lanes[place])) else "unexplained"
+    "{name} {minutes.with_commas()} min"
+  })
+
+  parts.join(", ")
+}
+
+// No machine can be named "unexplained" now, but an older one may have that name.
+pub fn culprit_name(lane: Lane) -> Text {
+  if reads_as_unexplained(lane.name) { "{lane.name} (machine)" } else { lane.name }
 }

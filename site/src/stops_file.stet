@@ -5,6 +5,7 @@ import csv
 import ../../share/minutes { Minute }
 import ../../src/board { Board }
 import ../../src/findings { TracedStop }
+import ./chains
 import ./reasons
 import ./times
 
@@ -44,7 +45,8 @@ fn parts_of(board: Board, stop: TracedStop) -> List<(Minute, Minute, Text)> {
     (
       charge.from,
       charge.to,
-      charge.culprit.map(place => board.findings.lanes[place].name) else "Unexplained",
+      charge.culprit.map(place => chains.culprit_name(board.findings.lanes[place]))
+        else "Unexplained",
     )
   })
 }
