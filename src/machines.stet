@@ -5,7 +5,7 @@ import ../share/unexplained { reads_as_unexplained }
 import ./access
 import ./corrections
 import ./lines { Name, Settings }
-import ./state { Machine, State }
+import ./state { Machine, Machines, State }
 
 pub data SetUpMachine { key id: Text, name: Name, operators: List<Text>, is_retired: Bool }
 pub data SetUp { settings: Settings, machines: List<SetUpMachine> }
@@ -58,8 +58,41 @@ fn check_name_is_free(db: State, line_id: Str, id: Str, name: Str) {
 // Puts a machine just upstream of the one whose id is `before`, or else last.
 export mutation move(staff: Staff, edit db: State, edit tx: Tx, id: Text, before: Text?) {
   machine = access.machine_to_set_up(db, staff, id)
-  old_order = db.machines_of(machine.line_id).map(row => row.0)
-  var order = old_order.filter(other => other != id)
+  order = order_after_move(db, machine.line_id, id, before)
+  if order == db.machines_of(machine.line_id).map(row => row.0) { return }
+
+  old_names = db.names_in_order(machine.line_id)
+  renumber(edit db.machines, order)
+  prove every one: Text {
+    every other: Text {
+      if one != id and other != id and order.has(one) and order.has(other) {
+        db.is_upstream(one, other) == (old db).is_upstream(one, other)
+      }
+    }
+  }
+
+  corrections.record_move(edit db, tx, id, machine, old_names)
+}
+
+fn order_after_move(db: State, line_id: Str, id: Str, before: Text?) -> List<Text> {
+  claim if succeeds {
+    every other: Text {
+      result.has(other) == (other == id or db.machines.row(other)?.line_id == line_id)
+    }
+  }
+
+  // The other machines keep their order.
+  claim if succeeds {
+    every later in 0..result.size {
+      every earlier in 0..later {
+        result[earlier] == id
+          or result[later] == id
+          or db.is_upstream(result[earlier], result[later])
+      }
+    }
+  }
+
+  var order = db.machines_of(line_id).map(row => row.0).filter(other => other != id)
   place = match before {
     some(next_id) => order.find(next_id)
       else fail calls.invalid("The machine that it was to go before is no longer on this line.")
@@ -67,14 +100,30 @@ export mutation move(staff: Staff, edit db: State, edit tx: Tx, id: Text, before
   }
 
   order.insert(place, id)
-  if order == old_order { return }
+  order
+}
 
-  old_names = db.names_in_order(machine.line_id)
-  for position, moved_id in order {
-    _ = db.machines.update(moved_id, moved => { moved.position = position })
+fn renumber(edit machines: Machines, order: [Text]) {
+  claim every id: Text {
+    is_renumbered(id, (old machines).row(id), machines.row(id), order)
   }
 
-  corrections.record_move(edit db, tx, id, machine, old_names)
+  for position, moved_id in order {
+    invariant every id: Text {
+      is_renumbered(id, (old machines).row(id), machines.row(id), order[..position])
+    }
+
+    _ = machines.update(moved_id, moved => { moved.position = position })
+  }
+}
+
+// A machine that's in `order` has its place there as its position, and nothing else has changed.
+spec fn is_renumbered(id: Str, was: Machine?, became: Machine?, order: [Text]) -> Bool {
+  (some(previous), some(machine)) = (was, became) else return was is none and became is none
+  if not order.has(id) { return identical(machine, previous) }
+  identical(machine, Machine { ..previous, position: machine.position })
+    and 0 <= machine.position < order.size
+    and order[machine.position] == id
 }
 
 // A machine that has stops is retired instead, so that the minutes charged to it stay with it. So

@@ -43,6 +43,8 @@ pub MachineIndexes is store.Indexes<Text, Machine> {
   fn add_keys(edit self, _id: Text, machine: Machine) { @line.add(machine.line_id) }
 }
 
+pub type Machines = store.Table<Text, Machine, store.InMemory, MachineIndexes>
+
 // `ending` has a machine's id and the minute at which each of its stops ends.
 pub data StopIndexes { machine: store.Index<Text>, ending: store.Index<(Text, Int)> }
 
@@ -103,7 +105,7 @@ pub type State {
   // By user id. Show these to others, and not email addresses.
   pub names: store.Table<Text, UserName> = store.Table(),
   pub lines: store.Table<Text, Line> = store.Table(),
-  pub machines: store.Table<Text, Machine, store.InMemory, MachineIndexes> = store.Table(),
+  pub machines: Machines = store.Table(),
   pub stops: store.Table<Text, Stop, store.InMemory, StopIndexes> = store.Table(),
   pub corrections: Corrections = store.Table(),
 }
