@@ -39,6 +39,8 @@ pub fn State.line_of(self, machine_id: Str) -> (Text, Line) {
 }
 
 pub fn State.has_stops(self, machine_id: Str) -> Bool {
+  claim result == any id: Text { @stop_of(machine_id, id) is not none }
+
   @stops.count_by(it => it.machine, machine_id) > 0
 }
 

@@ -26,6 +26,10 @@ export query set_up(staff: Staff, db: State, line_id: Text) -> SetUp {
 export mutation add(staff: Staff, edit db: State, edit tx: Tx, line_id: Text, names: List<Name>) {
   _ = access.line_to_set_up(db, staff, line_id)
   for name in names {
+    invariant every other: Text {
+      if (old db).machines.row(other) is some(machine) { db.machines.row(other) == machine }
+    }
+
     id = tx.new_id()
     check_name_is_free(db, line_id, id, name)
     position = db.machines_of(line_id).last().map(((_, last)) => last.position + 1) else 0
@@ -63,6 +67,8 @@ export mutation move(staff: Staff, edit db: State, edit tx: Tx, id: Text, before
 
   old_names = db.names_in_order(machine.line_id)
   renumber(edit db.machines, order)
+
+  // So if this machine has no stops, no blame moves, and there's nothing to record.
   prove every one: Text {
     every other: Text {
       if one != id and other != id and order.has(one) and order.has(other) {

@@ -143,6 +143,13 @@ pub State is saved_state.Stored {
     kept_in_reach =
       tx.keeps_rule("a machine or a line that has corrections isn't deleted", is_record_in_reach)
     proved require kept_in_reach
+
+    // past_blame.stet goes on from this to who is charged.
+    if not tx.skips_proof {
+      proved require if before.has_every_stops_machine() and has_no_new_entry(before, after) {
+        is_quiet(before, after, now)
+      }
+    }
   }
 
   // These are also tested on the rows that a new release starts with.

@@ -1,6 +1,7 @@
 // What the server saves. Rows are held in memory, and each change is synced to a log on disk before
 // the reply is sent.
 part lookups
+part past_blame
 part rules
 
 import time
@@ -13,6 +14,7 @@ import ../share/unexplained { reads_as_unexplained }
 import ./periods
 import ./roles { Role }
 import ./stop { Stop, never_ends }
+import ./tracing { Reason }
 
 // A form shows the message that follows each `where`.
 pub type UserName = Text
