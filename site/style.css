@@ -19,6 +19,8 @@
 @media (width < 40rem) { .period-bar .end { margin-inline-start: 0 } }
 .set-up { display: grid; grid-template-columns: minmax(0, 1fr); align-items: start; gap: 3rem }
 @media (width >= 60rem) { .set-up { grid-template-columns: minmax(0, 1fr) 21rem } }
+/* A long refusal goes under the field for a new machine, and doesn't squeeze it. */
+.set-up form.row > :first-child { min-width: 14rem }
 .caption { margin: 0 0 0.5rem; color: var(--muted-foreground); font-size: 0.875rem; font-weight: 500 }
 .field-pair { display: grid; grid-template-columns: repeat(auto-fit, minmax(min(13rem, 100%), 1fr)); gap: 1rem }
 .me { display: flex; align-items: center; gap: 0.5rem; color: inherit; text-decoration: none }
