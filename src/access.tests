@@ -49,6 +49,7 @@ test "only a supervisor can tell what an operator's email address is" with scena
 
 // Has an operator call each export about their own machine, and be refused for an overlap too.
 fn use_everything(operator: TestClient, line_id: Str, machine_id: Str) {
+  operator.send(Server.past_stops.add(machine_id, on_monday(:fault, "05:10", "05:20")))  // late
   jam = on_monday(:fault, "08:10", "08:20")
   operator.send(Server.past_stops.add(machine_id, jam))
   expect operator.send(Server.past_stops.add(machine_id, jam)) fails e and e.kind is :invalid

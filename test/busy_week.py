@@ -1,7 +1,7 @@
 #!/usr/bin/env python3
 """Reports a week of some 4,000 stops on twelve machines to the built server, corrects and withdraws
 some, moves one machine and retires another. It then restarts the server, and compares its ranking
-with one that's worked out here."""
+with one that's worked out here, and reads the Corrections that all this has left."""
 
 import http.client
 import json
@@ -132,6 +132,16 @@ def trace(lanes):
     return caused, unexplained
 
 
+def check_corrections(log):
+    """Every stop was added late, so the move and the withdrawals are among the newest 1,000."""
+    changes = [entry["change"] for entry in log["corrections"]]
+    revised = [it["corrected"] for it in changes if "corrected" in it]
+    assert len(changes) == 1000 and log["has_more"]
+    assert [it["moved"][0] for it in changes if "moved" in it] == ["Machine 9"]
+    assert sum(became is None for _, became in revised) == 10 * MACHINES
+    assert sum("added_late" in it for it in changes) == 1000 - 1 - len(revised)
+
+
 def main():
     today = datetime.now(timezone.utc).replace(hour=0, minute=0, second=0, microsecond=0)
     monday, dice = today - timedelta(days=today.weekday() + 14), random.Random(1)
@@ -150,6 +160,7 @@ def main():
             began = time.monotonic()
             board = week_of(admin, line, monday)
             took = time.monotonic() - began
+            check_corrections(admin.call("corrections/of_line", line_id=line))
 
     found, (caused, unexplained) = board["findings"], trace(lanes)
     assert {rank["place"]: rank["caused"] for rank in found["ranking"]} == dict(enumerate(caused))
