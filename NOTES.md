@@ -1,6 +1,9 @@
 # Notes
 
 ## Open questions about the spec
+1. **Should a change to a line's shifts or time zone be on record?** Here it isn't, since it moves no minute's blame. But past shifts are cut afresh by it, and "the present shift" goes by the settings of the moment. So a supervisor can make the present shift begin earlier, and a stop that's then added in that stretch leaves no entry.
+2. **Should Corrections reach past its latest 1,000 entries?** Here older ones stay saved, but no screen shows them. Stops that are added late count toward the 1,000, so a line gets there sooner than it did.
+3. **Should entries be brought back whose machine or line the first version deleted?** Here they stay as they were. Those of a deleted machine say "A removed machine", and nobody can open those of a deleted line.
 
 ## Rules that always hold
 ### Who may see and do what

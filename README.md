@@ -3,7 +3,7 @@
 Bottling operators each report their own machine's stops: a fault, no bottles coming, or no room to send them on. The app draws the stops in parallel lanes, follows each waiting minute up or down the line to a fault at that time, and ranks the machines by the idle minutes that they caused.
 
 - **Operators** get a large button for each reason, and see at once which machine they're waiting for. They can add a stop afterward, and correct or withdraw one.
-- **Supervisors** list a line's machines in order and assign operators. They see every correction, with what the stop was before.
+- **Supervisors** list a line's machines in order and assign operators. In Corrections they see every change to a stop, with what it was before, every stop that was added after its shift, and every move of a machine that has stops.
 - **The board** shows an hour, a shift, a day or a week, keeps up with new reports, and can be downloaded as a spreadsheet.
 
 NOTES.md has the rules, and the questions that the spec leaves open.
@@ -38,10 +38,13 @@ The proofs trust Stet's store and its sign-in. They're about calls that return, 
 - Nobody adds, changes or removes a stop of a machine that isn't assigned to them.
 - A stop is saved in the name of whoever reports it, and stays in that name.
 - No stop is saved that overlaps another of its machine's, or is ahead of the server's clock. So no two saved stops of a machine overlap, which the board's proof rests on. That isn't tested again at a start, so it would have to be checked for rows that came any other way, such as by a migration.
-- Changing or withdrawing a stop in a way that affects a minute that has passed leaves a correction, and so does rewording its note. Whatever the server's clock says, so does withdrawing any stop but one that began in this minute and is still going on. Adding a stop leaves none.
-- A correction has the name of whoever made the change, its time, the stop's line, and what the stop was and became. It's never changed or removed, though nobody can open it once its line is deleted.
+- A change that leaves no entry in Corrections doesn't alter who is charged for any minute that has passed by the server's clock, unless it adds a stop that had begun by that minute. Adding one that begins before its line's present shift leaves an entry, and adding any other isn't marked as late. Finding where that shift begins is only tested.
+- Changing or withdrawing a stop in a way that affects a minute that has passed leaves a correction. So does rewording its note, or a first note from anyone but its reporter. Whatever the server's clock says, so does withdrawing any stop but one that began in this minute and is still going on. A stop that's carried on without a correction keeps every minute that has passed, and its start, note and reporter.
+- Two machines that have stops never change places without an entry for one of them.
+- An entry has the name of whoever made the change, its time, the machine and its line, and what the stop or the line's order was and became. It's never changed or removed.
 - Only a supervisor or an admin changes a line, its machines or their operators, or anyone else's name.
-- A machine never changes lines. One that has stops isn't deleted, and nor is a line that has machines.
+- A machine never changes lines. One that has stops or an entry isn't deleted, and nor is a line that has machines or entries.
+- No machine is given the name "unexplained". Which spellings count as that is only tested.
 
 **Who sees what,** for the exports that there are today:
 - A line's heading, board and Corrections are given to supervisors, admins and its own operators, and are refused to everyone else. The list of lines has just the lines that a person may see.
@@ -54,7 +57,7 @@ The compiler also checks that only one function opens a correction for a reply, 
 
 ## What's checked as it runs
 - That a machine's stops reach the board earliest first, and each only once. The proof can't see that in the store's index, so it's checked on every call, which fails if they don't.
-- The rules for every mutation are also checked before each change is saved.
+- The rules for every mutation are also checked before each change is saved, apart from the one about who is charged, which follows from the others.
 
 ## What's only tested
 - That a good report or change to a line is accepted and saved as it was entered, including when people act at once, a reply is lost or the server crashes. It's proved only that the test for overlaps and future times refuses nothing else.
@@ -62,9 +65,11 @@ The compiler also checks that only one function opens a correction for a reply, 
 - Shifts, time zones, which minutes a typed time stands for, the nights when the clocks change, and the limit of 31 days.
 - That the list of lines shows the present shift's worst machines, and that an operator's screen has all their machines and the latest stops of each.
 - That Corrections has the newest first, and names the right machine.
+- That a move leaves an entry just when the machine has stops and ends up in a different place, and that a press carries a stop on just when it should, with no correction.
+- That what the first version saved opens with the same boards and corrections.
 - Everything on the page, and the rest of accounts and roles.
 
-Generated histories of reports, corrections, withdrawals, moves, retirements and restarts are played on both the server and a plain model. A separate model checks a week of 4,000 stops in the built server.
+Generated histories of reports, corrections, withdrawals, moves, retirements, shift changes and restarts are played on both the server and a plain model. A separate model checks a week of 4,000 stops in the built server.
 
 ## Limits
 - When the clocks go back and show an hour twice, the forms guess which is meant, and the screens write both alike. So a stop from the first such hour that's typed in after the second is put in the second, where its waiting may be unexplained.
@@ -82,5 +87,6 @@ For a hosting service, run `stet release --verify --target x86_64-linux-gnu` and
 - HOST=0.0.0.0 serves other machines, and PORT is 8080 by default. HOSTS lists the names that people call it by, separated by commas, such as notes.example.com or a router's nas.lan or nas.fritz.box. The server refuses any other, apart from an address or a local name such as localhost.
 - STET_BEHIND_PROXY=https says that a proxy in front of it handles TLS. With no proxy, as on a local network, set it to `none`. Passwords and cookies then travel unencrypted.
 - DATA is the folder that it saves in, which has to be on a disk that lasts. After the first start, set DATA_THERE=1, so that it won't start empty if that disk is missing. Back it up with `out/backup --from FOLDER --to NEW_FOLDER`, and never with cp.
+- Back DATA up before you upgrade from the first version, which can't read the corrections that this one saves.
 - ADMIN_EMAIL and ADMIN_PASSWORD add an admin. Use an address that's yours, since its mail can reset the password. If no admin can sign in, a new address adds another.
 - SMTP is the mail relay's HOST:PORT, and SMTP_LOGIN is user:password@HOST if it needs a login. MAIL_FROM is the sender's address, and SITE_URL is where a mail's links lead.
