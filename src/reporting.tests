@@ -176,6 +176,7 @@ test "of the presses in one minute, only the last makes any difference" (
   wrong: WrongPresses,
   meant: Reason?,
 ) {
+  set_time_limit(2m)
   play(() => {
     (plant, _) = shared_line()
     going_on = Report { ..on_monday(was, "09:21", "09:21"), end: none, note: "Valve 7" }
