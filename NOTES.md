@@ -1,15 +1,13 @@
 # Notes
 
 ## Open questions about the spec
-1. **Should a change to a line's shifts or time zone be on record?** Here it isn't, since it moves no minute's blame. But past shifts are cut afresh by it, and "the present shift" goes by the settings of the moment. So a supervisor can make the present shift begin earlier, and a stop that's then added in that stretch leaves no entry.
-2. **Should Corrections reach past its latest 1,000 entries?** Here older ones stay saved, but no screen shows them. Stops that are added late count toward the 1,000, so a line gets there sooner than it did.
-3. **Should entries be brought back whose machine or line the first version deleted?** Here they stay as they were. Those of a deleted machine say "A removed machine", and nobody can open those of a deleted line.
+None.
 
 ## Rules that always hold
 ### Who may see and do what
 - Nobody gets in without an invitation. A visitor sees only the sign-in form and a made-up example.
 - An **operator** sees the lines on which they have a machine, and no others. They report, correct and withdraw the stops of their own machines, including those that a colleague reported.
-- A **supervisor** sees every line. Only they set up a line, list its machines in order and assign operators. They also invite and disable operators. They report only for machines that are assigned to them, and can assign themselves.
+- A **supervisor** sees every line. Only they set up a line, list its machines in order, set their travel times and assign operators. They also invite and disable operators. They report only for machines that are assigned to them, and can assign themselves.
 - An **admin** is a supervisor who also gives out roles.
 - Only supervisors see other people's email addresses, and other people's corrections.
 
@@ -22,18 +20,22 @@
 - Nobody changes or withdraws a stop unnoticed. Apart from ending it now, carrying it on by a press, its reporter's giving it a first note, or taking it back in the minute that it began, each change leaves a correction. So a first note from anyone else leaves one.
 - Who is charged for a minute of a finished shift never changes without an entry in Corrections.
 - Adding a stop that begins before its line's present shift leaves an entry among the corrections, marked as added late. Adding one that begins in the present shift leaves none.
-- Moving a machine that has stops to a different place leaves an entry, with the line's order before and after, by the names that the machines had then. Moving one that has no stops leaves none.
-- An entry says who made the change and when, the machine, and how things stood before and after. It's filed under the machine's own line, and is never changed. There's none for a change that wasn't made.
+- Moving a machine that has stops to a different place leaves an entry, with the line's order before and after, by the names that the machines had then. On a line that has stops, so does moving one whose travel time is above 0. Moving any other leaves none.
+- On a line that has stops, changing a travel time leaves an entry with the minutes before and after. So does changing the shifts or the time zone, with both settings before and after. Renaming the line leaves none, and nor does saving what was there already.
+- An entry says who made the change and when, the machine if it's about one, and how things stood before and after. It's filed under its own line, and is never changed. There's none for a change that wasn't made.
 - An entry is never lost, and a supervisor can always open its line's Corrections.
-- A machine that has stops or an entry of its own is never deleted, and nor is a line that has machines or entries. A machine never changes lines.
+- A machine that has stops or an entry of its own is never deleted, and nor is one whose travel time is above 0 on a line that has stops, or a line that has machines or entries. A machine never changes lines.
 
 ### Charging
 - A minute with no bottles coming is charged to the nearest machine upstream that has a fault in that minute.
 - A minute with no room to send them on is charged to the nearest machine downstream that has a fault in that minute.
 - The trace passes over any machine that has no fault in that minute, whether that's running or waiting.
-- A waiting minute is unexplained only if there's no such machine. So where a wait outlasts its fault, those minutes are unexplained.
-- No minute is charged twice, and none is lost. The charged and the unexplained minutes add up to all the waiting.
-- No machine is blamed for a minute in which it had no fault, or for its own waiting.
+- Any other minute with no bottles is charged to the nearest machine upstream whose gap is still arriving, and to that machine's latest fault. A gap is still arriving from the fault's end, for as many minutes as the travel to the waiting machine.
+- A travel time is the whole minutes, 0 to 60, that bottles take to reach a machine from the one before. The travel between two machines adds up the travel times of the later one and all between them, retired or not.
+- Travel times only explain waiting. A minute that's charged when they're all 0 is charged to the same machine whatever they are.
+- A waiting minute is unexplained only if there's no such fault or gap.
+- No minute is charged twice, and none is lost. The charged and the unexplained minutes add up to all the waiting. A minute is charged alike in every period that shows it.
+- No minute is charged to a fault that hadn't begun or whose gap had passed, and no machine is blamed for its own waiting.
 
 ## Other rules that a user would notice
 - Time is counted in whole minutes. A stop that's over in the minute that it began isn't kept, which also takes back a press of the wrong button.
@@ -46,10 +48,14 @@
 - No minute is in two hours, shifts, days or weeks. An hour begins when the line's clocks show a whole one, so it has 90 minutes on a night when they change by half an hour.
 - When the clocks go back and show a time twice, the forms guess which is meant. A corrected time moves by just as much as it was changed on the form, if the stop could have happened that way. Otherwise, and for a new stop, the start is the later one that's possible, and the end is the first one after it. A time that the clocks skip is refused.
 - A period's figures count only the minutes inside it. A fault that crosses into another period is counted as a fault in both.
+- Waiting for a gap counts in the period in which it was waited. If the fault ended in an earlier one, it adds nothing to the later period's faults or minutes in fault, and isn't among its stops.
+- A chosen wait lists the minutes of a gap apart, with when its fault ended, and the download has a row for them.
+- Right now and an operator's screen name the culprit by the same rule as the board, even one that's been retired since, and say when its fault ended.
+- A travel time is 0 until it's set, and applies to past stops too. It moves with its machine, and counts for nothing while that's first. A retired machine's can still be changed.
+- A line has stops if any of its machines has one now, retired or not. A stop that was withdrawn doesn't count.
 - The ranking goes by the waiting minutes that were charged to a machine. Its own minutes in fault are shown beside those, and only break a tie in the order. Machines that caused equally much waiting share a place.
 - Moving a machine is taken to correct the list, so past stops are traced by the new order too. If a line is physically rebuilt, add it as a new line.
-- A move's two orders include retired machines, as Set-up does. Beside them, the Machine column has the machine's present name, as it does for every entry.
-- Removing a machine that has stops, or an entry of its own in Corrections, retires it. Being named in another machine's move doesn't count. A retired machine loses its operators, keeps its minutes, and has a lane only in periods where it has stops. A machine can't be removed while it's reported as stopped.
+- A move's two orders include retired machines, as Set-up does. Beside them, the Machine column has the machine's present name, as it does for every entry. It's blank for a change of shifts.
+- Removing a machine that has stops, or an entry of its own in Corrections, retires it. So does removing one whose travel time is above 0 from a line that has stops, even if it's first. Being named in another machine's move doesn't count. A retired machine loses its operators, keeps its minutes, and has a lane only in periods where it has stops or is charged. A machine can't be removed while it's reported as stopped.
 - Two lines can't share a name, and nor can two machines on a line, whatever their capitals. People's names needn't be unique.
 - A machine can't be added or renamed as "unexplained", whatever its capitals. One that already has that name keeps it, and "Charged to" has "(machine)" after it, in the table of stops and its download.
-- A line's Corrections show the latest 1,000.
