@@ -1,5 +1,5 @@
-// The record of stops that were changed, withdrawn or added late, and of machines that were moved.
-// The ranking lays blame, so a shift that's over mustn't be able to change quietly.
+// The record of stops that were changed, withdrawn or added late, and of changes to a line's
+// set-up. The ranking lays blame, so a shift that's over mustn't be able to change quietly.
 must only panic explicitly
 
 import server/backend { Tx, User }
@@ -7,7 +7,7 @@ import server/private_rows { Private }
 import ../share/minutes { Minute, minute_of }
 import ./access
 import ./account
-import ./state { Change, Correction, CorrectionKey, Machine, State }
+import ./state { Change, Correction, CorrectionKey, Machine, Schedule, State }
 import ./stop { Note, Stop }
 import ./tracing { Reason }
 
@@ -31,6 +31,14 @@ pub fn record_move(edit db: State, tx: Tx, id: Str, machine: Machine, take was: 
   }
 }
 
+pub fn record_schedule(edit db: State, tx: Tx, line_id: Str, was: Schedule, became: Schedule) {
+  if was != became and db.line_has_stops(line_id) {
+    change = Change.rescheduled(was, became)
+    correction = Correction { line_id, machine_id: none, at: tx.now, change }
+    db.corrections.insert(db.next_correction(line_id), Private(tx.user_id, correction))
+  }
+}
+
 fn file(edit db: State, tx: Tx, id: Str, machine_id: Str, take change: Change) {
   correction = Correction { line_id: db.line_of(machine_id).0, machine_id, at: tx.now, change }
   db.corrections.insert(db.next_correction(id), Private(tx.user_id, correction))
@@ -42,12 +50,13 @@ pub type ShownChange =
   | corrected(was: Version, became: Version?)
   | added_late(stop: Version)
   | moved(name: Text, was: List<Text>, became: List<Text>)
+  | rescheduled(was: Schedule, became: Schedule)
 
 pub data ShownCorrection {
   key id: Text,
   at: Minute,
   person: Text,
-  machine: Text,
+  machine: Text?,
   change: ShownChange,
 }
 
@@ -140,6 +149,7 @@ spec fn is_listed_as(
         listed.change == :corrected(version_of(was), became.map(stop => version_of(stop)))
       :added_late(stop) => listed.change == :added_late(version_of(stop))
       :moved(name, was, became) => listed.change == :moved(name, was, became)
+      :rescheduled(was, became) => listed.change == :rescheduled(was, became)
     }
 }
 
@@ -148,11 +158,12 @@ fn shown(db: State, id: Str, user_id: Str, correction: Correction) -> ShownCorre
     id,
     at: minute_of(correction.at),
     person: account.name_of(db, user_id),
-    machine: db.machines.get(correction.machine_id)?.name else "A removed machine",
+    machine: correction.machine_id.map(it => db.machines.get(it)?.name else "A removed machine"),
     change: match correction.change {
       :corrected(was, became) => :corrected(version_of(was), became.map(stop => version_of(stop)))
       :added_late(stop) => :added_late(version_of(stop))
       :moved(name, was, became) => :moved(name, was, became)
+      :rescheduled(was, became) => :rescheduled(was, became)
     },
   }
 }

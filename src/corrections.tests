@@ -1,12 +1,13 @@
 import calls { Edit, Seen }
 import tasks
 import test_tabs { css }
+import time
 import server/scenarios { TestClient, move_clock, wait }
 import ../share/minutes { moment_of }
 import ./account { signed_in }
 import ./board
 import ./clocks { utc }
-import ./lines
+import ./lines { Settings, usual_settings }
 import ./machines
 import ./main { play }
 import ./past_stops { Report }
@@ -235,6 +236,55 @@ test "entries of every kind are listed together, the newest first even within a 
   })
 }
 
+// ## Shifts that are changed
+
+fn save_line(supervisor: TestClient, line_id: Str, settings: Settings) {
+  was = copy supervisor.send(Server.machines.set_up(line_id)).settings
+  _ = supervisor.send(Server.lines.update(line_id, Edit.of(was, settings)))
+}
+
+test "changing the shifts or the time zone leaves an entry, and renaming the line doesn't"
+    with test_tabs {
+  play(() => {
+    (plant, sue) = shared_line()
+    wait_until("15:00")
+    tab = sue.open_tab("/lines/{plant.line}/set-up")
+    tab.type("First shift begins", "07:00")
+    tab.click("Save line")
+    later =
+      "Mon, Mar 1, 15:00 sue 3 shifts from 06:00, UTC Shifts changed · 3 shifts from 07:00, UTC"
+    expect rows_for(sue, plant) == [later] and rows_for(plant.ann, plant).is_empty()
+
+    renamed = Settings {
+      ..usual_settings("Jars"),
+      day_start: time.TimeOfDay.of(7, 0, 0) else never,
+    }
+
+    save_line(sue, plant.line, renamed)
+    expect save_line(sue, plant.line, Settings { ..renamed, zone: "Mars/Olympus" }) fails _
+    expect rows_for(sue, plant) == [later]
+
+    (changed, became) = each(
+      (Settings { ..renamed, shifts: 1 }, "1 shift from 07:00, UTC"),
+      (Settings { ..renamed, zone: "Europe/London" }, "3 shifts from 07:00, Europe/London"),
+    )
+    save_line(sue, plant.line, changed)
+    expect rows_for(sue, plant)
+      == ["Mon, Mar 1, 15:00 sue 3 shifts from 07:00, UTC Shifts changed · {became}", later]
+  })
+}
+
+test "a line that has no stops of its own changes its shifts with no entry, and can be deleted" {
+  play(() => {
+    (_, sue) = shared_line()
+    (cans, ids) = machines.add_line(sue, "Cans", ["Filler", "Seamer"])
+    save_line(sue, cans, Settings { ..usual_settings("Cans"), shifts: 2 })
+    expect sue.send(Server.corrections.of_line(cans)).corrections.is_empty()
+    for id in ids { sue.send(Server.machines.remove(id)) }
+    sue.send(Server.lines.delete(cans))
+  })
+}
+
 // ## Machines and lines that have entries
 
 test "a machine that has an entry is retired, and one with no stop or entry is deleted"
@@ -281,7 +331,8 @@ test "a machine keeps its entry if it's removed just as its only stop is withdra
 
       expect plant.admin.send(Server.machines.set_up(plant.line)).machines[2].is_retired
       entries = copy plant.admin.send(Server.corrections.of_line(plant.line)).corrections
-      expect (replies[0].status(), entries.map(it => it.machine)) is (200, ["Capper"]) | (404, [])
+      expect (replies[0].status(), entries.map(it => it.machine)) is (200, [some("Capper")])
+        | (404, [])
     })
   })
 }

@@ -16,6 +16,7 @@ import ./model { Machine, Model, Stop }
 import ./past_stops { Report, ReportedStop }
 import ./plant { Plant, small_plant }
 import ./reporting { Status }
+import ./state { Schedule }
 import ./tracing { Reason }
 import ./stations
 
@@ -109,7 +110,7 @@ test "the blame follows a correction, a withdrawal, a move and a retirement" {
     expect summary(run, "08:00") == "Capper 1, Rinser 0, Filler 0, Packer 0; 59"
     expect summary(run, "09:00") == "Capper 61, Filler 0, Packer 0, Rinser 0; 58"
     expect summary(run, "10:00") == "Filler 0, Packer 0, Rinser 0; 2"
-    expect run.model.corrections.map(it => it.person) == ["Admin", "ann", "bo"]
+    expect run.model.corrections.map(it => it.person) == ["Admin", "ann", "bo", "Admin"]
   })
 }
 
@@ -226,7 +227,7 @@ fn Run.take_step(edit self, step: Step) {
       agree(@model.set_assigned(place, person.name, is_assigned), () => admin.send(assigning))
     }
     :change_shifts_at(at) => {
-      @model.shift_change = on_monday(at.clock)
+      @model.change_shifts_at(on_monday(at.clock))
       was = copy admin.send(Server.machines.set_up(@plant.line)).settings
       day_start = time.time_of_day(moment_of(on_monday(at.clock)))
       _ = admin.send(Server.lines.update(@plant.line, Edit.of(was, Settings { ..was, day_start })))
@@ -439,8 +440,13 @@ fn shown_change(correction: model.Correction) -> ShownChange {
   match correction.change {
     :corrected(was, became) => :corrected(version_of(was), became.map(stop => version_of(stop)))
     :added_late(stop) => :added_late(version_of(stop))
-    :moved(was, became) => :moved(correction.machine, was, became)
+    :moved(was, became) => :moved(correction.machine else never, was, became)
+    :rescheduled(was, became) => :rescheduled(shifts_from(was), shifts_from(became))
   }
+}
+
+fn shifts_from(minute: Minute) -> Schedule {
+  Schedule { zone: "UTC", day_start: time.time_of_day(moment_of(minute)), shifts: 3 }
 }
 
 fn version_of(stop: Stop) -> Version {

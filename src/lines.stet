@@ -8,6 +8,7 @@ import server/backend { Now, Staff, Tx, User }
 import ../share/minutes { Minute, minute_of }
 import ./access
 import ./board
+import ./corrections
 import ./findings { Rank }
 import ./flow { MachineNow }
 import ./periods
@@ -56,9 +57,18 @@ export mutation add(_: Staff, edit db: State, edit tx: Tx, settings: Settings) -
   id
 }
 
-export mutation update(staff: Staff, edit db: State, id: Text, change: Edit<Settings>) -> Settings {
-  settings = change.over(settings_of(access.line_to_set_up(db, staff, id)))
-  db.lines.put(id, checked_line(db, id, settings))
+export mutation update(
+  staff: Staff,
+  edit db: State,
+  edit tx: Tx,
+  id: Text,
+  change: Edit<Settings>,
+) -> Settings {
+  saved = access.line_to_set_up(db, staff, id)
+  settings = change.over(settings_of(saved))
+  line = checked_line(db, id, settings)
+  corrections.record_schedule(edit db, tx, id, saved.schedule(), line.schedule())
+  db.lines.put(id, line)
   settings
 }
 

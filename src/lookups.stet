@@ -44,6 +44,15 @@ pub fn State.has_stops(self, machine_id: Str) -> Bool {
   @stops.count_by(it => it.machine, machine_id) > 0
 }
 
+// Whether any of a line's machines has a stop, even a retired one.
+pub fn State.line_has_stops(self, line_id: Str) -> Bool {
+  claim result == any id: Text {
+    @stops.row(id) is some(stop) and @machines.row(stop.machine_id)?.line_id == line_id
+  }
+
+  @machines.all_with_key(it => it.line, line_id).keys().any(id => @has_stops(id))
+}
+
 // A machine's newest stops with their ids, the newest first.
 pub fn State.latest_stops(self, machine_id: Str, count: Int) -> List<(Text, Stop)> {
   claim every (id, stop) in result { @stop_of(machine_id, id) == stop }

@@ -16,8 +16,9 @@ pub type Change =
   | corrected(was: Stop, became: Stop?)
   | added_late(stop: Stop)
   | moved(was: List<Text>, became: List<Text>)
+  | rescheduled(was: Int, became: Int)
 
-pub data Correction { person: Text, at: Int, machine: Text, change: Change }
+pub data Correction { person: Text, at: Int, machine: Text?, change: Change }
 
 // The machines are in the line's order, and the newest correction is first.
 // Shifts last eight hours, and one of them begins at `shift_change`.
@@ -128,6 +129,17 @@ pub fn Model.remove(edit self, place: Int) -> Bool {
 
   true
 }
+
+pub fn Model.change_shifts_at(edit self, minute: Int) {
+  if minute != @shift_change and @has_stops() {
+    change = Change.rescheduled(@shift_change, minute)
+    @corrections.insert(0, Correction { person: "Admin", at: @now, machine: none, change })
+  }
+
+  @shift_change = minute
+}
+
+fn Model.has_stops(self) -> Bool { @machines.any(it => not it.stops.is_empty()) }
 
 pub fn Model.set_assigned(edit self, place: Int, person: Str, is_assigned: Bool) -> Bool {
   edit machine = @machines[place]

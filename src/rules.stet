@@ -116,11 +116,23 @@ pub State is saved_state.Stored {
       tx.keeps_rule("no machine that has stops is moved unnoticed", are_moves_on_record)
     proved require kept_moves_on_record
 
+    // The shifts say which stops are late.
+    are_shifts_on_record = lines.all_changes(before.lines, (id, previous, saved) => {
+      (some(was), some(line)) = (previous, saved) else return true
+      was.schedule() == line.schedule()
+        or not before.line_has_stops(id)
+        or has_new_correction(before, after, id)
+    })
+
+    kept_shifts_on_record =
+      tx.keeps_rule("no line that has stops changes its shifts unnoticed", are_shifts_on_record)
+    proved require kept_shifts_on_record
+
     is_record_true = corrections.all_changes(before.corrections, ((id, _), previous, saved) => {
       if previous is not none { return true }  // The next rule is about those.
       correction = saved?.read(private_rows.read_as(tx.user_id)) else return false
       is_what_happened(before, after, id, correction, now)
-        and before.machines.get(correction.machine_id)?.line_id == correction.line_id
+        and is_on_its_line(before, correction)
         and correction.at == tx.now
     })
 
@@ -179,6 +191,11 @@ fn has_new_correction(before: State, after: State, id: Str) -> Bool {
   after.corrections.has(key) and not before.corrections.has(key)
 }
 
+fn is_on_its_line(db: State, correction: Correction) -> Bool {
+  machine_id = correction.machine_id else return db.lines.has(correction.line_id)
+  db.machines.get(machine_id)?.line_id == correction.line_id
+}
+
 fn is_what_happened(
   before: State,
   after: State,
@@ -198,5 +215,10 @@ fn is_what_happened(
       and before.machines.get(id)?.name == name
       and was == before.names_in_order(correction.line_id)
       and became == after.names_in_order(correction.line_id)
+    :rescheduled(was, became) => id == correction.line_id
+      and correction.machine_id is none
+      and before.lines.get(id)?.schedule() == was
+      and after.lines.get(id)?.schedule() == became
+      and was != became
   }
 }

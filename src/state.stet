@@ -28,6 +28,13 @@ pub type ShiftCount = Int where 1 <= it <= 4, "A day has from 1 to 4 shifts."
 // The line's day begins at `day_start`, by the clocks of `zone`, and is cut into equal shifts.
 pub data Line { name: Name, zone: Text, day_start: time.TimeOfDay, shifts: ShiftCount }
 
+// The settings that say where a line's shifts begin.
+pub data Schedule { zone: Text, day_start: time.TimeOfDay, shifts: ShiftCount }
+
+pub fn Line.schedule(self) -> Schedule {
+  Schedule { zone: @zone, day_start: @day_start, shifts: @shifts }
+}
+
 // Bottles flow toward a higher `position`. `operators` has the ids of those who report for it.
 // A retired machine has been taken off the line, but keeps its place for its past stops and
 // corrections.
@@ -61,23 +68,36 @@ pub type Change =
   | corrected(was: Stop, became: Stop?)  // `became` is none if it was withdrawn.
   | added_late(stop: Stop)
   | moved(name: Text, was: List<Text>, became: List<Text>)  // The names are those of that time.
+  | rescheduled(was: Schedule, became: Schedule)
 
-// An entry in a line's Corrections.
-pub data Correction { line_id: Text, machine_id: Text, at: Moment, change: Change }
+// An entry in a line's Corrections. It has no `machine_id` if it's about the whole line.
+pub data Correction { line_id: Text, machine_id: Text?, at: Moment, change: Change }
 
 pub Correction is store.Row {
+  version = 3
+
+  fn upgrade(take old: CorrectionV2) -> Correction {
+    CorrectionV2 { line_id, machine_id, at, change } = take old
+    Correction { line_id, machine_id, at, change }
+  }
+}
+
+data CorrectionV2 { line_id: Text, machine_id: Text, at: Moment, change: Change }
+
+pub CorrectionV2 is store.Row {
   version = 2
 
-  fn upgrade(take old: CorrectionV1) -> Correction {
+  fn upgrade(take old: CorrectionV1) -> CorrectionV2 {
     CorrectionV1 { line_id, at, was, became } = take old
-    Correction { line_id, machine_id: was.machine_id, at, change: :corrected(was, became) }
+    CorrectionV2 { line_id, machine_id: was.machine_id, at, change: :corrected(was, became) }
   }
 }
 
 data CorrectionV1 { line_id: Text, at: Moment, was: Stop, became: Stop? }
 pub CorrectionV1 is store.Row
 
-// The id of a stop or of a machine that was moved, and how many entries it had before this one.
+// The id of the stop, the machine or the line that was changed, and how many entries it had before
+// this one.
 pub type CorrectionKey = (Text, Int)
 
 // Its owner is whoever made it.
@@ -94,7 +114,7 @@ pub CorrectionIndexes is store.Indexes<CorrectionKey, OwnedCorrection> {
   fn add_keys(edit self, _key: CorrectionKey, stored: OwnedCorrection) {
     correction = copy stored.read_for_index(@line)
     @line.add(correction.line_id)
-    @machine.add(correction.machine_id)
+    if correction.machine_id is some(id) { @machine.add(id) }
     @made.add((correction.line_id, correction.at))
   }
 }

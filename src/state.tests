@@ -228,6 +228,37 @@ test "no machine that has stops is moved unnoticed, and its entry has the true o
   expect move_filler(untruth) == "a correction says who changed what, when and on which line"
 }
 
+// Sue saves a line's settings, with an entry that says so or with none.
+fn save_line(id: Str, take line: Line, entry: Correction?) -> Text? {
+  broken_rule("sue", db => {
+    db.lines.put(id, line)
+    if entry is some(it) { db.corrections.insert((id, 0), Private("sue", it)) }
+  })
+}
+
+test "no line that has stops changes its shifts unnoticed, and its entry has the true settings" {
+  changed = each(
+    Line { ..a_line(), shifts: 2 },
+    Line { ..a_line(), zone: "Europe/Berlin" },
+    Line { ..a_line(), day_start: time.TimeOfDay.of(7, 0, 0) else never },
+  )
+  expect save_line("glass", changed, none) == "no line that has stops changes its shifts unnoticed"
+  expect save_line("kegs", changed, none) is none
+  expect save_line("glass", Line { ..a_line(), name: "Jars" }, none) is none
+
+  (was, became) = (a_line().schedule(), changed.schedule())
+  truth = Correction { ..entry_for(:rescheduled(was, became)), machine_id: none }
+  expect save_line("glass", changed, truth) is none
+  untruth = each(
+    Correction { ..truth, change: :rescheduled(became, was) },
+    Correction { ..truth, change: :rescheduled(was, was) },
+    Correction { ..truth, machine_id: "filler" },
+    Correction { ..truth, line_id: "kegs" },
+  )
+  expect save_line("glass", changed, untruth)
+    == "a correction says who changed what, when and on which line"
+}
+
 test "a stop can be carried on with no correction only in the minute that it ended" {
   rule = "no stop is changed or withdrawn unnoticed"
   expect broken_rule("cy", now: 20, db => db.stops.put("jam", a_fault(10, none))) is none

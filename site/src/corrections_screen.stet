@@ -1,9 +1,10 @@
-// The stops on a line that were changed, withdrawn or added late, and its machines that were moved.
+// The stops on a line that were changed, withdrawn or added late, and the changes to its set-up.
 import fields
 import extra/data_table { DataTable }
 import ../../share/minutes { moment_of }
 import ../../src/account
 import ../../src/corrections { ShownCorrection, Version }
+import ../../src/state { Schedule }
 import ./line_layout { LineLayout }
 import ./reasons
 import ./times
@@ -38,7 +39,7 @@ view CorrectionsScreen(line_id: Text) at "/lines/{line_id}/corrections" in LineL
       if @is_supervisor { "Corrections" } else { "Your corrections" }
     </h2>
     <p>
-      "A change to a stop can move the blame, so each one is kept here with what the stop was before. So is a stop that's added late, and a move of a machine that has stops."
+      "A change to a stop can move the blame, so each one is kept here with what the stop was before. So is a stop that's added late, a move of a machine that has stops, and a change to the shifts or the time zone."
     </p>
   </hgroup>
   <DataTable table={@table} label="Corrections" empty="There are no corrections to show.">
@@ -61,6 +62,8 @@ fn row_of(correction: ShownCorrection, zone: Str) -> CorrectionRow {
     :added_late(stop) => ("Not reported", "Added late · {describe(stop, zone)}")
     :moved(name, old_order, new_order) =>
       (old_order.join(", "), "{name} moved · {new_order.join(", ")}")
+    :rescheduled(old_shifts, new_shifts) =>
+      (describe_shifts(old_shifts), "Shifts changed · {describe_shifts(new_shifts)}")
   }
 
   CorrectionRow {
@@ -68,7 +71,7 @@ fn row_of(correction: ShownCorrection, zone: Str) -> CorrectionRow {
     at: moment_of(correction.at),
     when: times.day_and_clock(correction.at, zone),
     person: correction.person,
-    machine: correction.machine,
+    machine: correction.machine else "",
     was,
     became,
   }
@@ -78,4 +81,10 @@ fn describe(stop: Version, zone: Str) -> Text {
   day = times.day(times.date_of(stop.start, zone))
   note = if stop.note.is_blank() { "" } else { " “{stop.note}”" }
   "{reasons.label(stop.reason)} · {day}, {times.range(stop.start, stop.end, zone)}{note}"
+}
+
+// As in "3 shifts from 06:00, Europe/Berlin".
+fn describe_shifts(schedule: Schedule) -> Text {
+  Schedule { zone, day_start, shifts } = schedule
+  "{shifts.with_noun("shift", "shifts")} from {times.hours(day_start)}, {zone}"
 }

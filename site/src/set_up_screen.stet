@@ -64,7 +64,10 @@ view SetUpScreen(line_id: Text) at "/lines/{line_id}/set-up" in LineLayout {
     </section>
     <section class="stack">
       <hgroup>
-        <h2>"Name and shifts"</h2><p>"Everyone sees this line's stops by its own clocks."</p>
+        <h2>"Name and shifts"</h2>
+        <p>
+          "Everyone sees this line's stops by its own clocks. Once it has stops, Corrections keeps a record of each change to the shifts or the time zone."
+        </p>
       </hgroup>
       <SettingsForm line_id={line_id} settings={@set_up.settings}/>
       if @ordered.is_empty() {
