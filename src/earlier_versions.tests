@@ -17,8 +17,10 @@ with scenarios, test_tabs
 
 const journal: [u8] = embed "golden/first_version.journal"
 
-fn play_on_old_data(scene: fn(TestClient)) {
-  play_with_files([("data/state.1", journal)], () => {
+fn play_on_old_data(scene: fn(TestClient)) { play_on(journal, scene) }
+
+fn play_on(saved: [u8], scene: fn(TestClient)) {
+  play_with_files([("data/state.1", saved)], () => {
     // A scene can't sign in by the hash that the built server saved, so the admin resets it.
     since = checkpoint()
     anonymous().send(Server.reset.send_link("admin@example.com"))
@@ -73,6 +75,29 @@ test "a machine that's already called Unexplained is told apart in the table and
     expect tab.downloads()[0].text().replace("\"", "").lines()[2..] == [
       "Packer,No bottles,2027-01-08 07:01,2027-01-08 07:12,11,Unexplained (machine),,Admin",
       "Packer,No bottles,2027-01-08 07:12,2027-01-08 07:15,3,Unexplained,,Admin",
+    ]
+  })
+}
+
+// ## The second version
+// On the same Friday, Glass's Filler had a fault from 07:00, and its Packer waited from 07:01 to
+// 07:15. Both were added late. The fault's end was corrected, and the Filler was moved and retired.
+
+const second_journal: [u8] = embed "golden/second_version.journal"
+
+test "what the second version saved opens with the same board and corrections" {
+  play_on(second_journal, admin => {
+    tab = admin.open_tab(friday_morning(admin))
+    expect tab.texts(css(".names li")) == ["Rinser", "Filler", "Packer"]
+    expect tab.texts(css(".ranking b")) == ["11 min", "0 min", "0 min", "3 min"]
+
+    tab.click("Corrections")
+    (by, friday) = ("Sat, Jan 9, 11:04 Admin", "Fri, Jan 8")
+    expect tab.texts(css("tbody tr")) == [
+      "{by} Filler Rinser, Packer, Filler Filler moved · Rinser, Filler, Packer",
+      "{by} Filler Fault · {friday}, 07:00–07:10 Fault · {friday}, 07:00–07:12",
+      "{by} Packer Not reported Added late · No bottles · {friday}, 07:01–07:15",
+      "{by} Filler Not reported Added late · Fault · {friday}, 07:00–07:10",
     ]
   })
 }
