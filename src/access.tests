@@ -130,6 +130,10 @@ fn set_up_users(name: Str) -> Customer {
     _ = admin.send(Server.machines.rename(machine_ids[1], Edit.of(was, becomes)))
   }
 
+  for (was, becomes) in [(0, 2), (2, 0)] {
+    _ = admin.send(Server.machines.set_travel(machine_ids[1], Edit.of(was, becomes)))
+  }
+
   leave_invitations(admin, name, machine_ids[1])
   jam = Report { ..on_monday(:fault, "08:10", "08:20"), note: "Jam seen by {name}" }
   user.send(Server.past_stops.add(machine_ids[0], jam))

@@ -7,7 +7,7 @@ import server/private_rows { Private }
 import ../share/minutes { Minute, minute_of }
 import ./access
 import ./account
-import ./state { Change, Correction, CorrectionKey, Machine, Schedule, State }
+import ./state { Change, Correction, CorrectionKey, Machine, Schedule, State, Travel }
 import ./stop { Note, Stop }
 import ./tracing { Reason }
 
@@ -26,8 +26,14 @@ pub fn record_if_late(edit db: State, tx: Tx, stop_id: Str, stop: Stop) {
 
 // Call this after moving a machine. `was` has the names of its line's machines in their old order.
 pub fn record_move(edit db: State, tx: Tx, id: Str, machine: Machine, take was: List<Text>) {
-  if db.has_stops(id) {
+  if db.bears_on_blame(id, machine) {
     file(edit db, tx, id, id, :moved(machine.name, was, db.names_in_order(machine.line_id)))
+  }
+}
+
+pub fn record_travel(edit db: State, tx: Tx, id: Str, machine: Machine, became: Travel) {
+  if machine.travel != became and db.line_has_stops(machine.line_id) {
+    file(edit db, tx, id, id, :travel_changed(machine.travel, became))
   }
 }
 
@@ -51,6 +57,7 @@ pub type ShownChange =
   | added_late(stop: Version)
   | moved(name: Text, was: List<Text>, became: List<Text>)
   | rescheduled(was: Schedule, became: Schedule)
+  | travel_changed(was: Travel, became: Travel)
 
 pub data ShownCorrection {
   key id: Text,
@@ -150,6 +157,7 @@ spec fn is_listed_as(
       :added_late(stop) => listed.change == :added_late(version_of(stop))
       :moved(name, was, became) => listed.change == :moved(name, was, became)
       :rescheduled(was, became) => listed.change == :rescheduled(was, became)
+      :travel_changed(was, became) => listed.change == :travel_changed(was, became)
     }
 }
 
@@ -164,6 +172,7 @@ fn shown(db: State, id: Str, user_id: Str, correction: Correction) -> ShownCorre
       :added_late(stop) => :added_late(version_of(stop))
       :moved(name, was, became) => :moved(name, was, became)
       :rescheduled(was, became) => :rescheduled(was, became)
+      :travel_changed(was, became) => :travel_changed(was, became)
     },
   }
 }

@@ -134,7 +134,7 @@ test "a correction that takes a whole night off a stop shows that it did" with t
 // ## Stops that are added late
 
 // The rows that someone sees on the Corrections screen.
-fn rows_for(person: TestClient, plant: Plant) -> List<Text> {
+pub fn rows_for(person: TestClient, plant: Plant) -> List<Text> {
   tab = person.open_tab("/lines/{plant.line}/corrections")
   if tab.is_visible("There are no corrections to show.") { [] } else { tab.texts(css("tbody tr")) }
 }

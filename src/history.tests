@@ -16,7 +16,7 @@ import ./model { Machine, Model, Stop }
 import ./past_stops { Report, ReportedStop }
 import ./plant { Plant, small_plant }
 import ./reporting { Status }
-import ./state { Schedule }
+import ./state { Schedule, Travel }
 import ./tracing { Reason }
 import ./stations
 
@@ -46,6 +46,15 @@ table Note | text: Str {
   chute    | "Chute"
 }
 
+// These take a gap up to one of those times, just past it, or into the next hour.
+table Trip   | minutes: Travel {
+  no_time    | 0
+  one_minute | 1
+  twenty     | 20
+  forty_one  | 41
+  an_hour    | 60
+}
+
 data Typed { reason: Reason, start: Time, end: Time?, note: Note = :blank }
 
 type Step =
@@ -60,6 +69,7 @@ type Step =
   | bring_back(machine: Pick)
   | add_machine
   | set_assigned(machine: Pick, Person, Bool)
+  | set_travel(machine: Pick, Trip)
   | change_shifts_at(Time)
   | wait_a_minute
   | wait_half_an_hour
@@ -225,6 +235,12 @@ fn Run.take_step(edit self, step: Step) {
         (@place_of(pick), if person is :ann { @plant.ann_id } else { @plant.bo_id })
       assigning = Server.machines.set_assigned(@model.machines[place].id, user_id, is_assigned)
       agree(@model.set_assigned(place, person.name, is_assigned), () => admin.send(assigning))
+    }
+    :set_travel(pick, trip) => {
+      place = @place_of(pick)
+      change = Edit.of(Travel(@model.machines[place].travel), trip.minutes)
+      _ = admin.send(Server.machines.set_travel(@model.machines[place].id, change))
+      @model.set_travel(place, trip.minutes)
     }
     :change_shifts_at(at) => {
       @model.change_shifts_at(on_monday(at.clock))
@@ -442,6 +458,7 @@ fn shown_change(correction: model.Correction) -> ShownChange {
     :added_late(stop) => :added_late(version_of(stop))
     :moved(was, became) => :moved(correction.machine else never, was, became)
     :rescheduled(was, became) => :rescheduled(shifts_from(was), shifts_from(became))
+    :travel_changed(was, became) => :travel_changed(was, became)
   }
 }
 

@@ -53,6 +53,11 @@ pub fn State.line_has_stops(self, line_id: Str) -> Bool {
   @machines.all_with_key(it => it.line, line_id).keys().any(id => @has_stops(id))
 }
 
+// Whether moving or deleting this machine could change who is charged for a minute.
+pub fn State.bears_on_blame(self, id: Str, machine: Machine) -> Bool {
+  @has_stops(id) or (machine.travel > 0 and @line_has_stops(machine.line_id))
+}
+
 // A machine's newest stops with their ids, the newest first.
 pub fn State.latest_stops(self, machine_id: Str, count: Int) -> List<(Text, Stop)> {
   claim every (id, stop) in result { @stop_of(machine_id, id) == stop }

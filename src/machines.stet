@@ -1,13 +1,20 @@
-// How a supervisor lists a line's machines in order, and says who reports for each.
+// How a supervisor lists a line's machines in order, with their operators and travel times.
 import calls { Edit }
 import server/backend { Staff, Tx }
 import ../share/unexplained { reads_as_unexplained }
 import ./access
 import ./corrections
 import ./lines { Name, Settings }
-import ./state { Machine, Machines, State }
+import ./state { Machine, Machines, State, Travel }
 
-pub data SetUpMachine { key id: Text, name: Name, operators: List<Text>, is_retired: Bool }
+pub data SetUpMachine {
+  key id: Text,
+  name: Name,
+  operators: List<Text>,
+  is_retired: Bool,
+  travel: Travel,
+}
+
 pub data SetUp { settings: Settings, machines: List<SetUpMachine> }
 
 export query set_up(staff: Staff, db: State, line_id: Text) -> SetUp {
@@ -18,6 +25,7 @@ export query set_up(staff: Staff, db: State, line_id: Text) -> SetUp {
       name: machine.name,
       operators: machine.operators,
       is_retired: machine.is_retired,
+      travel: machine.travel,
     }),
   }
 }
@@ -59,6 +67,20 @@ fn check_name_is_free(db: State, line_id: Str, id: Str, name: Str) {
   }
 }
 
+export mutation set_travel(
+  staff: Staff,
+  edit db: State,
+  edit tx: Tx,
+  id: Text,
+  change: Edit<Travel>,
+) -> Travel {
+  machine = access.machine_to_set_up(db, staff, id)
+  travel = change.over(machine.travel)
+  corrections.record_travel(edit db, tx, id, machine, travel)
+  db.machines.put(id, Machine { ..machine, travel })
+  travel
+}
+
 // Puts a machine just upstream of the one whose id is `before`, or else last.
 export mutation move(staff: Staff, edit db: State, edit tx: Tx, id: Text, before: Text?) {
   machine = access.machine_to_set_up(db, staff, id)
@@ -68,7 +90,8 @@ export mutation move(staff: Staff, edit db: State, edit tx: Tx, id: Text, before
   old_names = db.names_in_order(machine.line_id)
   renumber(edit db.machines, order)
 
-  // So if this machine has no stops, no blame moves, and there's nothing to record.
+  // So if this machine has no stops and no travel time, no blame moves, and there's nothing to
+  // record.
   prove every one: Text {
     every other: Text {
       if one != id and other != id and order.has(one) and order.has(other) {
@@ -133,7 +156,8 @@ spec fn is_renumbered(id: Str, was: Machine?, became: Machine?, order: [Text]) -
 }
 
 // A machine that has stops is retired instead, so that the minutes charged to it stay with it. So
-// is one that has entries in Corrections, which would lose its name.
+// is one whose travel time counts for others' stops, and one that has entries in Corrections, which
+// would lose its name.
 export mutation remove(staff: Staff, edit db: State, id: Text) {
   machine = access.machine_to_set_up(db, staff, id)
   if db.open_stop(id) is not none {
@@ -142,7 +166,7 @@ export mutation remove(staff: Staff, edit db: State, id: Text) {
     )
   }
 
-  if db.has_stops(id) or db.corrections.count_by(it => it.machine, id) > 0 {
+  if db.bears_on_blame(id, machine) or db.corrections.count_by(it => it.machine, id) > 0 {
     db.machines.put(id, Machine { ..machine, operators: [], is_retired: true })
   } else {
     db.machines.remove(id)

@@ -9,6 +9,7 @@ pub data Machine {
   name: Text,
   operators: Set<Text> = Set(),
   is_retired: Bool = false,
+  travel: Int = 0,
   stops: List<Stop> = [],
 }
 
@@ -17,6 +18,7 @@ pub type Change =
   | added_late(stop: Stop)
   | moved(was: List<Text>, became: List<Text>)
   | rescheduled(was: Int, became: Int)
+  | travel_changed(was: Int, became: Int)
 
 pub data Correction { person: Text, at: Int, machine: Text?, change: Change }
 
@@ -110,7 +112,7 @@ pub fn Model.move(edit self, place: Int, before: Int?) -> Bool {
   (next, was) = (before else @machines.size, @machines.map(it => it.name))
   (machine, new_place) = (@machines.remove(place), if next > place { next - 1 } else { next })
   @machines.insert(new_place, machine)
-  if new_place != place and not machine.stops.is_empty() {
+  if new_place != place and @counts_as_stopped(new_place) {
     @record("Admin", new_place, :moved(was, @machines.map(it => it.name)))
   }
 
@@ -120,7 +122,7 @@ pub fn Model.move(edit self, place: Int, before: Int?) -> Bool {
 pub fn Model.remove(edit self, place: Int) -> Bool {
   if @machines[place].stop_at(@now) is not none { return false }
   name = copy @machines[place].name
-  if @machines[place].stops.is_empty() and not @corrections.any(it => it.machine == name) {
+  if not @counts_as_stopped(place) and not @corrections.any(it => it.machine == name) {
     _ = @machines.remove(place)
   } else {
     @machines[place].is_retired = true
@@ -137,6 +139,17 @@ pub fn Model.change_shifts_at(edit self, minute: Int) {
   }
 
   @shift_change = minute
+}
+
+pub fn Model.set_travel(edit self, place: Int, minutes: Int) {
+  was = @machines[place].travel
+  if minutes != was and @has_stops() { @record("Admin", place, :travel_changed(was, minutes)) }
+  @machines[place].travel = minutes
+}
+
+// On a line that has stops, a machine whose travel time is above 0 is treated as one that has some.
+fn Model.counts_as_stopped(self, place: Int) -> Bool {
+  @has_stops() and (@machines[place].travel > 0 or not @machines[place].stops.is_empty())
 }
 
 fn Model.has_stops(self) -> Bool { @machines.any(it => not it.stops.is_empty()) }

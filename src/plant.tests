@@ -9,6 +9,7 @@ import ./lines { Settings, usual_settings }
 import ./machines { add_line }
 import ./past_stops { Report }
 import ./people { invited }
+import ./state { Travel }
 import ./stations { Station }
 import ./tracing { Reason }
 import ./reporting
@@ -118,5 +119,41 @@ pub fn shared_line() -> (Plant, TestClient) {
   wait_until("09:30")
   plant.ann.send(Server.past_stops.add(plant.filler, on_monday(:fault, "09:00", "09:20")))
   plant.ann.send(Server.past_stops.add(plant.packer, on_monday(:no_bottles, "09:00", "09:20")))
+  (plant, sue)
+}
+
+pub fn set_travel(supervisor: TestClient, line_id: Str, machine_id: Str, minutes: Travel) {
+  machines = copy supervisor.send(Server.machines.set_up(line_id)).machines
+  was = machines.first_where(it => it.id == machine_id)?.travel else panic("it isn't on that line")
+  _ = supervisor.send(Server.machines.set_travel(machine_id, Edit.of(was, minutes)))
+}
+
+// Ann runs all four machines, and Sue, who is returned too, is a supervisor. There are no stops yet.
+// Bottles take 3 minutes to reach the packer from the capper, 4 from the filler and 6 from the
+// rinser.
+pub fn conveyor_line() -> (Plant, TestClient) {
+  (plant, (sue, _)) = (small_plant(), invited("sue", :supervisor))
+  for id in [copy plant.capper, copy plant.packer] {
+    sue.send(Server.machines.set_assigned(id, plant.ann_id, true))
+  }
+
+  set_travel(sue, plant.line, plant.filler, 2)
+  set_travel(sue, plant.line, plant.capper, 1)
+  set_travel(sue, plant.line, plant.packer, 3)
+  (plant, sue)
+}
+
+pub fn add_stop(plant: Plant, machine_id: Str, reason: Reason, start: Str, end: Str) {
+  plant.ann.send(Server.past_stops.add(machine_id, on_monday(reason, start, end)))
+}
+
+// On that line, a fault of the filler has kept all the others waiting. It's 09:30.
+pub fn filler_jam() -> (Plant, TestClient) {
+  (plant, sue) = conveyor_line()
+  wait_until("09:30")
+  add_stop(plant, plant.filler, :fault, "09:00", "09:20")
+  add_stop(plant, plant.capper, :no_bottles, "09:01", "09:22")
+  add_stop(plant, plant.packer, :no_bottles, "09:04", "09:26")
+  add_stop(plant, plant.rinser, :no_room, "09:02", "09:22")
   (plant, sue)
 }

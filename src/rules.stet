@@ -100,21 +100,37 @@ pub State is saved_state.Stored {
     kept_late_on_record = tx.keeps_rule("no stop is added late unnoticed", are_late_on_record)
     proved require kept_late_on_record
 
-    // Only the order of the machines that have stops can affect who is charged.
+    // Only the order of the machines that have stops or a travel time can affect who is charged.
     are_moves_on_record = machines.all_changes(before.machines, (id, previous, saved) => {
       (some(was), some(machine)) = (previous, saved) else return true
-      if was.position == machine.position or not before.has_stops(id) { return true }
+      if was.position == machine.position or not before.bears_on_blame(id, was) { return true }
       has_new_correction(before, after, id)
-        or before.machines_of(was.line_id).all(((other_id, _)) => {
-          not before.has_stops(other_id)
+        or before.machines_of(was.line_id).all(((other_id, other)) => {
+          not (other.travel > 0 or before.has_stops(other_id))
             or has_new_correction(before, after, other_id)
             or before.is_upstream(id, other_id) == after.is_upstream(id, other_id)
         })
     })
 
-    kept_moves_on_record =
-      tx.keeps_rule("no machine that has stops is moved unnoticed", are_moves_on_record)
+    kept_moves_on_record = tx.keeps_rule(
+      "no machine that has stops or a travel time is moved unnoticed",
+      are_moves_on_record,
+    )
     proved require kept_moves_on_record
+
+    // Adding or deleting a machine that has a travel time changes the travel between others too.
+    is_travel_on_record = machines.all_changes(before.machines, (id, previous, saved) => {
+      line_id = previous?.line_id else saved?.line_id else return true
+      (previous?.travel else 0) == (saved?.travel else 0)
+        or not before.line_has_stops(line_id)
+        or has_new_correction(before, after, id)
+    })
+
+    kept_travel_on_record = tx.keeps_rule(
+      "no travel time on a line that has stops changes unnoticed",
+      is_travel_on_record,
+    )
+    proved require kept_travel_on_record
 
     // The shifts say which stops are late.
     are_shifts_on_record = lines.all_changes(before.lines, (id, previous, saved) => {
@@ -219,6 +235,10 @@ fn is_what_happened(
       and correction.machine_id is none
       and before.lines.get(id)?.schedule() == was
       and after.lines.get(id)?.schedule() == became
+      and was != became
+    :travel_changed(was, became) => id == correction.machine_id
+      and before.machines.get(id)?.travel == was
+      and after.machines.get(id)?.travel == became
       and was != became
   }
 }

@@ -25,6 +25,9 @@ pub type Name = Text
 
 pub type ShiftCount = Int where 1 <= it <= 4, "A day has from 1 to 4 shifts."
 
+// The minutes that bottles take to reach a machine from the one before it.
+pub type Travel = Int where 0 <= it <= 60, "Enter whole minutes, from 0 to 60."
+
 // The line's day begins at `day_start`, by the clocks of `zone`, and is cut into equal shifts.
 pub data Line { name: Name, zone: Text, day_start: time.TimeOfDay, shifts: ShiftCount }
 
@@ -36,14 +39,15 @@ pub fn Line.schedule(self) -> Schedule {
 }
 
 // Bottles flow toward a higher `position`. `operators` has the ids of those who report for it.
-// A retired machine has been taken off the line, but keeps its place for its past stops and
-// corrections.
+// A retired machine has been taken off the line, but keeps its place and its travel time for
+// past stops and corrections.
 pub data Machine {
   line_id: Text,
   name: Name,
   position: Int,
   operators: List<Text> = [],
   is_retired: Bool = false,
+  travel: Travel = 0,
 } where not is_retired or operators.is_empty()
 
 pub data MachineIndexes { line: store.Index<Text> }
@@ -69,6 +73,7 @@ pub type Change =
   | added_late(stop: Stop)
   | moved(name: Text, was: List<Text>, became: List<Text>)  // The names are those of that time.
   | rescheduled(was: Schedule, became: Schedule)
+  | travel_changed(was: Travel, became: Travel)
 
 // An entry in a line's Corrections. It has no `machine_id` if it's about the whole line.
 pub data Correction { line_id: Text, machine_id: Text?, at: Moment, change: Change }

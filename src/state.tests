@@ -214,7 +214,7 @@ fn move_filler(entry: Change?, has_capper_stopped: Bool = true) -> Text? {
 
 test "no machine that has stops is moved unnoticed, and its entry has the true orders" {
   (was, became): (List<Text>, List<Text>) = (["Filler", "Capper"], ["Capper", "Filler"])
-  expect move_filler(none) == "no machine that has stops is moved unnoticed"
+  expect move_filler(none) == "no machine that has stops or a travel time is moved unnoticed"
   expect move_filler(Change.moved("Filler", was, became)) is none
 
   // Here it may as well be the capper that was moved.
@@ -226,6 +226,42 @@ test "no machine that has stops is moved unnoticed, and its entry has the true o
     Change.moved("Filler", was, was),
   )
   expect move_filler(untruth) == "a correction says who changed what, when and on which line"
+}
+
+// The capper has no stops, and bottles take 3 minutes to reach it.
+fn with_travel(has_stops: Bool = true) -> State {
+  var sample = sample_state()
+  _ = sample.machines.update("capper", it => { it.travel = 3 })
+  if not has_stops { sample.stops.remove("jam") }
+  sample
+}
+
+test "a machine that has a travel time isn't moved unnoticed, unless its line has no stops" {
+  (has_stops, rule): (Bool, Text?) =
+    each((true, "no machine that has stops or a travel time is moved unnoticed"), (false, none))
+  (id, position) = each(("capper", -1), ("filler", 2))
+  expect broken_rule("sue", before: with_travel(has_stops: has_stops), db => {
+    _ = db.machines.update(id, it => { it.position = position })
+  }) == rule
+}
+
+test "no travel time changes, comes or goes unnoticed, unless its line has no stops" {
+  (has_stops, rule): (Bool, Text?) =
+    each((true, "no travel time on a line that has stops changes unnoticed"), (false, none))
+  before = with_travel(has_stops: has_stops)
+  slow = Machine { line_id: "glass", name: "Capper", position: 1, travel: 5 }
+  expect broken_rule("sue", before: before, db => db.machines.put(each("capper", "new"), slow))
+    == rule
+  expect broken_rule("sue", before: before, db => db.machines.remove("capper")) == rule
+}
+
+test "a travel time's entry has the true minutes" {
+  lie = "a correction says who changed what, when and on which line"
+  (was, became, rule): (Travel, Travel, Text?) = each((0, 5, none), (1, 5, lie), (0, 4, lie))
+  expect broken_rule("sue", db => {
+    db.machines.put("filler", Machine { ..a_filler(), travel: 5 })
+    db.corrections.insert(("filler", 0), Private("sue", entry_for(:travel_changed(was, became))))
+  }) == rule
 }
 
 // Sue saves a line's settings, with an entry that says so or with none.

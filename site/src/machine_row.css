@@ -11,6 +11,7 @@
 strong { overflow-wrap: anywhere }
 p { margin: 0 }
 .buttons { display: flex }
+.travel { min-width: 6.25rem; justify-content: start; font-variant-numeric: tabular-nums }
 
 @media (width < 40rem) {
   .machine { grid-template-columns: minmax(0, 1fr) auto }

@@ -1,4 +1,4 @@
-// One machine on the set-up screen, with its operators.
+// One machine on the set-up screen, with its operators and its travel time.
 import editing { Draft }
 import icons { Icon }
 import text_search
@@ -6,9 +6,11 @@ import widgets/combobox { MultiSelect, Option }
 import widgets/dialog { Dialog }
 import ../../src/machines { SetUpMachine }
 import ../../src/people { Person }
+import ./times
 
 pub view MachineRow(machine: SetUpMachine, everyone: [Person]) {
   var is_renaming = false
+  var is_setting_travel = false
 
   <div class="machine" class.muted={machine.is_retired}>
     <strong>{machine.name}</strong>
@@ -18,6 +20,14 @@ pub view MachineRow(machine: SetUpMachine, everyone: [Person]) {
       <OperatorPicker machine={machine} everyone={everyone}/>
     }
     <div class="buttons">
+      <button
+        class="ghost travel"
+        aria-label="Travel time to {machine.name}: {times.length(machine.travel)}"
+        data-tip="Travel time"
+        on.click={@is_setting_travel = true}
+      >
+        <Icon name={icons.timer}/>{times.length(machine.travel)}
+      </button>
       <button
         class="ghost icon"
         aria-label="Rename {machine.name}"
@@ -50,10 +60,13 @@ pub view MachineRow(machine: SetUpMachine, everyone: [Person]) {
   if @is_renaming {
     <RenameDialog machine={machine} on.close={@is_renaming = false}/>
   }
+  if @is_setting_travel {
+    <TravelDialog machine={machine} on.close={@is_setting_travel = false}/>
+  }
 }
 
 fn remove(machine: SetUpMachine) {
-  detail = "If it has stops or entries in Corrections, it's retired instead, and they're kept."
+  detail = "If it has stops, entries in Corrections, or a travel time on a line that has stops, it's retired instead, and they're kept."
   if await dialog.confirm(
     "Remove {machine.name}?",
     detail: detail,
@@ -127,6 +140,34 @@ view RenameDialog(machine: SetUpMachine, on.close) {
       <footer>
         <button type="button" on.click={on.close()}>"Cancel"</button>
         <button class="primary">"Rename"</button>
+      </footer>
+    </form>
+  </Dialog>
+}
+
+view TravelDialog(machine: SetUpMachine, on.close) {
+  var draft = Draft.of(machine.travel)
+
+  <Dialog aria-label="Travel time to {machine.name}" on.close={on.close()}>
+    <h2>"Travel time to {machine.name}"</h2>
+    <form
+      edits={edit @draft}
+      key={machine.id}
+      on.submit={
+        await Server.machines.set_travel(machine.id, form)
+        on.close()
+      }
+    >
+      <label>
+        "Minutes from the machine before"
+        <input inputmode="numeric" value={edit @draft} required autofocus/>
+      </label>
+      <small class="muted">
+        "Whole minutes, from 0 to 60. It applies to past stops too, and counts for nothing while this machine is first."
+      </small>
+      <footer>
+        <button type="button" on.click={on.close()}>"Cancel"</button>
+        <button class="primary">"Save"</button>
       </footer>
     </form>
   </Dialog>

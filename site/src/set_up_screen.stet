@@ -27,7 +27,7 @@ view SetUpScreen(line_id: Text) at "/lines/{line_id}/set-up" in LineLayout {
       <hgroup>
         <h2>"Machines and their operators"</h2>
         <p>
-          "In the order that bottles reach them. If you drag one to a new place, past stops are traced by the new order too. So Corrections keeps a record of each move of a machine that has stops."
+          "In the order that bottles reach them. Each has a travel time, which is how long bottles take to reach it from the machine before. A new order or travel time applies to past stops too. So once the line has stops, Corrections keeps a record of each move of a machine that has stops or a travel time, and of each change to a travel time."
         </p>
       </hgroup>
       if @ordered.is_empty() {
