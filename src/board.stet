@@ -18,14 +18,14 @@ pub data Heading {
   may_set_up: Bool,
 }
 
-export query heading(user: User, db: State, line_id: Text) -> Heading {
+export query heading(user: User, now: Now, db: State, line_id: Text) -> Heading {
   claim succeeds == access.has_line(db, user, line_id)
   claim if succeeds {
     every shown in result.machines { flow.is_as_saved(db, line_id, shown) }
   }
 
   line = access.line(db, user, line_id)
-  machines = flow.of_line(db, line_id)
+  machines = flow.of_line(db, line_id, minute_of(now))
   Heading {
     name: line.name,
     machines,
@@ -80,10 +80,24 @@ export query traced(
 pub fn findings_of(db: State, line_id: Str, period: Period, now: Minute) -> Findings {
   claim if db.has_no_overlaps() { are_true(result, db, line_id, period, now) }
 
-  findings.of_period(logs_of(db, line_id, period), period, now)
+  logs = logs_of(db, line_id, period)
+  found = findings.of_period(logs, period, now)
+
+  // It takes a trace to tell whether a retired machine's gap kept anyone waiting.
+  shown = logs.filter(log => has_lane(db, log, found))
+  if shown.size == logs.size { found } else { findings.of_period(shown, period, now) }
 }
 
-// A retired machine has a lane only while it had stops.
+// A retired machine has a lane only where it has stops, or is charged.
+fn has_lane(db: State, log: Log, found: Findings) -> Bool {
+  db.machines.get(log.machine_id)?.is_retired != true
+    or not log.entries.is_empty()
+    or found.ranking.any(rank => {
+      rank.caused > 0 and found.lanes[rank.place].machine_id == log.machine_id
+    })
+}
+
+// This leaves out a retired machine that has neither a stop nor a gap in the period.
 fn logs_of(db: State, line_id: Str, period: Period) -> List<Log> {
   claim if db.has_no_overlaps() { are_logs_of(result, db, line_id, period) }
 
@@ -107,19 +121,27 @@ fn logs_of(db: State, line_id: Str, period: Period) -> List<Log> {
       }
     }
 
-    log = log_of(db, machine_id, machine, period)
-    if not (machine.is_retired and log.entries.is_empty()) { logs.push(log) }
+    log = log_of(db, machine_id, machine, state.travel_to_end(machines, done), period)
+    if not (machine.is_retired and log.entries.is_empty() and log.earlier_fault_end is none) {
+      logs.push(log)
+    }
   }
 
   logs
 }
 
-fn log_of(db: State, machine_id: Str, machine: Machine, period: Period) -> Log {
+fn log_of(db: State, machine_id: Str, machine: Machine, to_end: Size, period: Period) -> Log {
   claim result.machine_id == machine_id and result.name == machine.name and result.is_in_order()
   claim if db.has_no_overlaps() { has_saved_stops(result, db, period) }
 
   stops = db.stops_between(machine_id, period.start, period.end)
-  Log { machine_id, name: machine.name, entries: stops.map(((id, stop)) => entry_of(db, id, stop)) }
+  Log {
+    machine_id,
+    name: machine.name,
+    entries: stops.map(((id, stop)) => entry_of(db, id, stop)),
+    to_end,
+    earlier_fault_end: db.last_fault_end(machine_id, period.start, to_end),
+  }
 }
 
 fn entry_of(db: State, id: Str, stop: Stop) -> Entry {

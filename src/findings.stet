@@ -5,15 +5,23 @@ part findings_lemmas
 import ../share/minutes { Minute }
 import ./periods { Period }
 import ./sums { counts_alike, parts_add_up, sums_alike }
-import ./timeline { Span }
+import ./timeline { Span, Track }
 import ./tracing { Reason, Snapshot }
 
 // A stop as it was reported. It has no `end` while it's going on.
 pub data Entry { id: Text, reason: Reason, start: Minute, end: Minute?, note: Text, reporter: Text }
   where start < (end else start + 1)
 
-// A machine, with its stops that reach into the period, the earliest first.
-pub data Log { machine_id: Text, name: Text, entries: List<Entry> }
+// A machine, with its stops that reach into the period, the earliest first. Bottles take `to_end`
+// minutes from it to the line's last machine. If the gap of an earlier fault was still on its way
+// there as the period began, `earlier_fault_end` says when the latest such fault ended.
+pub data Log {
+  machine_id: Text,
+  name: Text,
+  entries: List<Entry>,
+  to_end: Size = 0,
+  earlier_fault_end: Minute? = none,
+}
 
 // Whether each of its stops has ended by the time that the next begins.
 pub fn Log.is_in_order(self) -> Bool {
@@ -38,10 +46,12 @@ pub fn Log.is_in_order(self) -> Bool {
 }
 
 // Some minutes of a wait. `culprit` is the place of the machine that they're charged to, if any.
-pub data Charge { from: Minute, to: Minute, culprit: Size? }
+// If they were spent waiting for its gap, `fault_ended` says when the fault ended.
+pub data Charge { from: Minute, to: Minute, culprit: Size?, fault_ended: Minute? = none }
 
 // `from` and `to` are the part of the stop that's in the period and has already passed. A wait has
-// `charges` that cover that part, and a fault has the waiting minutes that it `caused`.
+// `charges` that cover that part, and a fault has the waiting minutes that it `caused` in the
+// period, with those of its gap.
 pub data TracedStop { entry: Entry, from: Minute, to: Minute, charges: List<Charge>, caused: Int }
 
 pub data Lane { machine_id: Text, name: Text, stops: List<TracedStop> }
@@ -63,9 +73,12 @@ pub fn of_period(logs: [Log], period: Period, now: Minute) -> Findings {
   claim result.ranking.sum(rank => rank.caused) + result.unexplained
     == logs.sum(log => waiting_minutes(log, period.start, until))
 
-  // What a machine's faults are each said to have caused adds up to its minutes in the ranking.
+  // What a machine's faults are each said to have caused adds up to its minutes in the ranking,
+  // apart from those before its first fault in the period, which are an earlier fault's.
   claim every rank in result.ranking {
-    result.lanes[rank.place].stops.sum(stop => stop.caused) == rank.caused
+    result.lanes[rank.place].stops.sum(stop => stop.caused)
+        + carried_over(logs, rank.place, period.start, until)
+      == rank.caused
   } by {
     faults_add_up(result.lanes[rank.place], logs, rank.place, period.start, until)
   }
@@ -109,18 +122,32 @@ fn snapshots_of(logs: [Log], origin: Minute, length: Size) -> List<Snapshot> {
   proved require every log in logs { log.is_in_order() }
   claim result.size == length and are_snapshots_of(result, logs, origin)
 
-  spans = logs.map(log => log.entries.map(entry => span_of(entry, origin, length)))
-  timeline.snapshots(spans, length)
+  tracks = logs.map(log => Track {
+    spans: log.entries.map(entry => span_of(entry, origin, length)),
+    to_end: log.to_end,
+    fault_ends: fault_ends(log),
+  })
+
+  timeline.snapshots(tracks, origin, length)
+}
+
+fn fault_ends(log: Log) -> List<Minute> {
+  claim every end: Minute { result.has(end) == log.has_fault_ending(end) }
+
+  var ends = log.entries.filter_map(entry => if entry.reason is :fault { entry.end } else { none })
+  if log.earlier_fault_end is some(end) { ends.push(end) }
+  ends
 }
 
 fn lane_of(logs: [Log], place: Size, minutes: [Snapshot], origin: Minute) -> Lane {
   proved require place < logs.size and are_snapshots_of(minutes, logs, origin)
+  proved require logs[place].is_in_order()
   claim is_lane_of(result, logs, place, origin, origin + minutes.size)
 
   Lane {
     machine_id: logs[place].machine_id,
     name: logs[place].name,
-    stops: logs[place].entries.map(entry => traced(entry, logs, place, minutes, origin)),
+    stops: List.filled_by(logs[place].entries.size, i => traced(logs, place, i, minutes, origin)),
   }
 }
 
@@ -140,34 +167,39 @@ fn span_of(entry: Entry, origin: Minute, length: Size) -> Span {
   }
 }
 
-// `logs` is only for the claim, since `minutes` has all that the code needs of it.
+// Traces the stop at `index` in one machine's log.
 fn traced(
-  entry: Entry,
   logs: [Log],
   place: Size,
+  index: Size,
   minutes: [Snapshot],
   origin: Minute,
 ) -> TracedStop {
   proved require place < logs.size and are_snapshots_of(minutes, logs, origin)
-  proved require logs[place].entries.has(entry)
-  claim result.entry == entry and is_traced(result, logs, place, origin, origin + minutes.size)
+  proved require index < logs[place].entries.size and logs[place].is_in_order()
+  claim is_traced(result, logs, place, index, origin, origin + minutes.size)
 
+  entry = logs[place].entries[index]
   Span { start, end, .. } = span_of(entry, origin, minutes.size)
   var stop = TracedStop { entry, from: origin + start, to: origin + end, charges: [], caused: 0 }
   proof traces_alike(minutes, logs, origin)
   if entry.reason is :fault {
+    // It's the machine's latest fault until the next one begins.
+    next_fault = logs[place].entries[index + 1..].first_where(later => later.reason is :fault)
+    next = next_fault.map(fault => span_of(fault, origin, minutes.size).start) else minutes.size
     proof sums_alike(
-      minutes[start..end],
+      minutes[start..next],
       origin + start,
       minute => minute.waiting_for(place).size,
       minute => held_up(logs, minute, place),
     )
-    stop.caused = minutes[start..end].sum(minute => minute.waiting_for(place).size)
+    stop.caused = minutes[start..next].sum(minute => minute.waiting_for(place).size)
   } else {
     stop.charges = timeline.stretches(minutes, place, start, end).map(stretch => Charge {
       from: origin + stretch.start,
       to: origin + stretch.end,
       culprit: stretch.culprit,
+      fault_ended: stretch.fault_ended,
     })
   }
 

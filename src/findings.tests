@@ -41,15 +41,47 @@ fn model_culprit(logs: [Log], place: Int, minute: Int) -> Int? {
   none
 }
 
+// The nearest machine upstream whose gap is still arriving, and when its latest fault ended.
+fn model_gap(machines: [Made], place: Int, minute: Int) -> (Int, Minute)? {
+  if reason_at(log_of(machines[place].steps), minute) != some(:no_bottles) { return none }
+  var travel = 0
+  for other in reverse 0..place {
+    travel += machines[other + 1].travel
+    latest = log_of(machines[other].steps).entries
+      .last_where(it => it.reason is :fault and it.start <= minute)
+    if latest?.end is some(end) and minute < end + travel { return (other, end) }
+  }
+
+  none
+}
+
+data Made { steps: List<Step>, travel: Few }
+
+// What the board would be given for a period from `start`.
+fn logs_from(machines: [Made], start: Int) -> List<Log> {
+  List.filled_by(machines.size, place => {
+    entries = log_of(machines[place].steps).entries
+    earlier = entries.filter(it => it.end is some(end) and end <= start)
+    Log {
+      machine_id: "",
+      name: "",
+      entries: entries[earlier.size..],
+      to_end: machines[place + 1..].sum(it => Int(it.travel)),
+      earlier_fault_end: earlier.last_where(it => it.reason is :fault)?.end,
+    }
+  })
+}
+
 test "every figure agrees with tracing each minute by hand" (
-  machines: List<List<Step>>,
+  machines: List<Made>,
   start: Few,
   now: u8,
 ) {
-  logs = machines.map(steps => log_of(steps))
-  found = of_period(logs, Period { start, end: start + 30 }, now % 50)
+  logs = machines.map(it => log_of(it.steps))
+  found = of_period(logs_from(machines, start), Period { start, end: start + 30 }, now % 50)
 
   var caused = List.filled(logs.size, 0), starved = List.filled(logs.size, 0), unexplained = 0
+  var by_fault = Map<(Int, Minute), Int>()  // by the machine's place and the fault's start
   for minute in start..min(start + 30, Int(now % 50)) {
     for place, log in logs {
       drawn =
@@ -59,11 +91,16 @@ test "every figure agrees with tracing each minute by hand" (
         continue
       }
 
-      culprit = model_culprit(logs, place, minute)
+      in_fault = model_culprit(logs, place, minute)
+      gap = if in_fault is none { model_gap(machines, place, minute) } else { none }
+      culprit = if gap is some((source, _)) { some(source) } else { in_fault }
       expect drawn.size == 1 and drawn[0].culprit.map(it => Int(it)) == culprit
+      expect drawn[0].fault_ended == gap.map(it => it.1)
       if culprit is some(blamed) {
         caused[blamed] += 1
         if blamed < place { starved[blamed] += 1 }
+        fault = logs[blamed].entries.last_where(it => it.reason is :fault and it.start <= minute)
+        by_fault.get_or_insert((blamed, fault?.start else never), 0) += 1
       } else {
         unexplained += 1
       }
@@ -75,7 +112,10 @@ test "every figure agrees with tracing each minute by hand" (
   for rank in found.ranking {
     expect (rank.caused, rank.starved) == (caused[rank.place], starved[rank.place])
     stops = found.lanes[rank.place].stops
-    expect stops.sum(it => it.caused) == rank.caused
+    for stop in stops {
+      expect stop.caused == (by_fault.get((rank.place, stop.entry.start)) else 0)
+    }
+
     expect stops.filter(it => it.entry.reason is :fault).sum(it => it.to - it.from) == rank.in_fault
   }
 }

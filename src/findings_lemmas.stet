@@ -2,12 +2,24 @@
 part of findings
 
 spec fn is_snapshot_of(snapshot: Snapshot, logs: [Log], minute: Int) -> Bool {
-  snapshot.machines.size == logs.size and every place in 0..logs.size {
-    (snapshot.machines[place] == some(:fault)) == logs[place].is_stopped(:fault, minute)
-      and (snapshot.machines[place] == some(:no_bottles))
-        == logs[place].is_stopped(:no_bottles, minute)
-      and (snapshot.machines[place] == some(:no_room)) == logs[place].is_stopped(:no_room, minute)
-  }
+  snapshot.minute == minute
+    and snapshot.machines.size == logs.size
+    and every place in 0..logs.size {
+      is_activity_of(snapshot.machines[place], logs[place], minute)
+    }
+}
+
+spec fn is_activity_of(machine: tracing.Activity, log: Log, minute: Int) -> Bool {
+  (machine.reason == some(:fault)) == log.is_stopped(:fault, minute)
+    and (machine.reason == some(:no_bottles)) == log.is_stopped(:no_bottles, minute)
+    and (machine.reason == some(:no_room)) == log.is_stopped(:no_room, minute)
+    and machine.to_end == log.to_end
+    and match machine.fault_ended {
+      some(end) => log.has_latest_fault_ending(end, minute)
+      none => every end: Minute {
+        if log.has_fault_ending(end) { minute < end or end + log.to_end <= minute }
+      }
+    }
 }
 
 spec fn are_snapshots_of(minutes: [Snapshot], logs: [Log], origin: Int) -> Bool {
@@ -172,7 +184,8 @@ proof fn ranks_add_up(ranking: [Rank], caused: [Int]) {
 // A machine holds others up only during its faults, so those have all the minutes that it caused.
 proof fn faults_add_up(lane: Lane, logs: [Log], place: Size, start: Int, until: Int) {
   require is_lane_of(lane, logs, place, start, until), logs[place].is_in_order(), start <= until
-  claim lane.stops.sum(stop => stop.caused) == caused_minutes(logs, place, start, until)
+  claim lane.stops.sum(stop => stop.caused) + carried_over(logs, place, start, until)
+    == caused_minutes(logs, place, start, until)
 
   prove every minute in start..until {
     logs[place].is_stopped(:fault, minute) or held_up(logs, minute, place) == 0

@@ -10,10 +10,28 @@ pub spec fn Log.is_stopped(self, reason: Reason, minute: Int) -> Bool {
   any entry in @entries { entry.reason == reason and entry.covers(minute) }
 }
 
+pub spec fn Log.has_fault_ending(self, end: Int) -> Bool {
+  (@earlier_fault_end is some(earlier) and earlier == end) or any entry in @entries {
+    entry.reason is :fault and entry.end is some(own) and own == end
+  }
+}
+
+// Whether the last of its faults to have ended by `minute` ended at `end`.
+spec fn Log.has_latest_fault_ending(self, end: Minute, minute: Int) -> Bool {
+  @has_fault_ending(end) and end <= minute and every other: Minute {
+    if @has_fault_ending(other) { other <= end or minute < other }
+  }
+}
+
 // ## One minute
 
+pub spec fn is_charged(logs: [Log], minute: Int, waiting: Int, blamed: Int) -> Bool {
+  is_charged_to_fault(logs, minute, waiting, blamed)
+    or is_charged_to_gap(logs, minute, waiting, blamed)
+}
+
 // Whether `blamed` is the nearest machine with a fault, in the direction that `waiting` waits.
-spec fn is_charged(logs: [Log], minute: Int, waiting: Int, blamed: Int) -> Bool {
+spec fn is_charged_to_fault(logs: [Log], minute: Int, waiting: Int, blamed: Int) -> Bool {
   if not (0 <= waiting < logs.size and 0 <= blamed < logs.size and waiting != blamed) {
     return false
   }
@@ -25,11 +43,31 @@ spec fn is_charged(logs: [Log], minute: Int, waiting: Int, blamed: Int) -> Bool 
     }
 }
 
-// Whether a machine waits with no fault anywhere in that direction.
+// Whether `waiting` has no bottles and no fault upstream, and `blamed` is the nearest machine whose
+// gap is still arriving.
+spec fn is_charged_to_gap(logs: [Log], minute: Int, waiting: Int, blamed: Int) -> Bool {
+  is_arriving(logs, minute, waiting, blamed)
+    and logs[waiting].is_stopped(:no_bottles, minute)
+    and (every upstream in 0..waiting { not logs[upstream].is_stopped(:fault, minute) })
+    and every between in blamed + 1..waiting { not is_arriving(logs, minute, waiting, between) }
+}
+
+// A gap is still arriving from a fault's end, for as many minutes as the travel to `waiting`.
+pub spec fn is_arriving(logs: [Log], minute: Int, waiting: Int, source: Int) -> Bool {
+  0 <= source < waiting < logs.size and any end: Minute {
+    logs[source].has_fault_ending(end)
+      and end <= minute < end + logs[source].to_end - logs[waiting].to_end
+  }
+}
+
+// Whether a machine waits with no fault anywhere in that direction, and for no gap.
 spec fn is_unexplained(logs: [Log], minute: Int, waiting: Int) -> Bool {
   if not (0 <= waiting < logs.size) { return false }
   if logs[waiting].is_stopped(:no_bottles, minute) {
-    every upstream in 0..waiting { not logs[upstream].is_stopped(:fault, minute) }
+    every upstream in 0..waiting {
+      not logs[upstream].is_stopped(:fault, minute)
+        and not is_arriving(logs, minute, waiting, upstream)
+    }
   } else if logs[waiting].is_stopped(:no_room, minute) {
     every downstream in waiting + 1..logs.size { not logs[downstream].is_stopped(:fault, minute) }
   } else {
@@ -60,7 +98,18 @@ spec fn caused_minutes(logs: [Log], blamed: Int, start: Int, until: Int) -> Int 
   range_list(start, until).sum(minute => held_up(logs, minute, blamed))
 }
 
-// The part of those that one machine spent waiting.
+// The part of those that came before its first fault in the period.
+spec fn carried_over(logs: [Log], blamed: Int, start: Int, until: Int) -> Int {
+  log = logs.get(blamed) else return 0
+  caused_minutes(logs, blamed, start, first_fault_start(log.entries, start, until))
+}
+
+spec fn first_fault_start(entries: [Entry], start: Int, until: Int) -> Int {
+  first = entries.first_where(entry => entry.reason is :fault) else return until
+  first.start_within(start, until)
+}
+
+// The part that one machine spent waiting.
 spec fn charged_minutes(logs: [Log], waiting: Int, blamed: Int, start: Int, until: Int) -> Int {
   range_list(start, until).sum(minute => Int(is_charged(logs, minute, waiting, blamed)))
 }
@@ -125,16 +174,25 @@ spec fn is_lane_of(lane: Lane, logs: [Log], place: Int, start: Int, until: Int) 
     and lane.machine_id == logs[place].machine_id
     and lane.name == logs[place].name
     and lane.stops.size == logs[place].entries.size
-    and every i, stop in lane.stops {
-      stop.entry == logs[place].entries[i] and is_traced(stop, logs, place, start, until)
-    }
+    and every i, stop in lane.stops { is_traced(stop, logs, place, i, start, until) }
 }
 
-spec fn is_traced(stop: TracedStop, logs: [Log], place: Int, start: Int, until: Int) -> Bool {
-  stop.from == stop.entry.start_within(start, until)
+// A fault has all that's charged to its machine until that machine's next fault begins.
+spec fn is_traced(
+  stop: TracedStop,
+  logs: [Log],
+  place: Int,
+  index: Int,
+  start: Int,
+  until: Int,
+) -> Bool {
+  if not (0 <= place < logs.size and 0 <= index < logs[place].entries.size) { return false }
+  next_fault = first_fault_start(logs[place].entries[index + 1..], start, until)
+  stop.entry == logs[place].entries[index]
+    and stop.from == stop.entry.start_within(start, until)
     and stop.to == stop.entry.end_within(start, until)
     and if stop.entry.reason is :fault {
-      stop.charges.is_empty() and stop.caused == caused_minutes(logs, place, stop.from, stop.to)
+      stop.charges.is_empty() and stop.caused == caused_minutes(logs, place, stop.from, next_fault)
     } else {
       stop.caused == 0
         and are_end_to_end(stop.charges, stop.from, stop.to)
@@ -153,9 +211,21 @@ spec fn are_end_to_end(charges: [Charge], from: Int, to: Int) -> Bool {
 
 spec fn is_fair(charge: Charge, logs: [Log], waiting: Int) -> Bool {
   every minute in charge.from..charge.to {
-    match charge.culprit {
-      some(blamed) => is_charged(logs, minute, waiting, blamed)
-      none => is_unexplained(logs, minute, waiting)
-    }
+    is_verdict(logs, minute, waiting, charge.culprit, charge.fault_ended)
+  }
+}
+
+spec fn is_verdict(
+  logs: [Log],
+  minute: Int,
+  waiting: Int,
+  culprit: Size?,
+  fault_ended: Minute?,
+) -> Bool {
+  match (culprit, fault_ended) {
+    (some(blamed), none) => is_charged_to_fault(logs, minute, waiting, blamed)
+    (some(blamed), some(end)) => is_charged_to_gap(logs, minute, waiting, blamed)
+      and logs[blamed].has_latest_fault_ending(end, minute)
+    (none, _) => fault_ended is none and is_unexplained(logs, minute, waiting)
   }
 }

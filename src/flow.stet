@@ -1,21 +1,22 @@
 // What each machine on a line is doing at this moment, and who is holding it up.
 import ../share/minutes { Minute }
 import ./state { State }
-import ./tracing { Reason, Snapshot }
+import ./tracing { Activity, Reason, Snapshot }
 
 // `culprit` names the machine that this one is waiting for, and `holding_up` names those that are
-// waiting for this one.
+// waiting for this one. `fault_ended` says when the culprit's fault ended, if it has.
 pub data MachineNow {
   key id: Text,
   name: Text,
   reason: Reason?,
   since: Minute?,
   culprit: Text?,
+  fault_ended: Minute?,
   holding_up: List<Text>,
 }
 
 // The caller has to check that the user may see this line.
-pub fn of_line(db: State, line_id: Str) -> List<MachineNow> {
+pub fn of_line(db: State, line_id: Str, now: Minute) -> List<MachineNow> {
   // It has the machines that are on the line now, in order, and each one's stop that's going on.
   claim every shown in result { is_as_saved(db, line_id, shown) }
   claim every id: Text {
@@ -30,6 +31,17 @@ pub fn of_line(db: State, line_id: Str) -> List<MachineNow> {
     every earlier in 0..later { db.is_upstream(result[earlier].id, result[later].id) }
   }
 
+  claim any whole: List<MachineNow> {
+    result == whole.filter(shown => is_in_use(db, shown.id))
+  }
+
+  with_retired(db, line_id, now).filter(shown => is_in_use(db, shown.id))
+}
+
+fn is_in_use(db: State, id: Str) -> Bool { db.machines.get(id)?.is_retired == false }
+
+// A retired machine's travel time still counts, and its gap may still be arriving.
+fn with_retired(db: State, line_id: Str, now: Minute) -> List<MachineNow> {
   claim every place, shown in result {
     match shown.culprit {
       some(name) => any blamed in 0..result.size {
@@ -46,9 +58,17 @@ pub fn of_line(db: State, line_id: Str) -> List<MachineNow> {
         .map(waiting => result[waiting].name)
   }
 
-  machines = db.machines_of(line_id).filter(((_, machine)) => not machine.is_retired)
+  machines = db.machines_of(line_id)
   stops = machines.map(((id, _)) => db.open_stop(id).map(row => row.1))
-  snapshot = Snapshot { machines: stops.map(stop => stop?.reason) }
+  snapshot = Snapshot {
+    minute: now,
+    machines: List.filled_by(machines.size, place => {
+      to_end = state.travel_to_end(machines, place)
+      fault_ended = db.last_fault_end(machines[place].0, now, to_end)
+      Activity { reason: stops[place]?.reason, to_end, fault_ended }
+    }),
+  }
+
   names: List<Text> = machines.map(((_, machine)) => machine.name)
   line = List.filled_by(machines.size, place => MachineNow {
     id: machines[place].0,
@@ -56,6 +76,7 @@ pub fn of_line(db: State, line_id: Str) -> List<MachineNow> {
     reason: stops[place]?.reason,
     since: stops[place]?.start,
     culprit: snapshot.culprit(place).map(found => names[found]),
+    fault_ended: snapshot.fault_ended(snapshot.culprit(place)),
     holding_up: snapshot.waiting_for(place).map(waiting => names[waiting]),
   })
 

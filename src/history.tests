@@ -99,6 +99,18 @@ test "after any history, the server shows what a plain model does" (steps: Steps
   play(() => { _ = played(steps) })
 }
 
+// The rinser's gap then crosses 09:00, and the capper's is arriving as the steps begin.
+const slow_conveyors: List<Step> = [
+  :set_travel(1, :forty_one),
+  :set_travel(3, :twenty),
+  :press(:bo, 2, none),
+]
+
+test "so it does after any history that begins with gaps on the line" (steps: Steps) {
+  set_time_limit(5m)
+  play(() => { _ = played(slow_conveyors + steps) })
+}
+
 test "the blame follows a correction, a withdrawal, a move and a retirement" {
   set_time_limit(2m)
   play(() => {
@@ -386,8 +398,9 @@ fn compare_findings(found: Findings, model: Model, start: Int, end: Int) {
     stops = machine.stops
       .filter(it => it.start < end and start < (it.end else end))
       .sorted_by(it => it.start)
-    if machine.is_retired and stops.is_empty() { continue }
-    (lane, caused) = (found.lanes[ranking.size], waits.filter(it => it.culprit == machine.name))
+    caused = waits.filter(it => it.culprit == machine.name)
+    if machine.is_retired and stops.is_empty() and caused.is_empty() { continue }
+    lane = found.lanes[ranking.size]
     expect lane.name == machine.name
     expect lane.stops.map(it => Stop {
       reason: it.entry.reason,
@@ -398,7 +411,7 @@ fn compare_findings(found: Findings, model: Model, start: Int, end: Int) {
     }) == stops
 
     expect lane.stops.map(it => it.caused)
-      == stops.map(stop => caused.count(it => stop.covers(it.minute)))
+      == stops.map(stop => caused.count(it => is_due_to(it, stop)))
 
     faults = stops.filter(it => it.reason is :fault)
     ranking.push(Rank {
@@ -415,6 +428,10 @@ fn compare_findings(found: Findings, model: Model, start: Int, end: Int) {
   expect found.ranking == ranking.sorted_by(it => (-it.caused, -it.in_fault))
 }
 
+fn is_due_to(wait: model.Wait, stop: Stop) -> Bool {
+  if wait.fault_ended is some(end) { stop.end == end } else { stop.covers(wait.minute) }
+}
+
 fn drawn_waits(found: Findings) -> List<model.Wait> {
   var waits = List<model.Wait>()
   for lane in found.lanes {
@@ -422,7 +439,13 @@ fn drawn_waits(found: Findings) -> List<model.Wait> {
       for charge in stop.charges {
         culprit = charge.culprit.map(place => found.lanes[place].name)
         for minute in charge.from..charge.to {
-          waits.push(model.Wait { machine: lane.name, minute, reason: stop.entry.reason, culprit })
+          waits.push(model.Wait {
+            machine: lane.name,
+            minute,
+            reason: stop.entry.reason,
+            culprit,
+            fault_ended: charge.fault_ended.map(it => Int(it)),
+          })
         }
       }
     }
@@ -440,7 +463,9 @@ fn Run.compare_machines_now(self) {
     stop = machine.stop_at(@model.now)
     expect (shown[place].reason, shown[place].since.map(it => Int(it)))
       == (stop?.reason, stop?.start)
-    expect shown[place].culprit == waits.first_where(it => it.machine == machine.name)?.culprit
+    own = waits.first_where(it => it.machine == machine.name)
+    expect (shown[place].culprit, shown[place].fault_ended.map(it => Int(it)))
+      == (own?.culprit, own?.fault_ended)
     expect shown[place].holding_up
       == waits.filter(it => it.culprit == machine.name).map(it => it.machine)
   }

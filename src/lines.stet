@@ -39,7 +39,7 @@ export query list(user: User, now: Now, db: State) -> List<ListedLine> {
 
 fn listed_line(db: State, id: Str, line: Line, now: Minute) -> ListedLine {
   found = board.findings_of(db, id, periods.around(line, :shift, now), now)
-  ListedLine { id, name: line.name, machines: flow.of_line(db, id), worst: found.worst }
+  ListedLine { id, name: line.name, machines: flow.of_line(db, id, now), worst: found.worst }
 }
 
 // The first few time zones that have `typed` in their names.

@@ -22,6 +22,13 @@ pub fn State.machines_of(self, line_id: Str) -> List<(Text, Machine)> {
   found
 }
 
+// The minutes that bottles take from the machine at `place` to the last of a line's `machines`.
+pub fn travel_to_end(machines: [(Text, Machine)], place: Size) -> Size {
+  require place < machines.size
+
+  machines[place + 1..].sum(((_, machine)) => Int(machine.travel))
+}
+
 pub fn State.names_in_order(self, line_id: Str) -> List<Text> {
   @machines_of(line_id).map(((_, machine)) => machine.name)
 }
@@ -100,11 +107,36 @@ pub fn State.stops_between(
   found
 }
 
+// When a machine's latest fault ended, of those that had by `minute`. It's none if that was
+// `within` or more minutes before.
+pub fn State.last_fault_end(self, machine_id: Str, minute: Minute, within: Size) -> Minute? {
+  claim @is_last_fault_end(machine_id, minute, within, result)
+
+  @stops_ending(machine_id, max(minute - within, 0), minute)
+    .filter_map(((_, stop)) => if stop.reason is :fault { stop.end } else { none })
+    .max()
+}
+
+pub spec fn State.is_last_fault_end(self, machine_id: Str, minute: Int, within: Int, found: Minute?) -> Bool {
+  (if found is some(end) { @has_fault_ending(machine_id, end) and end <= minute < end + within })
+    and every end: Minute {
+      if @has_fault_ending(machine_id, end) and end <= minute < end + within {
+        found is some(latest) and end <= latest
+      }
+    }
+}
+
+pub spec fn State.has_fault_ending(self, machine_id: Str, end: Minute) -> Bool {
+  any id: Text {
+    @stop_of(machine_id, id) is some(stop) and stop.reason is :fault and stop.end == end
+  }
+}
+
 // A machine's stops that end after one minute and no later than another.
 fn State.stops_ending(self, machine_id: Str, after: Minute, through: Int) -> List<(Text, Stop)> {
   claim every (id, stop) in result { @stops.row(id) == stop }
   claim every (_, stop) in result { stop.machine_id == machine_id }
-  claim every (_, stop) in result { after < stop.until() }
+  claim every (_, stop) in result { after < stop.until() <= through }
   claim every id: Text {
     if @stops.row(id) is some(stop)
         and stop.machine_id == machine_id

@@ -168,19 +168,38 @@ pub fn Model.set_assigned(edit self, place: Int, person: Str, is_assigned: Bool)
 
 // ## Tracing
 
-// The name of the machine that this one is waiting for, if there's any.
-pub fn Model.culprit(self, place: Int, minute: Int) -> Text? {
-  toward = match @machines[place].stop_at(minute)?.reason {
-    some(:no_bottles) => @machines[..place].reversed()
-    some(:no_room) => @machines[place + 1..].map(machine => machine)
+// The place of the machine that this one is waiting for, and that machine's fault, if there's any.
+pub fn Model.cause(self, place: Int, minute: Int) -> (Int, Stop)? {
+  reason = @machines[place].stop_at(minute)?.reason
+  step = match reason {
+    some(:no_bottles) => -1
+    some(:no_room) => 1
     else => return none
   }
 
-  toward.first_where(machine => machine.stop_at(minute)?.reason == some(:fault))?.name
+  var other = place + step
+  while 0 <= other < @machines.size {
+    if @machines[other].stop_at(minute) is some(stop) and stop.reason is :fault {
+      return (other, stop)
+    }
+
+    other += step
+  }
+
+  if reason is some(:no_room) { return none }
+  for source in reverse 0..place {
+    travel = @machines[source + 1..place + 1].sum(it => it.travel)
+    faults = @machines[source].stops.filter(it => it.reason is :fault and it.start <= minute)
+    if faults.any(it => it.end is some(end) and minute < end + travel) {
+      return (source, faults.max_by(it => it.start) else never)
+    }
+  }
+
+  none
 }
 
-// One minute for which one machine waited.
-pub data Wait { machine: Text, minute: Int, reason: Reason, culprit: Text? }
+// One minute for which one machine waited. `fault_ended` is set if the culprit's fault was over.
+pub data Wait { machine: Text, minute: Int, reason: Reason, culprit: Text?, fault_ended: Int? }
 
 // The waits are in the line's order, and each machine's earliest is first.
 pub fn Model.waits(self, start: Int, end: Int) -> List<Wait> {
@@ -189,11 +208,13 @@ pub fn Model.waits(self, start: Int, end: Int) -> List<Wait> {
     for minute in start..end {
       stop = machine.stop_at(minute) else continue
       if stop.reason is :fault { continue }
+      cause = @cause(place, minute)
       waits.push(Wait {
         machine: machine.name,
         minute,
         reason: stop.reason,
-        culprit: @culprit(place, minute),
+        culprit: cause.map(it => @machines[it.0].name),
+        fault_ended: if cause is some((_, fault)) and not fault.covers(minute) { fault.end } else { none },
       })
     }
   }

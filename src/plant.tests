@@ -157,3 +157,12 @@ pub fn filler_jam() -> (Plant, TestClient) {
   add_stop(plant, plant.rinser, :no_room, "09:02", "09:22")
   (plant, sue)
 }
+
+// The same, but only the filler and the packer have stops.
+pub fn idle_capper() -> (Plant, TestClient) {
+  (plant, sue) = conveyor_line()
+  wait_until("09:30")
+  add_stop(plant, plant.filler, :fault, "09:00", "09:20")
+  add_stop(plant, plant.packer, :no_bottles, "09:04", "09:26")
+  (plant, sue)
+}

@@ -62,7 +62,7 @@ spec fn is_their_stop(db: State, user: User, id: Str) -> Bool {
 
 fn send(edit db: State, edit tx: Tx, user: User, now: Now, request: Request) {
   match request {
-    :heading(line_id) => _ = board.heading(user, db, line_id)
+    :heading(line_id) => _ = board.heading(user, now, db, line_id)
     :traced(line_id, scale, at) => _ = board.traced(user, now, db, line_id, scale, at)
     :corrections(line_id) => _ = corrections.of_line(user, db, line_id)
     :one_stop(id) => _ = past_stops.one(user, db, id)

@@ -37,7 +37,7 @@ export query mine(user: User, now: Now, db: State) -> List<Station> {
   var stations = List<Station>()
   for (line_id, line) in access.lines(db, user) {
     line_zone = clocks.zone_of(line)
-    for machine in flow.of_line(db, line_id) {
+    for machine in flow.of_line(db, line_id, minute) {
       if not access.may_report_for(db, user, machine.id) { continue }
       stations.push(Station {
         line_id,

@@ -1,22 +1,41 @@
 // Lays a line's stops out minute by minute for tracing.stet, and gathers its answers into what the
 // board shows. Minutes are counted here from the start of the period that's being traced.
-import ./tracing { Reason, Snapshot }
+import ../share/minutes { Minute }
+import ./tracing { Activity, Reason, Snapshot }
 
 // A stop, which takes in the minute `start` but not the minute `end`.
 pub data Span { start: Size, end: Size, reason: Reason }
 
-// `lanes` has each machine's stops, in the line's order.
-pub fn snapshots(lanes: [List<Span>], length: Size) -> List<Snapshot> {
+// A machine's stops, and the ends of its faults. Those are times, since one may be before the
+// period.
+pub data Track { spans: List<Span>, to_end: Size, fault_ends: List<Minute> }
+
+// `tracks` are in the line's order, and the period starts at `origin`.
+pub fn snapshots(tracks: [Track], origin: Minute, length: Size) -> List<Snapshot> {
   claim result.size == length
-  claim every minute in result { minute.machines.size == lanes.size }
+  claim every minute in result { minute.machines.size == tracks.size }
   claim every minute in 0..length {
-    every place in 0..lanes.size {
-      is_as_reported(lanes[place], minute, result[minute].machines[place])
+    result[minute].minute == origin + minute and every place in 0..tracks.size {
+      is_as_reported(tracks[place].spans, minute, result[minute].machines[place].reason)
+        and result[minute].machines[place].to_end == tracks[place].to_end
+        and is_latest_gap(
+          tracks[place],
+          origin + minute,
+          result[minute].machines[place].fault_ended,
+        )
     }
   }
 
-  painted = lanes.map(spans => paint(spans, length))
-  List.filled_by(length, minute => Snapshot { machines: painted.map(lane => lane[minute]) })
+  reasons = tracks.map(track => paint(track.spans, length))
+  gaps = tracks.map(track => paint_gaps(track, origin, length))
+  List.filled_by(length, minute => Snapshot {
+    minute: origin + minute,
+    machines: List.filled_by(tracks.size, place => Activity {
+      reason: reasons[place][minute],
+      to_end: tracks[place].to_end,
+      fault_ended: gaps[place][minute],
+    }),
+  })
 }
 
 // A machine is stopped just in the minutes of its stops, and for the reason that was given.
@@ -39,10 +58,35 @@ fn paint(spans: [Span], length: Size) -> List<Reason?> {
   lane
 }
 
-// Some minutes of a wait that all have the same culprit, or that are all unexplained.
-pub data Stretch { start: Size, end: Size, culprit: Size? }
+// It's the end of the machine's latest fault, and is none only if no gap of theirs is on the line.
+spec fn is_latest_gap(track: Track, minute: Int, fault_ended: Minute?) -> Bool {
+  match fault_ended {
+    some(latest) => track.fault_ends.has(latest)
+      and latest <= minute < latest + track.to_end
+      and every end in track.fault_ends { end <= latest or minute < end }
+    none => every end in track.fault_ends { minute < end or end + track.to_end <= minute }
+  }
+}
 
-// Cuts one machine's wait wherever its culprit changes.
+fn paint_gaps(track: Track, origin: Minute, length: Size) -> List<Minute?> {
+  claim result.size == length
+  claim every minute in 0..length { is_latest_gap(track, origin + minute, result[minute]) }
+
+  var lane = List<Minute?>.filled(length, none)
+  for end in track.fault_ends {
+    for minute in max(end - origin, 0)..min(end - origin + track.to_end, length) {
+      lane[minute] = max(end, lane[minute] else end)
+    }
+  }
+
+  lane
+}
+
+// Some minutes of a wait that all have the same culprit, or that are all unexplained. If they were
+// spent waiting for a gap, `fault_ended` says when its fault ended.
+pub data Stretch { start: Size, end: Size, culprit: Size?, fault_ended: Minute? = none }
+
+// Cuts one machine's wait wherever its culprit changes, and where a gap begins or ends.
 pub fn stretches(minutes: [Snapshot], place: Size, start: Size, end: Size) -> List<Stretch> {
   require start <= end <= minutes.size
   require every minute in minutes { place < minute.machines.size }
@@ -55,6 +99,7 @@ pub fn stretches(minutes: [Snapshot], place: Size, start: Size, end: Size) -> Li
   claim every stretch in result {
     start <= stretch.start < stretch.end <= end and every minute in stretch.start..stretch.end {
       minutes[minute].culprit(place) == stretch.culprit
+        and minutes[minute].fault_ended(stretch.culprit) == stretch.fault_ended
     }
   }
 
@@ -70,11 +115,16 @@ pub fn stretches(minutes: [Snapshot], place: Size, start: Size, end: Size) -> Li
     invariant found.sum(stretch => stretch.end - stretch.start) == since - start
     invariant every earlier in since..minute {
       minutes[earlier].culprit(place) == minutes[minute].culprit(place)
+        and minutes[earlier].fault_ended(minutes[minute].culprit(place))
+          == minutes[minute].fault_ended(minutes[minute].culprit(place))
     }
 
     culprit = minutes[minute].culprit(place)
-    if minute + 1 == end or minutes[minute + 1].culprit(place) != culprit {
-      found.push(Stretch { start: since, end: minute + 1, culprit })
+    fault_ended = minutes[minute].fault_ended(culprit)
+    if minute + 1 == end
+        or minutes[minute + 1].culprit(place) != culprit
+        or minutes[minute + 1].fault_ended(culprit) != fault_ended {
+      found.push(Stretch { start: since, end: minute + 1, culprit, fault_ended })
       since = minute + 1
     }
   }

@@ -1,21 +1,34 @@
 // The rule that charges each waiting minute to a machine. A machine is known here by its place in
 // the line, where 0 is the first. Bottles flow toward higher places.
+import ../share/minutes { Minute }
 
 pub type Reason = fault | no_bottles | no_room
 
-// Why each machine was stopped during one minute, or none for one that was running.
-pub data Snapshot { machines: List<Reason?> }
+// One machine during one minute. It has no `reason` if it was running. Bottles take `to_end`
+// minutes from it to the line's last machine, and so does the gap that a fault leaves behind. Until
+// the gap of its latest fault has gone that far, `fault_ended` says when that fault ended.
+pub data Activity { reason: Reason?, to_end: Size, fault_ended: Minute? }
+
+pub data Snapshot { minute: Int, machines: List<Activity> }
 
 pub fn Snapshot.has_fault(self, place: Int) -> Bool {
-  claim result == (0 <= place < @machines.size and @machines[place] == some(:fault))
+  claim result == (0 <= place < @machines.size and @machines[place].reason == some(:fault))
 
-  @machines.get(place) is some(some(:fault))
+  @machines.get(place) is some(machine) and machine.reason is some(:fault)
 }
 
 pub fn Snapshot.is_waiting(self, place: Int) -> Bool {
-  claim result == (0 <= place < @machines.size and @machines[place] is some(:no_bottles | :no_room))
+  claim result
+    == (0 <= place < @machines.size and @machines[place].reason is some(:no_bottles | :no_room))
 
-  @machines.get(place) is some(some(:no_bottles | :no_room))
+  @machines.get(place) is some(machine) and machine.reason is some(:no_bottles | :no_room)
+}
+
+// Whether the gap from one machine's latest fault is still arriving at the machine at `place`.
+pub fn Snapshot.is_arriving(self, source: Int, place: Int) -> Bool {
+  0 <= source < place < @machines.size
+    and @machines[source].fault_ended is some(end)
+    and @minute - end < @machines[source].to_end - @machines[place].to_end
 }
 
 // Returns the machine whose fault kept this one waiting. It's none if this one wasn't waiting, or
@@ -23,29 +36,48 @@ pub fn Snapshot.is_waiting(self, place: Int) -> Bool {
 pub fn Snapshot.culprit(self, place: Size) -> Size? {
   require place < @machines.size
 
-  // With no bottles coming, it's the nearest fault upstream, if there's any.
-  claim if @machines[place] == some(:no_bottles) {
+  // With no bottles coming, it's the nearest fault upstream, or else the nearest gap that's
+  // arriving.
+  spec is_upstream_clear = every upstream in 0..place { not @has_fault(upstream) }
+  claim if @machines[place].reason == some(:no_bottles) and not is_upstream_clear {
+    result is some(found)
+      and found < place
+      and @has_fault(found)
+      and every between in found + 1..place { not @has_fault(between) }
+  }
+
+  claim if @machines[place].reason == some(:no_bottles) and is_upstream_clear {
     match result {
-      some(found) => found < place and every between in found + 1..place { not @has_fault(between) }
-      none => every upstream in 0..place { not @has_fault(upstream) }
+      some(found) => @is_arriving(found, place)
+        and every between in found + 1..place { not @is_arriving(between, place) }
+      none => every upstream in 0..place { not @is_arriving(upstream, place) }
     }
   }
 
   // With no room, it's the nearest fault downstream, if there's any.
-  claim if @machines[place] == some(:no_room) {
+  claim if @machines[place].reason == some(:no_room) {
     match result {
-      some(found) => found > place and every between in place + 1..found { not @has_fault(between) }
+      some(found) => found > place
+        and @has_fault(found)
+        and every between in place + 1..found { not @has_fault(between) }
       none => every downstream in place + 1..@machines.size { not @has_fault(downstream) }
     }
   }
 
-  // Nobody is blamed without a fault, for their own wait, or for a machine that wasn't waiting.
-  claim if result is some(found) { @has_fault(found) and found != place and @is_waiting(place) }
+  // Nobody is blamed without a fault or a gap, for their own wait, or for a machine that wasn't
+  // waiting.
+  claim if result is some(found) {
+    (@has_fault(found) or @is_arriving(found, place)) and found != place and @is_waiting(place)
+  }
 
-  match @machines[place] {
+  match @machines[place].reason {
     some(:no_bottles) => {
       for upstream in reverse 0..place {
         if @has_fault(upstream) { return upstream }
+      }
+
+      for upstream in reverse 0..place {
+        if @is_arriving(upstream, place) { return upstream }
       }
     }
     some(:no_room) => {
@@ -59,15 +91,24 @@ pub fn Snapshot.culprit(self, place: Size) -> Size? {
   none
 }
 
-// The places of the machines that are waiting because of this one's fault.
+// When a culprit's fault ended, if it's only its gap that is to blame.
+pub fn Snapshot.fault_ended(self, culprit: Size?) -> Minute? {
+  place = try culprit
+  if @has_fault(place) { none } else { @machines.get(place)?.fault_ended }
+}
+
+// The places of the machines that are waiting because of this one's fault, or of its gap.
 pub fn Snapshot.waiting_for(self, blamed: Size) -> List<Size> {
   claim result == range_list(0, @machines.size).filter(place => is_charged(self, place, blamed))
   claim result.size == charged_in(self, blamed)
 
-  // A machine with no fault holds nobody up, and none holds itself up.
+  // A machine with no fault or gap holds nobody up, and none holds itself up.
   claim every place in result {
-    @has_fault(blamed) and @is_waiting(place) and place != blamed
+    (@has_fault(blamed) or @is_arriving(blamed, place)) and @is_waiting(place) and place != blamed
   }
+
+  // That's most minutes, which would take a long time to trace for every machine.
+  if not @has_fault(blamed) and @fault_ended(blamed) is none { return [] }
 
   var places = List<Size>()
   for place in 0..@machines.size {

@@ -1,6 +1,13 @@
 // Reads a minute such as "RFB.", where F is a fault, B is no bottles and R is no room.
-pub fn snapshot(letters: Str) -> Snapshot {
-  Snapshot { machines: letters.bytes.map(letter => reason_for(letter)) }
+pub fn snapshot(letters: Str, minute: Int = 0) -> Snapshot {
+  Snapshot {
+    minute,
+    machines: letters.bytes.map(letter => Activity {
+      reason: reason_for(letter),
+      to_end: 0,
+      fault_ended: none,
+    }),
+  }
 }
 
 table reason_for(letter: u8) -> Reason? {
@@ -39,6 +46,24 @@ test "the trace passes machines that are running, or waiting the other way" {
 
 test "machines that only wait for each other are unexplained" {
   expect tally_of(["RB"]) == ([0, 0], 2)
+}
+
+// Bottles take 2 minutes between machines, and the faults of the first two ended at minute 10.
+fn after_two_faults(letters: Str, minute: Int) -> Snapshot {
+  var line = snapshot(letters, minute: minute)
+  for place in 0..letters.size { line.machines[place].to_end = 2 * (letters.size - 1 - place) }
+  for place in 0..2 { line.machines[place].fault_ended = 10 }
+  line
+}
+
+test "of two gaps, the nearer is charged until it has passed" {
+  expect [10, 11, 12, 13, 14].map(minute => after_two_faults("..B", minute).culprit(2))
+    == [1, 1, 0, 0, none]
+}
+
+test "a fault comes before a nearer gap, and no gap explains a wait with no room" {
+  expect after_two_faults("F.B", 10).culprit(2) == 0
+  expect after_two_faults("R.R", 10).culprit(each(0, 2)) is none
 }
 
 expect tally([], 2) == Tally { caused: [0, 0], unexplained: 0 }

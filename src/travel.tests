@@ -7,7 +7,7 @@ import ./corrections { rows_for }
 import ./lines
 import ./machines
 import ./main { play }
-import ./plant { Plant, add_stop, conveyor_line, filler_jam, set_travel, wait_until }
+import ./plant { Plant, conveyor_line, filler_jam, idle_capper, set_travel, wait_until }
 
 with scenarios
 
@@ -89,15 +89,6 @@ test "of two supervisors who change a travel time at once, one is saved and on r
       expect entries.map(it => (it.person, it.change)) == [(person, :travel_changed(3, saved))]
     })
   })
-}
-
-// Only the filler and the packer have stops.
-fn idle_capper() -> (Plant, TestClient) {
-  (plant, sue) = conveyor_line()
-  wait_until("09:30")
-  add_stop(plant, plant.filler, :fault, "09:00", "09:20")
-  add_stop(plant, plant.packer, :no_bottles, "09:04", "09:26")
-  (plant, sue)
 }
 
 test "a machine that has only a travel time is retired, and one that has none is deleted" {
