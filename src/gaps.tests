@@ -1,5 +1,6 @@
 // Waiting that's charged to a fault's gap. Most of these are on the conveyor line in plant.tests.
-import server/scenarios { wait }
+import test_tabs { css }
+import server/scenarios { TestClient, wait }
 import ./board
 import ./clocks { utc }
 import ./findings { Findings }
@@ -79,18 +80,24 @@ test "a retired machine's travel time still counts, and a moved one's goes with 
   })
 }
 
+// The filler's fault ends at 13:59, and the packer waits from 13:55 to 14:10. It's 14:30.
+fn across_shifts() -> (Plant, TestClient) {
+  (plant, sue) = conveyor_line()
+  wait_until("13:50")
+  press(plant.ann, plant.filler, :fault)
+  wait(5m)
+  press(plant.ann, plant.packer, :no_bottles)
+  wait(4m)
+  press(plant.ann, plant.filler, none)
+  wait(11m)
+  press(plant.ann, plant.packer, none)
+  wait_until("14:30")
+  (plant, sue)
+}
+
 test "a gap counts in the shift in which it was waited for, even once its machine is retired" {
   play(() => {
-    (plant, sue) = conveyor_line()
-    wait_until("13:50")
-    press(plant.ann, plant.filler, :fault)
-    wait(5m)
-    press(plant.ann, plant.packer, :no_bottles)
-    wait(4m)
-    press(plant.ann, plant.filler, none)
-    wait(11m)
-    press(plant.ann, plant.packer, none)
-    wait_until("14:30")
+    (plant, sue) = across_shifts()
     if each(false, true) { sue.send(Server.machines.remove(plant.filler)) }
 
     expect blame(plant) == "Filler 5; unexplained 0"
@@ -133,5 +140,99 @@ test "a gap can outlast several periods, and a later wait of its own machine doe
     expect blame(plant, clock: "07:00", scale: :hour) == "Rinser 2; unexplained 0"
     expect blame(plant, clock: "08:00", scale: :hour) == "Rinser 1; unexplained 4"
     expect blame(plant) == "Rinser 3; unexplained 4"
+  })
+}
+
+// ## On the board
+
+test "a chosen wait lists its gap apart, and the rest of the board counts it like any waiting"
+    with test_tabs {
+  play(() => {
+    (plant, sue) = filler_jam()
+    tab = sue.open_tab("/lines")
+    expect tab.is_visible("Filler has caused the most waiting this shift: 58 min")
+    tab.visit("/lines/{plant.line}")
+    expect tab.texts(css(".ranking b")) == ["58 min", "0 min", "0 min", "0 min", "5 min"]
+    tab.click("Packer: No bottles, 09:04–09:26")
+    expect tab.texts(css("aside li")) == [
+      "Charged to Filler, upstream 09:04–09:20 16 min",
+      "Charged to Filler, upstream, whose fault ended at 09:20 09:20–09:24 4 min",
+      "Unexplained, with no fault upstream 09:24–09:26 2 min",
+    ]
+    expect tab.texts(css("tbody tr")) == [
+      "09:04–09:26 Packer No bottles 22 Filler 20 min, unexplained 2 min ann",
+      "09:02–09:22 Rinser No room 20 Filler 18 min, unexplained 2 min ann",
+      "09:01–09:22 Capper No bottles 21 Filler 20 min, unexplained 1 min ann",
+      "09:00–09:20 Filler Fault 20 58 ann",
+    ]
+
+    tab.click("Download")
+    expect tab.downloads()[0]
+        .text()
+        .replace("\"", "")
+        .lines()
+        .filter(it => it.starts_with("Packer"))
+      == [
+        "Packer,No bottles,2027-03-01 09:04,2027-03-01 09:20,16,Filler,,ann",
+        "Packer,No bottles,2027-03-01 09:20,2027-03-01 09:24,4,Filler,,ann",
+        "Packer,No bottles,2027-03-01 09:24,2027-03-01 09:26,2,Unexplained,,ann",
+      ]
+  })
+}
+
+test "each of a machine's faults is linked to its own minutes of a wait" with test_tabs {
+  play(() => {
+    (plant, sue) = conveyor_line()
+    wait_until("09:30")
+    add_stop(plant, plant.filler, :fault, "09:00", "09:02")
+    add_stop(plant, plant.filler, :fault, "09:03", "09:04")
+    add_stop(plant, plant.packer, :no_bottles, "09:02", "09:09")
+    expect blame(plant) == "Filler 6; unexplained 1"
+    expect findings_at(plant, "09:00").lanes[1].stops.map(it => it.caused) == [1, 5]
+
+    tab = sue.open_tab("/lines/{plant.line}?scale=hour")
+    tab.click("Filler: Fault, 09:00–09:02")
+    expect tab.texts(css("aside li")) == ["It kept Packer waiting 1 min"]
+    expect tab.attribute(css(".faded"), "aria-label") == "Filler: Fault, 09:03–09:04"
+    expect tab.count(css(".arrow")) == 1
+
+    tab.click("Filler: Fault, 09:03–09:04")
+    expect tab.texts(css("aside li")) == ["It kept Packer waiting 5 min"]
+    expect tab.attribute(css(".faded"), "aria-label") == "Filler: Fault, 09:00–09:02"
+    expect tab.count(css(".arrow")) == 2
+
+    // It runs from the fault's end at 09:04 to the middle of the gap at 09:06.
+    expect tab.attribute(css(".arrow.gap"), "style")
+      == "left: 6.666%; width: 3.333%; top: 37.5%; bottom: 12.5%;"
+  })
+}
+
+test "a fault whose gap is all in the next period doesn't say that it caused no waiting"
+    with test_tabs {
+  play(() => {
+    (plant, sue) = conveyor_line()
+    add_stop(plant, plant.filler, :fault, "07:50", "08:00")
+    add_stop(plant, plant.packer, :no_bottles, "08:00", "08:10")
+    expect blame(plant, clock: "08:00", scale: :hour) == "Filler 4; unexplained 6"
+    tab = sue.open_tab("/lines/{plant.line}?scale=hour&minute={utc("2027-03-01T07:00")}")
+    tab.click("Filler: Fault, 07:50–08:00")
+    expect tab.texts(css("aside li")) == ["No waiting is charged to this fault in this period."]
+  })
+}
+
+test "a machine stops the line in a shift in which it has no fault" with test_tabs {
+  play(() => {
+    (plant, sue) = across_shifts()
+    sue.send(Server.machines.remove(plant.filler))
+    tab = sue.open_tab("/lines/{plant.line}")
+    expect tab.texts(css(".names li")) == ["Rinser", "Filler", "Capper", "Packer"]
+    expect tab.texts(css(".verdict dd")) == ["Filler", "3 min of waiting"]
+    expect tab.texts(css(".ranking small"))[0] == "No faults"
+    tab.click("Packer: No bottles, 13:55–14:10")
+    expect tab.texts(css("aside li")) == [
+      "Charged to Filler, upstream, whose fault ended at 13:59 14:00–14:03 3 min",
+      "Unexplained, with no fault upstream 14:03–14:10 7 min",
+    ]
+    expect tab.attribute(css(".arrow.gap"), "style")?.starts_with("left: 0%;") == true
   })
 }

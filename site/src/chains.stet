@@ -18,6 +18,10 @@ pub fn find(lanes: [Lane], id: Str) -> PlacedStop? {
 // How many of a charge's minutes fall to this fault, which is a stop of the machine at `place`.
 pub fn minutes_due_to(charge: Charge, place: Size, fault: TracedStop) -> Int {
   if charge.culprit != place or fault.entry.reason != :fault { return 0 }
+  if charge.fault_ended is some(end) {
+    return if fault.entry.end == end { charge.to - charge.from } else { 0 }
+  }
+
   max(min(charge.to, fault.to) - max(charge.from, fault.from), 0)
 }
 

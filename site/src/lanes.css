@@ -77,6 +77,11 @@
 .arrow::before { inset-block: 0 4px; border-left: 1px solid }
 .arrow::after { bottom: 0; border: 4px solid transparent; border-top: 7px solid; border-bottom: 0 }
 
+/* A gap's arrow is upside down too, and turns in the middle of its fault's lane, over any bar there. */
+.arrow.gap { z-index: 3; margin-top: 0; border: dashed; border-width: 0 1px 1px 0; background: none }
+.arrow.gap::before { display: none }
+.arrow.gap::after { left: 0; translate: 0 50%; border: 4px solid transparent; border-right: 7px solid; border-left: 0 }
+
 .legend { display: flex; flex-wrap: wrap; gap: 0.25rem 1rem; margin: 0; padding: 0; list-style: none }
 .legend li { display: flex; align-items: center; gap: 0.375rem; color: var(--muted-foreground); font-size: 0.8125rem }
 .swatch { width: 1.125rem; height: 0.75rem; border-radius: 2px; background-color: var(--kind, var(--muted-foreground)) }

@@ -85,16 +85,25 @@ view Arrows(board: Board, chosen: PlacedStop?) {
           none => board.scale is :hour | :shift
         }
 
-        if is_shown {
-          <div
-            class="arrow"
-            class.upstream={culprit < place}
-            style.left="{share(charge.from - board.period.start, board)}%"
-            style.width="{share(charge.to - charge.from, board)}%"
-            style.top="{percent(2 * min(place, culprit) + 1, 2 * @lanes.size)}%"
-            style.bottom="{percent(2 * (@lanes.size - max(place, culprit)) - 1, 2 * @lanes.size)}%"
-          ></div>
+        if not is_shown { continue }
+
+        // A gap's arrow rises from the middle of its minutes, and turns back to its fault's end.
+        from = max(charge.fault_ended else charge.from, board.period.start)
+        width = if charge.fault_ended is none {
+          share(charge.to - from, board)
+        } else {
+          share(charge.from + charge.to - 2 * from, board) / 2.0
         }
+
+        <div
+          class="arrow"
+          class.upstream={culprit < place}
+          class.gap={charge.fault_ended is not none}
+          style.left="{share(from - board.period.start, board)}%"
+          style.width="{width}%"
+          style.top="{percent(2 * min(place, culprit) + 1, 2 * @lanes.size)}%"
+          style.bottom="{percent(2 * (@lanes.size - max(place, culprit)) - 1, 2 * @lanes.size)}%"
+        ></div>
       }
     }
   }
@@ -107,6 +116,7 @@ pub view Legend() {
     }
     <li><i class="swatch unexplained"></i>"Unexplained"</li>
     <li><Icon name={icons.arrow_up}/>"Points to the fault"</li>
+    <li><Icon name={icons.corner_up_left}/>"Points back to a fault that had ended"</li>
   </ul>
 }
 

@@ -30,7 +30,7 @@ pub view StopDetail(board: Board, chosen: PlacedStop, on.close, children: view()
         for (name, minutes) in chains.waiting_for(board.findings.lanes, chosen) key name {
           <li><div>"It kept {name} waiting"</div><b>{times.length(minutes)}</b></li>
         }
-        if @stop.caused == 0 { <li>"No waiting is charged to this fault."</li> }
+        if @stop.caused == 0 { <li>"No waiting is charged to this fault in this period."</li> }
       }
       for charge in @stop.charges key charge.from {
         <li>
@@ -54,5 +54,7 @@ pub view StopDetail(board: Board, chosen: PlacedStop, on.close, children: view()
 fn verdict(board: Board, reason: Reason, charge: Charge) -> Text {
   direction = if reason is :no_bottles { "upstream" } else { "downstream" }
   place = charge.culprit else return "Unexplained, with no fault {direction}"
-  "Charged to {board.findings.lanes[place].name}, {direction}"
+  name = board.findings.lanes[place].name
+  end = charge.fault_ended else return "Charged to {name}, {direction}"
+  "Charged to {name}, {direction}, whose fault ended at {times.clock(end, board.zone)}"
 }
