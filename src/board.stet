@@ -13,6 +13,7 @@ import ./stop { Stop }
 // `my_machines` has the ids of those that the user reports for.
 pub data Heading {
   name: Text,
+  zone: Text,
   machines: List<MachineNow>,
   my_machines: List<Text>,
   may_set_up: Bool,
@@ -28,6 +29,7 @@ export query heading(user: User, now: Now, db: State, line_id: Text) -> Heading 
   machines = flow.of_line(db, line_id, minute_of(now))
   Heading {
     name: line.name,
+    zone: line.zone,
     machines,
     my_machines: machines
       .map(machine => machine.id)

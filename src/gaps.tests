@@ -1,5 +1,5 @@
 // Waiting that's charged to a fault's gap. Most of these are on the conveyor line in plant.tests.
-import test_tabs { css }
+import test_tabs { BrowserTab, css }
 import server/scenarios { TestClient, wait }
 import ./board
 import ./clocks { utc }
@@ -8,7 +8,7 @@ import ./machines
 import ./main { play }
 import ./periods { Scale }
 import ./plant {
-  Plant, add_stop, conveyor_line, filler_jam, idle_capper, press, set_travel, wait_until,
+  Plant, add_stop, conveyor_line, filler_jam, idle_capper, press, set_travel, set_zone, wait_until,
 }
 
 with scenarios
@@ -234,5 +234,64 @@ test "a machine stops the line in a shift in which it has no fault" with test_ta
       "Unexplained, with no fault upstream 14:03–14:10 7 min",
     ]
     expect tab.attribute(css(".arrow.gap"), "style")?.starts_with("left: 0%;") == true
+  })
+}
+
+// ## The line as it is now
+
+// What the packer's card says, and then what Right now and the list of lines say of it.
+fn packer_on(tabs: [BrowserTab]) -> List<Text> {
+  tabs[0].texts(css("[aria-label=Packer] .now p"))
+    + tabs[1..].flat_map(tab => tab.texts(css(".flow-strip li:last-child small")))
+}
+
+fn open_screens(plant: Plant) -> List<BrowserTab> {
+  [
+    plant.ann.open_tab("/machines"),
+    plant.admin.open_tab("/lines/{plant.line}"),
+    plant.bo.open_tab("/lines"),
+  ]
+}
+
+test "the screens name a fault that has ended, and change by themselves once its gap has passed"
+    with test_tabs {
+  set_time_limit(2m)
+  play(() => {
+    (plant, _) = conveyor_line()
+    wait_until("10:00")
+    press(plant.ann, plant.filler, :fault)
+    wait_until("10:04")
+    press(plant.ann, plant.packer, :no_bottles)
+    wait_until("10:10")
+    tabs = open_screens(plant)
+    tabs[0].click("Filler: Running again")
+
+    ended = "for Filler, whose fault ended at 10:10"
+    for pause in [3s, 3m + 50s] {
+      wait(pause)
+      expect packer_on(tabs) == ["It's waiting {ended}.", "Waiting {ended}", "Waiting {ended}"]
+    }
+
+    wait_until("10:14")
+    wait(3s)
+    expect packer_on(tabs) == ["No fault has been reported upstream.", "Unexplained", "Unexplained"]
+    for tab in tabs { tab.close() }
+    wait_until("10:20")
+    expect blame(plant) == "Filler 10; unexplained 6"
+  })
+}
+
+// At 09:00 UTC it's 14:30 in Kolkata.
+test "they count retired machines too, and go by the line's clocks" with test_tabs {
+  play(() => {
+    (plant, sue) = conveyor_line()
+    set_zone(plant, "Asia/Kolkata")
+    add_stop(plant, plant.filler, :fault, "14:20", "14:27")
+    press(plant.ann, plant.packer, :no_bottles)
+    for id in [copy plant.filler, copy plant.capper] { sue.send(Server.machines.remove(id)) }
+
+    (tabs, ended) = (open_screens(plant), "for Filler, whose fault ended at 14:27")
+    expect tabs[1].texts(css(".flow-strip strong")) == ["Rinser", "Packer"]
+    expect packer_on(tabs) == ["It's waiting {ended}.", "Waiting {ended}", "Waiting {ended}"]
   })
 }

@@ -20,7 +20,13 @@ pub type ShiftCount = state.ShiftCount
 pub data Settings { name: Name, zone: Text, day_start: time.TimeOfDay, shifts: ShiftCount }
 
 // `worst` has the machines that have caused the most waiting this shift, if any has caused some.
-pub data ListedLine { key id: Text, name: Text, machines: List<MachineNow>, worst: List<Rank> }
+pub data ListedLine {
+  key id: Text,
+  name: Text,
+  zone: Text,
+  machines: List<MachineNow>,
+  worst: List<Rank>,
+}
 
 export query list(user: User, now: Now, db: State) -> List<ListedLine> {
   claim succeeds and every listed in result {
@@ -39,7 +45,13 @@ export query list(user: User, now: Now, db: State) -> List<ListedLine> {
 
 fn listed_line(db: State, id: Str, line: Line, now: Minute) -> ListedLine {
   found = board.findings_of(db, id, periods.around(line, :shift, now), now)
-  ListedLine { id, name: line.name, machines: flow.of_line(db, id, now), worst: found.worst }
+  ListedLine {
+    id,
+    name: line.name,
+    zone: line.zone,
+    machines: flow.of_line(db, id, now),
+    worst: found.worst,
+  }
 }
 
 // The first few time zones that have `typed` in their names.

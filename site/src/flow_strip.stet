@@ -1,24 +1,27 @@
 // A line's machines from first to last, each with what it's doing now.
 import ../../src/flow { MachineNow }
 import ./reasons { ReasonIcon }
+import ./times
 
-pub view FlowStrip(machines: [MachineNow]) {
+pub view FlowStrip(machines: [MachineNow], zone: Str) {
   <ol class="flow-strip" aria-label="The line now">
     for machine in machines {
       <li class={reasons.tone(machine.reason)} class.is-stopped={machine.reason is not none}>
         <strong>{machine.name}</strong>
         <span><ReasonIcon reason={machine.reason}/>{reasons.label(machine.reason)}</span>
-        <small>{consequence(machine)}</small>
+        <small>{consequence(machine, zone)}</small>
       </li>
     }
   </ol>
 }
 
-fn consequence(machine: MachineNow) -> Text {
+fn consequence(machine: MachineNow, zone: Str) -> Text {
   match (machine.reason, machine.culprit) {
     (none, _) => ""
     (some(:fault), _) if machine.holding_up.is_empty() => "Nobody waiting"
     (some(:fault), _) => "Holding up {machine.holding_up.size}"
+    (_, some(culprit)) if machine.fault_ended is some(end) =>
+      "Waiting for {culprit}, whose fault ended at {times.clock(end, zone)}"
     (_, some(culprit)) => "Waiting for {culprit}"
     (_, none) => "Unexplained"
   }

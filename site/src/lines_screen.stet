@@ -56,6 +56,6 @@ view LineCard(line: ListedLine) {
         "Open"<Icon name={icons.arrow_right}/>
       </a>
     </div>
-    if not line.machines.is_empty() { <FlowStrip machines={line.machines}/> }
+    if not line.machines.is_empty() { <FlowStrip machines={line.machines} zone={line.zone}/> }
   </article>
 }
