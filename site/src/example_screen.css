@@ -1,2 +1,4 @@
 .rules { margin-bottom: 1rem }
 .rules p { display: grid; align-content: start; justify-items: start; gap: 0.5rem; margin: 0 }
+.travel { display: grid; gap: 0.5rem; max-width: 48rem; margin-bottom: 1rem }
+.travel > * { margin: 0 }
