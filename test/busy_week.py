@@ -1,7 +1,8 @@
 #!/usr/bin/env python3
 """Reports a week of some 4,000 stops on twelve machines to the built server, corrects and withdraws
-some, moves one machine and retires another. It then restarts the server, and compares its ranking
-with one that's worked out here, and reads the Corrections that all this has left."""
+some, sets travel times, moves one machine and retires another. It then restarts the server, and
+compares its ranking with one that's worked out here, and reads the Corrections that all this has
+left."""
 
 import http.client
 import json
@@ -15,6 +16,7 @@ from contextlib import contextmanager
 from datetime import datetime, timedelta, timezone
 
 MACHINES = 12
+TRAVEL = [7, 2, 0, 1, 60, 3, 0, 2, 5, 4, 1, 2]
 WEEK = 7 * 24 * 60
 REASONS = ["fault", "no_bottles", "no_room"]
 PORT = int(os.environ["PORT"])
@@ -114,13 +116,19 @@ def week_of(admin, line, monday):
     return admin.call("board/traced", line_id=line, scale="week", at=int(monday.timestamp()) // 60)
 
 
-def trace(lanes):
-    caused, unexplained = [0] * MACHINES, 0
-    for minute in zip(*lanes):
+def trace(lanes, travel):
+    """No stop ended before the week, so no gap is on the line as it begins."""
+    caused, unexplained, last_in_fault = [0] * MACHINES, 0, {}
+    for now, minute in enumerate(zip(*lanes)):
         faults = [place for place, reason in enumerate(minute) if reason == "fault"]
+        last_in_fault.update({place: now for place in faults})
         for place, reason in enumerate(minute):
             if reason == "no_bottles":
-                culprit = max((it for it in faults if it < place), default=None)
+                gaps = [
+                    it for it, then in last_in_fault.items()
+                    if it < place and now - then <= sum(travel[it + 1:place + 1])
+                ]
+                culprit = max([it for it in faults if it < place] or gaps, default=None)
             elif reason == "no_room":
                 culprit = min((it for it in faults if it > place), default=None)
             else:
@@ -132,14 +140,23 @@ def trace(lanes):
     return caused, unexplained
 
 
+def check_ranking(board, lanes, travel):
+    found, (caused, unexplained) = board["findings"], trace(lanes, travel)
+    assert {rank["place"]: rank["caused"] for rank in found["ranking"]} == dict(enumerate(caused))
+    assert [rank["caused"] for rank in found["ranking"]] == sorted(caused, reverse=True)
+    assert found["unexplained"] == unexplained
+
+
 def check_corrections(log):
-    """Every stop was added late, so the move and the withdrawals are among the newest 1,000."""
+    """Every stop was added late, so the other changes are among the newest 1,000."""
     changes = [entry["change"] for entry in log["corrections"]]
     revised = [it["corrected"] for it in changes if "corrected" in it]
     assert len(changes) == 1000 and log["has_more"]
     assert [it["moved"][0] for it in changes if "moved" in it] == ["Machine 9"]
     assert sum(became is None for _, became in revised) == 10 * MACHINES
-    assert sum("added_late" in it for it in changes) == 1000 - 1 - len(revised)
+    travel = [it["travel_changed"] for it in changes if "travel_changed" in it]
+    assert sorted(travel) == sorted([0, minutes] for minutes in TRAVEL if minutes > 0)
+    assert sum("added_late" in it for it in changes) == 1000 - 1 - len(revised) - len(travel)
 
 
 def main():
@@ -153,20 +170,22 @@ def main():
                 for place, machine in enumerate(machines)
             ]
             revise(admin, week_of(admin, line, monday), lanes, dice)
+            check_ranking(week_of(admin, line, monday), lanes, [0] * MACHINES)
+            travel = list(TRAVEL)
+            for machine, minutes in zip(machines, travel):
+                admin.call("machines/set_travel", id=machine, change={"was": 0, "now": minutes})
             admin.call("machines/remove", id=machines[5])
             admin.call("machines/move", id=machines[9], before=machines[2])
             lanes.insert(2, lanes.pop(9))
+            travel.insert(2, travel.pop(9))
         with server(folder) as admin:
             began = time.monotonic()
             board = week_of(admin, line, monday)
             took = time.monotonic() - began
             check_corrections(admin.call("corrections/of_line", line_id=line))
 
-    found, (caused, unexplained) = board["findings"], trace(lanes)
-    assert {rank["place"]: rank["caused"] for rank in found["ranking"]} == dict(enumerate(caused))
-    assert [rank["caused"] for rank in found["ranking"]] == sorted(caused, reverse=True)
-    assert found["unexplained"] == unexplained
-    stops = sum(len(lane["stops"]) for lane in found["lanes"])
+    check_ranking(board, lanes, travel)
+    stops = sum(len(lane["stops"]) for lane in board["findings"]["lanes"])
     print(f"{stops} stops were traced in {took * 1000:.0f} ms")
 
 
