@@ -80,7 +80,12 @@ pub fn of_period(logs: [Log], period: Period, now: Minute) -> Findings {
         + carried_over(logs, rank.place, period.start, until)
       == rank.caused
   } by {
-    faults_add_up(result.lanes[rank.place], logs, rank.place, period.start, until)
+    faults_add_up(result.lanes[rank.place], logs, rank.place, 0, period.start, until)
+    range_list_join(
+      period.start,
+      first_fault_start(logs[rank.place].entries, period.start, until),
+      until,
+    )
   }
 
   (origin, length) = (period.start, now.clamp(period.start, period.end) - period.start)
@@ -195,6 +200,12 @@ fn traced(
     )
     stop.caused = minutes[start..next].sum(minute => minute.waiting_for(place).size)
   } else {
+    prove every minute in start..end {
+      is_verdict_of(minutes[minute], logs, origin + minute, place)
+    } by {
+      minute_traces_alike(minutes[minute], logs, origin + minute, place)
+    }
+
     stop.charges = timeline.stretches(minutes, place, start, end).map(stretch => Charge {
       from: origin + stretch.start,
       to: origin + stretch.end,

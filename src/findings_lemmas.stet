@@ -26,6 +26,12 @@ spec fn are_snapshots_of(minutes: [Snapshot], logs: [Log], origin: Int) -> Bool 
   every i, snapshot in minutes { is_snapshot_of(snapshot, logs, origin + i) }
 }
 
+spec fn is_verdict_of(snapshot: Snapshot, logs: [Log], minute: Int, waiting: Size) -> Bool {
+  if waiting >= snapshot.machines.size { return false }
+  culprit = snapshot.culprit(waiting)
+  is_verdict(logs, minute, waiting, culprit, snapshot.fault_ended(culprit))
+}
+
 // A snapshot's culprits are those that the rule gives.
 proof fn minute_traces_alike(snapshot: Snapshot, logs: [Log], minute: Int, waiting: Size) {
   require is_snapshot_of(snapshot, logs, minute), waiting < logs.size
@@ -35,6 +41,12 @@ proof fn minute_traces_alike(snapshot: Snapshot, logs: [Log], minute: Int, waiti
 
   claim (snapshot.is_waiting(waiting) and snapshot.culprit(waiting) is none)
     == is_unexplained(logs, minute, waiting)
+
+  claim if snapshot.is_waiting(waiting) { is_verdict_of(snapshot, logs, minute, waiting) }
+
+  prove every source in 0..logs.size {
+    snapshot.is_arriving(source, waiting) == is_arriving(logs, minute, waiting, source)
+  }
 }
 
 proof fn traces_alike(minutes: [Snapshot], logs: [Log], origin: Int) {
@@ -181,34 +193,22 @@ proof fn ranks_add_up(ranking: [Rank], caused: [Int]) {
   sums_alike(caused, 0, minutes => minutes, place => caused.get(place) else 0)
 }
 
-// A machine holds others up only during its faults, so those have all the minutes that it caused.
-proof fn faults_add_up(lane: Lane, logs: [Log], place: Size, start: Int, until: Int) {
+// The faults from `index` on have all the minutes from the first of them, with none between.
+proof fn faults_add_up(lane: Lane, logs: [Log], place: Size, index: Size, start: Int, until: Int) {
   require is_lane_of(lane, logs, place, start, until), logs[place].is_in_order(), start <= until
-  claim lane.stops.sum(stop => stop.caused) + carried_over(logs, place, start, until)
-    == caused_minutes(logs, place, start, until)
+  require index <= lane.stops.size
+  decreases lane.stops.size - index
 
-  prove every minute in start..until {
-    logs[place].is_stopped(:fault, minute) or held_up(logs, minute, place) == 0
+  spec first = first_fault_start(logs[place].entries[index..], start, until)
+  claim lane.stops[index..].sum(stop => stop.caused) == caused_minutes(logs, place, first, until)
+
+  if index < lane.stops.size {
+    faults_add_up(lane, logs, place, index + 1, start, until)
+    spec next = first_fault_start(logs[place].entries[index + 1..], start, until)
+    prove first
+      == if logs[place].entries[index].reason is :fault { lane.stops[index].from } else { next }
+    range_list_join(first, next, until)
   }
-
-  prove every stop in lane.stops {
-    stop.caused == caused_minutes(logs, place, stop.from, stop.to)
-  } by {
-    if stop.entry.reason is not :fault {
-      prove every minute in stop.from..stop.to { not logs[place].is_stopped(:fault, minute) }
-      sum_bounds(range_list(stop.from, stop.to), minute => held_up(logs, minute, place), 0, 0)
-    }
-  }
-
-  parts_add_up(
-    lane.stops,
-    start,
-    until,
-    stop => stop.from,
-    stop => stop.to,
-    stop => stop.caused,
-    minute => held_up(logs, minute, place),
-  )
 }
 
 spec fn charged_in_lane(lane: Lane, culprit: Size) -> Int {

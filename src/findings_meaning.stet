@@ -229,3 +229,23 @@ spec fn is_verdict(
     (none, _) => fault_ended is none and is_unexplained(logs, minute, waiting)
   }
 }
+
+// ## Travel times only explain waiting
+
+// A minute that's charged when they're all 0 is charged to the same machine whatever they are.
+pub proof fn travel_takes_no_blame_away(
+  logs: [Log],
+  without: [Log],
+  minute: Int,
+  waiting: Int,
+  blamed: Int,
+) {
+  require without.size == logs.size
+    and every place, log in without { log.to_end == 0 and log.entries == logs[place].entries }
+
+  require every log in logs { log.is_in_order() }
+  require is_charged(without, minute, waiting, blamed)
+  claim every other: Int {
+    is_charged(logs, minute, waiting, other) == (other == blamed)
+  }
+}

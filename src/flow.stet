@@ -31,9 +31,7 @@ pub fn of_line(db: State, line_id: Str, now: Minute) -> List<MachineNow> {
     every earlier in 0..later { db.is_upstream(result[earlier].id, result[later].id) }
   }
 
-  claim any whole: List<MachineNow> {
-    result == whole.filter(shown => is_in_use(db, shown.id))
-  }
+  claim any whole: List<MachineNow> { result == whole.filter(shown => is_in_use(db, shown.id)) }
 
   with_retired(db, line_id, now).filter(shown => is_in_use(db, shown.id))
 }

@@ -117,8 +117,16 @@ pub fn State.last_fault_end(self, machine_id: Str, minute: Minute, within: Size)
     .max()
 }
 
-pub spec fn State.is_last_fault_end(self, machine_id: Str, minute: Int, within: Int, found: Minute?) -> Bool {
-  (if found is some(end) { @has_fault_ending(machine_id, end) and end <= minute < end + within })
+pub spec fn State.is_last_fault_end(
+  self,
+  machine_id: Str,
+  minute: Int,
+  within: Int,
+  found: Minute?,
+) -> Bool {
+  (if found is some(end) {
+    @has_fault_ending(machine_id, end) and end <= minute < end + within
+  })
     and every end: Minute {
       if @has_fault_ending(machine_id, end) and end <= minute < end + within {
         found is some(latest) and end <= latest

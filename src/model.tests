@@ -214,7 +214,11 @@ pub fn Model.waits(self, start: Int, end: Int) -> List<Wait> {
         minute,
         reason: stop.reason,
         culprit: cause.map(it => @machines[it.0].name),
-        fault_ended: if cause is some((_, fault)) and not fault.covers(minute) { fault.end } else { none },
+        fault_ended: if cause is some((_, fault)) and not fault.covers(minute) {
+          fault.end
+        } else {
+          none
+        },
       })
     }
   }

@@ -128,8 +128,8 @@ pub fn set_travel(supervisor: TestClient, line_id: Str, machine_id: Str, minutes
   _ = supervisor.send(Server.machines.set_travel(machine_id, Edit.of(was, minutes)))
 }
 
-// Ann runs all four machines, and Sue, who is returned too, is a supervisor. There are no stops yet.
-// Bottles take 3 minutes to reach the packer from the capper, 4 from the filler and 6 from the
+// Ann runs all four machines, and Sue, who is returned too, is a supervisor. There are no stops
+// yet. Bottles take 3 minutes to reach the packer from the capper, 4 from the filler and 6 from the
 // rinser.
 pub fn conveyor_line() -> (Plant, TestClient) {
   (plant, (sue, _)) = (small_plant(), invited("sue", :supervisor))

@@ -28,7 +28,7 @@ pub fn Snapshot.is_waiting(self, place: Int) -> Bool {
 pub fn Snapshot.is_arriving(self, source: Int, place: Int) -> Bool {
   0 <= source < place < @machines.size
     and @machines[source].fault_ended is some(end)
-    and @minute - end < @machines[source].to_end - @machines[place].to_end
+    and @minute < end + @machines[source].to_end - @machines[place].to_end
 }
 
 // Returns the machine whose fault kept this one waiting. It's none if this one wasn't waiting, or

@@ -23,7 +23,10 @@ view BoardScreen(
   var editing: (Text, Text)? = none  // the stop's id and its machine's name
 
   if not @heading.machines.is_empty() {
-    <div><h2 class="caption">"Right now"</h2><FlowStrip machines={@heading.machines} zone={@heading.zone}/></div>
+    <div>
+      <h2 class="caption">"Right now"</h2>
+      <FlowStrip machines={@heading.machines} zone={@heading.zone}/>
+    </div>
   }
   <PeriodBar board={@traced} minute={minute} on.choose={show(line_id, value)}/>
   if @traced.findings.lanes.is_empty() {

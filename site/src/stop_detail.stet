@@ -30,7 +30,9 @@ pub view StopDetail(board: Board, chosen: PlacedStop, on.close, children: view()
         for (name, minutes) in chains.waiting_for(board.findings.lanes, chosen) key name {
           <li><div>"It kept {name} waiting"</div><b>{times.length(minutes)}</b></li>
         }
-        if @stop.caused == 0 { <li>"No waiting is charged to this fault in this period."</li> }
+        if @stop.caused == 0 {
+          <li>"No waiting is charged to this fault in this period."</li>
+        }
       }
       for charge in @stop.charges key charge.from {
         <li>
