@@ -123,7 +123,7 @@ fn logs_of(db: State, line_id: Str, period: Period) -> List<Log> {
       }
     }
 
-    log = log_of(db, machine_id, machine, state.travel_to_end(machines, done), period)
+    log = log_of(db, machine_id, machine, db.travel_to_end(line_id, machines, done), period)
     if not (machine.is_retired and log.entries.is_empty() and log.earlier_fault_end is none) {
       logs.push(log)
     }

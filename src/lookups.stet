@@ -3,30 +3,43 @@ part of state
 
 // A line's machines with their ids, from the first that bottles reach to the last.
 pub fn State.machines_of(self, line_id: Str) -> List<(Text, Machine)> {
-  claim every (id, machine) in result {
-    @machines.row(id) == machine and machine.line_id == line_id
-  }
-
-  claim every id: Text {
-    if @machines.row(id)?.line_id == line_id {
-      any row in result { row.0 == id }
-    }
-  }
-
-  claim every later in 0..result.size {
-    every earlier in 0..later { @is_upstream(result[earlier].0, result[later].0) }
-  }
+  claim @are_machines_of(line_id, result)
 
   var found = @machines.all_with_key(it => it.line, line_id).to_list()
   found.sort_by(((_, machine)) => machine.position)
   found
 }
 
-// The minutes that bottles take from the machine at `place` to the last of a line's `machines`.
-pub fn travel_to_end(machines: [(Text, Machine)], place: Size) -> Size {
-  require place < machines.size
+pub spec fn State.are_machines_of(self, line_id: Str, rows: [(Text, Machine)]) -> Bool {
+  are_on_the_line = every (id, machine) in rows {
+    @machines.row(id) == machine and machine.line_id == line_id
+  }
 
-  machines[place + 1..].sum(((_, machine)) => Int(machine.travel))
+  is_none_missed = every id: Text {
+    if @machines.row(id)?.line_id == line_id {
+      any row in rows { row.0 == id }
+    }
+  }
+
+  are_on_the_line and is_none_missed and every later in 0..rows.size {
+    every earlier in 0..later { @is_upstream(rows[earlier].0, rows[later].0) }
+  }
+}
+
+// The minutes that bottles take from the machine at `place` to the last of its line's `machines`.
+pub fn State.travel_to_end(self, line_id: Str, machines: [(Text, Machine)], place: Size) -> Size {
+  proved require @are_machines_of(line_id, machines) and place < machines.size
+  claim result == @travel_after(machines[place].0)
+
+  spec id = machines[place].0
+  spec later_ids = machines[place + 1..].map(row => row.0)
+  proof same_terms_add_up(later_ids, @machine_ids(), other_id => @travel_if_after(id, other_id))
+  proof sum_same(
+    machines[place + 1..],
+    row => @travel_if_after(id, row.0),
+    row => Int(row.1.travel),
+  )
+  machines[place + 1..].sum(row => Int(row.1.travel))
 }
 
 pub fn State.names_in_order(self, line_id: Str) -> List<Text> {
@@ -132,12 +145,6 @@ pub spec fn State.is_last_fault_end(
         found is some(latest) and end <= latest
       }
     }
-}
-
-pub spec fn State.has_fault_ending(self, machine_id: Str, end: Minute) -> Bool {
-  any id: Text {
-    @stop_of(machine_id, id) is some(stop) and stop.reason is :fault and stop.end == end
-  }
 }
 
 // A machine's stops that end after one minute and no later than another.

@@ -21,32 +21,65 @@ pub proof fn quiet_change_keeps_blame(before: State, after: State, now: Minute, 
       before.is_stopped(id, reason, minute) == after.is_stopped(id, reason, minute)
     }
   }
-}
 
-// ## Who is charged
+  prove every waiting: Text {
+    every blamed: Text {
+      before.is_charged_to_fault(waiting, blamed, minute)
+        == after.is_charged_to_fault(waiting, blamed, minute)
+    }
+  }
 
-// Whether `blamed` is the nearest machine with a fault, in the direction that `waiting` waits.
-spec fn State.is_charged(self, waiting: Str, blamed: Str, minute: Minute) -> Bool {
-  @is_stopped(blamed, :fault, minute)
-    and ((@is_stopped(waiting, :no_bottles, minute) and @is_clear_run(blamed, waiting, minute))
-      or (@is_stopped(waiting, :no_room, minute) and @is_clear_run(waiting, blamed, minute)))
-}
+  prove every id: Text {
+    every end: Minute {
+      if end <= minute {
+        before.has_fault_ending(id, end) == after.has_fault_ending(id, end)
+      }
+    }
+  }
 
-// Whether bottles flow from one machine to the other, past none that has a fault in this minute.
-spec fn State.is_clear_run(self, first: Str, last: Str, minute: Minute) -> Bool {
-  @feeds(first, last) and every between: Text {
-    not (@feeds(first, between) and @feeds(between, last) and @is_stopped(between, :fault, minute))
+  prove every id: Text {
+    if before.has_a_stop(id) { before.travel_after(id) == after.travel_after(id) }
+  } by {
+    if before.has_a_stop(id) { quiet_change_keeps_travel(before, after, now, id) }
+  }
+
+  prove every source: Text {
+    every waiting: Text {
+      if before.has_a_stop(waiting) {
+        before.is_arriving(source, waiting, minute) == after.is_arriving(source, waiting, minute)
+      }
+    }
+  }
+
+  prove every waiting: Text {
+    every blamed: Text {
+      before.is_charged_to_gap(waiting, blamed, minute)
+        == after.is_charged_to_gap(waiting, blamed, minute)
+    }
+  } by {
+    if before.is_stopped(waiting, :no_bottles, minute) {
+      prove before.has_a_stop(waiting)
+      prove every other: Text {
+        if before.is_arriving(other, waiting, minute) { before.has_a_stop(other) }
+      }
+    }
   }
 }
 
-spec fn State.feeds(self, id: Str, other_id: Str) -> Bool {
-  @machines.row(id)?.line_id == @machines.row(other_id)?.line_id and @is_upstream(id, other_id)
-}
+proof fn quiet_change_keeps_travel(before: State, after: State, now: Minute, id: Text) {
+  require is_quiet(before, after, now) and before.has_a_stop(id)
+  claim before.travel_after(id) == after.travel_after(id)
 
-spec fn State.is_stopped(self, machine_id: Str, reason: Reason, minute: Minute) -> Bool {
-  any id: Text {
-    @stop_of(machine_id, id) is some(stop) and stop.reason == reason and stop.covers(minute)
-  }
+  sum_same(
+    after.machine_ids(),
+    other_id => after.travel_if_after(id, other_id),
+    other_id => before.travel_if_after(id, other_id),
+  )
+  same_terms_add_up(
+    before.machine_ids(),
+    after.machine_ids(),
+    other_id => before.travel_if_after(id, other_id),
+  )
 }
 
 // ## Changes that leave no entry
@@ -57,7 +90,8 @@ spec fn has_no_new_entry(before: State, after: State) -> Bool {
   }
 }
 
-// No saved stop has gained or lost a past minute, and their machines are in the same order.
+// No saved stop has gained or lost a past minute, and their machines are in the same order, with
+// the same travel times downstream of each.
 spec fn is_quiet(before: State, after: State, now: Minute) -> Bool {
   are_stops_kept = every id: Text {
     if before.stops.row(id) is some(was) {
@@ -70,7 +104,15 @@ spec fn is_quiet(before: State, after: State, now: Minute) -> Bool {
     }
   }
 
-  are_stops_kept and every id: Text {
+  is_travel_kept = every id: Text {
+    every other_id: Text {
+      if before.has_a_stop(id) {
+        before.travel_if_after(id, other_id) == after.travel_if_after(id, other_id)
+      }
+    }
+  }
+
+  are_stops_kept and is_travel_kept and every id: Text {
     every other_id: Text {
       if before.has_a_stop(id) and before.has_a_stop(other_id) {
         before.feeds(id, other_id) == after.feeds(id, other_id)

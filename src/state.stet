@@ -1,5 +1,6 @@
 // What the server saves. Rows are held in memory, and each change is synced to a log on disk before
 // the reply is sent.
+part charging
 part lookups
 part past_blame
 part rules
@@ -14,6 +15,7 @@ import ../share/unexplained { reads_as_unexplained }
 import ./periods
 import ./roles { Role }
 import ./stop { Stop, never_ends }
+import ./sums { has_no_repeats, same_terms_add_up }
 import ./tracing { Reason }
 
 // A form shows the message that follows each `where`.

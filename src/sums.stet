@@ -1,4 +1,4 @@
-// Facts about sums in general, for the proofs in findings_lemmas.stet. None of this runs.
+// Facts about sums in general, for the proofs in other files. None of this runs.
 
 // A list's items can be counted, or added up, by their numbers instead.
 pub proof fn counts_alike<T: Exact>(
@@ -63,5 +63,32 @@ pub proof fn parts_add_up<T: Exact>(
     sum_bounds(range_list(to(last), until), by_minute, 0, 0)
   } else {
     sum_bounds(range_list(start, until), by_minute, 0, 0)
+  }
+}
+
+// Two lists with no repeats have the same sum, if whatever is in only one of them counts for
+// nothing.
+pub proof fn same_terms_add_up(ids: [Text], other_ids: [Text], term: fn(Text) -> Int) {
+  require has_no_repeats(ids), has_no_repeats(other_ids)
+  require every id in ids { term(id) == 0 or other_ids.has(id) }
+  require every id in other_ids { term(id) == 0 or ids.has(id) }
+  decreases ids.size
+  claim ids.sum(term) == other_ids.sum(term)
+
+  if ids.last() is some(last) {
+    if other_ids.find(last) is some(at) {
+      same_terms_add_up(ids[..ids.size - 1], other_ids.without(at), term)
+      sum_without(other_ids, at, term)
+    } else {
+      same_terms_add_up(ids[..ids.size - 1], other_ids, term)
+    }
+  } else {
+    sum_bounds(other_ids, term, 0, 0)
+  }
+}
+
+pub spec fn has_no_repeats(ids: [Text]) -> Bool {
+  every later in 0..ids.size {
+    every earlier in 0..later { ids[earlier] != ids[later] }
   }
 }
