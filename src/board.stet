@@ -1,14 +1,17 @@
 // What a line's board shows: its machines as they are now, and its stops over a period.
+part board_lemmas
+
 import server/backend { Now, User }
 import ../share/minutes { Minute, minute_of }
 import ./access
 import ./account
 import ./clocks
-import ./findings { Entry, Findings, Log }
+import ./findings { Charge, Entry, Findings, Log }
 import ./flow { MachineNow }
 import ./periods { Period, Scale, Tick }
 import ./state { Machine, State }
 import ./stop { Stop }
+import ./tracing { Reason }
 
 // `my_machines` has the ids of those that the user reports for.
 pub data Heading {
@@ -82,26 +85,48 @@ export query traced(
 pub fn findings_of(db: State, line_id: Str, period: Period, now: Minute) -> Findings {
   claim if db.has_no_overlaps() { are_true(result, db, line_id, period, now) }
 
+  spec until = now.clamp(period.start, period.end)
   logs = logs_of(db, line_id, period)
   found = findings.of_period(logs, period, now)
 
   // It takes a trace to tell whether a retired machine's gap kept anyone waiting.
   shown = logs.filter(log => has_lane(db, log, found))
-  if shown.size == logs.size { found } else { findings.of_period(shown, period, now) }
+  prove if db.has_no_overlaps() { are_lanes_of(shown, db, line_id, period, until) } by {
+    if db.has_no_overlaps() {
+      lanes_are_right(found, logs, shown, db, line_id, period, until)
+    }
+  }
+
+  prove if shown.size == logs.size { identical(shown, logs) }
+  board = if shown.size == logs.size { found } else { findings.of_period(shown, period, now) }
+
+  prove if db.has_no_overlaps() { is_by_the_rule(board, db) } by {
+    if db.has_no_overlaps() {
+      board_is_by_the_rule(board, shown, db, line_id, period, until)
+    }
+  }
+
+  board
 }
 
 // A retired machine has a lane only where it has stops, or is charged.
 fn has_lane(db: State, log: Log, found: Findings) -> Bool {
   db.machines.get(log.machine_id)?.is_retired != true
     or not log.entries.is_empty()
-    or found.ranking.any(rank => {
-      rank.caused > 0 and found.lanes[rank.place].machine_id == log.machine_id
-    })
+    or has_caused_waiting(found, log.machine_id)
+}
+
+fn has_caused_waiting(found: Findings, machine_id: Str) -> Bool {
+  found.ranking.any(
+    rank => rank.caused > 0 and found.lanes.get(rank.place)?.machine_id == machine_id
+  )
 }
 
 // This leaves out a retired machine that has neither a stop nor a gap in the period.
 fn logs_of(db: State, line_id: Str, period: Period) -> List<Log> {
-  claim if db.has_no_overlaps() { are_logs_of(result, db, line_id, period) }
+  claim if db.has_no_overlaps() {
+    are_logs_of(result, db, line_id, period) and has_every_gap(result, db, line_id, period)
+  }
 
   var logs = List<Log>()
   machines = db.machines_of(line_id)
@@ -118,7 +143,9 @@ fn logs_of(db: State, line_id: Str, period: Period) -> List<Log> {
 
     invariant every i in 0..done {
       if db.has_no_overlaps()
-          and (not machines[i].1.is_retired or has_a_stop(db, machines[i].0, period)) {
+          and (not machines[i].1.is_retired
+            or has_a_stop(db, machines[i].0, period)
+            or has_a_gap(db, machines[i].0, period)) {
         any log in logs { log.machine_id == machines[i].0 }
       }
     }
@@ -135,6 +162,8 @@ fn logs_of(db: State, line_id: Str, period: Period) -> List<Log> {
 fn log_of(db: State, machine_id: Str, machine: Machine, to_end: Size, period: Period) -> Log {
   claim result.machine_id == machine_id and result.name == machine.name and result.is_in_order()
   claim if db.has_no_overlaps() { has_saved_stops(result, db, period) }
+  claim result.to_end == to_end
+    and db.is_last_fault_end(machine_id, period.start, to_end, result.earlier_fault_end)
 
   stops = db.stops_between(machine_id, period.start, period.end)
   Log {
@@ -155,18 +184,76 @@ fn entry_of(db: State, id: Str, stop: Stop) -> Entry {
 
 // Whether the figures are those that the charging rule gives for the line's saved stops.
 pub spec fn are_true(found: Findings, db: State, line_id: Str, period: Period, now: Int) -> Bool {
-  any logs: List<Log> {
-    are_logs_of(logs, db, line_id, period)
-      and findings.are_findings_of(
-        found,
-        logs,
-        period.start,
-        max(period.start, min(now, period.end)),
-      )
+  until = max(period.start, min(now, period.end))
+  is_by_the_rule(found, db) and any logs: List<Log> {
+    are_lanes_of(logs, db, line_id, period, until)
+      and findings.are_findings_of(found, logs, period.start, until)
   }
 }
 
-// Whether they're the line's machines in order, apart from retired ones with no stop in the period.
+// Each minute that's drawn is charged just as the saved rows say, and so alike in every period.
+spec fn is_by_the_rule(found: Findings, db: State) -> Bool {
+  every lane in found.lanes {
+    every stop in lane.stops {
+      every charge in stop.charges {
+        every minute: Minute {
+          if charge.from <= minute < charge.to {
+            is_drawn_right(found, db, lane.machine_id, charge, minute)
+          }
+        }
+      }
+    }
+  }
+}
+
+spec fn is_drawn_right(
+  found: Findings,
+  db: State,
+  waiting: Str,
+  charge: Charge,
+  minute: Minute,
+) -> Bool {
+  place = charge.culprit
+    else return every blamed: Text { not db.is_charged(waiting, blamed, minute) }
+  blamed = found.lanes.get(place)?.machine_id else return false
+  match charge.fault_ended {
+    some(end) => db.is_charged_to_gap(waiting, blamed, minute)
+      and db.has_latest_fault_ending(blamed, end, minute)
+    none => db.is_charged_to_fault(waiting, blamed, minute)
+  }
+}
+
+// A retired machine with no stop in the period has a lane just if it's charged there.
+spec fn are_lanes_of(logs: [Log], db: State, line_id: Str, period: Period, until: Int) -> Bool {
+  is_none_idle = every log in logs {
+    db.machines.row(log.machine_id)?.is_retired == false
+      or not log.entries.is_empty()
+      or is_blamed(db, log.machine_id, period.start, until)
+  }
+
+  are_logs_of(logs, db, line_id, period)
+    and is_none_idle
+    and has_every_culprit(logs, db, line_id, period.start, until)
+}
+
+spec fn has_every_culprit(logs: [Log], db: State, line_id: Str, start: Int, until: Int) -> Bool {
+  every machine_id: Text {
+    if db.machines.row(machine_id)?.line_id == line_id and is_blamed(db, machine_id, start, until) {
+      any log in logs { log.machine_id == machine_id }
+    }
+  }
+}
+
+spec fn is_blamed(db: State, machine_id: Str, start: Int, until: Int) -> Bool {
+  any minute: Minute {
+    any waiting: Text {
+      start <= minute < until and db.is_charged(waiting, machine_id, minute)
+    }
+  }
+}
+
+// Whether they're the line's machines in order. Only a retired one with no stop in the period may
+// be missing.
 spec fn are_logs_of(logs: [Log], db: State, line_id: Str, period: Period) -> Bool {
   are_on_the_line = every log in logs {
     db.machines.row(log.machine_id) is some(machine)
@@ -174,7 +261,8 @@ spec fn are_logs_of(logs: [Log], db: State, line_id: Str, period: Period) -> Boo
       and machine.name == log.name
       and log.is_in_order()
       and has_saved_stops(log, db, period)
-      and not (machine.is_retired and log.entries.is_empty())
+      and log.to_end == db.travel_after(log.machine_id)
+      and db.is_last_fault_end(log.machine_id, period.start, log.to_end, log.earlier_fault_end)
   }
 
   is_none_missed = every machine_id: Text {

@@ -1,5 +1,5 @@
 // Who is charged for a minute, in terms of the saved rows alone. No period comes into it, and none
-// of it runs. The board, the line as it is now and past_blame.stet are all proved against it.
+// of it runs. The board and past_blame.stet are proved against it, and flow.stet against its gaps.
 part of state
 
 pub spec fn State.is_charged(self, waiting: Str, blamed: Str, minute: Minute) -> Bool {
@@ -47,7 +47,7 @@ pub spec fn State.travel_after(self, id: Str) -> Int {
   @machine_ids().sum(other_id => @travel_if_after(id, other_id))
 }
 
-spec fn State.machine_ids(self) -> [Text] {
+pub spec fn State.machine_ids(self) -> [Text] {
   claim has_no_repeats(result)
   claim every id: Text { result.has(id) == (@machines.row(id) is not none) }
 
@@ -86,4 +86,23 @@ pub spec fn State.has_latest_fault_ending(
   @has_fault_ending(machine_id, end) and end <= minute and every other: Minute {
     if @has_fault_ending(machine_id, other) { other <= end or minute < other }
   }
+}
+
+// The rule never gives two answers, so two periods that both follow it agree.
+pub proof fn is_charged_once(db: State, waiting: Text, blamed: Text, other: Text, minute: Minute) {
+  require db.has_no_overlaps()
+  require db.is_charged(waiting, blamed, minute), db.is_charged(waiting, other, minute)
+  claim blamed == other
+}
+
+// If any of these machines' gaps is arriving, one of them is the nearest.
+pub proof fn one_gap_is_nearest(db: State, ids: [Text], waiting: Str, minute: Minute) {
+  decreases ids.size
+  claim (every id in ids { not db.is_arriving(id, waiting, minute) }) or any id in ids {
+    db.is_arriving(id, waiting, minute) and every other in ids {
+      not (db.feeds(id, other) and db.is_arriving(other, waiting, minute))
+    }
+  }
+
+  if ids.size > 0 { one_gap_is_nearest(db, ids[1..], waiting, minute) }
 }

@@ -297,3 +297,10 @@ proof fn charges_add_up(
     )
   }
 }
+
+// A machine has minutes in the ranking just if some machine waited for it.
+pub proof fn caused_some(logs: [Log], blamed: Int, start: Int, until: Int) {
+  claim (caused_minutes(logs, blamed, start, until) > 0) == any minute in start..until {
+    any waiting in 0..logs.size { is_charged(logs, minute, waiting, blamed) }
+  }
+}

@@ -17,7 +17,7 @@ pub spec fn Log.has_fault_ending(self, end: Int) -> Bool {
 }
 
 // Whether the last of its faults to have ended by `minute` ended at `end`.
-spec fn Log.has_latest_fault_ending(self, end: Minute, minute: Int) -> Bool {
+pub spec fn Log.has_latest_fault_ending(self, end: Minute, minute: Int) -> Bool {
   @has_fault_ending(end) and end <= minute and every other: Minute {
     if @has_fault_ending(other) { other <= end or minute < other }
   }
@@ -31,7 +31,7 @@ pub spec fn is_charged(logs: [Log], minute: Int, waiting: Int, blamed: Int) -> B
 }
 
 // Whether `blamed` is the nearest machine with a fault, in the direction that `waiting` waits.
-spec fn is_charged_to_fault(logs: [Log], minute: Int, waiting: Int, blamed: Int) -> Bool {
+pub spec fn is_charged_to_fault(logs: [Log], minute: Int, waiting: Int, blamed: Int) -> Bool {
   if not (0 <= waiting < logs.size and 0 <= blamed < logs.size and waiting != blamed) {
     return false
   }
@@ -45,7 +45,7 @@ spec fn is_charged_to_fault(logs: [Log], minute: Int, waiting: Int, blamed: Int)
 
 // Whether `waiting` has no bottles and no fault upstream, and `blamed` is the nearest machine whose
 // gap is still arriving.
-spec fn is_charged_to_gap(logs: [Log], minute: Int, waiting: Int, blamed: Int) -> Bool {
+pub spec fn is_charged_to_gap(logs: [Log], minute: Int, waiting: Int, blamed: Int) -> Bool {
   is_arriving(logs, minute, waiting, blamed)
     and logs[waiting].is_stopped(:no_bottles, minute)
     and (every upstream in 0..waiting { not logs[upstream].is_stopped(:fault, minute) })
@@ -61,7 +61,7 @@ pub spec fn is_arriving(logs: [Log], minute: Int, waiting: Int, source: Int) -> 
 }
 
 // Whether a machine waits with no fault anywhere in that direction, and for no gap.
-spec fn is_unexplained(logs: [Log], minute: Int, waiting: Int) -> Bool {
+pub spec fn is_unexplained(logs: [Log], minute: Int, waiting: Int) -> Bool {
   if not (0 <= waiting < logs.size) { return false }
   if logs[waiting].is_stopped(:no_bottles, minute) {
     every upstream in 0..waiting {
@@ -94,7 +94,7 @@ pub spec fn are_findings_of(found: Findings, logs: [Log], start: Int, until: Int
     and found.unexplained == unexplained_minutes(logs, start, until)
 }
 
-spec fn caused_minutes(logs: [Log], blamed: Int, start: Int, until: Int) -> Int {
+pub spec fn caused_minutes(logs: [Log], blamed: Int, start: Int, until: Int) -> Int {
   range_list(start, until).sum(minute => held_up(logs, minute, blamed))
 }
 
@@ -215,7 +215,7 @@ spec fn is_fair(charge: Charge, logs: [Log], waiting: Int) -> Bool {
   }
 }
 
-spec fn is_verdict(
+pub spec fn is_verdict(
   logs: [Log],
   minute: Int,
   waiting: Int,
