@@ -1,12 +1,12 @@
 # Who Stopped the Line
 
-Bottling operators each report their own machine's stops: a fault, no bottles coming, or no room to send them on. The app draws the stops in parallel lanes, follows each waiting minute up or down the line to a fault at that time, and ranks the machines by the idle minutes that they caused.
+Bottling operators each report their own machine's stops: a fault, no bottles coming, or no room to send them on. The app draws the stops in parallel lanes, follows each waiting minute up or down the line to a fault at that time, or to one whose gap is still arriving, and ranks the machines by the idle minutes that they caused.
 
 - **Operators** get a large button for each reason, and see at once which machine they're waiting for. They can add a stop afterward, and correct or withdraw one.
-- **Supervisors** list a line's machines in order and assign operators. In Corrections they see every change to a stop, with what it was before, every stop that was added after its shift, and every move of a machine that has stops.
+- **Supervisors** list a line's machines in order, say how long bottles take to reach each, and assign operators. In Corrections they see every change to a stop, with what it was before, and every stop that was added after its shift. Once a line has stops, they also see every move of a machine that has stops or a travel time, and every change to a travel time, the shifts or the time zone.
 - **The board** shows an hour, a shift, a day or a week, keeps up with new reports, and can be downloaded as a spreadsheet.
 
-NOTES.md has the rules, and the questions that the spec leaves open.
+NOTES.md has the rules.
 
 ## Starting it
 It's written in Stet, and needs Node 22.15 or later.
@@ -25,14 +25,16 @@ The server is in src/. Start at tracing.stet, which has the charging rule, and a
 ## What's proved
 The proofs trust Stet's store and its sign-in. They're about calls that return, so they don't rule out a crash, and they end at the server's reply.
 
-**The board,** for any line, any period and any saved stops that don't overlap. src/findings_meaning.stet says what each figure means.
-- Its lanes are the line's machines in their saved order, leaving out only a retired one with no stop in the period. Each has just its machine's stops that reach into the period, as they were saved, including those that cross an edge or are still going on.
-- Each minute of a wait that's in the period and has passed is charged once, to the nearest machine in the proper direction that has a fault in that minute. It's unexplained only if there's none.
-- Each fault's minutes, each machine's minutes in the ranking and the unexplained minutes are just those that this rule gives. The ranking and the unexplained minutes add up to the lengths of the reported waits, so no minute is lost or charged twice.
+**The board,** for any line, any travel times, any period and any saved stops that don't overlap. src/charging.stet says who is charged, and src/findings_meaning.stet what each figure means.
+- Its lanes are the line's machines in their saved order, leaving out just the retired ones that have no stop in the period and aren't charged in it. Each has just its machine's stops that reach into the period, as they were saved, including those that cross an edge or are still going on.
+- Each minute of a wait that's in the period and has passed is charged once, to the nearest machine in the proper direction that has a fault in that minute. With no bottles and no such fault, it's charged to the nearest machine upstream whose gap is still arriving, and comes with the end of that machine's latest fault. It's unexplained only if there's neither.
+- Who that is depends only on what's saved, so it's the same in every period that shows the minute. The travel counts retired machines, and the fault may be in an earlier period.
+- A minute that's charged when the travel times are all 0 is charged to the same machine whatever they are.
+- Each fault's minutes, each machine's minutes in the ranking and the unexplained minutes are just those that this rule gives. A fault has all that's charged to its machine until that machine's next fault begins, and one from an earlier period adds no fault or minutes in fault. The ranking and the unexplained minutes add up to the lengths of the reported waits, so no minute is lost or charged twice.
 - The ranking has every lane's machine once, with the most waiting first, and the longer in fault of two that tie. The machines named as having stopped the line are just those that caused the most waiting, if any caused some.
 - The period includes the minute that was asked for, or the present one if that's earlier. Where it begins and ends is only tested.
 
-**The line as it is now.** Each machine that isn't retired is listed in order, with its stop that's going on, the machine that it's waiting for by the same rule, and just those that it's holding up. Of what then reaches each screen, only each machine's name and stop are proved. That the rest is passed on is only tested.
+**The line as it is now.** Each machine that isn't retired is listed in order, with its stop that's going on, the machine that it's waiting for by the same rule, even a retired one, when that one's fault ended if it has, and just those that it's holding up. Of what then reaches each screen, only each machine's name and stop are proved. That the rest is passed on is only tested.
 
 **Every mutation,** including any that's added later:
 - Nobody adds, changes or removes a stop of a machine that isn't assigned to them.
@@ -40,10 +42,10 @@ The proofs trust Stet's store and its sign-in. They're about calls that return, 
 - No stop is saved that overlaps another of its machine's, or is ahead of the server's clock. So no two saved stops of a machine overlap, which the board's proof rests on. That isn't tested again at a start, so it would have to be checked for rows that came any other way, such as by a migration.
 - A change that leaves no entry in Corrections doesn't alter who is charged for any minute that has passed by the server's clock, unless it adds a stop that had begun by that minute. Adding one that begins before its line's present shift leaves an entry, and adding any other isn't marked as late. Finding where that shift begins is only tested.
 - Changing or withdrawing a stop in a way that affects a minute that has passed leaves a correction. So does rewording its note, or a first note from anyone but its reporter. Whatever the server's clock says, so does withdrawing any stop but one that began in this minute and is still going on. A stop that's carried on without a correction keeps every minute that has passed, and its start, note and reporter.
-- Two machines that have stops never change places without an entry for one of them.
-- An entry has the name of whoever made the change, its time, the machine and its line, and what the stop or the line's order was and became. It's never changed or removed.
-- Only a supervisor or an admin changes a line, its machines or their operators, or anyone else's name.
-- A machine never changes lines. One that has stops or an entry isn't deleted, and nor is a line that has machines or entries.
+- On a line that has stops, two machines that each have stops or a travel time never change places without an entry for one of them. No travel time there changes without an entry for its machine, and nor do the shifts or the time zone without one for the line.
+- An entry has the name of whoever made the change, its time, its line, the machine if it's about one, and what the stop, the line's order, the travel time or the shifts and time zone were and became. It's never changed or removed.
+- Only a supervisor or an admin changes a line, its machines, their travel times or their operators, or anyone else's name.
+- A machine never changes lines. One that has stops or an entry isn't deleted, nor one that has a travel time on a line that has stops, nor a line that has machines or entries.
 - No machine is given the name "unexplained". Which spellings count as that is only tested.
 
 **Who sees what,** for the exports that there are today:
@@ -65,13 +67,17 @@ The compiler also checks that only one function opens a correction for a reply, 
 - Shifts, time zones, which minutes a typed time stands for, the nights when the clocks change, and the limit of 31 days.
 - That the list of lines shows the present shift's worst machines, and that an operator's screen has all their machines and the latest stops of each.
 - That Corrections has the newest first, and names the right machine.
-- That a move leaves an entry just when the machine has stops and ends up in a different place, and that a press carries a stop on just when it should, with no correction.
-- That what the first version saved opens with the same boards and corrections.
+- That a move leaves an entry just when the machine ends up in a different place and has stops, or a travel time on a line that has some. That a line with no stops gets no entry for its set-up. That a press carries a stop on just when it should, with no correction.
+- That a travel time outside 0 to 60 is refused with a reason, and that the screens change by themselves once a gap has passed.
+- That what the two earlier versions saved opens with the same boards and corrections.
 - Everything on the page, and the rest of accounts and roles.
 
-Generated histories of reports, corrections, withdrawals, moves, retirements, shift changes and restarts are played on both the server and a plain model. A separate model checks a week of 4,000 stops in the built server.
+Generated histories of reports, corrections, withdrawals, moves, retirements, travel times, shift changes and restarts are played on both the server and a plain model. A separate model checks a week of 4,000 stops in the built server, with travel times and without.
 
 ## Limits
+- A long or overstated travel time can charge a wait that had another cause. The app can't see the bottles, so it takes any wait with no bottles during a gap's travel to be for that gap.
+- A line's Corrections shows only its latest 1,000 entries. Older ones stay saved, but no screen shows them.
+- Entries whose machine or line the first version deleted stay as they were. Those of a deleted machine say "A removed machine", and nobody can open those of a deleted line.
 - When the clocks go back and show an hour twice, the forms guess which is meant, and the screens write both alike. So a stop from the first such hour that's typed in after the second is put in the second, where its waiting may be unexplained.
 - People's names needn't be unique, and can't be changed. Two people called Ann look the same on stops and corrections, and the first admin stays "Admin".
 
@@ -87,6 +93,6 @@ For a hosting service, run `stet release --verify --target x86_64-linux-gnu` and
 - HOST=0.0.0.0 serves other machines, and PORT is 8080 by default. HOSTS lists the names that people call it by, separated by commas, such as notes.example.com or a router's nas.lan or nas.fritz.box. The server refuses any other, apart from an address or a local name such as localhost.
 - STET_BEHIND_PROXY=https says that a proxy in front of it handles TLS. With no proxy, as on a local network, set it to `none`. Passwords and cookies then travel unencrypted.
 - DATA is the folder that it saves in, which has to be on a disk that lasts. After the first start, set DATA_THERE=1, so that it won't start empty if that disk is missing. Back it up with `out/backup --from FOLDER --to NEW_FOLDER`, and never with cp.
-- Back DATA up before you upgrade from the first version, which can't read the corrections that this one saves.
+- Back DATA up before you upgrade from an earlier version, which can't read the travel times and corrections that this one saves.
 - ADMIN_EMAIL and ADMIN_PASSWORD add an admin. Use an address that's yours, since its mail can reset the password. If no admin can sign in, a new address adds another.
 - SMTP is the mail relay's HOST:PORT, and SMTP_LOGIN is user:password@HOST if it needs a login. MAIL_FROM is the sender's address, and SITE_URL is where a mail's links lead.
