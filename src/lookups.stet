@@ -75,6 +75,12 @@ pub fn State.line_has_stops(self, line_id: Str) -> Bool {
 
 // Whether moving or deleting this machine could change who is charged for a minute.
 pub fn State.bears_on_blame(self, id: Str, machine: Machine) -> Bool {
+  claim result == any stop_id: Text {
+    @stops.row(stop_id) is some(stop)
+      and (stop.machine_id == id
+        or (machine.travel > 0 and @machines.row(stop.machine_id)?.line_id == machine.line_id))
+  }
+
   @has_stops(id) or (machine.travel > 0 and @line_has_stops(machine.line_id))
 }
 
@@ -151,7 +157,8 @@ pub spec fn State.is_last_fault_end(
 fn State.stops_ending(self, machine_id: Str, after: Minute, through: Int) -> List<(Text, Stop)> {
   claim every (id, stop) in result { @stops.row(id) == stop }
   claim every (_, stop) in result { stop.machine_id == machine_id }
-  claim every (_, stop) in result { after < stop.until() <= through }
+  claim every (_, stop) in result { after < stop.until() }
+  claim every (_, stop) in result { stop.until() <= through }
   claim every id: Text {
     if @stops.row(id) is some(stop)
         and stop.machine_id == machine_id

@@ -37,6 +37,8 @@ pub data Line { name: Name, zone: Text, day_start: time.TimeOfDay, shifts: Shift
 pub data Schedule { zone: Text, day_start: time.TimeOfDay, shifts: ShiftCount }
 
 pub fn Line.schedule(self) -> Schedule {
+  claim (result.zone, result.day_start, result.shifts) == (@zone, @day_start, @shifts)
+
   Schedule { zone: @zone, day_start: @day_start, shifts: @shifts }
 }
 
