@@ -5,8 +5,8 @@ part findings_lemmas
 import ../share/minutes { Minute }
 import ./periods { Period }
 import ./sums { counts_alike, parts_add_up, sums_alike }
-import ./timeline { Span, Track }
-import ./tracing { Reason, Snapshot }
+import ./timeline { Span }
+import ./tracing { Gaps, Reason, Snapshot }
 
 // A stop as it was reported. It has no `end` while it's going on.
 pub data Entry { id: Text, reason: Reason, start: Minute, end: Minute?, note: Text, reporter: Text }
@@ -127,13 +127,9 @@ fn snapshots_of(logs: [Log], origin: Minute, length: Size) -> List<Snapshot> {
   proved require every log in logs { log.is_in_order() }
   claim result.size == length and are_snapshots_of(result, logs, origin)
 
-  tracks = logs.map(log => Track {
-    spans: log.entries.map(entry => span_of(entry, origin, length)),
-    to_end: log.to_end,
-    fault_ends: fault_ends(log),
-  })
-
-  timeline.snapshots(tracks, origin, length)
+  spans = logs.map(log => log.entries.map(entry => span_of(entry, origin, length)))
+  gaps = Frozen.of(logs.map(log => Gaps(log.to_end, fault_ends(log))))
+  timeline.snapshots(spans, gaps, origin, length)
 }
 
 fn fault_ends(log: Log) -> List<Minute> {

@@ -3,23 +3,21 @@ part of findings
 
 spec fn is_snapshot_of(snapshot: Snapshot, logs: [Log], minute: Int) -> Bool {
   snapshot.minute == minute
+    and are_gaps_of(snapshot.gaps, logs)
     and snapshot.machines.size == logs.size
     and every place in 0..logs.size {
-      is_activity_of(snapshot.machines[place], logs[place], minute)
+      (snapshot.machines[place] == some(:fault)) == logs[place].is_stopped(:fault, minute)
+        and (snapshot.machines[place] == some(:no_bottles))
+          == logs[place].is_stopped(:no_bottles, minute)
+        and (snapshot.machines[place] == some(:no_room)) == logs[place].is_stopped(:no_room, minute)
     }
 }
 
-spec fn is_activity_of(machine: tracing.Activity, log: Log, minute: Int) -> Bool {
-  (machine.reason == some(:fault)) == log.is_stopped(:fault, minute)
-    and (machine.reason == some(:no_bottles)) == log.is_stopped(:no_bottles, minute)
-    and (machine.reason == some(:no_room)) == log.is_stopped(:no_room, minute)
-    and machine.to_end == log.to_end
-    and match machine.fault_ended {
-      some(end) => log.has_latest_fault_ending(end, minute)
-      none => every end: Minute {
-        if log.has_fault_ending(end) { minute < end or end + log.to_end <= minute }
-      }
-    }
+spec fn are_gaps_of(gaps: [Gaps], logs: [Log]) -> Bool {
+  gaps.size == logs.size and every place, log in logs {
+    gaps[place].to_end == log.to_end
+      and every end: Minute { gaps[place].fault_ends.has(end) == log.has_fault_ending(end) }
+  }
 }
 
 spec fn are_snapshots_of(minutes: [Snapshot], logs: [Log], origin: Int) -> Bool {

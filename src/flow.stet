@@ -1,7 +1,7 @@
 // What each machine on a line is doing at this moment, and who is holding it up.
 import ../share/minutes { Minute }
 import ./state { State }
-import ./tracing { Activity, Reason, Snapshot }
+import ./tracing { Gaps, Reason, Snapshot }
 
 // `culprit` names the machine that this one is waiting for, and `holding_up` names those that are
 // waiting for this one. `fault_ended` says when the culprit's fault ended, if it has.
@@ -49,15 +49,17 @@ fn with_retired(db: State, line_id: Str, now: Minute) -> List<MachineNow> {
   claim is_traced(db, result, now)
 
   machines = db.machines_of(line_id)
-  to_end = List.filled_by(machines.size, place => db.travel_to_end(line_id, machines, place))
   stops = machines.map(((id, _)) => db.open_stop(id).map(row => row.1))
+  gaps = List.filled_by(machines.size, place => {
+    to_end = db.travel_to_end(line_id, machines, place)
+    latest = db.last_fault_end(machines[place].0, now, to_end)
+    Gaps(to_end, if latest is some(end) { [end] } else { [] })
+  })
+
   snapshot = Snapshot {
     minute: now,
-    machines: List.filled_by(machines.size, place => Activity {
-      reason: stops[place]?.reason,
-      to_end: to_end[place],
-      fault_ended: db.last_fault_end(machines[place].0, now, to_end[place]),
-    }),
+    machines: stops.map(stop => stop?.reason),
+    gaps: Frozen.of(gaps),
   }
 
   names: List<Text> = machines.map(((_, machine)) => machine.name)

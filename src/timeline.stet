@@ -1,40 +1,34 @@
 // Lays a line's stops out minute by minute for tracing.stet, and gathers its answers into what the
 // board shows. Minutes are counted here from the start of the period that's being traced.
 import ../share/minutes { Minute }
-import ./tracing { Activity, Reason, Snapshot }
+import ./tracing { Gaps, Reason, Snapshot }
 
 // A stop, which takes in the minute `start` but not the minute `end`.
 pub data Span { start: Size, end: Size, reason: Reason }
 
-// A machine's stops, and the ends of its faults. Those are times, since one may be before the
-// period.
-pub data Track { spans: List<Span>, to_end: Size, fault_ends: List<Minute> }
-
-// `tracks` are in the line's order, and the period starts at `origin`.
-pub fn snapshots(tracks: [Track], origin: Minute, length: Size) -> List<Snapshot> {
+// `lanes` has each machine's stops, in the line's order, and the period starts at `origin`.
+pub fn snapshots(
+  lanes: [List<Span>],
+  gaps: Frozen<List<Gaps>>,
+  origin: Minute,
+  length: Size,
+) -> List<Snapshot> {
   claim result.size == length
-  claim every minute in result { minute.machines.size == tracks.size }
+  claim every minute in result {
+    minute.machines.size == lanes.size and identical(minute.gaps, gaps)
+  }
+
   claim every minute in 0..length {
-    result[minute].minute == origin + minute and every place in 0..tracks.size {
-      is_as_reported(tracks[place].spans, minute, result[minute].machines[place].reason)
-        and result[minute].machines[place].to_end == tracks[place].to_end
-        and is_latest_gap(
-          tracks[place],
-          origin + minute,
-          result[minute].machines[place].fault_ended,
-        )
+    result[minute].minute == origin + minute and every place in 0..lanes.size {
+      is_as_reported(lanes[place], minute, result[minute].machines[place])
     }
   }
 
-  reasons = tracks.map(track => paint(track.spans, length))
-  gaps = tracks.map(track => paint_gaps(track, origin, length))
+  painted = lanes.map(spans => paint(spans, length))
   List.filled_by(length, minute => Snapshot {
     minute: origin + minute,
-    machines: List.filled_by(tracks.size, place => Activity {
-      reason: reasons[place][minute],
-      to_end: tracks[place].to_end,
-      fault_ended: gaps[place][minute],
-    }),
+    machines: painted.map(lane => lane[minute]),
+    gaps,
   })
 }
 
@@ -58,30 +52,6 @@ fn paint(spans: [Span], length: Size) -> List<Reason?> {
   lane
 }
 
-// It's the end of the machine's latest fault, and is none only if no gap of theirs is on the line.
-spec fn is_latest_gap(track: Track, minute: Int, fault_ended: Minute?) -> Bool {
-  match fault_ended {
-    some(latest) => track.fault_ends.has(latest)
-      and latest <= minute < latest + track.to_end
-      and every end in track.fault_ends { end <= latest or minute < end }
-    none => every end in track.fault_ends { minute < end or end + track.to_end <= minute }
-  }
-}
-
-fn paint_gaps(track: Track, origin: Minute, length: Size) -> List<Minute?> {
-  claim result.size == length
-  claim every minute in 0..length { is_latest_gap(track, origin + minute, result[minute]) }
-
-  var lane = List<Minute?>.filled(length, none)
-  for end in track.fault_ends {
-    for minute in max(end - origin, 0)..min(end - origin + track.to_end, length) {
-      lane[minute] = max(end, lane[minute] else end)
-    }
-  }
-
-  lane
-}
-
 // Some minutes of a wait that all have the same culprit, or that are all unexplained. If they were
 // spent waiting for a gap, `fault_ended` says when its fault ended.
 pub data Stretch { start: Size, end: Size, culprit: Size?, fault_ended: Minute? = none }
@@ -89,7 +59,7 @@ pub data Stretch { start: Size, end: Size, culprit: Size?, fault_ended: Minute? 
 // Cuts one machine's wait wherever its culprit changes, and where a gap begins or ends.
 pub fn stretches(minutes: [Snapshot], place: Size, start: Size, end: Size) -> List<Stretch> {
   require start <= end <= minutes.size
-  require every minute in minutes { place < minute.machines.size }
+  proved require every minute in minutes { place < minute.machines.size }
   claim result.sum(stretch => stretch.end - stretch.start) == end - start
   claim every i in 1..result.size { result[i - 1].end == result[i].start }
   claim if start < end {

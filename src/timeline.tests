@@ -7,14 +7,9 @@ test "a stop takes in its first minute but not its last, and is cut off with the
     Span { start: 2, end: 90, reason: :no_bottles },
   ]
 
-  tracks = [filler, capper, []].map(spans => Track { spans, to_end: 0, fault_ends: [] })
   expected = [".R.", "FR.", "FB.", ".B."]
-  expect snapshots(tracks, 0, 4) == List.filled_by(4, i => snapshot(expected[i], minute: i))
-}
-
-test "a gap is on the line from its fault's end, even one before the period, until it has left" {
-  track = Track { spans: [], to_end: 3, fault_ends: [104, 103, 98, 200] }
-  expect paint_gaps(track, 100, 8) == [98, none, none, 103, 104, 104, 104, none]
+  expect snapshots([filler, capper, []], Frozen.of([]), 0, 4)
+    == List.filled_by(4, i => snapshot(expected[i], minute: i))
 }
 
 test "a wait is cut where a nearer fault takes over, and where the faults end" {

@@ -4,31 +4,55 @@ import ../share/minutes { Minute }
 
 pub type Reason = fault | no_bottles | no_room
 
-// One machine during one minute. It has no `reason` if it was running. Bottles take `to_end`
-// minutes from it to the line's last machine, and so does the gap that a fault leaves behind. Until
-// the gap of its latest fault has gone that far, `fault_ended` says when that fault ended.
-pub data Activity { reason: Reason?, to_end: Size, fault_ended: Minute? }
+// The gaps that one machine's faults leave on the conveyor. Each sets out at one of `fault_ends`,
+// and takes `to_end` minutes to reach the line's last machine, as bottles do.
+pub type Gaps { pub readonly to_end: Size, pub readonly fault_ends: List<Minute> }
+  claim every later in 0..@fault_ends.size {
+    every earlier in 0..later { @fault_ends[earlier] <= @fault_ends[later] }
+  }
 
-pub data Snapshot { minute: Int, machines: List<Activity> }
+pub fn Gaps.new(to_end: Size, fault_ends: [Minute]) -> Gaps {
+  claim result.to_end == to_end
+  claim every end: Minute { result.fault_ends.has(end) == fault_ends.has(end) }
+
+  Gaps { to_end, fault_ends: fault_ends.sorted() }
+}
+
+// When the machine's latest fault ended, if any of its gaps is on the line in this minute.
+pub fn Gaps.latest(self, minute: Int) -> Minute? {
+  claim match result {
+    some(latest) => @fault_ends.has(latest)
+      and latest <= minute < latest + @to_end
+      and every end in @fault_ends { end <= latest or minute < end }
+    none => every end in @fault_ends { minute < end or end + @to_end <= minute }
+  }
+
+  if @to_end == 0 { return none }
+  latest = try @fault_ends[..@fault_ends.partition_point(end => end <= minute)].last()
+  if minute < latest + @to_end { latest } else { none }
+}
+
+// Why each machine was stopped during one minute, or none for one that was running. All of a
+// period's minutes share each machine's `gaps`.
+pub data Snapshot { minute: Int, machines: List<Reason?>, gaps: Frozen<List<Gaps>> }
 
 pub fn Snapshot.has_fault(self, place: Int) -> Bool {
-  claim result == (0 <= place < @machines.size and @machines[place].reason == some(:fault))
+  claim result == (0 <= place < @machines.size and @machines[place] == some(:fault))
 
-  @machines.get(place) is some(machine) and machine.reason is some(:fault)
+  @machines.get(place) is some(some(:fault))
 }
 
 pub fn Snapshot.is_waiting(self, place: Int) -> Bool {
-  claim result
-    == (0 <= place < @machines.size and @machines[place].reason is some(:no_bottles | :no_room))
+  claim result == (0 <= place < @machines.size and @machines[place] is some(:no_bottles | :no_room))
 
-  @machines.get(place) is some(machine) and machine.reason is some(:no_bottles | :no_room)
+  @machines.get(place) is some(some(:no_bottles | :no_room))
 }
 
 // Whether the gap from one machine's latest fault is still arriving at the machine at `place`.
 pub fn Snapshot.is_arriving(self, source: Int, place: Int) -> Bool {
-  0 <= source < place < @machines.size
-    and @machines[source].fault_ended is some(end)
-    and @minute < end + @machines[source].to_end - @machines[place].to_end
+  0 <= source < place < @gaps.size
+    and @gaps[source].latest(@minute) is some(end)
+    and @minute < end + @gaps[source].to_end - @gaps[place].to_end
 }
 
 // Returns the machine whose fault kept this one waiting. It's none if this one wasn't waiting, or
@@ -39,14 +63,14 @@ pub fn Snapshot.culprit(self, place: Size) -> Size? {
   // With no bottles coming, it's the nearest fault upstream, or else the nearest gap that's
   // arriving.
   spec is_upstream_clear = every upstream in 0..place { not @has_fault(upstream) }
-  claim if @machines[place].reason == some(:no_bottles) and not is_upstream_clear {
+  claim if @machines[place] == some(:no_bottles) and not is_upstream_clear {
     result is some(found)
       and found < place
       and @has_fault(found)
       and every between in found + 1..place { not @has_fault(between) }
   }
 
-  claim if @machines[place].reason == some(:no_bottles) and is_upstream_clear {
+  claim if @machines[place] == some(:no_bottles) and is_upstream_clear {
     match result {
       some(found) => @is_arriving(found, place)
         and every between in found + 1..place { not @is_arriving(between, place) }
@@ -55,7 +79,7 @@ pub fn Snapshot.culprit(self, place: Size) -> Size? {
   }
 
   // With no room, it's the nearest fault downstream, if there's any.
-  claim if @machines[place].reason == some(:no_room) {
+  claim if @machines[place] == some(:no_room) {
     match result {
       some(found) => found > place
         and @has_fault(found)
@@ -70,7 +94,7 @@ pub fn Snapshot.culprit(self, place: Size) -> Size? {
     (@has_fault(found) or @is_arriving(found, place)) and found != place and @is_waiting(place)
   }
 
-  match @machines[place].reason {
+  match @machines[place] {
     some(:no_bottles) => {
       for upstream in reverse 0..place {
         if @has_fault(upstream) { return upstream }
@@ -94,7 +118,7 @@ pub fn Snapshot.culprit(self, place: Size) -> Size? {
 // When a culprit's fault ended, if it's only its gap that is to blame.
 pub fn Snapshot.fault_ended(self, culprit: Size?) -> Minute? {
   place = try culprit
-  if @has_fault(place) { none } else { @machines.get(place)?.fault_ended }
+  if @has_fault(place) { none } else { @gaps.get(place)?.latest(@minute) }
 }
 
 // The places of the machines that are waiting because of this one's fault, or of its gap.

@@ -2,11 +2,8 @@
 pub fn snapshot(letters: Str, minute: Int = 0) -> Snapshot {
   Snapshot {
     minute,
-    machines: letters.bytes.map(letter => Activity {
-      reason: reason_for(letter),
-      to_end: 0,
-      fault_ended: none,
-    }),
+    machines: letters.bytes.map(letter => reason_for(letter)),
+    gaps: Frozen.of([]),
   }
 }
 
@@ -50,10 +47,8 @@ test "machines that only wait for each other are unexplained" {
 
 // Bottles take 2 minutes between machines, and the faults of the first two ended at minute 10.
 fn after_two_faults(letters: Str, minute: Int) -> Snapshot {
-  var line = snapshot(letters, minute: minute)
-  for place in 0..letters.size { line.machines[place].to_end = 2 * (letters.size - 1 - place) }
-  for place in 0..2 { line.machines[place].fault_ended = 10 }
-  line
+  gaps: List<Gaps> = [Gaps(4, [10]), Gaps(2, [10]), Gaps(0, [])]
+  Snapshot { ..snapshot(letters, minute: minute), gaps: Frozen.of(gaps) }
 }
 
 test "of two gaps, the nearer is charged until it has passed" {
@@ -64,6 +59,11 @@ test "of two gaps, the nearer is charged until it has passed" {
 test "a fault comes before a nearer gap, and no gap explains a wait with no room" {
   expect after_two_faults("F.B", 10).culprit(2) == 0
   expect after_two_faults("R.R", 10).culprit(each(0, 2)) is none
+}
+
+test "a gap is on the line from its fault's end until it has left" {
+  gaps = Gaps(3, [104, 103, 98, 200])
+  expect List.filled_by(8, i => gaps.latest(100 + i)) == [98, none, none, 103, 104, 104, 104, none]
 }
 
 expect tally([], 2) == Tally { caused: [0, 0], unexplained: 0 }
