@@ -1,7 +1,7 @@
 # Notes
 
 ## Open questions about the spec
-None.
+- **Should a press for minutes ago that reaches back into the last shift leave an entry?** The ticket says that such a press leaves none. But Fault with 5 min ago at 14:02 can change who is charged for the shift that ended at 14:00, and the rules below say that never happens without an entry. The ticket doesn't name those rules, so they're kept: just that press is saved as asked, and is also marked in Corrections as added late.
 
 ## Rules that always hold
 ### Who may see and do what
@@ -19,7 +19,7 @@ None.
 - A stop is saved in the name of whoever reported it, and stays in that name when a colleague corrects it.
 - Nobody changes or withdraws a stop unnoticed. Apart from ending it now, carrying it on by a press, its reporter's giving it a first note, or taking it back in the minute that it began, each change leaves a correction. So a first note from anyone else leaves one.
 - Who is charged for a minute of a finished shift never changes without an entry in Corrections.
-- Adding a stop that begins before its line's present shift leaves an entry among the corrections, marked as added late. Adding one that begins in the present shift leaves none.
+- Adding a stop that begins before its line's present shift leaves an entry among the corrections, marked as added late. Adding one that begins in the present shift leaves none. Both go for a stop that's begun by a press for minutes ago too.
 - Moving a machine that has stops to a different place leaves an entry, with the line's order before and after, by the names that the machines had then. On a line that has stops, so does moving one whose travel time is above 0. Moving any other leaves none.
 - On a line that has stops, changing a travel time leaves an entry with the minutes before and after. So does changing the shifts or the time zone, with both settings before and after. Renaming the line leaves none, and nor does saving what was there already.
 - An entry says who made the change and when, the machine if it's about one, and how things stood before and after. It's filed under its own line, and is never changed. There's none for a change that wasn't made.
@@ -34,6 +34,7 @@ None.
 - A travel time is the whole minutes, 0 to 60, that bottles take to reach a machine from the one before. The travel between two machines adds up the travel times of the later one and all between them, retired or not.
 - Travel times only explain waiting. A minute that's charged when they're all 0 is charged to the same machine whatever they are.
 - A waiting minute is unexplained only if there's no such fault or gap.
+- A stop that's begun by a press for minutes ago is charged just like any other with the same times.
 - No minute is charged twice, and none is lost. The charged and the unexplained minutes add up to all the waiting. A minute is charged alike in every period that shows it.
 - No minute is charged to a fault that hadn't begun or whose gap had passed, and no machine is blamed for its own waiting.
 
@@ -42,7 +43,10 @@ None.
 - A stop that's going on counts up to the last whole minute, and goes on until someone ends it, even past the end of a shift.
 - If the server's clock is set back to before a stop began, no press ends that stop until the clock has caught up. It can still be corrected or withdrawn, which leaves a correction.
 - Pressing another reason ends the stop and begins a new one. To change the reason for a whole stop, edit it.
-- Pressing a reason in the minute that the machine's last stop ended, where that stop had the same reason, carries it on, with its start, note and reporter. That's so however that stop was reported or ended. But typing a stop in never joins it to another, and clearing a stop's end on its form is a correction.
+- A running machine's card offers Now, or 1, 2, 5 or 10 min ago, and any other number is refused. With minutes ago, a reason begins a new stop that long before the server's present minute, and never joins it to an earlier one.
+- A press for minutes ago saves nothing, and says why, if the machine is reported as stopped for any reason, or if the new stop would overlap an earlier one. It isn't shortened to fit.
+- Each card has its own choice, which starts at Now. It goes back to Now once the machine is stopped, or a minute after it was last tapped. A stopped machine offers none, and its buttons stay where they were.
+- With Now, pressing a reason in the minute that the machine's last stop ended, where that stop had the same reason, carries it on, with its start, note and reporter. That's so however that stop was reported or ended. But typing a stop in never joins it to another, and clearing a stop's end on its form is a correction.
 - A start that's typed in can't be over 31 days ago. An older stop can still be withdrawn, or corrected in other ways.
 - Each line has a time zone, and everyone sees and types its times by that. Its day begins with its first shift, and has from one to four equal shifts. Its week begins with Monday's first shift.
 - No minute is in two hours, shifts, days or weeks. An hour begins when the line's clocks show a whole one, so it has 90 minutes on a night when they change by half an hour.
@@ -50,7 +54,7 @@ None.
 - A period's figures count only the minutes inside it. A fault that crosses into another period is counted as a fault in both.
 - Waiting for a gap counts in the period in which it was waited. If the fault ended in an earlier one, it adds nothing to the later period's faults or minutes in fault, and isn't among its stops.
 - A chosen wait lists the minutes of a gap apart, with when its fault ended, and the download has a row for them.
-- Right now and an operator's screen name the culprit by the same rule as the board, even one that's been retired since, and say when its fault ended.
+- Right now and an operator's screen name the culprit by the same rule as the board, even one that's been retired since, and say when its fault ended. With no culprit, the operator's says "No fault upstream explains this wait.", or "downstream" for no room.
 - A travel time is 0 until it's set, and applies to past stops too. It moves with its machine, and counts for nothing while that's first. A retired machine's can still be changed.
 - A line has stops if any of its machines has one now, retired or not. A stop that was withdrawn doesn't count.
 - The ranking goes by the waiting minutes that were charged to a machine. Its own minutes in fault are shown beside those, and only break a tie in the order. Machines that caused equally much waiting share a place.
