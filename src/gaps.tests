@@ -274,7 +274,8 @@ test "the screens name a fault that has ended, and change by themselves once its
 
     wait_until("10:14")
     wait(3s)
-    expect packer_on(tabs) == ["No fault has been reported upstream.", "Unexplained", "Unexplained"]
+    expect packer_on(tabs)
+      == ["No fault upstream explains this wait.", "Unexplained", "Unexplained"]
     for tab in tabs { tab.close() }
     wait_until("10:20")
     expect blame(plant) == "Filler 10; unexplained 6"

@@ -23,7 +23,7 @@ test "two operators report a fault and a wait, and each sees what it means for t
 
     ann.click("Filler: No room")
     expect ann.texts(css("[aria-pressed=true] small")) == ["Nowhere to send them"]
-    expect status_on(ann, "Filler")[1] == "No fault has been reported downstream."
+    expect status_on(ann, "Filler")[1] == "No fault downstream explains this wait."
     wait(2m)
     bo.click("Packer: Fault")
     wait(5m + 3s)

@@ -75,8 +75,8 @@ fn effect(station: Station) -> Text {
     (_, some(culprit)) if machine.fault_ended is some(end) =>
       "It's waiting for {culprit}, whose fault ended at {times.clock(end, station.zone)}."
     (_, some(culprit)) => "It's waiting for {culprit}, which has a fault."
-    (some(:no_bottles), none) => "No fault has been reported upstream."
-    (some(:no_room), none) => "No fault has been reported downstream."
+    (some(:no_bottles), none) => "No fault upstream explains this wait."
+    (some(:no_room), none) => "No fault downstream explains this wait."
   }
 }
 
