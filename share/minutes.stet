@@ -3,6 +3,9 @@
 // The last minute is in the year 9575, so every Minute has a date.
 pub type Minute = Int where 0 <= it <= 4_000_000_000
 
+// How long ago a press can say that a machine stopped.
+pub type MinutesAgo = Int where it is 1 | 2 | 5 | 10, "Choose 1, 2, 5 or 10 minutes ago."
+
 // The minute that `moment` falls in, or the nearest that there is.
 pub fn minute_of(moment: Moment) -> Minute {
   claim if 0 <= moment.seconds() <= 4_000_000_000 * 60 {

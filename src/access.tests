@@ -14,6 +14,7 @@ import ./people { id_of, invited }
 import ./periods { Scale }
 import ./plant { on_monday, press, small_plant, station }
 import ./reset
+import ./reporting
 
 // This fails if a user can see or change what's another's, or use what's only for staff. It finds
 // each export by itself.
@@ -55,6 +56,7 @@ fn use_everything(operator: TestClient, line_id: Str, machine_id: Str) {
   expect operator.send(Server.past_stops.add(machine_id, jam)) fails e and e.kind is :invalid
   id = copy station(operator, machine_id).latest[0].stop.id
   _ = operator.send(Server.past_stops.correct(id, Edit.of(jam, Report { ..jam, reason: :no_room })))
+  operator.send(Server.reporting.stopped_earlier(machine_id, :fault, 5))
   press(operator, machine_id, :no_bottles)
   for scale in Scale.all { _ = operator.send(Server.board.traced(line_id, scale, none)) }
   _ = operator.send(Server.corrections.of_line(line_id))

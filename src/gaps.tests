@@ -18,7 +18,7 @@ fn findings_at(plant: Plant, clock: Str, scale: Scale = :shift) -> Findings {
 }
 
 // The machines that are charged in a period, and then its unexplained minutes.
-fn blame(plant: Plant, clock: Str = "09:00", scale: Scale = :shift) -> Text {
+pub fn blame(plant: Plant, clock: Str = "09:00", scale: Scale = :shift) -> Text {
   found = findings_at(plant, clock, scale: scale)
   charged = found.ranking.filter(it => it.caused > 0).map(it => "{it.name} {it.caused}; ")
   "{charged.join("")}unexplained {found.unexplained}"

@@ -4,7 +4,7 @@ import calls { Edit, Seen }
 import time
 import zone { Zone }
 import server/scenarios { TestClient, kill, start, wait }
-import ../share/minutes { Minute, minute_of, moment_of }
+import ../share/minutes { Minute, MinutesAgo, minute_of, moment_of }
 import ./board
 import ./clocks { utc }
 import ./corrections { ShownChange, Version }
@@ -55,10 +55,18 @@ table Trip   | minutes: Travel {
   an_hour    | 60
 }
 
+table Ago | minutes: MinutesAgo {
+  one     | 1
+  two     | 2
+  five    | 5
+  ten     | 10
+}
+
 data Typed { reason: Reason, start: Time, end: Time?, note: Note = :blank }
 
 type Step =
   | press(Person, machine: Pick, Reason?)
+  | press_earlier(Person, machine: Pick, Reason, Ago)
   | add(Person, machine: Pick, Typed)
   | retype(Person, machine: Pick, stop: Pick, Typed)
   | relabel(Person, machine: Pick, stop: Pick, Reason, Note)
@@ -109,6 +117,25 @@ const slow_conveyors: List<Step> = [
 test "so it does after any history that begins with gaps on the line" (steps: Steps) {
   set_time_limit(5m)
   play(() => { _ = played(slow_conveyors + steps) })
+}
+
+// A shift began at 09:30, a minute before the steps do. The packer has been waiting since before
+// then, and the other machines are running.
+const new_shift: List<Step> = [
+  :press(:bo, 1, none),
+  :press(:bo, 2, none),
+  :change_shifts_at(:at_0930),
+  :wait_half_an_hour,
+]
+
+test "so it does when a press for minutes ago can reach into the last shift" (
+  ago: Ago,
+  steps: Steps,
+) {
+  set_time_limit(5m)
+  play(() => {
+    _ = played(new_shift + [Step.press_earlier(:ann, 1, :fault, ago)] + steps)
+  })
 }
 
 test "the blame follows a correction, a withdrawal, a move and a retirement" {
@@ -203,6 +230,14 @@ fn Run.take_step(edit self, step: Step) {
       place = @place_of(pick)
       pressing = Server.reporting.set_status(Seen.of(@status_of(place)), reason)
       agree(@model.press(person.name, place, reason), () => @client(person).send(pressing))
+    }
+    :press_earlier(person, pick, reason, ago) => {
+      place = @place_of(pick)
+      pressing = Server.reporting.stopped_earlier(@model.machines[place].id, reason, ago.minutes)
+      agree(
+        @model.press_earlier(person.name, place, reason, ago.minutes),
+        () => @client(person).send(pressing),
+      )
     }
     :add(person, pick, typed) => {
       (place, stop) = (@place_of(pick), stop_of(typed, person.name))

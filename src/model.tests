@@ -61,6 +61,11 @@ pub fn Model.press(edit self, person: Str, place: Int, reason: Reason?) -> Bool 
   true
 }
 
+pub fn Model.press_earlier(edit self, person: Str, place: Int, reason: Reason, ago: Int) -> Bool {
+  @machines[place].stop_at(@now) is none
+    and @add(place, Stop { reason, start: @now - ago, end: none, reporter: person })
+}
+
 pub fn Model.add(edit self, place: Int, stop: Stop) -> Bool {
   if not (@machines[place].operators.has(stop.reporter) and @fits(stop, @machines[place].stops)) {
     return false

@@ -106,9 +106,9 @@ pub fn bad_morning() -> Plant {
 // Waits for a time such as "14:00" on the scene's first day.
 pub fn wait_until(clock: Str) { wait(moment_of(utc("2027-03-01T{clock}")) - Clock.now()) }
 
-// Ann and Bo both run all four machines, and Sue, who is returned too, is a supervisor. It's 09:30,
-// and Ann has just added a fault of the filler that kept the packer waiting from 09:00 to 09:20.
-pub fn shared_line() -> (Plant, TestClient) {
+// Ann and Bo both run all four machines, and Sue, who is returned too, is a supervisor. There are
+// no stops yet.
+pub fn two_operators() -> (Plant, TestClient) {
   (plant, (sue, _)) = (small_plant(), invited("sue", :supervisor))
   for id in [copy plant.rinser, copy plant.filler, copy plant.capper, copy plant.packer] {
     for user_id in [copy plant.ann_id, copy plant.bo_id] {
@@ -116,6 +116,13 @@ pub fn shared_line() -> (Plant, TestClient) {
     }
   }
 
+  (plant, sue)
+}
+
+// On that line it's 09:30, and Ann has just added a fault of the filler that kept the packer
+// waiting from 09:00 to 09:20.
+pub fn shared_line() -> (Plant, TestClient) {
+  (plant, sue) = two_operators()
   wait_until("09:30")
   plant.ann.send(Server.past_stops.add(plant.filler, on_monday(:fault, "09:00", "09:20")))
   plant.ann.send(Server.past_stops.add(plant.packer, on_monday(:no_bottles, "09:00", "09:20")))

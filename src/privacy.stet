@@ -4,7 +4,7 @@
 import calls { Edit, Seen }
 import error
 import server/backend { Now, Tx, User }
-import ../share/minutes { Minute }
+import ../share/minutes { Minute, MinutesAgo }
 import ./access
 import ./board
 import ./corrections
@@ -21,6 +21,7 @@ pub type Request =
   | corrections(line_id: Text)
   | one_stop(id: Text)
   | set_status(seen: Seen<Status>, reason: Reason?)
+  | stopped_earlier(machine_id: Text, reason: Reason, minutes_ago: MinutesAgo)
   | add_stop(machine_id: Text, report: Report)
   | correct(id: Text, change: Edit<Report>)
   | withdraw(seen: Seen<ReportedStop>)
@@ -50,7 +51,7 @@ spec fn is_theirs(db: State, user: User, request: Request) -> Bool {
   match request {
     :heading(id) | :traced(id, _, _) | :corrections(id) => access.has_line(db, user, id)
     :set_status(seen, _) => db.is_assigned(user.id, seen.value.machine_id)
-    :add_stop(machine_id, _) => db.is_assigned(user.id, machine_id)
+    :stopped_earlier(id, _, _) | :add_stop(id, _) => db.is_assigned(user.id, id)
     :one_stop(id) | :correct(id, _) => is_their_stop(db, user, id)
     :withdraw(seen) => is_their_stop(db, user, seen.value.id)
   }
@@ -67,6 +68,8 @@ fn send(edit db: State, edit tx: Tx, user: User, now: Now, request: Request) {
     :corrections(line_id) => _ = corrections.of_line(user, db, line_id)
     :one_stop(id) => _ = past_stops.one(user, db, id)
     :set_status(seen, reason) => reporting.set_status(user, edit db, edit tx, seen, reason)
+    :stopped_earlier(machine_id, reason, minutes_ago) =>
+      reporting.stopped_earlier(user, edit db, edit tx, machine_id, reason, minutes_ago)
     :add_stop(machine_id, report) => past_stops.add(user, edit db, edit tx, machine_id, report)
     :correct(id, change) => _ = past_stops.correct(user, edit db, edit tx, id, change)
     :withdraw(seen) => past_stops.withdraw(user, edit db, edit tx, seen)

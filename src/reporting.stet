@@ -3,10 +3,11 @@ must only panic explicitly
 
 import calls { Seen }
 import server/backend { Tx, User }
-import ../share/minutes { Minute, minute_of }
+import ../share/minutes { Minute, MinutesAgo, minute_of }
 import ./access
 import ./clocks
-import ./state { State }
+import ./corrections
+import ./state { Machine, State }
 import ./stop { Stop }
 import ./tracing { Reason }
 
@@ -30,10 +31,7 @@ export mutation set_status(
   machine = access.machine_to_report_for(db, user, machine_id)
   status = status_of(db, machine_id)
   if status.reason == reason { return }
-  seen.check_unchanged(
-    status,
-    message: "Someone else has just reported for {machine.name}. Check it, and press again.",
-  )
+  seen.check_unchanged(status, message: already_reported(machine))
 
   // The tests that end in a panic here and in `end_stop` are for the proofs of the rules, which
   // start from any rows at all.
@@ -50,6 +48,32 @@ export mutation set_status(
 
   check_fits(db, id, stop, now)
   db.stops.put(id, stop)
+}
+
+// Says that a running machine stopped a few minutes ago, and is still stopped.
+export mutation stopped_earlier(
+  user: User,
+  edit db: State,
+  edit tx: Tx,
+  machine_id: Text,
+  reason: Reason,
+  minutes_ago: MinutesAgo,
+) {
+  machine = access.machine_to_report_for(db, user, machine_id)
+  if db.open_stop(machine_id) is not none { fail calls.invalid(already_reported(machine)) }
+
+  (id, now) = (tx.new_id(), minute_of(tx.now))
+  start = Minute.of(now - minutes_ago) else panic("the server's clock is at the start of 1970")
+  stop = Stop { machine_id, reason, start, end: none, reported_by: user.id }
+  check_fits(db, id, stop, now)
+
+  // Just after a change of shift, this can move the blame for the one that's over.
+  corrections.record_if_late(edit db, tx, id, stop)
+  db.stops.insert(id, stop)
+}
+
+fn already_reported(machine: Machine) -> Text {
+  "Someone else has just reported for {machine.name}. Check it, and press again."
 }
 
 // A stop that ends in the minute that it began has no minutes to charge, so it isn't kept. That
