@@ -10,7 +10,7 @@ import ./plant { bad_morning, press, small_plant, station }
 
 with scenarios, test_tabs
 
-fn status_on(tab: BrowserTab, machine: Literal) -> List<Text> {
+pub fn status_on(tab: BrowserTab, machine: Literal) -> List<Text> {
   tab.texts(css("[aria-label={machine}] .now div > *"))
 }
 

@@ -1,7 +1,11 @@
 h2, h3, p { margin: 0 }
 .station { align-content: start }
 
+/* A stopped machine's status takes up the room of the choices, so the buttons stay put. */
+.above-buttons { display: flex; flex-direction: column; gap: 0.75rem; min-height: 10.25rem }
+
 .now {
+  flex: 1;
   display: flex;
   align-items: center;
   gap: 0.875rem;
@@ -13,6 +17,10 @@ h2, h3, p { margin: 0 }
 
 .now :global(svg) { flex: none; width: 1.75rem; height: 1.75rem; color: var(--kind-text) }
 .now strong { font-size: 1.2rem; color: var(--kind-text) }
+
+.ago { display: grid; grid-template-columns: repeat(5, minmax(0, 1fr)); width: 100%; height: 3.75rem }
+.ago button { height: auto; padding: 0; color: var(--foreground); line-height: 1.2; white-space: normal }
+.ago button[aria-pressed=true] { background: var(--foreground); color: var(--background) }
 
 /* These are pressed in a hurry, often with gloves on, so they're large and never change places. */
 .buttons { display: grid; grid-template-columns: repeat(3, minmax(0, 1fr)); gap: 0.5rem }

@@ -4,6 +4,7 @@ import icons { Icon }
 import locale
 import zone { LocalTime }
 import widgets/toasts
+import ../../share/minutes { MinutesAgo }
 import ../../src/past_stops { Report }
 import ../../src/reporting
 import ../../src/stations { Station }
@@ -12,10 +13,36 @@ import ./reasons { ReasonBadge, ReasonIcon }
 import ./stop_forms { PastStopDialog, StopEditor }
 import ./times
 
+// None stands for Now.
+const ago_choices: List<MinutesAgo?> = [none, 1, 2, 5, 10]
+
 pub view StationCard(station: Station) {
   live machine = station.machine
+  var minutes_ago: MinutesAgo? = none
+
+  // A choice that's left behind would backdate the next stop, whoever reports it.
+  action choose(choice: MinutesAgo?) {
+    restart if running
+
+    @minutes_ago = choice
+
+    // This watches the clock, since a phone's timers stand still while it's asleep.
+    chosen_at = Clock.now()
+    while chosen_at <= Clock.now() < chosen_at + 1m { await sleep(1s) }
+    @minutes_ago = none
+  }
+
+  task forget_choice {
+    run while @machine.reason is not none
+
+    @minutes_ago = none
+  }
 
   fn report(reason: Reason?) {
+    if reason is some(why) and @minutes_ago is some(ago) {
+      return await Server.reporting.stopped_earlier(@machine.id, why, ago)
+    }
+
     is_taken_back = reason is none and @machine.since == station.now
 
     // allow(unchecked-edit): the status is meant to change as colleagues report.
@@ -30,9 +57,24 @@ pub view StationCard(station: Station) {
       <h2>{@machine.name}</h2>
       <a class="end" href="/lines/{station.line_id}">{station.line_name}</a>
     </div>
-    <div class="now {reasons.tone(@machine.reason)}" role="status">
-      <ReasonIcon reason={@machine.reason}/>
-      <div><strong>{headline(station)}</strong><p>{effect(station)}</p></div>
+    <div class="above-buttons">
+      <div class="now {reasons.tone(@machine.reason)}" role="status">
+        <ReasonIcon reason={@machine.reason}/>
+        <div><strong>{headline(station)}</strong><p>{effect(station)}</p></div>
+      </div>
+      if @machine.reason is none {
+        <div class="segmented ago" role="group" aria-label="When {@machine.name} stopped">
+          for place, choice in ago_choices key place {
+            <button
+              aria-label="{@machine.name}: {ago_label(choice)}"
+              aria-pressed={@minutes_ago == choice}
+              on.click={choose(choice)}
+            >
+              {ago_label(choice)}
+            </button>
+          }
+        </div>
+      }
     </div>
     <div class="buttons">
       for reason in Reason.all key reason {
@@ -59,6 +101,11 @@ pub view StationCard(station: Station) {
     </div>
     <LatestStops station={station}/>
   </article>
+}
+
+fn ago_label(choice: MinutesAgo?) -> Text {
+  ago = choice else return "Now"
+  "{times.length(ago)} ago"
 }
 
 fn headline(station: Station) -> Text {
