@@ -59,6 +59,31 @@ export mutation stopped_earlier(
   reason: Reason,
   minutes_ago: MinutesAgo,
 ) {
+  spec began = minute_of(old tx.now) - minutes_ago
+
+  // It's refused just if the machine isn't theirs, is stopped, or has been stopped since then.
+  claim succeeds
+    == (old db.is_assigned(user.id, machine_id) and every other_id: Text {
+      if old db.stop_of(machine_id, other_id) is some(other) {
+        other.end is some(end) and end <= began
+      }
+    })
+
+  // It adds one stop, and changes no other. Nothing but its start tells it from one that was
+  // pressed in time, so the board can't charge it differently.
+  claim if succeeds {
+    any new_id: Text {
+      old db.stops.row(new_id) is none
+        and db.stops.row(new_id) is some(added)
+        and added.start == began
+        and added
+          == Stop { machine_id, reason, start: added.start, end: none, reported_by: user.id }
+        and every other_id: Text {
+          other_id == new_id or db.stops.row(other_id) == old db.stops.row(other_id)
+        }
+    }
+  }
+
   machine = access.machine_to_report_for(db, user, machine_id)
   if db.open_stop(machine_id) is not none { fail calls.invalid(already_reported(machine)) }
 
