@@ -2,8 +2,8 @@
 import tasks
 import test_tabs { BrowserTab, css }
 import time
-import server/scenarios { TestClient, anonymous, kill, move_clock, start, wait }
-import ../share/minutes { Minute, MinutesAgo, moment_of }
+import server/scenarios { TestClient, anonymous, host, kill, move_clock, start, wait }
+import ../share/minutes { Minute, MinutesAgo, minute_of, moment_of }
 import ./board
 import ./corrections { rows_for }
 import ./gaps { blame }
@@ -233,6 +233,17 @@ test "a choice that isn't used goes back to Now after a minute" with test_tabs {
   })
 }
 
+// A phone that wakes finds its clock far ahead of its timers.
+test "a choice doesn't outlast a phone's sleep" with test_tabs {
+  play(() => {
+    tab = small_plant().ann.open_tab("/machines")
+    tab.click("Filler: 10 min ago")
+    move_clock(1h)
+    wait(2s)
+    expect chosen_on(tab, "Filler") == ["Now"]
+  })
+}
+
 test "a choice goes back to Now when a colleague stops the machine" with test_tabs {
   play(() => {
     (plant, _) = two_operators()
@@ -279,10 +290,16 @@ test "after an overlap is refused, a later start can be chosen" with test_tabs {
 test "the minutes go by the server's clock, and a slip is withdrawn like any other" with test_tabs {
   play(() => {
     (plant, sue) = two_operators()
-    wait(23h + 37m)
+    wait(23h + 30m)
     tab = plant.ann.open_tab("/machines")
-    move_clock(-7m)  // The device still shows 08:37.
-    for button in ["1 min ago", "Fault"] { tab.click("Capper: {button}") }
+
+    // A tab has the clock of the machine that its steps are run on.
+    host("phone").move_clock(7m)
+    host("phone").run_function(() => {
+      expect clock_of(minute_of(Clock.now())) == "08:37"
+      for button in ["1 min ago", "Fault"] { tab.click("Capper: {button}") }
+    })
+
     expect stops_of(plant, plant.capper) == ["fault 08:29–now ann"]
 
     wait(1m)
