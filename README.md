@@ -2,7 +2,7 @@
 
 Bottling operators each report their own machine's stops: a fault, no bottles coming, or no room to send them on. The app draws the stops in parallel lanes, follows each waiting minute up or down the line to a fault at that time, or to one whose gap is still arriving, and ranks the machines by the idle minutes that they caused.
 
-- **Operators** get a large button for each reason, and see at once which machine they're waiting for. They can add a stop afterward, and correct or withdraw one.
+- **Operators** get a large button for each reason, can say that the machine stopped 1, 2, 5 or 10 minutes ago, and see at once which machine they're waiting for. They can add a stop afterward, and correct or withdraw one.
 - **Supervisors** list a line's machines in order, say how long bottles take to reach each, and assign operators. In Corrections they see every change to a stop, with what it was before, and every stop that was added after its shift. Once a line has stops, they also see every move of a machine that has stops or a travel time, and every change to a travel time, the shifts or the time zone.
 - **The board** shows an hour, a shift, a day or a week, keeps up with new reports, and can be downloaded as a spreadsheet.
 
@@ -36,6 +36,8 @@ The proofs trust Stet's store and its sign-in. They're about calls that return, 
 
 **The line as it is now.** Each machine that isn't retired is listed in order, with its stop that's going on, the machine that it's waiting for by the same rule, even a retired one, when that one's fault ended if it has, and just those that it's holding up. Of what then reaches each screen, only each machine's name and stop are proved. That the rest is passed on is only tested.
 
+**A press for minutes ago** adds one stop and changes no other. That stop is going on, has the reason that was pressed and the presser's name, and begins just that many minutes before the server's present minute. It's saved like any other, so the board's proof covers it. The press is refused just if the machine isn't theirs, is reported as stopped, or has a stop that the new one would overlap.
+
 **Every mutation,** including any that's added later:
 - Nobody adds, changes or removes a stop of a machine that isn't assigned to them.
 - A stop is saved in the name of whoever reports it, and stays in that name.
@@ -62,17 +64,18 @@ The compiler also checks that only one function opens a correction for a reply, 
 - The rules for every mutation are also checked before each change is saved, apart from the one about who is charged, which follows from the others.
 
 ## What's only tested
-- That a good report or change to a line is accepted and saved as it was entered, including when people act at once, a reply is lost or the server crashes. It's proved only that the test for overlaps and future times refuses nothing else.
+- That any other good report or change to a line is accepted and saved as it was entered, including when people act at once, a reply is lost or the server crashes. It's proved only that the test for overlaps and future times refuses nothing else.
 - That no reply about an operator's own line gives away anything from another, through a field that the claims don't mention or an export that's added later. The same goes for email addresses, which only supervisors see. Tests play a scene with and without the secret, and compare the replies.
 - Shifts, time zones, which minutes a typed time stands for, the nights when the clocks change, and the limit of 31 days.
 - That the list of lines shows the present shift's worst machines, and that an operator's screen has all their machines and the latest stops of each.
 - That Corrections has the newest first, and names the right machine.
 - That a move leaves an entry just when the machine ends up in a different place and has stops, or a travel time on a line that has some. That a line with no stops gets no entry for its set-up. That a press carries a stop on just when it should, with no correction.
 - That a travel time outside 0 to 60 is refused with a reason, and that the screens change by themselves once a gap has passed.
+- That any number of minutes ago but 1, 2, 5 or 10 is refused with a reason. That such a press is saved once when people press at once or a reply is lost, and that a card's choice goes back to Now.
 - That what the two earlier versions saved opens with the same boards and corrections.
 - Everything on the page, and the rest of accounts and roles.
 
-Generated histories of reports, corrections, withdrawals, moves, retirements, travel times, shift changes and restarts are played on both the server and a plain model. A separate model checks a week of 4,000 stops in the built server, with travel times and without.
+Generated histories of reports, presses for minutes ago, corrections, withdrawals, moves, retirements, travel times, shift changes and restarts are played on both the server and a plain model. A separate model checks a week of 4,000 stops in the built server, with travel times and without.
 
 ## Limits
 - A long or overstated travel time can charge a wait that had another cause. The app can't see the bottles, so it takes any wait with no bottles during a gap's travel to be for that gap.
