@@ -23,48 +23,57 @@ The server also starts with no settings, but nobody can sign in until there's an
 The server is in src/. Start at tracing.stet, which has the charging rule, and at state.stet, rules.stet and access.stet. The page starts in site/src/app.stet.
 
 ## What's proved
-The proofs trust Stet's store and its sign-in. They're about calls that return, so they don't rule out a crash, and they end at the server's reply.
+The proofs trust Stet's store and its sign-in, go by the server's clock, and don't rule out a crash. Three gaps apply throughout:
+- They end at the server's reply. Nothing on the page is proved, including the times that it writes, its messages and the download.
+- Where an hour, a shift, a day or a week begins and ends is only tested.
+- They follow a machine, and not its name. Renaming one changes the name on past boards too, and leaves no entry in Corrections.
 
-**The board,** for any line, any travel times, any period and any saved stops that don't overlap. src/charging.stet says who is charged, and src/findings_meaning.stet what each figure means.
-- Its lanes are the line's machines in their saved order, leaving out just the retired ones that have no stop in the period and aren't charged in it. Each has just its machine's stops that reach into the period, as they were saved, including those that cross an edge or are still going on.
-- Each minute of a wait that's in the period and has passed is charged once, to the nearest machine in the proper direction that has a fault in that minute. With no bottles and no such fault, it's charged to the nearest machine upstream whose gap is still arriving, and comes with the end of that machine's latest fault. It's unexplained only if there's neither.
-- Who that is depends only on what's saved, so it's the same in every period that shows the minute. The travel counts retired machines, and the fault may be in an earlier period.
+**The board,** for any line, travel times, period and stops. src/charging.stet says who is charged, and src/findings_meaning.stet what each figure means.
+- The lanes are the line's machines in their saved order. A retired machine is left out just if it has no stop in the period and isn't charged in it.
+- Each lane has just its machine's stops that reach into the period, as they were saved. That includes those that cross an edge or are still going on.
+- Each waiting minute that has passed is charged once, to the nearest machine in the proper direction that has a fault in that minute.
+- With no bottles and no such fault, it's charged to the nearest machine upstream whose gap is still arriving, and says when that machine's latest fault ended. The travel counts retired machines, and the fault may be in an earlier period. A minute is unexplained only if there's no fault and no gap.
+- A minute is charged alike in every period that shows it.
 - A minute that's charged when the travel times are all 0 is charged to the same machine whatever they are.
-- Each fault's minutes, each machine's minutes in the ranking and the unexplained minutes are just those that this rule gives. A fault has all that's charged to its machine until that machine's next fault begins, and one from an earlier period adds no fault or minutes in fault. The ranking and the unexplained minutes add up to the lengths of the reported waits, so no minute is lost or charged twice.
-- The ranking has every lane's machine once, with the most waiting first, and the longer in fault of two that tie. The machines named as having stopped the line are just those that caused the most waiting, if any caused some.
-- The period includes the minute that was asked for, or the present one if that's earlier. Where it begins and ends is only tested.
+- The ranking and the unexplained minutes are just those that these rules give. They add up to all the waiting in the period, so no minute is lost or charged twice.
+- A fault is given all the waiting that's charged to its machine, from its start until that machine's next fault. If it ended before the period, its gap counts in the ranking, but it isn't counted as a fault there.
+- The ranking has every lane's machine once, with the most waiting first. Of two that tie, the longer in fault comes first. The machines named as having stopped the line are just those that caused the most waiting, if any caused some.
+- The period includes the minute that was asked for, or the present one if that's earlier.
 
-**The line as it is now.** Each machine that isn't retired is listed in order, with its stop that's going on, the machine that it's waiting for by the same rule, even a retired one, when that one's fault ended if it has, and just those that it's holding up. Of what then reaches each screen, only each machine's name and stop are proved. That the rest is passed on is only tested.
+**The line as it is now.** The server works out, by the board's rule, which machine each one is waiting for, when that one's fault ended if it has, and which machines each is holding up. That the replies pass all this on, for every machine in use and in order, is only tested. Each machine that they do list is proved to have its right name and present stop.
 
-**A press for minutes ago** adds one stop and changes no other. That stop is going on, has the reason that was pressed and the presser's name, and begins just that many minutes before the server's present minute. It's saved like any other, so the board's proof covers it. The press is refused just if the machine isn't theirs, is reported as stopped, or has a stop that the new one would overlap.
+**A press for 1, 2, 5 or 10 minutes ago** adds one stop and changes no other. That stop is going on, has the reason that was pressed and the presser's name, and begins just that many minutes before the present minute. The board charges it like any other. The press is refused just if the machine isn't theirs, is reported as stopped, or has a stop that the new one would overlap.
 
-**Every mutation,** including any that's added later:
+**Every change to what's saved,** including any kind that's added later. These say what can never happen. That any other good report or change is accepted and saved as it was entered, even a press with Now, is only tested.
 - Nobody adds, changes or removes a stop of a machine that isn't assigned to them.
 - A stop is saved in the name of whoever reports it, and stays in that name.
-- No stop is saved that overlaps another of its machine's, or is ahead of the server's clock. So no two saved stops of a machine overlap, which the board's proof rests on. That isn't tested again at a start, so it would have to be checked for rows that came any other way, such as by a migration.
-- A change that leaves no entry in Corrections doesn't alter who is charged for any minute that has passed by the server's clock, unless it adds a stop that had begun by that minute. Adding one that begins before its line's present shift leaves an entry, and adding any other isn't marked as late. Finding where that shift begins is only tested.
-- Changing or withdrawing a stop in a way that affects a minute that has passed leaves a correction. So does rewording its note, or a first note from anyone but its reporter. Whatever the server's clock says, so does withdrawing any stop but one that began in this minute and is still going on. A stop that's carried on without a correction keeps every minute that has passed, and its start, note and reporter.
-- On a line that has stops, two machines that each have stops or a travel time never change places without an entry for one of them. No travel time there changes without an entry for its machine, and nor do the shifts or the time zone without one for the line.
-- An entry has the name of whoever made the change, its time, its line, the machine if it's about one, and what the stop, the line's order, the travel time or the shifts and time zone were and became. It's never changed or removed.
+- No stop is saved that's ahead of time, or that overlaps another of its machine's. The board's proof rests on that, so stops that come any other way, such as by a migration, would have to be checked for overlaps.
+- Who is charged for a minute that has passed never changes without an entry in Corrections, unless a stop is added that had begun by that minute.
+- Adding a stop leaves an entry, marked as late, just if it begins before its line's present shift. It's proved that every stop that's judged late gets that entry, and no other does. Judging which are late is only tested, so the promise that a finished shift's blame never changes without an entry rests partly on tests.
+- Changing a stop in a way that affects a minute that has passed leaves an entry. So does rewording its note, or a first note from anyone but its reporter.
+- Withdrawing a stop leaves an entry, even if the clock has been set back, unless the stop began in this minute and is still going on.
+- A stop that's carried on without an entry keeps every minute that has passed, and its start, note and reporter.
+- On a line that has stops, no travel time, shift or time zone changes without an entry. Nor do two machines change places, if each has stops or a travel time.
+- An entry says who made the change and when, its line, the machine if it's about one, and how things stood before and after. It's never changed or removed. That a move's entry lists the machines' names rightly is only tested.
 - Only a supervisor or an admin changes a line, its machines, their travel times or their operators, or anyone else's name.
-- A machine never changes lines. One that has stops or an entry isn't deleted, nor one that has a travel time on a line that has stops, nor a line that has machines or entries.
+- A machine never changes lines. It isn't deleted if it has stops, an entry, or a travel time on a line that has stops. Nor is a line that has machines or entries.
 - No machine is given the name "unexplained". Which spellings count as that is only tested.
 
-**Who sees what,** for the exports that there are today:
+**Who sees what,** for the requests that the server takes today:
 - A line's heading, board and Corrections are given to supervisors, admins and its own operators, and are refused to everyone else. The list of lines has just the lines that a person may see.
 - An operator's screen has only their own machines, and lists only those machines' stops. A stop is opened for editing only by its machine's operators.
-- Someone who asks about a line, a machine or a stop that isn't theirs, or tries to report for it, gets the same refusal whatever is saved, even if there's no such thing. src/privacy.stet lists the exports that this covers.
-- A line's Corrections has only those that were filed under it, and an operator gets only their own. None of those is left out, unless it shows 1,000 and says that there are more.
-- The export for joining without an invitation refuses everyone.
+- Someone who asks about a line, a machine or a stop that isn't theirs, or tries to report for it, gets the same refusal whatever is saved, even if there's no such thing. src/privacy.stet lists the requests that this covers.
+- A line's Corrections has only that line's entries, and an operator gets only those that they made. None is left out, unless it shows 1,000 and says that there are more.
+- A request to join without an invitation is always refused.
 
 The compiler also checks that only one function opens a correction for a reply, and that only the supervisors' list of people goes through all the accounts.
 
 ## What's checked as it runs
 - That a machine's stops reach the board earliest first, and each only once. The proof can't see that in the store's index, so it's checked on every call, which fails if they don't.
-- The rules for every mutation are also checked before each change is saved, apart from the one about who is charged, which follows from the others.
+- The rules for every change are also checked before it's saved, apart from the one about who is charged, which follows from the others.
 
 ## What's only tested
-- That any other good report or change to a line is accepted and saved as it was entered, including when people act at once, a reply is lost or the server crashes. It's proved only that the test for overlaps and future times refuses nothing else.
+- That a good report or change to a line is accepted and saved as it was entered, including when people act at once, a reply is lost or the server crashes. Apart from a press for minutes ago, it's proved only that the test for overlaps and future times refuses nothing else.
 - That no reply about an operator's own line gives away anything from another, through a field that the claims don't mention or an export that's added later. The same goes for email addresses, which only supervisors see. Tests play a scene with and without the secret, and compare the replies.
 - Shifts, time zones, which minutes a typed time stands for, the nights when the clocks change, and the limit of 31 days.
 - That the list of lines shows the present shift's worst machines, and that an operator's screen has all their machines and the latest stops of each.
