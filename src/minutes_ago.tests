@@ -1,16 +1,14 @@
 // Presses which say that a machine stopped a few minutes ago.
 import tasks
 import test_tabs { BrowserTab, css }
-import time
 import server/scenarios { TestClient, anonymous, host, kill, move_clock, start, wait }
-import ../share/minutes { Minute, MinutesAgo, minute_of, moment_of }
-import ./board
+import ../share/minutes { MinutesAgo, minute_of }
 import ./corrections { rows_for }
 import ./gaps { blame }
 import ./main { play }
 import ./plant {
-  Plant, add_stop, conveyor_line, press, shared_line, small_plant, station, two_operators,
-  wait_until,
+  add_stop, clock_of, conveyor_line, entry_count, press, shared_line, small_plant, station,
+  stops_of, two_operators, wait_until,
 }
 import ./reporting
 import ./stations { status_on }
@@ -20,26 +18,6 @@ with scenarios
 
 fn press_earlier(operator: TestClient, machine_id: Str, reason: Reason, minutes_ago: MinutesAgo) {
   operator.send(Server.reporting.stopped_earlier(machine_id, reason, minutes_ago))
-}
-
-// A machine's stops today, as in "fault 10:00–10:12 ann".
-fn stops_of(plant: Plant, machine_id: Str) -> List<Text> {
-  board = plant.admin.send(Server.board.traced(plant.line, :day, none))
-  lane = board.findings.lanes.first_where(it => it.machine_id == machine_id) else panic("no lane")
-  lane.stops.map(stop => {
-    entry = stop.entry
-    end = entry.end.map(it => clock_of(it)) else "now"
-    "{entry.reason.name} {clock_of(entry.start)}–{end} {entry.reporter}"
-  })
-}
-
-fn clock_of(minute: Minute) -> Text {
-  of_day = time.time_of_day(moment_of(minute))
-  "{of_day.hour.zero_pad(2)}:{of_day.minute.zero_pad(2)}"
-}
-
-fn entry_count(plant: Plant) -> Int {
-  plant.admin.send(Server.corrections.of_line(plant.line)).corrections.size
 }
 
 test "a stop begins that many whole minutes ago, in the name of whoever pressed" {

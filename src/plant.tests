@@ -1,10 +1,13 @@
 // A small plant for scenes to start from. A scene begins on Monday 2027-03-01, just after 09:00
 // UTC.
 import calls { Edit, Seen }
+import time
 import server/scenarios { TestClient, wait }
-import ../share/minutes { moment_of }
+import ../share/minutes { Minute, moment_of }
 import ./account { signed_in }
+import ./board
 import ./clocks { utc, wall }
+import ./corrections
 import ./lines { Settings, usual_settings }
 import ./machines { add_line }
 import ./past_stops { Report }
@@ -62,6 +65,26 @@ pub fn station(operator: TestClient, machine_id: Str) -> Station {
 // Presses one of the machine's buttons, on a screen that's up to date.
 pub fn press(operator: TestClient, machine_id: Str, reason: Reason?) {
   operator.send(Server.reporting.set_status(Seen.of(station(operator, machine_id).status), reason))
+}
+
+// A machine's stops today, as in "fault 10:00–10:12 ann".
+pub fn stops_of(plant: Plant, machine_id: Str) -> List<Text> {
+  board = plant.admin.send(Server.board.traced(plant.line, :day, none))
+  lane = board.findings.lanes.first_where(it => it.machine_id == machine_id) else panic("no lane")
+  lane.stops.map(stop => {
+    entry = stop.entry
+    end = entry.end.map(it => clock_of(it)) else "now"
+    "{entry.reason.name} {clock_of(entry.start)}–{end} {entry.reporter}"
+  })
+}
+
+pub fn clock_of(minute: Minute) -> Text {
+  of_day = time.time_of_day(moment_of(minute))
+  "{of_day.hour.zero_pad(2)}:{of_day.minute.zero_pad(2)}"
+}
+
+pub fn entry_count(plant: Plant) -> Int {
+  plant.admin.send(Server.corrections.of_line(plant.line)).corrections.size
 }
 
 // A stop on the scene's first day, between two times such as "08:10".

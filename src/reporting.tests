@@ -2,10 +2,9 @@ import calls { Edit }
 import tasks
 import server/scenarios { anonymous, kill, move_clock, start, wait }
 import ./board
-import ./corrections
 import ./findings { Entry }
 import ./main { play }
-import ./plant { Plant, on_monday, press, shared_line, small_plant, station, wait_until }
+import ./plant { Plant, entry_count, on_monday, press, shared_line, small_plant, station, wait_until }
 import ./machines
 import ./past_stops { Report }
 import ./stations
@@ -133,10 +132,6 @@ fn rinser_faults_and_minutes(plant: Plant) -> (Int, Int) {
   found = copy plant.admin.send(Server.board.traced(plant.line, :shift, none)).findings
   rank = found.ranking.first_where(it => it.name == "Rinser") else panic("it isn't ranked")
   (rank.faults, rank.in_fault)
-}
-
-fn entry_count(plant: Plant) -> Int {
-  plant.admin.send(Server.corrections.of_line(plant.line)).corrections.size
 }
 
 test "a wrong press that's put right within the minute leaves one fault, and no correction" {

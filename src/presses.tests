@@ -1,0 +1,81 @@
+// Presses that are made on a card before it has heard what became of the last.
+import test_tabs { BrowserTab, css }
+import server/scenarios { wait }
+import ./main { play }
+import ./plant { Plant, entry_count, press, stops_of, two_operators, wait_until }
+
+with scenarios, test_tabs
+
+const newer_report = "A newer report for Filler has come in. Check it, and press again."
+
+// The errors and the toasts that are showing.
+fn messages(tab: BrowserTab) -> List<Text> {
+  tab.texts(css("[role=alert], [data-kind]")).map(it => Text(it.strip_suffix(" Dismiss") else it))
+}
+
+// It's 10:00, and Ann's next press will take 2 seconds to arrive.
+fn slow_screen(plant: Plant) -> BrowserTab {
+  wait_until("10:00")
+  tab = plant.ann.open_tab("/machines")
+  tab.set_network(:late_request(2s))
+  tab
+}
+
+fn press_a_second_apart(tab: BrowserTab, buttons: [Str]) {
+  for button in buttons {
+    tab.click("Filler: {button}")
+    wait(1s)
+  }
+
+  wait(5s)
+}
+
+// ## In order
+
+test "on a slow network, a wrong press is put right by the next" {
+  play(() => {
+    (plant, _) = two_operators()
+    tab = slow_screen(plant)
+    press_a_second_apart(tab, ["No room", "Fault"])
+    expect stops_of(plant, plant.filler) == ["fault 10:00–now ann"] and messages(tab).is_empty()
+  })
+}
+
+test "on a slow network, a fault is carried on after a wrong press" {
+  play(() => {
+    (plant, _) = two_operators()
+    wait_until("09:50")
+    press(plant.bo, plant.filler, :fault)
+    tab = slow_screen(plant)
+    press_a_second_apart(tab, [each("Running again", "No room"), "Fault"])
+    expect stops_of(plant, plant.filler) == ["fault 09:50–now bo"]
+    expect messages(tab).is_empty() and entry_count(plant) == 0
+  })
+}
+
+test "neither of two presses overrules a colleague's that arrives first" {
+  play(() => {
+    (plant, _) = two_operators()
+    tab = slow_screen(plant)
+    tab.click("Filler: No room")
+    wait(1s)
+    tab.click("Filler: Fault")
+    press(plant.bo, plant.filler, :no_bottles)
+    wait(5s)
+    expect stops_of(plant, plant.filler) == ["no_bottles 10:00–now bo"]
+    expect messages(tab) == [newer_report]
+
+    tab.click("Filler: Fault")
+    expect stops_of(plant, plant.filler) == ["fault 10:00–now ann"] and messages(tab).is_empty()
+  })
+}
+
+test "a second press for minutes ago is refused, even on the same screen" {
+  play(() => {
+    (plant, _) = two_operators()
+    tab = slow_screen(plant)
+    press_a_second_apart(tab, ["5 min ago", "No room", "Fault"])
+    expect stops_of(plant, plant.filler) == ["no_room 09:55–now ann"]
+    expect messages(tab) == [newer_report]
+  })
+}
