@@ -3,6 +3,7 @@ import test_tabs { BrowserTab, css }
 import server/scenarios { wait }
 import ./main { play }
 import ./plant { Plant, entry_count, press, stops_of, two_operators, wait_until }
+import ./tracing { Reason }
 
 with scenarios, test_tabs
 
@@ -77,5 +78,88 @@ test "a second press for minutes ago is refused, even on the same screen" {
     press_a_second_apart(tab, ["5 min ago", "No room", "Fault"])
     expect stops_of(plant, plant.filler) == ["no_room 09:55–now ann"]
     expect messages(tab) == [newer_report]
+  })
+}
+
+// ## Any presses, on any network
+
+table Button | label: Str      | reason: Reason? {
+  fault      | "Fault"         | some(:fault)
+  no_bottles | "No bottles"    | some(:no_bottles)
+  no_room    | "No room"       | some(:no_room)
+  running    | "Running again" | none
+}
+
+type Buttons = List<Button> where 1 <= it.size <= 4
+type Trouble = slow_request | slow_reply | lost_reply | outage
+
+fn start_trouble(tab: BrowserTab, trouble: Trouble) {
+  tab.set_network(
+    match trouble {
+      :slow_request => :late_request(2s)
+      :slow_reply => :late_reply(2s)
+      :lost_reply => :lost_reply(1)
+      :outage => :offline
+    },
+    optional: true,
+  )
+}
+
+// Since 09:50, the filler and the capper have both been as `was` says. It's now 10:00.
+fn twins(was: Button) -> (Plant, BrowserTab) {
+  (plant, _) = two_operators()
+  wait_until("09:50")
+  for id in [copy plant.filler, copy plant.capper] { press(plant.bo, id, was.reason) }
+  wait_until("10:00")
+  (plant, plant.ann.open_tab("/machines"))
+}
+
+// Nobody can press a button that's disabled, so the press is then lost.
+fn press_quickly(tab: BrowserTab, buttons: [Button]) {
+  for button in buttons {
+    if tab.is_enabled("Filler: {button.label}") { tab.click("Filler: {button.label}") }
+    wait(200ms)
+  }
+}
+
+test "a screen's presses do what they would on a perfect network" (
+  was: Button,
+  buttons: Buttons,
+  trouble: Trouble,
+) {
+  set_time_limit(3m)
+  play(() => {
+    (plant, tab) = twins(was)
+    start_trouble(tab, trouble)
+    press_quickly(tab, buttons)
+    if trouble is :outage { tab.set_network(:ok) }
+    for button in buttons { press(plant.ann, plant.capper, button.reason) }
+    wait(10s)
+    expect stops_of(plant, plant.filler) == stops_of(plant, plant.capper)
+    expect not tab.screen().contains("press again") and entry_count(plant) == 0
+  })
+}
+
+test "no press overrules what another screen reported unseen, even if that was then undone" (
+  was: Button,
+  buttons: Buttons,
+  unseen: Buttons,
+  is_her_own: Bool,
+) {
+  set_time_limit(3m)
+  if unseen.all(it => it == was) { return }
+  play(() => {
+    (plant, tab) = twins(was)
+    tab.set_network(:offline)
+    for button in unseen {
+      for id in [copy plant.filler, copy plant.capper] {
+        press(if is_her_own { plant.ann } else { plant.bo }, id, button.reason)
+      }
+    }
+
+    press_quickly(tab, buttons)
+    tab.set_network(:ok)
+    wait(10s)
+    expect stops_of(plant, plant.filler) == stops_of(plant, plant.capper)
   })
 }
