@@ -1,7 +1,7 @@
 # Notes
 
 ## Open questions about the spec
-- **Should a press for minutes ago that reaches back into the last shift leave an entry?** The ticket says that such a press leaves none. But Fault with 5 min ago at 14:02 can change who is charged for the shift that ended at 14:00, and the rules below say that never happens without an entry. The ticket doesn't name those rules, so they're kept: just that press is saved as asked, and is also marked in Corrections as added late.
+- **Does a press overrule a colleague's unseen report if the machine is back to what her card shows?** Ann's phone sleeps on Running, while Bo presses Fault and then Running again. She presses Fault before the card has caught up. The ticket doesn't play this. It's refused, since it would undo Bo's last report, and might carry on the fault that he ended. She only has to press again.
 
 ## Rules that always hold
 ### Who may see and do what
@@ -14,6 +14,7 @@
 ### Stops and corrections
 - Nobody adds, changes or removes a stop of a machine that isn't assigned to them.
 - A machine's stops never overlap. One may begin in the minute that another ends.
+- No press is saved twice, and none overrules a report from another screen that its own hadn't shown.
 - Carrying a stop on changes no minute that has passed.
 - A stop ends after it begins, and is never reported ahead of time.
 - A stop is saved in the name of whoever reported it, and stays in that name when a colleague corrects it.
@@ -43,8 +44,11 @@
 - A stop that's going on counts up to the last whole minute, and goes on until someone ends it, even past the end of a shift.
 - If the server's clock is set back to before a stop began, no press ends that stop until the clock has caught up. It can still be corrected or withdrawn, which leaves a correction.
 - Pressing another reason ends the stop and begins a new one. To change the reason for a whole stop, edit it.
+- With Now, presses on one screen count in the order that they were made, however slow the network. So Running again can be pressed while a reason is still on its way. Each counts from when it arrives, and a second tap on the button that was just pressed is dropped. In an outage of over 30 seconds, those that weren't saved are given up, and the screen says so.
+- A press is refused with "A newer report for Filler has come in. Check it, and press again." if another screen has changed the machine's status since what its card showed, by a press or a form. Another tab or device of the same person is another screen. A press for what's already reported changes nothing, so with Now it's neither refused nor a new report.
+- A card's refusal stays until it's dismissed, or until the next press on that card.
 - A running machine's card offers Now, or 1, 2, 5 or 10 min ago, and any other number is refused. With minutes ago, a reason begins a new stop that long before the server's present minute, and never joins it to an earlier one.
-- A press for minutes ago saves nothing, and says why, if the machine is reported as stopped for any reason, or if the new stop would overlap an earlier one. It isn't shortened to fit.
+- A press for minutes ago saves nothing, and says why, if the machine is reported as stopped for any reason, even by the same screen, or if the new stop would overlap an earlier one. It isn't shortened to fit.
 - Each card has its own choice, which starts at Now. It goes back to Now once the machine is stopped, or a minute after it was last tapped. A stopped machine offers none, and its buttons stay where they were.
 - With Now, pressing a reason in the minute that the machine's last stop ended, where that stop had the same reason, carries it on, with its start, note and reporter. That's so however that stop was reported or ended. But typing a stop in never joins it to another, and clearing a stop's end on its form is a correction.
 - A start that's typed in can't be over 31 days ago. An older stop can still be withdrawn, or corrected in other ways.

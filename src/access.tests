@@ -12,9 +12,10 @@ import ./main { play }
 import ./past_stops { Report }
 import ./people { id_of, invited }
 import ./periods { Scale }
-import ./plant { on_monday, press, small_plant, station }
+import ./plant { first_press, new_press, on_monday, press, small_plant, station }
 import ./reset
 import ./reporting
+import ./tracing { Reason }
 
 // This fails if a user can see or change what's another's, or use what's only for staff. It finds
 // each export by itself.
@@ -56,7 +57,7 @@ fn use_everything(operator: TestClient, line_id: Str, machine_id: Str) {
   expect operator.send(Server.past_stops.add(machine_id, jam)) fails e and e.kind is :invalid
   id = copy station(operator, machine_id).latest[0].stop.id
   _ = operator.send(Server.past_stops.correct(id, Edit.of(jam, Report { ..jam, reason: :no_room })))
-  operator.send(Server.reporting.stopped_earlier(machine_id, :fault, 5))
+  operator.send(Server.reporting.stopped_earlier(new_press(operator, machine_id), :fault, 5))
   press(operator, machine_id, :no_bottles)
   for scale in Scale.all { _ = operator.send(Server.board.traced(line_id, scale, none)) }
   _ = operator.send(Server.corrections.of_line(line_id))
@@ -83,6 +84,10 @@ test "an operator can't tell what happens on a line where they have no machine" 
         Server.past_stops.add(plant.filler, on_monday(:fault, "08:00", "08:05"))
       )
       _ = outsider.post_call(Server.board.traced(plant.line, :shift, none))
+    }
+
+    for id in [copy plant.filler, copy cans[0]] {
+      _ = cy.post_call(Server.reporting.stopped_earlier(first_press(id, 0), :fault, 5))
     }
   })
 }
@@ -144,6 +149,10 @@ fn set_up_users(name: Str) -> Customer {
     ..jam,
     reason: :no_room,
   })))
+
+  // The search can't guess which revision a press has to have.
+  user.send(Server.reporting.stopped_earlier(new_press(user, machine_ids[0]), :fault, 5))
+  for reason in [some(Reason.no_room), none] { press(user, machine_ids[0], reason) }
 
   Customer {
     people: [user],

@@ -14,8 +14,8 @@ import ./machines
 import ./main { play }
 import ./model { Machine, Model, Stop }
 import ./past_stops { Report, ReportedStop }
-import ./plant { Plant, small_plant }
-import ./reporting { Status }
+import ./plant { Plant, first_press, small_plant }
+import ./reporting { Press }
 import ./state { Schedule, Travel }
 import ./tracing { Reason }
 import ./stations
@@ -228,12 +228,12 @@ fn Run.take_step(edit self, step: Step) {
   match step {
     :press(person, pick, reason) => {
       place = @place_of(pick)
-      pressing = Server.reporting.set_status(Seen.of(@status_of(place)), reason)
+      pressing = Server.reporting.set_status(@new_press(person, place), reason)
       agree(@model.press(person.name, place, reason), () => @client(person).send(pressing))
     }
     :press_earlier(person, pick, reason, ago) => {
       place = @place_of(pick)
-      pressing = Server.reporting.stopped_earlier(@model.machines[place].id, reason, ago.minutes)
+      pressing = Server.reporting.stopped_earlier(@new_press(person, place), reason, ago.minutes)
       agree(
         @model.press_earlier(person.name, place, reason, ago.minutes),
         () => @client(person).send(pressing),
@@ -341,14 +341,11 @@ fn Run.client(self, person: Person) -> TestClient {
 
 fn Run.place_of(self, pick: Pick) -> Int { pick % @model.machines.size }
 
-fn Run.status_of(self, place: Int) -> Status {
-  machine = @model.machines[place]
-  open = machine.stop_at(@model.now)
-  Status {
-    machine_id: machine.id,
-    stop_id: open.map(stop => @id_of(place, stop)),
-    reason: open?.reason,
-  }
+// The screen is up to date, if the machine is theirs.
+fn Run.new_press(self, person: Person, place: Int) -> Press {
+  id = @model.machines[place].id
+  stations = @client(person).send(Server.stations.mine())
+  first_press(id, stations.first_where(it => it.machine.id == id)?.revision else 0)
 }
 
 fn Run.id_of(self, place: Int, stop: Stop) -> Text {

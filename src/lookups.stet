@@ -230,6 +230,10 @@ pub fn State.open_stop(self, machine_id: Str) -> (Text, Stop)? {
   @stops.all_with_key(it => it.ending, (machine_id, never_ends)).to_list().pop()
 }
 
+pub fn State.revision(self, machine_id: Str) -> Revision {
+  @revisions.get(machine_id) else Revision {}
+}
+
 // A machine's stop that ended at this minute, with its id.
 pub fn State.stop_ended_at(self, machine_id: Str, minute: Minute) -> (Text, Stop)? {
   claim if result is some((id, stop)) {

@@ -170,6 +170,7 @@ export mutation remove(staff: Staff, edit db: State, id: Text) {
     db.machines.put(id, Machine { ..machine, operators: [], is_retired: true })
   } else {
     db.machines.remove(id)
+    db.revisions.remove(id)
   }
 }
 

@@ -7,8 +7,8 @@ import ./corrections { rows_for }
 import ./gaps { blame }
 import ./main { play }
 import ./plant {
-  add_stop, clock_of, conveyor_line, entry_count, press, shared_line, small_plant, station,
-  stops_of, two_operators, wait_until,
+  add_stop, clock_of, conveyor_line, entry_count, new_press, press, shared_line, small_plant,
+  station, stops_of, two_operators, wait_until,
 }
 import ./reporting
 import ./stations { status_on }
@@ -17,7 +17,9 @@ import ./tracing { Reason }
 with scenarios
 
 fn press_earlier(operator: TestClient, machine_id: Str, reason: Reason, minutes_ago: MinutesAgo) {
-  operator.send(Server.reporting.stopped_earlier(machine_id, reason, minutes_ago))
+  operator.send(
+    Server.reporting.stopped_earlier(new_press(operator, machine_id), reason, minutes_ago)
+  )
 }
 
 test "a stop begins that many whole minutes ago, in the name of whoever pressed" {
@@ -37,6 +39,7 @@ test "any other number of minutes is refused, and so is anyone whose machine it 
   play(() => {
     (plant, sue) = two_operators()
     move_clock(-30m)
+    pressing = Server.reporting.stopped_earlier(new_press(plant.ann, plant.filler), :fault, 5)
     choices = "Choose 1, 2, 5 or 10 minutes ago."
     for (minutes, why) in [
       ("3", choices),
@@ -45,14 +48,13 @@ test "any other number of minutes is refused, and so is anyone whose machine it 
       ("0", choices),
       ("1.5", "whole number"),
     ] {
-      body = `{"machine_id":"` + plant.filler + `","reason":"fault","minutes_ago":` + minutes + `}`
+      body = pressing.body.replace(`"minutes_ago":5`, `"minutes_ago":` + minutes)
       reply = plant.ann.post("/_calls/reporting/stopped_earlier", body)
       expect reply.status() == 400 and reply.contains(why)
     }
 
-    expect press_earlier(sue, plant.filler, :fault, 5) fails e
-      and e.message.contains("isn't assigned to you")
-    expect press_earlier(anonymous(), plant.filler, :fault, 5) fails e and e.kind is :signed_out
+    expect sue.send(pressing) fails e and e.message.contains("isn't assigned to you")
+    expect anonymous().send(pressing) fails e and e.kind is :signed_out
     expect station(plant.ann, plant.filler).machine.reason is none
     expect stops_of(plant, plant.filler).is_empty()
   })
@@ -100,14 +102,15 @@ test "of two operators who press for minutes ago at once, one is told to look ag
   play(() => {
     (plant, _) = two_operators()
     wait_until("10:10")
+    (anns, bos) = (new_press(plant.ann, plant.filler), new_press(plant.bo, plant.filler))
     simulate(only: [], () => {
       replies = tasks.map_index(2, i => match i {
-        0 => plant.ann.post_call(Server.reporting.stopped_earlier(plant.filler, :fault, 5))
-        else => plant.bo.post_call(Server.reporting.stopped_earlier(plant.filler, :fault, 2))
+        0 => plant.ann.post_call(Server.reporting.stopped_earlier(anns, :fault, 5))
+        else => plant.bo.post_call(Server.reporting.stopped_earlier(bos, :fault, 2))
       })
 
       winner = replies.find_where(reply => reply.status() < 300) else panic("both were refused")
-      expect replies[1 - winner].contains("Someone else has just reported for Filler")
+      expect replies[1 - winner].contains("A newer report for Filler has come in")
       expect stops_of(plant, plant.filler)
         == [["fault 10:05–now ann", "fault 10:08–now bo"][winner]]
     })
@@ -247,7 +250,7 @@ test "it saves nothing if a colleague has meanwhile reported a stop, for any rea
     tab.click(each("Filler: Fault", "Filler: No bottles"))
     press(plant.bo, plant.filler, :fault)
     wait(5s)
-    expect tab.is_visible("Someone else has just reported for Filler. Check it, and press again.")
+    expect tab.is_visible("A newer report for Filler has come in. Check it, and press again.")
     expect stops_of(plant, plant.filler) == ["fault 13:00–now bo"]
   })
 }
@@ -296,7 +299,7 @@ test "a press for minutes ago is saved once, whatever the network does" with tes
     tab.click("Filler: Fault")
     wait(45s)
     expect stops_of(plant, plant.filler) == ["fault 08:55–now ann"]
-    expect not tab.screen().contains("Someone else")
+    expect not tab.screen().contains("A newer report")
   })
 }
 

@@ -51,6 +51,7 @@ export mutation add(user: User, edit db: State, edit tx: Tx, machine_id: Text, r
 
   reporting.check_fits(db, id, stop, now)
   corrections.record_if_late(edit db, tx, id, stop)
+  reporting.revise_by_form(edit db, machine_id, none, stop)
   db.stops.insert(id, stop)
 }
 
@@ -68,6 +69,7 @@ export mutation correct(
   stop = Stop { ..saved, reason: report.reason, start, end, note: report.note }
   reporting.check_fits(db, id, stop, now)
   corrections.record(edit db, tx, id, saved, stop)
+  reporting.revise_by_form(edit db, saved.machine_id, saved, stop)
   db.stops.put(id, stop)
   report_of(stop, line_zone)
 }
@@ -81,6 +83,7 @@ export mutation withdraw(user: User, edit db: State, edit tx: Tx, seen: Seen<Rep
   })
 
   corrections.record(edit db, tx, id, saved, none)
+  reporting.revise_by_form(edit db, saved.machine_id, saved, none)
   db.stops.remove(id)
 }
 

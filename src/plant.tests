@@ -1,7 +1,8 @@
 // A small plant for scenes to start from. A scene begins on Monday 2027-03-01, just after 09:00
 // UTC.
-import calls { Edit, Seen }
+import calls { Edit }
 import time
+import uuid
 import server/scenarios { TestClient, wait }
 import ../share/minutes { Minute, moment_of }
 import ./account { signed_in }
@@ -12,10 +13,10 @@ import ./lines { Settings, usual_settings }
 import ./machines { add_line }
 import ./past_stops { Report }
 import ./people { invited }
-import ./state { Travel }
+import ./state { PressId, Travel }
 import ./stations { Station }
 import ./tracing { Reason }
-import ./reporting
+import ./reporting { Press }
 
 // Ann runs the rinser and the filler, and Bo runs the capper and the packer.
 pub data Plant {
@@ -64,7 +65,16 @@ pub fn station(operator: TestClient, machine_id: Str) -> Station {
 
 // Presses one of the machine's buttons, on a screen that's up to date.
 pub fn press(operator: TestClient, machine_id: Str, reason: Reason?) {
-  operator.send(Server.reporting.set_status(Seen.of(station(operator, machine_id).status), reason))
+  operator.send(Server.reporting.set_status(new_press(operator, machine_id), reason))
+}
+
+// The first press on a screen that shows what this operator's would now.
+pub fn new_press(operator: TestClient, machine_id: Str) -> Press {
+  first_press(machine_id, station(operator, machine_id).revision)
+}
+
+pub fn first_press(machine_id: Str, shown: Int) -> Press {
+  Press { id: PressId { screen: uuid.v4(Random.bytes(16)), number: 1 }, machine_id, shown }
 }
 
 // A machine's stops today, as in "fault 10:00–10:12 ann".

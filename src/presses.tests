@@ -1,17 +1,24 @@
 // Presses that are made on a card before it has heard what became of the last.
+import calls { Edit }
 import test_tabs { BrowserTab, css }
 import server/scenarios { wait }
 import ./main { play }
-import ./plant { Plant, entry_count, press, stops_of, two_operators, wait_until }
+import ./machines
+import ./past_stops { Report }
+import ./reporting { Press }
+import ./state { PressId }
+import ./plant {
+  Plant, entry_count, new_press, on_monday, press, station, stops_of, two_operators, wait_until,
+}
 import ./tracing { Reason }
 
 with scenarios, test_tabs
 
 const newer_report = "A newer report for Filler has come in. Check it, and press again."
 
-// The errors and the toasts that are showing.
+// The errors and the toasts that are showing, without their buttons.
 fn messages(tab: BrowserTab) -> List<Text> {
-  tab.texts(css("[role=alert], [data-kind]")).map(it => Text(it.strip_suffix(" Dismiss") else it))
+  tab.texts(css("[role=alert], [data-kind]")).map(it => Text(it[..(it.find_last('.') else 0) + 1]))
 }
 
 // It's 10:00, and Ann's next press will take 2 seconds to arrive.
@@ -78,6 +85,83 @@ test "a second press for minutes ago is refused, even on the same screen" {
     press_a_second_apart(tab, ["5 min ago", "No room", "Fault"])
     expect stops_of(plant, plant.filler) == ["no_room 09:55–now ann"]
     expect messages(tab) == [newer_report]
+  })
+}
+
+test "but a double tap is one press, and Running again can follow it" {
+  play(() => {
+    (plant, _) = two_operators()
+    tab = slow_screen(plant)
+    for button in ["5 min ago", "Fault", "Fault", "Running again"] {
+      tab.click("Filler: {button}")
+      wait(600ms)
+    }
+
+    wait(5s)
+    expect stops_of(plant, plant.filler) == ["fault 09:55–10:00 ann"] and messages(tab).is_empty()
+    expect tab.texts(css("[aria-label=Filler] .ago [aria-pressed=true]")) == ["Now"]
+  })
+}
+
+test "a press doesn't overrule a colleague's that arrives between it and the last" {
+  play(() => {
+    (plant, _) = two_operators()
+    wait_until("10:00")
+    tab = plant.ann.open_tab("/machines")
+    tab.set_network(:late_reply(2s))
+    for button in ["No room", "Fault"] { tab.click("Filler: {button}") }
+    expect stops_of(plant, plant.filler) == ["no_room 10:00–now ann"]
+    press(plant.bo, plant.filler, :no_bottles)
+    wait(5s)
+    expect stops_of(plant, plant.filler) == ["no_bottles 10:00–now bo"]
+    expect messages(tab) == [newer_report]
+  })
+}
+
+test "a press says why it's refused, even if the card has then gone" {
+  play(() => {
+    (plant, sue) = two_operators()
+    tab = slow_screen(plant)
+    tab.click("Filler: Fault")
+    sue.send(Server.machines.set_assigned(plant.filler, plant.ann_id, false))
+    wait(5s)
+    expect messages(tab)
+      == ["That machine isn't assigned to you. Ask your supervisor if it should be."]
+  })
+}
+
+test "a press that arrives again, or after a later one, is refused" {
+  play(() => {
+    (plant, _) = two_operators()
+    first = new_press(plant.ann, plant.filler)
+    third = Press { ..first, id: PressId { ..first.id, number: 3 } }
+    plant.ann.send(Server.reporting.set_status(first, :fault))
+    plant.ann.send(Server.reporting.set_status(third, none))
+    late = Press { ..first, id: PressId { ..first.id, number: each(1, 2, 3) } }
+    expect plant.ann.send(Server.reporting.set_status(late, :fault)) fails e
+      and e.message == newer_report
+    expect plant.ann.send(Server.reporting.stopped_earlier(late, :fault, 5)) fails e
+      and e.message == newer_report
+    expect stops_of(plant, plant.filler).is_empty()
+  })
+}
+
+test "a correction stops a press only if it changes the machine's status" {
+  play(() => {
+    (plant, _) = two_operators()
+    going_on = Report { ..on_monday(:fault, "08:50", "08:50"), end: none }
+    plant.bo.send(Server.past_stops.add(plant.filler, going_on))
+    id = copy station(plant.bo, plant.filler).latest[0].stop.id
+    pressing = Server.reporting.set_status(new_press(plant.ann, plant.filler), :no_room)
+    (corrected, is_refused) = each(
+      (Report { ..going_on, note: "Valve 7" }, false),
+      (Report { ..going_on, reason: :no_bottles }, true),
+      (on_monday(:fault, "08:50", "08:55"), true),
+    )
+    plant.bo.send(Server.past_stops.add(plant.filler, on_monday(:fault, "08:00", "08:10")))
+    _ = plant.bo.send(Server.past_stops.correct(id, Edit.of(going_on, corrected)))
+    expect plant.ann.post_call(pressing).contains(newer_report) == is_refused
+    expect (station(plant.bo, plant.filler).machine.reason == some(:no_room)) != is_refused
   })
 }
 

@@ -10,7 +10,7 @@ import ./board
 import ./corrections
 import ./past_stops { Report, ReportedStop }
 import ./periods { Scale }
-import ./reporting { Status }
+import ./reporting { Press }
 import ./state { State }
 import ./tracing { Reason }
 
@@ -20,8 +20,8 @@ pub type Request =
   | traced(line_id: Text, scale: Scale, at: Minute?)
   | corrections(line_id: Text)
   | one_stop(id: Text)
-  | set_status(seen: Seen<Status>, reason: Reason?)
-  | stopped_earlier(machine_id: Text, reason: Reason, minutes_ago: MinutesAgo)
+  | set_status(press: Press, reason: Reason?)
+  | stopped_earlier(press: Press, reason: Reason, minutes_ago: MinutesAgo)
   | add_stop(machine_id: Text, report: Report)
   | correct(id: Text, change: Edit<Report>)
   | withdraw(seen: Seen<ReportedStop>)
@@ -50,8 +50,9 @@ pub fn a_refusal_tells_nothing(
 spec fn is_theirs(db: State, user: User, request: Request) -> Bool {
   match request {
     :heading(id) | :traced(id, _, _) | :corrections(id) => access.has_line(db, user, id)
-    :set_status(seen, _) => db.is_assigned(user.id, seen.value.machine_id)
-    :stopped_earlier(id, _, _) | :add_stop(id, _) => db.is_assigned(user.id, id)
+    :set_status(press, _) | :stopped_earlier(press, _, _) =>
+      db.is_assigned(user.id, press.machine_id)
+    :add_stop(id, _) => db.is_assigned(user.id, id)
     :one_stop(id) | :correct(id, _) => is_their_stop(db, user, id)
     :withdraw(seen) => is_their_stop(db, user, seen.value.id)
   }
@@ -67,9 +68,9 @@ fn send(edit db: State, edit tx: Tx, user: User, now: Now, request: Request) {
     :traced(line_id, scale, at) => _ = board.traced(user, now, db, line_id, scale, at)
     :corrections(line_id) => _ = corrections.of_line(user, db, line_id)
     :one_stop(id) => _ = past_stops.one(user, db, id)
-    :set_status(seen, reason) => reporting.set_status(user, edit db, edit tx, seen, reason)
-    :stopped_earlier(machine_id, reason, minutes_ago) =>
-      reporting.stopped_earlier(user, edit db, edit tx, machine_id, reason, minutes_ago)
+    :set_status(press, reason) => reporting.set_status(user, edit db, edit tx, press, reason)
+    :stopped_earlier(press, reason, minutes_ago) =>
+      reporting.stopped_earlier(user, edit db, edit tx, press, reason, minutes_ago)
     :add_stop(machine_id, report) => past_stops.add(user, edit db, edit tx, machine_id, report)
     :correct(id, change) => _ = past_stops.correct(user, edit db, edit tx, id, change)
     :withdraw(seen) => past_stops.withdraw(user, edit db, edit tx, seen)

@@ -1,43 +1,65 @@
 // How an operator reports their machine's stops.
 must only panic explicitly
 
-import calls { Seen }
+import calls { CallError }
 import server/backend { Tx, User }
 import ../share/minutes { Minute, MinutesAgo, minute_of }
 import ./access
 import ./clocks
 import ./corrections
-import ./state { Machine, State }
-import ./stop { Stop }
+import ./state { Machine, PressId, Revision, State }
+import ./stop { Stop, reason_now }
 import ./tracing { Reason }
 
-// What a machine is doing now. `stop_id` and `reason` are none while it's running.
-pub data Status { machine_id: Text, stop_id: Text? = none, reason: Reason? = none }
+// A press on a machine's card. `shown` is the number of the revision that the card was showing.
+pub data Press { id: PressId, machine_id: Text, shown: Int }
 
-pub fn status_of(db: State, machine_id: Str) -> Status {
-  (stop_id, stop) = db.open_stop(machine_id) else return Status { machine_id }
-  Status { machine_id, stop_id, reason: stop.reason }
+// Whether the machine's latest report is the one that the card showed, or else an earlier press on
+// the same screen.
+fn Press.is_in_turn(self, db: State) -> Bool {
+  latest = db.revision(@machine_id)
+  latest.number == @shown
+    or (latest.press is some(last) and last.screen == @id.screen and last.number < @id.number)
 }
 
 // Says that a machine has just stopped, is now stopped for another reason, or is running again.
-export mutation set_status(
-  user: User,
-  edit db: State,
-  edit tx: Tx,
-  seen: Seen<Status>,
-  reason: Reason?,
-) {
-  (machine_id, now) = (seen.value.machine_id, minute_of(tx.now))
+export mutation set_status(user: User, edit db: State, edit tx: Tx, press: Press, reason: Reason?) {
+  // A press that's out of turn changes no stop.
+  claim if not press.is_in_turn(old db) {
+    every id: Text { db.stops.row(id) == old db.stops.row(id) }
+  }
+
+  // Any other for their own machine is taken, unless the clock has been set back past its stops.
+  claim if old db.is_assigned(user.id, press.machine_id)
+      and press.is_in_turn(old db)
+      and old db.has_no_overlaps()
+      and every id: Text {
+        if old db.stop_of(press.machine_id, id) is some(stop) {
+          not stop.is_ahead_of(minute_of(old tx.now))
+        }
+      } {
+    succeeds
+  }
+
+  // The machine is then stopped for just the reason that was pressed, if any.
+  claim if succeeds and old db.has_no_overlaps() {
+    every why: Reason {
+      (reason == why) == any id: Text { reason_now(db.stop_of(press.machine_id, id)) == why }
+    }
+  }
+
+  (machine_id, now) = (press.machine_id, minute_of(tx.now))
   machine = access.machine_to_report_for(db, user, machine_id)
-  status = status_of(db, machine_id)
-  if status.reason == reason { return }
-  seen.check_unchanged(status, message: already_reported(machine))
+  going_on = db.open_stop(machine_id)
+  if going_on?.1.reason == reason { return }
+  if not press.is_in_turn(db) { fail newer_report(machine) }
+  revise_by_press(edit db, press)
 
   // The tests that end in a panic here and in `end_stop` are for the proofs of the rules, which
   // start from any rows at all.
   next_id = tx.new_id()
   if db.stops.has(next_id) { panic("the new id is in use") }
-  if status.stop_id is some(id) { end_stop(edit db, id, machine_id, now) }
+  if going_on is some((id, _)) { end_stop(edit db, id, machine_id, now) }
   why = reason else return
 
   // A stop that a wrong press has just ended is carried on, so that it doesn't count as two.
@@ -55,19 +77,22 @@ export mutation stopped_earlier(
   user: User,
   edit db: State,
   edit tx: Tx,
-  machine_id: Text,
+  press: Press,
   reason: Reason,
   minutes_ago: MinutesAgo,
 ) {
   spec began = minute_of(old tx.now) - minutes_ago
 
-  // It's refused just if the machine isn't theirs, is stopped, or has been stopped since then.
+  // It's refused just if the machine isn't theirs, has a report that the card hadn't shown, is
+  // stopped, or has been stopped since then.
   claim succeeds
-    == (old db.is_assigned(user.id, machine_id) and every other_id: Text {
-      if old db.stop_of(machine_id, other_id) is some(other) {
-        other.end is some(end) and end <= began
-      }
-    })
+    == (old db.is_assigned(user.id, press.machine_id)
+      and press.is_in_turn(old db)
+      and every other_id: Text {
+        if old db.stop_of(press.machine_id, other_id) is some(other) {
+          other.end is some(end) and end <= began
+        }
+      })
 
   // It adds one stop, and changes no other. Nothing but its start tells it from one that was
   // pressed in time, so the board can't charge it differently.
@@ -76,16 +101,22 @@ export mutation stopped_earlier(
       old db.stops.row(new_id) is none
         and db.stops.row(new_id) is some(added)
         and added.start == began
-        and added
-          == Stop { machine_id, reason, start: added.start, end: none, reported_by: user.id }
+        and added == Stop {
+          machine_id: press.machine_id,
+          reason,
+          start: added.start,
+          end: none,
+          reported_by: user.id,
+        }
         and every other_id: Text {
           other_id == new_id or db.stops.row(other_id) == old db.stops.row(other_id)
         }
     }
   }
 
+  machine_id = press.machine_id
   machine = access.machine_to_report_for(db, user, machine_id)
-  if db.open_stop(machine_id) is not none { fail calls.invalid(already_reported(machine)) }
+  if db.open_stop(machine_id) is not none or not press.is_in_turn(db) { fail newer_report(machine) }
 
   (id, now) = (tx.new_id(), minute_of(tx.now))
   start = Minute.of(now - minutes_ago) else panic("the server's clock is at the start of 1970")
@@ -94,11 +125,45 @@ export mutation stopped_earlier(
 
   // Just after a change of shift, this can move the blame for the one that's over.
   corrections.record_if_late(edit db, tx, id, stop)
+  revise_by_press(edit db, press)
   db.stops.insert(id, stop)
 }
 
-fn already_reported(machine: Machine) -> Text {
-  "Someone else has just reported for {machine.name}. Check it, and press again."
+// Once a press has been saved, only a later one from its own screen is in turn, until a card has
+// shown it. So no other screen overrules it unseen, and it isn't saved twice.
+fn revise_by_press(edit db: State, press: Press) {
+  claim every next: Press {
+    if next.machine_id == press.machine_id
+        and next.shown <= old db.revision(press.machine_id).number {
+      next.is_in_turn(db)
+        == (next.id.screen == press.id.screen and next.id.number > press.id.number)
+    }
+  }
+
+  revise(edit db, press.machine_id, press.id)
+}
+
+fn newer_report(machine: Machine) -> CallError {
+  calls.invalid("A newer report for {machine.name} has come in. Check it, and press again.")
+}
+
+// Call this when a form adds, changes or withdraws a stop.
+pub fn revise_by_form(edit db: State, machine_id: Str, was: Stop?, became: Stop?) {
+  // If that changes the machine's status, no press is in turn until a card has shown it.
+  claim every next: Press {
+    if reason_now(was) != reason_now(became)
+        and next.machine_id == machine_id
+        and next.shown <= old db.revision(machine_id).number {
+      not next.is_in_turn(db)
+    }
+  }
+
+  if reason_now(was) != reason_now(became) { revise(edit db, machine_id, none) }
+}
+
+fn revise(edit db: State, machine_id: Str, press: PressId?) {
+  number = db.revision(machine_id).number.checked_add(1) else panic("nobody reports so often")
+  db.revisions.put(machine_id, Revision { number, press })
 }
 
 // A stop that ends in the minute that it began has no minutes to charge, so it isn't kept. That

@@ -4,7 +4,9 @@ import server/scenarios { anonymous, kill, move_clock, start, wait }
 import ./board
 import ./findings { Entry }
 import ./main { play }
-import ./plant { Plant, entry_count, on_monday, press, shared_line, small_plant, station, wait_until }
+import ./plant {
+  Plant, entry_count, new_press, on_monday, press, shared_line, small_plant, station, wait_until,
+}
 import ./machines
 import ./past_stops { Report }
 import ./stations
@@ -60,7 +62,7 @@ test "a press doesn't erase a fault if the server's clock has been set back to b
 test "nobody else can report for a machine, not even a supervisor" {
   play(() => {
     plant = small_plant()
-    fault = Server.reporting.set_status(Seen.of(Status { machine_id: plant.filler }), :fault)
+    fault = Server.reporting.set_status(new_press(plant.ann, plant.filler), :fault)
     for other in [copy plant.bo, copy plant.admin] {
       expect other.send(fault) fails e and e.message.contains("isn't assigned to you")
     }
@@ -75,15 +77,15 @@ test "of two operators who report different stops at once, one is told to look a
   play(() => {
     plant = small_plant()
     plant.admin.send(Server.machines.set_assigned(plant.filler, plant.bo_id, true))
-    running = Seen.of(Status { machine_id: plant.filler })
+    (anns, bos) = (new_press(plant.ann, plant.filler), new_press(plant.bo, plant.filler))
     simulate(only: [], () => {
       replies = tasks.map_index(2, i => match i {
-        0 => plant.ann.post_call(Server.reporting.set_status(running, :fault))
-        else => plant.bo.post_call(Server.reporting.set_status(running, :no_room))
+        0 => plant.ann.post_call(Server.reporting.set_status(anns, :fault))
+        else => plant.bo.post_call(Server.reporting.set_status(bos, :no_room))
       })
 
       winner = replies.find_where(reply => reply.status() < 300) else panic("both were refused")
-      expect replies[1 - winner].contains("Someone else has just reported for Filler")
+      expect replies[1 - winner].contains("A newer report for Filler has come in")
       expect station(plant.ann, plant.filler).machine.reason
         == some([Reason.fault, Reason.no_room][winner])
     })
@@ -217,10 +219,10 @@ test "two operators who put a wrong press right at once carry the stop on, and a
   play(() => {
     plant = rinser_in_fault()
     press(plant.bo, plant.rinser, :no_room)
-    pressing = Server.reporting.set_status(Seen.of(station(plant.bo, plant.rinser).status), :fault)
+    operators = [copy plant.ann, copy plant.bo]
+    pressing = operators.map(it => Server.reporting.set_status(new_press(it, plant.rinser), :fault))
     simulate(only: [], () => {
-      operators = [copy plant.ann, copy plant.bo]
-      expect tasks.map_index(2, i => operators[i].post_call(pressing).status()) == [200, 200]
+      expect tasks.map_index(2, i => operators[i].post_call(pressing[i]).status()) == [200, 200]
       expect station(plant.ann, plant.rinser).latest.map(it => it.stop.report)
         == [Report { ..on_monday(:fault, "10:00", "10:00"), end: none }]
     })

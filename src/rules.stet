@@ -10,7 +10,7 @@ pub State is saved_state.Stored {
   // This runs after every change, whichever mutation made it. If a rule is broken, nothing is
   // saved.
   fn rules(before: State, after: State, edit tx: saved_state.Tx) {
-    State { names, lines, machines, stops, corrections } = after
+    State { names, lines, machines, stops, corrections, revisions } = after
     is_supervisor = tx.role >= Role.supervisor.rank()
 
     only_own_name = names.all_changes(before.names, (member_id, _, _) => member_id == tx.user_id)
@@ -81,6 +81,19 @@ pub State is saved_state.Stored {
 
     kept_in_the_past = tx.keeps_rule("no stop is reported ahead of time", have_happened)
     proved require kept_in_the_past
+
+    // A press goes by the revision that its card showed, so it would miss any other change.
+    are_revised = stops.all_changes(before.stops, (_, previous, saved) => {
+      id = previous?.machine_id else saved?.machine_id else return true
+      reason_now(previous) == reason_now(saved)
+        or after.revision(id).number > before.revision(id).number
+    })
+      and revisions.all_changes(before.revisions, (id, _, _) => {
+        after.revision(id).number > before.revision(id).number or not machines.has(id)
+      })
+
+    kept_revised = tx.keeps_rule("each status of a machine has a later revision", are_revised)
+    proved require kept_revised
 
     is_on_record = stops.all_changes(before.stops, (id, previous, became) => {
       was = previous else return true

@@ -6,6 +6,7 @@ part past_blame
 part rules
 
 import time
+import uuid { Uuid }
 import server/members
 import server/private_rows { Private }
 import server/saved_state
@@ -14,7 +15,7 @@ import ../share/minutes { Minute, minute_of }
 import ../share/unexplained { reads_as_unexplained }
 import ./periods
 import ./roles { Role }
-import ./stop { Stop, never_ends }
+import ./stop { Stop, never_ends, reason_now }
 import ./sums { has_no_repeats, same_terms_add_up }
 import ./tracing { Reason }
 
@@ -71,6 +72,13 @@ pub StopIndexes is store.Indexes<Text, Stop> {
     @ending.add((stop.machine_id, stop.until()))
   }
 }
+
+// A screen makes up its own id, and numbers its presses in the order that they're made.
+pub data PressId { screen: Uuid, number: Int }
+
+// `number` goes up whenever a machine's status changes, which is when it stops, runs again or is
+// stopped for another reason. `press` made the latest change, unless a form did.
+pub data Revision { number: Int = 0, press: PressId? = none }
 
 pub type Change =
   | corrected(was: Stop, became: Stop?)  // `became` is none if it was withdrawn.
@@ -139,6 +147,7 @@ pub type State {
   pub machines: Machines = store.Table(),
   pub stops: store.Table<Text, Stop, store.InMemory, StopIndexes> = store.Table(),
   pub corrections: Corrections = store.Table(),
+  pub revisions: store.Table<Text, Revision> = store.Table(),  // by machine id
 }
 
 pub State is store.Tables

@@ -46,7 +46,8 @@ fn uncorrected() -> State {
   sample
 }
 
-// Returns the rule that stops `user_id` from making this edit. Sue is the only supervisor.
+// Returns the rule that stops `user_id` from making this edit. Sue is the only supervisor. The
+// filler's revision goes from 0 to 1, unless the edit says otherwise.
 fn broken_rule(
   user_id: Str,
   now: Minute = 100,
@@ -55,6 +56,7 @@ fn broken_rule(
 ) -> Text? {
   role = if user_id == "sue" { Role.supervisor } else { Role.operator }
   var after = copy before, tx = saved_state.fake_tx(user_id, moment_of(now), role.rank())
+  after.revisions.put("filler", Revision { number: 1 })
   make_edit(edit after)
   saved_state.run_rules(before, after, edit tx)
   tx.broken_rule.map(error => "{error.text()}")
@@ -152,6 +154,30 @@ test "no stop is reported ahead of time" {
     is none
   expect broken_rule("ann", db => db.stops.put("new", each(a_fault(99, 101), a_fault(101, none))))
     == rule
+}
+
+test "each status of a machine has a later revision" {
+  rule = "each status of a machine has a later revision"
+  var before = sample_state()
+  before.stops.put("leak", a_fault(90, none))
+  (changed, broken): (Stop, Text?) = each(
+    (Stop { ..a_fault(90, none), note: "Valve 7" }, none),
+    (Stop { ..a_fault(90, none), reason: :no_room }, rule),
+    (a_fault(90, 100), rule),
+  )
+  expect broken_rule("ann", before: before, db => {
+    db.stops.put("leak", changed)
+    db.revisions.remove("filler")
+  }) == broken
+
+  expect broken_rule("ann", db => {
+    db.stops.put("new", a_fault(100, none))
+    db.revisions.remove("filler")
+  }) == rule
+
+  // Nor does one go back, to a number that a card may still be showing.
+  before.revisions.put("filler", Revision { number: 2 })
+  expect broken_rule("ann", before: before, _ => {}) == rule
 }
 
 test "a machine that has stops isn't deleted" {

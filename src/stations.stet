@@ -6,7 +6,6 @@ import ./access
 import ./clocks
 import ./flow { MachineNow }
 import ./past_stops { ReportedStop }
-import ./reporting { Status }
 import ./state { State }
 
 pub data Station {
@@ -14,7 +13,7 @@ pub data Station {
   line_name: Text,
   zone: Text,
   machine: MachineNow,
-  status: Status,
+  revision: Int,  // A press sends this back, to say which report the card was showing.
   now: Minute,
   wall_clock: LocalTime,
   latest: List<LatestStop>,
@@ -44,7 +43,7 @@ export query mine(user: User, now: Now, db: State) -> List<Station> {
         line_name: line.name,
         zone: line.zone,
         machine,
-        status: reporting.status_of(db, machine.id),
+        revision: db.revision(machine.id).number,
         now: minute,
         wall_clock: clocks.local(line_zone, minute),
         latest: db.latest_stops(machine.id, latest_count).map(((id, stop)) => LatestStop {

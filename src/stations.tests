@@ -80,7 +80,7 @@ test "a late press doesn't end the stop that a colleague has reported since" {
     tab.click("Filler: Running again")
     press(plant.bo, plant.filler, :fault)
     wait(5s)
-    expect tab.is_visible("Someone else has just reported for Filler. Check it, and press again.")
+    expect tab.is_visible("A newer report for Filler has come in. Check it, and press again.")
     expect station(plant.bo, plant.filler).machine.reason == some(:fault)
   })
 }

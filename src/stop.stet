@@ -50,6 +50,11 @@ pub fn Stop.is_ahead_of(self, now: Minute) -> Bool {
   @start > now or (@end else now) > now
 }
 
+// What a stop makes its machine's status, which is nothing once it has ended or been withdrawn.
+pub fn reason_now(stop: Stop?) -> Reason? {
+  if stop?.end is none { stop?.reason } else { none }
+}
+
 // How long it lasted, or has lasted so far.
 pub fn Stop.minutes(self, now: Minute) -> Int { (@end else max(now, @start)) - @start }
 

@@ -1,12 +1,13 @@
 // One of an operator's machines, with the buttons that report it and its latest stops.
-import calls { Seen }
 import icons { Icon }
 import locale
+import uuid
 import zone { LocalTime }
 import widgets/toasts
 import ../../share/minutes { MinutesAgo }
 import ../../src/past_stops { Report }
-import ../../src/reporting
+import ../../src/reporting { Press }
+import ../../src/state { PressId }
 import ../../src/stations { Station }
 import ../../src/tracing { Reason }
 import ./reasons { ReasonBadge, ReasonIcon }
@@ -16,9 +17,20 @@ import ./times
 // None stands for Now.
 const ago_choices: List<MinutesAgo?> = [none, 1, 2, 5, 10]
 
+var last_press_id: PressId? = none
+
+// The screen gets its id at the first press, since the server can't draw a page that needs Random.
+fn next_press_id() -> PressId {
+  last = @last_press_id else PressId { screen: uuid.v4(Random.bytes(16)), number: 0 }
+  next = PressId { ..last, number: last.number + 1 }
+  @last_press_id = next
+  next
+}
+
 pub view StationCard(station: Station) {
   live machine = station.machine
   var minutes_ago: MinutesAgo? = none
+  var last_pressed: Reason? = none
 
   // A choice that's left behind would backdate the next stop, whoever reports it.
   action choose(choice: MinutesAgo?) {
@@ -39,17 +51,41 @@ pub view StationCard(station: Station) {
   }
 
   fn report(reason: Reason?) {
-    if reason is some(why) and @minutes_ago is some(ago) {
-      return await Server.reporting.stopped_earlier(@machine.id, why, ago)
+    if send.running and reason == @last_pressed { return }  // It's a double tap.
+    @last_pressed = reason
+    show_problem.stop()
+    press = Press { id: next_press_id(), machine_id: @machine.id, shown: station.revision }
+    send(press, reason, @minutes_ago)
+  }
+
+  // The buttons don't wait for this, so none is ever busy. The page sends mutations in order.
+  action send(press: Press, reason: Reason?, choice: MinutesAgo?) {
+    overlap if running
+
+    await save(press, reason, choice) catch error {
+      // The page's own notices outlast the card, and offer a sign-in or a reload.
+      if error.kind is :not_found | :signed_out or error.fault is not none { fail error }
+      show_problem(error.message)
+    }
+  }
+
+  fn save(press: Press, reason: Reason?, choice: MinutesAgo?) {
+    if reason is some(why) and choice is some(ago) {
+      return await Server.reporting.stopped_earlier(press, why, ago)
     }
 
     is_taken_back = reason is none and @machine.since == station.now
-
-    // allow(unchecked-edit): the status is meant to change as colleagues report.
-    await Server.reporting.set_status(Seen.of(station.status), reason)
+    await Server.reporting.set_status(press, reason)
     if is_taken_back {
       toasts.show("A stop that's over within its first minute isn't counted.")
     }
+  }
+
+  // The page's own notice would outlast the next press, and seem to be about that one.
+  action show_problem(message: Text) {
+    restart if running
+
+    _ = await toasts.show_with_button(message, "OK", kind: :error, duration: 0s)
   }
 
   <article class="card stack station" aria-label={@machine.name}>
@@ -82,7 +118,7 @@ pub view StationCard(station: Station) {
           class={reasons.tone(reason)}
           aria-label="{@machine.name}: {reasons.label(reason)}"
           aria-pressed={@machine.reason == reason}
-          on.click={await report(reason)}
+          on.click={report(reason)}
         >
           <ReasonIcon reason={reason}/>
           {reasons.label(reason)}
@@ -92,8 +128,8 @@ pub view StationCard(station: Station) {
       <button
         class="running"
         aria-label="{@machine.name}: Running again"
-        disabled={@machine.reason is none}
-        on.click={await report(none)}
+        disabled={@machine.reason is none and not send.running}
+        on.click={report(none)}
       >
         <ReasonIcon reason={none}/>
         "Running again"
