@@ -1,7 +1,10 @@
 // Presses that are made on a card before it has heard what became of the last.
 import calls { Edit }
 import test_tabs { BrowserTab, css }
-import server/scenarios { wait }
+import server/scenarios { TestClient, wait }
+import ./account { sign_in_by_form, signed_in }
+import ./gaps { blame }
+import ./people
 import ./main { play }
 import ./machines
 import ./past_stops { Report }
@@ -162,6 +165,83 @@ test "a correction stops a press only if it changes the machine's status" {
     _ = plant.bo.send(Server.past_stops.correct(id, Edit.of(going_on, corrected)))
     expect plant.ann.post_call(pressing).contains(newer_report) == is_refused
     expect (station(plant.bo, plant.filler).machine.reason == some(:no_room)) != is_refused
+  })
+}
+
+// ## After a lost reply
+
+type SessionEnd = new_password | disabled
+
+// The press is saved at 10:00, but Ann's phone loses the reply and then its network, and her
+// session ends. It's 10:03 when she has signed in again, on the same page.
+fn lose_reply(plant: Plant, sue: TestClient, buttons: [Str], ending: SessionEnd) -> BrowserTab {
+  wait_until("10:00")
+  tab = plant.ann.open_tab("/machines")
+  tab.set_network(:lost_reply(1))
+  for button in buttons { tab.click("Filler: {button}") }
+  tab.set_network(:offline)
+  password = if ending is :new_password { "tall-green-bottles" } else { "a-password" }
+  match ending {
+    :new_password => signed_in("ann").send(Server.account.change_password("a-password", password))
+    :disabled => for is_disabled in [true, false] {
+      sue.send(Server.people.set_disabled(plant.ann_id, is_disabled))
+    }
+  }
+
+  wait_until("10:03")
+  tab.set_network(:ok)
+  wait(10s)
+  sign_in_by_form(tab, "ann", password)
+  wait(3s)
+  tab
+}
+
+test "a new fault is saved, though the reply to the last one was lost" {
+  set_time_limit(2m)
+  play(() => {
+    (plant, sue) = two_operators()
+    (choice, first, second) = each(("Now", "10:00", "12:00"), ("5 min ago", "09:55", "11:55"))
+    tab = lose_reply(
+      plant,
+      sue,
+      [choice, "Fault"],
+      each(SessionEnd.new_password, SessionEnd.disabled),
+    )
+    expect tab.attribute("Filler: Fault", "aria-pressed") == "true"
+    wait_until("10:10")
+    if each(true, false) {
+      press(plant.bo, plant.filler, none)
+    } else {
+      tab.click("Filler: Running again")
+    }
+
+    wait_until("12:00")
+    press(plant.bo, plant.packer, :no_bottles)
+    wait(1s)
+    for button in [choice, "Fault"] { tab.click("Filler: {button}") }
+    expect stops_of(plant, plant.filler) == ["fault {first}–10:10 ann", "fault {second}–now ann"]
+    expect messages(tab).is_empty()
+    wait_until("12:20")
+    expect blame(plant) == "Filler 20; unexplained 0"
+  })
+}
+
+test "a press whose reply was lost doesn't restart the fault that a colleague has ended" {
+  play(() => {
+    (plant, _) = two_operators()
+    wait_until("10:00")
+    tab = plant.ann.open_tab("/machines")
+    wait(50s)
+    tab.set_network(:lost_reply(1))
+    tab.click("Filler: Fault")
+    tab.set_network(:offline)
+    wait_until("10:01")
+    press(plant.bo, plant.filler, none)
+    wait(10s)
+    tab.set_network(:ok)
+    wait_until("10:03")
+    expect stops_of(plant, plant.filler) == ["fault 10:00–10:01 ann"]
+    expect tab.is_disabled("Filler: Running again") and messages(tab).is_empty()
   })
 }
 
