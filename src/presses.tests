@@ -1,7 +1,7 @@
 // Presses that are made on a card before it has heard what became of the last.
 import calls { Edit }
 import test_tabs { BrowserTab, css }
-import server/scenarios { TestClient, wait }
+import server/scenarios { wait }
 import ./account { sign_in_by_form, signed_in }
 import ./gaps { blame }
 import ./people
@@ -174,9 +174,7 @@ type SessionEnd = new_password | disabled
 
 // The press is saved at 10:00, but Ann's phone loses the reply and then its network, and her
 // session ends. It's 10:03 when she has signed in again, on the same page.
-fn lose_reply(plant: Plant, sue: TestClient, buttons: [Str], ending: SessionEnd) -> BrowserTab {
-  wait_until("10:00")
-  tab = plant.ann.open_tab("/machines")
+fn lose_reply(plant: Plant, tab: BrowserTab, buttons: [Str], ending: SessionEnd) {
   tab.set_network(:lost_reply(1))
   for button in buttons { tab.click("Filler: {button}") }
   tab.set_network(:offline)
@@ -184,7 +182,7 @@ fn lose_reply(plant: Plant, sue: TestClient, buttons: [Str], ending: SessionEnd)
   match ending {
     :new_password => signed_in("ann").send(Server.account.change_password("a-password", password))
     :disabled => for is_disabled in [true, false] {
-      sue.send(Server.people.set_disabled(plant.ann_id, is_disabled))
+      plant.admin.send(Server.people.set_disabled(plant.ann_id, is_disabled))
     }
   }
 
@@ -193,20 +191,16 @@ fn lose_reply(plant: Plant, sue: TestClient, buttons: [Str], ending: SessionEnd)
   wait(10s)
   sign_in_by_form(tab, "ann", password)
   wait(3s)
-  tab
 }
 
 test "a new fault is saved, though the reply to the last one was lost" {
   set_time_limit(2m)
   play(() => {
-    (plant, sue) = two_operators()
+    (plant, _) = two_operators()
     (choice, first, second) = each(("Now", "10:00", "12:00"), ("5 min ago", "09:55", "11:55"))
-    tab = lose_reply(
-      plant,
-      sue,
-      [choice, "Fault"],
-      each(SessionEnd.new_password, SessionEnd.disabled),
-    )
+    wait_until("10:00")
+    tab = plant.ann.open_tab("/machines")
+    lose_reply(plant, tab, [choice, "Fault"], each(SessionEnd.new_password, SessionEnd.disabled))
     expect tab.attribute("Filler: Fault", "aria-pressed") == "true"
     wait_until("10:10")
     if each(true, false) {
@@ -325,5 +319,32 @@ test "no press overrules what another screen reported unseen, even if that was t
     tab.set_network(:ok)
     wait(10s)
     expect stops_of(plant, plant.filler) == stops_of(plant, plant.capper)
+  })
+}
+
+test "whatever became of a press, each one after its card has caught up is a new report" (
+  was: Button,
+  lost: Button,
+  ending: SessionEnd,
+  later: Buttons,
+) {
+  set_time_limit(3m)
+  if lost == was { return }
+  play(() => {
+    (plant, tab) = twins(was)
+    press(plant.ann, plant.capper, lost.reason)
+    lose_reply(plant, tab, [lost.label], ending)
+
+    // Bo puts things back each time, so that the lost press comes round again just as it was.
+    for button in later + [lost] {
+      for id in [copy plant.filler, copy plant.capper] { press(plant.bo, id, was.reason) }
+      wait(1m)
+      if button == was { continue }
+      for machine in ["Filler", "Capper"] { tab.click("{machine}: {button.label}") }
+      expect stops_of(plant, plant.filler) == stops_of(plant, plant.capper)
+      expect station(plant.bo, plant.filler).machine.reason == button.reason
+      expect messages(tab).is_empty()
+      wait(1m)
+    }
   })
 }
