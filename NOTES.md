@@ -46,7 +46,7 @@
 - Pressing another reason ends the stop and begins a new one. To change the reason for a whole stop, edit it.
 - With Now, presses on one screen count in the order that they were made, however slow the network. So Running again can be pressed while a reason is still on its way. Each counts from when it arrives, and a second tap on the button that was just pressed is dropped. In an outage of over 30 seconds, those that weren't saved are given up, and the screen says so.
 - A press is refused with "A newer report for Filler has come in. Check it, and press again." if another screen has changed the machine's status since what its card showed, by a press or a form. Another tab or device of the same person is another screen. A press for what's already reported changes nothing, so with Now it's neither refused nor a new report.
-- A card's refusal stays until it's dismissed, or until the next press on that card.
+- If a press is refused, or isn't known to have been saved, the message stays until it's dismissed or until the next press on that card. That next press is a new report, and is never taken for another try at the last.
 - A running machine's card offers Now, or 1, 2, 5 or 10 min ago, and any other number is refused. With minutes ago, a reason begins a new stop that long before the server's present minute, and never joins it to an earlier one.
 - A press for minutes ago saves nothing, and says why, if the machine is reported as stopped for any reason, even by the same screen, or if the new stop would overlap an earlier one. It isn't shortened to fit.
 - Each card has its own choice, which starts at Now. It goes back to Now once the machine is stopped, or a minute after it was last tapped. A stopped machine offers none, and its buttons stay where they were.

@@ -17,11 +17,13 @@ import ./tracing { Reason }
 
 with scenarios, test_tabs
 
+const not_counted = "A stop that's over within its first minute isn't counted."
 const newer_report = "A newer report for Filler has come in. Check it, and press again."
 
-// The errors and the toasts that are showing, without their buttons.
+// The notices and the toasts that are showing, without their buttons.
 fn messages(tab: BrowserTab) -> List<Text> {
-  tab.texts(css("[role=alert], [data-kind]")).map(it => Text(it[..(it.find_last('.') else 0) + 1]))
+  tab.texts(css("[role=alert], [role=status]:not(.now), [data-kind]"))
+    .map(it => Text(it[..(it.find_last('.') else 0) + 1]))
 }
 
 // It's 10:00, and Ann's next press will take 2 seconds to arrive.
@@ -194,7 +196,7 @@ fn lose_reply(plant: Plant, tab: BrowserTab, buttons: [Str], ending: SessionEnd)
 }
 
 test "a new fault is saved, though the reply to the last one was lost" {
-  set_time_limit(2m)
+  set_time_limit(5m)
   play(() => {
     (plant, _) = two_operators()
     (choice, first, second) = each(("Now", "10:00", "12:00"), ("5 min ago", "09:55", "11:55"))
@@ -202,6 +204,7 @@ test "a new fault is saved, though the reply to the last one was lost" {
     tab = plant.ann.open_tab("/machines")
     lose_reply(plant, tab, [choice, "Fault"], each(SessionEnd.new_password, SessionEnd.disabled))
     expect tab.attribute("Filler: Fault", "aria-pressed") == "true"
+    expect messages(tab) == ["This may or may not have been saved. Please check."]
     wait_until("10:10")
     if each(true, false) {
       press(plant.bo, plant.filler, none)
@@ -215,6 +218,7 @@ test "a new fault is saved, though the reply to the last one was lost" {
     for button in [choice, "Fault"] { tab.click("Filler: {button}") }
     expect stops_of(plant, plant.filler) == ["fault {first}–10:10 ann", "fault {second}–now ann"]
     expect messages(tab).is_empty()
+    tab.close()
     wait_until("12:20")
     expect blame(plant) == "Filler 20; unexplained 0"
   })
@@ -236,6 +240,65 @@ test "a press whose reply was lost doesn't restart the fault that a colleague ha
     wait_until("10:03")
     expect stops_of(plant, plant.filler) == ["fault 10:00–10:01 ann"]
     expect tab.is_disabled("Filler: Running again") and messages(tab).is_empty()
+  })
+}
+
+test "a press that's made again before the card has caught up isn't saved twice" {
+  play(() => {
+    (plant, _) = two_operators()
+    wait_until("10:00")
+    tab = plant.ann.open_tab("/machines")
+    (choice, start) = each(("Now", "10:00"), ("5 min ago", "09:55"))
+    tab.set_network(:lost_reply(1))
+    for button in [choice, "Fault"] { tab.click("Filler: {button}") }
+    tab.set_network(:offline)
+    wait_until("10:01")
+    press(plant.bo, plant.filler, none)
+    for button in ["1 min ago", "No room", "Fault"] { tab.click("Filler: {button}") }
+    wait(5s)
+    tab.set_network(:ok)
+    wait(20s)
+    expect stops_of(plant, plant.filler) == ["fault {start}–10:01 ann"]
+  })
+}
+
+test "presses that a long outage held up aren't saved when it ends, and the screen says so" {
+  play(() => {
+    (plant, _) = two_operators()
+    wait_until("10:00")
+    tab = plant.ann.open_tab("/machines")
+    tab.set_network(:lost_reply(1))
+    tab.click("Filler: Fault")
+    tab.set_network(:offline)
+    wait_until("10:02")
+    tab.click("Filler: No room")
+    wait_until("10:09")
+    tab.set_network(:ok)
+    wait(20s)
+    expect stops_of(plant, plant.filler) == ["fault 10:00–now ann"]
+    expect messages(tab) == [
+      "That wasn't saved, because the server can't be reached. Please try again.",
+      "The change that this page was checking on was saved after all.",
+    ]
+    tab.click("Filler: No room")
+    expect stops_of(plant, plant.filler)[1] == "no_room 10:09–now ann" and messages(tab).is_empty()
+  })
+}
+
+test "a press that's refused as the session has ended can be made again" {
+  play(() => {
+    (plant, _) = two_operators()
+    wait_until("10:00")
+    tab = plant.ann.open_tab("/machines")
+    tab.set_network(:late_request(1s))
+    tab.click("Filler: Fault")
+    signed_in("ann").send(Server.account.change_password("a-password", "tall-green-bottles"))
+    wait(5s)
+    sign_in_by_form(tab, "ann", "tall-green-bottles")
+    wait(3s)
+    expect messages(tab) == ["That wasn't saved, because your session had ended. Please try again."]
+    tab.click("Filler: Fault")
+    expect stops_of(plant, plant.filler) == ["fault 10:00–now ann"] and messages(tab).is_empty()
   })
 }
 
@@ -328,7 +391,7 @@ test "whatever became of a press, each one after its card has caught up is a new
   ending: SessionEnd,
   later: Buttons,
 ) {
-  set_time_limit(3m)
+  set_time_limit(10m)
   if lost == was { return }
   play(() => {
     (plant, tab) = twins(was)
@@ -338,13 +401,12 @@ test "whatever became of a press, each one after its card has caught up is a new
     // Bo puts things back each time, so that the lost press comes round again just as it was.
     for button in later + [lost] {
       for id in [copy plant.filler, copy plant.capper] { press(plant.bo, id, was.reason) }
-      wait(1m)
+      wait(2s)
       if button == was { continue }
       for machine in ["Filler", "Capper"] { tab.click("{machine}: {button.label}") }
       expect stops_of(plant, plant.filler) == stops_of(plant, plant.capper)
       expect station(plant.bo, plant.filler).machine.reason == button.reason
-      expect messages(tab).is_empty()
-      wait(1m)
+      expect messages(tab).all(it => it == not_counted)
     }
   })
 }

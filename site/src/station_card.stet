@@ -1,6 +1,7 @@
 // One of an operator's machines, with the buttons that report it and its latest stops.
 import icons { Icon }
 import locale
+import notices
 import uuid
 import zone { LocalTime }
 import widgets/toasts
@@ -16,6 +17,8 @@ import ./times
 
 // None stands for Now.
 const ago_choices: List<MinutesAgo?> = [none, 1, 2, 5, 10]
+
+const session_ended = "That wasn't saved, because your session had ended. Please try again."
 
 var last_press_id: PressId? = none
 
@@ -53,19 +56,25 @@ pub view StationCard(station: Station) {
   fn report(reason: Reason?) {
     if send.running and reason == @last_pressed { return }  // It's a double tap.
     @last_pressed = reason
+
+    // What was said of an earlier press would now seem to be about this one.
     show_problem.stop()
+    for notice in notices.all.filter(it => it.kind is :saved) { notice.choose(:dismiss) }
+
     press = Press { id: next_press_id(), machine_id: @machine.id, shown: station.revision }
     send(press, reason, @minutes_ago)
   }
 
-  // The buttons don't wait for this, so none is ever busy. The page sends mutations in order.
+  // In any action but a queue, the page takes a button's next press for another try at one that was
+  // left in doubt. Each press has a queue of its own, since the page sends mutations in order
+  // anyway, and gives up those that an outage has held up.
   action send(press: Press, reason: Reason?, choice: MinutesAgo?) {
-    overlap if running
+    queue if running for press
 
     await save(press, reason, choice) catch error {
-      // The page's own notices outlast the card, and offer a sign-in or a reload.
-      if error.kind is :not_found | :signed_out or error.fault is not none { fail error }
-      show_problem(error.message)
+      // The page's own notices outlast the card, and can offer a reload.
+      if error.kind is :not_found or error.fault is not none { fail error }
+      show_problem(if error.kind is :signed_out { session_ended } else { error.message })
     }
   }
 
@@ -81,7 +90,7 @@ pub view StationCard(station: Station) {
     }
   }
 
-  // The page's own notice would outlast the next press, and seem to be about that one.
+  // Unlike the page's own notice, this can be taken down at the card's next press.
   action show_problem(message: Text) {
     restart if running
 
