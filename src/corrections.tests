@@ -2,12 +2,12 @@ import calls { Edit, Seen }
 import tasks
 import test_tabs { css }
 import time
-import server/scenarios { TestClient, move_clock, wait }
+import server/scenarios { TestClient, kill, move_clock, start, wait }
 import ../share/minutes { moment_of }
 import ./account { signed_in }
 import ./board
 import ./clocks { utc }
-import ./lines { Settings, usual_settings }
+import ./lines { Name, Settings, usual_settings }
 import ./machines
 import ./main { play }
 import ./past_stops { Report }
@@ -233,6 +233,41 @@ test "entries of every kind are listed together, the newest first even within a 
     plant.admin.send(Server.machines.move(plant.packer, none))
     expect sue.open_tab("/lines/{plant.line}/corrections").texts(css("tbody td:nth-child(2)"))
       == ["Admin", "ann", "bo", "sue"]
+  })
+}
+
+// ## Machines that are renamed
+
+fn rename(supervisor: TestClient, id: Str, was: Name, name: Name) {
+  _ = supervisor.send(Server.machines.rename(id, Edit.of(was, name)))
+  wait(1s)
+}
+
+test "renaming a machine that has stops leaves an entry, even once it's retired" with test_tabs {
+  play(() => {
+    (plant, sue) = shared_line()
+    wait_until("15:00")
+    rename(sue, plant.filler, "Filler", "Spare")
+    rename(sue, plant.capper, "Capper", "Filler")
+    rename(sue, plant.filler, "Spare", "Capper")
+    expect morning_blame(plant) == "Capper 20; unexplained 0"
+    by = "Mon, Mar 1, 15:00 sue"
+    swap = ["{by} Capper Spare Renamed · Capper", "{by} Capper Filler Renamed · Spare"]
+    expect rows_for(sue, plant) == swap and rows_for(plant.ann, plant).is_empty()
+
+    rename(sue, plant.filler, "Capper", "Capper")
+    expect rename(sue, plant.filler, "Capper", "Packer") fails e and e.kind is :invalid
+    expect rows_for(sue, plant) == swap
+
+    sue.send(Server.machines.remove(plant.filler))
+    rename(sue, plant.filler, "Capper", "Old filler")
+    kill()
+    start([])
+    expect rows_for(sue, plant) == [
+      "{by} Old filler Capper Renamed · Old filler",
+      "{by} Old filler Spare Renamed · Capper",
+      "{by} Old filler Filler Renamed · Spare",
+    ]
   })
 }
 
