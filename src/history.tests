@@ -16,7 +16,7 @@ import ./model { Machine, Model, Stop }
 import ./past_stops { Report, ReportedStop }
 import ./plant { Plant, first_press, small_plant }
 import ./reporting { Press }
-import ./state { Schedule, Travel }
+import ./state { Name, Schedule, Travel }
 import ./tracing { Reason }
 import ./stations
 
@@ -62,6 +62,14 @@ table Ago | minutes: MinutesAgo {
   ten     | 10
 }
 
+// Two of these are names that machines start with, and two differ only in their capitals.
+table NewName | text: Text {
+  spare       | "Spare"
+  filler      | "Filler"
+  capper      | "Capper"
+  loud_capper | "CAPPER"
+}
+
 data Typed { reason: Reason, start: Time, end: Time?, note: Note = :blank }
 
 type Step =
@@ -73,6 +81,7 @@ type Step =
   | end_latest_now(Person, machine: Pick, new_start: Time?)
   | withdraw(Person, machine: Pick, stop: Pick)
   | move(machine: Pick, before: Pick?)
+  | rename(machine: Pick, NewName)
   | remove(machine: Pick)
   | bring_back(machine: Pick)
   | add_machine
@@ -258,6 +267,11 @@ fn Run.take_step(edit self, step: Step) {
       moving =
         Server.machines.move(@model.machines[place].id, next.map(it => @model.machines[it].id))
       agree(@model.move(place, next), () => admin.send(moving))
+    }
+    :rename(pick, name) => {
+      machine = copy @model.machines[@place_of(pick)]
+      renaming = Server.machines.rename(machine.id, Edit.of(Name(machine.name), Name(name.text)))
+      agree(@model.rename(@place_of(pick), name.text), () => { _ = admin.send(renaming) })
     }
     :remove(pick) => {
       removing = Server.machines.remove(@model.machines[@place_of(pick)].id)
@@ -513,7 +527,7 @@ fn shown_change(correction: model.Correction) -> ShownChange {
   match correction.change {
     :corrected(was, became) => :corrected(version_of(was), became.map(stop => version_of(stop)))
     :added_late(stop) => :added_late(version_of(stop))
-    :moved(was, became) => :moved(correction.machine else never, was, became)
+    :moved(name, was, became) => :moved(name, was, became)
     :rescheduled(was, became) => :rescheduled(shifts_from(was), shifts_from(became))
     :travel_changed(was, became) => :travel_changed(was, became)
   }

@@ -16,10 +16,11 @@ pub data Machine {
 pub type Change =
   | corrected(was: Stop, became: Stop?)
   | added_late(stop: Stop)
-  | moved(was: List<Text>, became: List<Text>)
+  | moved(name: Text, was: List<Text>, became: List<Text>)
   | rescheduled(was: Int, became: Int)
   | travel_changed(was: Int, became: Int)
 
+// `machine` is its present name.
 pub data Correction { person: Text, at: Int, machine: Text?, change: Change }
 
 // The machines are in the line's order, and the newest correction is first.
@@ -118,7 +119,18 @@ pub fn Model.move(edit self, place: Int, before: Int?) -> Bool {
   (machine, new_place) = (@machines.remove(place), if next > place { next - 1 } else { next })
   @machines.insert(new_place, machine)
   if new_place != place and @counts_as_stopped(new_place) {
-    @record("Admin", new_place, :moved(was, @machines.map(it => it.name)))
+    @record("Admin", new_place, :moved(@machines[new_place].name, was, @machines.map(it => it.name)))
+  }
+
+  true
+}
+
+pub fn Model.rename(edit self, place: Int, name: Str) -> Bool {
+  was = copy @machines[place].name
+  if @machines.any(it => it.name != was and it.name.equals_no_case_ascii(name)) { return false }
+  @machines[place].name = name
+  for edit correction in @corrections {
+    if correction.machine == was { correction.machine = name }
   }
 
   true

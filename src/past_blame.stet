@@ -1,6 +1,7 @@
 // Proves that the rules about what's put on record are enough: a change that leaves no entry in
 // Corrections alters who is charged for no minute that has passed, unless it adds a stop that had
-// begun by then. Another rule says that such a stop begins in the present shift.
+// begun by then. Another rule says that such a stop begins in the present shift. Nor does it alter
+// the name that such a minute is charged to.
 part of state
 
 // State.rules has `is_quiet` proved for every change that leaves no entry.
@@ -13,6 +14,15 @@ pub proof fn quiet_change_keeps_blame(before: State, after: State, now: Minute, 
   claim every waiting: Text {
     every blamed: Text {
       before.is_charged(waiting, blamed, minute) == after.is_charged(waiting, blamed, minute)
+    }
+  }
+
+  // Whoever reads the board has only the name to go by.
+  claim every waiting: Text {
+    every blamed: Text {
+      if before.is_charged(waiting, blamed, minute) {
+        before.machines.row(blamed)?.name == after.machines.row(blamed)?.name
+      }
     }
   }
 
@@ -90,8 +100,8 @@ spec fn has_no_new_entry(before: State, after: State) -> Bool {
   }
 }
 
-// No saved stop has gained or lost a past minute, and their machines are in the same order, with
-// the same travel times downstream of each.
+// No saved stop has gained or lost a past minute, and their machines have the same names and
+// order, with the same travel times downstream of each.
 spec fn is_quiet(before: State, after: State, now: Minute) -> Bool {
   are_stops_kept = every id: Text {
     if before.stops.row(id) is some(was) {
@@ -112,7 +122,11 @@ spec fn is_quiet(before: State, after: State, now: Minute) -> Bool {
     }
   }
 
-  are_stops_kept and is_travel_kept and every id: Text {
+  are_names_kept = every id: Text {
+    if before.has_a_stop(id) { before.machines.row(id)?.name == after.machines.row(id)?.name }
+  }
+
+  are_stops_kept and is_travel_kept and are_names_kept and every id: Text {
     every other_id: Text {
       if before.has_a_stop(id) and before.has_a_stop(other_id) {
         before.feeds(id, other_id) == after.feeds(id, other_id)
