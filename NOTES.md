@@ -19,9 +19,10 @@
 - A stop ends after it begins, and is never reported ahead of time.
 - A stop is saved in the name of whoever reported it, and stays in that name when a colleague corrects it.
 - Nobody changes or withdraws a stop unnoticed. Apart from ending it now, carrying it on by a press, its reporter's giving it a first note, or taking it back in the minute that it began, each change leaves a correction. So a first note from anyone else leaves one.
-- Who is charged for a minute of a finished shift never changes without an entry in Corrections.
+- Who is charged for a minute of a finished shift never changes without an entry in Corrections, and nor does the name that it's charged to.
 - Adding a stop that begins before its line's present shift leaves an entry among the corrections, marked as added late. Adding one that begins in the present shift leaves none. Both go for a stop that's begun by a press for minutes ago too.
 - Moving a machine that has stops to a different place leaves an entry, with the line's order before and after, by the names that the machines had then. On a line that has stops, so does moving one whose travel time is above 0. Moving any other leaves none.
+- Renaming a machine that has stops, retired or not, leaves an entry with its names before and after, even if only their capitals differ. Renaming any other leaves none, and nor does saving the same name. Past boards show the present name.
 - On a line that has stops, changing a travel time leaves an entry with the minutes before and after. So does changing the shifts or the time zone, with both settings before and after. Renaming the line leaves none, and nor does saving what was there already.
 - An entry says who made the change and when, the machine if it's about one, and how things stood before and after. It's filed under its own line, and is never changed. There's none for a change that wasn't made.
 - An entry is never lost, and a supervisor can always open its line's Corrections.

@@ -37,6 +37,10 @@ pub fn record_travel(edit db: State, tx: Tx, id: Str, machine: Machine, became: 
   }
 }
 
+pub fn record_name(edit db: State, tx: Tx, id: Str, was: Str, became: Str) {
+  if was != became and db.has_stops(id) { file(edit db, tx, id, id, :renamed(was, became)) }
+}
+
 pub fn record_schedule(edit db: State, tx: Tx, line_id: Str, was: Schedule, became: Schedule) {
   if was != became and db.line_has_stops(line_id) {
     change = Change.rescheduled(was, became)
@@ -58,6 +62,7 @@ pub type ShownChange =
   | moved(name: Text, was: List<Text>, became: List<Text>)
   | rescheduled(was: Schedule, became: Schedule)
   | travel_changed(was: Travel, became: Travel)
+  | renamed(was: Text, became: Text)
 
 pub data ShownCorrection {
   key id: Text,
@@ -158,6 +163,7 @@ spec fn is_listed_as(
       :moved(name, was, became) => listed.change == :moved(name, was, became)
       :rescheduled(was, became) => listed.change == :rescheduled(was, became)
       :travel_changed(was, became) => listed.change == :travel_changed(was, became)
+      :renamed(was, became) => listed.change == :renamed(was, became)
     }
 }
 
@@ -173,6 +179,7 @@ fn shown(db: State, id: Str, user_id: Str, correction: Correction) -> ShownCorre
       :moved(name, was, became) => :moved(name, was, became)
       :rescheduled(was, became) => :rescheduled(was, became)
       :travel_changed(was, became) => :travel_changed(was, became)
+      :renamed(was, became) => :renamed(was, became)
     },
   }
 }

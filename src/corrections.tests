@@ -213,7 +213,10 @@ test "moving a machine that has stops leaves an entry, by the names of that time
     expect rows_for(plant.ann, plant).is_empty()
 
     _ = sue.send(Server.machines.rename(plant.filler, Edit.of("Filler", "Doser")))
-    expect rows_for(sue, plant) == ["Mon, Mar 1, 10:00 sue Doser {orders}"]
+    expect rows_for(sue, plant) == [
+      "Mon, Mar 1, 10:00 sue Doser Filler Renamed · Doser",
+      "Mon, Mar 1, 10:00 sue Doser {orders}",
+    ]
   })
 }
 

@@ -530,6 +530,7 @@ fn shown_change(correction: model.Correction) -> ShownChange {
     :moved(name, was, became) => :moved(name, was, became)
     :rescheduled(was, became) => :rescheduled(shifts_from(was), shifts_from(became))
     :travel_changed(was, became) => :travel_changed(was, became)
+    :renamed(was, became) => :renamed(was, became)
   }
 }
 

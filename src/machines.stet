@@ -45,10 +45,17 @@ export mutation add(staff: Staff, edit db: State, edit tx: Tx, line_id: Text, na
   }
 }
 
-export mutation rename(staff: Staff, edit db: State, id: Text, change: Edit<Name>) -> Name {
+export mutation rename(
+  staff: Staff,
+  edit db: State,
+  edit tx: Tx,
+  id: Text,
+  change: Edit<Name>,
+) -> Name {
   machine = access.machine_to_set_up(db, staff, id)
   name = change.over(machine.name)
   check_name_is_free(db, machine.line_id, id, name)
+  corrections.record_name(edit db, tx, id, machine.name, name)
   db.machines.put(id, Machine { ..machine, name })
   name
 }

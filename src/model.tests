@@ -19,6 +19,7 @@ pub type Change =
   | moved(name: Text, was: List<Text>, became: List<Text>)
   | rescheduled(was: Int, became: Int)
   | travel_changed(was: Int, became: Int)
+  | renamed(was: Text, became: Text)
 
 // `machine` is its present name.
 pub data Correction { person: Text, at: Int, machine: Text?, change: Change }
@@ -131,6 +132,10 @@ pub fn Model.rename(edit self, place: Int, name: Str) -> Bool {
   @machines[place].name = name
   for edit correction in @corrections {
     if correction.machine == was { correction.machine = name }
+  }
+
+  if name != was and not @machines[place].stops.is_empty() {
+    @record("Admin", place, :renamed(was, name))
   }
 
   true

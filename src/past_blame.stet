@@ -123,7 +123,9 @@ spec fn is_quiet(before: State, after: State, now: Minute) -> Bool {
   }
 
   are_names_kept = every id: Text {
-    if before.has_a_stop(id) { before.machines.row(id)?.name == after.machines.row(id)?.name }
+    if before.has_a_stop(id) {
+      before.machines.row(id)?.name == after.machines.row(id)?.name
+    }
   }
 
   are_stops_kept and is_travel_kept and are_names_kept and every id: Text {

@@ -145,6 +145,16 @@ pub State is saved_state.Stored {
     )
     proved require kept_travel_on_record
 
+    // Only a machine that has stops can be charged, and past boards show its present name.
+    are_names_on_record = machines.all_changes(before.machines, (id, previous, saved) => {
+      (some(was), some(machine)) = (previous, saved) else return true
+      was.name == machine.name or not before.has_stops(id) or has_new_correction(before, after, id)
+    })
+
+    kept_names_on_record =
+      tx.keeps_rule("no machine that has stops is renamed unnoticed", are_names_on_record)
+    proved require kept_names_on_record
+
     // The shifts say which stops are late.
     are_shifts_on_record = lines.all_changes(before.lines, (id, previous, saved) => {
       (some(was), some(line)) = (previous, saved) else return true
@@ -253,5 +263,10 @@ fn is_what_happened(
       and before.machines.get(id)?.travel == was
       and after.machines.get(id)?.travel == became
       and was != became
+    :renamed(was, became) => id == correction.machine_id
+      and before.machines.get(id)?.name == was
+      and after.machines.get(id)?.name == became
+      and was != became
+      and before.has_stops(id)
   }
 }

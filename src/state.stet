@@ -86,6 +86,7 @@ pub type Change =
   | moved(name: Text, was: List<Text>, became: List<Text>)  // The names are those of that time.
   | rescheduled(was: Schedule, became: Schedule)
   | travel_changed(was: Travel, became: Travel)
+  | renamed(was: Text, became: Text)
 
 // An entry in a line's Corrections. It has no `machine_id` if it's about the whole line.
 pub data Correction { line_id: Text, machine_id: Text?, at: Moment, change: Change }

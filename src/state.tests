@@ -290,6 +290,32 @@ test "a travel time's entry has the true minutes" {
   }) == rule
 }
 
+// Sue renames a machine "Doser", with an entry or with none.
+fn rename(id: Str, entry: Change?) -> Text? {
+  broken_rule("sue", db => {
+    _ = db.machines.update(id, it => { it.name = "Doser" })
+    if entry is some(change) {
+      db.corrections.insert((id, 0), Private("sue", Correction {
+        ..entry_for(change),
+        machine_id: id,
+      }))
+    }
+  })
+}
+
+test "no machine that has stops is renamed unnoticed, and its entry has the true names" {
+  expect rename("filler", none) == "no machine that has stops is renamed unnoticed"
+  expect rename("filler", Change.renamed("Filler", "Doser")) is none
+    and rename("capper", none) is none
+
+  (id, untruth) = each(
+    ("filler", Change.renamed("Capper", "Doser")),
+    ("filler", Change.renamed("Filler", "Capper")),
+    ("capper", Change.renamed("Capper", "Doser")),
+  )
+  expect rename(id, untruth) == "a correction says who changed what, when and on which line"
+}
+
 // Sue saves a line's settings, with an entry that says so or with none.
 fn save_line(id: Str, take line: Line, entry: Correction?) -> Text? {
   broken_rule("sue", db => {

@@ -39,7 +39,7 @@ view CorrectionsScreen(line_id: Text) at "/lines/{line_id}/corrections" in LineL
       if @is_supervisor { "Corrections" } else { "Your corrections" }
     </h2>
     <p>
-      "A change to a stop can move the blame, so each one is kept here with what the stop was before. So is a stop that's added late, a move of a machine that has stops or a travel time, and a change to a travel time, the shifts or the time zone."
+      "A change to a stop can move the blame, so each one is kept here with what the stop was before. So is a stop that's added late, a move of a machine that has stops or a travel time, a new name for one that has stops, and a change to a travel time, the shifts or the time zone."
     </p>
   </hgroup>
   <DataTable table={@table} label="Corrections" empty="There are no corrections to show.">
@@ -66,6 +66,7 @@ fn row_of(correction: ShownCorrection, zone: Str) -> CorrectionRow {
       (describe_shifts(old_shifts), "Shifts changed · {describe_shifts(new_shifts)}")
     :travel_changed(old_minutes, new_minutes) =>
       ("Travel time {times.length(old_minutes)}", "Travel time {times.length(new_minutes)}")
+    :renamed(old_name, new_name) => (old_name, "Renamed · {new_name}")
   }
 
   CorrectionRow {

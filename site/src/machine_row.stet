@@ -137,6 +137,9 @@ view RenameDialog(machine: SetUpMachine, on.close) {
       }
     >
       <label>"Machine name" <input value={edit @draft} required autofocus/></label>
+      <small class="muted">
+        "Past boards show the new name too. So if this machine has stops, Corrections keeps a record of both."
+      </small>
       <footer>
         <button type="button" on.click={on.close()}>"Cancel"</button>
         <button class="primary">"Rename"</button>
