@@ -6,10 +6,10 @@ import zone { Zone }
 import server/scenarios { wait }
 import ../share/minutes { Minute, moment_of }
 import ./account { signed_in }
-import ./clocks { utc }
+import ./clocks { utc, wall }
 import ./main { play }
 import ./past_stops { Report }
-import ./plant { set_zone, small_plant, station }
+import ./plant { add_stop, set_travel, set_zone, small_plant, station, two_operators }
 
 with scenarios, test_tabs
 
@@ -56,5 +56,43 @@ test "however long a stop lasted, each screen says when it ended" {
         expect read_end(tab.texts(target)[0], start, line_zone) - start == minutes
       }
     }
+  })
+}
+
+// Chromium 156's rules for Havana are an hour from the server's.
+test "a stop is shown at the times that were typed, whatever the browser knows of the zone" {
+  play(() => {
+    (plant, sue) = two_operators()
+    set_zone(plant, "America/Havana")
+    set_travel(sue, plant.line, plant.packer, 3)
+    havana = tzdata.load("America/Havana") else never
+    wait(
+      moment_of(clocks.minutes_showing(havana, wall("2027-03-01T08:00"), "start")[0]) - Clock.now()
+    )
+    add_stop(plant, plant.filler, :fault, "07:00", "07:12")
+    add_stop(plant, plant.packer, :no_bottles, "07:00", "07:15")
+    tab = plant.ann.open_tab("/machines")
+    expect not tab.overflows_horizontally(css("html"))  // This moves the test to Chromium.
+    expect tab.texts(css(".when")) == ["07:00–07:12 · 12 min", "07:00–07:15 · 15 min"]
+
+    tab.visit("/lines/{plant.line}")
+    expect tab.texts(css(".period-bar h2")) == ["Mon, Mar 1, 06:00–14:00"]
+    expect tab.texts(css("tbody .link")) == ["07:00–07:12", "07:00–07:15"]
+    tab.click("Download")
+    expect tab.downloads()[0].text().replace("\"", "").lines()[1..] == [
+      "Filler,Fault,2027-03-01 07:00,2027-03-01 07:12,12,,,ann",
+      "Packer,No bottles,2027-03-01 07:00,2027-03-01 07:12,12,Filler,,ann",
+      "Packer,No bottles,2027-03-01 07:12,2027-03-01 07:15,3,Filler,,ann",
+    ]
+    tab.click("Packer: No bottles, 07:00–07:15")
+    expect tab.texts(css("aside li"))[1]
+      == "Charged to Filler, upstream, whose fault ended at 07:12 07:12–07:15 3 min"
+
+    for button in ["Filler: Fault, 07:00–07:12", "Edit stop"] { tab.click(button) }
+    tab.type("Running again at", "2027-03-01T07:10")
+    for button in ["Save", "Corrections"] { tab.click(button) }
+    expect tab.texts(css("tbody tr")) == [
+      "Mon, Mar 1, 08:00 ann Filler Fault · Mon, Mar 1, 07:00–07:12 Fault · Mon, Mar 1, 07:00–07:10",
+    ]
   })
 }
