@@ -120,7 +120,11 @@ pub fn Model.move(edit self, place: Int, before: Int?) -> Bool {
   (machine, new_place) = (@machines.remove(place), if next > place { next - 1 } else { next })
   @machines.insert(new_place, machine)
   if new_place != place and @counts_as_stopped(new_place) {
-    @record("Admin", new_place, :moved(@machines[new_place].name, was, @machines.map(it => it.name)))
+    @record(
+      "Admin",
+      new_place,
+      :moved(@machines[new_place].name, was, @machines.map(it => it.name)),
+    )
   }
 
   true

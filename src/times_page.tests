@@ -1,15 +1,15 @@
 // Reads the times that the page writes for a stop back as a person would, on each screen.
 import calls { Edit }
-import test_tabs { css }
+import test_tabs { css, open_blank_tab }
 import tzdata
 import zone { Zone }
 import server/scenarios { wait }
 import ../share/minutes { Minute, moment_of }
-import ./account { signed_in }
+import ./account { sign_in_by_form, signed_in }
 import ./clocks { utc, wall }
 import ./main { play }
 import ./past_stops { Report }
-import ./plant { add_stop, set_travel, set_zone, small_plant, station, two_operators }
+import ./plant { add_stop, press, set_travel, set_zone, small_plant, station, two_operators }
 
 with scenarios, test_tabs
 
@@ -94,5 +94,72 @@ test "a stop is shown at the times that were typed, whatever the browser knows o
     expect tab.texts(css("tbody tr")) == [
       "Mon, Mar 1, 08:00 ann Filler Fault · Mon, Mar 1, 07:00–07:12 Fault · Mon, Mar 1, 07:00–07:10",
     ]
+  })
+}
+
+// Browsers have been out of date about the first two, and don't know the third.
+const odd_zones: List<Text> = [
+  "America/Havana", "America/Vancouver", "Factory", "Australia/Lord_Howe", "Pacific/Kiritimati",
+]
+
+test "every screen writes a minute as the line's clocks show it, wherever the device is" {
+  set_time_limit(3m)
+  play(() => {
+    ((plant, sue), zone_name) = (two_operators(), copy odd_zones[each(0..odd_zones.size)])
+    line_zone = tzdata.load(zone_name) else never
+    set_zone(plant, zone_name)
+    set_travel(sue, plant.line, plant.packer, 9)
+
+    // The fault crosses the line's midnight, so a wrong hour gives a wrong date too.
+    midnight = clocks.minutes_showing(line_zone, wall("2027-03-03T00:00"), "start")[0]
+    wait(moment_of(midnight + 5) - Clock.now())
+    fault = Report {
+      reason: :fault,
+      start: wall("2027-03-02T23:50"),
+      end: wall("2027-03-03T00:03"),
+    }
+
+    ann = signed_in("ann")
+    ann.send(Server.past_stops.add(plant.filler, fault))
+    stop = copy station(ann, plant.filler).latest[0].stop
+    _ = ann.send(Server.past_stops.correct(stop.id, Edit.of(fault, Report {
+      ..fault,
+      end: wall("2027-03-03T00:02"),
+    })))
+
+    press(ann, plant.packer, :no_bottles)
+
+    tab = open_blank_tab()
+    tab.set_time_zone("Pacific/Pago_Pago")
+    tab.visit("/machines")
+    sign_in_by_form(tab, "ann", "a-password")
+    expect tab.texts(css(".when")) == ["Tue, Mar 2, 23:50–00:02 · 12 min", "00:05–now · 0 min"]
+    for address in ["/machines", "/lines", "/lines/{plant.line}"] {
+      tab.visit(address)
+      expect tab.screen().contains("whose fault ended at 00:02")
+    }
+
+    expect tab.texts(css(".period-bar h2")) == ["Tue, Mar 2, 22:00–06:00"]
+    tab.click("Filler: Fault, 23:50–00:02")
+    expect tab.texts(css("aside p")) == ["Tue, Mar 2, 23:50–00:02 · reported by ann"]
+    tab.click("Download")
+    expect tab.downloads()[0].text().contains("2027-03-02 23:50")
+      and tab.downloads()[0].text().contains("2027-03-03 00:02")
+
+    tab.click("Hour")
+    expect tab.texts(css(".period-bar h2")) == ["Wed, Mar 3, 00:00–01:00"]
+    expect tab.texts(css("tbody .link")) == ["since 00:05", "Tue, Mar 2, 23:50–00:02"]
+    expect tab.value("Go to a day") == "2027-03-03"
+    tab.click("Download")
+    expect tab.downloads()[1].name == "stops-2027-03-03-hour.csv"
+
+    // In some of these zones the clocks have changed since then.
+    tab.type("Go to a day", "2026-07-15")
+    tab.press("enter")
+    expect tab.texts(css(".period-bar h2")) == ["Wed, Jul 15, 00:00–01:00"]
+
+    tab.click("Corrections")
+    was = "Fault · Tue, Mar 2, 23:50"
+    expect tab.texts(css("tbody tr")) == ["Wed, Mar 3, 00:05 ann Filler {was}–00:03 {was}–00:02"]
   })
 }
