@@ -28,6 +28,9 @@
 - An entry is never lost, and a supervisor can always open its line's Corrections.
 - A machine that has stops or an entry of its own is never deleted, and nor is one whose travel time is above 0 on a line that has stops, or a line that has machines or entries. A machine never changes lines.
 
+### Times
+- A minute is written as the same time wherever it's shown. Every time and date, on every screen and in the download, goes by the server's rules for the line's zone, as the forms do. The device's rules are never used.
+
 ### Charging
 - A minute with no bottles coming is charged to the nearest machine upstream that has a fault in that minute.
 - A minute with no room to send them on is charged to the nearest machine downstream that has a fault in that minute.

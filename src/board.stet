@@ -3,6 +3,7 @@ part board_lemmas
 
 import server/backend { Now, User }
 import ../share/minutes { Minute, minute_of }
+import ../share/zone_rules { ZoneRules }
 import ./access
 import ./account
 import ./clocks
@@ -16,7 +17,6 @@ import ./tracing { Reason }
 // `my_machines` has the ids of those that the user reports for.
 pub data Heading {
   name: Text,
-  zone: Text,
   machines: List<MachineNow>,
   my_machines: List<Text>,
   may_set_up: Bool,
@@ -32,7 +32,6 @@ export query heading(user: User, now: Now, db: State, line_id: Text) -> Heading 
   machines = flow.of_line(db, line_id, minute_of(now))
   Heading {
     name: line.name,
-    zone: line.zone,
     machines,
     my_machines: machines
       .map(machine => machine.id)
@@ -42,7 +41,7 @@ export query heading(user: User, now: Now, db: State, line_id: Text) -> Heading 
 }
 
 pub data Board {
-  zone: Text,
+  zone: ZoneRules,
   now: Minute,
   scale: Scale,
   period: Period,
@@ -72,7 +71,7 @@ export query traced(
   (line, minute) = (access.line(db, user, line_id), minute_of(now))
   period = periods.around(line, scale, min(at else minute, minute))
   Board {
-    zone: line.zone,
+    zone: clocks.rules_of(line.zone),
     now: minute,
     scale,
     period,

@@ -5,10 +5,15 @@ import calls
 import tzdata
 import zone { LocalTime, Zone }
 import ../share/minutes { Minute, minute_of, moment_of }
+import ../share/zone_rules { ZoneRules }
 import ./state { Line, State }
 
 pub fn zone_of(line: Line) -> Zone {
   tzdata.load(line.zone) else panic("a line's zone is checked when it's saved")
+}
+
+pub fn rules_of(zone_name: Str) -> ZoneRules {
+  ZoneRules { tzif: tzdata.tzif(zone_name) else panic("a line's zone is checked when it's saved") }
 }
 
 pub fn zone_at(db: State, machine_id: Str) -> Zone { zone_of(db.line_of(machine_id).1) }

@@ -5,8 +5,10 @@ must only panic explicitly
 import server/backend { Tx, User }
 import server/private_rows { Private }
 import ../share/minutes { Minute, minute_of }
+import ../share/zone_rules { ZoneRules }
 import ./access
 import ./account
+import ./clocks
 import ./state { Change, Correction, CorrectionKey, Machine, Schedule, State, Travel }
 import ./stop { Note, Stop }
 import ./tracing { Reason }
@@ -74,7 +76,7 @@ pub data ShownCorrection {
 
 // `has_more` says that older corrections were left out.
 pub data CorrectionLog {
-  zone: Text,
+  zone: ZoneRules,
   corrections: List<ShownCorrection> = [],
   has_more: Bool = false,
 }
@@ -102,7 +104,7 @@ export query of_line(user: User, db: State, line_id: Text) -> CorrectionLog {
     }
   }
 
-  var log = CorrectionLog { zone: access.line(db, user, line_id).zone }
+  var log = CorrectionLog { zone: clocks.rules_of(access.line(db, user, line_id).zone) }
   keys = newest_first(db, user, line_id)
   for done, (id, number) in keys {
     invariant every listed in log.corrections {

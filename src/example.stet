@@ -4,6 +4,7 @@ import zone { Zone }
 import server/backend { User }
 import ../share/minutes { Minute, minute_of }
 import ./board { Board }
+import ./clocks
 import ./findings { Entry, Log }
 import ./periods { Period }
 import ./tracing { Reason }
@@ -63,7 +64,7 @@ export query shift(_: User?) -> Board by anyone {
   period = Period { start, end: start + 8 * 60 }
   logs = machines.map(((name, operator)) => log_of(name, operator, start))
   Board {
-    zone: "UTC",
+    zone: clocks.rules_of("UTC"),
     now: period.end,
     scale: :shift,
     period,

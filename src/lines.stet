@@ -6,8 +6,10 @@ import tzdata
 import unicode
 import server/backend { Now, Staff, Tx, User }
 import ../share/minutes { Minute, minute_of }
+import ../share/zone_rules { ZoneRules }
 import ./access
 import ./board
+import ./clocks
 import ./corrections
 import ./findings { Rank }
 import ./flow { MachineNow }
@@ -23,7 +25,7 @@ pub data Settings { name: Name, zone: Text, day_start: time.TimeOfDay, shifts: S
 pub data ListedLine {
   key id: Text,
   name: Text,
-  zone: Text,
+  zone: ZoneRules,
   machines: List<MachineNow>,
   worst: List<Rank>,
 }
@@ -48,7 +50,7 @@ fn listed_line(db: State, id: Str, line: Line, now: Minute) -> ListedLine {
   ListedLine {
     id,
     name: line.name,
-    zone: line.zone,
+    zone: clocks.rules_of(line.zone),
     machines: flow.of_line(db, id, now),
     worst: found.worst,
   }

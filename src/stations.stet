@@ -11,11 +11,11 @@ import ./state { State }
 pub data Station {
   line_id: Text,
   line_name: Text,
-  zone: Text,
   machine: MachineNow,
   revision: Int,  // A press sends this back, to say which report the card was showing.
   now: Minute,
   wall_clock: LocalTime,
+  fault_ended: LocalTime?,  // That of `machine`, by the line's clocks.
   latest: List<LatestStop>,
 }
 
@@ -41,11 +41,11 @@ export query mine(user: User, now: Now, db: State) -> List<Station> {
       stations.push(Station {
         line_id,
         line_name: line.name,
-        zone: line.zone,
         machine,
         revision: db.revision(machine.id).number,
         now: minute,
         wall_clock: clocks.local(line_zone, minute),
+        fault_ended: machine.fault_ended.map(end => clocks.local(line_zone, end)),
         latest: db.latest_stops(machine.id, latest_count).map(((id, stop)) => LatestStop {
           stop: ReportedStop { id, report: past_stops.report_of(stop, line_zone) },
           minutes: stop.minutes(minute),

@@ -1,5 +1,6 @@
 // The stops on a line that were changed, withdrawn or added late, and the changes to its set-up.
 import fields
+import zone { Zone }
 import extra/data_table { DataTable }
 import ../../share/minutes { moment_of }
 import ../../src/account
@@ -31,7 +32,8 @@ view CorrectionsScreen(line_id: Text) at "/lines/{line_id}/corrections" in LineL
     data_table.column("was", "Was", sortable: false, cell_class: "wrap"),
     data_table.column("became", "Became", sortable: false, cell_class: "wrap"),
   ]
-  live rows = @log.corrections.map(correction => row_of(correction, @log.zone))
+  live zone = @log.zone.load()
+  live rows = @log.corrections.map(correction => row_of(correction, @zone))
   live table = data_table.table(@rows, row => row.id, @columns, default_sort: "-at")
 
   <hgroup>
@@ -55,7 +57,7 @@ view CorrectionsScreen(line_id: Text) at "/lines/{line_id}/corrections" in LineL
   }
 }
 
-fn row_of(correction: ShownCorrection, zone: Str) -> CorrectionRow {
+fn row_of(correction: ShownCorrection, zone: Zone) -> CorrectionRow {
   (was, became): (Text, Text) = match correction.change {
     :corrected(old_stop, new_stop) =>
       (describe(old_stop, zone), new_stop.map(stop => describe(stop, zone)) else "Withdrawn")
@@ -80,7 +82,7 @@ fn row_of(correction: ShownCorrection, zone: Str) -> CorrectionRow {
   }
 }
 
-fn describe(stop: Version, zone: Str) -> Text {
+fn describe(stop: Version, zone: Zone) -> Text {
   day = times.day(times.date_of(stop.start, zone))
   note = if stop.note.is_blank() { "" } else { " “{stop.note}”" }
   "{reasons.label(stop.reason)} · {day}, {times.range(stop.start, stop.end, zone)}{note}"

@@ -1,21 +1,25 @@
 // A line's machines from first to last, each with what it's doing now.
+import zone { Zone }
+import ../../share/zone_rules { ZoneRules }
 import ../../src/flow { MachineNow }
 import ./reasons { ReasonIcon }
 import ./times
 
-pub view FlowStrip(machines: [MachineNow], zone: Str) {
+pub view FlowStrip(machines: [MachineNow], zone: ZoneRules) {
+  live line_zone = zone.load()
+
   <ol class="flow-strip" aria-label="The line now">
     for machine in machines {
       <li class={reasons.tone(machine.reason)} class.is-stopped={machine.reason is not none}>
         <strong>{machine.name}</strong>
         <span><ReasonIcon reason={machine.reason}/>{reasons.label(machine.reason)}</span>
-        <small>{consequence(machine, zone)}</small>
+        <small>{consequence(machine, @line_zone)}</small>
       </li>
     }
   </ol>
 }
 
-fn consequence(machine: MachineNow, zone: Str) -> Text {
+fn consequence(machine: MachineNow, zone: Zone) -> Text {
   match (machine.reason, machine.culprit) {
     (none, _) => ""
     (some(:fault), _) if machine.holding_up.is_empty() => "Nobody waiting"

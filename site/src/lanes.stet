@@ -1,5 +1,6 @@
 // Draws each machine's stops in a lane of its own, with an arrow from each wait to its fault.
 import icons { Icon }
+import zone { Zone }
 import ../../src/board { Board }
 import ../../src/findings { Charge, TracedStop }
 import ../../src/tracing { Reason }
@@ -10,6 +11,7 @@ import ./times
 pub view Lanes(board: Board, chosen: PlacedStop?, on.choose: Text?) {
   live lanes = board.findings.lanes
   live period = board.period
+  live zone = board.zone.load()
 
   <div class="chart">
     <ol class="names" aria-hidden="true">
@@ -33,6 +35,7 @@ pub view Lanes(board: Board, chosen: PlacedStop?, on.choose: Text?) {
             is_chosen = chosen?.stop.entry.id == stop.entry.id
             <Bar
               board={board}
+              zone={@zone}
               machine={lane.name}
               stop={stop}
               class.faded={chosen is some(other) and not chains.is_linked(other, place, stop)}
@@ -46,11 +49,11 @@ pub view Lanes(board: Board, chosen: PlacedStop?, on.choose: Text?) {
   </div>
 }
 
-view Bar(board: Board, machine: Str, stop: TracedStop, ...button) {
+view Bar(board: Board, zone: Zone, machine: Str, stop: TracedStop, ...button) {
   live entry = stop.entry
   live length = stop.to - stop.from
   live label =
-    "{machine}: {reasons.label(@entry.reason)}, {times.range(@entry.start, @entry.end, board.zone)}"
+    "{machine}: {reasons.label(@entry.reason)}, {times.range(@entry.start, @entry.end, zone)}"
 
   <button
     class="plain bar {reasons.tone(@entry.reason)}"

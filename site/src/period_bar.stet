@@ -2,6 +2,7 @@
 import icons { Icon }
 import locale
 import time
+import zone { LocalTime, Zone }
 import ../../share/minutes { Minute, minute_of }
 import ../../src/board { Board }
 import ../../src/periods { Scale }
@@ -20,20 +21,21 @@ table scale_label(scale: Scale) -> Str {
 // `minute` is the one that the board was asked for. It's kept as the scale changes.
 pub view PeriodBar(board: Board, minute: Minute?, on.choose: Choice) {
   live period = board.period
+  live zone = board.zone.load()
+  live start = times.local(@period.start, @zone)
   live is_present = board.now < @period.end
 
   fn go_to(target: Minute?) { on.choose(Choice { scale: board.scale, minute: target }) }
 
   fn go_to_day(date: time.Date) {
     if date.year < 1970 { return }  // The year is still being typed.
-    if locale.moment_at(date, times.time_of(@period.start, board.zone), zone: board.zone)
-        is some(moment) {
-      go_to(minute_of(moment))
+    match @zone.to_moment(LocalTime { date, time: @start.time }) {
+      :unique(moment) | :ambiguous(moment, _) | :skipped(_, moment) => go_to(minute_of(moment))
     }
   }
 
   <div class="row period-bar">
-    <h2>{title(board)}</h2>
+    <h2>{title(board, @zone)}</h2>
     <div class="row end">
       <div class="segmented" role="group" aria-label="Period">
         for scale in Scale.all key scale {
@@ -49,7 +51,7 @@ pub view PeriodBar(board: Board, minute: Minute?, on.choose: Choice) {
         type="date"
         class="wide-only"
         aria-label="Go to a day"
-        value={times.date_of(@period.start, board.zone)}
+        value={@start.date}
         on.change={go_to_day(value)}
       />
       <button
@@ -74,8 +76,8 @@ pub view PeriodBar(board: Board, minute: Minute?, on.choose: Choice) {
   </div>
 }
 
-pub fn title(board: Board) -> Text {
-  (period, zone) = (board.period, board.zone)
+fn title(board: Board, zone: Zone) -> Text {
+  period = board.period
   first_day = times.date_of(period.start, zone)
   match board.scale {
     :week => "Week of {locale.date(first_day)}"

@@ -164,8 +164,8 @@ fn effect(station: Station) -> Text {
     (none, _) => "If it stops, press the reason."
     (some(:fault), _) if machine.holding_up.is_empty() => "No other machine is waiting for it."
     (some(:fault), _) => "It's holding up {locale.list(machine.holding_up)}."
-    (_, some(culprit)) if machine.fault_ended is some(end) =>
-      "It's waiting for {culprit}, whose fault ended at {times.clock(end, station.zone)}."
+    (_, some(culprit)) if station.fault_ended is some(end) =>
+      "It's waiting for {culprit}, whose fault ended at {times.hours(end.time)}."
     (_, some(culprit)) => "It's waiting for {culprit}, which has a fault."
     (some(:no_bottles), none) => "No fault upstream explains this wait."
     (some(:no_room), none) => "No fault downstream explains this wait."

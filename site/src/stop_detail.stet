@@ -1,5 +1,6 @@
 // Tells the story of the stop that's been chosen in the lanes.
 import icons { Icon }
+import zone { Zone }
 import ../../src/board { Board }
 import ../../src/findings { Charge }
 import ../../src/tracing { Reason }
@@ -9,6 +10,7 @@ import ./times
 
 // `children` are the buttons for this stop.
 pub view StopDetail(board: Board, chosen: PlacedStop, on.close, children: view()) {
+  live zone = board.zone.load()
   live stop = chosen.stop
   live entry = chosen.stop.entry
   live is_cut = @entry.start < board.period.start or (@entry.end else board.now) > board.period.end
@@ -22,7 +24,7 @@ pub view StopDetail(board: Board, chosen: PlacedStop, on.close, children: view()
       </button>
     </div>
     <p class="muted">
-      "{times.day(times.date_of(@entry.start, board.zone))}, {times.range(@entry.start, @entry.end, board.zone)} · reported by {@entry.reporter}"
+      "{times.day(times.date_of(@entry.start, @zone))}, {times.range(@entry.start, @entry.end, @zone)} · reported by {@entry.reporter}"
     </p>
     if not @entry.note.is_blank() { <p class="note">"“{@entry.note}”"</p> }
     <ul class="list">
@@ -37,8 +39,8 @@ pub view StopDetail(board: Board, chosen: PlacedStop, on.close, children: view()
       for charge in @stop.charges key charge.from {
         <li>
           <div>
-            {verdict(board, @entry.reason, charge)}
-            <small>{times.range(charge.from, charge.to, board.zone)}</small>
+            {verdict(board, @zone, @entry.reason, charge)}
+            <small>{times.range(charge.from, charge.to, @zone)}</small>
           </div>
           <b>{times.length(charge.to - charge.from)}</b>
         </li>
@@ -53,10 +55,10 @@ pub view StopDetail(board: Board, chosen: PlacedStop, on.close, children: view()
   </aside>
 }
 
-fn verdict(board: Board, reason: Reason, charge: Charge) -> Text {
+fn verdict(board: Board, zone: Zone, reason: Reason, charge: Charge) -> Text {
   direction = if reason is :no_bottles { "upstream" } else { "downstream" }
   place = charge.culprit else return "Unexplained, with no fault {direction}"
   name = board.findings.lanes[place].name
   end = charge.fault_ended else return "Charged to {name}, {direction}"
-  "Charged to {name}, {direction}, whose fault ended at {times.clock(end, board.zone)}"
+  "Charged to {name}, {direction}, whose fault ended at {times.clock(end, zone)}"
 }

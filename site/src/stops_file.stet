@@ -2,6 +2,7 @@
 // to, so the minutes can be added up by any column.
 import browser
 import csv
+import zone { Zone }
 import ../../share/minutes { Minute }
 import ../../src/board { Board }
 import ../../src/findings { TracedStop }
@@ -15,6 +16,7 @@ const header: List<Text> = [
 
 // Only the stops that have these `ids` are included.
 pub fn download(board: Board, ids: Set<Text>) {
+  zone = board.zone.load()
   var sheet = csv.Writer.for_people(',')
   sheet.write_row(header)
   for lane in board.findings.lanes {
@@ -23,8 +25,8 @@ pub fn download(board: Board, ids: Set<Text>) {
         sheet.write_row([
           lane.name,
           reasons.label(stop.entry.reason),
-          stamp(from, board.zone),
-          stamp(to, board.zone),
+          stamp(from, zone),
+          stamp(to, zone),
           "{to - from}",
           charged_to,
           stop.entry.note,
@@ -35,7 +37,7 @@ pub fn download(board: Board, ids: Set<Text>) {
   }
 
   // Excel needs the mark at the start to read the file as UTF-8.
-  name = "stops-{times.date_of(board.period.start, board.zone)}-{board.scale.name}.csv"
+  name = "stops-{times.date_of(board.period.start, zone)}-{board.scale.name}.csv"
   Files.download(File(["\u{feff}{sheet.take_text()}"], name))
 }
 
@@ -51,6 +53,6 @@ fn parts_of(board: Board, stop: TracedStop) -> List<(Minute, Minute, Text)> {
   })
 }
 
-fn stamp(minute: Minute, zone: Str) -> Text {
+fn stamp(minute: Minute, zone: Zone) -> Text {
   "{times.date_of(minute, zone)} {times.clock(minute, zone)}"
 }

@@ -1,6 +1,7 @@
 // A period's stops as a table, to search, sort and download.
 import fields
 import icons { Icon }
+import zone { Zone }
 import extra/data_table { DataTable }
 import ../../share/minutes { moment_of }
 import ../../src/board { Board }
@@ -37,8 +38,10 @@ pub view StopsTable(board: Board, on.choose: Text) {
     data_table.column("note", "Note", cell_class: "wrap"),
     data_table.column("reporter", "Reported by", cell_class: "wide-only"),
   ]
-  live rows =
-    board.findings.lanes.flat_map(lane => lane.stops.map(stop => row_of(board, lane.name, stop)))
+  live zone = board.zone.load()
+  live rows = board.findings.lanes.flat_map(
+    lane => lane.stops.map(stop => row_of(board, @zone, lane.name, stop))
+  )
   live table = data_table.table(@rows, row => row.id, @columns, default_sort: "-began")
 
   <DataTable table={@table} label="Stops" empty="No stops were reported in this period.">
@@ -67,8 +70,8 @@ pub view StopsTable(board: Board, on.choose: Text) {
   </DataTable>
 }
 
-fn row_of(board: Board, machine: Str, stop: TracedStop) -> StopRow {
-  (entry, zone) = (stop.entry, board.zone)
+fn row_of(board: Board, zone: Zone, machine: Str, stop: TracedStop) -> StopRow {
+  entry = stop.entry
   is_dated = board.scale is :day | :week or entry.start < board.period.start
   day = if is_dated { "{times.day(times.date_of(entry.start, zone))}, " } else { "" }
   StopRow {
