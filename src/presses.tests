@@ -302,6 +302,51 @@ test "a press that's refused as the session has ended can be made again" {
   })
 }
 
+// ## Running again
+
+// It's 10:00:10, and Ann has just pressed Fault.
+fn fault_pressed(plant: Plant) -> BrowserTab {
+  wait_until("10:00")
+  tab = plant.ann.open_tab("/machines")
+  wait(10s)
+  tab.click("Filler: Fault")
+  tab
+}
+
+test "Running again says that a stop isn't counted if it arrives within the stop's first minute" {
+  play(() => {
+    (plant, _) = two_operators()
+    tab = fault_pressed(plant)
+    (pause, stops, said): (Duration, List<Text>, List<Text>) =
+      each((20s, [], [not_counted]), (49s, ["fault 10:00–10:01 ann"], []))
+    wait(pause)
+    tab.set_network(:late_request(2s))
+    tab.click("Filler: Running again")
+    wait(3s)
+    expect stops_of(plant, plant.filler) == stops and messages(tab) == said
+  })
+}
+
+test "a fault that's ended on a phone that has just woken isn't said not to count" {
+  play(() => {
+    (plant, _) = two_operators()
+    tab = fault_pressed(plant)
+    tab.hide()
+    wait_until("10:12")
+    end = each("10:15", "10:12")
+    if end == "10:12" { press(plant.bo, plant.filler, none) }
+    wait_until("10:15")
+    tab.set_network(:offline)
+    tab.show()
+    tab.click("Filler: Running again")
+    wait(2s)
+    tab.set_network(:ok)
+    wait(3s)
+    expect stops_of(plant, plant.filler) == ["fault 10:00–{end} ann"] and messages(tab).is_empty()
+    expect tab.is_disabled("Filler: Running again")
+  })
+}
+
 // ## Any presses, on any network
 
 table Button | label: Str      | reason: Reason? {
