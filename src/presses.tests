@@ -455,3 +455,34 @@ test "whatever became of a press, each one after its card has caught up is a new
     }
   })
 }
+
+test "a stop is said not to count just when Running again has dropped it" (
+  was: Button,
+  shown: Button,
+  buttons: Buttons,
+  is_next_minute: Bool,
+) {
+  set_time_limit(5m)
+  play(() => {
+    (plant, tab) = twins(was)
+    wait(38s)
+    for id in [copy plant.filler, copy plant.capper] { press(plant.bo, id, shown.reason) }
+    wait(2s)
+    tab.set_network(:offline)
+    presses = buttons + [Button.running]
+    press_quickly(tab, presses)
+    wait(if is_next_minute { 20s } else { 1s })
+
+    var dropped = 0
+    for button in presses {
+      count = stops_of(plant, plant.capper).size
+      press(plant.ann, plant.capper, button.reason)
+      if button is :running { dropped += count - stops_of(plant, plant.capper).size }
+    }
+
+    tab.set_network(:ok)
+    wait(3s)
+    expect stops_of(plant, plant.filler) == stops_of(plant, plant.capper)
+    expect messages(tab) == List.filled(dropped, Text(not_counted))
+  })
+}
