@@ -44,7 +44,7 @@
 - No minute is charged to a fault that hadn't begun or whose gap had passed, and no machine is blamed for its own waiting.
 
 ## Other rules that a user would notice
-- Time is counted in whole minutes. A stop that's over in the minute that it began isn't kept, which also takes back a press of the wrong button.
+- Time is counted in whole minutes. A stop that's over in the minute that it began isn't kept, which also takes back a press of the wrong button. Running again says so just when that press has dropped the stop.
 - A stop that's going on counts up to the last whole minute, and goes on until someone ends it, even past the end of a shift.
 - If the server's clock is set back to before a stop began, no press ends that stop until the clock has caught up. It can still be corrected or withdrawn, which leaves a correction.
 - Pressing another reason ends the stop and begins a new one. To change the reason for a whole stop, edit it.

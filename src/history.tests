@@ -238,7 +238,7 @@ fn Run.take_step(edit self, step: Step) {
     :press(person, pick, reason) => {
       place = @place_of(pick)
       pressing = Server.reporting.set_status(@new_press(person, place), reason)
-      agree(@model.press(person.name, place, reason), () => @client(person).send(pressing))
+      agree(@model.press(person.name, place, reason), () => { _ = @client(person).send(pressing) })
     }
     :press_earlier(person, pick, reason, ago) => {
       place = @place_of(pick)

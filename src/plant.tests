@@ -65,7 +65,7 @@ pub fn station(operator: TestClient, machine_id: Str) -> Station {
 
 // Presses one of the machine's buttons, on a screen that's up to date.
 pub fn press(operator: TestClient, machine_id: Str, reason: Reason?) {
-  operator.send(Server.reporting.set_status(new_press(operator, machine_id), reason))
+  _ = operator.send(Server.reporting.set_status(new_press(operator, machine_id), reason))
 }
 
 // The first press on a screen that shows what this operator's would now.

@@ -140,8 +140,8 @@ test "a press that arrives again, or after a later one, is refused" {
     (plant, _) = two_operators()
     first = new_press(plant.ann, plant.filler)
     third = Press { ..first, id: PressId { ..first.id, number: 3 } }
-    plant.ann.send(Server.reporting.set_status(first, :fault))
-    plant.ann.send(Server.reporting.set_status(third, none))
+    _ = plant.ann.send(Server.reporting.set_status(first, :fault))
+    _ = plant.ann.send(Server.reporting.set_status(third, none))
     late = Press { ..first, id: PressId { ..first.id, number: each(1, 2, 3) } }
     expect plant.ann.send(Server.reporting.set_status(late, :fault)) fails e
       and e.message == newer_report
@@ -324,6 +324,16 @@ test "Running again says that a stop isn't counted if it arrives within the stop
     tab.click("Filler: Running again")
     wait(3s)
     expect stops_of(plant, plant.filler) == stops and messages(tab) == said
+  })
+}
+
+test "it says so once, even if its reply is lost" {
+  play(() => {
+    tab = fault_pressed(two_operators().0)
+    tab.set_network(:lost_reply(1))
+    tab.click("Filler: Running again")
+    wait(3s)
+    expect messages(tab) == [not_counted]
   })
 }
 

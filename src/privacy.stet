@@ -68,7 +68,7 @@ fn send(edit db: State, edit tx: Tx, user: User, now: Now, request: Request) {
     :traced(line_id, scale, at) => _ = board.traced(user, now, db, line_id, scale, at)
     :corrections(line_id) => _ = corrections.of_line(user, db, line_id)
     :one_stop(id) => _ = past_stops.one(user, db, id)
-    :set_status(press, reason) => reporting.set_status(user, edit db, edit tx, press, reason)
+    :set_status(press, reason) => _ = reporting.set_status(user, edit db, edit tx, press, reason)
     :stopped_earlier(press, reason, minutes_ago) =>
       reporting.stopped_earlier(user, edit db, edit tx, press, reason, minutes_ago)
     :add_stop(machine_id, report) => past_stops.add(user, edit db, edit tx, machine_id, report)

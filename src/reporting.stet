@@ -23,7 +23,8 @@ fn Press.is_in_turn(self, db: State) -> Bool {
 }
 
 // Says that a machine has just stopped, is now stopped for another reason, or is running again.
-export mutation set_status(user: User, edit db: State, edit tx: Tx, press: Press, reason: Reason?) {
+// Returns whether it's running again, and its stop was dropped for having no minutes.
+export mutation set_status(user: User, edit db: State, edit tx: Tx, press: Press, reason: Reason?) -> Bool {
   // A press that's out of turn changes no stop.
   claim if not press.is_in_turn(old db) {
     every id: Text { db.stops.row(id) == old db.stops.row(id) }
@@ -48,10 +49,16 @@ export mutation set_status(user: User, edit db: State, edit tx: Tx, press: Press
     }
   }
 
+  claim if succeeds {
+    result == (reason is none and any id: Text {
+      old db.stops.row(id) is not none and db.stops.row(id) is none
+    })
+  }
+
   (machine_id, now) = (press.machine_id, minute_of(tx.now))
   machine = access.machine_to_report_for(db, user, machine_id)
   going_on = db.open_stop(machine_id)
-  if going_on?.1.reason == reason { return }
+  if going_on?.1.reason == reason { return false }
   if not press.is_in_turn(db) { fail newer_report(machine) }
   revise_by_press(edit db, press)
 
@@ -60,7 +67,7 @@ export mutation set_status(user: User, edit db: State, edit tx: Tx, press: Press
   next_id = tx.new_id()
   if db.stops.has(next_id) { panic("the new id is in use") }
   if going_on is some((id, _)) { end_stop(edit db, id, machine_id, now) }
-  why = reason else return
+  why = reason else return going_on?.1.start == now
 
   // A stop that a wrong press has just ended is carried on, so that it doesn't count as two.
   (id, stop) = match db.stop_ended_at(machine_id, now) {
@@ -70,6 +77,7 @@ export mutation set_status(user: User, edit db: State, edit tx: Tx, press: Press
 
   check_fits(db, id, stop, now)
   db.stops.put(id, stop)
+  false
 }
 
 // Says that a running machine stopped a few minutes ago, and is still stopped.

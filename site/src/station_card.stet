@@ -83,9 +83,8 @@ pub view StationCard(station: Station) {
       return await Server.reporting.stopped_earlier(press, why, ago)
     }
 
-    is_taken_back = reason is none and @machine.since == station.now
-    await Server.reporting.set_status(press, reason)
-    if is_taken_back {
+    is_dropped = await Server.reporting.set_status(press, reason)
+    if is_dropped {
       toasts.show("A stop that's over within its first minute isn't counted.")
     }
   }
