@@ -108,6 +108,24 @@ test "but a double tap is one press, and Running again can follow it" {
   })
 }
 
+test "the rest of a double tap doesn't overrule the report that its first was refused for" {
+  play(() => {
+    (plant, _) = two_operators()
+    wait_until("10:00")
+    tab = plant.ann.open_tab("/machines")
+    tab.set_network(:late_request(100ms))
+    tab.click("Filler: No room")
+    press(plant.bo, plant.filler, :fault)
+    wait(300ms)
+    tab.click("Filler: No room")
+    wait(1s)
+    expect stops_of(plant, plant.filler) == ["fault 10:00–now bo"]
+    expect messages(tab) == [newer_report]
+    tab.click("Filler: No room")
+    expect stops_of(plant, plant.filler) == ["no_room 10:00–now ann"]
+  })
+}
+
 test "a press doesn't overrule a colleague's that arrives between it and the last" {
   play(() => {
     (plant, _) = two_operators()

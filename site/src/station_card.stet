@@ -33,7 +33,7 @@ fn next_press_id() -> PressId {
 pub view StationCard(station: Station) {
   live machine = station.machine
   var minutes_ago: MinutesAgo? = none
-  var last_pressed: Reason? = none
+  var last_pressed: (Reason?, MinutesAgo?) = (none, none)
 
   // A choice that's left behind would backdate the next stop, whoever reports it.
   action choose(choice: MinutesAgo?) {
@@ -54,8 +54,8 @@ pub view StationCard(station: Station) {
   }
 
   fn report(reason: Reason?) {
-    if send.running and reason == @last_pressed { return }  // It's a double tap.
-    @last_pressed = reason
+    if send.running and (reason, @minutes_ago) == @last_pressed { return }  // It's a double tap.
+    @last_pressed = (reason, @minutes_ago)
 
     // What was said of an earlier press would now seem to be about this one.
     show_problem.stop()
@@ -75,6 +75,9 @@ pub view StationCard(station: Station) {
       // The page's own notices outlast the card, and can offer a reload.
       if error.kind is :not_found or error.fault is not none { fail error }
       show_problem(if error.kind is :signed_out { session_ended } else { error.message })
+
+      // The rest of a double tap would overrule a report that nobody has had time to read.
+      await sleep(500ms)
     }
   }
 
