@@ -1,18 +1,18 @@
-// Presses that are made on a card before it has heard what became of the last.
+// Presses on a card that's behind, as on a slow network, after a lost reply or on waking.
 import calls { Edit }
 import test_tabs { BrowserTab, css }
 import server/scenarios { wait }
 import ./account { sign_in_by_form, signed_in }
 import ./gaps { blame }
-import ./people
-import ./main { play }
 import ./machines
+import ./main { play }
 import ./past_stops { Report }
-import ./reporting { Press }
-import ./state { PressId }
+import ./people
 import ./plant {
   Plant, entry_count, new_press, on_monday, press, station, stops_of, two_operators, wait_until,
 }
+import ./reporting { Press }
+import ./state { PressId }
 import ./tracing { Reason }
 
 with scenarios, test_tabs

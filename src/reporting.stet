@@ -17,6 +17,11 @@ pub data Press { id: PressId, machine_id: Text, shown: Int }
 // Whether the machine's latest report is the one that the card showed, or else an earlier press on
 // the same screen.
 fn Press.is_in_turn(self, db: State) -> Bool {
+  // So no press overrules a form or another screen unseen, and none follows itself.
+  claim if result and @shown != db.revision(@machine_id).number {
+    db.revision(@machine_id).press is some(last) and last.screen == @id.screen and last != @id
+  }
+
   latest = db.revision(@machine_id)
   latest.number == @shown
     or (latest.press is some(last) and last.screen == @id.screen and last.number < @id.number)
@@ -24,7 +29,13 @@ fn Press.is_in_turn(self, db: State) -> Bool {
 
 // Says that a machine has just stopped, is now stopped for another reason, or is running again.
 // Returns whether it's running again, and its stop was dropped for having no minutes.
-export mutation set_status(user: User, edit db: State, edit tx: Tx, press: Press, reason: Reason?) -> Bool {
+export mutation set_status(
+  user: User,
+  edit db: State,
+  edit tx: Tx,
+  press: Press,
+  reason: Reason?,
+) -> Bool {
   // A press that's out of turn changes no stop.
   claim if not press.is_in_turn(old db) {
     every id: Text { db.stops.row(id) == old db.stops.row(id) }
@@ -49,10 +60,16 @@ export mutation set_status(user: User, edit db: State, edit tx: Tx, press: Press
     }
   }
 
+  // If it changes a stop, it's remembered as the machine's latest report.
+  claim if succeeds and db.revision(press.machine_id).press != press.id {
+    every id: Text { db.stops.row(id) == old db.stops.row(id) }
+  }
+
   claim if succeeds {
-    result == (reason is none and any id: Text {
-      old db.stops.row(id) is not none and db.stops.row(id) is none
-    })
+    result
+      == (reason is none and any id: Text {
+        old db.stops.row(id) is not none and db.stops.row(id) is none
+      })
   }
 
   (machine_id, now) = (press.machine_id, minute_of(tx.now))
@@ -60,7 +77,7 @@ export mutation set_status(user: User, edit db: State, edit tx: Tx, press: Press
   going_on = db.open_stop(machine_id)
   if going_on?.1.reason == reason { return false }
   if not press.is_in_turn(db) { fail newer_report(machine) }
-  revise_by_press(edit db, press)
+  revise(edit db, machine_id, press.id)
 
   // The tests that end in a panic here and in `end_stop` are for the proofs of the rules, which
   // start from any rows at all.
@@ -122,6 +139,8 @@ export mutation stopped_earlier(
     }
   }
 
+  claim if succeeds { db.revision(press.machine_id).press == press.id }
+
   machine_id = press.machine_id
   machine = access.machine_to_report_for(db, user, machine_id)
   if db.open_stop(machine_id) is not none or not press.is_in_turn(db) { fail newer_report(machine) }
@@ -133,22 +152,8 @@ export mutation stopped_earlier(
 
   // Just after a change of shift, this can move the blame for the one that's over.
   corrections.record_if_late(edit db, tx, id, stop)
-  revise_by_press(edit db, press)
   db.stops.insert(id, stop)
-}
-
-// Once a press has been saved, only a later one from its own screen is in turn, until a card has
-// shown it. So no other screen overrules it unseen, and it isn't saved twice.
-fn revise_by_press(edit db: State, press: Press) {
-  claim every next: Press {
-    if next.machine_id == press.machine_id
-        and next.shown <= old db.revision(press.machine_id).number {
-      next.is_in_turn(db)
-        == (next.id.screen == press.id.screen and next.id.number > press.id.number)
-    }
-  }
-
-  revise(edit db, press.machine_id, press.id)
+  revise(edit db, machine_id, press.id)
 }
 
 fn newer_report(machine: Machine) -> CallError {
@@ -157,14 +162,7 @@ fn newer_report(machine: Machine) -> CallError {
 
 // Call this when a form adds, changes or withdraws a stop.
 pub fn revise_by_form(edit db: State, machine_id: Str, was: Stop?, became: Stop?) {
-  // If that changes the machine's status, no press is in turn until a card has shown it.
-  claim every next: Press {
-    if reason_now(was) != reason_now(became)
-        and next.machine_id == machine_id
-        and next.shown <= old db.revision(machine_id).number {
-      not next.is_in_turn(db)
-    }
-  }
+  claim if reason_now(was) != reason_now(became) { db.revision(machine_id).press is none }
 
   if reason_now(was) != reason_now(became) { revise(edit db, machine_id, none) }
 }

@@ -167,16 +167,24 @@ pub State is saved_state.Stored {
       tx.keeps_rule("no line that has stops changes its shifts unnoticed", are_shifts_on_record)
     proved require kept_shifts_on_record
 
-    is_record_true = corrections.all_changes(before.corrections, ((id, _), previous, saved) => {
+    // This rule is in two halves, which are quicker to prove apart.
+    record_rule: Literal = "a correction says who changed what, when and on which line"
+    is_record_filed = corrections.all_changes(before.corrections, (_, previous, saved) => {
       if previous is not none { return true }  // The next rule is about those.
       correction = saved?.read(private_rows.read_as(tx.user_id)) else return false
-      is_what_happened(before, after, id, correction, now)
-        and is_on_its_line(before, correction)
-        and correction.at == tx.now
+      is_on_its_line(before, correction) and correction.at == tx.now
     })
 
-    kept_record_true =
-      tx.keeps_rule("a correction says who changed what, when and on which line", is_record_true)
+    kept_record_filed = tx.keeps_rule(record_rule, is_record_filed)
+    proved require kept_record_filed
+
+    is_record_true = corrections.all_changes(before.corrections, ((id, _), previous, saved) => {
+      if previous is not none { return true }
+      correction = saved?.read(private_rows.read_as(tx.user_id)) else return false
+      is_what_happened(before, after, id, correction, now)
+    })
+
+    kept_record_true = tx.keeps_rule(record_rule, is_record_true)
     proved require kept_record_true
 
     is_record_fixed = corrections.all_old_rows(before.corrections, _ => false)
