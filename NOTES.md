@@ -20,7 +20,7 @@
 - A stop is saved in the name of whoever reported it, and stays in that name when a colleague corrects it.
 - Nobody changes or withdraws a stop unnoticed. Apart from ending it now, carrying it on by a press, its reporter's giving it a first note, or taking it back in the minute that it began, each change leaves a correction. So a first note from anyone else leaves one.
 - Who is charged for a minute of a finished shift never changes without an entry in Corrections, and nor does the name that it's charged to.
-- Adding a stop that begins before its line's present shift leaves an entry among the corrections, marked as added late. Adding one that begins in the present shift leaves none. Both go for a stop that's begun by a press for minutes ago too.
+- Adding a stop that begins before its line's present shift leaves an entry among the corrections, marked as added late. Adding one that begins in the present shift leaves none. Both go for a stop that's begun by a press for minutes ago too, which is saved either way.
 - Moving a machine that has stops to a different place leaves an entry, with the line's order before and after, by the names that the machines had then. On a line that has stops, so does moving one whose travel time is above 0. Moving any other leaves none.
 - Renaming a machine that has stops, retired or not, leaves an entry with its names before and after, even if only their capitals differ. Renaming any other leaves none, and nor does saving the same name. Past boards show the present name.
 - On a line that has stops, changing a travel time leaves an entry with the minutes before and after. So does changing the shifts or the time zone, with both settings before and after. Renaming the line leaves none, and nor does saving what was there already.
@@ -48,7 +48,7 @@
 - A stop that's going on counts up to the last whole minute, and goes on until someone ends it, even past the end of a shift.
 - If the server's clock is set back to before a stop began, no press ends that stop until the clock has caught up. It can still be corrected or withdrawn, which leaves a correction.
 - Pressing another reason ends the stop and begins a new one. To change the reason for a whole stop, edit it.
-- With Now, presses on one screen count in the order that they were made, however slow the network. So Running again can be pressed while a reason is still on its way. Each counts from when it arrives, and a second tap on the button that was just pressed is dropped. In an outage of over 30 seconds, those that weren't saved are given up, and the screen says so.
+- With Now, presses on one screen count in the order that they were made, however slow the network. So Running again can be pressed while a reason is still on its way. Each counts from when it arrives, and a second tap on the same button is dropped while the first is on its way. In an outage of over 30 seconds, those that weren't saved are given up, and the screen says so.
 - A press is refused with "A newer report for Filler has come in. Check it, and press again." if another screen has changed the machine's status since what its card showed, by a press or a form. Another tab or device of the same person is another screen. A press for what's already reported changes nothing, so with Now it's neither refused nor a new report.
 - If a press is refused, or isn't known to have been saved, the message stays until it's dismissed or until the next press on that card. That next press is a new report, and is never taken for another try at the last.
 - A running machine's card offers Now, or 1, 2, 5 or 10 min ago, and any other number is refused. With minutes ago, a reason begins a new stop that long before the server's present minute, and never joins it to an earlier one.

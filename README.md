@@ -3,7 +3,7 @@
 Bottling operators each report their own machine's stops: a fault, no bottles coming, or no room to send them on. The app draws the stops in parallel lanes, follows each waiting minute up or down the line to a fault at that time, or to one whose gap is still arriving, and ranks the machines by the idle minutes that they caused.
 
 - **Operators** get a large button for each reason, can say that the machine stopped 1, 2, 5 or 10 minutes ago, and see at once which machine they're waiting for. They can add a stop afterward, and correct or withdraw one.
-- **Supervisors** list a line's machines in order, say how long bottles take to reach each, and assign operators. In Corrections they see every change to a stop, with what it was before, and every stop that was added after its shift. Once a line has stops, they also see every move of a machine that has stops or a travel time, and every change to a travel time, the shifts or the time zone.
+- **Supervisors** list a line's machines in order, say how long bottles take to reach each, and assign operators. In Corrections they see every change to a stop, with what it was before, and every stop that was added after its shift. Once a line has stops, they also see every move of a machine that has stops or a travel time, every renaming of one that has stops, and every change to a travel time, the shifts or the time zone.
 - **The board** shows an hour, a shift, a day or a week, keeps up with new reports, and can be downloaded as a spreadsheet.
 
 NOTES.md has the rules.
@@ -23,10 +23,9 @@ The server also starts with no settings, but nobody can sign in until there's an
 The server is in src/. Start at tracing.stet, which has the charging rule, and at state.stet, rules.stet and access.stet. The page starts in site/src/app.stet.
 
 ## What's proved
-The proofs trust Stet's store and its sign-in, go by the server's clock, and don't rule out a crash. Three gaps apply throughout:
+The proofs trust Stet's store and its sign-in, go by the server's clock, and don't rule out a crash. Two gaps apply throughout:
 - They end at the server's reply. Nothing on the page is proved, including the times that it writes, its messages and the download.
 - Where an hour, a shift, a day or a week begins and ends is only tested.
-- They follow a machine, and not its name. Renaming one changes the name on past boards too, and leaves no entry in Corrections.
 
 **The board,** for any line, travel times, period and stops. src/charging.stet says who is charged, and src/findings_meaning.stet what each figure means.
 - The lanes are the line's machines in their saved order. A retired machine is left out just if it has no stop in the period and isn't charged in it.
@@ -42,13 +41,20 @@ The proofs trust Stet's store and its sign-in, go by the server's clock, and don
 
 **The line as it is now.** The server works out, by the board's rule, which machine each one is waiting for, when that one's fault ended if it has, and which machines each is holding up. That the replies pass all this on, for every machine in use and in order, is only tested. Each machine that they do list is proved to have its right name and present stop.
 
-**A press for 1, 2, 5 or 10 minutes ago** adds one stop and changes no other. That stop is going on, has the reason that was pressed and the presser's name, and begins just that many minutes before the present minute. The board charges it like any other. The press is refused just if the machine isn't theirs, is reported as stopped, or has a stop that the new one would overlap.
+**A press** says which report its card was showing, which screen it's from, and its place among that screen's presses. That the page fills those in rightly, and sends presses in order, is only tested.
+- It changes no stop unless its card showed the machine's latest change of status, or another press on its own screen made that change. So a press can't follow itself. That it can't follow a later one either is only tested.
+- With Now, a press for their own machine is taken if it passes that test, unless the clock has been set back past one of its stops. The machine is then stopped for just the reason that was pressed, or is running.
+- The server answers that a stop was dropped just when Running again has removed one.
 
-**Every change to what's saved,** including any kind that's added later. These say what can never happen. That any other good report or change is accepted and saved as it was entered, even a press with Now, is only tested.
+**A press for 1, 2, 5 or 10 minutes ago** adds one stop and changes no other. That stop is going on, has the reason that was pressed and the presser's name, and begins just that many minutes before the present minute. The board charges it like any other. The press is refused just if the machine isn't theirs, has another report that the card hadn't shown, is reported as stopped, or has a stop that the new one would overlap.
+
+**Every change to what's saved,** including any kind that's added later. These say what can never happen. That any other good report or change is accepted and saved as it was entered is only tested, and so are the times that a press with Now saves.
 - Nobody adds, changes or removes a stop of a machine that isn't assigned to them.
 - A stop is saved in the name of whoever reports it, and stays in that name.
 - No stop is saved that's ahead of time, or that overlaps another of its machine's. The board's proof rests on that, so stops that come any other way, such as by a migration, would have to be checked for overlaps.
 - Who is charged for a minute that has passed never changes without an entry in Corrections, unless a stop is added that had begun by that minute.
+- Nor does the name that it's charged to, since no machine that has stops is renamed without an entry. No other is given such an entry, and nor is saving the same name.
+- No machine stops, runs again or changes its reason without that counting as a newer report, whether a press or a form does it.
 - Adding a stop leaves an entry, marked as late, just if it begins before its line's present shift. It's proved that every stop that's judged late gets that entry, and no other does. Judging which are late is only tested, so the promise that a finished shift's blame never changes without an entry rests partly on tests.
 - Changing a stop in a way that affects a minute that has passed leaves an entry. So does rewording its note, or a first note from anyone but its reporter.
 - Withdrawing a stop leaves an entry, even if the clock has been set back, unless the stop began in this minute and is still going on.
@@ -66,15 +72,17 @@ The proofs trust Stet's store and its sign-in, go by the server's clock, and don
 - A line's Corrections has only that line's entries, and an operator gets only those that they made. None is left out, unless it shows 1,000 and says that there are more.
 - A request to join without an invitation is always refused.
 
-The compiler also checks that only one function opens a correction for a reply, and that only the supervisors' list of people goes through all the accounts.
+The compiler also checks that only one function opens a correction for a reply, and that only the supervisors' list of people goes through all the accounts. It checks too that the app's own page code calls none of the library's functions that go by a device's rules for a time zone.
 
 ## What's checked as it runs
 - That a machine's stops reach the board earliest first, and each only once. The proof can't see that in the store's index, so it's checked on every call, which fails if they don't.
 - The rules for every change are also checked before it's saved, apart from the one about who is charged, which follows from the others.
 
 ## What's only tested
-- That a good report or change to a line is accepted and saved as it was entered, including when people act at once, a reply is lost or the server crashes. Apart from a press for minutes ago, it's proved only that the test for overlaps and future times refuses nothing else.
+- That a good report or change to a line is accepted and saved as it was entered, including when people act at once, a reply is lost or the server crashes. Apart from a press, it's proved only that the test for overlaps and future times refuses nothing else.
 - That no reply about an operator's own line gives away anything from another, through a field that the claims don't mention or an export that's added later. The same goes for email addresses, which only supervisors see. Tests play a scene with and without the secret, and compare the replies.
+- That quick presses on a bad network leave the stops that they would on a perfect one, that a press after a lost reply is saved, and when the screen says that a stop isn't counted. Tests draw such presses, and compare the machine with a twin that had no trouble.
+- That every screen and the download write a minute as the forms do, in zones that the browser has wrong or doesn't know.
 - Shifts, time zones, which minutes a typed time stands for, the nights when the clocks change, and the limit of 31 days.
 - That the list of lines shows the present shift's worst machines, and that an operator's screen has all their machines and the latest stops of each.
 - That Corrections has the newest first, and names the right machine.
@@ -84,9 +92,11 @@ The compiler also checks that only one function opens a correction for a reply, 
 - That what the two earlier versions saved opens with the same boards and corrections.
 - Everything on the page, and the rest of accounts and roles.
 
-Generated histories of reports, presses for minutes ago, corrections, withdrawals, moves, retirements, travel times, shift changes and restarts are played on both the server and a plain model. A separate model checks a week of 4,000 stops in the built server, with travel times and without.
+Generated histories of reports, presses for minutes ago, corrections, withdrawals, moves, renamings, retirements, travel times, shift changes and restarts are played on both the server and a plain model. A separate model checks a week of 4,000 stops in the built server, with travel times and without.
 
 ## Limits
+- Times go by the rules for time zones that the server was built with. If a country changes its clocks, it needs a newer build.
+- A machine that an earlier version renamed has no entry for that.
 - A long or overstated travel time can charge a wait that had another cause. The app can't see the bottles, so it takes any wait with no bottles during a gap's travel to be for that gap.
 - A line's Corrections shows only its latest 1,000 entries. Older ones stay saved, but no screen shows them.
 - Entries whose machine or line the first version deleted stay as they were. Those of a deleted machine say "A removed machine", and nobody can open those of a deleted line.
@@ -96,6 +106,7 @@ Generated histories of reports, presses for minutes ago, corrections, withdrawal
 ## Parts of Stet that it leaves out
 The page uses Stet's look, data tables, sortable list, comboboxes, dialogs, menus, tabs, toasts, tooltips and icons. Stet has no chart, so the lanes and the ranking's bars are drawn here.
 - extra/zoomable, extra/gestures and widgets/range_slider could zoom the lanes. But the ranking beside them has to be for a named period that people can compare and link to, so the board steps from a week down to an hour instead.
+- locale's functions for time zones go by the device's rules, which may be out of date. So the server sends its own with each reply that needs them.
 - widgets/relative_time goes by the device's clock and rounds to hours. A stop's length has to match the minutes that the server charges.
 
 ## Putting it online
@@ -105,6 +116,6 @@ For a hosting service, run `stet release --verify --target x86_64-linux-gnu` and
 - HOST=0.0.0.0 serves other machines, and PORT is 8080 by default. HOSTS lists the names that people call it by, separated by commas, such as notes.example.com or a router's nas.lan or nas.fritz.box. The server refuses any other, apart from an address or a local name such as localhost.
 - STET_BEHIND_PROXY=https says that a proxy in front of it handles TLS. With no proxy, as on a local network, set it to `none`. Passwords and cookies then travel unencrypted.
 - DATA is the folder that it saves in, which has to be on a disk that lasts. After the first start, set DATA_THERE=1, so that it won't start empty if that disk is missing. Back it up with `out/backup --from FOLDER --to NEW_FOLDER`, and never with cp.
-- Back DATA up before you upgrade from an earlier version, which can't read the travel times and corrections that this one saves.
+- Back DATA up before you upgrade from an earlier version, which can't read what this one saves.
 - ADMIN_EMAIL and ADMIN_PASSWORD add an admin. Use an address that's yours, since its mail can reset the password. If no admin can sign in, a new address adds another.
 - SMTP is the mail relay's HOST:PORT, and SMTP_LOGIN is user:password@HOST if it needs a login. MAIL_FROM is the sender's address, and SITE_URL is where a mail's links lead.
