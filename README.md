@@ -102,6 +102,13 @@ Generated histories of reports, presses for minutes ago, corrections, withdrawal
 - Entries whose machine or line the first version deleted stay as they were. Those of a deleted machine say "A removed machine", and nobody can open those of a deleted line.
 - When the clocks go back and show an hour twice, the forms guess which is meant, and the screens write both alike. So a stop from the first such hour that's typed in after the second is put in the second, where its waiting may be unexplained.
 - People's names needn't be unique, and can't be changed. Two people called Ann look the same on stops and corrections, and the first admin stays "Admin".
+- Names that only look alike count as different, so one line can have both "Capper 1" and the same with two spaces.
+- On a phone, a long one-word machine name squeezes every lane.
+- A note that a colleague rewords stays under the reporter's name. Only Corrections says who wrote it.
+- A wrong press in a stop's first minute loses its note.
+- One Backspace too many in Set-up's search unassigns an operator.
+- A wait's last minutes say "Unexplained, with no fault upstream" even just after a gap's.
+- If the reply to Bring back is lost and the session ends, the next Bring back of that machine on that page may need two clicks.
 
 ## Parts of Stet that it leaves out
 The page uses Stet's look, data tables, sortable list, comboboxes, dialogs, menus, tabs, toasts, tooltips and icons. Stet has no chart, so the lanes and the ranking's bars are drawn here.
