@@ -11,7 +11,10 @@ import ./lines { Name, Settings, usual_settings }
 import ./machines
 import ./main { play }
 import ./past_stops { Report }
-import ./plant { Plant, on_monday, press, set_zone, shared_line, small_plant, station, wait_until }
+import ./plant {
+  Plant, add_stop, two_operators, on_monday, press, set_zone, shared_line, small_plant, station,
+  wait_until,
+}
 
 with scenarios
 
@@ -270,6 +273,30 @@ test "renaming a machine that has stops leaves an entry, even once it's retired"
       "{by} Old filler Capper Renamed · Old filler",
       "{by} Old filler Spare Renamed · Capper",
       "{by} Old filler Filler Renamed · Spare",
+    ]
+  })
+}
+
+test "a withdrawn stop doesn't put a renaming on record, but new capitals alone can"
+    with test_tabs {
+  play(() => {
+    (plant, sue) = two_operators()
+    wait_until("10:00")
+    add_stop(plant, plant.capper, :fault, "09:00", "09:10")
+    plant.ann.send(
+      Server.past_stops.withdraw(Seen.of(station(plant.ann, plant.capper).latest[0].stop))
+    )
+    wait_until("10:01")
+    rename(sue, plant.capper, "Capper", "Crowner")
+    withdrawal = "Fault · Mon, Mar 1, 09:00–09:10 Withdrawn"
+    expect rows_for(sue, plant) == ["Mon, Mar 1, 10:00 ann Crowner {withdrawal}"]
+
+    add_stop(plant, plant.capper, :fault, "09:00", "09:10")
+    wait_until("10:02")
+    rename(sue, plant.capper, "Crowner", "CROWNER")
+    expect rows_for(sue, plant) == [
+      "Mon, Mar 1, 10:02 sue CROWNER Crowner Renamed · CROWNER",
+      "Mon, Mar 1, 10:00 ann CROWNER {withdrawal}",
     ]
   })
 }

@@ -1,7 +1,7 @@
 // Presses on a card that's behind, as on a slow network, after a lost reply or on waking.
-import calls { Edit }
+import calls { Edit, Seen }
 import test_tabs { BrowserTab, css }
-import server/scenarios { wait }
+import server/scenarios { kill, start, wait }
 import ./account { sign_in_by_form, signed_in }
 import ./gaps { blame }
 import ./machines
@@ -188,6 +188,72 @@ test "a correction stops a press only if it changes the machine's status" {
   })
 }
 
+test "a press on waking is refused, though the machine is back to what the card shows" {
+  play(() => {
+    (plant, _) = two_operators()
+    wait_until("10:00")
+    tab = plant.ann.open_tab("/machines")
+    tab.hide()
+    wait_until("10:01")
+    press(plant.bo, plant.filler, :fault)
+    wait_until("10:05")
+    press(plant.bo, plant.filler, none)
+    kill()
+    start([])
+    tab.set_network(:offline)
+    tab.show()
+    tab.click("Filler: Fault")
+    wait(2s)
+    tab.set_network(:ok)
+    wait(5s)
+    expect stops_of(plant, plant.filler) == ["fault 10:01–10:05 bo"]
+    expect messages(tab) == [newer_report]
+
+    tab.click("Filler: Fault")
+    expect stops_of(plant, plant.filler) == ["fault 10:01–now bo"] and entry_count(plant) == 0
+  })
+}
+
+test "a press doesn't overrule a withdrawal, and its refusal stays until that card's next press" {
+  play(() => {
+    (plant, _) = two_operators()
+    wait_until("09:50")
+    press(plant.bo, plant.filler, :fault)
+    tab = slow_screen(plant)
+    tab.click("Filler: No room")
+    fault = copy station(plant.bo, plant.filler).latest[0].stop
+    plant.bo.send(Server.past_stops.withdraw(Seen.of(fault)))
+    wait(5s)
+    expect stops_of(plant, plant.filler).is_empty() and messages(tab) == [newer_report]
+
+    tab.set_network(:late_request(2s))
+    tab.click("Capper: Fault")
+    wait(5s)
+    expect stops_of(plant, plant.capper) == ["fault 10:00–now ann"]
+    expect messages(tab) == [newer_report]
+
+    tab.set_network(:late_request(2s))
+    press_a_second_apart(tab, ["No room"])
+    expect stops_of(plant, plant.filler) == ["no_room 10:00–now ann"] and messages(tab).is_empty()
+  })
+}
+
+test "a past stop that's added meanwhile stops a press only if it's still going on" {
+  play(() => {
+    (plant, _) = two_operators()
+    ended = on_monday(:fault, "09:50", "09:55")
+    (added, stops, said): (Report, List<Text>, List<Text>) = each(
+      (Report { ..ended, end: none }, ["fault 09:50–now bo"], [newer_report]),
+      (ended, ["fault 09:50–09:55 bo", "no_room 10:00–now ann"], []),
+    )
+    tab = slow_screen(plant)
+    tab.click("Filler: No room")
+    plant.bo.send(Server.past_stops.add(plant.filler, added))
+    wait(5s)
+    expect stops_of(plant, plant.filler) == stops and messages(tab) == said
+  })
+}
+
 // ## After a lost reply
 
 type SessionEnd = new_password | disabled
@@ -266,7 +332,7 @@ test "a press that's made again before the card has caught up isn't saved twice"
     (plant, _) = two_operators()
     wait_until("10:00")
     tab = plant.ann.open_tab("/machines")
-    (choice, start) = each(("Now", "10:00"), ("5 min ago", "09:55"))
+    (choice, began) = each(("Now", "10:00"), ("5 min ago", "09:55"))
     tab.set_network(:lost_reply(1))
     for button in [choice, "Fault"] { tab.click("Filler: {button}") }
     tab.set_network(:offline)
@@ -276,7 +342,7 @@ test "a press that's made again before the card has caught up isn't saved twice"
     wait(5s)
     tab.set_network(:ok)
     wait(20s)
-    expect stops_of(plant, plant.filler) == ["fault {start}–10:01 ann"]
+    expect stops_of(plant, plant.filler) == ["fault {began}–10:01 ann"]
   })
 }
 

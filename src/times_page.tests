@@ -7,9 +7,14 @@ import server/scenarios { wait }
 import ../share/minutes { Minute, moment_of }
 import ./account { sign_in_by_form, signed_in }
 import ./clocks { utc, wall }
+import ./lines { Settings, usual_settings }
+import ./machines
 import ./main { play }
 import ./past_stops { Report }
-import ./plant { add_stop, press, set_travel, set_zone, small_plant, station, two_operators }
+import ./plant {
+  add_stop, press, set_travel, set_zone, small_plant, station, two_operators, wait_until,
+}
+import ./tracing { Reason }
 
 with scenarios, test_tabs
 
@@ -55,6 +60,55 @@ test "however long a stop lasted, each screen says when it ended" {
       for (tab, target) in screens {
         expect read_end(tab.texts(target)[0], start, line_zone) - start == minutes
       }
+    }
+  })
+}
+
+test "a stop that's going on past midnight has its day wherever that isn't plain" {
+  play(() => {
+    (plant, _) = two_operators()
+    wait_until("23:50")
+    press(plant.ann, plant.filler, :fault)
+    wait(20m)
+    tab = plant.ann.open_tab("/machines")
+    expect tab.texts(css(".when")) == ["Mon, Mar 1, 23:50–now · 20 min"]
+
+    tab.visit("/lines/{plant.line}")
+    expect tab.texts(css("tbody tr")) == ["since 23:50 Filler Fault 20 0 ann"]
+    tab.click("Filler: Fault, since 23:50")
+    expect tab.texts(css("aside p")) == ["Mon, Mar 1, since 23:50 · reported by ann"]
+    for button in ["Download", "Hour", "Download"] { tab.click(button) }
+    expect tab.texts(css("tbody tr")) == ["Mon, Mar 1, since 23:50 Filler Fault 10 0 ann"]
+    expect tab.downloads().map(it => it.name)
+      == ["stops-2027-03-01-shift.csv", "stops-2027-03-02-hour.csv"]
+    expect tab.downloads()
+        .flat_map(it => it.text().replace("\"", "").lines()[1..].map(row => Text(row)))
+      == [
+        "Filler,Fault,2027-03-01 23:50,2027-03-02 00:10,20,,,ann",
+        "Filler,Fault,2027-03-02 00:00,2027-03-02 00:10,10,,,ann",
+      ]
+  })
+}
+
+test "each card on one screen goes by its own line's clocks" {
+  play(() => {
+    (plant, sue) = two_operators()
+    cans = sue.send(Server.lines.add(Settings { ..usual_settings("Cans"), zone: "Asia/Kolkata" }))
+    sue.send(Server.machines.add(cans, ["Seamer"]))
+    seamer = copy sue.send(Server.machines.set_up(cans)).machines[0].id
+    sue.send(Server.machines.set_assigned(seamer, plant.ann_id, true))
+    for (clock, reason) in [("18:20", some(Reason.fault)), ("18:40", none)] {
+      wait_until(clock)
+      for id in [copy plant.filler, copy seamer] { press(plant.ann, id, reason) }
+    }
+
+    tab = plant.ann.open_tab("/machines")
+    expect tab.texts(css("[aria-label=Filler] .when")) == ["18:20–18:40 · 20 min"]
+    expect tab.texts(css("[aria-label=Seamer] .when")) == ["Mon, Mar 1, 23:50–00:10 · 20 min"]
+    for (machine, now) in [("Filler", "2027-03-01T18:40"), ("Seamer", "2027-03-02T00:10")] {
+      tab.click("Add a past stop of {machine}")
+      expect tab.value("Stopped at") == now and tab.value("Running again at") == now
+      tab.click("Cancel")
     }
   })
 }
