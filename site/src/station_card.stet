@@ -1,16 +1,12 @@
 // One of an operator's machines, with the buttons that report it and its latest stops.
 import icons { Icon }
 import locale
-import notices
-import uuid
 import zone { LocalTime }
-import widgets/toasts
 import ../../share/minutes { MinutesAgo }
 import ../../src/past_stops { Report }
-import ../../src/reporting { Press }
-import ../../src/state { PressId }
 import ../../src/stations { Station }
 import ../../src/tracing { Reason }
+import ./presses { Tap }
 import ./reasons { ReasonBadge, ReasonIcon }
 import ./stop_forms { PastStopDialog, StopEditor }
 import ./times
@@ -18,22 +14,10 @@ import ./times
 // None stands for Now.
 const ago_choices: List<MinutesAgo?> = [none, 1, 2, 5, 10]
 
-const session_ended = "That wasn't saved, because your session had ended. Please try again."
-
-var last_press_id: PressId? = none
-
-// The screen gets its id at the first press, since the server can't draw a page that needs Random.
-fn next_press_id() -> PressId {
-  last = @last_press_id else PressId { screen: uuid.v4(Random.bytes(16)), number: 0 }
-  next = PressId { ..last, number: last.number + 1 }
-  @last_press_id = next
-  next
-}
-
 pub view StationCard(station: Station) {
   live machine = station.machine
+  live sender = presses.sender(station.machine.id, station.revision)
   var minutes_ago: MinutesAgo? = none
-  var last_pressed: (Reason?, MinutesAgo?) = (none, none)
 
   // A choice that's left behind would backdate the next stop, whoever reports it.
   action choose(choice: MinutesAgo?) {
@@ -53,51 +37,7 @@ pub view StationCard(station: Station) {
     @minutes_ago = none
   }
 
-  fn report(reason: Reason?) {
-    if send.running and (reason, @minutes_ago) == @last_pressed { return }  // It's a double tap.
-    @last_pressed = (reason, @minutes_ago)
-
-    // What was said of an earlier press would now seem to be about this one.
-    show_problem.stop()
-    for notice in notices.all.filter(it => it.kind is :saved) { notice.choose(:dismiss) }
-
-    press = Press { id: next_press_id(), machine_id: @machine.id, shown: station.revision }
-    send(press, reason, @minutes_ago)
-  }
-
-  // In any action but a queue, the page takes a button's next press for another try at one that was
-  // left in doubt. Each press has a queue of its own, since the page sends mutations in order
-  // anyway, and gives up those that an outage has held up.
-  action send(press: Press, reason: Reason?, choice: MinutesAgo?) {
-    queue if running for press
-
-    await save(press, reason, choice) catch error {
-      // The page's own notices outlast the card, and can offer a reload.
-      if error.kind is :not_found or error.fault is not none { fail error }
-      show_problem(if error.kind is :signed_out { session_ended } else { error.message })
-
-      // The rest of a double tap would overrule a report that nobody has had time to read.
-      await sleep(500ms)
-    }
-  }
-
-  fn save(press: Press, reason: Reason?, choice: MinutesAgo?) {
-    if reason is some(why) and choice is some(ago) {
-      return await Server.reporting.stopped_earlier(press, why, ago)
-    }
-
-    is_dropped = await Server.reporting.set_status(press, reason)
-    if is_dropped {
-      toasts.show("A stop that's over within its first minute isn't counted.")
-    }
-  }
-
-  // Unlike the page's own notice, this can be taken down at the card's next press.
-  action show_problem(message: Text) {
-    restart if running
-
-    _ = await toasts.show_with_button(message, "OK", kind: :error, duration: 0s)
-  }
+  fn report(reason: Reason?) { @sender.press(Tap { reason, minutes_ago: @minutes_ago }) }
 
   <article class="card stack station" aria-label={@machine.name}>
     <div class="row">
@@ -139,7 +79,7 @@ pub view StationCard(station: Station) {
       <button
         class="running"
         aria-label="{@machine.name}: Running again"
-        disabled={@machine.reason is none and not send.running}
+        disabled={@machine.reason is none and not @sender.is_busy}
         on.click={report(none)}
       >
         <ReasonIcon reason={none}/>
