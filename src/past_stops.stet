@@ -7,8 +7,7 @@ import server/backend { Tx, User }
 import ../share/minutes { Minute, minute_of }
 import ./access
 import ./clocks
-import ./corrections
-import ./reporting
+import ./saving
 import ./state { State }
 import ./stop { Note, Stop, never_ends }
 import ./tracing { Reason }
@@ -49,10 +48,7 @@ export mutation add(user: User, edit db: State, edit tx: Tx, machine_id: Text, r
     reported_by: user.id,
   }
 
-  reporting.check_fits(db, id, stop, now)
-  corrections.record_if_late(edit db, tx, id, stop)
-  reporting.revise_by_form(edit db, machine_id, none, stop)
-  db.stops.insert(id, stop)
+  saving.add_stop(edit db, tx, id, stop, none)
 }
 
 export mutation correct(
@@ -67,10 +63,7 @@ export mutation correct(
   report = change.over(report_of(saved, line_zone))
   (start, end) = read_times(report, saved, line_zone, now)
   stop = Stop { ..saved, reason: report.reason, start, end, note: report.note }
-  reporting.check_fits(db, id, stop, now)
-  corrections.record(edit db, tx, id, saved, stop)
-  reporting.revise_by_form(edit db, saved.machine_id, saved, stop)
-  db.stops.put(id, stop)
+  saving.change_stop(edit db, tx, id, saved, stop)
   report_of(stop, line_zone)
 }
 
@@ -82,9 +75,7 @@ export mutation withdraw(user: User, edit db: State, edit tx: Tx, seen: Seen<Rep
     report: report_of(saved, clocks.zone_at(db, saved.machine_id)),
   })
 
-  corrections.record(edit db, tx, id, saved, none)
-  reporting.revise_by_form(edit db, saved.machine_id, saved, none)
-  db.stops.remove(id)
+  saving.change_stop(edit db, tx, id, saved, none)
 }
 
 // Finds the minutes that a form's times stand for. `saved` is the stop that it corrects, if any.

@@ -8,6 +8,7 @@ import ./clocks { berlin, utc, wall }
 import ./main { play }
 import ./plant { on_monday, press, set_zone, small_plant, station }
 import ./machines
+import ./corrections
 
 with scenarios
 

@@ -1,13 +1,12 @@
-// How an operator reports their machine's stops.
+// What a press on a machine's card does to its stops. The forms are in past_stops.stet.
 must only panic explicitly
 
 import calls { CallError }
 import server/backend { Tx, User }
 import ../share/minutes { Minute, MinutesAgo, minute_of }
 import ./access
-import ./clocks
-import ./corrections
-import ./state { Machine, PressId, Revision, State }
+import ./saving
+import ./state { Machine, PressId, State }
 import ./stop { Stop, reason_now }
 import ./tracing { Reason }
 
@@ -27,15 +26,18 @@ fn Press.is_in_turn(self, db: State) -> Bool {
     or (latest.press is some(last) and last.screen == @id.screen and last.number < @id.number)
 }
 
+// A stop that ends in the minute that it began has no minutes to charge, so it's dropped. That also
+// takes back a press of the wrong button.
+pub type Outcome = taken | stop_dropped
+
 // Says that a machine has just stopped, is now stopped for another reason, or is running again.
-// Returns whether it's running again, and its stop was dropped for having no minutes.
 export mutation set_status(
   user: User,
   edit db: State,
   edit tx: Tx,
   press: Press,
   reason: Reason?,
-) -> Bool {
+) -> Outcome {
   // A press that's out of turn changes no stop.
   claim if not press.is_in_turn(old db) {
     every id: Text { db.stops.row(id) == old db.stops.row(id) }
@@ -65,8 +67,9 @@ export mutation set_status(
     every id: Text { db.stops.row(id) == old db.stops.row(id) }
   }
 
+  // Only Running again says that a stop was dropped.
   claim if succeeds {
-    result
+    (result is :stop_dropped)
       == (reason is none and any id: Text {
         old db.stops.row(id) is not none and db.stops.row(id) is none
       })
@@ -75,26 +78,59 @@ export mutation set_status(
   (machine_id, now) = (press.machine_id, minute_of(tx.now))
   machine = access.machine_to_report_for(db, user, machine_id)
   going_on = db.open_stop(machine_id)
-  if going_on?.1.reason == reason { return false }
+  if going_on?.1.reason == reason { return :taken }
   if not press.is_in_turn(db) { fail newer_report(machine) }
-  revise(edit db, machine_id, press.id)
+  saving.revise(edit db, machine_id, press.id)
 
   // The tests that end in a panic here and in `end_stop` are for the proofs of the rules, which
   // start from any rows at all.
-  next_id = tx.new_id()
-  if db.stops.has(next_id) { panic("the new id is in use") }
-  if going_on is some((id, _)) { end_stop(edit db, id, machine_id, now) }
-  why = reason else return going_on?.1.start == now
+  new_id = tx.new_id()
+  if db.stops.has(new_id) { panic("the new id is in use") }
 
-  // A stop that a wrong press has just ended is carried on, so that it doesn't count as two.
-  (id, stop) = match db.stop_ended_at(machine_id, now) {
-    some((last_id, last)) if last.reason == why => (last_id, Stop { ..last, end: none })
-    else => (next_id, Stop { machine_id, reason: why, start: now, end: none, reported_by: user.id })
+  outcome = match going_on {
+    some((id, _)) => end_stop(edit db, id, machine_id, now)
+    none => Outcome.taken
   }
 
-  check_fits(db, id, stop, now)
+  why = reason else return outcome
+  stop = Stop { machine_id, reason: why, start: now, end: none, reported_by: user.id }
+  begin_or_carry_on(edit db, new_id, stop)
+  :taken
+}
+
+fn end_stop(edit db: State, id: Str, machine_id: Str, now: Minute) -> Outcome {
+  stop = db.stops.get(id) else panic("the open stop is missing")
+  if stop.machine_id != machine_id or stop.end is not none { panic("that isn't the open stop") }
+  if stop.start > now {
+    fail calls.invalid(
+      "By the server's clock, this stop hasn't begun yet. Ask your supervisor to check that clock."
+    )
+  }
+
+  if stop.start == now {
+    db.stops.remove(id)
+    return :stop_dropped
+  }
+
+  put(edit db, id, Stop { ..stop, end: now }, now)
+  :taken
+}
+
+// If a stop for the same reason has only just ended, as by a wrong press, that one is carried on in
+// place of the new one, so that it doesn't count as two.
+fn begin_or_carry_on(edit db: State, new_id: Str, new_stop: Stop) {
+  now = new_stop.start
+  match db.stop_ended_at(new_stop.machine_id, now) {
+    some((id, last)) if last.reason == new_stop.reason =>
+      put(edit db, id, Stop { ..last, end: none }, now)
+    else => put(edit db, new_id, new_stop, now)
+  }
+}
+
+// A press with Now changes no minute that has passed, so there's nothing to put on record.
+fn put(edit db: State, id: Str, stop: Stop, now: Minute) {
+  saving.check_fits(db, id, stop, now)
   db.stops.put(id, stop)
-  false
 }
 
 // Says that a running machine stopped a few minutes ago, and is still stopped.
@@ -148,74 +184,11 @@ export mutation stopped_earlier(
   (id, now) = (tx.new_id(), minute_of(tx.now))
   start = Minute.of(now - minutes_ago) else panic("the server's clock is at the start of 1970")
   stop = Stop { machine_id, reason, start, end: none, reported_by: user.id }
-  check_fits(db, id, stop, now)
 
-  // Just after a change of shift, this can move the blame for the one that's over.
-  corrections.record_if_late(edit db, tx, id, stop)
-  db.stops.insert(id, stop)
-  revise(edit db, machine_id, press.id)
+  // Just after a change of shift, this reaches into the one that's over, and so is added late.
+  saving.add_stop(edit db, tx, id, stop, press.id)
 }
 
 fn newer_report(machine: Machine) -> CallError {
   calls.invalid("A newer report for {machine.name} has come in. Check it, and press again.")
-}
-
-// Call this when a form adds, changes or withdraws a stop.
-pub fn revise_by_form(edit db: State, machine_id: Str, was: Stop?, became: Stop?) {
-  claim if reason_now(was) != reason_now(became) { db.revision(machine_id).press is none }
-
-  if reason_now(was) != reason_now(became) { revise(edit db, machine_id, none) }
-}
-
-fn revise(edit db: State, machine_id: Str, press: PressId?) {
-  number = db.revision(machine_id).number.checked_add(1) else panic("nobody reports so often")
-  db.revisions.put(machine_id, Revision { number, press })
-}
-
-// A stop that ends in the minute that it began has no minutes to charge, so it isn't kept. That
-// also takes back a press of the wrong button.
-fn end_stop(edit db: State, id: Str, machine_id: Str, now: Minute) {
-  stop = db.stops.get(id) else panic("the open stop is missing")
-  if stop.machine_id != machine_id or stop.end is not none { panic("that isn't the open stop") }
-  if stop.start == now { return db.stops.remove(id) }
-  if stop.start > now {
-    fail calls.invalid(
-      "By the server's clock, this stop hasn't begun yet. Ask your supervisor to check that clock."
-    )
-  }
-
-  ended = Stop { ..stop, end: now }
-  check_fits(db, id, ended, now)
-  db.stops.put(id, ended)
-}
-
-// Refuses a stop that's ahead of time, or that overlaps another.
-pub fn check_fits(db: State, id: Str, stop: Stop, now: Minute) {
-  // It refuses no other.
-  claim succeeds
-    == (not stop.is_ahead_of(now) and every other_id: Text {
-      if other_id != id and db.stop_of(stop.machine_id, other_id) is some(other) {
-        not other.overlaps(stop)
-      }
-    })
-
-  if stop.is_ahead_of(now) {
-    fail calls.invalid(
-      "That time hasn't come yet.",
-      field: if stop.start > now { "start" } else { "end" },
-    )
-  }
-
-  if db.clash(id, stop) is some(other) {
-    fail calls.invalid(
-      "This machine already has a stop {times_of(db, other)}. Its stops can't overlap."
-    )
-  }
-}
-
-fn times_of(db: State, stop: Stop) -> Text {
-  line_zone = clocks.zone_at(db, stop.machine_id)
-  start = clocks.describe(line_zone, stop.start)
-  end = stop.end else return "that began {start} and is still going on"
-  "from {start} to {clocks.describe(line_zone, end)}"
 }

@@ -74,8 +74,8 @@ fn save(press: Press, tap: Tap) {
     return await Server.reporting.stopped_earlier(press, reason, ago)
   }
 
-  is_dropped = await Server.reporting.set_status(press, tap.reason)
-  if is_dropped {
+  outcome = await Server.reporting.set_status(press, tap.reason)
+  if outcome is :stop_dropped {
     toasts.show("A stop that's over within its first minute isn't counted.")
   }
 }
