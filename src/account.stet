@@ -5,7 +5,7 @@ import ../share/joining { anyone_may_join }
 import ./access
 import ./account_mail
 import ./roles { Role }
-import ./state { database, State }
+import ./state { State, database }
 
 pub type UserName = state.UserName
 

@@ -7,7 +7,7 @@ import ../share/zone_rules { ZoneRules }
 import ./access
 import ./account
 import ./clocks
-import ./findings { Charge, Entry, Findings, Log }
+import ./findings { Charge, Findings, Log, LoggedStop }
 import ./flow { MachineNow }
 import ./periods { Period, Scale, Tick }
 import ./state { Machine, State }
@@ -111,7 +111,7 @@ pub fn findings_of(db: State, line_id: Str, period: Period, now: Minute) -> Find
 // A retired machine has a lane only where it has stops, or is charged.
 fn has_lane(db: State, log: Log, found: Findings) -> Bool {
   db.machines.get(log.machine_id)?.is_retired != true
-    or not log.entries.is_empty()
+    or not log.stops.is_empty()
     or has_caused_waiting(found, log.machine_id)
 }
 
@@ -150,7 +150,7 @@ fn logs_of(db: State, line_id: Str, period: Period) -> List<Log> {
     }
 
     log = log_of(db, machine_id, machine, db.travel_to_end(line_id, machines, done), period)
-    if not (machine.is_retired and log.entries.is_empty() and log.earlier_fault_end is none) {
+    if not (machine.is_retired and log.stops.is_empty() and log.earlier_fault_end is none) {
       logs.push(log)
     }
   }
@@ -168,15 +168,15 @@ fn log_of(db: State, machine_id: Str, machine: Machine, to_end: Size, period: Pe
   Log {
     machine_id,
     name: machine.name,
-    entries: stops.map(((id, stop)) => entry_of(db, id, stop)),
+    stops: stops.map(((id, stop)) => logged_stop(db, id, stop)),
     to_end,
     earlier_fault_end: db.last_fault_end(machine_id, period.start, to_end),
   }
 }
 
-fn entry_of(db: State, id: Str, stop: Stop) -> Entry {
+fn logged_stop(db: State, id: Str, stop: Stop) -> LoggedStop {
   Stop { reason, start, end, note, reported_by, .. } = stop
-  Entry { id, reason, start, end, note, reporter: account.name_of(db, reported_by) }
+  LoggedStop { id, reason, start, end, note, reporter: account.name_of(db, reported_by) }
 }
 
 // ## What the claims mean
@@ -226,7 +226,7 @@ spec fn is_drawn_right(
 spec fn are_lanes_of(logs: [Log], db: State, line_id: Str, period: Period, until: Int) -> Bool {
   is_none_idle = every log in logs {
     db.machines.row(log.machine_id)?.is_retired == false
-      or not log.entries.is_empty()
+      or not log.stops.is_empty()
       or is_blamed(db, log.machine_id, period.start, until)
   }
 
@@ -287,18 +287,18 @@ spec fn has_a_stop(db: State, machine_id: Str, period: Period) -> Bool {
 
 // Whether it has all of its machine's stops that reach into the period, as they were saved.
 spec fn has_saved_stops(log: Log, db: State, period: Period) -> Bool {
-  are_saved = every entry in log.entries {
-    db.stop_of(log.machine_id, entry.id) is some(stop)
+  are_saved = every logged in log.stops {
+    db.stop_of(log.machine_id, logged.id) is some(stop)
       and stop.reaches_into(period.start, period.end)
-      and (entry.reason, entry.start, entry.end, entry.note)
+      and (logged.reason, logged.start, logged.end, logged.note)
         == (stop.reason, stop.start, stop.end, stop.note)
-      and entry.reporter == (db.names.row(stop.reported_by) else "")
+      and logged.reporter == (db.names.row(stop.reported_by) else "")
   }
 
   are_saved and every id: Text {
     if db.stop_of(log.machine_id, id) is some(stop)
         and stop.reaches_into(period.start, period.end) {
-      any entry in log.entries { entry.id == id }
+      any logged in log.stops { logged.id == id }
     }
   }
 }

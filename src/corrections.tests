@@ -11,10 +11,7 @@ import ./lines { Name, Settings, usual_settings }
 import ./machines
 import ./main { play }
 import ./past_stops { Report }
-import ./plant {
-  Plant, add_stop, two_operators, on_monday, press, set_zone, shared_line, small_plant, station,
-  wait_until,
-}
+import ./plant { Plant, add_stop, on_monday, press, set_zone, shared_line, small_plant, station, two_operators, wait_until }
 
 with scenarios
 
@@ -72,7 +69,7 @@ test "a colleague's first note is a correction, and the reporter's own isn't" wi
     expect rows_for(sue, plant)
       == ["Mon, Mar 1, 09:30 bo Filler {fault} {fault} “I left the guard open”"]
     filler = copy sue.send(Server.board.traced(plant.line, :shift, none)).findings.lanes[1]
-    expect filler.stops.map(it => (it.entry.reporter, it.entry.note))
+    expect filler.stops.map(it => (it.logged.reporter, it.logged.note))
       == [("ann", "I left the guard open")]
   })
 }

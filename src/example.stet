@@ -5,7 +5,7 @@ import server/backend { User }
 import ../share/minutes { Minute, minute_of }
 import ./board { Board }
 import ./clocks
-import ./findings { Entry, Log }
+import ./findings { Log, LoggedStop }
 import ./periods { Period }
 import ./tracing { Reason }
 
@@ -74,7 +74,7 @@ export query shift(_: User?) -> Board by anyone {
 }
 
 fn log_of(name: Str, operator: Str, origin: Minute) -> Log {
-  entries = stops.filter(stop => stop.machine == name).map(stop => Entry {
+  logged = stops.filter(stop => stop.machine == name).map(stop => LoggedStop {
     id: "{name}-{stop.start}",
     reason: stop.reason,
     start: origin + stop.start,
@@ -83,5 +83,5 @@ fn log_of(name: Str, operator: Str, origin: Minute) -> Log {
     reporter: operator,
   })
 
-  Log { machine_id: name, name, entries }
+  Log { machine_id: name, name, stops: logged }
 }

@@ -9,8 +9,14 @@ import ./timeline { Span }
 import ./tracing { Gaps, Reason, Snapshot }
 
 // A stop as it was reported. It has no `end` while it's going on.
-pub data Entry { id: Text, reason: Reason, start: Minute, end: Minute?, note: Text, reporter: Text }
-  where start < (end else start + 1)
+pub data LoggedStop {
+  id: Text,
+  reason: Reason,
+  start: Minute,
+  end: Minute?,
+  note: Text,
+  reporter: Text,
+} where start < (end else start + 1)
 
 // A machine, with its stops that reach into the period, the earliest first. Bottles take `to_end`
 // minutes from it to the line's last machine. If the gap of an earlier fault was still on its way
@@ -18,28 +24,28 @@ pub data Entry { id: Text, reason: Reason, start: Minute, end: Minute?, note: Te
 pub data Log {
   machine_id: Text,
   name: Text,
-  entries: List<Entry>,
+  stops: List<LoggedStop>,
   to_end: Size = 0,
   earlier_fault_end: Minute? = none,
 }
 
 // Whether each of its stops has ended by the time that the next begins.
 pub fn Log.is_in_order(self) -> Bool {
-  claim result == every later in 0..@entries.size {
+  claim result == every later in 0..@stops.size {
     every earlier in 0..later {
-      @entries[earlier].end is some(end) and end <= @entries[later].start
+      @stops[earlier].end is some(end) and end <= @stops[later].start
     }
   }
 
-  for i in 1..@entries.size {
+  for i in 1..@stops.size {
     invariant every later in 0..i {
       every earlier in 0..later {
-        @entries[earlier].end is some(end) and end <= @entries[later].start
+        @stops[earlier].end is some(end) and end <= @stops[later].start
       }
     }
 
-    end = @entries[i - 1].end else return false
-    if end > @entries[i].start { return false }
+    end = @stops[i - 1].end else return false
+    if end > @stops[i].start { return false }
   }
 
   true
@@ -52,7 +58,13 @@ pub data Charge { from: Minute, to: Minute, culprit: Size?, fault_ended: Minute?
 // `from` and `to` are the part of the stop that's in the period and has already passed. A wait has
 // `charges` that cover that part, and a fault has the waiting minutes that it `caused` in the
 // period, with those of its gap.
-pub data TracedStop { entry: Entry, from: Minute, to: Minute, charges: List<Charge>, caused: Int }
+pub data TracedStop {
+  logged: LoggedStop,
+  from: Minute,
+  to: Minute,
+  charges: List<Charge>,
+  caused: Int,
+}
 
 pub data Lane { machine_id: Text, name: Text, stops: List<TracedStop> }
 
@@ -83,7 +95,7 @@ pub fn of_period(logs: [Log], period: Period, now: Minute) -> Findings {
     faults_add_up(result.lanes[rank.place], logs, rank.place, 0, period.start, until)
     range_list_join(
       period.start,
-      first_fault_start(logs[rank.place].entries, period.start, until),
+      first_fault_start(logs[rank.place].stops, period.start, until),
       until,
     )
   }
@@ -107,7 +119,7 @@ pub fn of_period(logs: [Log], period: Period, now: Minute) -> Findings {
     name: logs[place].name,
     caused: total.caused[place],
     starved: starved[place],
-    faults: logs[place].entries.count(entry => entry.reason is :fault),
+    faults: logs[place].stops.count(logged => logged.reason is :fault),
     in_fault: in_fault[place],
   })
 
@@ -127,7 +139,7 @@ fn snapshots_of(logs: [Log], origin: Minute, length: Size) -> List<Snapshot> {
   proved require every log in logs { log.is_in_order() }
   claim result.size == length and are_snapshots_of(result, logs, origin)
 
-  spans = logs.map(log => log.entries.map(entry => span_of(entry, origin, length)))
+  spans = logs.map(log => log.stops.map(logged => span_of(logged, origin, length)))
   gaps = Frozen.of(logs.map(log => Gaps(log.to_end, fault_ends(log))))
   timeline.snapshots(spans, gaps, origin, length)
 }
@@ -135,7 +147,7 @@ fn snapshots_of(logs: [Log], origin: Minute, length: Size) -> List<Snapshot> {
 fn fault_ends(log: Log) -> List<Minute> {
   claim every end: Minute { result.has(end) == log.has_fault_ending(end) }
 
-  var ends = log.entries.filter_map(entry => if entry.reason is :fault { entry.end } else { none })
+  var ends = log.stops.filter_map(logged => if logged.reason is :fault { logged.end } else { none })
   if log.earlier_fault_end is some(end) { ends.push(end) }
   ends
 }
@@ -148,23 +160,23 @@ fn lane_of(logs: [Log], place: Size, minutes: [Snapshot], origin: Minute) -> Lan
   Lane {
     machine_id: logs[place].machine_id,
     name: logs[place].name,
-    stops: List.filled_by(logs[place].entries.size, i => traced(logs, place, i, minutes, origin)),
+    stops: List.filled_by(logs[place].stops.size, i => traced(logs, place, i, minutes, origin)),
   }
 }
 
 // Cuts a stop down to the `length` minutes from `origin`, and counts its minutes from there.
-fn span_of(entry: Entry, origin: Minute, length: Size) -> Span {
-  claim result.reason == entry.reason and result.start <= result.end <= length
+fn span_of(logged: LoggedStop, origin: Minute, length: Size) -> Span {
+  claim result.reason == logged.reason and result.start <= result.end <= length
   claim every minute in 0..length {
     (result.start <= minute < result.end)
-      == (entry.start <= origin + minute
-        and (if entry.end is some(end) { origin + minute < end } else { true }))
+      == (logged.start <= origin + minute
+        and (if logged.end is some(end) { origin + minute < end } else { true }))
   }
 
   Span {
-    start: (entry.start - origin).clamp(0, length),
-    end: if entry.end is some(end) { (end - origin).clamp(0, length) } else { length },
-    reason: entry.reason,
+    start: (logged.start - origin).clamp(0, length),
+    end: if logged.end is some(end) { (end - origin).clamp(0, length) } else { length },
+    reason: logged.reason,
   }
 }
 
@@ -177,16 +189,17 @@ fn traced(
   origin: Minute,
 ) -> TracedStop {
   proved require place < logs.size and are_snapshots_of(minutes, logs, origin)
-  proved require index < logs[place].entries.size and logs[place].is_in_order()
+  proved require index < logs[place].stops.size and logs[place].is_in_order()
   claim is_traced(result, logs, place, index, origin, origin + minutes.size)
 
-  entry = logs[place].entries[index]
-  Span { start, end, .. } = span_of(entry, origin, minutes.size)
-  var stop = TracedStop { entry, from: origin + start, to: origin + end, charges: [], caused: 0 }
+  logged = logs[place].stops[index]
+  Span { start, end, .. } = span_of(logged, origin, minutes.size)
+  var stop = TracedStop { logged, from: origin + start, to: origin + end, charges: [], caused: 0 }
+
   proof traces_alike(minutes, logs, origin)
-  if entry.reason is :fault {
+  if logged.reason is :fault {
     // It's the machine's latest fault until the next one begins.
-    next_fault = logs[place].entries[index + 1..].first_where(later => later.reason is :fault)
+    next_fault = logs[place].stops[index + 1..].first_where(later => later.reason is :fault)
     next = next_fault.map(fault => span_of(fault, origin, minutes.size).start) else minutes.size
     proof sums_alike(
       minutes[start..next],

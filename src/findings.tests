@@ -7,11 +7,11 @@ type Few = Int where 0 <= it <= 6
 
 // The last stop is left going on if its length is 0.
 fn log_of(steps: [Step]) -> Log {
-  var entries = List<Entry>(), at = 0
+  var stops = List<LoggedStop>(), at = 0
   for i, step in steps {
     is_open = step.length == 0 and i == steps.size - 1
     (start, end) = (at + step.gap, at + step.gap + max(step.length, 1))
-    entries.push(Entry {
+    stops.push(LoggedStop {
       id: "",
       reason: step.reason,
       start,
@@ -23,11 +23,11 @@ fn log_of(steps: [Step]) -> Log {
     at = end
   }
 
-  Log { machine_id: "", name: "", entries }
+  Log { machine_id: "", name: "", stops }
 }
 
 fn reason_at(log: Log, minute: Int) -> Reason? {
-  log.entries.first_where(it => it.start <= minute and minute < (it.end else minute + 1))?.reason
+  log.stops.first_where(it => it.start <= minute and minute < (it.end else minute + 1))?.reason
 }
 
 fn model_culprit(logs: [Log], place: Int, minute: Int) -> Int? {
@@ -47,7 +47,7 @@ fn model_gap(machines: [Made], place: Int, minute: Int) -> (Int, Minute)? {
   var travel = 0
   for other in reverse 0..place {
     travel += machines[other + 1].travel
-    latest = log_of(machines[other].steps).entries
+    latest = log_of(machines[other].steps).stops
       .last_where(it => it.reason is :fault and it.start <= minute)
     if latest?.end is some(end) and minute < end + travel { return (other, end) }
   }
@@ -60,12 +60,12 @@ data Made { steps: List<Step>, travel: Few }
 // What the board would be given for a period from `start`.
 fn logs_from(machines: [Made], start: Int) -> List<Log> {
   List.filled_by(machines.size, place => {
-    entries = log_of(machines[place].steps).entries
-    earlier = entries.filter(it => it.end is some(end) and end <= start)
+    stops = log_of(machines[place].steps).stops
+    earlier = stops.filter(it => it.end is some(end) and end <= start)
     Log {
       machine_id: "",
       name: "",
-      entries: entries[earlier.size..],
+      stops: stops[earlier.size..],
       to_end: machines[place + 1..].sum(it => Int(it.travel)),
       earlier_fault_end: earlier.last_where(it => it.reason is :fault)?.end,
     }
@@ -99,7 +99,7 @@ test "every figure agrees with tracing each minute by hand" (
       if culprit is some(blamed) {
         caused[blamed] += 1
         if blamed < place { starved[blamed] += 1 }
-        fault = logs[blamed].entries.last_where(it => it.reason is :fault and it.start <= minute)
+        fault = logs[blamed].stops.last_where(it => it.reason is :fault and it.start <= minute)
         by_fault.get_or_insert((blamed, fault?.start else never), 0) += 1
       } else {
         unexplained += 1
@@ -113,9 +113,10 @@ test "every figure agrees with tracing each minute by hand" (
     expect (rank.caused, rank.starved) == (caused[rank.place], starved[rank.place])
     stops = found.lanes[rank.place].stops
     for stop in stops {
-      expect stop.caused == (by_fault.get((rank.place, stop.entry.start)) else 0)
+      expect stop.caused == (by_fault.get((rank.place, stop.logged.start)) else 0)
     }
 
-    expect stops.filter(it => it.entry.reason is :fault).sum(it => it.to - it.from) == rank.in_fault
+    expect stops.filter(it => it.logged.reason is :fault).sum(it => it.to - it.from)
+      == rank.in_fault
   }
 }

@@ -150,14 +150,14 @@ proof fn one_log_adds_up(log: Log, start: Int, until: Int) {
   claim waiting_minutes(log, start, until)
     == range_list(start, until).sum(minute => waits(log, minute))
 
-  prove every entry in log.entries {
-    entry.waiting_minutes(start, until)
-      == range_list(entry.start_within(start, until), entry.end_within(start, until))
+  prove every logged in log.stops {
+    logged.waiting_minutes(start, until)
+      == range_list(logged.start_within(start, until), logged.end_within(start, until))
         .sum(minute => waits(log, minute))
   } by {
-    spec weight = Int(entry.reason is not :fault)
+    spec weight = Int(logged.reason is not :fault)
     sum_bounds(
-      range_list(entry.start_within(start, until), entry.end_within(start, until)),
+      range_list(logged.start_within(start, until), logged.end_within(start, until)),
       minute => waits(log, minute),
       weight,
       weight,
@@ -165,12 +165,12 @@ proof fn one_log_adds_up(log: Log, start: Int, until: Int) {
   }
 
   parts_add_up(
-    log.entries,
+    log.stops,
     start,
     until,
-    entry => entry.start_within(start, until),
-    entry => entry.end_within(start, until),
-    entry => entry.waiting_minutes(start, until),
+    logged => logged.start_within(start, until),
+    logged => logged.end_within(start, until),
+    logged => logged.waiting_minutes(start, until),
     minute => waits(log, minute),
   )
 }
@@ -197,14 +197,14 @@ proof fn faults_add_up(lane: Lane, logs: [Log], place: Size, index: Size, start:
   require index <= lane.stops.size
   decreases lane.stops.size - index
 
-  spec first = first_fault_start(logs[place].entries[index..], start, until)
+  spec first = first_fault_start(logs[place].stops[index..], start, until)
   claim lane.stops[index..].sum(stop => stop.caused) == caused_minutes(logs, place, first, until)
 
   if index < lane.stops.size {
     faults_add_up(lane, logs, place, index + 1, start, until)
-    spec next = first_fault_start(logs[place].entries[index + 1..], start, until)
+    spec next = first_fault_start(logs[place].stops[index + 1..], start, until)
     prove first
-      == if logs[place].entries[index].reason is :fault { lane.stops[index].from } else { next }
+      == if logs[place].stops[index].reason is :fault { lane.stops[index].from } else { next }
     range_list_join(first, next, until)
   }
 }
@@ -242,7 +242,7 @@ proof fn lane_adds_up(lane: Lane, logs: [Log], waiting: Int, blamed: Size, start
     stop.charges.sum(charge => minutes_charged(charge, blamed))
       == charged_minutes(logs, waiting, blamed, stop.from, stop.to)
   } by {
-    if stop.entry.reason is :fault {
+    if stop.logged.reason is :fault {
       prove every minute in stop.from..stop.to { not is_charged(logs, minute, waiting, blamed) }
       sum_bounds(
         range_list(stop.from, stop.to),

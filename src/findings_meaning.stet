@@ -2,17 +2,17 @@
 // from SPEC.md once more, and it shares no code with the tracing that it judges. None of it runs.
 part of findings
 
-pub spec fn Entry.covers(self, minute: Int) -> Bool {
+pub spec fn LoggedStop.covers(self, minute: Int) -> Bool {
   @start <= minute and (if @end is some(end) { minute < end } else { true })
 }
 
 pub spec fn Log.is_stopped(self, reason: Reason, minute: Int) -> Bool {
-  any entry in @entries { entry.reason == reason and entry.covers(minute) }
+  any logged in @stops { logged.reason == reason and logged.covers(minute) }
 }
 
 pub spec fn Log.has_fault_ending(self, end: Int) -> Bool {
-  (@earlier_fault_end is some(earlier) and earlier == end) or any entry in @entries {
-    entry.reason is :fault and entry.end is some(own) and own == end
+  (@earlier_fault_end is some(earlier) and earlier == end) or any logged in @stops {
+    logged.reason is :fault and logged.end is some(own) and own == end
   }
 }
 
@@ -101,11 +101,11 @@ pub spec fn caused_minutes(logs: [Log], blamed: Int, start: Int, until: Int) -> 
 // The part of those that came before its first fault in the period.
 spec fn carried_over(logs: [Log], blamed: Int, start: Int, until: Int) -> Int {
   log = logs.get(blamed) else return 0
-  caused_minutes(logs, blamed, start, first_fault_start(log.entries, start, until))
+  caused_minutes(logs, blamed, start, first_fault_start(log.stops, start, until))
 }
 
-spec fn first_fault_start(entries: [Entry], start: Int, until: Int) -> Int {
-  first = entries.first_where(entry => entry.reason is :fault) else return until
+spec fn first_fault_start(stops: [LoggedStop], start: Int, until: Int) -> Int {
+  first = stops.first_where(logged => logged.reason is :fault) else return until
   first.start_within(start, until)
 }
 
@@ -125,16 +125,18 @@ spec fn unexplained_minutes(logs: [Log], start: Int, until: Int) -> Int {
 }
 
 spec fn waiting_minutes(log: Log, start: Int, until: Int) -> Int {
-  log.entries.sum(entry => entry.waiting_minutes(start, until))
+  log.stops.sum(logged => logged.waiting_minutes(start, until))
 }
 
-spec fn Entry.waiting_minutes(self, start: Int, until: Int) -> Int {
+spec fn LoggedStop.waiting_minutes(self, start: Int, until: Int) -> Int {
   if @reason is :fault { 0 } else { @end_within(start, until) - @start_within(start, until) }
 }
 
-spec fn Entry.start_within(self, start: Int, until: Int) -> Int { max(start, min(@start, until)) }
+spec fn LoggedStop.start_within(self, start: Int, until: Int) -> Int {
+  max(start, min(@start, until))
+}
 
-spec fn Entry.end_within(self, start: Int, until: Int) -> Int {
+spec fn LoggedStop.end_within(self, start: Int, until: Int) -> Int {
   max(start, min(@end else until, until))
 }
 
@@ -165,7 +167,7 @@ spec fn is_rank_of(rank: Rank, logs: [Log], start: Int, until: Int) -> Bool {
   rank.name == log.name
     and rank.caused == caused_minutes(logs, rank.place, start, until)
     and rank.starved == starved_minutes(logs, rank.place, start, until)
-    and rank.faults == log.entries.count(entry => entry.reason is :fault)
+    and rank.faults == log.stops.count(logged => logged.reason is :fault)
     and rank.in_fault == fault_minutes(log, start, until)
 }
 
@@ -173,7 +175,7 @@ spec fn is_lane_of(lane: Lane, logs: [Log], place: Int, start: Int, until: Int) 
   0 <= place < logs.size
     and lane.machine_id == logs[place].machine_id
     and lane.name == logs[place].name
-    and lane.stops.size == logs[place].entries.size
+    and lane.stops.size == logs[place].stops.size
     and every i, stop in lane.stops { is_traced(stop, logs, place, i, start, until) }
 }
 
@@ -186,12 +188,12 @@ spec fn is_traced(
   start: Int,
   until: Int,
 ) -> Bool {
-  if not (0 <= place < logs.size and 0 <= index < logs[place].entries.size) { return false }
-  next_fault = first_fault_start(logs[place].entries[index + 1..], start, until)
-  stop.entry == logs[place].entries[index]
-    and stop.from == stop.entry.start_within(start, until)
-    and stop.to == stop.entry.end_within(start, until)
-    and if stop.entry.reason is :fault {
+  if not (0 <= place < logs.size and 0 <= index < logs[place].stops.size) { return false }
+  next_fault = first_fault_start(logs[place].stops[index + 1..], start, until)
+  stop.logged == logs[place].stops[index]
+    and stop.from == stop.logged.start_within(start, until)
+    and stop.to == stop.logged.end_within(start, until)
+    and if stop.logged.reason is :fault {
       stop.charges.is_empty() and stop.caused == caused_minutes(logs, place, stop.from, next_fault)
     } else {
       stop.caused == 0
@@ -241,7 +243,7 @@ pub proof fn travel_takes_no_blame_away(
   blamed: Int,
 ) {
   require without.size == logs.size
-    and every place, log in without { log.to_end == 0 and log.entries == logs[place].entries }
+    and every place, log in without { log.to_end == 0 and log.stops == logs[place].stops }
 
   require every log in logs { log.is_in_order() }
   require is_charged(without, minute, waiting, blamed)

@@ -365,7 +365,8 @@ fn Run.new_press(self, person: Person, place: Int) -> Press {
 fn Run.id_of(self, place: Int, stop: Stop) -> Text {
   lanes = copy @plant.admin.send(Server.board.traced(@plant.line, :hour, stop.start)).findings.lanes
   lane = lanes.first_where(it => it.machine_id == @model.machines[place].id)
-  lane?.stops.first_where(it => it.entry.start == stop.start)?.entry.id else panic("it isn't shown")
+  lane?.stops.first_where(it => it.logged.start == stop.start)?.logged.id
+    else panic("it isn't shown")
 }
 
 fn stop_of(typed: Typed, reporter: Str) -> Stop {
@@ -449,11 +450,11 @@ fn compare_findings(found: Findings, model: Model, start: Int, end: Int) {
     lane = found.lanes[ranking.size]
     expect lane.name == machine.name
     expect lane.stops.map(it => Stop {
-      reason: it.entry.reason,
-      start: it.entry.start,
-      end: it.entry.end.map(minute => Int(minute)),
-      note: it.entry.note,
-      reporter: it.entry.reporter,
+      reason: it.logged.reason,
+      start: it.logged.start,
+      end: it.logged.end.map(minute => Int(minute)),
+      note: it.logged.note,
+      reporter: it.logged.reporter,
     }) == stops
 
     expect lane.stops.map(it => it.caused)
@@ -488,7 +489,7 @@ fn drawn_waits(found: Findings) -> List<model.Wait> {
           waits.push(model.Wait {
             machine: lane.name,
             minute,
-            reason: stop.entry.reason,
+            reason: stop.logged.reason,
             culprit,
             fault_ended: charge.fault_ended.map(it => Int(it)),
           })

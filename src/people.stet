@@ -13,7 +13,7 @@ import ./account_mail
 import ./machines
 import ./roles
 import ./roles { Role }
-import ./state { database, State }
+import ./state { State, database }
 
 // If the role went to whoever joined first, a stranger could take over a new server. If no admin
 // can sign in, a new ADMIN_EMAIL adds another, who can then disable the old ones.

@@ -82,9 +82,9 @@ pub fn stops_of(plant: Plant, machine_id: Str) -> List<Text> {
   board = plant.admin.send(Server.board.traced(plant.line, :day, none))
   lane = board.findings.lanes.first_where(it => it.machine_id == machine_id) else panic("no lane")
   lane.stops.map(stop => {
-    entry = stop.entry
-    end = entry.end.map(it => clock_of(it)) else "now"
-    "{entry.reason.name} {clock_of(entry.start)}–{end} {entry.reporter}"
+    logged = stop.logged
+    end = logged.end.map(it => clock_of(it)) else "now"
+    "{logged.reason.name} {clock_of(logged.start)}–{end} {logged.reporter}"
   })
 }
 

@@ -2,7 +2,7 @@ import calls { Edit }
 import tasks
 import server/scenarios { anonymous, kill, move_clock, start, wait }
 import ./board
-import ./findings { Entry }
+import ./findings { LoggedStop }
 import ./main { play }
 import ./plant {
   Plant, entry_count, new_press, on_monday, press, shared_line, small_plant, station, wait_until,
@@ -126,7 +126,7 @@ fn rinser_in_fault() -> Plant {
 fn rinser_stops(plant: Plant) -> List<(Report, Text)> {
   lane = copy plant.admin.send(Server.board.traced(plant.line, :shift, none)).findings.lanes[0]
   lane.stops.map(
-    it => (plant.ann.send(Server.past_stops.one(it.entry.id)).report, it.entry.reporter)
+    it => (plant.ann.send(Server.past_stops.one(it.logged.id)).report, it.logged.reporter)
   )
 }
 
@@ -186,8 +186,8 @@ test "of the presses in one minute, only the last makes any difference" (
       for reason in wrong { press(plant.bo, plant.rinser, reason) }
       for machine_id in [copy plant.rinser, copy plant.filler] { press(plant.bo, machine_id, last) }
       lanes = copy plant.bo.send(Server.board.traced(plant.line, :shift, none)).findings.lanes
-      expect lanes[0].stops.map(it => Entry { ..it.entry, id: "" })
-        == lanes[1].stops[1..].map(it => Entry { ..it.entry, id: "" })
+      expect lanes[0].stops.map(it => LoggedStop { ..it.logged, id: "" })
+        == lanes[1].stops[1..].map(it => LoggedStop { ..it.logged, id: "" })
     }
 
     expect entry_count(plant) == 0

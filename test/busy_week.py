@@ -101,14 +101,14 @@ def revise(admin, board, lanes, dice):
     origin = board["period"]["start"]
     for shown, lane in zip(board["findings"]["lanes"], lanes):
         for number, stop in enumerate(dice.sample(shown["stops"][1:-1], 20)):
-            saved = admin.call("past_stops/one", id=stop["entry"]["id"])
+            saved = admin.call("past_stops/one", id=stop["logged"]["id"])
             reason = dice.choice(REASONS) if number < 10 else None
             if reason is None:
                 admin.call("past_stops/withdraw", seen=saved)
             else:
                 change = {"was": saved["report"], "now": dict(saved["report"], reason=reason)}
                 admin.call("past_stops/correct", id=saved["id"], change=change)
-            start, end = stop["entry"]["start"] - origin, stop["entry"]["end"] - origin
+            start, end = stop["logged"]["start"] - origin, stop["logged"]["end"] - origin
             lane[start:end] = [reason] * (end - start)
 
 

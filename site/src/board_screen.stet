@@ -42,7 +42,7 @@ view BoardScreen(
           </button>
         }
         if @heading.my_machines.has(chosen.machine_id) {
-          <button on.click={@editing = (chosen.stop.entry.id, chosen.machine)}>
+          <button on.click={@editing = (chosen.stop.logged.id, chosen.machine)}>
             <Icon name={icons.pencil}/>"Edit stop"
           </button>
         }

@@ -7,7 +7,7 @@ pub data PlacedStop { place: Size, machine_id: Text, machine: Text, stop: Traced
 
 pub fn find(lanes: [Lane], id: Str) -> PlacedStop? {
   for place, lane in lanes {
-    if lane.stops.first_where(stop => stop.entry.id == id) is some(stop) {
+    if lane.stops.first_where(stop => stop.logged.id == id) is some(stop) {
       return PlacedStop { place, machine_id: lane.machine_id, machine: lane.name, stop }
     }
   }
@@ -17,9 +17,9 @@ pub fn find(lanes: [Lane], id: Str) -> PlacedStop? {
 
 // How many of a charge's minutes fall to this fault, which is a stop of the machine at `place`.
 pub fn minutes_due_to(charge: Charge, place: Size, fault: TracedStop) -> Int {
-  if charge.culprit != place or fault.entry.reason != :fault { return 0 }
+  if charge.culprit != place or fault.logged.reason != :fault { return 0 }
   if charge.fault_ended is some(end) {
-    return if fault.entry.end == end { charge.to - charge.from } else { 0 }
+    return if fault.logged.end == end { charge.to - charge.from } else { 0 }
   }
 
   max(min(charge.to, fault.to) - max(charge.from, fault.from), 0)
@@ -27,7 +27,7 @@ pub fn minutes_due_to(charge: Charge, place: Size, fault: TracedStop) -> Int {
 
 // Whether `stop`, at `place`, is the chosen stop, kept it waiting, or waited for it.
 pub fn is_linked(chosen: PlacedStop, place: Size, stop: TracedStop) -> Bool {
-  stop.entry.id == chosen.stop.entry.id
+  stop.logged.id == chosen.stop.logged.id
     or chosen.stop.charges.any(charge => minutes_due_to(charge, place, stop) > 0)
     or stop.charges.any(charge => minutes_due_to(charge, chosen.place, chosen.stop) > 0)
 }

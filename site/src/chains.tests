@@ -1,13 +1,13 @@
 import unicode
-import ../../src/findings { Entry }
+import ../../src/findings { LoggedStop }
 
 fn lanes_called(names: [Text]) -> List<Lane> {
   names.map(name => Lane { machine_id: name, name, stops: [] })
 }
 
 fn wait_with(take charges: List<Charge>) -> TracedStop {
-  entry = Entry { id: "", reason: :no_room, start: 0, end: none, note: "", reporter: "ann" }
-  TracedStop { entry, from: 0, to: charges.last()?.to else 0, charges, caused: 0 }
+  logged = LoggedStop { id: "", reason: :no_room, start: 0, end: none, note: "", reporter: "ann" }
+  TracedStop { logged, from: 0, to: charges.last()?.to else 0, charges, caused: 0 }
 }
 
 test "the minutes of a machine called unexplained are kept apart from the unexplained ones" {

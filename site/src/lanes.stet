@@ -31,8 +31,8 @@ pub view Lanes(board: Board, chosen: PlacedStop?, on.choose: Text?) {
       <Arrows board={board} chosen={chosen}/>
       for place, lane in @lanes key place {
         <div class="lane" role="group" aria-label={lane.name}>
-          for stop in lane.stops key stop.entry.id {
-            is_chosen = chosen?.stop.entry.id == stop.entry.id
+          for stop in lane.stops key stop.logged.id {
+            is_chosen = chosen?.stop.logged.id == stop.logged.id
             <Bar
               board={board}
               zone={@zone}
@@ -40,7 +40,7 @@ pub view Lanes(board: Board, chosen: PlacedStop?, on.choose: Text?) {
               stop={stop}
               class.faded={chosen is some(other) and not chains.is_linked(other, place, stop)}
               aria-pressed={is_chosen}
-              on.click={on.choose(if is_chosen { none } else { stop.entry.id })}
+              on.click={on.choose(if is_chosen { none } else { stop.logged.id })}
             />
           }
         </div>
@@ -50,13 +50,13 @@ pub view Lanes(board: Board, chosen: PlacedStop?, on.choose: Text?) {
 }
 
 view Bar(board: Board, zone: Zone, machine: Str, stop: TracedStop, ...button) {
-  live entry = stop.entry
+  live logged = stop.logged
   live length = stop.to - stop.from
   live label =
-    "{machine}: {reasons.label(@entry.reason)}, {times.range(@entry.start, @entry.end, zone)}"
+    "{machine}: {reasons.label(@logged.reason)}, {times.range(@logged.start, @logged.end, zone)}"
 
   <button
-    class="plain bar {reasons.tone(@entry.reason)}"
+    class="plain bar {reasons.tone(@logged.reason)}"
     style.left="{share(stop.from - board.period.start, board)}%"
     style.width="{share(@length, board)}%"
     aria-label={@label}
@@ -79,11 +79,11 @@ view Arrows(board: Board, chosen: PlacedStop?) {
   live lanes = board.findings.lanes
 
   for place, lane in @lanes key place {
-    for stop in lane.stops key stop.entry.id {
+    for stop in lane.stops key stop.logged.id {
       for charge in stop.charges key charge.from {
         culprit = charge.culprit else continue
         is_shown = match chosen {
-          some(other) => other.stop.entry.id == stop.entry.id
+          some(other) => other.stop.logged.id == stop.logged.id
             or chains.minutes_due_to(charge, other.place, other.stop) > 0
           none => board.scale is :hour | :shift
         }

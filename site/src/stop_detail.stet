@@ -12,23 +12,24 @@ import ./times
 pub view StopDetail(board: Board, chosen: PlacedStop, on.close, children: view()) {
   live zone = board.zone.load()
   live stop = chosen.stop
-  live entry = chosen.stop.entry
-  live is_cut = @entry.start < board.period.start or (@entry.end else board.now) > board.period.end
+  live logged = chosen.stop.logged
+  live is_cut =
+    @logged.start < board.period.start or (@logged.end else board.now) > board.period.end
 
   <aside id="chosen-stop" class="card stack" aria-label="The chosen stop">
     <div class="row">
       <h3>{chosen.machine}</h3>
-      <ReasonBadge reason={@entry.reason}/>
+      <ReasonBadge reason={@logged.reason}/>
       <button class="ghost icon end" aria-label="Close" on.click={on.close()}>
         <Icon name={icons.x}/>
       </button>
     </div>
     <p class="muted">
-      "{times.day(times.date_of(@entry.start, @zone))}, {times.range(@entry.start, @entry.end, @zone)} · reported by {@entry.reporter}"
+      "{times.day(times.date_of(@logged.start, @zone))}, {times.range(@logged.start, @logged.end, @zone)} · reported by {@logged.reporter}"
     </p>
-    if not @entry.note.is_blank() { <p class="note">"“{@entry.note}”"</p> }
+    if not @logged.note.is_blank() { <p class="note">"“{@logged.note}”"</p> }
     <ul class="list">
-      if @entry.reason is :fault {
+      if @logged.reason is :fault {
         for (name, minutes) in chains.waiting_for(board.findings.lanes, chosen) key name {
           <li><div>"It kept {name} waiting"</div><b>{times.length(minutes)}</b></li>
         }
@@ -39,7 +40,7 @@ pub view StopDetail(board: Board, chosen: PlacedStop, on.close, children: view()
       for charge in @stop.charges key charge.from {
         <li>
           <div>
-            {verdict(board, @zone, @entry.reason, charge)}
+            {verdict(board, @zone, @logged.reason, charge)}
             <small>{times.range(charge.from, charge.to, @zone)}</small>
           </div>
           <b>{times.length(charge.to - charge.from)}</b>

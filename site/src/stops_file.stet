@@ -20,17 +20,17 @@ pub fn download(board: Board, ids: Set<Text>) {
   var sheet = csv.Writer.for_people(',')
   sheet.write_row(header)
   for lane in board.findings.lanes {
-    for stop in lane.stops.filter(it => ids.has(it.entry.id)) {
+    for stop in lane.stops.filter(it => ids.has(it.logged.id)) {
       for (from, to, charged_to) in parts_of(board, stop) {
         sheet.write_row([
           lane.name,
-          reasons.label(stop.entry.reason),
+          reasons.label(stop.logged.reason),
           stamp(from, zone),
           stamp(to, zone),
           "{to - from}",
           charged_to,
-          stop.entry.note,
-          stop.entry.reporter,
+          stop.logged.note,
+          stop.logged.reporter,
         ])
       }
     }

@@ -71,19 +71,19 @@ pub view StopsTable(board: Board, on.choose: Text) {
 }
 
 fn row_of(board: Board, zone: Zone, machine: Str, stop: TracedStop) -> StopRow {
-  entry = stop.entry
-  is_dated = board.scale is :day | :week or entry.start < board.period.start
-  day = if is_dated { "{times.day(times.date_of(entry.start, zone))}, " } else { "" }
+  logged = stop.logged
+  is_dated = board.scale is :day | :week or logged.start < board.period.start
+  day = if is_dated { "{times.day(times.date_of(logged.start, zone))}, " } else { "" }
   StopRow {
-    id: entry.id,
-    began: moment_of(entry.start),
-    when: "{day}{times.range(entry.start, entry.end, zone)}",
+    id: logged.id,
+    began: moment_of(logged.start),
+    when: "{day}{times.range(logged.start, logged.end, zone)}",
     machine,
-    reason: reasons.label(entry.reason),
+    reason: reasons.label(logged.reason),
     minutes: stop.to - stop.from,
     charged_to: chains.describe_charges(board.findings.lanes, stop),
-    caused: if entry.reason is :fault { stop.caused } else { none },
-    note: entry.note,
-    reporter: entry.reporter,
+    caused: if logged.reason is :fault { stop.caused } else { none },
+    note: logged.note,
+    reporter: logged.reporter,
   }
 }
