@@ -6,7 +6,7 @@ import calls
 import server/backend { Staff, User }
 import server/private_rows { Private }
 import ./roles { Role }
-import ./state { Correction, Line, Machine, State }
+import ./state { Entry, Line, Machine, State }
 import ./stop { Stop }
 
 pub fn is_supervisor(user: User) -> Bool { user.role >= Role.supervisor.rank() }
@@ -81,8 +81,8 @@ pub fn stop_to_change(db: State, user: User, id: Str) -> Stop {
   fail calls.not_found("That stop has been withdrawn, or its machine isn't assigned to you.")
 }
 
-// Returns none if the correction is someone else's, unless `user` is a supervisor.
-pub fn correction(user: User, stored: Private<Correction>) -> read Correction? {
+// Returns none if the entry is someone else's, unless `user` is a supervisor.
+pub fn entry(user: User, stored: Private<Entry>) -> read Entry? {
   from stored
   claim (result is not none) == (stored.owner == user.id or user.role >= Role.supervisor.rank())
 

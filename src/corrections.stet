@@ -1,5 +1,5 @@
-// The record of stops that were changed, withdrawn or added late, and of changes to a line's
-// set-up. The ranking lays blame, so a shift that's over mustn't be able to change quietly.
+// A line's Corrections has an entry for each stop that was corrected, withdrawn or added late, and
+// for changes to its set-up. The ranking lays blame, so a shift that's over mustn't change quietly.
 must only panic explicitly
 
 import server/backend { Tx, User }
@@ -9,52 +9,65 @@ import ../share/zone_rules { ZoneRules }
 import ./access
 import ./account
 import ./clocks
-import ./state { Change, Correction, CorrectionKey, Machine, Schedule, State, Travel }
+import ./state { Change, Entry, EntryKey, Machine, Schedule, State, Travel }
 import ./stop { Note, Stop }
 import ./tracing { Reason }
 
-// Call this before changing a stop. `became` is none if it's being withdrawn.
-pub fn record(edit db: State, tx: Tx, stop_id: Str, was: Stop, became: Stop?) {
-  if was.needs_correction(became, tx.user_id, minute_of(tx.now)) {
-    file(edit db, tx, stop_id, was.machine_id, :corrected(was, became))
+// ## Leaving an entry
+// There's a function for each kind of change, which leaves an entry only if that change needs one.
+
+// `became` is none if the stop is being withdrawn.
+pub fn record_correction(edit db: State, tx: Tx, id: Str, was: Stop, became: Stop?) {
+  if was.needs_entry(became, tx.user_id, minute_of(tx.now)) {
+    file(edit db, tx, :stop(id, was.machine_id), :corrected(was, became))
   }
 }
 
-pub fn record_if_late(edit db: State, tx: Tx, stop_id: Str, stop: Stop) {
+pub fn record_late_stop(edit db: State, tx: Tx, id: Str, stop: Stop) {
   if db.is_late(stop, minute_of(tx.now)) {
-    file(edit db, tx, stop_id, stop.machine_id, :added_late(stop))
+    file(edit db, tx, :stop(id, stop.machine_id), :added_late(stop))
   }
 }
 
 // Call this after moving a machine. `was` has the names of its line's machines in their old order.
 pub fn record_move(edit db: State, tx: Tx, id: Str, machine: Machine, take was: List<Text>) {
   if db.bears_on_blame(id, machine) {
-    file(edit db, tx, id, id, :moved(machine.name, was, db.names_in_order(machine.line_id)))
+    file(edit db, tx, :machine(id), :moved(machine.name, was, db.names_in_order(machine.line_id)))
   }
 }
 
 pub fn record_travel(edit db: State, tx: Tx, id: Str, machine: Machine, became: Travel) {
   if machine.travel != became and db.line_has_stops(machine.line_id) {
-    file(edit db, tx, id, id, :travel_changed(machine.travel, became))
+    file(edit db, tx, :machine(id), :travel_changed(machine.travel, became))
   }
 }
 
-pub fn record_name(edit db: State, tx: Tx, id: Str, was: Str, became: Str) {
-  if was != became and db.has_stops(id) { file(edit db, tx, id, id, :renamed(was, became)) }
+pub fn record_renaming(edit db: State, tx: Tx, id: Str, was: Str, became: Str) {
+  if was != became and db.has_stops(id) { file(edit db, tx, :machine(id), :renamed(was, became)) }
 }
 
-pub fn record_schedule(edit db: State, tx: Tx, line_id: Str, was: Schedule, became: Schedule) {
-  if was != became and db.line_has_stops(line_id) {
-    change = Change.rescheduled(was, became)
-    correction = Correction { line_id, machine_id: none, at: tx.now, change }
-    db.corrections.insert(db.next_correction(line_id), Private(tx.user_id, correction))
+pub fn record_schedule(edit db: State, tx: Tx, id: Str, was: Schedule, became: Schedule) {
+  if was != became and db.line_has_stops(id) {
+    file(edit db, tx, :line(id), :rescheduled(was, became))
   }
 }
 
-fn file(edit db: State, tx: Tx, id: Str, machine_id: Str, take change: Change) {
-  correction = Correction { line_id: db.line_of(machine_id).0, machine_id, at: tx.now, change }
-  db.corrections.insert(db.next_correction(id), Private(tx.user_id, correction))
+// What an entry is about.
+type Subject = stop(id: Text, machine_id: Text) | machine(id: Text) | line(id: Text)
+
+fn file(edit db: State, tx: Tx, take subject: Subject, take change: Change) {
+  (id, machine_id): (Text, Text?) = match take subject {
+    :stop(stop_id, its_machine) => (stop_id, its_machine)
+    :machine(own_id) => (own_id, own_id)
+    :line(own_id) => (own_id, none)
+  }
+
+  line_id = if machine_id is some(it) { db.line_of(it).0 } else { id }
+  entry = Entry { line_id, machine_id, at: tx.now, change }
+  db.corrections.insert(db.next_entry_key(id), Private(tx.user_id, entry))
 }
+
+// ## Showing the entries
 
 pub data Version { reason: Reason, start: Minute, end: Minute?, note: Note }
 
@@ -66,78 +79,70 @@ pub type ShownChange =
   | travel_changed(was: Travel, became: Travel)
   | renamed(was: Text, became: Text)
 
-pub data ShownCorrection {
-  key id: Text,
-  at: Minute,
-  person: Text,
-  machine: Text?,
-  change: ShownChange,
-}
+pub data ShownEntry { key id: Text, at: Minute, person: Text, machine: Text?, change: ShownChange }
 
-// `has_more` says that older corrections were left out.
-pub data CorrectionLog {
+// `has_more` says that older entries were left out.
+pub data ShownCorrections {
   zone: ZoneRules,
-  corrections: List<ShownCorrection> = [],
+  entries: List<ShownEntry> = [],
   has_more: Bool = false,
 }
 
 const most_shown = 1_000
 
 // The newest come first.
-export query of_line(user: User, db: State, line_id: Text) -> CorrectionLog {
+export query of_line(user: User, db: State, line_id: Text) -> ShownCorrections {
   claim succeeds == access.has_line(db, user, line_id)
 
-  // It has this line's corrections that the user may open, and no others.
+  // It has this line's entries that the user may open, and no others.
   claim if succeeds {
-    every listed in result.corrections {
-      any key: CorrectionKey { is_listed_as(db, user, line_id, key, listed) }
+    every listed in result.entries {
+      any key: EntryKey { is_listed_as(db, user, line_id, key, listed) }
     }
   }
 
-  claim if succeeds and result.has_more { result.corrections.size == 1_000 }
+  claim if succeeds and result.has_more { result.entries.size == 1_000 }
   claim if succeeds and not result.has_more {
-    every key: CorrectionKey {
+    every key: EntryKey {
       if db.corrections.row(key) is some(stored)
-          and access.correction(user, stored)?.line_id == line_id {
-        any listed in result.corrections { is_listed_as(db, user, line_id, key, listed) }
+          and access.entry(user, stored)?.line_id == line_id {
+        any listed in result.entries { is_listed_as(db, user, line_id, key, listed) }
       }
     }
   }
 
-  var log = CorrectionLog { zone: clocks.rules_of(access.line(db, user, line_id).zone) }
+  var log = ShownCorrections { zone: clocks.rules_of(access.line(db, user, line_id).zone) }
   keys = newest_first(db, user, line_id)
   for done, (id, number) in keys {
-    invariant every listed in log.corrections {
-      any key: CorrectionKey { is_listed_as(db, user, line_id, key, listed) }
+    invariant every listed in log.entries {
+      any key: EntryKey { is_listed_as(db, user, line_id, key, listed) }
     }
 
     invariant every i in 0..done {
-      if db.corrections.row(keys[i]) is some(row) and access.correction(user, row) is not none {
-        any listed in log.corrections { is_listed_as(db, user, line_id, keys[i], listed) }
+      if db.corrections.row(keys[i]) is some(row) and access.entry(user, row) is not none {
+        any listed in log.entries { is_listed_as(db, user, line_id, keys[i], listed) }
       }
     }
 
     stored = db.corrections.get((id, number)) else panic("the index has just given its key")
-    correction = access.correction(user, stored) else continue
-    if log.corrections.size == most_shown { return CorrectionLog { ..log, has_more: true } }
-    log.corrections.push(shown(db, "{id}-{number}", stored.owner, correction))
+    entry = access.entry(user, stored) else continue
+    if log.entries.size == most_shown { return ShownCorrections { ..log, has_more: true } }
+    log.entries.push(shown(db, "{id}-{number}", stored.owner, entry))
   }
 
   log
 }
 
-// `user` is only for the claims, which need someone to open each correction.
-fn newest_first(db: State, user: User, line_id: Str) -> List<CorrectionKey> {
+// `user` is only for the claims, which need someone to open each entry.
+fn newest_first(db: State, user: User, line_id: Str) -> List<EntryKey> {
   claim every key in result {
-    if db.corrections.row(key) is some(stored)
-        and access.correction(user, stored) is some(correction) {
-      correction.line_id == line_id
+    if db.corrections.row(key) is some(stored) and access.entry(user, stored) is some(entry) {
+      entry.line_id == line_id
     }
   }
 
-  claim every key: CorrectionKey {
-    if db.corrections.row(key) is some(stored)
-        and access.correction(user, stored)?.line_id == line_id {
+  claim every key: EntryKey {
+    if db.corrections.row(key) is some(stored) and access.entry(user, stored)?.line_id == line_id {
       result.has(key)
     }
   }
@@ -149,16 +154,16 @@ spec fn is_listed_as(
   db: State,
   user: User,
   line_id: Str,
-  key: CorrectionKey,
-  listed: ShownCorrection,
+  key: EntryKey,
+  listed: ShownEntry,
 ) -> Bool {
   stored = db.corrections.row(key) else return false
-  correction = access.correction(user, stored) else return false
-  correction.line_id == line_id
+  entry = access.entry(user, stored) else return false
+  entry.line_id == line_id
     and listed.id == "{key.0}-{key.1}"
-    and listed.at == minute_of(correction.at)
+    and listed.at == minute_of(entry.at)
     and listed.person == (db.names.row(stored.owner) else "")
-    and match correction.change {
+    and match entry.change {
       :corrected(was, became) =>
         listed.change == :corrected(version_of(was), became.map(stop => version_of(stop)))
       :added_late(stop) => listed.change == :added_late(version_of(stop))
@@ -169,13 +174,13 @@ spec fn is_listed_as(
     }
 }
 
-fn shown(db: State, id: Str, user_id: Str, correction: Correction) -> ShownCorrection {
-  ShownCorrection {
+fn shown(db: State, id: Str, user_id: Str, entry: Entry) -> ShownEntry {
+  ShownEntry {
     id,
-    at: minute_of(correction.at),
+    at: minute_of(entry.at),
     person: account.name_of(db, user_id),
-    machine: correction.machine_id.map(it => db.machines.get(it)?.name else "A removed machine"),
-    change: match correction.change {
+    machine: entry.machine_id.map(it => db.machines.get(it)?.name else "A removed machine"),
+    change: match entry.change {
       :corrected(was, became) => :corrected(version_of(was), became.map(stop => version_of(stop)))
       :added_late(stop) => :added_late(version_of(stop))
       :moved(name, was, became) => :moved(name, was, became)

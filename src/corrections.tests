@@ -11,11 +11,14 @@ import ./lines { Name, Settings, usual_settings }
 import ./machines
 import ./main { play }
 import ./past_stops { Report }
-import ./plant { Plant, add_stop, on_monday, press, set_zone, shared_line, small_plant, station, two_operators, wait_until }
+import ./plant {
+  Plant, add_stop, on_monday, press, set_zone, shared_line, small_plant, station, two_operators,
+  wait_until,
+}
 
 with scenarios
 
-test "a supervisor sees every correction, and an operator only their own" {
+test "a supervisor sees every entry, and an operator only their own" {
   play(() => {
     plant = small_plant()
     plant.admin.send(Server.machines.set_assigned(plant.filler, plant.bo_id, true))
@@ -32,24 +35,23 @@ test "a supervisor sees every correction, and an operator only their own" {
     (start, end) = (utc("2027-03-01T08:10"), utc("2027-03-01T08:20"))
     fault = Version { reason: :fault, start, end, note: "" }
     no_room = Version { ..fault, reason: :no_room }
-    expect plant.admin.send(log).corrections.map(it => (it.person, it.change))
+    expect plant.admin.send(log).entries.map(it => (it.person, it.change))
       == [("bo", :corrected(no_room, none)), ("ann", :corrected(fault, no_room))]
-    expect plant.ann.send(log).corrections.map(it => it.person) == ["ann"]
+    expect plant.ann.send(log).entries.map(it => it.person) == ["ann"]
     (cans, _) = machines.add_line(plant.admin, "Cans", [])
-    expect plant.admin.send(Server.corrections.of_line(cans)).corrections.is_empty()
+    expect plant.admin.send(Server.corrections.of_line(cans)).entries.is_empty()
   })
 }
 
-test "ending a stop or giving it a first note is no correction, but rewording the note is" {
+test "ending a stop or giving it a first note leaves no entry, but rewording the note does" {
   play(() => {
     plant = small_plant()
     press(plant.ann, plant.filler, :fault)
     wait(2m)
     press(plant.ann, plant.filler, none)
-    for corrections, note in ["Valve 7", "Valve 9"] {
+    for entries, note in ["Valve 7", "Valve 9"] {
       give_note(plant.ann, plant.filler, note)
-      expect plant.admin.send(Server.corrections.of_line(plant.line)).corrections.size
-        == corrections
+      expect plant.admin.send(Server.corrections.of_line(plant.line)).entries.size == entries
     }
   })
 }
@@ -60,7 +62,7 @@ fn give_note(operator: TestClient, machine_id: Str, note: Note) {
   _ = operator.send(Server.past_stops.correct(stop.id, noting))
 }
 
-test "a colleague's first note is a correction, and the reporter's own isn't" with test_tabs {
+test "a colleague's first note leaves an entry, and the reporter's own doesn't" with test_tabs {
   play(() => {
     (plant, sue) = shared_line()
     give_note(plant.bo, plant.filler, "I left the guard open")
@@ -82,7 +84,7 @@ test "a withdrawal is on record even if the server's clock has been set back pas
     plant.ann.send(
       Server.past_stops.withdraw(Seen.of(station(plant.ann, plant.filler).latest[0].stop))
     )
-    expect plant.admin.send(Server.corrections.of_line(plant.line)).corrections.size == 1
+    expect plant.admin.send(Server.corrections.of_line(plant.line)).entries.size == 1
   })
 }
 
@@ -189,7 +191,7 @@ test "the present shift goes by the line's own clocks" {
     set_zone(plant, "Asia/Kolkata")
     (start, entries) = each(("13:59", 1), ("14:00", 0))
     plant.ann.send(Server.past_stops.add(plant.filler, on_monday(:fault, start, "14:10")))
-    expect plant.admin.send(Server.corrections.of_line(plant.line)).corrections.size == entries
+    expect plant.admin.send(Server.corrections.of_line(plant.line)).entries.size == entries
   })
 }
 
@@ -341,7 +343,7 @@ test "a line that has no stops of its own changes its shifts with no entry, and 
     (_, sue) = shared_line()
     (cans, ids) = machines.add_line(sue, "Cans", ["Filler", "Seamer"])
     save_line(sue, cans, Settings { ..usual_settings("Cans"), shifts: 2 })
-    expect sue.send(Server.corrections.of_line(cans)).corrections.is_empty()
+    expect sue.send(Server.corrections.of_line(cans)).entries.is_empty()
     for id in ids { sue.send(Server.machines.remove(id)) }
     sue.send(Server.lines.delete(cans))
   })
@@ -392,7 +394,7 @@ test "a machine keeps its entry if it's removed just as its only stop is withdra
       })
 
       expect plant.admin.send(Server.machines.set_up(plant.line)).machines[2].is_retired
-      entries = copy plant.admin.send(Server.corrections.of_line(plant.line)).corrections
+      entries = copy plant.admin.send(Server.corrections.of_line(plant.line)).entries
       expect (replies[0].status(), entries.map(it => it.machine)) is (200, [some("Capper")])
         | (404, [])
     })

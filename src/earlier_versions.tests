@@ -62,7 +62,7 @@ test "a line that has an entry but no machines can't be deleted" {
     tab.click("Delete this line")
     tab.click("Delete")
     expect tab.is_visible("Cans has entries in Corrections, so it can't be deleted.")
-    expect admin.send(Server.corrections.of_line(cans)).corrections.size == 1
+    expect admin.send(Server.corrections.of_line(cans)).entries.size == 1
   })
 }
 

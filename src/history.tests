@@ -168,7 +168,7 @@ test "the blame follows a correction, a withdrawal, a move and a retirement" {
     expect summary(run, "08:00") == "Capper 1, Rinser 0, Filler 0, Packer 0; 59"
     expect summary(run, "09:00") == "Capper 61, Filler 0, Packer 0, Rinser 0; 58"
     expect summary(run, "10:00") == "Filler 0, Packer 0, Rinser 0; 2"
-    expect run.model.corrections.map(it => it.person) == ["Admin", "ann", "bo", "Admin"]
+    expect run.model.entries.map(it => it.person) == ["Admin", "ann", "bo", "Admin"]
   })
 }
 
@@ -403,7 +403,7 @@ fn Run.blame_before(self, end: Int) -> List<model.Wait> {
 }
 
 fn Run.entry_count(self) -> Int {
-  @plant.admin.send(Server.corrections.of_line(@plant.line)).corrections.size
+  @plant.admin.send(Server.corrections.of_line(@plant.line)).entries.size
 }
 
 fn Run.compare(self) {
@@ -413,7 +413,7 @@ fn Run.compare(self) {
   }
 
   @compare_machines_now()
-  @compare_corrections(@plant.admin, @model.corrections)
+  @compare_entries(@plant.admin, @model.entries)
   for person in Person.all { @compare_as_operator(person) }
 }
 
@@ -431,7 +431,7 @@ fn Run.compare_as_operator(self, person: Person) {
   expect client.send(Server.lines.list()).size == Int(not own.is_empty())
   if own.is_empty() { return }
   expect client.send(Server.board.heading(@plant.line)).my_machines == own.map(it => it.id)
-  @compare_corrections(client, @model.corrections.filter(it => it.person == person.name))
+  @compare_entries(client, @model.entries.filter(it => it.person == person.name))
 }
 
 fn compare_findings(found: Findings, model: Model, start: Int, end: Int) {
@@ -518,14 +518,14 @@ fn Run.compare_machines_now(self) {
   }
 }
 
-fn Run.compare_corrections(self, client: TestClient, expected: [model.Correction]) {
-  shown = copy client.send(Server.corrections.of_line(@plant.line)).corrections
+fn Run.compare_entries(self, client: TestClient, expected: [model.Entry]) {
+  shown = copy client.send(Server.corrections.of_line(@plant.line)).entries
   expect shown.map(it => (it.person, Int(it.at), it.machine, it.change))
     == expected.map(it => (it.person, it.at, it.machine, shown_change(it)))
 }
 
-fn shown_change(correction: model.Correction) -> ShownChange {
-  match correction.change {
+fn shown_change(entry: model.Entry) -> ShownChange {
+  match entry.change {
     :corrected(was, became) => :corrected(version_of(was), became.map(stop => version_of(stop)))
     :added_late(stop) => :added_late(version_of(stop))
     :moved(name, was, became) => :moved(name, was, became)

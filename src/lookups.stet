@@ -271,7 +271,7 @@ pub fn State.is_late(self, stop: Stop, now: Minute) -> Bool {
   stop.start < now and stop.start < periods.around(@line_of(stop.machine_id).1, :shift, now).start
 }
 
-pub fn State.next_correction(self, id: Str) -> CorrectionKey {
+pub fn State.next_entry_key(self, id: Str) -> EntryKey {
   claim result.0 == id
 
   (id, @corrections.count_under(id))

@@ -55,7 +55,7 @@ export mutation rename(
   machine = access.machine_to_set_up(db, staff, id)
   name = change.over(machine.name)
   check_name_is_free(db, machine.line_id, id, name)
-  corrections.record_name(edit db, tx, id, machine.name, name)
+  corrections.record_renaming(edit db, tx, id, machine.name, name)
   db.machines.put(id, Machine { ..machine, name })
   name
 }

@@ -19,8 +19,8 @@ import ./privacy
 import ./routes
 import ./state { database }
 
-// Only access.correction can look inside a saved correction, apart from the rules that check them.
-claim never uses private_rows.read_as except [access.correction, state.State.rules]
+// Only access.entry can look inside a saved entry, apart from the rules that check them.
+claim never uses private_rows.read_as except [access.entry, state.State.rules]
 
 // Only people.list, which is for supervisors, goes through the accounts and their email addresses.
 claim never uses members.Members.list except [people.list]

@@ -22,16 +22,11 @@ pub type Change =
   | renamed(was: Text, became: Text)
 
 // `machine` is its present name.
-pub data Correction { person: Text, at: Int, machine: Text?, change: Change }
+pub data Entry { person: Text, at: Int, machine: Text?, change: Change }
 
-// The machines are in the line's order, and the newest correction is first.
+// The machines are in the line's order, and the newest entry is first.
 // Shifts last eight hours, and one of them begins at `shift_change`.
-pub data Model {
-  now: Int,
-  shift_change: Int,
-  machines: List<Machine>,
-  corrections: List<Correction> = [],
-}
+pub data Model { now: Int, shift_change: Int, machines: List<Machine>, entries: List<Entry> = [] }
 
 pub fn Model.shift_start(self) -> Int { @now - (@now - @shift_change).floor_mod(8 * 60) }
 
@@ -93,7 +88,7 @@ pub fn Model.correct(edit self, person: Str, place: Int, was: Stop, became: Stop
 }
 
 fn Model.record(edit self, person: Str, place: Int, take change: Change) {
-  @corrections.insert(0, Correction { person, at: @now, machine: @machines[place].name, change })
+  @entries.insert(0, Entry { person, at: @now, machine: @machines[place].name, change })
 }
 
 fn Model.fits(self, stop: Stop, others: [Stop]) -> Bool {
@@ -134,8 +129,8 @@ pub fn Model.rename(edit self, place: Int, name: Str) -> Bool {
   was = copy @machines[place].name
   if @machines.any(it => it.name != was and it.name.equals_no_case_ascii(name)) { return false }
   @machines[place].name = name
-  for edit correction in @corrections {
-    if correction.machine == was { correction.machine = name }
+  for edit entry in @entries {
+    if entry.machine == was { entry.machine = name }
   }
 
   if name != was and not @machines[place].stops.is_empty() {
@@ -148,7 +143,7 @@ pub fn Model.rename(edit self, place: Int, name: Str) -> Bool {
 pub fn Model.remove(edit self, place: Int) -> Bool {
   if @machines[place].stop_at(@now) is not none { return false }
   name = copy @machines[place].name
-  if not @counts_as_stopped(place) and not @corrections.any(it => it.machine == name) {
+  if not @counts_as_stopped(place) and not @entries.any(it => it.machine == name) {
     _ = @machines.remove(place)
   } else {
     @machines[place].is_retired = true
@@ -161,7 +156,7 @@ pub fn Model.remove(edit self, place: Int) -> Bool {
 pub fn Model.change_shifts_at(edit self, minute: Int) {
   if minute != @shift_change and @has_stops() {
     change = Change.rescheduled(@shift_change, minute)
-    @corrections.insert(0, Correction { person: "Admin", at: @now, machine: none, change })
+    @entries.insert(0, Entry { person: "Admin", at: @now, machine: none, change })
   }
 
   @shift_change = minute

@@ -95,7 +95,7 @@ proof fn quiet_change_keeps_travel(before: State, after: State, now: Minute, id:
 // ## Changes that leave no entry
 
 spec fn has_no_new_entry(before: State, after: State) -> Bool {
-  every key: CorrectionKey {
+  every key: EntryKey {
     if after.corrections.row(key) is not none { before.corrections.row(key) is not none }
   }
 }

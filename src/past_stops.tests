@@ -135,7 +135,7 @@ test "a stop that was only just pressed can be moved back, to end now" {
       (copy latest(plant.ann, plant.filler)[0], on_monday(:fault, "08:50", "09:00"))
     _ = plant.ann.send(Server.past_stops.correct(pressed.id, Edit.of(pressed.report, meant)))
     expect latest(plant.ann, plant.filler).map(it => it.report) == [meant]
-    expect plant.ann.send(Server.corrections.of_line(plant.line)).corrections.size == 1
+    expect plant.ann.send(Server.corrections.of_line(plant.line)).entries.size == 1
   })
 }
 

@@ -94,7 +94,7 @@ pub fn clock_of(minute: Minute) -> Text {
 }
 
 pub fn entry_count(plant: Plant) -> Int {
-  plant.admin.send(Server.corrections.of_line(plant.line)).corrections.size
+  plant.admin.send(Server.corrections.of_line(plant.line)).entries.size
 }
 
 // A stop on the scene's first day, between two times such as "08:10".

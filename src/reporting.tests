@@ -136,7 +136,7 @@ fn rinser_faults_and_minutes(plant: Plant) -> (Int, Int) {
   (rank.faults, rank.in_fault)
 }
 
-test "a wrong press that's put right within the minute leaves one fault, and no correction" {
+test "a wrong press that's put right within the minute leaves one fault, and no entry" {
   play(() => {
     plant = rinser_in_fault()
     press(plant.bo, plant.rinser, each(some(Reason.no_room), none))
@@ -204,7 +204,7 @@ test "a stop that's typed in isn't joined to the one that has just ended" {
   })
 }
 
-test "clearing a stop's end on its form is a correction, even in the minute that it ended" {
+test "clearing a stop's end on its form leaves an entry, even in the minute that it ended" {
   play(() => {
     plant = rinser_in_fault()
     press(plant.ann, plant.rinser, none)

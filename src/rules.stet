@@ -170,9 +170,9 @@ fn check_stops_are_on_record(before: State, after: State, edit tx: saved_state.T
   now = minute_of(tx.now)
   changes_on_record = after.stops.all_changes(before.stops, (id, previous, became) => {
     was = previous else return true
-    not was.needs_correction(became, tx.user_id, now)
+    not was.needs_entry(became, tx.user_id, now)
       or was.is_carried_on_as(became, now)
-      or has_new_correction(before, after, id)
+      or has_new_entry(before, after, id)
   })
 
   kept_changes_on_record =
@@ -181,7 +181,7 @@ fn check_stops_are_on_record(before: State, after: State, edit tx: saved_state.T
 
   late_stops_on_record = after.stops.all_changes(before.stops, (id, previous, saved) => {
     (none, some(stop)) = (previous, saved) else return true
-    not before.is_late(stop, now) or has_new_correction(before, after, id)
+    not before.is_late(stop, now) or has_new_entry(before, after, id)
   })
 
   kept_late_stops_on_record = tx.keeps_rule("no stop is added late unnoticed", late_stops_on_record)
@@ -196,12 +196,11 @@ fn check_set_up_is_on_record(before: State, after: State, edit tx: saved_state.T
   moves_on_record = machines.all_changes(before.machines, (id, previous, saved) => {
     (some(was), some(machine)) = (previous, saved) else return true
     if was.position == machine.position or not before.bears_on_blame(id, was) { return true }
-    has_new_correction(before, after, id)
-      or before.machines_of(was.line_id).all(((other_id, other)) => {
-        not (other.travel > 0 or before.has_stops(other_id))
-          or has_new_correction(before, after, other_id)
-          or before.is_upstream(id, other_id) == after.is_upstream(id, other_id)
-      })
+    has_new_entry(before, after, id) or before.machines_of(was.line_id).all(((other_id, other)) => {
+      not (other.travel > 0 or before.has_stops(other_id))
+        or has_new_entry(before, after, other_id)
+        or before.is_upstream(id, other_id) == after.is_upstream(id, other_id)
+    })
   })
 
   kept_moves_on_record =
@@ -213,7 +212,7 @@ fn check_set_up_is_on_record(before: State, after: State, edit tx: saved_state.T
     line_id = previous?.line_id else saved?.line_id else return true
     (previous?.travel else 0) == (saved?.travel else 0)
       or not before.line_has_stops(line_id)
-      or has_new_correction(before, after, id)
+      or has_new_entry(before, after, id)
   })
 
   kept_travel_on_record =
@@ -223,7 +222,7 @@ fn check_set_up_is_on_record(before: State, after: State, edit tx: saved_state.T
   // Only a machine that has stops can be charged, and past boards show its present name.
   renamings_on_record = machines.all_changes(before.machines, (id, previous, saved) => {
     (some(was), some(machine)) = (previous, saved) else return true
-    was.name == machine.name or not before.has_stops(id) or has_new_correction(before, after, id)
+    was.name == machine.name or not before.has_stops(id) or has_new_entry(before, after, id)
   })
 
   kept_renamings_on_record =
@@ -235,7 +234,7 @@ fn check_set_up_is_on_record(before: State, after: State, edit tx: saved_state.T
     (some(was), some(line)) = (previous, saved) else return true
     was.schedule() == line.schedule()
       or not before.line_has_stops(id)
-      or has_new_correction(before, after, id)
+      or has_new_entry(before, after, id)
   })
 
   kept_shifts_on_record =
@@ -243,8 +242,8 @@ fn check_set_up_is_on_record(before: State, after: State, edit tx: saved_state.T
   proved require kept_shifts_on_record
 }
 
-fn has_new_correction(before: State, after: State, id: Str) -> Bool {
-  key = before.next_correction(id)
+fn has_new_entry(before: State, after: State, id: Str) -> Bool {
+  key = before.next_entry_key(id)
   after.corrections.has(key) and not before.corrections.has(key)
 }
 
@@ -254,14 +253,14 @@ fn has_new_correction(before: State, after: State, id: Str) -> Bool {
 // at new entries, and `check_entries_are_kept` refuses a change to any other.
 fn check_entries_are_true(before: State, after: State, edit tx: saved_state.Tx) {
   State { corrections, .. } = after
-  rule: Literal = "a correction says who changed what, when and on which line"
+  rule: Literal = "an entry says who changed what, when and on which line"
   now = minute_of(tx.now)
 
   // An entry opens only for its owner, so this tests who made it too.
   true_who_when_where = corrections.all_changes(before.corrections, (_, previous, saved) => {
     if previous is not none { return true }
-    correction = saved?.read(private_rows.read_as(tx.user_id)) else return false
-    is_on_its_line(before, correction) and correction.at == tx.now
+    entry = saved?.read(private_rows.read_as(tx.user_id)) else return false
+    is_on_its_line(before, entry) and entry.at == tx.now
   })
 
   kept_true_who_when_where = tx.keeps_rule(rule, true_who_when_where)
@@ -269,48 +268,42 @@ fn check_entries_are_true(before: State, after: State, edit tx: saved_state.Tx) 
 
   true_change = corrections.all_changes(before.corrections, ((id, _), previous, saved) => {
     if previous is not none { return true }
-    correction = saved?.read(private_rows.read_as(tx.user_id)) else return false
-    is_what_happened(before, after, id, correction, now)
+    entry = saved?.read(private_rows.read_as(tx.user_id)) else return false
+    is_what_happened(before, after, id, entry, now)
   })
 
   kept_true_change = tx.keeps_rule(rule, true_change)
   proved require kept_true_change
 }
 
-fn is_on_its_line(db: State, correction: Correction) -> Bool {
-  machine_id = correction.machine_id else return db.lines.has(correction.line_id)
-  db.machines.get(machine_id)?.line_id == correction.line_id
+fn is_on_its_line(db: State, entry: Entry) -> Bool {
+  machine_id = entry.machine_id else return db.lines.has(entry.line_id)
+  db.machines.get(machine_id)?.line_id == entry.line_id
 }
 
-fn is_what_happened(
-  before: State,
-  after: State,
-  id: Str,
-  correction: Correction,
-  now: Minute,
-) -> Bool {
-  match correction.change {
-    :corrected(was, became) => was.machine_id == correction.machine_id
+fn is_what_happened(before: State, after: State, id: Str, entry: Entry, now: Minute) -> Bool {
+  match entry.change {
+    :corrected(was, became) => was.machine_id == entry.machine_id
       and before.stops.get(id) == some(was)
       and after.stops.get(id) == became
-    :added_late(stop) => stop.machine_id == correction.machine_id
+    :added_late(stop) => stop.machine_id == entry.machine_id
       and not before.stops.has(id)
       and after.stops.get(id) == some(stop)
       and before.is_late(stop, now)
-    :moved(name, was, became) => id == correction.machine_id
+    :moved(name, was, became) => id == entry.machine_id
       and before.machines.get(id)?.name == name
-      and was == before.names_in_order(correction.line_id)
-      and became == after.names_in_order(correction.line_id)
-    :rescheduled(was, became) => id == correction.line_id
-      and correction.machine_id is none
+      and was == before.names_in_order(entry.line_id)
+      and became == after.names_in_order(entry.line_id)
+    :rescheduled(was, became) => id == entry.line_id
+      and entry.machine_id is none
       and before.lines.get(id)?.schedule() == was
       and after.lines.get(id)?.schedule() == became
       and was != became
-    :travel_changed(was, became) => id == correction.machine_id
+    :travel_changed(was, became) => id == entry.machine_id
       and before.machines.get(id)?.travel == was
       and after.machines.get(id)?.travel == became
       and was != became
-    :renamed(was, became) => id == correction.machine_id
+    :renamed(was, became) => id == entry.machine_id
       and before.machines.get(id)?.name == was
       and after.machines.get(id)?.name == became
       and was != became
@@ -322,7 +315,7 @@ fn check_entries_are_kept(before: State, after: State, edit tx: saved_state.Tx) 
   State { lines, machines, corrections, .. } = after
 
   entries_unchanged = corrections.all_old_rows(before.corrections, _ => false)
-  kept_entries_unchanged = tx.keeps_rule("a correction is never changed", entries_unchanged)
+  kept_entries_unchanged = tx.keeps_rule("an entry is never changed", entries_unchanged)
   proved require kept_entries_unchanged
 
   // This can't be an invariant, since the first version may have deleted some already.
@@ -334,6 +327,6 @@ fn check_entries_are_kept(before: State, after: State, edit tx: saved_state.Tx) 
     })
 
   kept_entries_in_reach =
-    tx.keeps_rule("a machine or a line that has corrections isn't deleted", entries_in_reach)
+    tx.keeps_rule("a machine or a line that has entries isn't deleted", entries_in_reach)
   proved require kept_entries_in_reach
 }

@@ -15,7 +15,7 @@ pub fn add_stop(edit db: State, tx: Tx, id: Str, stop: Stop, press: PressId?) {
   claim if succeeds and stop.end is none { db.revision(stop.machine_id).press == press }
 
   check_fits(db, id, stop, minute_of(tx.now))
-  corrections.record_if_late(edit db, tx, id, stop)
+  corrections.record_late_stop(edit db, tx, id, stop)
   if stop.end is none { revise(edit db, stop.machine_id, press) }
   db.stops.insert(id, stop)
 }
@@ -27,7 +27,7 @@ pub fn change_stop(edit db: State, tx: Tx, id: Str, was: Stop, became: Stop?) {
   }
 
   if became is some(stop) { check_fits(db, id, stop, minute_of(tx.now)) }
-  corrections.record(edit db, tx, id, was, became)
+  corrections.record_correction(edit db, tx, id, was, became)
   if reason_now(was) != reason_now(became) { revise(edit db, was.machine_id, none) }
   match became {
     some(stop) => db.stops.put(id, stop)

@@ -4,6 +4,7 @@ part charging
 part lookups
 part past_blame
 part rules
+part upgrades
 
 import time
 import uuid { Uuid }
@@ -45,7 +46,7 @@ pub fn Line.schedule(self) -> Schedule {
 
 // Bottles flow toward a higher `position`. `operators` has the ids of those who report for it.
 // A retired machine has been taken off the line, but keeps its place and its travel time for
-// past stops and corrections.
+// past stops and entries.
 pub data Machine {
   line_id: Text,
   name: Name,
@@ -88,57 +89,34 @@ pub type Change =
   | travel_changed(was: Travel, became: Travel)
   | renamed(was: Text, became: Text)
 
-// An entry in a line's Corrections. It has no `machine_id` if it's about the whole line.
-pub data Correction { line_id: Text, machine_id: Text?, at: Moment, change: Change }
-
-pub Correction is store.Row {
-  version = 3
-
-  fn upgrade(take old: CorrectionV2) -> Correction {
-    CorrectionV2 { line_id, machine_id, at, change } = take old
-    Correction { line_id, machine_id, at, change }
-  }
-}
-
-data CorrectionV2 { line_id: Text, machine_id: Text, at: Moment, change: Change }
-
-pub CorrectionV2 is store.Row {
-  version = 2
-
-  fn upgrade(take old: CorrectionV1) -> CorrectionV2 {
-    CorrectionV1 { line_id, at, was, became } = take old
-    CorrectionV2 { line_id, machine_id: was.machine_id, at, change: :corrected(was, became) }
-  }
-}
-
-data CorrectionV1 { line_id: Text, at: Moment, was: Stop, became: Stop? }
-pub CorrectionV1 is store.Row
+// An entry in a line's Corrections, where a corrected stop is just one kind of change. It has no
+// `machine_id` if it's about the whole line. upgrades.stet has its earlier versions.
+pub data Entry { line_id: Text, machine_id: Text?, at: Moment, change: Change }
 
 // The id of the stop, the machine or the line that was changed, and how many entries it had before
 // this one.
-pub type CorrectionKey = (Text, Int)
+pub type EntryKey = (Text, Int)
 
 // Its owner is whoever made it.
-pub type OwnedCorrection = Private<Correction>
+pub type OwnedEntry = Private<Entry>
 
 // `made` has a line's id and the time of each of its entries.
-pub data CorrectionIndexes {
+pub data EntryIndexes {
   line: store.Index<Text>,
   machine: store.Index<Text>,
   made: store.Index<(Text, Moment)>,
 }
 
-pub CorrectionIndexes is store.Indexes<CorrectionKey, OwnedCorrection> {
-  fn add_keys(edit self, _key: CorrectionKey, stored: OwnedCorrection) {
-    correction = copy stored.read_for_index(@line)
-    @line.add(correction.line_id)
-    if correction.machine_id is some(id) { @machine.add(id) }
-    @made.add((correction.line_id, correction.at))
+pub EntryIndexes is store.Indexes<EntryKey, OwnedEntry> {
+  fn add_keys(edit self, _key: EntryKey, stored: OwnedEntry) {
+    entry = copy stored.read_for_index(@line)
+    @line.add(entry.line_id)
+    if entry.machine_id is some(id) { @machine.add(id) }
+    @made.add((entry.line_id, entry.at))
   }
 }
 
-pub type Corrections =
-  store.Table<CorrectionKey, OwnedCorrection, store.InMemory, CorrectionIndexes>
+pub type Corrections = store.Table<EntryKey, OwnedEntry, store.InMemory, EntryIndexes>
 
 // Lines, machines and stops are kept by id.
 pub type State {

@@ -15,11 +15,11 @@ fn a_fault(start: Minute, end: Minute?, machine_id: Str = "filler") -> Stop {
   Stop { machine_id, reason: :fault, start, end, reported_by: "ann" }
 }
 
-fn entry_for(take change: Change, at: Minute = 100) -> Correction {
-  Correction { line_id: "glass", machine_id: "filler", at: moment_of(at), change }
+fn entry_for(take change: Change, at: Minute = 100) -> Entry {
+  Entry { line_id: "glass", machine_id: "filler", at: moment_of(at), change }
 }
 
-fn withdrawal_of(was: Stop) -> Correction { entry_for(:corrected(was, none)) }
+fn withdrawal_of(was: Stop) -> Entry { entry_for(:corrected(was, none)) }
 
 // Ann and Cy run the filler, which had a fault from minute 10 to 20, and Bo runs the capper.
 fn sample_state() -> State {
@@ -186,9 +186,9 @@ test "a machine that has stops isn't deleted" {
     == "a machine that has stops isn't deleted"
 }
 
-fn withdraw_jam(edit db: State, by: Str, correction: Correction) {
+fn withdraw_jam(edit db: State, by: Str, entry: Entry) {
   db.stops.remove("jam")
-  db.corrections.insert(("jam", 1), Private(by, correction))
+  db.corrections.insert(("jam", 1), Private(by, entry))
 }
 
 test "no stop is changed or withdrawn unnoticed" {
@@ -219,7 +219,7 @@ test "no stop is added late unnoticed, and no other is said to be late" {
   expect add_stop(late, none) == "no stop is added late unnoticed"
   expect add_stop(late, late) is none and add_stop(in_time, none) is none
 
-  rule = "a correction says who changed what, when and on which line"
+  rule = "an entry says who changed what, when and on which line"
   expect add_stop(late, a_fault(30, 31)) == rule and add_stop(in_time, in_time) == rule
 }
 
@@ -251,7 +251,7 @@ test "no machine that has stops is moved unnoticed, and its entry has the true o
     Change.moved("Filler", became, became),
     Change.moved("Filler", was, was),
   )
-  expect move_filler(untruth) == "a correction says who changed what, when and on which line"
+  expect move_filler(untruth) == "an entry says who changed what, when and on which line"
 }
 
 // The capper has no stops, and bottles take 3 minutes to reach it.
@@ -282,7 +282,7 @@ test "no travel time changes, comes or goes unnoticed, unless its line has no st
 }
 
 test "a travel time's entry has the true minutes" {
-  lie = "a correction says who changed what, when and on which line"
+  lie = "an entry says who changed what, when and on which line"
   (was, became, rule): (Travel, Travel, Text?) = each((0, 5, none), (1, 5, lie), (0, 4, lie))
   expect broken_rule("sue", db => {
     db.machines.put("filler", Machine { ..a_filler(), travel: 5 })
@@ -295,10 +295,7 @@ fn rename(id: Str, entry: Change?) -> Text? {
   broken_rule("sue", db => {
     _ = db.machines.update(id, it => { it.name = "Doser" })
     if entry is some(change) {
-      db.corrections.insert((id, 0), Private("sue", Correction {
-        ..entry_for(change),
-        machine_id: id,
-      }))
+      db.corrections.insert((id, 0), Private("sue", Entry { ..entry_for(change), machine_id: id }))
     }
   })
 }
@@ -313,11 +310,11 @@ test "no machine that has stops is renamed unnoticed, and its entry has the true
     ("filler", Change.renamed("Filler", "Capper")),
     ("capper", Change.renamed("Capper", "Doser")),
   )
-  expect rename(id, untruth) == "a correction says who changed what, when and on which line"
+  expect rename(id, untruth) == "an entry says who changed what, when and on which line"
 }
 
 // Sue saves a line's settings, with an entry that says so or with none.
-fn save_line(id: Str, take line: Line, entry: Correction?) -> Text? {
+fn save_line(id: Str, take line: Line, entry: Entry?) -> Text? {
   broken_rule("sue", db => {
     db.lines.put(id, line)
     if entry is some(it) { db.corrections.insert((id, 0), Private("sue", it)) }
@@ -335,19 +332,19 @@ test "no line that has stops changes its shifts unnoticed, and its entry has the
   expect save_line("glass", Line { ..a_line(), name: "Jars" }, none) is none
 
   (was, became) = (a_line().schedule(), changed.schedule())
-  truth = Correction { ..entry_for(:rescheduled(was, became)), machine_id: none }
+  truth = Entry { ..entry_for(:rescheduled(was, became)), machine_id: none }
   expect save_line("glass", changed, truth) is none
   untruth = each(
-    Correction { ..truth, change: :rescheduled(became, was) },
-    Correction { ..truth, change: :rescheduled(was, was) },
-    Correction { ..truth, machine_id: "filler" },
-    Correction { ..truth, line_id: "kegs" },
+    Entry { ..truth, change: :rescheduled(became, was) },
+    Entry { ..truth, change: :rescheduled(was, was) },
+    Entry { ..truth, machine_id: "filler" },
+    Entry { ..truth, line_id: "kegs" },
   )
   expect save_line("glass", changed, untruth)
-    == "a correction says who changed what, when and on which line"
+    == "an entry says who changed what, when and on which line"
 }
 
-test "a stop can be carried on with no correction only in the minute that it ended" {
+test "a stop can be carried on with no entry only in the minute that it ended" {
   rule = "no stop is changed or withdrawn unnoticed"
   expect broken_rule("cy", now: 20, db => db.stops.put("jam", a_fault(10, none))) is none
   expect broken_rule("cy", now: 21, db => db.stops.put("jam", a_fault(10, none))) == rule
@@ -355,17 +352,17 @@ test "a stop can be carried on with no correction only in the minute that it end
   expect broken_rule("cy", now: 20, db => db.stops.put("jam", changed)) == rule
 }
 
-test "a correction says who changed what, when and on which line" {
-  rule = "a correction says who changed what, when and on which line"
+test "an entry says who changed what, when and on which line" {
+  rule = "an entry says who changed what, when and on which line"
   truth = withdrawal_of(a_fault(10, 20))
   expect broken_rule("ann", db => withdraw_jam(edit db, "bo", truth)) == rule
   untruth = each(
     withdrawal_of(a_fault(10, 11)),
     entry_for(:corrected(a_fault(10, 20), a_fault(10, 11))),
     entry_for(:added_late(a_fault(10, 20))),
-    Correction { ..truth, machine_id: "capper" },
-    Correction { ..truth, line_id: "kegs" },
-    Correction { ..truth, at: moment_of(50) },
+    Entry { ..truth, machine_id: "capper" },
+    Entry { ..truth, line_id: "kegs" },
+    Entry { ..truth, at: moment_of(50) },
   )
   expect broken_rule("ann", db => withdraw_jam(edit db, "ann", untruth)) == rule
 
@@ -374,25 +371,25 @@ test "a correction says who changed what, when and on which line" {
   expect broken_rule("ann", db => db.corrections.insert(key, Private("ann", truth))) == rule
 }
 
-test "a correction is never changed" {
+test "an entry is never changed" {
   expect broken_rule(each("ann", "sue"), db => db.corrections.remove(("jam", 0)))
-    == "a correction is never changed"
+    == "an entry is never changed"
 }
 
-test "a machine or a line that has corrections isn't deleted" {
-  rule = "a machine or a line that has corrections isn't deleted"
+test "a machine or a line that has entries isn't deleted" {
+  rule = "a machine or a line that has entries isn't deleted"
   var before = sample_state()
   withdrawal = withdrawal_of(a_fault(10, 20, machine_id: "capper"))
-  before.corrections.insert(("leak", 0), Private("bo", Correction {
+  before.corrections.insert(("leak", 0), Private("bo", Entry {
     ..withdrawal,
     machine_id: "capper",
   }))
 
   expect broken_rule("sue", before: before, db => db.machines.remove("capper")) == rule
 
-  // The first version could leave a line with a correction and no machine.
+  // The first version could leave a line with an entry and no machine.
   expect broken_rule("sue", before: before, db => db.lines.remove("kegs")) is none
-  before.corrections.insert(("dent", 0), Private("bo", Correction {
+  before.corrections.insert(("dent", 0), Private("bo", Entry {
     ..withdrawal,
     line_id: "kegs",
     machine_id: "washer",

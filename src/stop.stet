@@ -58,11 +58,11 @@ pub fn reason_now(stop: Stop?) -> Reason? {
 // How long it lasted, or has lasted so far.
 pub fn Stop.minutes(self, now: Minute) -> Int { (@end else max(now, @start)) - @start }
 
-// Whether this user's changing it to `became`, or withdrawing it, has to be put on record. It
+// Whether this user's changing it to `became`, or withdrawing it, has to leave an entry. It
 // needn't be if that only ends it now, gives it its reporter's own first note, or takes back a stop
 // from this very minute.
-pub fn Stop.needs_correction(self, became: Stop?, user_id: Str, now: Minute) -> Bool {
-  // No minute that has already passed changes hands without a record.
+pub fn Stop.needs_entry(self, became: Stop?, user_id: Str, now: Minute) -> Bool {
+  // No minute that has already passed changes hands without an entry.
   claim if not result {
     every minute in 0..now {
       match became {

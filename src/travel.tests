@@ -69,7 +69,7 @@ test "the server refuses those too, and any change by an operator" {
     expect plant.ann.send(Server.machines.set_travel(plant.packer, Edit.of(3, 5))) fails e
       and e.kind is :forbidden
     expect set_up_of(sue, plant) == "Rinser 0, Filler 2, Capper 1, Packer 3"
-    expect sue.send(Server.corrections.of_line(plant.line)).corrections.is_empty()
+    expect sue.send(Server.corrections.of_line(plant.line)).entries.is_empty()
   })
 }
 
@@ -85,7 +85,7 @@ test "of two supervisors who change a travel time at once, one is saved and on r
       expect replies.count(it => it.status() == 200) == 1
       (person, saved) = if replies[0].status() == 200 { ("sue", 5) } else { ("Admin", 7) }
       expect set_up_of(sue, plant).ends_with("Packer {saved}")
-      entries = copy sue.send(Server.corrections.of_line(plant.line)).corrections
+      entries = copy sue.send(Server.corrections.of_line(plant.line)).entries
       expect entries.map(it => (it.person, it.change)) == [(person, :travel_changed(3, saved))]
     })
   })
@@ -97,7 +97,7 @@ test "a machine that has only a travel time is retired, and one that has none is
     sue.send(Server.machines.remove(plant.capper))
     sue.send(Server.machines.remove(plant.rinser))
     expect set_up_of(sue, plant) == "Filler 2, Capper 1 retired, Packer 3"
-    expect sue.send(Server.corrections.of_line(plant.line)).corrections.is_empty()
+    expect sue.send(Server.corrections.of_line(plant.line)).entries.is_empty()
   })
 }
 

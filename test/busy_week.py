@@ -149,7 +149,7 @@ def check_ranking(board, lanes, travel):
 
 def check_corrections(log):
     """Every stop was added late, so the other changes are among the newest 1,000."""
-    changes = [entry["change"] for entry in log["corrections"]]
+    changes = [entry["change"] for entry in log["entries"]]
     revised = [it["corrected"] for it in changes if "corrected" in it]
     assert len(changes) == 1000 and log["has_more"]
     assert [it["moved"][0] for it in changes if "moved" in it] == ["Machine 9"]

@@ -4,13 +4,13 @@ import zone { Zone }
 import extra/data_table { DataTable }
 import ../../share/minutes { moment_of }
 import ../../src/account
-import ../../src/corrections { ShownCorrection, Version }
+import ../../src/corrections { ShownEntry, Version }
 import ../../src/state { Schedule }
 import ./line_layout { LineLayout }
 import ./reasons
 import ./times
 
-data CorrectionRow {
+data EntryRow {
   id: Text,
   at: Moment,
   when: Text,
@@ -20,7 +20,7 @@ data CorrectionRow {
   became: Text,
 }
 
-CorrectionRow is fields.Fields
+EntryRow is fields.Fields
 
 view CorrectionsScreen(line_id: Text) at "/lines/{line_id}/corrections" in LineLayout {
   live log = await Server.corrections.of_line(line_id)
@@ -33,7 +33,7 @@ view CorrectionsScreen(line_id: Text) at "/lines/{line_id}/corrections" in LineL
     data_table.column("became", "Became", sortable: false, cell_class: "wrap"),
   ]
   live zone = @log.zone.load()
-  live rows = @log.corrections.map(correction => row_of(correction, @zone))
+  live rows = @log.entries.map(entry => row_of(entry, @zone))
   live table = data_table.table(@rows, row => row.id, @columns, default_sort: "-at")
 
   <hgroup>
@@ -57,8 +57,8 @@ view CorrectionsScreen(line_id: Text) at "/lines/{line_id}/corrections" in LineL
   }
 }
 
-fn row_of(correction: ShownCorrection, zone: Zone) -> CorrectionRow {
-  (was, became): (Text, Text) = match correction.change {
+fn row_of(entry: ShownEntry, zone: Zone) -> EntryRow {
+  (was, became): (Text, Text) = match entry.change {
     :corrected(old_stop, new_stop) =>
       (describe(old_stop, zone), new_stop.map(stop => describe(stop, zone)) else "Withdrawn")
     :added_late(stop) => ("Not reported", "Added late · {describe(stop, zone)}")
@@ -71,12 +71,12 @@ fn row_of(correction: ShownCorrection, zone: Zone) -> CorrectionRow {
     :renamed(old_name, new_name) => (old_name, "Renamed · {new_name}")
   }
 
-  CorrectionRow {
-    id: correction.id,
-    at: moment_of(correction.at),
-    when: times.day_and_clock(correction.at, zone),
-    person: correction.person,
-    machine: correction.machine else "",
+  EntryRow {
+    id: entry.id,
+    at: moment_of(entry.at),
+    when: times.day_and_clock(entry.at, zone),
+    person: entry.person,
+    machine: entry.machine else "",
     was,
     became,
   }
