@@ -1,21 +1,6 @@
 // The steps that take the board's proof from its logs back to the saved rows. None of this runs.
 part of board
 
-// Whether the gap of an earlier fault is still on the line as the period begins.
-spec fn has_a_gap(db: State, machine_id: Str, period: Period) -> Bool {
-  any end: Minute {
-    db.has_fault_ending(machine_id, end) and end <= period.start < end + db.travel_after(machine_id)
-  }
-}
-
-spec fn has_every_gap(logs: [Log], db: State, line_id: Str, period: Period) -> Bool {
-  every machine_id: Text {
-    if db.machines.row(machine_id)?.line_id == line_id and has_a_gap(db, machine_id, period) {
-      any log in logs { log.machine_id == machine_id }
-    }
-  }
-}
-
 // ## One minute
 
 proof fn stops_alike(logs: [Log], db: State, line_id: Str, period: Period, minute: Minute) {
@@ -151,7 +136,7 @@ proof fn charges_alike(logs: [Log], db: State, line_id: Str, period: Period, unt
 proof fn culprit_has_stop_or_gap(db: State, id: Text, period: Period, until: Int) {
   require until <= period.end
   claim if is_blamed(db, id, period.start, until) {
-    has_a_stop(db, id, period) or has_a_gap(db, id, period)
+    has_stop_in_period(db, id, period) or has_gap_in_period(db, id, period)
   }
 }
 
@@ -208,7 +193,7 @@ proof fn lanes_are_right(
 
   prove every id: Text {
     if is_blamed(db, id, period.start, until) {
-      has_a_stop(db, id, period) or has_a_gap(db, id, period)
+      has_stop_in_period(db, id, period) or has_gap_in_period(db, id, period)
     }
   } by {
     culprit_has_stop_or_gap(db, id, period, until)
@@ -259,7 +244,7 @@ proof fn verdict_is_by_the_rule(
   }
 }
 
-proof fn board_is_by_the_rule(
+proof fn findings_are_by_the_rule(
   found: Findings,
   logs: [Log],
   db: State,

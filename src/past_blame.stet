@@ -48,14 +48,14 @@ pub proof fn quiet_change_keeps_blame(before: State, after: State, now: Minute, 
   }
 
   prove every id: Text {
-    if before.has_a_stop(id) { before.travel_after(id) == after.travel_after(id) }
+    if before.has_any_stop(id) { before.travel_after(id) == after.travel_after(id) }
   } by {
-    if before.has_a_stop(id) { quiet_change_keeps_travel(before, after, now, id) }
+    if before.has_any_stop(id) { quiet_change_keeps_travel(before, after, now, id) }
   }
 
   prove every source: Text {
     every waiting: Text {
-      if before.has_a_stop(waiting) {
+      if before.has_any_stop(waiting) {
         before.is_arriving(source, waiting, minute) == after.is_arriving(source, waiting, minute)
       }
     }
@@ -68,16 +68,16 @@ pub proof fn quiet_change_keeps_blame(before: State, after: State, now: Minute, 
     }
   } by {
     if before.is_stopped(waiting, :no_bottles, minute) {
-      prove before.has_a_stop(waiting)
+      prove before.has_any_stop(waiting)
       prove every other: Text {
-        if before.is_arriving(other, waiting, minute) { before.has_a_stop(other) }
+        if before.is_arriving(other, waiting, minute) { before.has_any_stop(other) }
       }
     }
   }
 }
 
 proof fn quiet_change_keeps_travel(before: State, after: State, now: Minute, id: Text) {
-  require is_quiet(before, after, now) and before.has_a_stop(id)
+  require is_quiet(before, after, now) and before.has_any_stop(id)
   claim before.travel_after(id) == after.travel_after(id)
 
   sum_same(
@@ -116,28 +116,28 @@ spec fn is_quiet(before: State, after: State, now: Minute) -> Bool {
 
   is_travel_kept = every id: Text {
     every other_id: Text {
-      if before.has_a_stop(id) {
+      if before.has_any_stop(id) {
         before.travel_if_after(id, other_id) == after.travel_if_after(id, other_id)
       }
     }
   }
 
   are_names_kept = every id: Text {
-    if before.has_a_stop(id) {
+    if before.has_any_stop(id) {
       before.machines.row(id)?.name == after.machines.row(id)?.name
     }
   }
 
   are_stops_kept and is_travel_kept and are_names_kept and every id: Text {
     every other_id: Text {
-      if before.has_a_stop(id) and before.has_a_stop(other_id) {
+      if before.has_any_stop(id) and before.has_any_stop(other_id) {
         before.feeds(id, other_id) == after.feeds(id, other_id)
       }
     }
   }
 }
 
-spec fn State.has_a_stop(self, machine_id: Str) -> Bool {
+spec fn State.has_any_stop(self, machine_id: Str) -> Bool {
   any id: Text { @stop_of(machine_id, id) is not none }
 }
 
