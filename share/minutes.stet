@@ -1,4 +1,5 @@
 // Stops are reported and charged in whole minutes, counted from the start of 1970 in UTC.
+import zone { LocalTime, Zone }
 
 // The last minute is in the year 9575, so every Minute has a date.
 pub type Minute = Int where 0 <= it <= 4_000_000_000
@@ -16,3 +17,8 @@ pub fn minute_of(moment: Moment) -> Minute {
 }
 
 pub fn moment_of(minute: Minute) -> Moment { Moment.from_seconds(minute * 60) }
+
+// What a line's clocks show in this minute.
+pub fn local_time(minute: Minute, line_zone: Zone) -> LocalTime {
+  line_zone.to_local(moment_of(minute))
+}

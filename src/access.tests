@@ -12,7 +12,7 @@ import ./main { play }
 import ./past_stops { Report }
 import ./people { id_of, invited }
 import ./periods { Scale }
-import ./plant { first_press, new_press, on_monday, press, small_plant, station }
+import ./plant { first_press, latest, new_press, on_monday, press, small_plant, station }
 import ./reset
 import ./reporting
 import ./tracing { Reason }
@@ -55,7 +55,7 @@ fn use_everything(operator: TestClient, line_id: Str, machine_id: Str) {
   jam = on_monday(:fault, "08:10", "08:20")
   operator.send(Server.past_stops.add(machine_id, jam))
   expect operator.send(Server.past_stops.add(machine_id, jam)) fails e and e.kind is :invalid
-  id = copy station(operator, machine_id).latest[0].stop.id
+  id = copy station(operator, machine_id).latest[0].id
   _ = operator.send(Server.past_stops.correct(id, Edit.of(jam, Report { ..jam, reason: :no_room })))
   operator.send(Server.reporting.stopped_earlier(new_press(operator, machine_id), :fault, 5))
   press(operator, machine_id, :no_bottles)
@@ -144,11 +144,14 @@ fn set_up_users(name: Str) -> Customer {
   leave_invitations(admin, name, machine_ids[1])
   jam = Report { ..on_monday(:fault, "08:10", "08:20"), note: "Jam seen by {name}" }
   user.send(Server.past_stops.add(machine_ids[0], jam))
-  stop_id = copy station(user, machine_ids[0]).latest[0].stop.id
+  stop_id = copy station(user, machine_ids[0]).latest[0].id
   _ = user.send(Server.past_stops.correct(stop_id, Edit.of(jam, Report {
     ..jam,
     reason: :no_room,
   })))
+
+  user.send(Server.past_stops.add(machine_ids[0], on_monday(:fault, "08:30", "08:40")))
+  user.send(Server.past_stops.withdraw(Seen.of(latest(user, machine_ids[0])[0])))
 
   // The search can't guess which revision a press has to have.
   user.send(Server.reporting.stopped_earlier(new_press(user, machine_ids[0]), :fault, 5))

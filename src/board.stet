@@ -21,7 +21,7 @@ import ./tracing { Reason }
 // ## Tracing a period
 
 pub data Board {
-  zone: ZoneRules,
+  zone_rules: ZoneRules,
   now: Minute,
   scale: Scale,
   period: Period,
@@ -51,7 +51,7 @@ export query traced(
   (line, minute) = (access.line(db, user, line_id), minute_of(now))
   period = periods.around(line, scale, min(at else minute, minute))
   Board {
-    zone: clocks.rules_of(line.zone),
+    zone_rules: clocks.rules_of(line.zone),
     now: minute,
     scale,
     period,

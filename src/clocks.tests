@@ -1,4 +1,5 @@
 import time
+import ../share/minutes { local_time }
 
 pub fn berlin() -> Zone { tzdata.load("Europe/Berlin") else never }
 
@@ -15,6 +16,6 @@ test "the rules that a page is sent show any minute as the forms do, in every zo
   this_year = utc("2027-01-01T00:00") + minute % (365 * 24 * 60)
   for name in tzdata.names() {
     (sent, own) = (rules_of(name).load(), tzdata.load(name) else never)
-    for at in [minute, this_year] { expect local(sent, at) == local(own, at) }
+    for at in [minute, this_year] { expect local_time(at, sent) == local_time(at, own) }
   }
 }

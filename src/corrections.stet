@@ -83,7 +83,7 @@ pub data ShownEntry { key id: Text, at: Minute, person: Text, machine: Text?, ch
 
 // `has_more` says that older entries were left out.
 pub data ShownCorrections {
-  zone: ZoneRules,
+  zone_rules: ZoneRules,
   entries: List<ShownEntry> = [],
   has_more: Bool = false,
 }
@@ -111,7 +111,7 @@ export query of_line(user: User, db: State, line_id: Text) -> ShownCorrections {
     }
   }
 
-  var log = ShownCorrections { zone: clocks.rules_of(access.line(db, user, line_id).zone) }
+  var log = ShownCorrections { zone_rules: clocks.rules_of(access.line(db, user, line_id).zone) }
   keys = newest_first(db, user, line_id)
   for done, (id, number) in keys {
     invariant every listed in log.entries {

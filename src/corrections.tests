@@ -12,8 +12,8 @@ import ./machines
 import ./main { play }
 import ./past_stops { Report }
 import ./plant {
-  Plant, add_stop, on_monday, press, set_zone, shared_line, small_plant, station, two_operators,
-  wait_until,
+  Plant, add_stop, latest, on_monday, press, set_zone, shared_line, small_plant, station,
+  two_operators, wait_until,
 }
 
 with scenarios
@@ -23,13 +23,11 @@ test "a supervisor sees every entry, and an operator only their own" {
     plant = small_plant()
     plant.admin.send(Server.machines.set_assigned(plant.filler, plant.bo_id, true))
     plant.ann.send(Server.past_stops.add(plant.filler, on_monday(:fault, "08:10", "08:20")))
-    jam = copy station(plant.ann, plant.filler).latest[0].stop
+    jam = copy latest(plant.ann, plant.filler)[0]
     relabeling = Edit.of(jam.report, on_monday(:no_room, "08:10", "08:20"))
     _ = plant.ann.send(Server.past_stops.correct(jam.id, relabeling))
     wait(1m)
-    plant.bo.send(
-      Server.past_stops.withdraw(Seen.of(station(plant.bo, plant.filler).latest[0].stop))
-    )
+    plant.bo.send(Server.past_stops.withdraw(Seen.of(latest(plant.bo, plant.filler)[0])))
 
     log = Server.corrections.of_line(plant.line)
     (start, end) = (utc("2027-03-01T08:10"), utc("2027-03-01T08:20"))
@@ -57,7 +55,7 @@ test "ending a stop or giving it a first note leaves no entry, but rewording the
 }
 
 fn give_note(operator: TestClient, machine_id: Str, note: Note) {
-  stop = copy station(operator, machine_id).latest[0].stop
+  stop = copy latest(operator, machine_id)[0]
   noting = Edit.of(stop.report, Report { ..stop.report, note })
   _ = operator.send(Server.past_stops.correct(stop.id, noting))
 }
@@ -81,9 +79,7 @@ test "a withdrawal is on record even if the server's clock has been set back pas
     plant = small_plant()
     plant.ann.send(Server.past_stops.add(plant.filler, on_monday(:fault, "08:30", "08:50")))
     move_clock(each(-30m, -1h))
-    plant.ann.send(
-      Server.past_stops.withdraw(Seen.of(station(plant.ann, plant.filler).latest[0].stop))
-    )
+    plant.ann.send(Server.past_stops.withdraw(Seen.of(latest(plant.ann, plant.filler)[0])))
     expect plant.admin.send(Server.corrections.of_line(plant.line)).entries.size == 1
   })
 }
@@ -96,13 +92,11 @@ test "the screen shows what a stop was, and what it became" with test_tabs {
     expect tab.is_visible("There are no corrections to show.")
 
     plant.ann.send(Server.past_stops.add(plant.filler, on_monday(:fault, "08:10", "08:20")))
-    jam = copy station(plant.ann, plant.filler).latest[0].stop
+    jam = copy latest(plant.ann, plant.filler)[0]
     report = Report { ..on_monday(:no_room, "08:12", "08:20"), note: "Belt full" }
     _ = plant.ann.send(Server.past_stops.correct(jam.id, Edit.of(jam.report, report)))
     wait(5m)
-    plant.ann.send(
-      Server.past_stops.withdraw(Seen.of(station(plant.ann, plant.filler).latest[0].stop))
-    )
+    plant.ann.send(Server.past_stops.withdraw(Seen.of(latest(plant.ann, plant.filler)[0])))
     wait(3s)
     relabeled = "No room · Mon, Mar 1, 08:12–08:20 “Belt full”"
     expect tab.texts(css("tbody tr")) == [
@@ -231,9 +225,7 @@ test "entries of every kind are listed together, the newest first even within a 
     wait(1s)
     plant.bo.send(Server.past_stops.add(plant.capper, on_monday(:fault, "09:00", "09:20")))
     wait(1s)
-    plant.ann.send(
-      Server.past_stops.withdraw(Seen.of(station(plant.ann, plant.filler).latest[0].stop))
-    )
+    plant.ann.send(Server.past_stops.withdraw(Seen.of(latest(plant.ann, plant.filler)[0])))
     wait(1s)
     plant.admin.send(Server.machines.move(plant.packer, none))
     expect sue.open_tab("/lines/{plant.line}/corrections").texts(css("tbody td:nth-child(2)"))
@@ -282,9 +274,7 @@ test "a withdrawn stop doesn't put a renaming on record, but new capitals alone 
     (plant, sue) = two_operators()
     wait_until("10:00")
     add_stop(plant, plant.capper, :fault, "09:00", "09:10")
-    plant.ann.send(
-      Server.past_stops.withdraw(Seen.of(station(plant.ann, plant.capper).latest[0].stop))
-    )
+    plant.ann.send(Server.past_stops.withdraw(Seen.of(latest(plant.ann, plant.capper)[0])))
     wait_until("10:01")
     rename(sue, plant.capper, "Capper", "Crowner")
     withdrawal = "Fault · Mon, Mar 1, 09:00–09:10 Withdrawn"
@@ -357,9 +347,7 @@ test "a machine that has an entry is retired, and one with no stop or entry is d
     (plant, sue) = shared_line()
     wait_until("10:00")
     plant.bo.send(Server.past_stops.add(plant.capper, on_monday(:fault, "09:40", "09:45")))
-    plant.bo.send(
-      Server.past_stops.withdraw(Seen.of(station(plant.bo, plant.capper).latest[0].stop))
-    )
+    plant.bo.send(Server.past_stops.withdraw(Seen.of(latest(plant.bo, plant.capper)[0])))
     sue.send(Server.machines.remove(plant.capper))
     sue.send(Server.machines.remove(plant.rinser))
     expect sue.send(Server.machines.set_up(plant.line)).machines.map(it => (it.name, it.is_retired))
@@ -386,7 +374,7 @@ test "a machine keeps its entry if it's removed just as its only stop is withdra
   play(() => {
     plant = small_plant()
     plant.bo.send(Server.past_stops.add(plant.capper, on_monday(:fault, "08:40", "08:45")))
-    seen = Seen.of(station(plant.bo, plant.capper).latest[0].stop)
+    seen = Seen.of(latest(plant.bo, plant.capper)[0])
     simulate(only: [], () => {
       replies = tasks.map_index(2, i => match i {
         0 => plant.bo.post_call(Server.past_stops.withdraw(seen))

@@ -64,7 +64,7 @@ export query shift(_: User?) -> Board by anyone {
   period = Period { start, end: start + 8 * 60 }
   logs = machines.map(((name, operator)) => log_of(name, operator, start))
   Board {
-    zone: clocks.rules_of("UTC"),
+    zone_rules: clocks.rules_of("UTC"),
     now: period.end,
     scale: :shift,
     period,

@@ -14,11 +14,10 @@ import ./machines
 import ./main { play }
 import ./model { Machine, Model, Stop }
 import ./past_stops { Report, ReportedStop }
-import ./plant { Plant, first_press, small_plant }
+import ./plant { Plant, first_press, small_plant, stations_of }
 import ./reporting { Press }
 import ./state { Name, Schedule, Travel }
 import ./tracing { Reason }
-import ./stations
 
 with scenarios
 
@@ -358,7 +357,7 @@ fn Run.place_of(self, pick: Pick) -> Int { pick % @model.machines.size }
 // The screen is up to date, if the machine is theirs.
 fn Run.new_press(self, person: Person, place: Int) -> Press {
   id = @model.machines[place].id
-  stations = @client(person).send(Server.stations.mine())
+  stations = stations_of(@client(person))
   first_press(id, stations.first_where(it => it.machine.id == id)?.revision else 0)
 }
 
@@ -419,13 +418,16 @@ fn Run.compare(self) {
 
 fn Run.compare_as_operator(self, person: Person) {
   (client, own) = (@client(person), @model.machines.filter(it => it.operators.has(person.name)))
-  stations = client.send(Server.stations.mine())
+  stations = stations_of(client)
   expect stations.map(it => it.machine.name) == own.map(it => it.name)
   for place, machine in own {
     var latest = machine.stops.sorted_by(stop => -stop.start)
     latest.truncate(5)
-    expect stations[place].latest.map(it => (it.stop.report, it.minutes))
-      == latest.map(stop => (report_of(stop), (stop.end else @model.now) - stop.start))
+    listed = copy stations[place].latest
+    expect listed.map(it => (it.reason, Int(it.start), it.end.map(end => Int(end)), Text(it.note)))
+      == latest.map(stop => (stop.reason, stop.start, stop.end, stop.note))
+    expect listed.map(it => it.minutes)
+      == latest.map(stop => (stop.end else @model.now) - stop.start)
   }
 
   expect client.send(Server.lines.list()).size == Int(not own.is_empty())

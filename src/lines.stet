@@ -25,7 +25,7 @@ pub data Settings { name: Name, zone: Text, day_start: time.TimeOfDay, shifts: S
 pub data ListedLine {
   key id: Text,
   name: Text,
-  zone: ZoneRules,
+  zone_rules: ZoneRules,
   machines: List<MachineNow>,
   worst: List<Rank>,
 }
@@ -50,7 +50,7 @@ fn listed_line(db: State, id: Str, line: Line, now: Minute) -> ListedLine {
   ListedLine {
     id,
     name: line.name,
-    zone: clocks.rules_of(line.zone),
+    zone_rules: clocks.rules_of(line.zone),
     machines: flow.of_line(db, id, now),
     worst: found.worst,
   }

@@ -4,7 +4,7 @@ must only panic explicitly
 import calls { Edit, Seen }
 import zone { LocalTime, Zone }
 import server/backend { Tx, User }
-import ../share/minutes { Minute, minute_of }
+import ../share/minutes { Minute, local_time, minute_of }
 import ./access
 import ./clocks
 import ./saving
@@ -22,8 +22,8 @@ const most_days_back = 31
 pub fn report_of(stop: Stop, line_zone: Zone) -> Report {
   Report {
     reason: stop.reason,
-    start: clocks.local(line_zone, stop.start),
-    end: stop.end.map(end => clocks.local(line_zone, end)),
+    start: local_time(stop.start, line_zone),
+    end: stop.end.map(end => local_time(end, line_zone)),
     note: stop.note,
   }
 }

@@ -6,15 +6,11 @@ import ./account { signed_in }
 import ./board
 import ./clocks { berlin, utc, wall }
 import ./main { play }
-import ./plant { on_monday, press, set_zone, small_plant, station }
+import ./plant { latest, on_monday, press, set_zone, small_plant, station }
 import ./machines
 import ./corrections
 
 with scenarios
-
-fn latest(operator: TestClient, machine_id: Str) -> List<ReportedStop> {
-  station(operator, machine_id).latest.map(it => it.stop)
-}
 
 test "a stop may touch another, but one that overlaps is refused and told which" {
   play(() => {
@@ -291,5 +287,5 @@ test "a time that's changed by some minutes on the form moves by just those minu
 
 // Whether the clocks show two minutes to be as far apart as they are.
 fn shows_the_move(line_zone: Zone, from: Minute, to: Minute) -> Bool {
-  clocks.local(line_zone, from).plus(1m * (to - from)) == clocks.local(line_zone, to)
+  local_time(from, line_zone).plus(1m * (to - from)) == local_time(to, line_zone)
 }

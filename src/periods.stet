@@ -1,7 +1,7 @@
 // The hour, shift, day or week that a board shows, by the line's own clocks.
 import time
 import zone { LocalTime, Zone }
-import ../share/minutes { Minute, minute_of, moment_of }
+import ../share/minutes { Minute, local_time, minute_of, moment_of }
 import ./clocks
 import ./state { Line }
 
@@ -19,7 +19,7 @@ pub fn around(line: Line, scale: Scale, minute: Minute) -> Period {
   claim result.start <= minute < result.end
 
   line_zone = clocks.zone_of(line)
-  wall = clocks.local(line_zone, minute)
+  wall = local_time(minute, line_zone)
   starts: List<Minute> = match scale {
     :hour => hour_starts(line_zone, minute)
     :shift => shift_starts(line, line_zone, days_from(wall.date, [-2, -1, 0, 1, 2]), line.shifts)
@@ -38,7 +38,7 @@ pub fn around(line: Line, scale: Scale, minute: Minute) -> Period {
 fn hour_starts(line_zone: Zone, near: Minute) -> List<Minute> {
   var starts = List<Minute>()
   for minute in max(near - 120, 0)..=near + 120 {
-    if clocks.local(line_zone, minute).time.minute == 0 { starts.push(minute) }
+    if local_time(minute, line_zone).time.minute == 0 { starts.push(minute) }
   }
 
   starts
@@ -78,7 +78,7 @@ pub fn ticks(period: Period, line_zone: Zone) -> List<Tick> {
 }
 
 fn minute_of_day(line_zone: Zone, minute: Minute) -> Int {
-  clocks.local(line_zone, minute).time.ms_since_midnight() / 60_000
+  local_time(minute, line_zone).time.ms_since_midnight() / 60_000
 }
 
 // Gives the minutes between marks, and how they're labeled.

@@ -11,7 +11,7 @@ import ./clocks { utc, wall }
 import ./corrections
 import ./lines { Settings, usual_settings }
 import ./machines { add_line }
-import ./past_stops { Report }
+import ./past_stops { Report, ReportedStop }
 import ./people { invited }
 import ./state { PressId, Travel }
 import ./stations { Station }
@@ -58,9 +58,18 @@ pub fn set_zone(plant: Plant, zone: Str) {
   _ = plant.admin.send(Server.lines.update(plant.line, Edit.of(usual, Settings { ..usual, zone })))
 }
 
+pub fn stations_of(operator: TestClient) -> List<Station> {
+  operator.send(Server.stations.mine()).flat_map(line => line.stations)
+}
+
 pub fn station(operator: TestClient, machine_id: Str) -> Station {
-  stations = operator.send(Server.stations.mine())
-  copy (stations.first_where(it => it.machine.id == machine_id) else panic("it isn't theirs"))
+  all = stations_of(operator)
+  copy (all.first_where(it => it.machine.id == machine_id) else panic("it isn't theirs"))
+}
+
+// The stops that the machine's card lists, the newest first, as their forms would show them.
+pub fn latest(operator: TestClient, machine_id: Str) -> List<ReportedStop> {
+  station(operator, machine_id).latest.map(it => operator.send(Server.past_stops.one(it.id)))
 }
 
 // Presses one of the machine's buttons, on a screen that's up to date.

@@ -9,7 +9,8 @@ import ./main { play }
 import ./past_stops { Report }
 import ./people
 import ./plant {
-  Plant, entry_count, new_press, on_monday, press, station, stops_of, two_operators, wait_until,
+  Plant, entry_count, latest, new_press, on_monday, press, station, stops_of, two_operators,
+  wait_until,
 }
 import ./reporting { Press }
 import ./state { PressId }
@@ -174,7 +175,7 @@ test "a correction stops a press only if it changes the machine's status" {
     (plant, _) = two_operators()
     going_on = Report { ..on_monday(:fault, "08:50", "08:50"), end: none }
     plant.bo.send(Server.past_stops.add(plant.filler, going_on))
-    id = copy station(plant.bo, plant.filler).latest[0].stop.id
+    id = copy station(plant.bo, plant.filler).latest[0].id
     pressing = Server.reporting.set_status(new_press(plant.ann, plant.filler), :no_room)
     (corrected, is_refused) = each(
       (Report { ..going_on, note: "Valve 7" }, false),
@@ -221,7 +222,7 @@ test "a press doesn't overrule a withdrawal, and its refusal stays until that ca
     press(plant.bo, plant.filler, :fault)
     tab = slow_screen(plant)
     tab.click("Filler: No room")
-    fault = copy station(plant.bo, plant.filler).latest[0].stop
+    fault = copy latest(plant.bo, plant.filler)[0]
     plant.bo.send(Server.past_stops.withdraw(Seen.of(fault)))
     wait(5s)
     expect stops_of(plant, plant.filler).is_empty() and messages(tab) == [newer_report]

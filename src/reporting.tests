@@ -5,11 +5,11 @@ import ./board
 import ./findings { LoggedStop }
 import ./main { play }
 import ./plant {
-  Plant, entry_count, new_press, on_monday, press, shared_line, small_plant, station, wait_until,
+  Plant, entry_count, latest, new_press, on_monday, press, shared_line, small_plant, station,
+  stations_of, wait_until,
 }
 import ./machines
 import ./past_stops { Report }
-import ./stations
 
 with scenarios
 
@@ -102,7 +102,7 @@ test "a machine that has stops is retired and not deleted, once it's running" {
     press(plant.ann, plant.filler, none)
     plant.admin.send(removal)
     expect plant.admin.send(Server.machines.set_up(plant.line)).machines[1].is_retired
-    expect plant.ann.send(Server.stations.mine()).map(it => it.machine.name) == ["Rinser"]
+    expect stations_of(plant.ann).map(it => it.machine.name) == ["Rinser"]
 
     assigning = Server.machines.set_assigned(plant.filler, plant.ann_id, true)
     expect plant.admin.send(assigning) fails e and e.message.contains("has been retired")
@@ -208,7 +208,7 @@ test "clearing a stop's end on its form leaves an entry, even in the minute that
   play(() => {
     plant = rinser_in_fault()
     press(plant.ann, plant.rinser, none)
-    stop = copy station(plant.ann, plant.rinser).latest[0].stop
+    stop = copy latest(plant.ann, plant.rinser)[0]
     reopening = Edit.of(stop.report, Report { ..stop.report, end: none })
     _ = plant.ann.send(Server.past_stops.correct(stop.id, reopening))
     expect entry_count(plant) == 1
@@ -223,7 +223,7 @@ test "two operators who put a wrong press right at once carry the stop on, and a
     pressing = operators.map(it => Server.reporting.set_status(new_press(it, plant.rinser), :fault))
     simulate(only: [], () => {
       expect tasks.map_index(2, i => operators[i].post_call(pressing[i]).status()) == [200, 200]
-      expect station(plant.ann, plant.rinser).latest.map(it => it.stop.report)
+      expect latest(plant.ann, plant.rinser).map(it => it.report)
         == [Report { ..on_monday(:fault, "10:00", "10:00"), end: none }]
     })
   })

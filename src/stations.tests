@@ -6,7 +6,7 @@ import ./account { joined }
 import ./machines
 import ./main { play }
 import ./past_stops
-import ./plant { bad_morning, press, small_plant, station }
+import ./plant { bad_morning, latest, press, small_plant, station }
 
 with scenarios, test_tabs
 
@@ -147,9 +147,7 @@ test "an operator is told if a colleague withdraws the stop that they're editing
     plant.admin.send(Server.machines.set_assigned(plant.filler, plant.bo_id, true))
     tab = plant.ann.open_tab("/")
     tab.click("Edit Filler's stop at 08:05")
-    plant.bo.send(
-      Server.past_stops.withdraw(Seen.of(station(plant.bo, plant.filler).latest[0].stop))
-    )
+    plant.bo.send(Server.past_stops.withdraw(Seen.of(latest(plant.bo, plant.filler)[0])))
     wait(3s)
     expect tab.is_visible("That stop has been withdrawn, or its machine isn't assigned to you.")
   })

@@ -4,7 +4,7 @@ import test_tabs { css, open_blank_tab }
 import tzdata
 import zone { Zone }
 import server/scenarios { wait }
-import ../share/minutes { Minute, moment_of }
+import ../share/minutes { Minute, local_time, moment_of }
 import ./account { sign_in_by_form, signed_in }
 import ./clocks { utc, wall }
 import ./lines { Settings, usual_settings }
@@ -12,7 +12,7 @@ import ./machines
 import ./main { play }
 import ./past_stops { Report }
 import ./plant {
-  add_stop, press, set_travel, set_zone, small_plant, station, two_operators, wait_until,
+  add_stop, latest, press, set_travel, set_zone, small_plant, station, two_operators, wait_until,
 }
 import ./tracing { Reason }
 
@@ -44,7 +44,7 @@ test "however long a stop lasted, each screen says when it ended" {
     set_zone(plant, zone_name)
     wait(moment_of(start) + 72h - Clock.now())
     ann = signed_in("ann")
-    pressed = Report { reason: :fault, start: clocks.local(line_zone, start), end: none }
+    pressed = Report { reason: :fault, start: local_time(start, line_zone), end: none }
     ann.send(Server.past_stops.add(plant.filler, pressed))
     screens = [
       (ann.open_tab("/"), css(".when")),
@@ -53,8 +53,8 @@ test "however long a stop lasted, each screen says when it ended" {
     ]
 
     for minutes in [30, 20 * 60, 23 * 60 - 1, 23 * 60, 24 * 60 - 1, 24 * 60, 25 * 60, 56 * 60] {
-      stop = copy station(ann, plant.filler).latest[0].stop
-      ended = Report { ..pressed, end: clocks.local(line_zone, start + minutes) }
+      stop = copy latest(ann, plant.filler)[0]
+      ended = Report { ..pressed, end: local_time(start + minutes, line_zone) }
       _ = ann.send(Server.past_stops.correct(stop.id, Edit.of(stop.report, ended)))
       wait(3s)
       for (tab, target) in screens {
@@ -175,7 +175,7 @@ test "every screen writes a minute as the line's clocks show it, wherever the de
 
     ann = signed_in("ann")
     ann.send(Server.past_stops.add(plant.filler, fault))
-    stop = copy station(ann, plant.filler).latest[0].stop
+    stop = copy latest(ann, plant.filler)[0]
     _ = ann.send(Server.past_stops.correct(stop.id, Edit.of(fault, Report {
       ..fault,
       end: wall("2027-03-03T00:02"),

@@ -25,7 +25,7 @@ view BoardScreen(
   if not @heading.machines.is_empty() {
     <div>
       <h2 class="caption">"Right now"</h2>
-      <FlowStrip machines={@heading.machines} zone={@traced.zone}/>
+      <FlowStrip machines={@heading.machines} zone_rules={@traced.zone_rules}/>
     </div>
   }
   <PeriodBar board={@traced} minute={minute} on.choose={show(line_id, value)}/>

@@ -32,8 +32,8 @@ view CorrectionsScreen(line_id: Text) at "/lines/{line_id}/corrections" in LineL
     data_table.column("was", "Was", sortable: false, cell_class: "wrap"),
     data_table.column("became", "Became", sortable: false, cell_class: "wrap"),
   ]
-  live zone = @log.zone.load()
-  live rows = @log.entries.map(entry => row_of(entry, @zone))
+  live line_zone = @log.zone_rules.load()
+  live rows = @log.entries.map(entry => row_of(entry, @line_zone))
   live table = data_table.table(@rows, row => row.id, @columns, default_sort: "-at")
 
   <hgroup>
@@ -57,11 +57,13 @@ view CorrectionsScreen(line_id: Text) at "/lines/{line_id}/corrections" in LineL
   }
 }
 
-fn row_of(entry: ShownEntry, zone: Zone) -> EntryRow {
+fn row_of(entry: ShownEntry, line_zone: Zone) -> EntryRow {
   (was, became): (Text, Text) = match entry.change {
-    :corrected(old_stop, new_stop) =>
-      (describe(old_stop, zone), new_stop.map(stop => describe(stop, zone)) else "Withdrawn")
-    :added_late(stop) => ("Not reported", "Added late · {describe(stop, zone)}")
+    :corrected(old_stop, new_stop) => (
+      describe(old_stop, line_zone),
+      new_stop.map(stop => describe(stop, line_zone)) else "Withdrawn",
+    )
+    :added_late(stop) => ("Not reported", "Added late · {describe(stop, line_zone)}")
     :moved(name, old_order, new_order) =>
       (old_order.join(", "), "{name} moved · {new_order.join(", ")}")
     :rescheduled(old_shifts, new_shifts) =>
@@ -74,7 +76,7 @@ fn row_of(entry: ShownEntry, zone: Zone) -> EntryRow {
   EntryRow {
     id: entry.id,
     at: moment_of(entry.at),
-    when: times.day_and_clock(entry.at, zone),
+    when: times.day_and_clock(entry.at, line_zone),
     person: entry.person,
     machine: entry.machine else "",
     was,
@@ -82,14 +84,14 @@ fn row_of(entry: ShownEntry, zone: Zone) -> EntryRow {
   }
 }
 
-fn describe(stop: Version, zone: Zone) -> Text {
-  day = times.day(times.date_of(stop.start, zone))
+fn describe(stop: Version, line_zone: Zone) -> Text {
+  when = times.range(stop.start, stop.end, line_zone, is_dated: true)
   note = if stop.note.is_blank() { "" } else { " “{stop.note}”" }
-  "{reasons.label(stop.reason)} · {day}, {times.range(stop.start, stop.end, zone)}{note}"
+  "{reasons.label(stop.reason)} · {when}{note}"
 }
 
 // As in "3 shifts from 06:00, Europe/Berlin".
 fn describe_shifts(schedule: Schedule) -> Text {
   Schedule { zone, day_start, shifts } = schedule
-  "{shifts.with_noun("shift", "shifts")} from {times.hours(day_start)}, {zone}"
+  "{shifts.with_noun("shift", "shifts")} from {times.time_of_day(day_start)}, {zone}"
 }

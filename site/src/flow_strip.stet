@@ -5,8 +5,8 @@ import ../../src/flow { MachineNow }
 import ./reasons { ReasonIcon }
 import ./times
 
-pub view FlowStrip(machines: [MachineNow], zone: ZoneRules) {
-  live line_zone = zone.load()
+pub view FlowStrip(machines: [MachineNow], zone_rules: ZoneRules) {
+  live line_zone = zone_rules.load()
 
   <ol class="flow-strip" aria-label="The line now">
     for machine in machines {
@@ -19,13 +19,13 @@ pub view FlowStrip(machines: [MachineNow], zone: ZoneRules) {
   </ol>
 }
 
-fn consequence(machine: MachineNow, zone: Zone) -> Text {
+fn consequence(machine: MachineNow, line_zone: Zone) -> Text {
   match (machine.reason, machine.culprit) {
     (none, _) => ""
     (some(:fault), _) if machine.holding_up.is_empty() => "Nobody waiting"
     (some(:fault), _) => "Holding up {machine.holding_up.size}"
     (_, some(culprit)) if machine.fault_ended is some(end) =>
-      "Waiting for {culprit}, whose fault ended at {times.clock(end, zone)}"
+      "Waiting for {culprit}, whose fault ended at {times.clock(end, line_zone)}"
     (_, some(culprit)) => "Waiting for {culprit}"
     (_, none) => "Unexplained"
   }

@@ -11,7 +11,7 @@ import ./times
 pub view Lanes(board: Board, chosen: PlacedStop?, on.choose: Text?) {
   live lanes = board.findings.lanes
   live period = board.period
-  live zone = board.zone.load()
+  live line_zone = board.zone_rules.load()
 
   <div class="chart">
     <ol class="names" aria-hidden="true">
@@ -35,7 +35,7 @@ pub view Lanes(board: Board, chosen: PlacedStop?, on.choose: Text?) {
             is_chosen = chosen?.stop.logged.id == stop.logged.id
             <Bar
               board={board}
-              zone={@zone}
+              line_zone={@line_zone}
               machine={lane.name}
               stop={stop}
               class.faded={chosen is some(other) and not chains.is_linked(other, place, stop)}
@@ -49,11 +49,11 @@ pub view Lanes(board: Board, chosen: PlacedStop?, on.choose: Text?) {
   </div>
 }
 
-view Bar(board: Board, zone: Zone, machine: Str, stop: TracedStop, ...button) {
+view Bar(board: Board, line_zone: Zone, machine: Str, stop: TracedStop, ...button) {
   live logged = stop.logged
   live length = stop.to - stop.from
-  live label =
-    "{machine}: {reasons.label(@logged.reason)}, {times.range(@logged.start, @logged.end, zone)}"
+  live when = times.range(@logged.start, @logged.end, line_zone)
+  live label = "{machine}: {reasons.label(@logged.reason)}, {@when}"
 
   <button
     class="plain bar {reasons.tone(@logged.reason)}"

@@ -56,6 +56,8 @@ view LineCard(line: ListedLine) {
         "Open"<Icon name={icons.arrow_right}/>
       </a>
     </div>
-    if not line.machines.is_empty() { <FlowStrip machines={line.machines} zone={line.zone}/> }
+    if not line.machines.is_empty() {
+      <FlowStrip machines={line.machines} zone_rules={line.zone_rules}/>
+    }
   </article>
 }

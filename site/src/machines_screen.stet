@@ -1,5 +1,6 @@
 // The machines that the person reports for.
-import ../../src/stations
+import ../../share/zone_rules { ZoneRules }
+import ../../src/stations { Station }
 import ./layout { Empty, Shell }
 import ./station_card { StationCard }
 
@@ -14,6 +15,16 @@ view MachinesScreen() at "/machines" in Shell {
     </Empty>
   }
   <div class="stations">
-    for station in @mine key station.machine.id { <StationCard station={station}/> }
+    for line in @mine {
+      <LineCards stations={line.stations} zone_rules={line.zone_rules}/>
+    }
   </div>
+}
+
+view LineCards(stations: [Station], zone_rules: ZoneRules) {
+  live line_zone = zone_rules.load()
+
+  for station in stations key station.machine.id {
+    <StationCard station={station} line_zone={@line_zone}/>
+  }
 }

@@ -3,7 +3,7 @@ import icons { Icon }
 import locale
 import time
 import zone { LocalTime, Zone }
-import ../../share/minutes { Minute, minute_of }
+import ../../share/minutes { Minute, local_time, minute_of }
 import ../../src/board { Board }
 import ../../src/periods { Scale }
 import ./times
@@ -21,21 +21,21 @@ table scale_label(scale: Scale) -> Str {
 // `minute` is the one that the board was asked for. It's kept as the scale changes.
 pub view PeriodBar(board: Board, minute: Minute?, on.choose: Choice) {
   live period = board.period
-  live zone = board.zone.load()
-  live start = times.local(@period.start, @zone)
+  live line_zone = board.zone_rules.load()
+  live start = local_time(@period.start, @line_zone)
   live is_present = board.now < @period.end
 
   fn go_to(target: Minute?) { on.choose(Choice { scale: board.scale, minute: target }) }
 
   fn go_to_day(date: time.Date) {
     if date.year < 1970 { return }  // The year is still being typed.
-    match @zone.to_moment(LocalTime { date, time: @start.time }) {
+    match @line_zone.to_moment(LocalTime { date, time: @start.time }) {
       :unique(moment) | :ambiguous(moment, _) | :skipped(_, moment) => go_to(minute_of(moment))
     }
   }
 
   <div class="row period-bar">
-    <h2>{title(board, @zone)}</h2>
+    <h2>{title(board, @line_zone)}</h2>
     <div class="row end">
       <div class="segmented" role="group" aria-label="Period">
         for scale in Scale.all key scale {
@@ -76,13 +76,13 @@ pub view PeriodBar(board: Board, minute: Minute?, on.choose: Choice) {
   </div>
 }
 
-fn title(board: Board, zone: Zone) -> Text {
-  period = board.period
-  first_day = times.date_of(period.start, zone)
+// A shift can last a whole day, and still names only its first, so this isn't a `times.range`.
+fn title(board: Board, line_zone: Zone) -> Text {
+  first_day = times.date_of(board.period.start, line_zone)
+  start = times.clock(board.period.start, line_zone)
   match board.scale {
     :week => "Week of {locale.date(first_day)}"
-    :day => "{times.day(first_day)}, from {times.clock(period.start, zone)}"
-    :hour | :shift =>
-      "{times.day(first_day)}, {times.clock(period.start, zone)}–{times.clock(period.end, zone)}"
+    :day => "{times.day(first_day)}, from {start}"
+    :hour | :shift => "{times.day(first_day)}, {start}–{times.clock(board.period.end, line_zone)}"
   }
 }

@@ -1,10 +1,10 @@
 // One of an operator's machines, with the buttons that report it and its latest stops.
 import icons { Icon }
 import locale
-import zone { LocalTime }
-import ../../share/minutes { MinutesAgo }
-import ../../src/past_stops { Report }
-import ../../src/stations { Station }
+import zone { LocalTime, Zone }
+import ../../share/minutes { Minute, MinutesAgo, local_time }
+import ../../src/flow { MachineNow }
+import ../../src/stations { LatestStop, Station }
 import ../../src/tracing { Reason }
 import ./presses { Tap }
 import ./reasons { ReasonBadge, ReasonIcon }
@@ -14,7 +14,7 @@ import ./times
 // None stands for Now.
 const ago_choices: List<MinutesAgo?> = [none, 1, 2, 5, 10]
 
-pub view StationCard(station: Station) {
+pub view StationCard(station: Station, line_zone: Zone) {
   live machine = station.machine
   live sender = presses.sender(station.machine.id, station.revision)
   var minutes_ago: MinutesAgo? = none
@@ -47,7 +47,7 @@ pub view StationCard(station: Station) {
     <div class="above-buttons">
       <div class="now {reasons.tone(@machine.reason)}" role="status">
         <ReasonIcon reason={@machine.reason}/>
-        <div><strong>{headline(station)}</strong><p>{effect(station)}</p></div>
+        <div><strong>{headline(station)}</strong><p>{effect(@machine, line_zone)}</p></div>
       </div>
       if @machine.reason is none {
         <div class="segmented ago" role="group" aria-label="When {@machine.name} stopped">
@@ -86,7 +86,7 @@ pub view StationCard(station: Station) {
         "Running again"
       </button>
     </div>
-    <LatestStops station={station}/>
+    <LatestStops station={station} line_zone={line_zone}/>
   </article>
 }
 
@@ -100,21 +100,20 @@ fn headline(station: Station) -> Text {
   "{reasons.label(station.machine.reason)} for {times.length(max(station.now - since, 0))}"
 }
 
-fn effect(station: Station) -> Text {
-  machine = station.machine
+fn effect(machine: MachineNow, line_zone: Zone) -> Text {
   match (machine.reason, machine.culprit) {
     (none, _) => "If it stops, press the reason."
     (some(:fault), _) if machine.holding_up.is_empty() => "No other machine is waiting for it."
     (some(:fault), _) => "It's holding up {locale.list(machine.holding_up)}."
-    (_, some(culprit)) if station.fault_ended is some(end) =>
-      "It's waiting for {culprit}, whose fault ended at {times.hours(end.time)}."
+    (_, some(culprit)) if machine.fault_ended is some(end) =>
+      "It's waiting for {culprit}, whose fault ended at {times.clock(end, line_zone)}."
     (_, some(culprit)) => "It's waiting for {culprit}, which has a fault."
     (some(:no_bottles), none) => "No fault upstream explains this wait."
     (some(:no_room), none) => "No fault downstream explains this wait."
   }
 }
 
-view LatestStops(station: Station) {
+view LatestStops(station: Station, line_zone: Zone) {
   live machine = station.machine
   var adding_at: LocalTime? = none
   var editing_id: Text? = none
@@ -124,7 +123,7 @@ view LatestStops(station: Station) {
     <button
       class="small end"
       aria-label="Add a past stop of {@machine.name}"
-      on.click={@adding_at = station.wall_clock}
+      on.click={@adding_at = local_time(station.now, line_zone)}
     >
       <Icon name={icons.plus}/>
       "Add a past stop"
@@ -132,21 +131,20 @@ view LatestStops(station: Station) {
   </div>
   if station.latest.is_empty() { <p class="muted">"None has been reported yet."</p> }
   <ul class="list">
-    for latest in station.latest key latest.stop.id {
-      report = latest.stop.report
+    for stop in station.latest {
       <li>
-        <ReasonBadge reason={report.reason}/>
+        <ReasonBadge reason={stop.reason}/>
         <div>
           <span class="when">
-            "{when(report, station.wall_clock)} · {times.length(latest.minutes)}"
+            "{when(stop, station.now, line_zone)} · {times.length(stop.minutes)}"
           </span>
-          if not report.note.is_blank() { <small>{report.note}</small> }
+          if not stop.note.is_blank() { <small>{stop.note}</small> }
         </div>
         <button
           class="ghost icon"
-          aria-label="Edit {@machine.name}'s stop at {times.hours(report.start.time)}"
+          aria-label="Edit {@machine.name}'s stop at {times.clock(stop.start, line_zone)}"
           data-tip="Edit"
-          on.click={@editing_id = latest.stop.id}
+          on.click={@editing_id = stop.id}
         >
           <Icon name={icons.pencil}/>
         </button>
@@ -167,9 +165,7 @@ view LatestStops(station: Station) {
 }
 
 // The day is left out for a stop that began today.
-fn when(report: Report, now: LocalTime) -> Text {
-  start = report.start
-  day = if start.date == now.date { "" } else { "{times.day(start.date)}, " }
-  until = report.end.map(end => "{times.up_to(start, end)}{times.hours(end.time)}") else "–now"
-  "{day}{times.hours(start.time)}{until}"
+fn when(stop: LatestStop, now: Minute, line_zone: Zone) -> Text {
+  is_dated = times.date_of(stop.start, line_zone) != times.date_of(now, line_zone)
+  times.range(stop.start, stop.end, line_zone, is_dated: is_dated, going_on: :until_now)
 }

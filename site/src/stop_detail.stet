@@ -10,9 +10,10 @@ import ./times
 
 // `children` are the buttons for this stop.
 pub view StopDetail(board: Board, chosen: PlacedStop, on.close, children: view()) {
-  live zone = board.zone.load()
+  live line_zone = board.zone_rules.load()
   live stop = chosen.stop
   live logged = chosen.stop.logged
+  live when = times.range(@logged.start, @logged.end, @line_zone, is_dated: true)
   live is_cut =
     @logged.start < board.period.start or (@logged.end else board.now) > board.period.end
 
@@ -24,9 +25,7 @@ pub view StopDetail(board: Board, chosen: PlacedStop, on.close, children: view()
         <Icon name={icons.x}/>
       </button>
     </div>
-    <p class="muted">
-      "{times.day(times.date_of(@logged.start, @zone))}, {times.range(@logged.start, @logged.end, @zone)} · reported by {@logged.reporter}"
-    </p>
+    <p class="muted">"{@when} · reported by {@logged.reporter}"</p>
     if not @logged.note.is_blank() { <p class="note">"“{@logged.note}”"</p> }
     <ul class="list">
       if @logged.reason is :fault {
@@ -40,8 +39,8 @@ pub view StopDetail(board: Board, chosen: PlacedStop, on.close, children: view()
       for charge in @stop.charges key charge.from {
         <li>
           <div>
-            {verdict(board, @zone, @logged.reason, charge)}
-            <small>{times.range(charge.from, charge.to, @zone)}</small>
+            {verdict(board, @line_zone, @logged.reason, charge)}
+            <small>{times.range(charge.from, charge.to, @line_zone)}</small>
           </div>
           <b>{times.length(charge.to - charge.from)}</b>
         </li>
@@ -56,10 +55,10 @@ pub view StopDetail(board: Board, chosen: PlacedStop, on.close, children: view()
   </aside>
 }
 
-fn verdict(board: Board, zone: Zone, reason: Reason, charge: Charge) -> Text {
+fn verdict(board: Board, line_zone: Zone, reason: Reason, charge: Charge) -> Text {
   direction = if reason is :no_bottles { "upstream" } else { "downstream" }
   place = charge.culprit else return "Unexplained, with no fault {direction}"
   name = board.findings.lanes[place].name
   end = charge.fault_ended else return "Charged to {name}, {direction}"
-  "Charged to {name}, {direction}, whose fault ended at {times.clock(end, zone)}"
+  "Charged to {name}, {direction}, whose fault ended at {times.clock(end, line_zone)}"
 }

@@ -16,7 +16,7 @@ const header: List<Text> = [
 
 // Only the stops that have these `ids` are included.
 pub fn download(board: Board, ids: Set<Text>) {
-  zone = board.zone.load()
+  line_zone = board.zone_rules.load()
   var sheet = csv.Writer.for_people(',')
   sheet.write_row(header)
   for lane in board.findings.lanes {
@@ -25,8 +25,8 @@ pub fn download(board: Board, ids: Set<Text>) {
         sheet.write_row([
           lane.name,
           reasons.label(stop.logged.reason),
-          stamp(from, zone),
-          stamp(to, zone),
+          stamp(from, line_zone),
+          stamp(to, line_zone),
           "{to - from}",
           charged_to,
           stop.logged.note,
@@ -37,7 +37,7 @@ pub fn download(board: Board, ids: Set<Text>) {
   }
 
   // Excel needs the mark at the start to read the file as UTF-8.
-  name = "stops-{times.date_of(board.period.start, zone)}-{board.scale.name}.csv"
+  name = "stops-{times.date_of(board.period.start, line_zone)}-{board.scale.name}.csv"
   Files.download(File(["\u{feff}{sheet.take_text()}"], name))
 }
 
@@ -53,6 +53,6 @@ fn parts_of(board: Board, stop: TracedStop) -> List<(Minute, Minute, Text)> {
   })
 }
 
-fn stamp(minute: Minute, zone: Zone) -> Text {
-  "{times.date_of(minute, zone)} {times.clock(minute, zone)}"
+fn stamp(minute: Minute, line_zone: Zone) -> Text {
+  "{times.date_of(minute, line_zone)} {times.clock(minute, line_zone)}"
 }

@@ -38,9 +38,9 @@ pub view StopsTable(board: Board, on.choose: Text) {
     data_table.column("note", "Note", cell_class: "wrap"),
     data_table.column("reporter", "Reported by", cell_class: "wide-only"),
   ]
-  live zone = board.zone.load()
+  live line_zone = board.zone_rules.load()
   live rows = board.findings.lanes.flat_map(
-    lane => lane.stops.map(stop => row_of(board, @zone, lane.name, stop))
+    lane => lane.stops.map(stop => row_of(board, @line_zone, lane.name, stop))
   )
   live table = data_table.table(@rows, row => row.id, @columns, default_sort: "-began")
 
@@ -70,14 +70,13 @@ pub view StopsTable(board: Board, on.choose: Text) {
   </DataTable>
 }
 
-fn row_of(board: Board, zone: Zone, machine: Str, stop: TracedStop) -> StopRow {
+fn row_of(board: Board, line_zone: Zone, machine: Str, stop: TracedStop) -> StopRow {
   logged = stop.logged
   is_dated = board.scale is :day | :week or logged.start < board.period.start
-  day = if is_dated { "{times.day(times.date_of(logged.start, zone))}, " } else { "" }
   StopRow {
     id: logged.id,
     began: moment_of(logged.start),
-    when: "{day}{times.range(logged.start, logged.end, zone)}",
+    when: times.range(logged.start, logged.end, line_zone, is_dated: is_dated),
     machine,
     reason: reasons.label(logged.reason),
     minutes: stop.to - stop.from,
