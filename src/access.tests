@@ -6,15 +6,16 @@ import server/two_worlds
 import ./account { joined, mailed_code, signed_in }
 import ./board
 import ./corrections
+import ./helpers { add_line, first_press, latest, new_press, on_monday, press, station }
 import ./lines { Name }
-import ./machines { add_line }
+import ./machines
 import ./main { play }
 import ./past_stops { Report }
 import ./people { id_of, invited }
 import ./periods { Scale }
-import ./plant { first_press, latest, new_press, on_monday, press, small_plant, station }
-import ./reset
+import ./plant { small_plant }
 import ./reporting
+import ./reset
 import ./tracing { Reason }
 
 // This fails if a user can see or change what's another's, or use what's only for staff. It finds

@@ -1,11 +1,12 @@
 // What a line's board shows. Most of these read back the bad morning in plant.tests.
 import test_tabs { BrowserTab, css, role }
 import server/scenarios { wait }
+import ./helpers { on_monday, press, set_zone }
 import ./machines
 import ./main { play }
 import ./past_stops
 import ./people { id_of }
-import ./plant { Plant, bad_morning, on_monday, press, set_zone, small_plant }
+import ./plant { Plant, bad_morning, small_plant }
 
 with scenarios, test_tabs
 

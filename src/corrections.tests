@@ -7,14 +7,15 @@ import ../share/minutes { moment_of }
 import ./account { signed_in }
 import ./board
 import ./clocks { utc }
-import ./lines { Name, Settings, usual_settings }
+import ./helpers {
+  add_line, add_stop, blame, entry_count, latest, monday_at, on_monday, press, rows_for, set_zone,
+  usual_settings, wait_until,
+}
+import ./lines { Name, Settings }
 import ./machines
 import ./main { play }
 import ./past_stops { Report }
-import ./plant {
-  Plant, add_stop, latest, on_monday, press, set_zone, shared_line, small_plant, station,
-  two_operators, wait_until,
-}
+import ./plant { shared_line, small_plant, two_operators }
 
 with scenarios
 
@@ -36,7 +37,7 @@ test "a supervisor sees every entry, and an operator only their own" {
     expect plant.admin.send(log).entries.map(it => (it.person, it.change))
       == [("bo", :corrected(no_room, none)), ("ann", :corrected(fault, no_room))]
     expect plant.ann.send(log).entries.map(it => it.person) == ["ann"]
-    (cans, _) = machines.add_line(plant.admin, "Cans", [])
+    (cans, _) = add_line(plant.admin, "Cans", [])
     expect plant.admin.send(Server.corrections.of_line(cans)).entries.is_empty()
   })
 }
@@ -49,7 +50,7 @@ test "ending a stop or giving it a first note leaves no entry, but rewording the
     press(plant.ann, plant.filler, none)
     for entries, note in ["Valve 7", "Valve 9"] {
       give_note(plant.ann, plant.filler, note)
-      expect plant.admin.send(Server.corrections.of_line(plant.line)).entries.size == entries
+      expect entry_count(plant) == entries
     }
   })
 }
@@ -80,7 +81,7 @@ test "a withdrawal is on record even if the server's clock has been set back pas
     plant.ann.send(Server.past_stops.add(plant.filler, on_monday(:fault, "08:30", "08:50")))
     move_clock(each(-30m, -1h))
     plant.ann.send(Server.past_stops.withdraw(Seen.of(latest(plant.ann, plant.filler)[0])))
-    expect plant.admin.send(Server.corrections.of_line(plant.line)).entries.size == 1
+    expect entry_count(plant) == 1
   })
 }
 
@@ -129,26 +130,13 @@ test "a correction that takes a whole night off a stop shows that it did" with t
 
 // ## Stops that are added late
 
-// The rows that someone sees on the Corrections screen.
-pub fn rows_for(person: TestClient, plant: Plant) -> List<Text> {
-  tab = person.open_tab("/lines/{plant.line}/corrections")
-  if tab.is_visible("There are no corrections to show.") { [] } else { tab.texts(css("tbody tr")) }
-}
-
-// The machines that are charged in the shift from 06:00, and then its unexplained minutes.
-fn morning_blame(plant: Plant) -> Text {
-  board = plant.admin.send(Server.board.traced(plant.line, :shift, utc("2027-03-01T06:00")))
-  charged = board.findings.ranking.filter(it => it.caused > 0).map(it => "{it.name} {it.caused}; ")
-  "{charged.join("")}unexplained {board.findings.unexplained}"
-}
-
 test "a stop that's added in the last minute of its shift leaves no entry" with test_tabs {
   play(() => {
     (plant, sue) = shared_line()
-    expect morning_blame(plant) == "Filler 20; unexplained 0"
+    expect blame(plant, at: monday_at("06:00")) == "Filler 20; unexplained 0"
     wait_until("13:59")
     plant.bo.send(Server.past_stops.add(plant.capper, on_monday(:fault, "09:00", "09:20")))
-    expect morning_blame(plant) == "Capper 20; unexplained 0"
+    expect blame(plant, at: monday_at("06:00")) == "Capper 20; unexplained 0"
     expect rows_for(sue, plant).is_empty()
   })
 }
@@ -158,7 +146,7 @@ test "a stop that's added once its shift is over leaves an entry" with test_tabs
     (plant, sue) = shared_line()
     wait_until("14:00")
     plant.bo.send(Server.past_stops.add(plant.capper, on_monday(:fault, "09:00", "09:20")))
-    expect morning_blame(plant) == "Capper 20; unexplained 0"
+    expect blame(plant, at: monday_at("06:00")) == "Capper 20; unexplained 0"
     entry = "Mon, Mar 1, 14:00 bo Capper Not reported Added late · Fault · Mon, Mar 1, 09:00–09:20"
     expect rows_for(sue, plant) == [entry] and rows_for(plant.bo, plant) == [entry]
     expect rows_for(plant.ann, plant).is_empty()
@@ -185,7 +173,7 @@ test "the present shift goes by the line's own clocks" {
     set_zone(plant, "Asia/Kolkata")
     (start, entries) = each(("13:59", 1), ("14:00", 0))
     plant.ann.send(Server.past_stops.add(plant.filler, on_monday(:fault, start, "14:10")))
-    expect plant.admin.send(Server.corrections.of_line(plant.line)).entries.size == entries
+    expect entry_count(plant) == entries
   })
 }
 
@@ -196,7 +184,7 @@ test "moving a machine that has stops leaves an entry, by the names of that time
     (plant, sue) = shared_line()
     wait_until("10:00")
     sue.send(Server.machines.move(plant.filler, none))
-    expect morning_blame(plant) == "unexplained 20"
+    expect blame(plant, at: monday_at("06:00")) == "unexplained 20"
     orders = "Rinser, Filler, Capper, Packer Filler moved · Rinser, Capper, Packer, Filler"
     expect rows_for(sue, plant) == ["Mon, Mar 1, 10:00 sue Filler {orders}"]
 
@@ -247,7 +235,7 @@ test "renaming a machine that has stops leaves an entry, even once it's retired"
     rename(sue, plant.filler, "Filler", "Spare")
     rename(sue, plant.capper, "Capper", "Filler")
     rename(sue, plant.filler, "Spare", "Capper")
-    expect morning_blame(plant) == "Capper 20; unexplained 0"
+    expect blame(plant, at: monday_at("06:00")) == "Capper 20; unexplained 0"
     by = "Mon, Mar 1, 15:00 sue"
     swap = ["{by} Capper Spare Renamed · Capper", "{by} Capper Filler Renamed · Spare"]
     expect rows_for(sue, plant) == swap and rows_for(plant.ann, plant).is_empty()
@@ -331,7 +319,7 @@ test "changing the shifts or the time zone leaves an entry, and renaming the lin
 test "a line that has no stops of its own changes its shifts with no entry, and can be deleted" {
   play(() => {
     (_, sue) = shared_line()
-    (cans, ids) = machines.add_line(sue, "Cans", ["Filler", "Seamer"])
+    (cans, ids) = add_line(sue, "Cans", ["Filler", "Seamer"])
     save_line(sue, cans, Settings { ..usual_settings("Cans"), shifts: 2 })
     expect sue.send(Server.corrections.of_line(cans)).entries.is_empty()
     for id in ids { sue.send(Server.machines.remove(id)) }

@@ -1,9 +1,4 @@
-// Starts the server on a journal that its first version wrote. On Friday 8 January 2027:
-// - Glass has a Rinser, a machine called Unexplained and a Packer. The second had a fault from
-//   07:00, whose end was corrected to 07:12. The Packer waited from 07:01 to 07:15, and the
-//   Rinser's only stop was withdrawn.
-// - Cans had a Seamer, whose only stop was withdrawn. The Seamer was then deleted.
-// - Kegs had the same, and was then deleted too.
+// Starts the server on the journals that its earlier versions wrote.
 import test_tabs { css }
 import server/scenarios { TestClient, anonymous, checkpoint }
 import ./account { mailed_code, signed_in }
@@ -15,12 +10,8 @@ import ./reset
 
 with scenarios, test_tabs
 
-const journal: [u8] = embed "golden/first_version.journal"
-
-fn play_on_old_data(scene: fn(TestClient)) { play_on(journal, scene) }
-
-fn play_on(saved: [u8], scene: fn(TestClient)) {
-  play_with_files([("data/state.1", saved)], () => {
+fn play_on(journal: [u8], scene: fn(TestClient)) {
+  play_with_files([("data/state.1", journal)], () => {
     // A scene can't sign in by the hash that the built server saved, so the admin resets it.
     since = checkpoint()
     anonymous().send(Server.reset.send_link("admin@example.com"))
@@ -38,8 +29,18 @@ fn friday_morning(admin: TestClient) -> Text {
   "/lines/{id_of_line(admin, "Glass")}?minute={utc("2027-01-08T07:00")}"
 }
 
+// ## The first version
+// On Friday 8 January 2027:
+// - Glass has a Rinser, a machine called Unexplained and a Packer. The second had a fault from
+//   07:00, whose end was corrected to 07:12. The Packer waited from 07:01 to 07:15, and the
+//   Rinser's only stop was withdrawn.
+// - Cans had a Seamer, whose only stop was withdrawn. The Seamer was then deleted.
+// - Kegs had the same, and was then deleted too.
+
+const first_journal: [u8] = embed "golden/first_version.journal"
+
 test "what the first version saved opens with the same board and corrections" {
-  play_on_old_data(admin => {
+  play_on(first_journal, admin => {
     tab = admin.open_tab(friday_morning(admin))
     expect tab.texts(css(".names li")) == ["Rinser", "Unexplained", "Packer"]
     expect tab.texts(css(".ranking b")) == ["11 min", "0 min", "0 min", "3 min"]
@@ -56,7 +57,7 @@ test "what the first version saved opens with the same board and corrections" {
 }
 
 test "a line that has an entry but no machines can't be deleted" {
-  play_on_old_data(admin => {
+  play_on(first_journal, admin => {
     cans = id_of_line(admin, "Cans")
     tab = admin.open_tab("/lines/{cans}/set-up")
     tab.click("Delete this line")
@@ -67,7 +68,7 @@ test "a line that has an entry but no machines can't be deleted" {
 }
 
 test "a machine that's already called Unexplained is told apart in the table and its download" {
-  play_on_old_data(admin => {
+  play_on(first_journal, admin => {
     tab = admin.open_tab(friday_morning(admin))
     expect tab.texts(css("tbody tr"))[0]
       == "07:01–07:15 Packer No bottles 14 Unexplained (machine) 11 min, unexplained 3 min Admin"

@@ -6,15 +6,15 @@ import zone { Zone }
 import server/scenarios { TestClient, kill, start, wait }
 import ../share/minutes { Minute, MinutesAgo, minute_of, moment_of }
 import ./board
-import ./clocks { utc }
 import ./corrections { ShownChange, Version }
 import ./findings { Findings, Rank }
+import ./helpers { blame, entry_count, first_press, monday_at, press, set_travel, stations_of }
 import ./lines { Settings }
 import ./machines
 import ./main { play }
 import ./model { Machine, Model, Stop }
 import ./past_stops { Report, ReportedStop }
-import ./plant { Plant, first_press, small_plant, stations_of }
+import ./plant { Plant, small_plant }
 import ./reporting { Press }
 import ./state { Name, Schedule, Travel }
 import ./tracing { Reason }
@@ -164,9 +164,12 @@ test "the blame follows a correction, a withdrawal, a move and a retirement" {
     // The line is now the filler, the retired capper, the packer and the rinser. With the rinser
     // last, its fault explains nothing. The packer waited for the capper from 08:59 to 09:31, and
     // so did the filler from 09:01.
-    expect summary(run, "08:00") == "Capper 1, Rinser 0, Filler 0, Packer 0; 59"
-    expect summary(run, "09:00") == "Capper 61, Filler 0, Packer 0, Rinser 0; 58"
-    expect summary(run, "10:00") == "Filler 0, Packer 0, Rinser 0; 2"
+    expect blame(run.plant, :hour, monday_at("08:00"), lists_all: true)
+      == "Capper 1; Rinser 0; Filler 0; Packer 0; unexplained 59"
+    expect blame(run.plant, :hour, monday_at("09:00"), lists_all: true)
+      == "Capper 61; Filler 0; Packer 0; Rinser 0; unexplained 58"
+    expect blame(run.plant, :hour, monday_at("10:00"), lists_all: true)
+      == "Filler 0; Packer 0; Rinser 0; unexplained 2"
     expect run.model.entries.map(it => it.person) == ["Admin", "ann", "bo", "Admin"]
   })
 }
@@ -182,17 +185,9 @@ test "a stop that was ended on its form is carried on, as the model says" {
     ])
 
     expect run.model.machines[2].stops.map(it => (it.start, it.end, it.reporter))
-      == [(on_monday("08:40"), none, "bo")]
+      == [(monday_at("08:40"), none, "bo")]
   })
 }
-
-fn summary(run: Run, hour: Str) -> Text {
-  found =
-    copy run.plant.admin.send(Server.board.traced(run.plant.line, :hour, on_monday(hour))).findings
-  "{found.ranking.map(it => "{it.name} {it.caused}").join(", ")}; {found.unexplained}"
-}
-
-fn on_monday(clock: Str) -> Minute { utc("2027-03-01T{clock}") }
 
 // ## Taking the steps
 
@@ -210,8 +205,8 @@ fn played(steps: [Step]) -> Run {
   var run = Run {
     plant,
     model: Model {
-      now: on_monday("09:00"),
-      shift_change: on_monday("06:00"),
+      now: monday_at("09:00"),
+      shift_change: monday_at("06:00"),
       machines: model_machines,
     },
   }
@@ -220,11 +215,11 @@ fn played(steps: [Step]) -> Run {
   run.compare()
   for step in steps {
     shift_start = run.model.shift_start()
-    (blame, entries) = (run.blame_before(shift_start), run.entry_count())
+    (charged, entries) = (run.blame_before(shift_start), entry_count(run.plant))
     run.take_step(step)
 
     // This asks only the server, so it holds whatever the model thinks should be on record.
-    expect run.blame_before(shift_start) == blame or run.entry_count() > entries
+    expect run.blame_before(shift_start) == charged or entry_count(run.plant) > entries
     run.compare()
   }
 
@@ -257,7 +252,7 @@ fn Run.take_step(edit self, step: Step) {
     :relabel(person, machine, stop, reason, note) =>
       @change(person, machine, stop, was => Stop { ..was, reason, note: note.text })
     :end_latest_now(person, machine, new_start) => {
-      (start, end) = (new_start.map(it => on_monday(it.clock)), @model.now)
+      (start, end) = (new_start.map(it => monday_at(it.clock)), @model.now)
       @change(person, machine, -1, was => Stop { ..was, start: start else was.start, end })
     }
     :withdraw(person, machine, stop) => @change(person, machine, stop, _ => none)
@@ -303,9 +298,9 @@ fn Run.take_step(edit self, step: Step) {
       @model.set_travel(place, trip.minutes)
     }
     :change_shifts_at(at) => {
-      @model.change_shifts_at(on_monday(at.clock))
+      @model.change_shifts_at(monday_at(at.clock))
       was = copy admin.send(Server.machines.set_up(@plant.line)).settings
-      day_start = time.time_of_day(moment_of(on_monday(at.clock)))
+      day_start = time.time_of_day(moment_of(monday_at(at.clock)))
       _ = admin.send(Server.lines.update(@plant.line, Edit.of(was, Settings { ..was, day_start })))
     }
     :wait_a_minute => @pass(1)
@@ -372,8 +367,8 @@ fn stop_of(typed: Typed, reporter: Str) -> Stop {
   Typed { reason, start, end, note } = typed
   Stop {
     reason,
-    start: on_monday(start.clock),
-    end: end.map(it => on_monday(it.clock)),
+    start: monday_at(start.clock),
+    end: end.map(it => monday_at(it.clock)),
     note: note.text,
     reporter,
   }
@@ -393,7 +388,7 @@ fn report_of(stop: Stop) -> Report {
 // Each waiting minute before `end`, and who the board charges with it.
 fn Run.blame_before(self, end: Int) -> List<model.Wait> {
   var waits = List<model.Wait>()
-  for hour in on_monday("07:00")..end by 60 {
+  for hour in monday_at("07:00")..end by 60 {
     shown = @plant.admin.send(Server.board.traced(@plant.line, :hour, hour))
     waits.extend(drawn_waits(shown.findings).filter(it => it.minute < end))
   }
@@ -401,12 +396,8 @@ fn Run.blame_before(self, end: Int) -> List<model.Wait> {
   waits
 }
 
-fn Run.entry_count(self) -> Int {
-  @plant.admin.send(Server.corrections.of_line(@plant.line)).entries.size
-}
-
 fn Run.compare(self) {
-  for hour in on_monday("07:00")..=@model.now by 60 {
+  for hour in monday_at("07:00")..=@model.now by 60 {
     shown = @plant.admin.send(Server.board.traced(@plant.line, :hour, hour))
     compare_findings(shown.findings, @model, hour, hour + 60)
   }

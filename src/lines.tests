@@ -1,17 +1,13 @@
 import test_tabs { css, open_blank_tab }
 import server/scenarios { wait }
 import ./account { joined, sign_in_by_form, signed_in }
-import ./main { play }
-import ./plant { bad_morning, on_monday, press, small_plant }
+import ./helpers { on_monday, press, usual_settings }
 import ./machines
+import ./main { play }
 import ./past_stops
+import ./plant { bad_morning, small_plant }
 
 with scenarios
-
-// Three shifts, from 06:00 UTC.
-pub fn usual_settings(name: Name) -> Settings {
-  Settings { name, zone: "UTC", day_start: time.TimeOfDay.of(6, 0, 0) else never, shifts: 3 }
-}
 
 test "a line needs a name of its own and a real time zone" {
   play(() => {

@@ -1,19 +1,12 @@
 import test_tabs { css }
 import server/scenarios { TestClient }
 import ./account { signed_in }
-import ./lines { usual_settings }
+import ./helpers { add_line }
+import ./lines
 import ./main { play }
 import ./people { invited }
 
 with scenarios
-
-// Returns the ids of the line and of its machines.
-pub fn add_line(supervisor: TestClient, name: Name, machines: List<Name>) -> (Text, List<Text>) {
-  id = supervisor.send(Server.lines.add(usual_settings(name)))
-  supervisor.send(Server.machines.add(id, machines))
-  machine_ids = supervisor.send(Server.machines.set_up(id)).machines.map(machine => machine.id)
-  (id, machine_ids)
-}
 
 fn order_of(supervisor: TestClient, line_id: Str) -> Text {
   supervisor.send(Server.machines.set_up(line_id)).machines.map(machine => machine.name).join(", ")

@@ -3,15 +3,13 @@ import tasks
 import test_tabs { BrowserTab, css }
 import server/scenarios { TestClient, anonymous, host, kill, move_clock, start, wait }
 import ../share/minutes { MinutesAgo, minute_of }
-import ./corrections { rows_for }
-import ./gaps { blame }
-import ./main { play }
-import ./plant {
-  add_stop, clock_of, conveyor_line, entry_count, new_press, press, shared_line, small_plant,
-  station, stops_of, two_operators, wait_until,
+import ./helpers {
+  add_stop, blame, clock_of, entry_count, monday_at, new_press, press, rows_for, station, status_on,
+  stops_of, wait_until,
 }
+import ./main { play }
+import ./plant { conveyor_line, shared_line, small_plant, two_operators }
 import ./reporting
-import ./stations { status_on }
 import ./tracing { Reason }
 
 with scenarios
@@ -89,10 +87,10 @@ test "it leaves an entry only if it reaches back into the last shift" with test_
     press(plant.bo, plant.packer, :no_bottles)
     wait_until("14:02")
     press_earlier(plant.ann, plant.filler, :fault, 2)
-    expect blame(plant, "13:00") == "unexplained 10" and entry_count(plant) == 0
+    expect blame(plant, at: monday_at("13:00")) == "unexplained 10" and entry_count(plant) == 0
 
     press_earlier(plant.ann, plant.capper, :fault, 5)
-    expect blame(plant, "13:00") == "Capper 3; unexplained 7"
+    expect blame(plant, at: monday_at("13:00")) == "Capper 3; unexplained 7"
     expect rows_for(sue, plant)
       == ["Mon, Mar 1, 14:02 ann Capper Not reported Added late · Fault · Mon, Mar 1, since 13:57"]
   })

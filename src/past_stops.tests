@@ -5,10 +5,10 @@ import ../share/minutes { moment_of }
 import ./account { signed_in }
 import ./board
 import ./clocks { berlin, utc, wall }
-import ./main { play }
-import ./plant { latest, on_monday, press, set_zone, small_plant, station }
+import ./helpers { entry_count, latest, on_monday, press, set_zone, station }
 import ./machines
-import ./corrections
+import ./main { play }
+import ./plant { small_plant }
 
 with scenarios
 
@@ -131,7 +131,7 @@ test "a stop that was only just pressed can be moved back, to end now" {
       (copy latest(plant.ann, plant.filler)[0], on_monday(:fault, "08:50", "09:00"))
     _ = plant.ann.send(Server.past_stops.correct(pressed.id, Edit.of(pressed.report, meant)))
     expect latest(plant.ann, plant.filler).map(it => it.report) == [meant]
-    expect plant.ann.send(Server.corrections.of_line(plant.line)).entries.size == 1
+    expect entry_count(plant, seen_by: plant.ann) == 1
   })
 }
 

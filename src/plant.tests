@@ -1,22 +1,11 @@
-// A small plant for scenes to start from. A scene begins on Monday 2027-03-01, just after 09:00
-// UTC.
+// Small plants for scenes to start from. helpers.tests has what a scene then does and reads back.
 import calls { Edit }
-import time
-import uuid
 import server/scenarios { TestClient, wait }
-import ../share/minutes { Minute, moment_of }
 import ./account { signed_in }
-import ./board
-import ./clocks { utc, wall }
-import ./corrections
-import ./lines { Settings, usual_settings }
-import ./machines { add_line }
+import ./helpers { add_line, add_stop, on_monday, set_travel, wait_until }
+import ./machines
 import ./past_stops { Report, ReportedStop }
 import ./people { invited }
-import ./state { PressId, Travel }
-import ./stations { Station }
-import ./tracing { Reason }
-import ./reporting { Press }
 
 // Ann runs the rinser and the filler, and Bo runs the capper and the packer.
 pub data Plant {
@@ -53,64 +42,6 @@ pub fn small_plant() -> Plant {
   }
 }
 
-pub fn set_zone(plant: Plant, zone: Str) {
-  usual = usual_settings("Glass")
-  _ = plant.admin.send(Server.lines.update(plant.line, Edit.of(usual, Settings { ..usual, zone })))
-}
-
-pub fn stations_of(operator: TestClient) -> List<Station> {
-  operator.send(Server.stations.mine()).flat_map(line => line.stations)
-}
-
-pub fn station(operator: TestClient, machine_id: Str) -> Station {
-  all = stations_of(operator)
-  copy (all.first_where(it => it.machine.id == machine_id) else panic("it isn't theirs"))
-}
-
-// The stops that the machine's card lists, the newest first, as their forms would show them.
-pub fn latest(operator: TestClient, machine_id: Str) -> List<ReportedStop> {
-  station(operator, machine_id).latest.map(it => operator.send(Server.past_stops.one(it.id)))
-}
-
-// Presses one of the machine's buttons, on a screen that's up to date.
-pub fn press(operator: TestClient, machine_id: Str, reason: Reason?) {
-  _ = operator.send(Server.reporting.set_status(new_press(operator, machine_id), reason))
-}
-
-// The first press on a screen that shows what this operator's would now.
-pub fn new_press(operator: TestClient, machine_id: Str) -> Press {
-  first_press(machine_id, station(operator, machine_id).revision)
-}
-
-pub fn first_press(machine_id: Str, shown: Int) -> Press {
-  Press { id: PressId { screen: uuid.v4(Random.bytes(16)), number: 1 }, machine_id, shown }
-}
-
-// A machine's stops today, as in "fault 10:00–10:12 ann".
-pub fn stops_of(plant: Plant, machine_id: Str) -> List<Text> {
-  board = plant.admin.send(Server.board.traced(plant.line, :day, none))
-  lane = board.findings.lanes.first_where(it => it.machine_id == machine_id) else panic("no lane")
-  lane.stops.map(stop => {
-    logged = stop.logged
-    end = logged.end.map(it => clock_of(it)) else "now"
-    "{logged.reason.name} {clock_of(logged.start)}–{end} {logged.reporter}"
-  })
-}
-
-pub fn clock_of(minute: Minute) -> Text {
-  of_day = time.time_of_day(moment_of(minute))
-  "{of_day.hour.zero_pad(2)}:{of_day.minute.zero_pad(2)}"
-}
-
-pub fn entry_count(plant: Plant) -> Int {
-  plant.admin.send(Server.corrections.of_line(plant.line)).entries.size
-}
-
-// A stop on the scene's first day, between two times such as "08:10".
-pub fn on_monday(reason: Reason, start: Str, end: Str) -> Report {
-  Report { reason, start: wall("2027-03-01T{start}"), end: wall("2027-03-01T{end}") }
-}
-
 // Three faults in the shift that began at 06:00. Worked out by hand:
 // - The capper's keeps the filler waiting for 10 minutes, the rinser for 8 and the packer for 11.
 //   The packer then waits 3 more, which are unexplained.
@@ -145,9 +76,6 @@ pub fn bad_morning() -> Plant {
   plant
 }
 
-// Waits for a time such as "14:00" on the scene's first day.
-pub fn wait_until(clock: Str) { wait(moment_of(utc("2027-03-01T{clock}")) - Clock.now()) }
-
 // Ann and Bo both run all four machines, and Sue, who is returned too, is a supervisor. There are
 // no stops yet.
 pub fn two_operators() -> (Plant, TestClient) {
@@ -171,12 +99,6 @@ pub fn shared_line() -> (Plant, TestClient) {
   (plant, sue)
 }
 
-pub fn set_travel(supervisor: TestClient, line_id: Str, machine_id: Str, minutes: Travel) {
-  machines = copy supervisor.send(Server.machines.set_up(line_id)).machines
-  was = machines.first_where(it => it.id == machine_id)?.travel else panic("it isn't on that line")
-  _ = supervisor.send(Server.machines.set_travel(machine_id, Edit.of(was, minutes)))
-}
-
 // Ann runs all four machines, and Sue, who is returned too, is a supervisor. There are no stops
 // yet. Bottles take 3 minutes to reach the packer from the capper, 4 from the filler and 6 from the
 // rinser.
@@ -190,10 +112,6 @@ pub fn conveyor_line() -> (Plant, TestClient) {
   set_travel(sue, plant.line, plant.capper, 1)
   set_travel(sue, plant.line, plant.packer, 3)
   (plant, sue)
-}
-
-pub fn add_stop(plant: Plant, machine_id: Str, reason: Reason, start: Str, end: Str) {
-  plant.ann.send(Server.past_stops.add(machine_id, on_monday(reason, start, end)))
 }
 
 // On that line, a fault of the filler has kept all the others waiting. It's 09:30.

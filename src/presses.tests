@@ -3,15 +3,14 @@ import calls { Edit, Seen }
 import test_tabs { BrowserTab, css }
 import server/scenarios { kill, start, wait }
 import ./account { sign_in_by_form, signed_in }
-import ./gaps { blame }
+import ./helpers {
+  blame, entry_count, latest, new_press, on_monday, press, station, stops_of, wait_until,
+}
 import ./machines
 import ./main { play }
 import ./past_stops { Report }
 import ./people
-import ./plant {
-  Plant, entry_count, latest, new_press, on_monday, press, station, stops_of, two_operators,
-  wait_until,
-}
+import ./plant { Plant, two_operators }
 import ./reporting { Press }
 import ./state { PressId }
 import ./tracing { Reason }

@@ -3,13 +3,14 @@ import tasks
 import server/scenarios { anonymous, kill, move_clock, start, wait }
 import ./board
 import ./findings { LoggedStop }
-import ./main { play }
-import ./plant {
-  Plant, entry_count, latest, new_press, on_monday, press, shared_line, small_plant, station,
-  stations_of, wait_until,
+import ./helpers {
+  entry_count, findings_in, latest, new_press, on_monday, press, station, stations_of, stops_of,
+  wait_until,
 }
 import ./machines
+import ./main { play }
 import ./past_stops { Report }
+import ./plant { Plant, shared_line, small_plant }
 
 with scenarios
 
@@ -122,16 +123,8 @@ fn rinser_in_fault() -> Plant {
   plant
 }
 
-// Each has its reporter, and the earliest is first.
-fn rinser_stops(plant: Plant) -> List<(Report, Text)> {
-  lane = copy plant.admin.send(Server.board.traced(plant.line, :shift, none)).findings.lanes[0]
-  lane.stops.map(
-    it => (plant.ann.send(Server.past_stops.one(it.logged.id)).report, it.logged.reporter)
-  )
-}
-
 fn rinser_faults_and_minutes(plant: Plant) -> (Int, Int) {
-  found = copy plant.admin.send(Server.board.traced(plant.line, :shift, none)).findings
+  found = findings_in(plant)
   rank = found.ranking.first_where(it => it.name == "Rinser") else panic("it isn't ranked")
   (rank.faults, rank.in_fault)
 }
@@ -144,7 +137,7 @@ test "a wrong press that's put right within the minute leaves one fault, and no 
     press(plant.bo, plant.rinser, :fault)
     wait_until("10:15")
     press(plant.bo, plant.rinser, none)
-    expect rinser_stops(plant) == [(on_monday(:fault, "10:00", "10:15"), "ann")]
+    expect stops_of(plant, plant.rinser) == ["fault 10:00–10:15 ann"]
     expect rinser_faults_and_minutes(plant) == (1, 15) and entry_count(plant) == 0
   })
 }
@@ -157,11 +150,8 @@ test "a wrong press that's put right in the next minute leaves two faults" {
     press(plant.bo, plant.rinser, :fault)
     wait_until("10:15")
     press(plant.bo, plant.rinser, none)
-    expect rinser_stops(plant) == [
-      (on_monday(:fault, "10:00", "10:10"), "ann"),
-      (on_monday(:no_room, "10:10", "10:11"), "bo"),
-      (on_monday(:fault, "10:11", "10:15"), "bo"),
-    ]
+    expect stops_of(plant, plant.rinser)
+      == ["fault 10:00–10:10 ann", "no_room 10:10–10:11 bo", "fault 10:11–10:15 bo"]
     expect rinser_faults_and_minutes(plant) == (2, 14)
   })
 }
@@ -200,7 +190,7 @@ test "a stop that's typed in isn't joined to the one that has just ended" {
     press(plant.bo, plant.rinser, none)
     typed = Report { ..on_monday(:fault, "10:10", "10:10"), end: none }
     plant.bo.send(Server.past_stops.add(plant.rinser, typed))
-    expect rinser_stops(plant) == [(on_monday(:fault, "10:00", "10:10"), "ann"), (typed, "bo")]
+    expect stops_of(plant, plant.rinser) == ["fault 10:00–10:10 ann", "fault 10:10–now bo"]
   })
 }
 

@@ -3,16 +3,13 @@ import calls { Seen }
 import test_tabs { BrowserTab, css }
 import server/scenarios { wait }
 import ./account { joined }
+import ./helpers { latest, press, station, status_on }
 import ./machines
 import ./main { play }
 import ./past_stops
-import ./plant { bad_morning, latest, press, small_plant, station }
+import ./plant { bad_morning, small_plant }
 
 with scenarios, test_tabs
-
-pub fn status_on(tab: BrowserTab, machine: Literal) -> List<Text> {
-  tab.texts(css("[aria-label={machine}] .now div > *"))
-}
 
 test "two operators report a fault and a wait, and each sees what it means for the other" {
   play(() => {

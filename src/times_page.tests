@@ -7,13 +7,12 @@ import server/scenarios { wait }
 import ../share/minutes { Minute, local_time, moment_of }
 import ./account { sign_in_by_form, signed_in }
 import ./clocks { utc, wall }
-import ./lines { Settings, usual_settings }
+import ./helpers { add_stop, latest, press, set_travel, set_zone, usual_settings, wait_until }
+import ./lines { Settings }
 import ./machines
 import ./main { play }
 import ./past_stops { Report }
-import ./plant {
-  add_stop, latest, press, set_travel, set_zone, small_plant, station, two_operators, wait_until,
-}
+import ./plant { small_plant, two_operators }
 import ./tracing { Reason }
 
 with scenarios, test_tabs

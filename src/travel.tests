@@ -3,11 +3,12 @@ import calls { Edit }
 import tasks
 import test_tabs { css }
 import server/scenarios { TestClient }
-import ./corrections { rows_for }
+import ./corrections
+import ./helpers { entry_count, rows_for, set_travel, wait_until }
 import ./lines
 import ./machines
 import ./main { play }
-import ./plant { Plant, conveyor_line, filler_jam, idle_capper, set_travel, wait_until }
+import ./plant { Plant, conveyor_line, filler_jam, idle_capper }
 
 with scenarios
 
@@ -69,7 +70,7 @@ test "the server refuses those too, and any change by an operator" {
     expect plant.ann.send(Server.machines.set_travel(plant.packer, Edit.of(3, 5))) fails e
       and e.kind is :forbidden
     expect set_up_of(sue, plant) == "Rinser 0, Filler 2, Capper 1, Packer 3"
-    expect sue.send(Server.corrections.of_line(plant.line)).entries.is_empty()
+    expect entry_count(plant, seen_by: sue) == 0
   })
 }
 
@@ -97,7 +98,7 @@ test "a machine that has only a travel time is retired, and one that has none is
     sue.send(Server.machines.remove(plant.capper))
     sue.send(Server.machines.remove(plant.rinser))
     expect set_up_of(sue, plant) == "Filler 2, Capper 1 retired, Packer 3"
-    expect sue.send(Server.corrections.of_line(plant.line)).entries.is_empty()
+    expect entry_count(plant, seen_by: sue) == 0
   })
 }
 
