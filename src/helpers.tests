@@ -61,6 +61,8 @@ pub fn set_travel(supervisor: TestClient, line_id: Str, machine_id: Str, minutes
 
 // ## Reporting stops
 
+pub const press_again = "A newer report for Filler has come in. Check it, and press again."
+
 // Presses one of the machine's buttons, on a screen that's up to date.
 pub fn press(operator: TestClient, machine_id: Str, reason: Reason?) {
   _ = operator.send(Server.reporting.set_status(new_press(operator, machine_id), reason))

@@ -1,10 +1,11 @@
 import test_tabs { css }
-import server/scenarios { TestClient }
+import server/scenarios { TestClient, wait }
 import ./account { signed_in }
-import ./helpers { add_line }
+import ./helpers { add_line, press, stations_of }
 import ./lines
 import ./main { play }
 import ./people { invited }
+import ./plant { small_plant }
 
 with scenarios
 
@@ -88,6 +89,25 @@ test "withdrawing an invitation takes that person off their machines" {
     expect admin.send(Server.machines.set_up(line)).machines[0].operators.is_empty()
     expect admin.send(Server.machines.set_assigned(ids[0], ann.id, true)) fails e
       and e.message == "That person no longer has an account."
+  })
+}
+
+test "a machine that has stops is retired and not deleted, once it's running" {
+  play(() => {
+    plant = small_plant()
+    press(plant.ann, plant.filler, :fault)
+    removal = Server.machines.remove(plant.filler)
+    expect plant.admin.send(removal) fails e and e.message.contains("is reported as stopped")
+    wait(2m)
+    press(plant.ann, plant.filler, none)
+    plant.admin.send(removal)
+    expect plant.admin.send(Server.machines.set_up(plant.line)).machines[1].is_retired
+    expect stations_of(plant.ann).map(it => it.machine.name) == ["Rinser"]
+
+    assigning = Server.machines.set_assigned(plant.filler, plant.ann_id, true)
+    expect plant.admin.send(assigning) fails e and e.message.contains("has been retired")
+    plant.admin.send(Server.machines.bring_back(plant.filler))
+    plant.admin.send(assigning)
   })
 }
 

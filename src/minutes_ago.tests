@@ -1,11 +1,11 @@
-// Presses which say that a machine stopped a few minutes ago.
+// Presses which say that a machine stopped a few minutes ago, on the server and then on the card.
 import tasks
 import test_tabs { BrowserTab, css }
 import server/scenarios { TestClient, anonymous, host, kill, move_clock, start, wait }
 import ../share/minutes { MinutesAgo, minute_of }
 import ./helpers {
-  add_stop, blame, clock_of, entry_count, monday_at, new_press, press, rows_for, station, status_on,
-  stops_of, wait_until,
+  add_stop, blame, clock_of, entry_count, monday_at, new_press, press, press_again, rows_for,
+  station, status_on, stops_of, wait_until,
 }
 import ./main { play }
 import ./plant { conveyor_line, shared_line, small_plant, two_operators }
@@ -248,7 +248,7 @@ test "it saves nothing if a colleague has meanwhile reported a stop, for any rea
     tab.click(each("Filler: Fault", "Filler: No bottles"))
     press(plant.bo, plant.filler, :fault)
     wait(5s)
-    expect tab.is_visible("A newer report for Filler has come in. Check it, and press again.")
+    expect tab.is_visible(press_again)
     expect stops_of(plant, plant.filler) == ["fault 13:00–now bo"]
   })
 }

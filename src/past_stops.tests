@@ -1,14 +1,15 @@
+// What the server makes of a stop that's added, corrected or withdrawn on a form.
 import tasks
 import tzdata
-import server/scenarios { TestClient, wait }
+import server/scenarios { wait }
 import ../share/minutes { moment_of }
 import ./account { signed_in }
 import ./board
 import ./clocks { berlin, utc, wall }
-import ./helpers { entry_count, latest, on_monday, press, set_zone, station }
+import ./helpers { entry_count, latest, on_monday, press, set_zone, station, stops_of }
 import ./machines
 import ./main { play }
-import ./plant { small_plant }
+import ./plant { rinser_in_fault, small_plant }
 
 with scenarios
 
@@ -111,18 +112,6 @@ test "only the machine's operators can add, correct or withdraw its stops" {
   })
 }
 
-test "a stop that's over within its first minute isn't kept" {
-  play(() => {
-    plant = small_plant()
-    press(plant.ann, plant.filler, :fault)
-    press(plant.ann, plant.filler, :no_room)
-    wait(3m)
-    press(plant.ann, plant.filler, none)
-    expect latest(plant.ann, plant.filler).map(it => it.report)
-      == [on_monday(:no_room, "09:00", "09:03")]
-  })
-}
-
 test "a stop that was only just pressed can be moved back, to end now" {
   play(() => {
     plant = small_plant()
@@ -132,6 +121,27 @@ test "a stop that was only just pressed can be moved back, to end now" {
     _ = plant.ann.send(Server.past_stops.correct(pressed.id, Edit.of(pressed.report, meant)))
     expect latest(plant.ann, plant.filler).map(it => it.report) == [meant]
     expect entry_count(plant, seen_by: plant.ann) == 1
+  })
+}
+
+test "a stop that's typed in isn't joined to the one that has just ended" {
+  play(() => {
+    plant = rinser_in_fault()
+    press(plant.bo, plant.rinser, none)
+    typed = Report { ..on_monday(:fault, "10:10", "10:10"), end: none }
+    plant.bo.send(Server.past_stops.add(plant.rinser, typed))
+    expect stops_of(plant, plant.rinser) == ["fault 10:00–10:10 ann", "fault 10:10–now bo"]
+  })
+}
+
+test "clearing a stop's end on its form leaves an entry, even in the minute that it ended" {
+  play(() => {
+    plant = rinser_in_fault()
+    press(plant.ann, plant.rinser, none)
+    stop = copy latest(plant.ann, plant.rinser)[0]
+    reopening = Edit.of(stop.report, Report { ..stop.report, end: none })
+    _ = plant.ann.send(Server.past_stops.correct(stop.id, reopening))
+    expect entry_count(plant) == 1
   })
 }
 

@@ -1,10 +1,10 @@
 // Small plants for scenes to start from. helpers.tests has what a scene then does and reads back.
-import calls { Edit }
-import server/scenarios { TestClient, wait }
+import calls
+import server/scenarios { TestClient }
 import ./account { signed_in }
-import ./helpers { add_line, add_stop, on_monday, set_travel, wait_until }
+import ./helpers { add_line, add_stop, on_monday, press, set_travel, wait_until }
 import ./machines
-import ./past_stops { Report, ReportedStop }
+import ./past_stops { Report }
 import ./people { invited }
 
 // Ann runs the rinser and the filler, and Bo runs the capper and the packer.
@@ -132,4 +132,13 @@ pub fn idle_capper() -> (Plant, TestClient) {
   add_stop(plant, plant.filler, :fault, "09:00", "09:20")
   add_stop(plant, plant.packer, :no_bottles, "09:04", "09:26")
   (plant, sue)
+}
+
+// On the shared line, Ann presses Fault on the rinser at 10:00, and it's now 10:10.
+pub fn rinser_in_fault() -> Plant {
+  (plant, _) = shared_line()
+  wait_until("10:00")
+  press(plant.ann, plant.rinser, :fault)
+  wait_until("10:10")
+  plant
 }

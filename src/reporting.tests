@@ -1,35 +1,20 @@
+// What the server makes of a press with Now, which these tests send it directly. Those that tap the
+// card are in reporting_page.tests, and all those for minutes ago are in minutes_ago.tests.
 import calls { Edit }
 import tasks
 import server/scenarios { anonymous, kill, move_clock, start, wait }
 import ./board
 import ./findings { LoggedStop }
 import ./helpers {
-  entry_count, findings_in, latest, new_press, on_monday, press, station, stations_of, stops_of,
+  entry_count, findings_in, latest, new_press, on_monday, press, press_again, station, stops_of,
   wait_until,
 }
 import ./machines
 import ./main { play }
 import ./past_stops { Report }
-import ./plant { Plant, shared_line, small_plant }
+import ./plant { Plant, rinser_in_fault, shared_line, small_plant, two_operators }
 
 with scenarios
-
-test "a wait is traced as soon as the fault is reported, and until it's over" {
-  play(() => {
-    plant = small_plant()
-    press(plant.ann, plant.rinser, :no_room)
-    press(plant.bo, plant.packer, :no_bottles)
-    expect station(plant.ann, plant.rinser).machine.culprit is none
-
-    press(plant.bo, plant.capper, :fault)
-    expect station(plant.ann, plant.rinser).machine.culprit == "Capper"
-    expect station(plant.bo, plant.capper).machine.holding_up == ["Rinser", "Packer"]
-
-    wait(5m)
-    press(plant.bo, plant.capper, none)
-    expect station(plant.ann, plant.rinser).machine.culprit is none
-  })
-}
 
 test "a new reason begins a new stop, which outlasts a restart" {
   play(() => {
@@ -42,6 +27,18 @@ test "a new reason begins a new stop, which outlasts a restart" {
     start([])
     second = station(plant.ann, plant.filler)
     expect second.machine.reason == some(:fault) and second.machine.since == first.now + 5
+  })
+}
+
+test "a stop that's over within its first minute isn't kept" {
+  play(() => {
+    plant = small_plant()
+    press(plant.ann, plant.filler, :fault)
+    press(plant.ann, plant.filler, :no_room)
+    wait(3m)
+    press(plant.ann, plant.filler, none)
+    expect latest(plant.ann, plant.filler).map(it => it.report)
+      == [on_monday(:no_room, "09:00", "09:03")]
   })
 }
 
@@ -74,6 +71,8 @@ test "nobody else can report for a machine, not even a supervisor" {
   })
 }
 
+// ## Presses that are out of turn
+
 test "of two operators who report different stops at once, one is told to look again" {
   play(() => {
     plant = small_plant()
@@ -93,35 +92,42 @@ test "of two operators who report different stops at once, one is told to look a
   })
 }
 
-test "a machine that has stops is retired and not deleted, once it's running" {
+test "a press that arrives again, or after a later one, is refused" {
   play(() => {
-    plant = small_plant()
-    press(plant.ann, plant.filler, :fault)
-    removal = Server.machines.remove(plant.filler)
-    expect plant.admin.send(removal) fails e and e.message.contains("is reported as stopped")
-    wait(2m)
-    press(plant.ann, plant.filler, none)
-    plant.admin.send(removal)
-    expect plant.admin.send(Server.machines.set_up(plant.line)).machines[1].is_retired
-    expect stations_of(plant.ann).map(it => it.machine.name) == ["Rinser"]
+    (plant, _) = two_operators()
+    first = new_press(plant.ann, plant.filler)
+    third = Press { ..first, id: PressId { ..first.id, number: 3 } }
+    _ = plant.ann.send(Server.reporting.set_status(first, :fault))
+    _ = plant.ann.send(Server.reporting.set_status(third, none))
+    late = Press { ..first, id: PressId { ..first.id, number: each(1, 2, 3) } }
+    expect plant.ann.send(Server.reporting.set_status(late, :fault)) fails e
+      and e.message == press_again
+    expect plant.ann.send(Server.reporting.stopped_earlier(late, :fault, 5)) fails e
+      and e.message == press_again
+    expect stops_of(plant, plant.filler).is_empty()
+  })
+}
 
-    assigning = Server.machines.set_assigned(plant.filler, plant.ann_id, true)
-    expect plant.admin.send(assigning) fails e and e.message.contains("has been retired")
-    plant.admin.send(Server.machines.bring_back(plant.filler))
-    plant.admin.send(assigning)
+test "a correction stops a press only if it changes the machine's status" {
+  play(() => {
+    (plant, _) = two_operators()
+    going_on = Report { ..on_monday(:fault, "08:50", "08:50"), end: none }
+    plant.bo.send(Server.past_stops.add(plant.filler, going_on))
+    id = copy station(plant.bo, plant.filler).latest[0].id
+    pressing = Server.reporting.set_status(new_press(plant.ann, plant.filler), :no_room)
+    (corrected, is_refused) = each(
+      (Report { ..going_on, note: "Valve 7" }, false),
+      (Report { ..going_on, reason: :no_bottles }, true),
+      (on_monday(:fault, "08:50", "08:55"), true),
+    )
+    plant.bo.send(Server.past_stops.add(plant.filler, on_monday(:fault, "08:00", "08:10")))
+    _ = plant.bo.send(Server.past_stops.correct(id, Edit.of(going_on, corrected)))
+    expect plant.ann.post_call(pressing).contains(press_again) == is_refused
+    expect (station(plant.bo, plant.filler).machine.reason == some(:no_room)) != is_refused
   })
 }
 
 // ## Carrying a stop on
-
-// Ann presses Fault on the rinser at 10:00, and it's now 10:10.
-fn rinser_in_fault() -> Plant {
-  (plant, _) = shared_line()
-  wait_until("10:00")
-  press(plant.ann, plant.rinser, :fault)
-  wait_until("10:10")
-  plant
-}
 
 fn rinser_faults_and_minutes(plant: Plant) -> (Int, Int) {
   found = findings_in(plant)
@@ -181,27 +187,6 @@ test "of the presses in one minute, only the last makes any difference" (
     }
 
     expect entry_count(plant) == 0
-  })
-}
-
-test "a stop that's typed in isn't joined to the one that has just ended" {
-  play(() => {
-    plant = rinser_in_fault()
-    press(plant.bo, plant.rinser, none)
-    typed = Report { ..on_monday(:fault, "10:10", "10:10"), end: none }
-    plant.bo.send(Server.past_stops.add(plant.rinser, typed))
-    expect stops_of(plant, plant.rinser) == ["fault 10:00–10:10 ann", "fault 10:10–now bo"]
-  })
-}
-
-test "clearing a stop's end on its form leaves an entry, even in the minute that it ended" {
-  play(() => {
-    plant = rinser_in_fault()
-    press(plant.ann, plant.rinser, none)
-    stop = copy latest(plant.ann, plant.rinser)[0]
-    reopening = Edit.of(stop.report, Report { ..stop.report, end: none })
-    _ = plant.ann.send(Server.past_stops.correct(stop.id, reopening))
-    expect entry_count(plant) == 1
   })
 }
 

@@ -1,6 +1,6 @@
-// An operator's own screen.
+// What an operator's own screen shows, and the forms that open from it.
 import calls { Seen }
-import test_tabs { BrowserTab, css }
+import test_tabs { css }
 import server/scenarios { wait }
 import ./account { joined }
 import ./helpers { latest, press, station, status_on }
@@ -10,6 +10,23 @@ import ./past_stops
 import ./plant { bad_morning, small_plant }
 
 with scenarios, test_tabs
+
+test "a wait is traced as soon as the fault is reported, and until it's over" {
+  play(() => {
+    plant = small_plant()
+    press(plant.ann, plant.rinser, :no_room)
+    press(plant.bo, plant.packer, :no_bottles)
+    expect station(plant.ann, plant.rinser).machine.culprit is none
+
+    press(plant.bo, plant.capper, :fault)
+    expect station(plant.ann, plant.rinser).machine.culprit == "Capper"
+    expect station(plant.bo, plant.capper).machine.holding_up == ["Rinser", "Packer"]
+
+    wait(5m)
+    press(plant.bo, plant.capper, none)
+    expect station(plant.ann, plant.rinser).machine.culprit is none
+  })
+}
 
 test "two operators report a fault and a wait, and each sees what it means for the other" {
   play(() => {
@@ -31,54 +48,6 @@ test "two operators report a fault and a wait, and each sees what it means for t
     ann.click("Filler: Running again")
     expect status_on(ann, "Filler")[0] == "Running"
     expect ann.texts(css(".when")) == ["09:00–09:07 · 7 min"]
-  })
-}
-
-test "a press of the wrong button is taken back, and says so" {
-  play(() => {
-    tab = small_plant().ann.open_tab("/")
-    tab.click("Filler: Fault")
-    tab.click("Filler: Running again")
-    expect tab.is_visible("A stop that's over within its first minute isn't counted.")
-    expect tab.count(css(".when")) == 0
-  })
-}
-
-test "a wrong press during a fault is put right by pressing Fault again" {
-  play(() => {
-    tab = small_plant().ann.open_tab("/")
-    tab.click("Filler: Fault")
-    wait(10m)
-    for button in ["Filler: No room", "Filler: Fault"] { tab.click(button) }
-    expect status_on(tab, "Filler")[0] == "Fault for 10 min"
-    expect tab.texts(css(".when")) == ["09:00–now · 10 min"]
-  })
-}
-
-test "a press is saved once, whatever the network does" {
-  play(() => {
-    plant = small_plant()
-    tab = plant.ann.open_tab("/")
-    tab.set_network(each(:lost_request(1), :lost_reply(1), :repeat(5s)))
-    tab.click("Filler: Fault")
-    wait(45s)
-    expect station(plant.ann, plant.filler).latest.size == 1
-    expect status_on(tab, "Filler")[0] == "Fault for 0 min"
-  })
-}
-
-test "a late press doesn't end the stop that a colleague has reported since" {
-  play(() => {
-    plant = small_plant()
-    plant.admin.send(Server.machines.set_assigned(plant.filler, plant.bo_id, true))
-    press(plant.ann, plant.filler, :no_room)
-    tab = plant.ann.open_tab("/")
-    tab.set_network(:late_request(2s))
-    tab.click("Filler: Running again")
-    press(plant.bo, plant.filler, :fault)
-    wait(5s)
-    expect tab.is_visible("A newer report for Filler has come in. Check it, and press again.")
-    expect station(plant.bo, plant.filler).machine.reason == some(:fault)
   })
 }
 

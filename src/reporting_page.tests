@@ -1,24 +1,23 @@
-// Presses on a card that's behind, as on a slow network, after a lost reply or on waking.
-import calls { Edit, Seen }
+// Presses that are tapped on a card, even one that's behind, as on a slow network, after a lost
+// reply or on waking. reporting.tests has what the server makes of a press.
+import calls { Seen }
 import test_tabs { BrowserTab, css }
 import server/scenarios { kill, start, wait }
 import ./account { sign_in_by_form, signed_in }
 import ./helpers {
-  blame, entry_count, latest, new_press, on_monday, press, station, stops_of, wait_until,
+  blame, entry_count, latest, on_monday, press, press_again, station, status_on, stops_of,
+  wait_until,
 }
 import ./machines
 import ./main { play }
 import ./past_stops { Report }
 import ./people
-import ./plant { Plant, two_operators }
-import ./reporting { Press }
-import ./state { PressId }
+import ./plant { Plant, small_plant, two_operators }
 import ./tracing { Reason }
 
 with scenarios, test_tabs
 
 const not_counted = "A stop that's over within its first minute isn't counted."
-const newer_report = "A newer report for Filler has come in. Check it, and press again."
 
 // The notices and the toasts that are showing, without their buttons.
 fn messages(tab: BrowserTab) -> List<Text> {
@@ -41,6 +40,41 @@ fn press_a_second_apart(tab: BrowserTab, buttons: [Str]) {
   }
 
   wait(5s)
+}
+
+// ## One press at a time
+
+test "a press of the wrong button is taken back, and says so" {
+  play(() => {
+    tab = small_plant().ann.open_tab("/")
+    tab.click("Filler: Fault")
+    tab.click("Filler: Running again")
+    expect tab.is_visible("A stop that's over within its first minute isn't counted.")
+    expect tab.count(css(".when")) == 0
+  })
+}
+
+test "a wrong press during a fault is put right by pressing Fault again" {
+  play(() => {
+    tab = small_plant().ann.open_tab("/")
+    tab.click("Filler: Fault")
+    wait(10m)
+    for button in ["Filler: No room", "Filler: Fault"] { tab.click(button) }
+    expect status_on(tab, "Filler")[0] == "Fault for 10 min"
+    expect tab.texts(css(".when")) == ["09:00–now · 10 min"]
+  })
+}
+
+test "a press is saved once, whatever the network does" {
+  play(() => {
+    plant = small_plant()
+    tab = plant.ann.open_tab("/")
+    tab.set_network(each(:lost_request(1), :lost_reply(1), :repeat(5s)))
+    tab.click("Filler: Fault")
+    wait(45s)
+    expect station(plant.ann, plant.filler).latest.size == 1
+    expect status_on(tab, "Filler")[0] == "Fault for 0 min"
+  })
 }
 
 // ## In order
@@ -76,7 +110,7 @@ test "neither of two presses overrules a colleague's that arrives first" {
     press(plant.bo, plant.filler, :no_bottles)
     wait(5s)
     expect stops_of(plant, plant.filler) == ["no_bottles 10:00–now bo"]
-    expect messages(tab) == [newer_report]
+    expect messages(tab) == [press_again]
 
     tab.click("Filler: Fault")
     expect stops_of(plant, plant.filler) == ["fault 10:00–now ann"] and messages(tab).is_empty()
@@ -89,7 +123,7 @@ test "a second press for minutes ago is refused, even on the same screen" {
     tab = slow_screen(plant)
     press_a_second_apart(tab, ["5 min ago", "No room", "Fault"])
     expect stops_of(plant, plant.filler) == ["no_room 09:55–now ann"]
-    expect messages(tab) == [newer_report]
+    expect messages(tab) == [press_again]
   })
 }
 
@@ -120,7 +154,7 @@ test "the rest of a double tap doesn't overrule the report that its first was re
     tab.click("Filler: No room")
     wait(1s)
     expect stops_of(plant, plant.filler) == ["fault 10:00–now bo"]
-    expect messages(tab) == [newer_report]
+    expect messages(tab) == [press_again]
     tab.click("Filler: No room")
     expect stops_of(plant, plant.filler) == ["no_room 10:00–now ann"]
   })
@@ -137,7 +171,7 @@ test "a press doesn't overrule a colleague's that arrives between it and the las
     press(plant.bo, plant.filler, :no_bottles)
     wait(5s)
     expect stops_of(plant, plant.filler) == ["no_bottles 10:00–now bo"]
-    expect messages(tab) == [newer_report]
+    expect messages(tab) == [press_again]
   })
 }
 
@@ -153,38 +187,18 @@ test "a press says why it's refused, even if the card has then gone" {
   })
 }
 
-test "a press that arrives again, or after a later one, is refused" {
+test "a late press doesn't end the stop that a colleague has reported since" {
   play(() => {
-    (plant, _) = two_operators()
-    first = new_press(plant.ann, plant.filler)
-    third = Press { ..first, id: PressId { ..first.id, number: 3 } }
-    _ = plant.ann.send(Server.reporting.set_status(first, :fault))
-    _ = plant.ann.send(Server.reporting.set_status(third, none))
-    late = Press { ..first, id: PressId { ..first.id, number: each(1, 2, 3) } }
-    expect plant.ann.send(Server.reporting.set_status(late, :fault)) fails e
-      and e.message == newer_report
-    expect plant.ann.send(Server.reporting.stopped_earlier(late, :fault, 5)) fails e
-      and e.message == newer_report
-    expect stops_of(plant, plant.filler).is_empty()
-  })
-}
-
-test "a correction stops a press only if it changes the machine's status" {
-  play(() => {
-    (plant, _) = two_operators()
-    going_on = Report { ..on_monday(:fault, "08:50", "08:50"), end: none }
-    plant.bo.send(Server.past_stops.add(plant.filler, going_on))
-    id = copy station(plant.bo, plant.filler).latest[0].id
-    pressing = Server.reporting.set_status(new_press(plant.ann, plant.filler), :no_room)
-    (corrected, is_refused) = each(
-      (Report { ..going_on, note: "Valve 7" }, false),
-      (Report { ..going_on, reason: :no_bottles }, true),
-      (on_monday(:fault, "08:50", "08:55"), true),
-    )
-    plant.bo.send(Server.past_stops.add(plant.filler, on_monday(:fault, "08:00", "08:10")))
-    _ = plant.bo.send(Server.past_stops.correct(id, Edit.of(going_on, corrected)))
-    expect plant.ann.post_call(pressing).contains(newer_report) == is_refused
-    expect (station(plant.bo, plant.filler).machine.reason == some(:no_room)) != is_refused
+    plant = small_plant()
+    plant.admin.send(Server.machines.set_assigned(plant.filler, plant.bo_id, true))
+    press(plant.ann, plant.filler, :no_room)
+    tab = plant.ann.open_tab("/")
+    tab.set_network(:late_request(2s))
+    tab.click("Filler: Running again")
+    press(plant.bo, plant.filler, :fault)
+    wait(5s)
+    expect tab.is_visible(press_again)
+    expect station(plant.bo, plant.filler).machine.reason == some(:fault)
   })
 }
 
@@ -207,7 +221,7 @@ test "a press on waking is refused, though the machine is back to what the card 
     tab.set_network(:ok)
     wait(5s)
     expect stops_of(plant, plant.filler) == ["fault 10:01–10:05 bo"]
-    expect messages(tab) == [newer_report]
+    expect messages(tab) == [press_again]
 
     tab.click("Filler: Fault")
     expect stops_of(plant, plant.filler) == ["fault 10:01–now bo"] and entry_count(plant) == 0
@@ -224,13 +238,13 @@ test "a press doesn't overrule a withdrawal, and its refusal stays until that ca
     fault = copy latest(plant.bo, plant.filler)[0]
     plant.bo.send(Server.past_stops.withdraw(Seen.of(fault)))
     wait(5s)
-    expect stops_of(plant, plant.filler).is_empty() and messages(tab) == [newer_report]
+    expect stops_of(plant, plant.filler).is_empty() and messages(tab) == [press_again]
 
     tab.set_network(:late_request(2s))
     tab.click("Capper: Fault")
     wait(5s)
     expect stops_of(plant, plant.capper) == ["fault 10:00–now ann"]
-    expect messages(tab) == [newer_report]
+    expect messages(tab) == [press_again]
 
     tab.set_network(:late_request(2s))
     press_a_second_apart(tab, ["No room"])
@@ -243,7 +257,7 @@ test "a past stop that's added meanwhile stops a press only if it's still going 
     (plant, _) = two_operators()
     ended = on_monday(:fault, "09:50", "09:55")
     (added, stops, said): (Report, List<Text>, List<Text>) = each(
-      (Report { ..ended, end: none }, ["fault 09:50–now bo"], [newer_report]),
+      (Report { ..ended, end: none }, ["fault 09:50–now bo"], [press_again]),
       (ended, ["fault 09:50–09:55 bo", "no_room 10:00–now ann"], []),
     )
     tab = slow_screen(plant)
