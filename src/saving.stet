@@ -12,6 +12,8 @@ import ./stop { Stop, reason_now }
 
 // `press` is none if it was typed into a form.
 pub fn add_stop(edit db: State, tx: Tx, id: Str, stop: Stop, press: PressId?) {
+  // The proof that a late stop's entry is true needs this claim to find its way.
+  claim if succeeds { old db.stops.row(id) is none and db.stops.row(id) == stop }
   claim if succeeds and stop.end is none { db.revision(stop.machine_id).press == press }
 
   check_fits(db, id, stop, minute_of(tx.now))

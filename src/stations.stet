@@ -33,13 +33,7 @@ pub data LatestStop {
 const latest_count = 5
 
 export query mine(user: User, now: Now, db: State) -> List<LineStations> {
-  claim succeeds and every line in result {
-    every station in line.stations {
-      db.is_assigned(user.id, station.machine.id)
-        and flow.is_as_saved(db, station.line_id, station.machine)
-        and every latest in station.latest { db.stop_of(station.machine.id, latest.id) is not none }
-    }
-  }
+  claim succeeds and every line in result { are_theirs(line.stations, db, user) }
 
   var lines = List<LineStations>()
   for (line_id, line) in access.lines(db, user) {
@@ -52,6 +46,8 @@ export query mine(user: User, now: Now, db: State) -> List<LineStations> {
 }
 
 fn stations_on(db: State, user: User, line_id: Str, line_name: Str, now: Minute) -> List<Station> {
+  claim are_theirs(result, db, user)
+
   var stations = List<Station>()
   for machine in flow.of_line(db, line_id, now) {
     if not access.may_report_for(db, user, machine.id) { continue }
@@ -71,4 +67,13 @@ fn stations_on(db: State, user: User, line_id: Str, line_name: Str, now: Minute)
 fn listed(id: Str, stop: Stop, now: Minute) -> LatestStop {
   Stop { reason, start, end, note, .. } = stop
   LatestStop { id, reason, start, end, note, minutes: stop.minutes(now) }
+}
+
+// Whether each is a machine of the user's as it's saved, and lists only its own stops.
+spec fn are_theirs(stations: [Station], db: State, user: User) -> Bool {
+  every station in stations {
+    db.is_assigned(user.id, station.machine.id)
+      and flow.is_as_saved(db, station.line_id, station.machine)
+      and every latest in station.latest { db.stop_of(station.machine.id, latest.id) is not none }
+  }
 }
